@@ -1,0 +1,20 @@
+# Notes
+
+## Open questions
+SPEC.md leaves these open. Each has the answer that the package gives today.
+
+- **Who wins a competing write?** The one that reaches the server first. The later one comes back
+  as dropped, so its author always hears of it.
+- **A card is moved out of a column that someone else deletes. Does it survive?** No. A delete takes
+  all that its author saw there, and follows it through a move like any other edit.
+- **A card is moved into a column that someone else deletes. Does it survive?** Yes. Nobody asked to
+  delete it, so the move is taken back, even if the server had already accepted it.
+
+## Rules that must always hold
+1. Whichever of two edits I apply first, I end up with the same document as everyone else.
+2. My edit changes the thing that I aimed it at, wherever that has moved, and never its neighbor.
+3. If my edit can't be made any more, I'm told that it was dropped. Otherwise it's made.
+4. When two of us write to the same place, the same one of us wins on every copy.
+5. Moving things around never duplicates anything, and never loses what nobody deleted.
+6. My edits count once, however often the network repeats them.
+7. An edit that's refused changes nothing.

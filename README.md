@@ -1,0 +1,3 @@
+# treeot
+
+Operational transformation for nested maps and lists.
