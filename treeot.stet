@@ -3,6 +3,7 @@
 pub module
 
 import ./src/fields
+import ./src/op
 import ./src/path
 import ./src/value
 
@@ -13,3 +14,24 @@ pub type Fraction = value.Fraction
 pub type Step = path.Step
 pub type Path = path.Path
 pub type ChildPath = path.ChildPath
+
+pub type Op = op.Op
+pub type ApplyError = op.ApplyError
+
+// These build each kind of Op. Use them in place of its cases, which hold their values frozen.
+
+pub fn insert(take at: ChildPath, take new: Value) -> Op { :insert(at, Frozen.of(new)) }
+pub fn delete(take at: ChildPath) -> Op { :delete(at) }
+pub fn move(take from: ChildPath, take to: ChildPath) -> Op { :move(from, to) }
+pub fn set(take at: Path, take new: Value) -> Op { :set(at, Frozen.of(new)) }
+pub fn increment(take at: Path, amount: Int) -> Op { :increment(at, amount) }
+
+// Changes a document by one operation. If that fails, the document is as it was.
+pub fn apply(edit document: Value, operation: Op) fails ApplyError {
+  _ = op.apply(edit document, operation)
+}
+
+// Changes a document by several operations in turn. If one fails, the document is as it was.
+pub fn apply_all(edit document: Value, ops: [Op]) fails ApplyError {
+  op.apply_all(edit document, ops)
+}

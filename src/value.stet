@@ -36,6 +36,56 @@ fn Value.child(self, step: Step) -> edit Value? {
   }
 }
 
+// Whether a value could be inserted so that it ends up at this path.
+internal fn Value.has_vacancy(self, path: [Step]) -> Bool {
+  [step, ..] = path else return false
+  if path.size > 1 {
+    return @child(step) is some(child) and child.has_vacancy(path[1..])
+  }
+
+  match (self, step) {
+    (:list(items), :index(index)) => index <= items.size
+    (:map(fields), :key(key)) => fields.get(key) is none
+    else => false
+  }
+}
+
+internal fn Value.insert_at(edit self, path: [Step], take value: Value) {
+  step = path[0]
+  if path.size > 1 {
+    edit child = @child(step) else panic("the path has a vacancy")
+    return child.insert_at(path[1..], value)
+  }
+
+  match edit self {
+    :list(items) if step is :index(index) => items.insert(index, value)
+    :map(fields) if step is :key(key) => fields.put(key, value)
+    else => panic("the path has a vacancy")
+  }
+}
+
+// Takes out the value at a path that isn't empty, if there is one.
+internal fn Value.remove_at(edit self, path: [Step]) -> Value? {
+  step = path[0]
+  if path.size > 1 {
+    edit child = try @child(step)
+    return child.remove_at(path[1..])
+  }
+
+  match edit self {
+    :list(items) if step is :index(index) and index < items.size => items.remove(index)
+    :map(fields) if step is :key(key) => fields.remove(key)
+    else => none
+  }
+}
+
+// Puts a value in the place of the one at a path, and returns that one, if there is one.
+internal fn Value.replace_at(edit self, path: [Step], take value: Value) -> Value? {
+  if path.is_empty() { return replace(edit self, value) }
+  edit child = try @child(path[0])
+  child.replace_at(path[1..], value)
+}
+
 // A value is written as the JSON that it stands for, and not as the cases of a variant.
 pub Value is StandIn {
   fn stand_in(self) -> json.Tree { @to_tree() }

@@ -1,0 +1,74 @@
+// Operations, and what each one does to a document.
+
+import ./path { ChildPath, Path }
+import ./value { Value }
+
+// Values are frozen so that rewriting an operation, which happens once for each concurrent one,
+// doesn't copy them.
+pub type Op =
+  // Adds a value at an index from 0 to a list's size, or under a key that a map doesn't have yet.
+  | insert(at: ChildPath, value: Frozen<Value>)
+  | delete(at: ChildPath)
+  // Takes a value out, and then inserts it. So `to` is the path that it has afterward.
+  | move(from: ChildPath, to: ChildPath)
+  // Overwrites a value that's already there.
+  | set(at: Path, value: Frozen<Value>)
+  | increment(at: Path, amount: Int)
+
+// Why an operation doesn't fit a document.
+pub table ApplyError | message: Str {
+  no_value           | "there's no value at that path"
+  no_vacancy         | "that path isn't a free key of a map, or an index from 0 to a list's size"
+  not_an_integer     | "only an integer can be incremented"
+}
+
+pub ApplyError is Shown {
+  fn text(self) -> Text { @message }
+}
+
+// Changes the document, and returns the operation that would change it back.
+pub fn apply(edit document: Value, op: Op) -> Op fails ApplyError {
+  match op {
+    :insert(at, value) => {
+      if not document.has_vacancy(at) { fail :no_vacancy }
+      document.insert_at(at, value)
+      :delete(at)
+    }
+    :delete(at) => :insert(at, Frozen.of(document.remove_at(at) else fail :no_value))
+    :move(from, to) => {
+      value = document.remove_at(from) else fail :no_value
+      if not document.has_vacancy(to) {
+        document.insert_at(from, value)
+        fail :no_vacancy
+      }
+
+      document.insert_at(to, value)
+      :move(to, from)
+    }
+    :set(at, value) => overwrite(edit document, at, value)
+    :increment(at, amount) => {
+      :integer(number) = (document.get(at) else fail :no_value) else fail :not_an_integer
+      overwrite(edit document, at, :integer(number.add_int(amount)))
+    }
+  }
+}
+
+fn overwrite(edit document: Value, at: Path, take value: Value) -> Op fails ApplyError {
+  :set(at, Frozen.of(document.replace_at(at, value) else fail :no_value))
+}
+
+// Applies all of the operations, or else none of them.
+pub fn apply_all(edit document: Value, ops: [Op]) fails ApplyError {
+  var undos = List<Op>()
+  for op in ops {
+    undo = apply(edit document, op) catch error {
+      for undo in reverse undos {
+        _ = apply(edit document, undo) catch _ { panic("what was just applied can be undone") }
+      }
+
+      fail error
+    }
+
+    undos.push(undo)
+  }
+}
