@@ -1,6 +1,6 @@
 // Operations, and what each one does to a document.
 
-import ./path { ChildPath, Path }
+import ./path { ChildPath, Path, Step, after_insert, after_remove, is_below, is_within }
 import ./value { Value }
 
 // Values are frozen so that rewriting an operation, which happens once for each concurrent one,
@@ -14,6 +14,22 @@ pub type Op =
   // Overwrites a value that's already there.
   | set(at: Path, value: Frozen<Value>)
   | increment(at: Path, amount: Int)
+
+// Returns where the value at a path is after this operation, or none if it's gone. Use it to keep a
+// cursor or a selection on the same value.
+pub fn Op.follow(self, path: [Step]) -> Path? {
+  match self {
+    :insert(at, _) => after_insert(path, at)
+    :delete(at) => if is_within(path, at) { none } else { after_remove(path, at) }
+    :move(from, to) => if is_within(path, from) {
+      to + path[from.size..]
+    } else {
+      after_insert(after_remove(path, from), to)
+    }
+    :set(at, _) => if is_below(path, at) { none } else { copy path }
+    :increment(_, _) => copy path
+  }
+}
 
 // Why an operation doesn't fit a document.
 pub table ApplyError | message: Str {

@@ -1,4 +1,4 @@
-import ./notation { after, delete, increment, insert, move, parse, set }
+import ./notation { after, delete, increment, insert, move, parse, path_of, set }
 
 const sample = `{"list":[1,[2],3],"name":"x"}`
 
@@ -67,4 +67,26 @@ test "if one of several operations fails, those before it are taken back" {
 
   expect apply_all(edit document, ops) fails :no_value
   expect document == parse(sample)
+}
+
+fn followed(op: Op, path: Str) -> Path? { op.follow(path_of(path)) }
+
+test followed {
+  insert("a/1", "0"), "a/0/x"   => path_of("a/0/x")
+  insert("a/1", "0"), "a/1/x"   => path_of("a/2/x")
+  insert("a/1", "0"), "b/1"     => path_of("b/1")
+  insert("a/1", "0"), "a"       => path_of("a")
+  insert("a/1/0", "0"), "a/1"   => path_of("a/1")
+  delete("a/1"), "a/0"          => path_of("a/0")
+  delete("a/1"), "a/1"          => none
+  delete("a/1"), "a/1/x"        => none
+  delete("a/1"), "a/2/x"        => path_of("a/1/x")
+  move("a/0", "a/2"), "a/0/x"   => path_of("a/2/x")
+  move("a/0", "a/2"), "a/2"     => path_of("a/1")
+  move("a/0", "a/2"), "a/3"     => path_of("a/3")
+  move("a/0", "a/0/0"), "a/1/0" => path_of("a/0/1")
+  move("a", "b"), "a/3"         => path_of("b/3")
+  set("a", "0"), "a"            => path_of("a")
+  set("a", "[0]"), "a/0"        => none
+  increment("a", 1), "a"        => path_of("a")
 }

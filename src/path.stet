@@ -8,3 +8,43 @@ pub type Path = List<Step>
 
 // A path to something that's in a list or a map, which rules out the whole document.
 pub type ChildPath = Path where not it.is_empty(), "can't be the whole document"
+
+// Whether a path leads to `outer`, or to something that's inside it.
+pub fn is_within(path: [Step], outer: [Step]) -> Bool {
+  path.size >= outer.size and path[..outer.size] == outer
+}
+
+// Whether a path leads to something that's inside `outer`, and not to `outer` itself.
+pub fn is_below(path: [Step], outer: [Step]) -> Bool {
+  path.size > outer.size and is_within(path, outer)
+}
+
+// Returns what a path becomes when a value is inserted. If it ran through the index that the new
+// value takes, it's pushed along.
+pub fn after_insert(path: [Step], inserted: [Step]) -> Path {
+  var shifted = copy path
+  if indexes_in_list(path, inserted) is some((own, other)) and own >= other {
+    shifted[inserted.size - 1] = :index(own + 1)
+  }
+
+  shifted
+}
+
+// Returns what a path becomes when a value is removed. The path can't be below that value.
+pub fn after_remove(path: [Step], removed: [Step]) -> Path {
+  var shifted = copy path
+  if indexes_in_list(path, removed) is some((own, other)) and own > other {
+    shifted[removed.size - 1] = :index(own - 1)
+  }
+
+  shifted
+}
+
+// If `item` is in a list that `path` runs through, returns the index that each has in that list.
+fn indexes_in_list(path: [Step], item: [Step]) -> (Size, Size)? {
+  [.., :index(other)] = item else return none
+  depth = item.size - 1
+  if not is_below(path, item[..depth]) { return none }
+  :index(own) = path[depth] else return none
+  (own, other)
+}
