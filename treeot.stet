@@ -5,6 +5,7 @@ pub module
 import ./src/fields
 import ./src/op
 import ./src/path
+import ./src/transform as pairs
 import ./src/value
 
 pub type Value = value.Value
@@ -34,4 +35,14 @@ pub fn apply(edit document: Value, operation: Op) fails ApplyError {
 // Changes a document by several operations in turn. If one fails, the document is as it was.
 pub fn apply_all(edit document: Value, ops: [Op]) fails ApplyError {
   op.apply_all(edit document, ops)
+}
+
+pub type Transformed = pairs.Transformed
+pub type Reason = pairs.Reason
+
+// Takes two operations that were made on the same document. Returns `first` as it should be applied
+// after `second`, and `second` as it should be applied after `first`. If they compete, `first`
+// wins.
+pub fn transform(first: Op, second: Op) -> (Transformed, Transformed) {
+  pairs.transform(first, second)
 }

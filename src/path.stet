@@ -41,7 +41,7 @@ pub fn after_remove(path: [Step], removed: [Step]) -> Path {
 }
 
 // If `item` is in a list that `path` runs through, returns the index that each has in that list.
-fn indexes_in_list(path: [Step], item: [Step]) -> (Size, Size)? {
+pub fn indexes_in_list(path: [Step], item: [Step]) -> (Size, Size)? {
   [.., :index(other)] = item else return none
   depth = item.size - 1
   if not is_below(path, item[..depth]) { return none }

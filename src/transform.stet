@@ -1,0 +1,207 @@
+// Rewrites two operations that were made on the same document, so that each can follow the other.
+
+import ./op { Op }
+import ./path { Path, Step, after_insert, after_remove, indexes_in_list, is_below, is_within }
+
+// What's left of an operation once a concurrent one has happened.
+pub type Transformed =
+  | kept(Op)
+  // The other operation was dropped, but has already been applied here. The repair comes first, and
+  // clears up what it did.
+  | repaired(repair: Op, op: Op)
+  | dropped(Reason)
+
+pub type Reason =
+  // The value was deleted, or it was part of what a set overwrote.
+  | target_gone
+  // The list or the map that the value was going into was deleted or overwritten.
+  | destination_gone
+  // The two can't both happen, and the other one has priority.
+  | outranked
+  // The other operation did just the same.
+  | already_done
+
+// Returns the operations to apply, in order.
+pub fn Transformed.ops(self) -> List<Op> {
+  match self {
+    :kept(op) => [op]
+    :repaired(repair, op) => [repair, op]
+    :dropped(_) => []
+  }
+}
+
+// Returns `first` as it should be applied after `second`, and `second` as it should be applied
+// after `first`. If they compete, `first` wins.
+pub fn transform(first: Op, second: Op) -> (Transformed, Transformed) {
+  if first == second and not adds_up(first) {
+    (:dropped(:already_done), :dropped(:already_done))
+  } else if why_stranded(first, second) is some(reason) {
+    (:dropped(reason), erase_after(second, first, reason))
+  } else if why_stranded(second, first) is some(reason) {
+    (erase_after(first, second, reason), :dropped(reason))
+  } else if compete(first, second) {
+    (overrule(first, second), :dropped(:outranked))
+  } else {
+    is_ahead = position_in_list(first) <= position_in_list(second)
+    (:kept(adjusted(first, second, is_ahead)), :kept(adjusted(second, first, not is_ahead)))
+  }
+}
+
+// Whether two people who both do this expect it to happen twice.
+fn adds_up(op: Op) -> Bool {
+  match op {
+    :insert(at, _) => at is [.., :index(_)]
+    :increment(_, _) => true
+    :delete(_) | :move(_, _) | :set(_, _) => false
+  }
+}
+
+// Says why `op` can't happen, if `other` erases something that it needs.
+fn why_stranded(op: Op, other: Op) -> Reason? {
+  erased = try erased_path(other)
+  is_target_gone = match op {
+    :insert(_, _) => false
+    :delete(at) | :move(at, _) => other.follow(at) is none
+    :set(at, _) => other.follow(at) is none
+    :increment(at, _) => is_within(at, erased)
+  }
+
+  if is_target_gone {
+    :target_gone
+  } else if landing(op, erased) is some(:inside(_)) {
+    :destination_gone
+  } else {
+    none
+  }
+}
+
+// Rewrites a delete or a set for a document that already has an operation which it stranded. It
+// erases all that its author saw, even what has been moved out since, and none of what was moved
+// in.
+fn erase_after(eraser: Op, stranded: Op, reason: Reason) -> Transformed {
+  :move(from, to) = stranded else return :kept(eraser)
+  if reason is :destination_gone {
+    :repaired(:move(to, from), eraser)
+  } else if eraser == :delete(from) {
+    :kept(:delete(to))
+  } else if landing(stranded, erased_path(eraser)) is some(:inside(_)) {
+    :kept(eraser)
+  } else {
+    :repaired(:delete(to), eraser)
+  }
+}
+
+// Whether only one of two operations can happen, though neither strands the other.
+fn compete(first: Op, second: Op) -> Bool {
+  match (first, second) {
+    (:set(one, _), :set(another, _)) => one == another
+    (:move(one, _), :move(another, _)) if one == another => true
+    else => match (landing(first, lifted_path(second)), landing(second, lifted_path(first))) {
+      // Each value would end up inside the other, and both would drop out of the document.
+      (some(:inside(_)), some(:inside(_))) => true
+      (some(:outside(one)), some(:outside(another))) => one == another and one is [.., :key(_)]
+      else => false
+    }
+  }
+}
+
+// Rewrites the winner of a competition for a document that already has the loser.
+fn overrule(winner: Op, loser: Op) -> Transformed {
+  match loser {
+    :move(from, to) => if winner is :move(same, wanted) and same == from {
+      :kept(:move(to, wanted))
+    } else {
+      :repaired(:move(to, from), winner)
+    }
+    :insert(at, _) => :repaired(:delete(at), winner)
+    :delete(_) | :set(_, _) | :increment(_, _) => :kept(winner)
+  }
+}
+
+// Rewrites the paths of an operation that doesn't conflict with the other. If both put a value
+// between the same two items, `is_ahead` says whether this one's comes first.
+fn adjusted(op: Op, other: Op, is_ahead: Bool) -> Op {
+  match op {
+    :insert(_, value) => :insert(new_destination(op, other, is_ahead), value)
+    :delete(at) => :delete(new_target(at, other))
+    :move(from, _) => :move(new_target(from, other), new_destination(op, other, is_ahead))
+    :set(at, value) => :set(new_target(at, other), value)
+    :increment(at, amount) => :increment(new_target(at, other), amount)
+  }
+}
+
+fn new_target(target: [Step], other: Op) -> Path {
+  other.follow(target) else panic("an operation whose target is gone is dropped")
+}
+
+fn new_destination(op: Op, other: Op, is_ahead: Bool) -> Path {
+  match (landing(op, lifted_path(other)), landing(other, lifted_path(op))) {
+    (some(:outside(own)), some(:outside(theirs))) => {
+      if own == theirs and is_ahead { own } else { after_insert(own, theirs) }
+    }
+    (some(:outside(own)), _) => own
+    (some(:inside(rest)), some(:outside(theirs))) => theirs + rest
+    else => panic("an operation whose destination is gone is dropped")
+  }
+}
+
+// Two moves each give their destination for a document that lacks their own value, so those paths
+// can't be compared. A Landing gives it for one that lacks both values. The destination is then
+// either inside the other value, with a path from there, or outside, in what's left.
+type Landing = inside(Path) | outside(Path)
+
+// Returns where an insert or a move puts its value, if the value at `lifted` is taken out as well.
+fn landing(op: Op, lifted: Path?) -> Landing? {
+  match op {
+    :insert(at, _) => landing_at(at, lifted)
+    :move(from, to) => if lifted is some(other) and not is_within(other, from) {
+      landing_at(to, after_remove(other, from))
+    } else {
+      :outside(to)
+    }
+    :delete(_) | :set(_, _) | :increment(_, _) => none
+  }
+}
+
+fn landing_at(destination: Path, lifted: Path?) -> Landing {
+  other = lifted else return :outside(destination)
+  if is_below(destination, other) {
+    :inside(destination[other.size..])
+  } else {
+    :outside(after_remove(destination, other))
+  }
+}
+
+// Returns where in its list an operation puts its value, for comparing with another that lands in
+// the same gap once both values are lifted. This counts in the list as both authors saw it, where
+// gap n is at 2n, and item n at 2n + 1. So if both swap the same two items, those do swap.
+fn position_in_list(op: Op) -> Int {
+  match op {
+    :insert([.., :index(index)], _) => 2 * index
+    :move(from, to) if to is [.., :index(index)] => {
+      if from.size == to.size and indexes_in_list(to, from) is some((_, old_index)) {
+        2 * index + (index - old_index).sign() + 1
+      } else {
+        2 * index
+      }
+    }
+    else => 0
+  }
+}
+
+// Returns the path of the value that an operation takes out of its list or its map.
+fn lifted_path(op: Op) -> Path? {
+  match op {
+    :delete(at) | :move(at, _) => at
+    :insert(_, _) | :set(_, _) | :increment(_, _) => none
+  }
+}
+
+// Returns the path of the value that an operation throws away.
+fn erased_path(op: Op) -> Path? {
+  match op {
+    :delete(at) => at
+    :set(at, _) => at
+    :insert(_, _) | :move(_, _) | :increment(_, _) => none
+  }
+}

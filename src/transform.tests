@@ -1,0 +1,67 @@
+import ./notation { after, delete, increment, insert, move, parse, set }
+
+// Checks that both orders agree. Returns the document that they give, and what was dropped.
+fn merged(source: Str, first: Op, second: Op) -> Text {
+  (new_first, new_second) = transform(first, second)
+  document = after(parse(source), [first] + new_second.ops())
+  expect document == after(parse(source), [second] + new_first.ops())
+
+  var summary = document.to_json()
+  if new_first is :dropped(reason) { summary.add(" first: {reason}") }
+  if new_second is :dropped(reason) { summary.add(" second: {reason}") }
+  summary
+}
+
+test "a card is renamed in the third column while the second is deleted" {
+  rename = set("columns/2/cards/0/title", `"Ship it"`)
+  (deletion, renaming) = transform(delete("columns/1"), rename)
+  expect deletion == :kept(delete("columns/1"))
+  expect renaming == :kept(set("columns/1/cards/0/title", `"Ship it"`))
+}
+
+test "an edit follows its target through a move" {
+  expect merged("[[1,2],[3]]", move("0/1", "1/0"), increment("0/1", 5)) == "[[1],[7,3]]"
+  expect merged("[[1,2],[3]]", move("0", "1"), insert("0/1", "9")) == "[[3],[1,9,2]]"
+  expect merged("[[1,2],[3]]", move("0", "1"), move("0/0", "1/1")) == "[[3,1],[2]]"
+  expect merged("[1,2,3]", move("0", "2"), delete("0")) == "[2,3] first: target_gone"
+}
+
+test "an edit whose target is gone is dropped, and doesn't land on a neighbor" {
+  expect merged("[1,2]", delete("0"), set("0", "9")) == "[2] second: target_gone"
+  expect merged("[1,2]", increment("0", 1), delete("0")) == "[2] first: target_gone"
+  expect merged("[1,2]", increment("0", 1), set("0", "9")) == "[9,2] first: target_gone"
+  expect merged("[[1],[2]]", delete("0"), insert("0/0", "9")) == "[[2]] second: destination_gone"
+  expect merged("[1]", set("", "[8]"), delete("0")) == "[8] second: target_gone"
+}
+
+test "a delete takes what was moved out, and spares what was moved in" {
+  expect merged("[[1],[2]]", move("0/0", "1/0"), delete("0")) == "[[2]] first: target_gone"
+  expect merged("[[1],[2]]", move("0/0", "1/0"), delete("1")) == "[[1]] first: destination_gone"
+}
+
+test "the first of two competing writes wins" {
+  expect merged("[1]", set("0", "8"), set("0", "9")) == "[8] second: outranked"
+  expect merged("[1,2,3]", move("0", "1"), move("0", "2")) == "[2,1,3] second: outranked"
+  expect merged(`{}`, insert("k", "8"), insert("k", "9")) == `{"k":8} second: outranked`
+  expect merged(`{"a":1}`, insert("k", "8"), move("a", "k")) == `{"a":1,"k":8} second: outranked`
+}
+
+test "two values can't be moved into each other" {
+  expect merged("[[1],[2]]", move("0", "0/1"), move("1", "0/1")) == "[[2,[1]]] second: outranked"
+}
+
+test "increments, and inserts in a list, add up even if they're the same" {
+  expect merged("[1]", increment("0", 2), increment("0", 2)) == "[5]"
+  expect merged("[1]", insert("0", "8"), insert("0", "8")) == "[8,8,1]"
+  expect merged("[1]", insert("0", "8"), insert("0", "9")) == "[8,9,1]"
+}
+
+test "anything else that both people do happens once" {
+  op = each(delete("a/0"), move("a/0", "a/1"), set("a/0", "9"), insert("b", "[]"))
+  expect transform(op, op) == (:dropped(:already_done), :dropped(:already_done))
+}
+
+test "two people who swap the same items in different ways get them swapped" {
+  expect merged("[1,2]", move("0", "1"), move("1", "0")) == "[2,1]"
+  expect merged("[1,2]", move("1", "0"), move("0", "1")) == "[2,1]"
+}
