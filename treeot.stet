@@ -2,6 +2,7 @@
 
 pub module
 
+import ./src/batch
 import ./src/fields
 import ./src/op
 import ./src/path
@@ -45,4 +46,14 @@ pub type Reason = pairs.Reason
 // wins.
 pub fn transform(first: Op, second: Op) -> (Transformed, Transformed) {
   pairs.transform(first, second)
+}
+
+pub type Batch = batch.Batch
+pub type Dropped = batch.Dropped
+
+// Like `transform`, for two runs of operations that each start from the same document.
+pub fn transform_all(first: [Op], second: [Op]) -> (Batch, Batch) {
+  var new_first = Batch.of(first), new_second = Batch.of(second)
+  batch.transform_batches(edit new_first, edit new_second)
+  (new_first, new_second)
 }

@@ -47,6 +47,23 @@ pub fn transform(first: Op, second: Op) -> (Transformed, Transformed) {
   }
 }
 
+// Like `transform`, when the operation that has priority is a repair. A repair that moves a value
+// back is nobody's wish, so it's treated differently in two ways.
+pub fn transform_repair(repair: Op, other: Op) -> (Transformed, Transformed) {
+  :move(from, _) = repair else return transform(repair, other)
+  if other is :move(same, _) and same == from {
+    // The author went on to move the value somewhere else, and that may still be possible.
+    (new_other, new_repair) = transform(other, repair)
+    (new_repair, new_other)
+  } else if why_stranded(repair, other) is some(:destination_gone) {
+    // The place that it came from is gone too, so the value goes with that. Taking this move back
+    // in turn would send the value to and fro forever.
+    (:kept(:delete(new_target(from, other))), :kept(adjusted(other, repair, false)))
+  } else {
+    transform(repair, other)
+  }
+}
+
 // Whether two people who both do this expect it to happen twice.
 fn adds_up(op: Op) -> Bool {
   match op {
