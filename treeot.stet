@@ -4,8 +4,10 @@ pub module
 
 import ./src/batch
 import ./src/fields
+import ./src/messages
 import ./src/op
 import ./src/path
+import ./src/server
 import ./src/transform as pairs
 import ./src/value
 
@@ -57,3 +59,11 @@ pub fn transform_all(first: [Op], second: [Op]) -> (Batch, Batch) {
   batch.transform_batches(edit new_first, edit new_second)
   (new_first, new_second)
 }
+
+pub type Snapshot = messages.Snapshot
+pub type Submission = messages.Submission
+pub type Commit = messages.Commit
+
+pub type Server = server.Server
+pub type Receipt = server.Receipt
+pub type ServerError = server.ServerError

@@ -1,0 +1,119 @@
+// The bookkeeping for a central server, which puts everyone's operations in one order. It does no
+// input or output of its own.
+
+import ./batch { Batch, Dropped, transform_batches }
+import ./messages { Commit, Snapshot, Submission }
+import ./op { ApplyError, Op, apply_all }
+import ./path { Step }
+import ./value { Value }
+
+// The history has the latest commits, and ends with the one that made `revision`.
+pub type Server { pub readonly document: Value, pub readonly revision: Size, history: List<Commit> }
+  where history.size <= revision
+
+// The answer to a submission. If `is_repeat`, the commit was made earlier and nothing has changed.
+pub data Receipt { commit: Commit, dropped: List<Dropped>, is_repeat: Bool }
+
+pub type ServerError =
+  | future_revision
+  | forgotten_revision
+  | out_of_turn
+  | impossible_index
+  | does_not_apply(ApplyError)
+
+pub ServerError is Shown {
+  fn text(self) -> Text {
+    match self {
+      :future_revision => "the server hasn't reached that revision"
+      :forgotten_revision => "the server's history doesn't go back to that revision"
+      :out_of_turn => "this client's id has another commit that it hasn't seen"
+      :impossible_index => "no list is long enough for that index"
+      :does_not_apply(error) => "an operation doesn't fit the document: {error}"
+    }
+  }
+}
+
+pub fn Server.new(take document: Value) -> Server { Server { document, revision: 0, history: [] } }
+
+// Carries on after a restart, from a snapshot and the commits that were made after it.
+pub fn Server.resume(take snapshot: Snapshot, take commits: List<Commit>) -> Server
+    fails ServerError {
+  var server = Server { document: snapshot.document, revision: snapshot.revision, history: [] }
+  for commit in take commits {
+    if commit.revision > server.revision + 1 { fail :future_revision }
+    if commit.revision <= server.revision { fail :forgotten_revision }
+    server.record(commit)
+  }
+
+  server
+}
+
+// Returns what a new client starts from.
+pub fn Server.snapshot(self) -> Snapshot { Snapshot { revision: @revision, document: @document } }
+
+// Transforms a submission past the commits that its author hadn't seen, which have priority, and
+// applies what's left. The commit should then go to every client, including its author.
+pub fn Server.submit(edit self, submission: Submission) -> Receipt fails ServerError {
+  if not submission.ops.all(has_possible_indexes) { fail :impossible_index }
+
+  var batch = Batch.of(submission.ops)
+  for commit in @commits_after(submission.base) {
+    // A client waits for each commit of its own before it submits again. So if this is a repeat,
+    // its commit is among those that the client hadn't seen, and we need no table of clients.
+    if commit.client == submission.client {
+      if commit.sequence != submission.sequence or commit.ops != batch.ops() { fail :out_of_turn }
+      return Receipt { commit, dropped: batch.dropped_ops(), is_repeat: true }
+    }
+
+    var committed = Batch.of(commit.ops)
+    transform_batches(edit committed, edit batch)
+  }
+
+  commit = Commit {
+    revision: @revision + 1,
+    client: submission.client,
+    sequence: submission.sequence,
+    ops: batch.ops(),
+  }
+
+  @record(commit)
+  Receipt { commit, dropped: batch.dropped_ops(), is_repeat: false }
+}
+
+// Returns the commits that a client at this revision has yet to see.
+pub fn Server.commits_after(self, revision: Size) -> [Commit] fails ServerError {
+  if revision > @revision { fail :future_revision }
+  missed = @revision - revision
+  if missed > @history.size { fail :forgotten_revision }
+  @history.last_items(missed)
+}
+
+// Frees the commits up to this revision. A client that's further behind has to start again from a
+// snapshot, so pass the revision of the slowest one that you mean to wait for.
+pub fn Server.forget_through(edit self, revision: Size) fails ServerError {
+  if revision > @revision { fail :future_revision }
+  kept = @revision - revision
+  if kept < @history.size { @history.remove_range(0, @history.size - kept) }
+}
+
+fn Server.record(edit self, take commit: Commit) fails ServerError {
+  apply_all(edit @document, commit.ops) catch error { fail :does_not_apply(error) }
+  @revision += 1
+  @history.push(commit)
+}
+
+// A List can't have more items than this.
+const max_list_size = 1 << 48
+
+// A larger index could never apply, but might overflow as it's shifted, before we'd found that out.
+fn has_possible_indexes(op: Op) -> Bool {
+  match op {
+    :insert(at, _) | :delete(at) => at.all(is_possible)
+    :move(from, to) => from.all(is_possible) and to.all(is_possible)
+    :set(at, _) | :increment(at, _) => at.all(is_possible)
+  }
+}
+
+fn is_possible(step: Step) -> Bool {
+  if step is :index(index) { index <= max_list_size } else { true }
+}
