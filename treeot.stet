@@ -3,6 +3,7 @@
 pub module
 
 import ./src/batch
+import ./src/client
 import ./src/fields
 import ./src/messages
 import ./src/op
@@ -67,3 +68,7 @@ pub type Commit = messages.Commit
 pub type Server = server.Server
 pub type Receipt = server.Receipt
 pub type ServerError = server.ServerError
+
+pub type Client = client.Client
+pub type Update = client.Update
+pub type ClientError = client.ClientError

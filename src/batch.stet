@@ -14,6 +14,8 @@ pub type Batch { entries: List<Entry> = [], dropped: List<Dropped> = [] }
 data Entry { op: Op, origin: Frozen<Origin>? }
 data Origin { index: Size, op: Op }
 
+pub fn Batch.empty() -> Batch { Batch {} }
+
 pub fn Batch.of(ops: [Op]) -> Batch {
   var batch = Batch {}
   for index, op in ops { batch.push(index, op) }
@@ -29,6 +31,15 @@ pub fn Batch.ops(self) -> List<Op> { @entries.map(entry => entry.op) }
 
 // Returns the operations that were dropped, in the order that they were made.
 pub fn Batch.dropped_ops(self) -> List<Dropped> { @dropped.sorted_by(dropped => dropped.index) }
+
+// Like `dropped_ops`, but each is only returned once.
+internal fn Batch.take_dropped(edit self) -> List<Dropped> {
+  dropped = @dropped_ops()
+  @dropped.clear()
+  dropped
+}
+
+internal fn Batch.is_empty(self) -> Bool { @entries.is_empty() }
 
 type Crossing = of_first(Entry) | of_second(Entry)
 

@@ -1,0 +1,113 @@
+import ./notation { delete, increment, insert, parse, set }
+import ./random_edits { Editor }
+import ./server { Server }
+
+fn new_client() -> Client {
+  Client.new("ann", Snapshot { revision: 0, document: parse("[1,2]") })
+}
+
+fn by(client: Str, revision: Size, ops: [Op]) -> Commit {
+  Commit { revision, client, sequence: 0, ops }
+}
+
+test "edits show at once, and are sent one submission at a time" {
+  var client = new_client()
+  expect client.next_submission() is none and client.is_settled()
+  client.apply(set("0", "7"))
+  expect client.next_submission()?.ops == [set("0", "7")]
+  client.apply(set("1", "8"))
+  expect client.document == parse("[7,8]")
+  expect client.next_submission() is none and not client.is_settled()
+
+  expect client.receive(by("ann", 1, [set("0", "7")])) == Update {}
+  expected = Submission { client: "ann", sequence: 1, base: 1, ops: [set("1", "8")] }
+  expect client.next_submission() == expected and client.unconfirmed_submission() == expected
+}
+
+test "a commit is rewritten past the client's edits, and says which of them it drops" {
+  var client = new_client()
+  client.apply(insert("0", "0"))
+  _ = client.next_submission()
+  client.apply(increment("1", 5))
+
+  expect client.receive(by("bo", 1, [delete("0")])) == Update {
+    applied: [delete("1")],
+    dropped: [Dropped { index: 1, op: increment("1", 5), reason: :target_gone }],
+  }
+
+  expect client.receive(by("bo", 1, [delete("0")])) == Update {}
+  expect client.receive(by("cy", 2, [])) == Update {}
+  expect client.document == parse("[0,2]")
+}
+
+test "what's refused changes nothing" {
+  var client = new_client()
+  client.apply(set("0", "7"))
+  _ = client.next_submission()
+  before = copy client
+  expect client.apply(delete("2")) fails :no_value
+  expect client.receive(by("bo", 2, [])) fails :missed_commits
+  expect client.receive(by("ann", 1, [set("0", "8")])) fails :id_in_use
+  expect client.receive(by("bo", 1, [delete("0"), delete("1")])) fails :does_not_apply(:no_value)
+  expect client == before
+}
+
+// Messages wait here, and may be delivered in any order, more than once, or never.
+data World {
+  editor: Editor,
+  server: Server,
+  clients: List<Client>,
+  submissions: List<Submission> = [],
+  commits: List<Commit> = [],
+  dropped: List<Op> = [],
+}
+
+fn World.deliver(edit self, who: Int, commit: Commit) {
+  update = @clients[who].receive(commit) catch :missed_commits { return }
+  @dropped.extend(update.dropped.map(each => each.op))
+}
+
+fn World.take_a_step(edit self) {
+  who = @editor.below(@clients.size)
+  match @editor.below(10) {
+    0..=2 => @clients[who].apply(@editor.op(@clients[who].document))
+    3 => if @clients[who].next_submission() is some(sent) { @submissions.push(sent) }
+    4 => if @clients[who].unconfirmed_submission() is some(sent) { @submissions.push(sent) }
+    5 | 6 => if not @submissions.is_empty() {
+      @commits.push(@server.submit(@submissions[@editor.below(@submissions.size)]).commit)
+    }
+    7 => if not @commits.is_empty() { @deliver(who, @commits[@editor.below(@commits.size)]) }
+    else => if @server.commits_after(@clients[who].revision).first() is some(commit) {
+      @deliver(who, commit)
+    }
+  }
+}
+
+// The network recovers, and each client sends all that it has.
+fn World.settle(edit self) {
+  for who in 0..@clients.size {
+    while not @clients[who].is_settled() {
+      _ = @clients[who].next_submission()
+      _ = @server.submit(@clients[who].unconfirmed_submission() else panic("it isn't settled"))
+      @catch_up(who)
+    }
+  }
+
+  for who in 0..@clients.size { @catch_up(who) }
+}
+
+fn World.catch_up(edit self, who: Int) {
+  for commit in copy @server.commits_after(@clients[who].revision) { @deliver(who, commit) }
+}
+
+test "three people on a bad network agree in the end, and each edit counts once" (seed: u64) {
+  var editor = Editor.new(seed)
+  server = Server.new(editor.document())
+  clients = ["ann", "bo", "cy"].map(id => Client.new(id, server.snapshot()))
+  var world = World { editor, server, clients }
+  for _ in 0..150 { world.take_a_step() }
+  world.settle()
+
+  expect world.clients.all(client => client.document == world.server.document)
+  world.editor.check(world.server.document, world.dropped)
+}
