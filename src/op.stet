@@ -1,5 +1,6 @@
 // Operations, and what each one does to a document.
 
+import json { Json }
 import ./path { ChildPath, Path, Step, after_insert, after_remove, is_below, is_within }
 import ./value { Value }
 
@@ -14,6 +15,8 @@ pub type Op =
   // Overwrites a value that's already there.
   | set(at: Path, value: Frozen<Value>)
   | increment(at: Path, amount: Int)
+
+pub Op is Json
 
 // Returns where the value at a path is after this operation, or none if it's gone. Use it to keep a
 // cursor or a selection on the same value.

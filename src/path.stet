@@ -1,7 +1,12 @@
 // Paths, which say where a value is in a document.
 
+import json { Json }
+
 // One step down: to the value that has this key in a map, or this index in a list.
 pub type Step = key(Text) | index(Size)
+
+// In JSON, a key is a string and an index is a number.
+pub Step is Json { tag = :untagged }
 
 // The steps from the top of a document to a value. The empty path is the whole document.
 pub type Path = List<Step>

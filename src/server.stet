@@ -1,6 +1,7 @@
 // The bookkeeping for a central server, which puts everyone's operations in one order. It does no
 // input or output of its own.
 
+import json { Json }
 import ./batch { Batch, Dropped, transform_batches }
 import ./messages { Commit, Snapshot, Submission }
 import ./op { ApplyError, Op, apply_all }
@@ -12,7 +13,7 @@ pub type Server { pub readonly document: Value, pub readonly revision: Size, his
   where history.size <= revision
 
 // The answer to a submission. If `is_repeat`, the commit was made earlier and nothing has changed.
-pub data Receipt { commit: Commit, dropped: List<Dropped>, is_repeat: Bool }
+pub data Receipt is Json { commit: Commit, dropped: List<Dropped>, is_repeat: Bool }
 
 pub type ServerError =
   | future_revision

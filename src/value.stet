@@ -1,7 +1,7 @@
 // Documents, which are nested maps and lists that can hold whatever JSON can.
 
 import big
-import json { Json }
+import json
 import ./fields { Fields }
 import ./path { Step }
 

@@ -1,0 +1,36 @@
+import ./notation { delete, increment, insert, move, parse, set }
+
+test "a submission is written as JSON, and read back" {
+  ops = [
+    insert("cards/0", `{"title":"Tea","price":1.50}`),
+    delete("cards/1"),
+    move("cards/0", "done/0"),
+    set("", "null"),
+    increment("votes", -1),
+  ]
+
+  submission = Submission { client: "ann", sequence: 0, base: 4, ops }
+  text = `{"client":"ann","sequence":0,"base":4,"ops":[`
+    + `{"insert":[["cards",0],{"price":1.50,"title":"Tea"}]},`
+    + `{"delete":["cards",1]},`
+    + `{"move":[["cards",0],["done",0]]},`
+    + `{"set":[[],null]},`
+    + `{"increment":[["votes"],-1]}]}`
+
+  expect json.encode_deep(submission) == text
+  expect json.decode<Submission>(text) == submission
+}
+
+test "commits and snapshots survive a trip through JSON" (commit: Commit, snapshot: Snapshot) {
+  expect json.decode<Commit>(json.encode_deep(commit)) == commit
+  expect json.decode<Snapshot>(json.encode_deep(snapshot)) == snapshot
+}
+
+test "a key that looks like a number stays a key" {
+  expect json.decode<Op>(`{"delete":["0",0]}`) == :delete([:key("0"), :index(0)])
+}
+
+test "an operation that no document could take isn't read" {
+  text = each(`{"delete":[]}`, `{"delete":[-1]}`, `{"delete":[1.5]}`, `{"move":[[0],[]]}`)
+  expect json.decode<Op>(text) fails json.Error { .. }
+}
