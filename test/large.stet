@@ -1,0 +1,46 @@
+// Runs large documents and long histories through the built package, and prints how long each
+// takes.
+
+import treeot { Client, Fields, Op, Path, Server, Step, Value }
+
+data Diverged {}
+
+fn numbers(count: Size) -> Value { :list(List.filled_by(count, n => Value.from_int(n))) }
+
+// Ann makes one commit for each of her operations, while Bo makes all of his offline.
+fn merge(label: Str, take document: Value, anns: [Op], bos: [Op]) {
+  started = Clock.monotonic()
+  var server = Server.new(document)
+  var ann = Client.new("ann", server.snapshot()), bo = Client.new("bo", server.snapshot())
+  for op in anns {
+    ann.apply(op)
+    _ = ann.receive(server.submit(ann.next_submission() else fail Diverged {}).commit)
+  }
+
+  for op in bos { bo.apply(op) }
+  _ = ann.receive(server.submit(bo.next_submission() else fail Diverged {}).commit)
+  for commit in server.commits_after(0) { _ = bo.receive(commit) }
+
+  if ann.document != server.document or bo.document != server.document { fail Diverged {} }
+  Console.print("{label}: {Clock.monotonic() - started}")
+}
+
+fn shuffles(count: Size, stride: Size) -> List<Op> {
+  List.filled_by(count, n => treeot.move([:index(n * stride % 9973)], [:index(n * 31 % 9973)]))
+}
+
+fn main() {
+  merge("1,000 moves against 1,000", numbers(10_000), shuffles(1000, 7), shuffles(1000, 11))
+  merge("one move against 100,000", numbers(10_000), shuffles(100_000, 7), shuffles(1, 11))
+
+  paste = treeot.insert([:index(0)], numbers(1_000_000))
+  merge("a million pasted numbers against 1,000 moves", numbers(10_000), shuffles(1000, 7), [paste])
+
+  wide = Value.map(Fields.of(List.filled_by(100_000, n => ("key {n}", Value.null))))
+  renames = List.filled_by(1000, n => treeot.move([:key("key {n}")], [:key("new {n}")]))
+  merge("1,000 renames in a map of 100,000", wide, renames, [treeot.set([:key("key 9")], :null)])
+
+  deep = Value.from_json("[".repeat(2000) + "0" + "]".repeat(2000), max_depth: 2000)
+  vote = treeot.increment(List.filled(2000, Step.index(0)), 1)
+  merge("increments 2,000 levels down", deep, [vote], [vote])
+}
