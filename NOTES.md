@@ -18,3 +18,19 @@ SPEC.md leaves these open. Each has the answer that the package gives today.
 5. Moving things around never duplicates anything, and never loses what nobody deleted.
 6. My edits count once, however often the network repeats them.
 7. An edit that's refused changes nothing.
+
+## Other rules
+- If both the place that a value was moved from and the place that it was moved to are deleted, the
+  value is lost with them. That can happen when a move is dropped, and its author had gone on to
+  delete the list that it came from.
+- When a move is taken back, its author's later edits to that value follow it back. An edit of theirs
+  that needed the key which it had left is dropped.
+- Nobody is told that an edit which the server has already committed is later overwritten, deleted
+  or moved back. They just see that happen.
+- A client that's further behind than the server's history has to start again from a snapshot, and
+  can't find out whether its last submission was committed.
+- A map lists its keys in the order of their bytes. A number with a point or an exponent is kept as
+  it was written, and can't be incremented.
+- JSON is read to 100 levels, and integers to 5,000 digits, which are the standard library's limits.
+  `Value.from_json` takes a greater depth. Operations themselves have no limit on depth, other than
+  the stack.

@@ -1,3 +1,78 @@
 # treeot
 
-Operational transformation for nested maps and lists.
+Operational transformation for nested maps and lists. When two people edit a document at once, it
+rewrites each one's operations so that they still mean the same thing after the other's, and every
+copy ends up identical. It has the bookkeeping for a central server and its clients, and leaves the
+network and the disk to you.
+
+Add it to a project with `stet add DIR you/treeot`, where DIR is this folder.
+
+```stet
+import you/treeot { Value }
+
+fn main() {
+  var board = Value.from_json(`["To do", "Maybe", "Done"]`)
+  anns = treeot.delete([:index(1)])
+  bos = treeot.set([:index(2)], :text("Shipped"))
+
+  (_, bos_after_anns) = treeot.transform(anns, bos)
+  treeot.apply(edit board, anns)
+  treeot.apply_all(edit board, bos_after_anns.ops())
+  Console.print(board.to_json())  // ["To do","Shipped"]
+}
+```
+
+demo/main.stet does the same kind of thing through a server and two clients.
+
+## Operations
+A document is a `Value`, which holds whatever JSON can. A path is a list of steps, each a
+`:key("title")` or an `:index(2)`.
+
+| Operation | What it does |
+|-|-|
+| `insert(at, value)` | Adds a value to a list, or under a key that the map doesn't have yet. |
+| `delete(at)` | Removes a value. |
+| `move(from, to)` | Takes a value out, and then inserts it. So `to` is the path that it has *afterward*. |
+| `set(at, value)` | Overwrites a value that's already there. |
+| `increment(at, amount)` | Adds to an integer. Integers have no limit, so this can't overflow. |
+
+`apply` and `apply_all` change a document, or else fail and leave it alone. `op.follow(path)` says
+where a value is after an operation, which keeps a cursor on it.
+
+## Transforming
+`transform(first, second)` returns each operation as it should be applied after the other. That's
+`:kept(op)`, `:dropped(reason)`, or `:repaired(repair, op)` if what the dropped one did has to be
+cleared up first. In each case, `.ops()` is what to apply. `transform_all` does the same for two
+lists of operations, and returns two batches, which have `.ops()` and `.dropped_ops()`.
+
+| When | What happens | The reason |
+|-|-|-|
+| An edit's target is deleted, or is part of what a `set` overwrites | The edit is dropped, even if it moves its target out. So is an increment of a number that's set. | `:target_gone` |
+| A value is inserted or moved into something that's deleted or overwritten | That's dropped, and a moved value stays where it was. | `:destination_gone` |
+| Both set the same value, move the same value, or fill the same key, or each moves a value into the other's | `first` wins, and `second` is dropped. | `:outranked` |
+| Both do exactly the same, other than an increment or an insert in a list | It happens once, and neither needs applying again. | `:already_done` |
+| Both put a value in the same gap of a list | Both happen, and `first`'s comes first. | |
+
+## The server and its clients
+The server gives priority to whatever reached it first. `Snapshot`, `Submission` and `Commit` are
+the messages, which `json.encode_deep` writes and `json.decode` reads. They may be repeated,
+reordered or lost.
+
+| When | Call |
+|-|-|
+| Someone joins | `Client.new(id, server.snapshot())`, with an id that's never been used |
+| They edit | `client.apply(op)`, and send `client.next_submission()` if there is one |
+| The server gets a submission | `server.submit(submission)`, and send the receipt's commit to every client, its author too |
+| A client gets a commit | `client.receive(commit)`, which says what changed and which of its own edits were dropped. Then send `client.next_submission()` if there is one |
+| A client reconnects, times out, or fails with `:missed_commits` | Give it `server.commits_after(client.revision)`, and send `client.unconfirmed_submission()` if there is one |
+| Every client has reached a revision | `server.forget_through(revision)`, to free the history |
+| The server restarts | `Server.resume(snapshot, commits)`. Save each new commit before you send it |
+
+The server believes a submission's client id, so check that against who sent it. Merging takes time
+in proportion to the product of the two sides' operations: about a second for 1,000 against 1,000.
+
+## What's proved and what's tested
+- **Proved:** a map's keys are always in order.
+- **Tested:** every pair of edits to five small documents gives, in both orders, what a model with
+  ids in place of paths gives. Random runs of edits, and three clients on a bad network, converge
+  with each increment on its own number, once.
