@@ -2,6 +2,9 @@
 
 import json { Json }
 import ./path { ChildPath, Path, Step, after_insert, after_remove, is_below, is_within }
+import ./proof/meaning
+import ./proof/tree
+import ./proof/view { view }
 import ./value { Value }
 
 // Values are frozen so that rewriting an operation, which happens once for each concurrent one,
@@ -47,20 +50,36 @@ pub ApplyError is Shown {
 
 // Changes the document, and returns the operation that would change it back.
 pub fn apply(edit document: Value, op: Op) -> Op fails ApplyError {
+  spec expected = meaning.applied(view(old document), op)
+
+  claim expected == if succeeds { some(view(document)) } else { none }
+  claim if succeeds {
+    meaning.applied(view(document), result) == some(view(old document))
+  }
+
+  claim if fails { document == old document }
+
   match op {
     :insert(at, value) => {
       if not document.has_vacancy(at) { fail :no_vacancy }
+      proof tree.cut_undoes_put(view(document), at, view(value))
       document.insert_at(at, value)
       :delete(at)
     }
-    :delete(at) => :insert(at, Frozen.of(document.remove_at(at) else fail :no_value))
+    :delete(at) => {
+      proof tree.put_undoes_cut(view(document), at)
+      :insert(at, Frozen.of(document.remove_at(at) else fail :no_value))
+    }
     :move(from, to) => {
+      proof tree.put_undoes_cut(view(document), from)
       value = document.remove_at(from) else fail :no_value
       if not document.has_vacancy(to) {
         document.insert_at(from, value)
+        proof view.view_loses_nothing(document, old document)
         fail :no_vacancy
       }
 
+      proof tree.cut_undoes_put(view(document), to, view(value))
       document.insert_at(to, value)
       :move(to, from)
     }
@@ -73,18 +92,35 @@ pub fn apply(edit document: Value, op: Op) -> Op fails ApplyError {
 }
 
 fn overwrite(edit document: Value, at: Path, take value: Value) -> Op fails ApplyError {
+  proof {
+    tree.put_undoes_cut(view(document), at)
+    tree.cut_undoes_put(tree.cut(view(document), at), at, view(value))
+  }
+
   :set(at, Frozen.of(document.replace_at(at, value) else fail :no_value))
 }
 
 // Applies all of the operations, or else none of them.
 pub fn apply_all(edit document: Value, ops: [Op]) fails ApplyError {
+  spec expected = meaning.applied_all(view(old document), ops)
+
+  claim expected == if succeeds { some(view(document)) } else { none }
+  claim if fails { document == old document }
+
   var undos = List<Op>()
-  for op in ops {
+  for done, op in ops {
+    invariant meaning.applied_all(view(old document), ops[..done]) == some(view(document))
+    invariant meaning.undone_all(view(document), undos) == some(view(old document))
+
     undo = apply(edit document, op) catch error {
-      for undo in reverse undos {
+      proof meaning.failure_is_final(view(old document), ops, done + 1)
+      for left, undo in reverse undos {
+        invariant meaning.undone_all(view(document), undos[..left]) == some(view(old document))
+
         _ = apply(edit document, undo) catch _ { panic("what was just applied can be undone") }
       }
 
+      proof view.view_loses_nothing(document, old document)
       fail error
     }
 

@@ -4,6 +4,9 @@ import big
 import json
 import ./fields { Fields }
 import ./path { Step }
+import ./proof/node
+import ./proof/tree
+import ./proof/view { view, view_if_any }
 
 // Integers have no limit, since two increments that each fit might not fit together, and neither
 // author could have known.
@@ -24,7 +27,10 @@ pub fn Value.from_int(number: Int) -> Value { :integer(big.Integer.from_int(numb
 
 // Returns the value at a path, if there is one.
 pub fn Value.get(self, path: [Step]) -> read Value? {
+  claim view_if_any(result) == tree.get(view(self), path)
+
   if path.is_empty() { return self }
+  proof @view_of_child(path[0])
   (try @child(path[0])).get(path[1..])
 }
 
@@ -36,8 +42,14 @@ fn Value.child(self, step: Step) -> edit Value? {
   }
 }
 
+proof fn Value.view_of_child(self, step: Step) {
+  claim view_if_any(@child(step)) == node.child(view(self), step)
+}
+
 // Whether a value could be inserted so that it ends up at this path.
 internal fn Value.has_vacancy(self, path: [Step]) -> Bool {
+  claim result == tree.has_vacancy(view(self), path)
+
   [step, ..] = path else return false
   if path.size > 1 {
     return @child(step) is some(child) and child.has_vacancy(path[1..])
@@ -51,6 +63,9 @@ internal fn Value.has_vacancy(self, path: [Step]) -> Bool {
 }
 
 internal fn Value.insert_at(edit self, path: [Step], take value: Value) {
+  proved require tree.has_vacancy(view(self), path)
+  claim some(view(self)) == tree.put(view(old self), path, view(value))
+
   step = path[0]
   if path.size > 1 {
     edit child = @child(step) else panic("the path has a vacancy")
@@ -66,7 +81,16 @@ internal fn Value.insert_at(edit self, path: [Step], take value: Value) {
 
 // Takes out the value at a path that isn't empty, if there is one.
 internal fn Value.remove_at(edit self, path: [Step]) -> Value? {
+  proved require path.size > 0
+  claim view_if_any(result) == tree.get(view(old self), path)
+  claim if result is none {
+    self == old self
+  } else {
+    some(view(self)) == tree.cut(view(old self), path)
+  }
+
   step = path[0]
+  proof @view_of_child(step)
   if path.size > 1 {
     edit child = try @child(step)
     return child.remove_at(path[1..])
@@ -81,6 +105,14 @@ internal fn Value.remove_at(edit self, path: [Step]) -> Value? {
 
 // Puts a value in the place of the one at a path, and returns that one, if there is one.
 internal fn Value.replace_at(edit self, path: [Step], take value: Value) -> Value? {
+  claim view_if_any(result) == tree.get(view(old self), path)
+  claim if result is none {
+    self == old self
+  } else {
+    some(view(self)) == tree.overwrite(view(old self), path, view(value))
+  }
+
+  proof if path.size > 0 { tree.overwrite_in_stages(view(self), path, view(value)) }
   if path.is_empty() { return replace(edit self, value) }
   edit child = try @child(path[0])
   child.replace_at(path[1..], value)
@@ -92,7 +124,7 @@ pub Value is StandIn {
 
   rejection = "has an integer with too many digits"
 
-  fn from_stand_in(take tree: json.Tree) -> Value? { Value.from_tree(tree) }
+  fn from_stand_in(take parsed: json.Tree) -> Value? { Value.from_tree(parsed) }
 }
 
 fn Value.to_tree(self) -> json.Tree {
@@ -111,8 +143,8 @@ fn Value.to_tree(self) -> json.Tree {
   }
 }
 
-fn Value.from_tree(tree: json.Tree) -> Value? {
-  match tree {
+fn Value.from_tree(parsed: json.Tree) -> Value? {
+  match parsed {
     :null => :null
     :bool(truth) => :bool(truth)
     :number(number) => if Fraction.of(number) is some(fraction) {
