@@ -1,6 +1,7 @@
 // Paths, which say where a value is in a document.
 
 import json { Json }
+import ./proof/crossing { is_pushed }
 
 // One step down: to the value that has this key in a map, or this index in a list.
 pub type Step = key(Text) | index(Size)
@@ -27,6 +28,8 @@ pub fn is_below(path: [Step], outer: [Step]) -> Bool {
 // Returns what a path becomes when a value is inserted. If it ran through the index that the new
 // value takes, it's pushed along.
 pub fn after_insert(path: [Step], inserted: [Step]) -> Path {
+  claim is_pushed(path, inserted, result)
+
   var shifted = copy path
   if indexes_in_list(path, inserted) is some((own, other)) and own >= other {
     shifted[inserted.size - 1] = :index(own + 1)
@@ -37,6 +40,8 @@ pub fn after_insert(path: [Step], inserted: [Step]) -> Path {
 
 // Returns what a path becomes when a value is removed. The path can't be below that value.
 pub fn after_remove(path: [Step], removed: [Step]) -> Path {
+  claim if not is_within(path, removed) { is_pushed(result, removed, path) }
+
   var shifted = copy path
   if indexes_in_list(path, removed) is some((own, other)) and own > other {
     shifted[removed.size - 1] = :index(own - 1)
