@@ -92,11 +92,7 @@ pub fn apply(edit document: Value, op: Op) -> Op fails ApplyError {
 }
 
 fn overwrite(edit document: Value, at: Path, take value: Value) -> Op fails ApplyError {
-  proof {
-    tree.put_undoes_cut(view(document), at)
-    tree.cut_undoes_put(tree.cut(view(document), at), at, view(value))
-  }
-
+  proof tree.overwriting(view(document), at, view(value))
   :set(at, Frozen.of(document.replace_at(at, value) else fail :no_value))
 }
 

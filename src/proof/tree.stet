@@ -85,6 +85,20 @@ pub proof fn put_undoes_cut(tree: Node?, path: [Step]) {
   }
 }
 
+pub proof fn overwriting(tree: Node?, path: [Step], new: Node?) {
+  spec changed = overwrite(tree, path, new)
+
+  claim (changed is not none) == (get(tree, path) is not none and new is not none)
+  claim if changed is not none {
+    get(changed, path) == new and cut(changed, path) == cut(tree, path)
+  }
+
+  claim if changed is not none { overwrite(changed, path, get(tree, path)) == tree }
+
+  put_undoes_cut(tree, path)
+  cut_undoes_put(cut(tree, path), path, new)
+}
+
 pub proof fn get_in_stages(tree: Node?, path: [Step], rest: [Step]) {
   claim get(tree, path + rest) == get(get(tree, path), rest)
   claim if rest.size > 0 {

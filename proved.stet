@@ -1,0 +1,24 @@
+// The package's laws, each as a function that makes the real calls and is proved to return true.
+// Nothing imports this file. The lemmas that it cites are in src/proof/.
+
+import ./src/proof/following { changes_contents }
+import ./src/proof/view { view }
+import ./treeot { Op, Path, Value }
+
+// After any operation, `follow` leads to the very value that the path led to before. This holds for
+// every document, so it holds for those in which no neighbor looks the same.
+pub fn a_path_follows_its_value(document: Value, op: Op, path: Path) -> Bool {
+  claim result or (op.follow(path) is some(followed) and changes_contents(op, path, followed))
+
+  value = document.get(path) else return true
+  var changed = copy document
+  treeot.apply(edit changed, op) catch _ { return true }
+  followed = op.follow(path) else return true
+
+  proof if not changes_contents(op, path, followed) {
+    following.follows(view(document), op, path, followed, view(value))
+    if changed.get(followed) is some(found) { view.view_loses_nothing(found, value) }
+  }
+
+  changed.get(followed) == value
+}
