@@ -2,8 +2,33 @@
 // Nothing imports this file. The lemmas that it cites are in src/proof/.
 
 import ./src/proof/following { changes_contents }
+import ./src/proof/meaning
 import ./src/proof/view { view }
+import ./src/transform
 import ./treeot { Op, Path, Value }
+
+// If two operations each fit a document, then each one's transformed form fits after the other, and
+// both orders give the same document.
+pub fn both_orders_agree(document: Value, first: Op, second: Op) -> Bool {
+  claim result
+
+  var one = copy document, another = copy document
+  treeot.apply(edit one, first) catch _ { return true }
+  treeot.apply(edit another, second) catch _ { return true }
+
+  (new_first, new_second) = treeot.transform(first, second)
+  proof {
+    transform.transform_converges(view(document), first, second)
+    meaning.applying_its_ops(view(one), new_second)
+    meaning.applying_its_ops(view(another), new_first)
+  }
+
+  treeot.apply_all(edit one, new_second.ops()) catch _ { return false }
+  treeot.apply_all(edit another, new_first.ops()) catch _ { return false }
+
+  proof view.view_loses_nothing(one, another)
+  one == another
+}
 
 // After any operation, `follow` leads to the very value that the path led to before. This holds for
 // every document, so it holds for those in which no neighbor looks the same.

@@ -1,6 +1,6 @@
 // Rewrites two operations that were made on the same document, so that each can follow the other.
 
-part proof/rearranging
+part proof/converging, proof/rearranging
 
 import ./op { Op }
 import ./path { Path, Step, after_insert, after_remove, indexes_in_list, is_below, is_within }

@@ -1,6 +1,7 @@
 // What each operation means, in terms of Nodes.
 
 import ../op { Op }
+import ../transform { Transformed }
 import ./node { Node }
 import ./tree { cut, get, overwrite, put }
 import ./view { view }
@@ -24,6 +25,29 @@ pub spec fn plus(number: Node?, amount: Int) -> Node? {
 pub spec fn applied_all(before: Node?, ops: [Op]) -> Node? {
   last = ops.last() else return before
   applied(applied_all(before, ops[..ops.size - 1]), last)
+}
+
+pub spec fn applied_transformed(before: Node?, transformed: Transformed) -> Node? {
+  match transformed {
+    :kept(op) => applied(before, op)
+    :repaired(repair, op) => applied(applied(before, repair), op)
+    :dropped(_) => before
+  }
+}
+
+pub proof fn applying_its_ops(before: Node?, transformed: Transformed) {
+  claim applied_all(before, transformed.ops()) == applied_transformed(before, transformed)
+}
+
+// Whether each operation's new form fits after the other operation, and both give the same tree.
+pub spec fn converges(
+  before: Node?,
+  first: Op,
+  second: Op,
+  new: (Transformed, Transformed),
+) -> Bool {
+  merged = applied_transformed(applied(before, first), new.1)
+  merged is not none and merged == applied_transformed(applied(before, second), new.0)
 }
 
 // Like `applied_all`, but from the last operation to the first.

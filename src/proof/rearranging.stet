@@ -8,10 +8,10 @@
 part of transform
 
 import ./crossing { crosses, takes_key }
-import ./following
-import ./meaning { applied }
+import ./following { changes_contents }
+import ./meaning { applied, converges, plus }
 import ./node { Node }
-import ./tree as trees { cut, get, has_vacancy, put }
+import ./tree as trees { cut, get, has_vacancy, overwrite, put }
 import ./view { view }
 
 // Whether x and y, put in these places, end up at these paths.

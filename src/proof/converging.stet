@@ -1,0 +1,183 @@
+// Why the two orders agree, for each kind of answer that `transform` gives.
+
+part of transform
+
+// Two trees differ only in the node at this path.
+spec fn is_same_outside(one: Node?, another: Node?, path: [Step]) -> Bool {
+  get(one, path) is not none
+    and get(another, path) is not none
+    and cut(one, path) == cut(another, path)
+}
+
+proof fn put_below(tree: Node?, at: [Step], new: Node?, outer: [Step]) {
+  require is_below(at, outer), put(tree, at, new) is not none
+  claim is_same_outside(tree, put(tree, at, new), outer)
+
+  spec rest = at[outer.size..]
+  prove at == outer + rest
+  trees.get_in_stages(tree, outer, rest)
+  if outer.size > 0 {
+    trees.put_undoes_cut(tree, outer)
+    trees.put_inside(cut(tree, outer), outer, get(tree, outer), rest, new)
+    trees.cut_undoes_put(cut(tree, outer), outer, put(get(tree, outer), rest, new))
+  }
+}
+
+proof fn cut_below(tree: Node?, at: [Step], outer: [Step]) {
+  require is_below(at, outer), cut(tree, at) is not none
+  claim is_same_outside(tree, cut(tree, at), outer)
+
+  trees.put_undoes_cut(tree, at)
+  put_below(cut(tree, at), at, get(tree, at), outer)
+}
+
+proof fn overwrite_within(tree: Node?, at: [Step], new: Node?, outer: [Step]) {
+  require is_within(at, outer), overwrite(tree, at, new) is not none
+  claim is_same_outside(tree, overwrite(tree, at, new), outer)
+
+  if at == outer {
+    trees.overwriting(tree, at, new)
+  } else {
+    cut_below(tree, at, outer)
+    put_below(cut(tree, at), at, new, outer)
+  }
+}
+
+// A move can be taken back, redirected, or finished off by a delete.
+proof fn after_move(document: Node?, from: [Step], to: [Step]) {
+  spec moved = put(cut(document, from), to, get(document, from))
+
+  require moved is not none
+
+  claim cut(moved, to) == cut(document, from) and get(moved, to) == get(document, from)
+  claim put(cut(moved, to), from, get(moved, to)) == document
+
+  trees.cut_undoes_put(cut(document, from), to, get(document, from))
+  trees.put_undoes_cut(document, from)
+}
+
+// Whether `rewritten`, applied after `other`, gives what `op` would have given by itself.
+spec fn prevails(document: Node?, op: Op, other: Op, rewritten: Transformed) -> Bool {
+  meaning.applied_transformed(applied(document, other), rewritten) == applied(document, op)
+}
+
+proof fn eraser_prevails(document: Node?, eraser: Op, stranded: Op, reason: Reason) {
+  require applied(document, eraser) is not none, applied(document, stranded) is not none
+  require eraser != stranded, why_stranded(stranded, eraser) returns _
+  require why_stranded(stranded, eraser) == reason
+  claim prevails(document, eraser, stranded, erase_after(eraser, stranded, reason))
+
+  if erased_path(eraser) is some(erased) {
+    match stranded {
+      :insert(at, value) => put_below(document, at, view(value), erased)
+      :delete(at) => cut_below(document, at, erased)
+      :set(at, value) => overwrite_within(document, at, view(value), erased)
+      :increment(at, amount) =>
+        overwrite_within(document, at, plus(get(document, at), amount), erased)
+      :move(from, to) => {
+        after_move(document, from, to)
+        if is_below(from, erased) {
+          cut_below(document, from, erased)
+          if is_below(to, erased) {
+            put_below(cut(document, from), to, get(document, from), erased)
+          }
+        }
+      }
+    }
+  }
+}
+
+proof fn winner_prevails(document: Node?, winner: Op, loser: Op) {
+  require applied(document, winner) is not none, applied(document, loser) is not none
+  require compete(winner, loser)
+  claim prevails(document, winner, loser, overrule(winner, loser))
+
+  match loser {
+    :insert(at, value) => trees.cut_undoes_put(document, at, view(value))
+    :move(from, to) => after_move(document, from, to)
+    :set(at, value) => trees.overwriting(document, at, view(value))
+    else => {}
+  }
+}
+
+proof fn integer_is_empty(tree: Node?, at: [Step], path: [Step]) {
+  require plus(get(tree, at), 0) is not none
+  claim if is_below(path, at) { get(tree, path) is none and not has_vacancy(tree, path) }
+
+  if is_below(path, at) {
+    prove path == at + path[at.size..]
+    trees.get_in_stages(tree, at, path[at.size..])
+  }
+}
+
+// Only another write can change an integer, as there's nothing inside it.
+proof fn integer_is_left_alone(document: Node?, at: [Step], other: Op, followed: [Step]) {
+  require plus(get(document, at), 0) is not none, applied(document, other) is not none
+  require other.follow(at) returns _, other.follow(at) == followed
+  claim if changes_contents(other, at, followed) {
+    other is :set(same, _) | :increment(same, _) and same == at
+  }
+
+  match other {
+    :insert(path, _) | :delete(path) => integer_is_empty(document, at, path)
+    :set(path, _) | :increment(path, _) => integer_is_empty(document, at, path)
+    :move(from, to) => {
+      integer_is_empty(document, at, from)
+      if not is_within(at, from) {
+        following.beside_cut(document, from, at, document)
+        integer_is_empty(cut(document, from), after_remove(at, from), to)
+      }
+    }
+  }
+}
+
+proof fn write_commutes(document: Node?, write: Op, other: Op, is_ahead: Bool) {
+  require applied(document, write) is not none, applied(document, other) is not none
+  require is_write(write), is_independent(write, other)
+  require adjusted(write, other, is_ahead) returns _, adjusted(other, write, not is_ahead) returns _
+
+  spec merged = applied(applied(document, write), adjusted(other, write, not is_ahead))
+
+  claim merged is not none
+    and merged == applied(applied(document, other), adjusted(write, other, is_ahead))
+
+  prove adjusted(other, write, not is_ahead) == other
+  if write is :set(at, value) {
+    following.follows(document, other, at, new_target(at, other), view(value))
+    trees.overwriting(applied(document, other), new_target(at, other), view(value))
+  } else if write is :increment(at, amount) {
+    spec total = plus(get(document, at), amount)
+    if other is :increment(same, more) and same == at {
+      trees.overwriting(document, at, total)
+      trees.overwriting(document, at, plus(get(document, at), more))
+      trees.overwriting(document, at, plus(total, more))
+    } else {
+      integer_is_left_alone(document, at, other, new_target(at, other))
+      following.follows(document, other, at, new_target(at, other), total)
+      trees.overwriting(applied(document, other), new_target(at, other), total)
+    }
+  }
+}
+
+pub proof fn transform_converges(document: Node?, first: Op, second: Op) {
+  require applied(document, first) is not none, applied(document, second) is not none
+  require transform(first, second) returns _
+  claim converges(document, first, second, transform(first, second))
+
+  spec is_ahead = position_in_list(first) <= position_in_list(second)
+  if first == second and not adds_up(first) {
+    return
+  } else if why_stranded(first, second) is some(reason) {
+    eraser_prevails(document, second, first, reason)
+  } else if why_stranded(second, first) is some(reason) {
+    eraser_prevails(document, first, second, reason)
+  } else if compete(first, second) {
+    winner_prevails(document, first, second)
+  } else if is_write(first) {
+    write_commutes(document, first, second, is_ahead)
+  } else if is_write(second) {
+    write_commutes(document, second, first, not is_ahead)
+  } else {
+    rearrangements_commute(document, first, second, is_ahead)
+  }
+}
