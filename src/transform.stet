@@ -3,6 +3,7 @@
 part proof/converging, proof/rearranging
 
 import ./op { Op }
+import ./proof/intent { is_faithful }
 import ./path { Path, Step, after_insert, after_remove, indexes_in_list, is_below, is_within }
 
 // What's left of an operation once a concurrent one has happened.
@@ -35,6 +36,13 @@ pub fn Transformed.ops(self) -> List<Op> {
 // Returns `first` as it should be applied after `second`, and `second` as it should be applied
 // after `first`. If they compete, `first` wins.
 pub fn transform(first: Op, second: Op) -> (Transformed, Transformed) {
+  claim is_faithful(first, second, result.0), is_faithful(second, first, result.1)
+  claim result.0 is not :dropped(:outranked)
+  claim if first != second { result is not (:dropped(_), :dropped(_)) }
+
+  // Only an index of 2^56, which no document has, can overflow as it's shifted.
+  claim never panics except [after_insert, "deep values"]
+
   if first == second and not adds_up(first) {
     (:dropped(:already_done), :dropped(:already_done))
   } else if why_stranded(first, second) is some(reason) {
