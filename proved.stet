@@ -18,11 +18,27 @@ pub fn both_orders_agree(document: Value, first: Op, second: Op) -> Bool {
 
   (new_first, new_second) = treeot.transform(first, second)
   proof {
-    transform.transform_converges(view(document), first, second)
+    transform.transform_always_converges(first, second)
     meaning.applying_its_ops(view(one), new_second)
     meaning.applying_its_ops(view(another), new_first)
   }
 
+  treeot.apply_all(edit one, new_second.ops()) catch _ { return false }
+  treeot.apply_all(edit another, new_first.ops()) catch _ { return false }
+
+  proof view.view_loses_nothing(one, another)
+  one == another
+}
+
+// The same, for two runs of operations.
+pub fn both_orders_of_runs_agree(document: Value, first: [Op], second: [Op]) -> Bool {
+  claim result
+
+  var one = copy document, another = copy document
+  treeot.apply_all(edit one, first) catch _ { return true }
+  treeot.apply_all(edit another, second) catch _ { return true }
+
+  (new_first, new_second) = treeot.transform_all(first, second)
   treeot.apply_all(edit one, new_second.ops()) catch _ { return false }
   treeot.apply_all(edit another, new_first.ops()) catch _ { return false }
 

@@ -1,5 +1,7 @@
 // Transforms runs of operations, and keeps track of which ones were dropped along the way.
 
+part proof/routes
+
 import ./op { Op }
 import ./transform { Reason, Transformed, transform, transform_repair }
 
@@ -17,8 +19,15 @@ data Origin { index: Size, op: Op }
 pub fn Batch.empty() -> Batch { Batch {} }
 
 pub fn Batch.of(ops: [Op]) -> Batch {
+  claim ops_of(result.entries) == ops
+
   var batch = Batch {}
-  for index, op in ops { batch.push(index, op) }
+  for index, op in ops {
+    invariant ops_of(batch.entries) == ops[..index]
+
+    batch.push(index, op)
+  }
+
   batch
 }
 
@@ -54,35 +63,72 @@ type Crossing = of_first(Entry) | of_second(Entry)
 // move of `first` may become a repair of `second`, and that a repair of `first`, and that only a
 // delete, which is never taken back.
 pub fn transform_batches(edit first: Batch, edit second: Batch) {
+  claim meaning.all_converge(
+    ops_of(old first.entries),
+    ops_of(old second.entries),
+    ops_of(first.entries),
+    ops_of(second.entries),
+  )
+
   // Both are stacks. `behind` has the backward steps that we've passed, and `ahead` has the rest.
   var behind = replace(edit first.entries, []).reversed()
-  var ahead = List<Crossing>()
-  for entry in replace(edit second.entries, []).reversed() { ahead.push(:of_second(entry)) }
+  var ahead = replace(edit second.entries, []).reversed().map(entry => Crossing.of_second(entry))
+  spec original = Route { done: [], behind, ahead }
 
   while ahead.pop() is some(crossing) {
+    invariant Route { done: second.entries, behind, ahead }.can_replace(original)
+
+    proof any_step(Route { done: second.entries, behind, ahead }, crossing)
     match take crossing {
       :of_first(entry) => behind.push(entry)
       :of_second(later) => if behind.pop() is some(earlier) {
-        (new_earlier, new_later) = if earlier.origin is none {
-          transform_repair(earlier.op, later.op)
-        } else {
-          transform(earlier.op, later.op)
-        }
-
-        for entry in take first.settle(earlier, new_earlier) { ahead.push(:of_first(entry)) }
-        for entry in reverse second.settle(later, new_later) { ahead.push(:of_second(entry)) }
+        ahead.append(cross(edit first, edit second, earlier, later))
       } else {
         second.entries.push(later)
       }
     }
   }
 
-  behind.reverse()
-  first.entries = behind
+  spec finished = Route { done: second.entries, behind, ahead }
+  proof turned_around(old first.entries, old second.entries, finished)
+  first.entries = behind.reversed()
+}
+
+// Returns the steps that replace a backward one and the forward one after it, as a stack.
+fn cross(
+  edit first: Batch,
+  edit second: Batch,
+  take earlier: Entry,
+  take later: Entry,
+) -> List<Crossing> {
+  claim is_detour(earlier, later, result)
+  claim second.entries == old second.entries
+
+  transformed = if earlier.origin is none {
+    transform_repair(earlier.op, later.op)
+  } else {
+    transform(earlier.op, later.op)
+  }
+
+  proof {
+    if earlier.origin is none {
+      transform.transform_repair_always_converges(earlier.op, later.op)
+    } else {
+      transform.transform_always_converges(earlier.op, later.op)
+    }
+
+    detours(earlier, later, transformed)
+  }
+
+  back = first.settle(earlier, transformed.0).map(entry => Crossing.of_first(entry))
+  forth = second.settle(later, transformed.1).reversed().map(entry => Crossing.of_second(entry))
+  back + forth
 }
 
 // Returns the entries that take this one's place, and makes a note if it was dropped.
 fn Batch.settle(edit self, take entry: Entry, take transformed: Transformed) -> List<Entry> {
+  claim ops_of(result) == transformed.ops() and @entries == old @entries
+
   match take transformed {
     :kept(op) => [Entry { op, origin: entry.origin }]
     :repaired(repair, op) => [
@@ -98,3 +144,5 @@ fn Batch.settle(edit self, take entry: Entry, take transformed: Transformed) -> 
     }
   }
 }
+
+spec fn ops_of(entries: [Entry]) -> [Op] { entries.map(entry => entry.op) }

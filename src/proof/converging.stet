@@ -159,7 +159,7 @@ proof fn write_commutes(document: Node?, write: Op, other: Op, is_ahead: Bool) {
   }
 }
 
-pub proof fn transform_converges(document: Node?, first: Op, second: Op) {
+proof fn transform_converges(document: Node?, first: Op, second: Op) {
   require applied(document, first) is not none, applied(document, second) is not none
   require transform(first, second) returns _
   claim converges(document, first, second, transform(first, second))
@@ -179,5 +179,56 @@ pub proof fn transform_converges(document: Node?, first: Op, second: Op) {
     write_commutes(document, second, first, not is_ahead)
   } else {
     rearrangements_commute(document, first, second, is_ahead)
+  }
+}
+
+proof fn transform_repair_converges(document: Node?, repair: Op, other: Op) {
+  require applied(document, repair) is not none, applied(document, other) is not none
+  require transform_repair(repair, other) returns _
+  claim converges(document, repair, other, transform_repair(repair, other))
+
+  if repair is :move(from, _) and other is :move(same, _) and same == from {
+    transform_converges(document, other, repair)
+  } else if repair is :move(from, to) and why_stranded(repair, other) is some(:destination_gone) {
+    // The move only changes what's erased, so it comes to the same as a delete of its value.
+    spec deletion = Op.delete(from)
+    if erased_path(other) is some(erased) {
+      put_below(cut(document, from), to, get(document, from), after_remove(erased, from))
+    }
+
+    prove adjusted(other, repair, false) == adjusted(other, deletion, false)
+    if is_write(other) {
+      write_commutes(document, other, deletion, false)
+    } else {
+      rearrangements_commute(document, other, deletion, false)
+    }
+  } else {
+    transform_converges(document, repair, other)
+  }
+}
+
+pub proof fn transform_always_converges(first: Op, second: Op) {
+  require transform(first, second) returns _
+  claim meaning.always_converges(first, second, transform(first, second))
+
+  prove every document: Node {
+    if applied(document, first) is not none and applied(document, second) is not none {
+      converges(document, first, second, transform(first, second))
+    }
+  } by {
+    transform_converges(document, first, second)
+  }
+}
+
+pub proof fn transform_repair_always_converges(repair: Op, other: Op) {
+  require transform_repair(repair, other) returns _
+  claim meaning.always_converges(repair, other, transform_repair(repair, other))
+
+  prove every document: Node {
+    if applied(document, repair) is not none and applied(document, other) is not none {
+      converges(document, repair, other, transform_repair(repair, other))
+    }
+  } by {
+    transform_repair_converges(document, repair, other)
   }
 }

@@ -50,6 +50,23 @@ pub spec fn converges(
   merged is not none and merged == applied_transformed(applied(before, second), new.0)
 }
 
+pub spec fn always_converges(first: Op, second: Op, new: (Transformed, Transformed)) -> Bool {
+  every before: Node {
+    if applied(before, first) is not none and applied(before, second) is not none {
+      converges(before, first, second, new)
+    }
+  }
+}
+
+// The same, for runs of operations.
+pub spec fn all_converge(first: [Op], second: [Op], new_first: [Op], new_second: [Op]) -> Bool {
+  every before: Node {
+    if applied_all(before, first) is some(one) and applied_all(before, second) is some(another) {
+      applied_all(one, new_second) is some(merged) and applied_all(another, new_first) == merged
+    }
+  }
+}
+
 // Like `applied_all`, but from the last operation to the first.
 pub spec fn undone_all(after: Node?, undos: [Op]) -> Node? {
   last = undos.last() else return after

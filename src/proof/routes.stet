@@ -1,0 +1,362 @@
+// Why `transform_batches` converges: each swap leaves a route between the same two documents.
+
+part of batch
+
+import ./meaning { applied, applied_all }
+import ./node { Node }
+
+// The state of the loop, as a route that goes forward through `done`, backward through `behind`,
+// and then either way through `ahead`, from the top of that stack.
+spec data Route { done: List<Entry>, behind: List<Entry>, ahead: List<Crossing> }
+
+spec fn Route.joins(self, start: Node, end: Node) -> Bool {
+  corner = applied_entries(start, @done)
+  corner is not none and any here: Node {
+    applied_stack(here, @behind) == corner and reaches(here, @ahead, end)
+  }
+}
+
+// Whether this route joins any two documents that the earlier one did.
+spec fn Route.can_replace(self, earlier: Route) -> Bool {
+  opaque
+  every start: Node {
+    every end: Node { not earlier.joins(start, end) or @joins(start, end) }
+  }
+}
+
+spec fn applied_entries(before: Node?, entries: [Entry]) -> Node? {
+  applied_all(before, ops_of(entries))
+}
+
+spec fn applied_stack(before: Node?, stack: [Entry]) -> Node? {
+  claim if before is none { result is none }
+
+  top = stack.last() else return before
+  applied_stack(applied(before, top.op), stack[..stack.size - 1])
+}
+
+// The documents that a stack of steps passes through, also as a stack.
+spec data Stops { nodes: List<Node> }
+
+spec fn reaches(here: Node, steps: [Crossing], end: Node) -> Bool {
+  opaque
+  any stops: Stops { walks(here, steps, stops, end) }
+}
+
+spec fn walks(here: Node, steps: [Crossing], stops: Stops, end: Node) -> Bool {
+  step = steps.last() else return here == end
+  next = stops.nodes.last() else return false
+  rest = Stops { nodes: stops.nodes[..stops.nodes.size - 1] }
+  is_step(here, step, next) and walks(next, steps[..steps.size - 1], rest, end)
+}
+
+spec fn is_step(here: Node, step: Crossing, next: Node) -> Bool {
+  match step {
+    :of_first(entry) => applied(next, entry.op) == here
+    :of_second(entry) => applied(here, entry.op) == next
+  }
+}
+
+proof fn reaches_by(here: Node, steps: [Crossing], stops: Stops, end: Node) {
+  require walks(here, steps, stops, end)
+  claim reaches(here, steps, end)
+}
+
+proof fn no_steps(here: Node, end: Node) {
+  claim reaches(here, [], end) == (here == end)
+
+  if here == end { reaches_by(here, [], Stops { nodes: [] }, end) }
+}
+
+proof fn add_step(here: Node, step: Crossing, next: Node, rest: [Crossing], end: Node) {
+  require is_step(here, step, next), reaches(next, rest, end)
+  claim reaches(here, rest + [step], end)
+
+  prove every stops: Stops {
+    if walks(next, rest, stops, end) { reaches(here, rest + [step], end) }
+  } by {
+    reaches_by(here, rest + [step], Stops { nodes: stops.nodes + [next] }, end)
+  }
+}
+
+proof fn take_step(here: Node, step: Crossing, rest: [Crossing], end: Node) {
+  require reaches(here, rest + [step], end)
+
+  spec can_go_on = any next: Node { is_step(here, step, next) and reaches(next, rest, end) }
+
+  claim can_go_on
+
+  prove every stops: Stops {
+    if walks(here, rest + [step], stops, end) { can_go_on }
+  } by {
+    spec last = stops.nodes.size - 1
+    reaches_by(stops.nodes[last], rest, Stops { nodes: stops.nodes[..last] }, end)
+  }
+}
+
+proof fn add_steps(here: Node, steps: [Crossing], middle: Node, rest: [Crossing], end: Node) {
+  require reaches(here, steps, middle), reaches(middle, rest, end)
+  claim reaches(here, rest + steps, end)
+  decreases steps.size
+
+  if steps.last() is some(step) {
+    spec others = steps[..steps.size - 1]
+    prove steps == others + [step] and rest + steps == rest + others + [step]
+    take_step(here, step, others, middle)
+    prove every next: Node {
+      if is_step(here, step, next) and reaches(next, others, middle) {
+        reaches(here, rest + steps, end)
+      }
+    } by {
+      add_steps(next, others, middle, rest, end)
+      add_step(here, step, next, rest + others, end)
+    }
+  } else {
+    no_steps(here, middle)
+  }
+}
+
+spec fn backward(entries: [Entry]) -> [Crossing] { entries.map(entry => Crossing.of_first(entry)) }
+
+spec fn forward(entries: [Entry]) -> [Crossing] {
+  entries.reversed().map(entry => Crossing.of_second(entry))
+}
+
+// A run of operations can be walked either way.
+proof fn walking(start: Node, entries: [Entry], end: Node) {
+  require applied_entries(start, entries) == end
+  claim reaches(end, backward(entries), start) and reaches(start, forward(entries), end)
+  decreases entries.size
+
+  if entries.last() is some(last) {
+    spec others = entries[..entries.size - 1]
+    one_more_entry(start, others, last)
+    prove entries == others + [last]
+    if applied_entries(start, others) is some(middle) {
+      walking(start, others, middle)
+      add_step(end, :of_first(last), middle, backward(others), start)
+      no_steps(end, end)
+      add_step(middle, :of_second(last), end, [], end)
+      add_steps(start, forward(others), middle, [:of_second(last)], end)
+      prove forward(entries) == [Crossing.of_second(last)] + forward(others)
+    }
+  } else {
+    no_steps(start, end)
+  }
+}
+
+proof fn one_more_entry(start: Node?, entries: [Entry], last: Entry) {
+  claim applied_entries(start, entries + [last])
+    == applied(applied_entries(start, entries), last.op)
+}
+
+proof fn stack_in_order(start: Node?, entries: [Entry]) {
+  claim applied_stack(start, entries.reversed()) == applied_entries(start, entries)
+
+  if entries.last() is some(last) {
+    spec others = entries[..entries.size - 1]
+    prove entries == others + [last] and entries.reversed() == [last] + others.reversed()
+    stack_in_order(start, others)
+    one_more_entry(start, others, last)
+    bottom_comes_last(start, last, others.reversed())
+  }
+}
+
+proof fn bottom_comes_last(start: Node?, bottom: Entry, stack: [Entry]) {
+  claim applied_stack(start, [bottom] + stack) == applied(applied_stack(start, stack), bottom.op)
+
+  if stack.last() is some(top) {
+    bottom_comes_last(applied(start, top.op), bottom, stack[..stack.size - 1])
+  }
+}
+
+// The three things that the loop can do.
+
+proof fn stepping_back(route: Route, entry: Entry) {
+  spec before = Route { ..route, ahead: route.ahead + [:of_first(entry)] }
+
+  claim Route { ..route, behind: route.behind + [entry] }.can_replace(before)
+
+  prove every here: Node {
+    every end: Node {
+      if reaches(here, before.ahead, end) {
+        any next: Node {
+          applied_stack(next, route.behind + [entry]) == applied_stack(here, route.behind)
+            and reaches(next, route.ahead, end)
+        }
+      }
+    }
+  } by {
+    take_step(here, :of_first(entry), route.ahead, end)
+  }
+}
+
+proof fn stepping_forward(done: [Entry], ahead: [Crossing], entry: Entry) {
+  spec before = Route { done, behind: [], ahead: ahead + [:of_second(entry)] }
+  spec after = Route { done: done + [entry], behind: [], ahead }
+
+  claim after.can_replace(before)
+
+  prove every start: Node {
+    every end: Node {
+      if before.joins(start, end) { after.joins(start, end) }
+    }
+  } by {
+    one_more_entry(start, done, entry)
+    if applied_entries(start, done) is some(here) { take_step(here, :of_second(entry), ahead, end) }
+  }
+}
+
+// Whether these steps lead from the result of one entry to that of another, on any document.
+spec fn is_detour(earlier: Entry, later: Entry, steps: [Crossing]) -> Bool {
+  opaque
+  every here: Node {
+    if applied(here, earlier.op) is some(one) and applied(here, later.op) is some(another) {
+      reaches(one, steps, another)
+    }
+  }
+}
+
+proof fn detours(earlier: Entry, later: Entry, new: (Transformed, Transformed)) {
+  require meaning.always_converges(earlier.op, later.op, new)
+
+  claim every new_earlier: List<Entry> {
+    every new_later: List<Entry> {
+      if ops_of(new_earlier) == new.0.ops() and ops_of(new_later) == new.1.ops() {
+        is_detour(earlier, later, backward(new_earlier) + forward(new_later))
+      }
+    }
+  } by {
+    detour(earlier, later, new, new_earlier, new_later)
+  }
+}
+
+proof fn detour(
+  earlier: Entry,
+  later: Entry,
+  new: (Transformed, Transformed),
+  new_earlier: [Entry],
+  new_later: [Entry],
+) {
+  require meaning.always_converges(earlier.op, later.op, new)
+  require ops_of(new_earlier) == new.0.ops(), ops_of(new_later) == new.1.ops()
+
+  spec steps = backward(new_earlier) + forward(new_later)
+
+  claim is_detour(earlier, later, steps)
+
+  prove every here: Node {
+    if applied(here, earlier.op) is some(one) and applied(here, later.op) is some(another) {
+      reaches(one, steps, another)
+    }
+  } by {
+    meaning.applying_its_ops(applied(here, earlier.op), new.1)
+    meaning.applying_its_ops(applied(here, later.op), new.0)
+    if applied(here, earlier.op) is some(one)
+        and applied(here, later.op) is some(another)
+        and applied_entries(one, new_later) is some(merged) {
+      walking(another, new_earlier, merged)
+      walking(one, new_later, merged)
+      add_steps(one, forward(new_later), merged, backward(new_earlier), another)
+    }
+  }
+}
+
+proof fn swapping(route: Route, earlier: Entry, later: Entry, steps: [Crossing]) {
+  require is_detour(earlier, later, steps)
+
+  spec before = Route {
+    ..route,
+    behind: route.behind + [earlier],
+    ahead: route.ahead + [:of_second(later)],
+  }
+
+  claim Route { ..route, ahead: route.ahead + steps }.can_replace(before)
+
+  prove every here: Node {
+    every end: Node {
+      if reaches(here, before.ahead, end) and applied(here, earlier.op) is some(one) {
+        reaches(one, route.ahead + steps, end)
+      }
+    }
+  } by {
+    take_step(here, :of_second(later), route.ahead, end)
+    if applied(here, earlier.op) is some(one) and applied(here, later.op) is some(another) {
+      add_steps(one, steps, another, route.ahead, end)
+    }
+  }
+}
+
+// What may come of a route once its next step has been popped.
+proof fn any_step(route: Route, step: Crossing) {
+  spec before = Route { ..route, ahead: route.ahead + [step] }
+  spec others = route.behind[..max(route.behind.size - 1, 0)]
+
+  claim match step {
+    :of_first(entry) => Route { ..route, behind: route.behind + [entry] }.can_replace(before)
+    :of_second(later) => if route.behind.last() is some(earlier) {
+      every steps: List<Crossing> {
+        if is_detour(earlier, later, steps) {
+          Route { ..route, behind: others, ahead: route.ahead + steps }.can_replace(before)
+        }
+      }
+    } else {
+      Route { ..route, done: route.done + [later] }.can_replace(before)
+    }
+  }
+
+  match step {
+    :of_first(entry) => stepping_back(route, entry)
+    :of_second(later) => if route.behind.last() is some(earlier) {
+      prove route.behind == others + [earlier]
+      prove every steps: List<Crossing> {
+        if is_detour(earlier, later, steps) {
+          Route { ..route, behind: others, ahead: route.ahead + steps }.can_replace(before)
+        }
+      } by {
+        swapping(Route { ..route, behind: others }, earlier, later, steps)
+      }
+    } else {
+      stepping_forward(route.done, route.ahead, later)
+    }
+  }
+}
+
+// A route that has been turned around gives the two batches' new forms.
+proof fn turned_around(first: [Entry], second: [Entry], route: Route) {
+  require route.ahead.size == 0
+  require route.can_replace(Route { done: [], behind: first.reversed(), ahead: forward(second) })
+
+  claim meaning.all_converge(
+    ops_of(first),
+    ops_of(second),
+    ops_of(route.behind.reversed()),
+    ops_of(route.done),
+  )
+
+  prove every here: Node {
+    if applied_entries(here, first) is some(start) and applied_entries(here, second) is some(end) {
+      applied_entries(start, route.done) is some(merged)
+        and applied_stack(end, route.behind) == merged
+    }
+  } by {
+    if applied_entries(here, first) is some(start) and applied_entries(here, second) is some(end) {
+      walking(here, second, end)
+      stack_in_order(here, first)
+      prove Route { done: [], behind: first.reversed(), ahead: forward(second) }.joins(start, end)
+      prove route.joins(start, end)
+      prove every last: Node {
+        if reaches(last, [], end) { last == end }
+      } by {
+        no_steps(last, end)
+      }
+    }
+  }
+
+  prove route.behind.reversed().reversed() == route.behind
+  prove every end: Node {
+    applied_stack(end, route.behind) == applied_entries(end, route.behind.reversed())
+  } by {
+    stack_in_order(end, route.behind.reversed())
+  }
+}
