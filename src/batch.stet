@@ -19,11 +19,11 @@ data Origin { index: Size, op: Op }
 pub fn Batch.empty() -> Batch { Batch {} }
 
 pub fn Batch.of(ops: [Op]) -> Batch {
-  claim ops_of(result.entries) == ops
+  claim result.op_list() == ops
 
   var batch = Batch {}
   for index, op in ops {
-    invariant ops_of(batch.entries) == ops[..index]
+    invariant batch.op_list() == ops[..index]
 
     batch.push(index, op)
   }
@@ -43,6 +43,8 @@ pub fn Batch.dropped_ops(self) -> List<Dropped> { @dropped.sorted_by(dropped => 
 
 // Like `dropped_ops`, but each is only returned once.
 internal fn Batch.take_dropped(edit self) -> List<Dropped> {
+  claim @entries == old @entries
+
   dropped = @dropped_ops()
   @dropped.clear()
   dropped
@@ -64,10 +66,10 @@ type Crossing = of_first(Entry) | of_second(Entry)
 // delete, which is never taken back.
 pub fn transform_batches(edit first: Batch, edit second: Batch) {
   claim meaning.all_converge(
-    ops_of(old first.entries),
-    ops_of(old second.entries),
-    ops_of(first.entries),
-    ops_of(second.entries),
+    old first.op_list(),
+    old second.op_list(),
+    first.op_list(),
+    second.op_list(),
   )
 
   // Both are stacks. `behind` has the backward steps that we've passed, and `ahead` has the rest.
@@ -144,5 +146,8 @@ fn Batch.settle(edit self, take entry: Entry, take transformed: Transformed) -> 
     }
   }
 }
+
+// The same as `ops`, for claims.
+internal spec fn Batch.op_list(self) -> [Op] { ops_of(@entries) }
 
 spec fn ops_of(entries: [Entry]) -> [Op] { entries.map(entry => entry.op) }

@@ -4,6 +4,9 @@
 import ./batch { Batch, Dropped, transform_batches }
 import ./messages { Commit, Snapshot, Submission }
 import ./op { ApplyError, Op, apply, apply_all }
+import ./proof/meaning { applied_all }
+import ./proof/node { Node }
+import ./proof/view { view }
 import ./value { Value }
 
 // The document is the server's at `revision`, followed by what's been sent, and then what's
@@ -38,11 +41,18 @@ pub ClientError is Shown {
 
 // No two Clients of a document may have the same id, so choose a new one after a restart too.
 pub fn Client.new(id: Str, take snapshot: Snapshot) -> Client {
+  claim result.is_based_on(view(snapshot.document))
+
   Client { id, document: snapshot.document, revision: snapshot.revision }
 }
 
 // Makes an edit, and keeps it for the next submission. If it fails, nothing changes.
 pub fn Client.apply(edit self, op: Op) fails ApplyError {
+  claim if fails { self == old self }
+  claim every base: Node {
+    if (old self).is_based_on(base) { @is_based_on(base) }
+  }
+
   _ = apply(edit @document, op)
   @waiting.push(@edits_made, op)
   @edits_made += 1
@@ -51,6 +61,10 @@ pub fn Client.apply(edit self, op: Op) fails ApplyError {
 // Returns the edits to send now. That's none if there aren't any, or if the last submission's
 // commit hasn't come back yet, so ask again after each edit and each commit.
 pub fn Client.next_submission(edit self) -> Submission? {
+  claim every base: Node {
+    if (old self).is_based_on(base) { @is_based_on(base) }
+  }
+
   if @sent is not none or @waiting.is_empty() { return none }
   @sent = replace(edit @waiting, Batch.empty())
   @unconfirmed_submission()
@@ -63,11 +77,35 @@ pub fn Client.unconfirmed_submission(self) -> Submission? {
 }
 
 // Whether every edit has been committed or dropped.
-pub fn Client.is_settled(self) -> Bool { @sent is none and @waiting.is_empty() }
+pub fn Client.is_settled(self) -> Bool {
+  claim every base: Node {
+    if result and @is_based_on(base) { view(@document) == base }
+  }
+
+  @sent is none and @waiting.is_empty()
+}
 
 // Takes in the server's next commit. One that's been received before is ignored. If this fails,
 // nothing changes.
 pub fn Client.receive(edit self, commit: Commit) -> Update fails ClientError {
+  claim if fails or commit.revision <= old @revision { self == old self }
+  claim if succeeds {
+    applied_all(view(old @document), result.applied) == some(view(@document))
+  }
+
+  // The client keeps up with the server, whatever edits of its own it has.
+  claim every base: Node {
+    if (old self).is_based_on(base)
+        and commit.revision == old @revision + 1
+        and applied_all(base, commit.ops) is some(next) {
+      if succeeds {
+        @is_based_on(next) and @revision == commit.revision
+      } else {
+        commit.client == @id
+      }
+    }
+  }
+
   if commit.revision <= @revision { return Update {} }
   if commit.revision > @revision + 1 { fail :missed_commits }
 
@@ -87,15 +125,33 @@ fn Client.confirm(edit self, commit: Commit) -> Update fails ClientError {
 }
 
 fn Client.merge(edit self, ops: [Op]) -> Update fails ClientError {
+  claim every base: Node {
+    if (old self).is_based_on(base) and applied_all(base, ops) is some(next) {
+      succeeds and @is_based_on(next)
+    }
+  }
+
   // These are copies, so that nothing has changed if the commit turns out not to fit.
-  var incoming = Batch.of(ops), sent = @sent else Batch.empty(), waiting = copy @waiting
-  transform_batches(edit incoming, edit sent)
+  var incoming = Batch.of(ops), sent = copy @sent, waiting = copy @waiting
+  var dropped = List<Dropped>()
+  if edit sent is some(batch) {
+    transform_batches(edit incoming, edit batch)
+    dropped = batch.take_dropped()
+  }
+
   transform_batches(edit incoming, edit waiting)
+  dropped.append(waiting.take_dropped())
   applied = incoming.ops()
   apply_all(edit @document, applied) catch error { fail :does_not_apply(error) }
 
-  dropped = sent.take_dropped() + waiting.take_dropped()
-  if @sent is not none { @sent = sent }
+  @sent = sent
   @waiting = waiting
   Update { applied, dropped }
+}
+
+// Whether the document is this one, followed by the edits that the server hasn't confirmed.
+spec fn Client.is_based_on(self, base: Node) -> Bool {
+  sent_ops = if @sent is some(sent) { sent.op_list() } else { [] }
+  applied_all(base, sent_ops) is some(with_sent)
+    and applied_all(with_sent, @waiting.op_list()) == some(view(@document))
 }

@@ -6,6 +6,8 @@ import ./batch { Batch, Dropped, transform_batches }
 import ./messages { Commit, Snapshot, Submission }
 import ./op { ApplyError, Op, apply_all }
 import ./path { Step }
+import ./proof/meaning { applied_all }
+import ./proof/view { view }
 import ./value { Value }
 
 // The history has the latest commits, and ends with the one that made `revision`.
@@ -55,6 +57,25 @@ pub fn Server.snapshot(self) -> Snapshot { Snapshot { revision: @revision, docum
 // Transforms a submission past the commits that its author hadn't seen, which have priority, and
 // applies what's left. The commit should then go to every client, including its author.
 pub fn Server.submit(edit self, submission: Submission) -> Receipt fails ServerError {
+  claim if succeeds and not result.is_repeat {
+    applied_all(view(old @document), result.commit.ops) == some(view(@document))
+      and @history == old @history + [result.commit]
+      and @revision == old @revision + 1
+      and result.commit.revision == @revision
+      and result.commit.client == submission.client
+  } else {
+    self == old self
+  }
+
+  // It's never committed if its author has a commit that came after its base.
+  claim if succeeds and not result.is_repeat {
+    missed = old @revision - submission.base
+    0 <= missed <= old @history.size
+      and every commit in (old @history)[old @history.size - missed..] {
+        commit.client != submission.client
+      }
+  }
+
   if not submission.ops.all(has_possible_indexes) { fail :impossible_index }
 
   var batch = Batch.of(submission.ops)

@@ -23,6 +23,8 @@ pub spec fn plus(number: Node?, amount: Int) -> Node? {
 }
 
 pub spec fn applied_all(before: Node?, ops: [Op]) -> Node? {
+  claim if before is none { result is none }
+
   last = ops.last() else return before
   applied(applied_all(before, ops[..ops.size - 1]), last)
 }
