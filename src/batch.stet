@@ -22,11 +22,7 @@ pub fn Batch.of(ops: [Op]) -> Batch {
   claim result.op_list() == ops
 
   var batch = Batch {}
-  for index, op in ops {
-    invariant batch.op_list() == ops[..index]
-
-    batch.push(index, op)
-  }
+  for index, op in ops { batch.push(index, op) }
 
   batch
 }

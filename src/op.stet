@@ -66,10 +66,7 @@ pub fn apply(edit document: Value, op: Op) -> Op fails ApplyError {
       document.insert_at(at, value)
       :delete(at)
     }
-    :delete(at) => {
-      proof tree.put_undoes_cut(view(document), at)
-      :insert(at, Frozen.of(document.remove_at(at) else fail :no_value))
-    }
+    :delete(at) => :insert(at, Frozen.of(document.remove_at(at) else fail :no_value))
     :move(from, to) => {
       proof tree.put_undoes_cut(view(document), from)
       value = document.remove_at(from) else fail :no_value
@@ -109,7 +106,6 @@ pub fn apply_all(edit document: Value, ops: [Op]) fails ApplyError {
     invariant meaning.undone_all(view(document), undos) == some(view(old document))
 
     undo = apply(edit document, op) catch error {
-      proof meaning.failure_is_final(view(old document), ops, done + 1)
       for left, undo in reverse undos {
         invariant meaning.undone_all(view(document), undos[..left]) == some(view(old document))
 

@@ -4,7 +4,6 @@ import big
 import json
 import ./fields { Fields }
 import ./path { Step }
-import ./proof/node
 import ./proof/tree
 import ./proof/view { view, view_if_any }
 
@@ -30,7 +29,6 @@ pub fn Value.get(self, path: [Step]) -> read Value? {
   claim view_if_any(result) == tree.get(view(self), path)
 
   if path.is_empty() { return self }
-  proof @view_of_child(path[0])
   (try @child(path[0])).get(path[1..])
 }
 
@@ -40,10 +38,6 @@ fn Value.child(self, step: Step) -> edit Value? {
     :map(fields) => if step is :key(key) { fields.get(key) } else { none }
     else => none
   }
-}
-
-proof fn Value.view_of_child(self, step: Step) {
-  claim view_if_any(@child(step)) == node.child(view(self), step)
 }
 
 // Whether a value could be inserted so that it ends up at this path.
@@ -90,7 +84,6 @@ internal fn Value.remove_at(edit self, path: [Step]) -> Value? {
   }
 
   step = path[0]
-  proof @view_of_child(step)
   if path.size > 1 {
     edit child = try @child(step)
     return child.remove_at(path[1..])

@@ -14,7 +14,6 @@ proof fn put_below(tree: Node?, at: [Step], new: Node?, outer: [Step]) {
   claim is_same_outside(tree, put(tree, at, new), outer)
 
   spec rest = at[outer.size..]
-  prove at == outer + rest
   trees.get_in_stages(tree, outer, rest)
   if outer.size > 0 {
     trees.put_undoes_cut(tree, outer)
@@ -35,6 +34,7 @@ proof fn overwrite_within(tree: Node?, at: [Step], new: Node?, outer: [Step]) {
   require is_within(at, outer), overwrite(tree, at, new) is not none
   claim is_same_outside(tree, overwrite(tree, at, new), outer)
 
+  // An overwrite further down is a removal and an insertion, which are both below `outer`.
   if at == outer {
     trees.overwriting(tree, at, new)
   } else {
@@ -67,6 +67,7 @@ proof fn eraser_prevails(document: Node?, eraser: Op, stranded: Op, reason: Reas
   require why_stranded(stranded, eraser) == reason
   claim prevails(document, eraser, stranded, erase_after(eraser, stranded, reason))
 
+  // Once any repair is made, what's left of the stranded operation is all in the erased value.
   if erased_path(eraser) is some(erased) {
     match stranded {
       :insert(at, value) => put_below(document, at, view(value), erased)
@@ -92,6 +93,7 @@ proof fn winner_prevails(document: Node?, winner: Op, loser: Op) {
   require compete(winner, loser)
   claim prevails(document, winner, loser, overrule(winner, loser))
 
+  // The winner takes back, redirects or overwrites whatever the loser did.
   match loser {
     :insert(at, value) => trees.cut_undoes_put(document, at, view(value))
     :move(from, to) => after_move(document, from, to)
@@ -104,10 +106,7 @@ proof fn integer_is_empty(tree: Node?, at: [Step], path: [Step]) {
   require plus(get(tree, at), 0) is not none
   claim if is_below(path, at) { get(tree, path) is none and not has_vacancy(tree, path) }
 
-  if is_below(path, at) {
-    prove path == at + path[at.size..]
-    trees.get_in_stages(tree, at, path[at.size..])
-  }
+  if is_below(path, at) { trees.get_in_stages(tree, at, path[at.size..]) }
 }
 
 // Only another write can change an integer, as there's nothing inside it.
@@ -187,6 +186,7 @@ proof fn transform_repair_converges(document: Node?, repair: Op, other: Op) {
   require transform_repair(repair, other) returns _
   claim converges(document, repair, other, transform_repair(repair, other))
 
+  // These are the three branches of `transform_repair`.
   if repair is :move(from, _) and other is :move(same, _) and same == from {
     transform_converges(document, other, repair)
   } else if repair is :move(from, to) and why_stranded(repair, other) is some(:destination_gone) {
@@ -196,7 +196,6 @@ proof fn transform_repair_converges(document: Node?, repair: Op, other: Op) {
       put_below(cut(document, from), to, get(document, from), after_remove(erased, from))
     }
 
-    prove adjusted(other, repair, false) == adjusted(other, deletion, false)
     if is_write(other) {
       write_commutes(document, other, deletion, false)
     } else {

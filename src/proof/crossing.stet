@@ -69,6 +69,8 @@ pub proof fn puts_commute(
   if is_pushed(q, p, new_q) { pushed_by_first_step(q, p, new_q) }
   spec below_p = child(tree, p[0])
   spec below_q = child(tree, q[0])
+
+  // Each insertion is either among this node's children, or further down in one of them.
   if p.size == 1 and q.size == 1 {
     if new_p == p {
       node.insertions_commute(tree, p[0], x, q[0], new_q[0], y)
@@ -107,6 +109,8 @@ pub proof fn put_leaves_other(
   if is_pushed(p, q, new_p) { pushed_by_first_step(p, q, new_p) }
   if is_pushed(q, p, new_q) { pushed_by_first_step(q, p, new_q) }
   spec below = child(tree, new_p[0])
+
+  // The insertion is either among this node's children, or further down in one of them.
   if p.size == 1 {
     node.insertion_beside_child(tree, new_p[0], x, q[0], new_q[0], none)
   } else {
@@ -136,7 +140,6 @@ pub proof fn vacant_key_leads_nowhere(tree: Node?, vacant: [Step], path: [Step])
   }
 
   if takes_key(vacant, path) {
-    prove path == vacant + path[vacant.size..]
     trees.vacant_key_is_empty(tree, vacant)
     trees.get_in_stages(tree, vacant, path[vacant.size..])
   }

@@ -1,7 +1,7 @@
 // A path that's followed through an operation leads to the same node as before.
 
 import ../op { Op }
-import ../path { Step, after_insert, after_remove, is_below, is_within }
+import ../path { Step, after_remove, is_below, is_within }
 import ./crossing { is_pushed, takes_key }
 import ./meaning { applied, plus }
 import ./node { Node }
@@ -36,7 +36,6 @@ pub proof fn follows(tree: Node?, op: Op, before: [Step], after: [Step], new: No
     :move(from, to) => if is_within(before, from) {
       spec rest = before[from.size..]
       spec changed = overwrite(get(tree, from), rest, new)
-      prove before == from + rest
       trees.put_undoes_cut(tree, from)
       inside_put(cut(tree, from), from, get(tree, from), rest, new)
       inside_put(cut(tree, from), to, get(tree, from), rest, new)
@@ -49,7 +48,6 @@ pub proof fn follows(tree: Node?, op: Op, before: [Step], after: [Step], new: No
     :set(at, value) => beside_overwrite(tree, at, view(value), before, new)
     :increment(at, amount) => {
       if is_below(before, at) {
-        prove before == at + before[at.size..]
         trees.get_in_stages(tree, at, before[at.size..])
       } else {
         beside_overwrite(tree, at, plus(get(tree, at), amount), before, new)
@@ -72,6 +70,7 @@ pub proof fn beside_put(
   claim get(put(tree, at, x), pushed) == get(tree, path)
   claim overwrite(put(tree, at, x), pushed, new) == put(overwrite(tree, path, new), at, x)
 
+  // With the node at `path` taken out, these are two insertions, which commute.
   spec gap = after_remove(at, path)
   spec rest = cut(tree, path)
   crossing.crossing_of_gap_and_node(at, path, pushed)
@@ -92,6 +91,7 @@ pub proof fn beside_cut(tree: Node?, at: [Step], path: [Step], new: Node?) {
   claim cut(overwrite(tree, path, new), at) == overwrite(cut(tree, at), pulled, new)
   claim get(overwrite(tree, path, new), at) == get(tree, at)
 
+  // A removal is an insertion in reverse.
   trees.put_undoes_cut(tree, at)
   trees.overwriting(tree, path, new)
   beside_put(cut(tree, at), at, get(tree, at), pulled, path, new)
@@ -117,6 +117,7 @@ pub proof fn inside_put(tree: Node?, at: [Step], x: Node?, rest: [Step], new: No
   claim rest.size == 0 or cut(put(tree, at, x), at + rest) == put(tree, at, cut(x, rest))
   claim overwrite(put(tree, at, x), at + rest, new) == put(tree, at, overwrite(x, rest, new))
 
+  // An overwrite is a removal and an insertion, and both happen inside x.
   trees.cut_undoes_put(tree, at, x)
   trees.get_in_stages(put(tree, at, x), at, rest)
   if cut(x, rest) is not none {

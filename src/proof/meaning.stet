@@ -74,8 +74,3 @@ pub spec fn undone_all(after: Node?, undos: [Op]) -> Node? {
   last = undos.last() else return after
   undone_all(applied(after, last), undos[..undos.size - 1])
 }
-
-pub proof fn failure_is_final(before: Node?, ops: [Op], count: Int) {
-  require 0 <= count <= ops.size, applied_all(before, ops[..count]) is none
-  claim applied_all(before, ops) is none
-}

@@ -81,17 +81,6 @@ pub spec fn without_child(parent: Node?, step: Step) -> Node? {
   }
 }
 
-pub proof fn removal_undoes_insertion(node: Node?, step: Step, new: Node?) {
-  require with_new_child(node, step, new) is not none
-  claim child(with_new_child(node, step, new), step) == new
-  claim without_child(with_new_child(node, step, new), step) == node
-}
-
-pub proof fn insertion_undoes_removal(node: Node?, step: Step) {
-  require child(node, step) is not none
-  claim with_new_child(without_child(node, step), step, child(node, step)) == node
-}
-
 pub proof fn replacing(node: Node?, step: Step, new: Node?, other: Step, newer: Node?) {
   spec changed = with_child(node, step, new)
   claim with_child(node, step, child(node, step))
@@ -151,10 +140,4 @@ pub proof fn insertions_commute(
       and with_new_child(node, step, other) is not none {
     both is not none
   }
-}
-
-pub proof fn replacing_new_child(node: Node?, step: Step, new: Node?, newer: Node?) {
-  require with_new_child(node, step, new) is not none
-  claim with_child(with_new_child(node, step, new), step, newer)
-    == with_new_child(node, step, newer)
 }

@@ -126,6 +126,7 @@ proof fn arranged_at_first(a: Op, b: Op) {
     lifted_path(a) is none or lifted_path(a) != lifted_path(b)
   claim is_arranged(origin(a, b), origin(b, a), lifted_path(a), lifted_path(b))
 
+  // Unless one value is inside the other, both are in the base.
   if lifted_path(a) is some(p)
       and lifted_path(b) is some(q)
       and not is_within(p, q)
@@ -174,11 +175,11 @@ proof fn arranged_after_both(a: Op, b: Op, is_ahead: Bool) {
   )
 }
 
-// Finds the base and the two values in a document.
 spec fn lifted_value(document: Node?, op: Op) -> Node? {
   if op is :insert(_, value) { view(value) } else { get(document, try lifted_path(op)) }
 }
 
+// Returns the base, x and y.
 spec fn taken_apart(document: Node?, a: Op, b: Op) -> (Node?, Node?, Node?) {
   rest = if lifted_path(a) is some(from) { cut(document, from) } else { document }
   x = lifted_value(document, a)
@@ -198,16 +199,15 @@ proof fn goes_back_together(document: Node?, a: Op, b: Op) {
   claim taken_apart(document, a, b) is (some(base), some(x), some(y))
     and built(base, x, y, origin(b, a), lifted_path(a)) == document
 
+  // y is still there once x is lifted, whether it's inside x, around it or apart from it.
   spec rest = if lifted_path(a) is some(from) { cut(document, from) } else { document }
   if lifted_path(a) is some(p) {
     trees.put_undoes_cut(document, p)
     if lifted_path(b) is some(q) {
       if is_within(q, p) {
-        prove q == p + q[p.size..]
         trees.get_in_stages(document, p, q[p.size..])
         trees.put_undoes_cut(get(document, p), q[p.size..])
       } else if is_within(p, q) {
-        prove p == q + p[q.size..]
         trees.get_in_stages(rest, q, p[q.size..])
       } else {
         following.beside_cut(document, p, q, document)
@@ -233,6 +233,7 @@ proof fn one_order(base: Node?, x: Node?, y: Node?, a: Op, b: Op, is_ahead: Bool
   claim applied(applied(document, a), adjusted(b, a, is_ahead))
     == built(base, y, x, a_place, destination(adjusted(b, a, is_ahead)))
 
+  // Move x, look at the result as one that's built with y last, and then move y.
   spec new_b = adjusted(b, a, is_ahead)
   moves_only_x(base, x, y, origin(b, a), a)
   if destination(a) is some(to) and origin(b, a) is some(:outside(path)) {
@@ -261,6 +262,8 @@ proof fn rearrangements_commute(document: Node?, a: Op, b: Op, is_ahead: Bool) {
   goes_back_together(document, a, b)
   arranged_at_first(a, b)
   built_either_way(base, x, y, origin(a, b), origin(b, a), lifted_path(a), lifted_path(b))
+
+  // Both orders end with the same places, which are built in one way or the other.
   one_order(base, x, y, a, b, not is_ahead)
   one_order(base, y, x, b, a, is_ahead)
   if (a_place, b_place) is (some(:outside(p)), some(:outside(q))) {

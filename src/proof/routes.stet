@@ -82,16 +82,7 @@ proof fn add_step(here: Node, step: Crossing, next: Node, rest: [Crossing], end:
 proof fn take_step(here: Node, step: Crossing, rest: [Crossing], end: Node) {
   require reaches(here, rest + [step], end)
 
-  spec can_go_on = any next: Node { is_step(here, step, next) and reaches(next, rest, end) }
-
-  claim can_go_on
-
-  prove every stops: Stops {
-    if walks(here, rest + [step], stops, end) { can_go_on }
-  } by {
-    spec last = stops.nodes.size - 1
-    reaches_by(stops.nodes[last], rest, Stops { nodes: stops.nodes[..last] }, end)
-  }
+  claim any next: Node { is_step(here, step, next) and reaches(next, rest, end) }
 }
 
 proof fn add_steps(here: Node, steps: [Crossing], middle: Node, rest: [Crossing], end: Node) {
@@ -101,8 +92,6 @@ proof fn add_steps(here: Node, steps: [Crossing], middle: Node, rest: [Crossing]
 
   if steps.last() is some(step) {
     spec others = steps[..steps.size - 1]
-    prove steps == others + [step] and rest + steps == rest + others + [step]
-    take_step(here, step, others, middle)
     prove every next: Node {
       if is_step(here, step, next) and reaches(next, others, middle) {
         reaches(here, rest + steps, end)
@@ -111,8 +100,6 @@ proof fn add_steps(here: Node, steps: [Crossing], middle: Node, rest: [Crossing]
       add_steps(next, others, middle, rest, end)
       add_step(here, step, next, rest + others, end)
     }
-  } else {
-    no_steps(here, middle)
   }
 }
 
@@ -130,15 +117,11 @@ proof fn walking(start: Node, entries: [Entry], end: Node) {
 
   if entries.last() is some(last) {
     spec others = entries[..entries.size - 1]
-    one_more_entry(start, others, last)
-    prove entries == others + [last]
     if applied_entries(start, others) is some(middle) {
       walking(start, others, middle)
       add_step(end, :of_first(last), middle, backward(others), start)
-      no_steps(end, end)
       add_step(middle, :of_second(last), end, [], end)
       add_steps(start, forward(others), middle, [:of_second(last)], end)
-      prove forward(entries) == [Crossing.of_second(last)] + forward(others)
     }
   } else {
     no_steps(start, end)
@@ -155,9 +138,7 @@ proof fn stack_in_order(start: Node?, entries: [Entry]) {
 
   if entries.last() is some(last) {
     spec others = entries[..entries.size - 1]
-    prove entries == others + [last] and entries.reversed() == [last] + others.reversed()
     stack_in_order(start, others)
-    one_more_entry(start, others, last)
     bottom_comes_last(start, last, others.reversed())
   }
 }
@@ -251,12 +232,10 @@ proof fn detour(
     }
   } by {
     meaning.applying_its_ops(applied(here, earlier.op), new.1)
-    meaning.applying_its_ops(applied(here, later.op), new.0)
     if applied(here, earlier.op) is some(one)
         and applied(here, later.op) is some(another)
         and applied_entries(one, new_later) is some(merged) {
       walking(another, new_earlier, merged)
-      walking(one, new_later, merged)
       add_steps(one, forward(new_later), merged, backward(new_earlier), another)
     }
   }
@@ -280,7 +259,6 @@ proof fn swapping(route: Route, earlier: Entry, later: Entry, steps: [Crossing])
       }
     }
   } by {
-    take_step(here, :of_second(later), route.ahead, end)
     if applied(here, earlier.op) is some(one) and applied(here, later.op) is some(another) {
       add_steps(one, steps, another, route.ahead, end)
     }
@@ -347,16 +325,11 @@ proof fn turned_around(first: [Entry], second: [Entry], route: Route) {
       prove route.joins(start, end)
       prove every last: Node {
         if reaches(last, [], end) { last == end }
-      } by {
-        no_steps(last, end)
       }
     }
   }
 
-  prove route.behind.reversed().reversed() == route.behind
   prove every end: Node {
     applied_stack(end, route.behind) == applied_entries(end, route.behind.reversed())
-  } by {
-    stack_in_order(end, route.behind.reversed())
   }
 }

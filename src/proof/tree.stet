@@ -48,13 +48,6 @@ pub proof fn overwrite_in_stages(tree: Node?, path: [Step], new: Node?) {
   spec inner = child(tree, path[0])
 
   claim overwrite(tree, path, new) == with_child(tree, path[0], overwrite(inner, path[1..], new))
-
-  if inner is not none and path.size == 1 {
-    node.insertion_undoes_removal(tree, path[0])
-    node.replacing_new_child(without_child(tree, path[0]), path[0], inner, new)
-  } else {
-    node.replacing(tree, path[0], cut(inner, path[1..]), path[0], overwrite(inner, path[1..], new))
-  }
 }
 
 pub proof fn cut_undoes_put(tree: Node?, path: [Step], new: Node?) {
@@ -62,27 +55,13 @@ pub proof fn cut_undoes_put(tree: Node?, path: [Step], new: Node?) {
 
   claim if grown is not none { get(grown, path) == new and cut(grown, path) == tree }
 
-  if grown is none { return }
-  if path.size == 1 {
-    node.removal_undoes_insertion(tree, path[0], new)
-  } else {
-    spec inner = child(tree, path[0])
-    cut_undoes_put(inner, path[1..], new)
-    node.replacing(tree, path[0], put(inner, path[1..], new), path[0], inner)
-  }
+  if path.size > 1 { cut_undoes_put(child(tree, path[0]), path[1..], new) }
 }
 
 pub proof fn put_undoes_cut(tree: Node?, path: [Step]) {
   claim if cut(tree, path) is not none { put(cut(tree, path), path, get(tree, path)) == tree }
 
-  if cut(tree, path) is none { return }
-  if path.size == 1 {
-    node.insertion_undoes_removal(tree, path[0])
-  } else {
-    spec inner = child(tree, path[0])
-    put_undoes_cut(inner, path[1..])
-    node.replacing(tree, path[0], cut(inner, path[1..]), path[0], inner)
-  }
+  if path.size > 1 { put_undoes_cut(child(tree, path[0]), path[1..]) }
 }
 
 pub proof fn overwriting(tree: Node?, path: [Step], new: Node?) {
@@ -105,10 +84,7 @@ pub proof fn get_in_stages(tree: Node?, path: [Step], rest: [Step]) {
     has_vacancy(tree, path + rest) == has_vacancy(get(tree, path), rest)
   }
 
-  if path.size > 0 {
-    prove (path + rest)[1..] == path[1..] + rest
-    get_in_stages(child(tree, path[0]), path[1..], rest)
-  }
+  if path.size > 0 { get_in_stages(child(tree, path[0]), path[1..], rest) }
 }
 
 pub proof fn vacant_key_is_empty(tree: Node?, path: [Step]) {
@@ -121,20 +97,7 @@ pub proof fn put_inside(tree: Node?, path: [Step], outer: Node?, rest: [Step], i
   require rest.size > 0, put(tree, path, outer) is not none
   claim put(put(tree, path, outer), path + rest, inner) == put(tree, path, put(outer, rest, inner))
 
-  spec filled = put(outer, rest, inner)
-  prove (path + rest)[1..] == path[1..] + rest
-  if path.size == 1 {
-    node.removal_undoes_insertion(tree, path[0], outer)
-    node.replacing_new_child(tree, path[0], outer, filled)
-  } else {
-    spec below = child(tree, path[0])
-    put_inside(below, path[1..], outer, rest, inner)
-    node.replacing(
-      tree,
-      path[0],
-      put(below, path[1..], outer),
-      path[0],
-      put(below, path[1..], filled),
-    )
+  if path.size > 1 {
+    put_inside(child(tree, path[0]), path[1..], outer, rest, inner)
   }
 }
