@@ -68,11 +68,35 @@ reordered or lost.
 | Every client has reached a revision | `server.forget_through(revision)`, to free the history |
 | The server restarts | `Server.resume(snapshot, commits)`. Save each new commit before you send it |
 
-The server believes a submission's client id, so check that against who sent it. Merging takes time
-in proportion to the product of the two sides' operations: about a second for 1,000 against 1,000.
+The server believes a submission's client id, so check that against who sent it. It also sets no
+limit on sizes, so set your own for callers that you don't trust: merging takes time in proportion
+to the product of the two sides' operations, about a second for 1,000 against 1,000, and paths of
+many thousands of steps can run out of stack.
 
 ## What's proved and what's tested
-- **Proved:** a map's keys are always in order.
-- **Tested:** every pair of edits to five small documents gives, in both orders, what a model with
-  ids in place of paths gives. Random runs of edits, and three clients on a bad network, converge
-  with each increment on its own number, once.
+These are proved for all documents and operations, of calls that return. proved.stet states the
+first two, and src/proof/ has the reasons.
+- If two operations, or two runs of them, each fit a document, then each one's transformed form fits
+  after the other, and both orders give identical documents.
+- A path that `follow` gives leads to the very value that the old one led to, unless the operation
+  changed that value's contents. An operation that `transform` keeps makes the same edit, and its
+  target is the one that `follow` gives.
+- `transform` drops an operation whose target is gone. It never outranks `first`, and only drops
+  both if they're the same. A reason that it gives is true, though `:outranked` is only tested where
+  a move is involved.
+- Applying operations does what a plain model says, or else fails and changes nothing.
+- A submission that the server refuses or answers as a repeat changes nothing. It isn't committed
+  while its author has a commit in the history that came after its base.
+- A client that starts from the server's document and gets its commits always has that document
+  followed by its own unconfirmed edits, and so just that document once it's settled.
+
+These are only tested:
+- Which moves compete, where in a list a value lands, and that nothing is lost or duplicated. Every
+  pair of edits to five small documents is compared with a model that has ids in place of paths.
+- That edits in a run keep their targets, that dropped ones are reported, that `transform_all`
+  always ends, and that the server's commit is the one that its client expects. Random runs, and
+  three clients on a network that loses, repeats and reorders, have to end with each increment on
+  its own number, once, or else reported as dropped.
+- JSON, and resuming or trimming the server's history.
+
+A client checks at run time that each commit with its id is the one that it expects.

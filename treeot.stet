@@ -1,4 +1,6 @@
-// Operational transformation for nested maps and lists.
+// Operational transformation for nested maps and lists. It rewrites concurrent inserts, deletes,
+// moves, sets and increments so that both orders give the same document, and has the bookkeeping
+// for a central server and its clients. README.md says how conflicts are settled.
 
 pub module
 

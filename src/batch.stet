@@ -5,8 +5,8 @@ part proof/routes
 import ./op { Op }
 import ./transform { Reason, Transformed, transform, transform_repair }
 
-// An operation that can't be made any more. `index` counts its author's operations from 0, and `op`
-// is as the author wrote it.
+// An operation that can't be made any more, as its author wrote it. `index` is its position in the
+// list or the submission that it came in, or for a Client, the number of edits made before it.
 pub data Dropped { index: Size, op: Op, reason: Reason }
 
 // Operations to apply in turn, and those that have been dropped from among them.
@@ -16,7 +16,7 @@ pub type Batch { entries: List<Entry> = [], dropped: List<Dropped> = [] }
 data Entry { op: Op, origin: Frozen<Origin>? }
 data Origin { index: Size, op: Op }
 
-pub fn Batch.empty() -> Batch { Batch {} }
+internal fn Batch.empty() -> Batch { Batch {} }
 
 pub fn Batch.of(ops: [Op]) -> Batch {
   claim result.op_list() == ops
