@@ -31,6 +31,6 @@ SPEC.md leaves these open. Each has the answer that the package gives today.
   can't find out whether its last submission was committed.
 - A map lists its keys in the order of their bytes. A number with a point or an exponent is kept as
   it was written, and can't be incremented.
-- JSON is read to 100 levels, and integers to 5,000 digits, which are the standard library's limits.
-  `Value.from_json` takes a greater depth. Operations themselves have no limit on depth, other than
-  the stack.
+- JSON is read to 10,000 levels, which is the parser's limit. Operations have no limit on depth, as
+  two moves that each kept to one might not do so together. At some hundreds of thousands of levels,
+  the stack runs out.

@@ -55,7 +55,7 @@ lists of operations, and returns two batches, which have `.ops()` and `.dropped_
 
 ## The server and its clients
 The server gives priority to whatever reached it first. `Snapshot`, `Submission` and `Commit` are
-the messages, which `json.encode_deep` writes and `json.decode` reads. They may be repeated,
+the messages, which `json.encode` writes and `json.decode` reads. They may be repeated,
 reordered or lost.
 
 | When | Call |
@@ -70,8 +70,8 @@ reordered or lost.
 
 The server believes a submission's client id, so check that against who sent it. It also sets no
 limit on sizes, so set your own for callers that you don't trust: merging takes time in proportion
-to the product of the two sides' operations, about a second for 1,000 against 1,000, and paths of
-many thousands of steps can run out of stack.
+to the product of the two sides' operations, about a second for 1,000 against 1,000, and a document
+that's nested over 10,000 levels deep can't be read from JSON.
 
 ## What's proved and what's tested
 These are proved for all documents and operations, of calls that return. proved.stet states the

@@ -17,13 +17,13 @@ test "a submission is written as JSON, and read back" {
     + `{"set":[[],null]},`
     + `{"increment":[["votes"],-1]}]}`
 
-  expect json.encode_deep(submission) == text
+  expect json.encode(submission) == text
   expect json.decode<Submission>(text) == submission
 }
 
 test "commits and snapshots survive a trip through JSON" (commit: Commit, snapshot: Snapshot) {
-  expect json.decode<Commit>(json.encode_deep(commit)) == commit
-  expect json.decode<Snapshot>(json.encode_deep(snapshot)) == snapshot
+  expect json.decode<Commit>(json.encode(commit)) == commit
+  expect json.decode<Snapshot>(json.encode(snapshot)) == snapshot
 }
 
 test "a key that looks like a number stays a key" {
@@ -33,4 +33,13 @@ test "a key that looks like a number stays a key" {
 test "an operation that no document could take isn't read" {
   text = each(`{"delete":[]}`, `{"delete":[-1]}`, `{"delete":[1.5]}`, `{"move":[[0],[]]}`)
   expect json.decode<Op>(text) fails json.Error { .. }
+}
+
+test "a deep document can be sent in a snapshot" {
+  snapshot = Snapshot { revision: 1, document: parse("[".repeat(500) + "]".repeat(500)) }
+  expect json.decode<Snapshot>(json.encode(snapshot)) == snapshot
+}
+
+test "a value that repeats a key isn't read" {
+  expect json.decode<Op>(`{"set":[[],{"a":1,"a":2}]}`) fails json.Error { .. }
 }

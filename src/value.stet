@@ -111,13 +111,18 @@ internal fn Value.replace_at(edit self, path: [Step], take value: Value) -> Valu
   child.replace_at(path[1..], value)
 }
 
-// A value is written as the JSON that it stands for, and not as the cases of a variant.
+// A value is written as the JSON that it stands for, and not as the cases of a variant. That's raw
+// JSON, since a Tree inside a message is only read to 100 levels.
 pub Value is StandIn {
-  fn stand_in(self) -> json.Tree { @to_tree() }
+  fn stand_in(self) -> json.RawJson {
+    json.RawJson.read_json(@to_json()) else panic("a tree is written as JSON")
+  }
 
-  rejection = "has an integer with too many digits"
+  rejection = "repeats a key, or is nested too deeply"
 
-  fn from_stand_in(take parsed: json.Tree) -> Value? { Value.from_tree(parsed) }
+  fn from_stand_in(take raw: json.RawJson) -> Value? {
+    Value.from_json(raw.text()) catch _ { none }
+  }
 }
 
 fn Value.to_tree(self) -> json.Tree {
@@ -136,33 +141,32 @@ fn Value.to_tree(self) -> json.Tree {
   }
 }
 
-fn Value.from_tree(parsed: json.Tree) -> Value? {
+fn Value.from_tree(parsed: json.Tree) -> Value {
   match parsed {
     :null => :null
     :bool(truth) => :bool(truth)
     :number(number) => if Fraction.of(number) is some(fraction) {
       :fraction(fraction)
     } else {
-      :integer(try big.Integer.parse_decimal(number.source))
+      digits = number.source
+      :integer(big.Integer.parse_decimal(digits, digits.size) else panic("it has only digits"))
     }
     :text(text) => :text(text)
-    :list(trees) => {
-      var items = List<Value>()
-      for item in trees { items.push(try Value.from_tree(item)) }
-      :list(items)
-    }
+    :list(items) => :list(items.map(item => Value.from_tree(item)))
     :object(members) => {
       var pairs = List<(Text, Value)>()
-      for at, key in members.names { pairs.push((key, try Value.from_tree(members.values[at]))) }
+      for at, key in members.names { pairs.push((key, Value.from_tree(members.values[at]))) }
       :map(Fields.of(pairs))
     }
   }
 }
 
-pub fn Value.from_json(source: Str, max_depth: Int = 100) -> Value fails json.Error {
-  parsed = json.parse_with(source, json.Options { max_depth })
-  Value.from_tree(parsed.tree())
-    else fail parsed.root().error("has an integer with too many digits")
+// The most that the JSON parser allows. Small edits can add up to a deep document or a long
+// integer, so any tighter limit on either would leave a document that new clients can't load.
+const max_json_depth = 10_000
+
+pub fn Value.from_json(source: Str) -> Value fails json.Error {
+  Value.from_tree(json.parse_with(source, json.Options { max_depth: max_json_depth }).tree())
 }
 
 // Equal values give the same text, since a map's keys are always in order.

@@ -29,8 +29,13 @@ test "a path finds a value only by steps of the right kind" {
   expect value.get([:key("cards"), :index(0), :index(0)]) is none
 }
 
-test "the caller says how deep the JSON may be" {
-  deep = "[".repeat(500) + "]".repeat(500)
-  expect Value.from_json(deep) fails json.Error { cause: :too_deep, .. }
-  expect Value.from_json(deep, max_depth: 500).to_json() == deep
+test "a very long integer reads back" {
+  value = Value.integer(big.Integer.from_int(1).shl(260 * 64))
+  expect Value.from_json(value.to_json()) == value
+}
+
+test "JSON is read to 10,000 levels" {
+  deep = "[".repeat(10_000) + "]".repeat(10_000)
+  expect Value.from_json(deep).to_json() == deep
+  expect Value.from_json("[{deep}]") fails json.Error { cause: :too_deep, .. }
 }

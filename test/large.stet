@@ -40,7 +40,7 @@ fn main() {
   renames = List.filled_by(1000, n => treeot.move([:key("key {n}")], [:key("new {n}")]))
   merge("1,000 renames in a map of 100,000", wide, renames, [treeot.set([:key("key 9")], :null)])
 
-  deep = Value.from_json("[".repeat(2000) + "0" + "]".repeat(2000), max_depth: 2000)
+  deep = Value.from_json("[".repeat(2000) + "0" + "]".repeat(2000))
   vote = treeot.increment(List.filled(2000, Step.index(0)), 1)
   merge("increments 2,000 levels down", deep, [vote], [vote])
 }
