@@ -23,8 +23,8 @@ SPEC.md leaves these open. Each has the answer that the package gives today.
 - If both the place that a value was moved from and the place that it was moved to are deleted, the
   value is lost with them. That can happen when a move is dropped, and its author had gone on to
   delete the list that it came from.
-- When a move is taken back, its author's later edits to that value follow it back. An edit of theirs
-  that needed the key which it had left is dropped.
+- When a move is taken back, its author's later edits to that value follow it back. An edit of
+  theirs that needed the key which it had left is dropped.
 - Nobody is told that an edit which the server has already committed is later overwritten, deleted
   or moved back. They just see that happen.
 - A client that's further behind than the server's history has to start again from a snapshot, and

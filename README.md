@@ -65,6 +65,7 @@ reordered or lost.
 | The server gets a submission | `server.submit(submission)`, and send the receipt's commit to every client, its author too |
 | A client gets a commit | `client.receive(commit)`, which says what changed and which of its own edits were dropped. Then send `client.next_submission()` if there is one |
 | A client reconnects, times out, or fails with `:missed_commits` | Give it `server.commits_after(client.revision)`, and send `client.unconfirmed_submission()` if there is one |
+| A client is too far behind, or its `unconfirmed_submission()` is refused | Start a new client from a snapshot |
 | Every client has reached a revision | `server.forget_through(revision)`, to free the history |
 | The server restarts | `Server.resume(snapshot, commits)`. Save each new commit before you send it |
 
