@@ -53,6 +53,10 @@ lists of operations, and returns two batches, which have `.ops()` and `.dropped_
 | Both do exactly the same, other than an increment or an insert in a list | It happens once, and neither needs applying again. | `:already_done` |
 | Both put a value in the same gap of a list | Both happen, and `first`'s comes first. | |
 
+No list has more than 2^48 items, so an index over that fits no document. `transform`,
+`transform_all`, `server.submit` and `client.receive` fail with `:impossible_index` if they're given
+one, and `follow` returns none for such a path.
+
 ## The server and its clients
 The server gives priority to whatever reached it first. `Snapshot`, `Submission` and `Commit` are
 the messages, which `json.encode` writes and `json.decode` reads. They may be repeated,

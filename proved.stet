@@ -16,7 +16,7 @@ pub fn both_orders_agree(document: Value, first: Op, second: Op) -> Bool {
   treeot.apply(edit one, first) catch _ { return true }
   treeot.apply(edit another, second) catch _ { return true }
 
-  (new_first, new_second) = treeot.transform(first, second)
+  (new_first, new_second) = treeot.transform(first, second) catch _ { return false }
   proof {
     transform.transform_always_converges(first, second)
     meaning.applying_its_ops(view(one), new_second)
@@ -38,7 +38,7 @@ pub fn both_orders_of_runs_agree(document: Value, first: [Op], second: [Op]) -> 
   treeot.apply_all(edit one, first) catch _ { return true }
   treeot.apply_all(edit another, second) catch _ { return true }
 
-  (new_first, new_second) = treeot.transform_all(first, second)
+  (new_first, new_second) = treeot.transform_all(first, second) catch _ { return false }
   treeot.apply_all(edit one, new_second.ops()) catch _ { return false }
   treeot.apply_all(edit another, new_first.ops()) catch _ { return false }
 

@@ -46,10 +46,18 @@ pub fn apply_all(edit document: Value, ops: [Op]) fails ApplyError {
 pub type Transformed = pairs.Transformed
 pub type Reason = pairs.Reason
 
+// An operation has an index over 2^48, so it wasn't made on any document.
+pub type TransformError = impossible_index
+
+pub TransformError is Shown {
+  fn text(self) -> Text { "no list is long enough for that index" }
+}
+
 // Takes two operations that were made on the same document. Returns `first` as it should be applied
 // after `second`, and `second` as it should be applied after `first`. If they compete, `first`
 // wins.
-pub fn transform(first: Op, second: Op) -> (Transformed, Transformed) {
+pub fn transform(first: Op, second: Op) -> (Transformed, Transformed) fails TransformError {
+  if not op.are_possible([first, second]) { fail :impossible_index }
   pairs.transform(first, second)
 }
 
@@ -57,7 +65,8 @@ pub type Batch = batch.Batch
 pub type Dropped = batch.Dropped
 
 // Like `transform`, for two runs of operations that each start from the same document.
-pub fn transform_all(first: [Op], second: [Op]) -> (Batch, Batch) {
+pub fn transform_all(first: [Op], second: [Op]) -> (Batch, Batch) fails TransformError {
+  if not (op.are_possible(first) and op.are_possible(second)) { fail :impossible_index }
   var new_first = Batch.of(first), new_second = Batch.of(second)
   batch.transform_batches(edit new_first, edit new_second)
   (new_first, new_second)

@@ -3,7 +3,7 @@
 
 import ./batch { Batch, Dropped, transform_batches }
 import ./messages { Commit, Snapshot, Submission }
-import ./op { ApplyError, Op, apply, apply_all }
+import ./op { ApplyError, Op, apply, apply_all, are_possible }
 import ./proof/meaning { applied_all }
 import ./proof/node { Node }
 import ./proof/view { view }
@@ -27,13 +27,14 @@ pub type Client {
 // that can't be made any more.
 pub data Update { applied: List<Op> = [], dropped: List<Dropped> = [] }
 
-pub type ClientError = missed_commits | id_in_use | does_not_apply(ApplyError)
+pub type ClientError = missed_commits | id_in_use | impossible_index | does_not_apply(ApplyError)
 
 pub ClientError is Shown {
   fn text(self) -> Text {
     match self {
       :missed_commits => "there are earlier commits that this client hasn't received"
       :id_in_use => "a commit has this client's id, but isn't what it sent"
+      :impossible_index => "a commit has an index that no list is long enough for"
       :does_not_apply(error) => "a commit doesn't fit this client's document: {error}"
     }
   }
@@ -97,6 +98,7 @@ pub fn Client.receive(edit self, commit: Commit) -> Update fails ClientError {
   claim every base: Node {
     if (old self).is_based_on(base)
         and commit.revision == old @revision + 1
+        and are_possible(commit.ops)
         and applied_all(base, commit.ops) is some(next) {
       if succeeds {
         @is_based_on(next) and @revision == commit.revision
@@ -108,6 +110,7 @@ pub fn Client.receive(edit self, commit: Commit) -> Update fails ClientError {
 
   if commit.revision <= @revision { return Update {} }
   if commit.revision > @revision + 1 { fail :missed_commits }
+  if not are_possible(commit.ops) { fail :impossible_index }
 
   update = if commit.client == @id { @confirm(commit) } else { @merge(commit.ops) }
   @revision = commit.revision

@@ -1,4 +1,5 @@
-import ./notation { delete, increment, insert, parse, set }
+import json
+import ./notation { delete, increment, insert, move, parse, set }
 import ./random_edits { Editor }
 import ./server { Server }
 
@@ -50,6 +51,24 @@ test "what's refused changes nothing" {
   expect client.receive(by("ann", 1, [set("0", "8")])) fails :id_in_use
   expect client.receive(by("bo", 1, [delete("0"), delete("1")])) fails :does_not_apply(:no_value)
   expect client == before
+}
+
+test "a commit with an index that no list has is refused" {
+  var client = new_client()
+  client.apply(insert("0", "0"))
+  before = copy client
+  text = `{"revision":1,"client":"bo","sequence":0,"ops":[{"delete":[72057594037927936]}]}`
+  expect client.receive(json.decode<Commit>(text)) fails :impossible_index
+  expect client == before
+}
+
+test "no commit crashes a client, and one that's refused changes nothing" (ops: List<Op>) {
+  var client = new_client()
+  client.apply(insert("0", "[]"))
+  _ = client.next_submission()
+  client.apply(move("1", "0/0"))
+  before = copy client
+  _ = client.receive(by("bo", 1, ops)) catch _ { expect client == before }
 }
 
 // Messages wait here, and may be delivered in any order, more than once, or never.

@@ -1,7 +1,9 @@
 // Operations, and what each one does to a document.
 
 import json { Json }
-import ./path { ChildPath, Path, Step, after_insert, after_remove, is_below, is_within }
+import ./path {
+  ChildPath, Path, Step, after_insert, after_remove, is_below, is_possible, is_within,
+}
 import ./proof/meaning
 import ./proof/tree
 import ./proof/view { view }
@@ -24,6 +26,11 @@ pub Op is Json
 // Returns where the value at a path is after this operation, or none if it's gone. Use it to keep a
 // cursor or a selection on the same value.
 pub fn Op.follow(self, path: [Step]) -> Path? {
+  if is_possible(path) { @path_after(path) } else { none }
+}
+
+// Like `follow`, for a path that's known not to overflow.
+internal fn Op.path_after(self, path: [Step]) -> Path? {
   match self {
     :insert(at, _) => after_insert(path, at)
     :delete(at) => if is_within(path, at) { none } else { after_remove(path, at) }
@@ -36,6 +43,17 @@ pub fn Op.follow(self, path: [Step]) -> Path? {
     :increment(_, _) => copy path
   }
 }
+
+// Whether some document could have the operation's paths.
+internal fn Op.is_possible(self) -> Bool {
+  match self {
+    :insert(at, _) | :delete(at) => is_possible(at)
+    :move(from, to) => is_possible(from) and is_possible(to)
+    :set(at, _) | :increment(at, _) => is_possible(at)
+  }
+}
+
+pub fn are_possible(ops: [Op]) -> Bool { ops.all(op => op.is_possible()) }
 
 // Why an operation doesn't fit a document.
 pub table ApplyError | message: Str {
@@ -57,7 +75,7 @@ pub fn apply(edit document: Value, op: Op) -> Op fails ApplyError {
     meaning.applied(view(document), result) == some(view(old document))
   }
 
-  claim if fails { document == old document }
+  claim if fails { document == old document } else { op.is_possible() }
 
   match op {
     :insert(at, value) => {
@@ -98,12 +116,13 @@ pub fn apply_all(edit document: Value, ops: [Op]) fails ApplyError {
   spec expected = meaning.applied_all(view(old document), ops)
 
   claim expected == if succeeds { some(view(document)) } else { none }
-  claim if fails { document == old document }
+  claim if fails { document == old document } else { are_possible(ops) }
 
   var undos = List<Op>()
   for done, op in ops {
     invariant meaning.applied_all(view(old document), ops[..done]) == some(view(document))
     invariant meaning.undone_all(view(document), undos) == some(view(old document))
+    invariant are_possible(ops[..done])
 
     undo = apply(edit document, op) catch error {
       for left, undo in reverse undos {

@@ -4,8 +4,7 @@
 import json { Json }
 import ./batch { Batch, Dropped, transform_batches }
 import ./messages { Commit, Snapshot, Submission }
-import ./op { ApplyError, Op, apply_all }
-import ./path { Step }
+import ./op { ApplyError, apply_all, are_possible }
 import ./proof/meaning { applied_all }
 import ./proof/view { view }
 import ./value { Value }
@@ -59,6 +58,7 @@ pub fn Server.snapshot(self) -> Snapshot { Snapshot { revision: @revision, docum
 pub fn Server.submit(edit self, submission: Submission) -> Receipt fails ServerError {
   claim if succeeds and not result.is_repeat {
     applied_all(view(old @document), result.commit.ops) == some(view(@document))
+      and are_possible(result.commit.ops)
       and @history == old @history + [result.commit]
       and @revision == old @revision + 1
       and result.commit.revision == @revision
@@ -76,7 +76,7 @@ pub fn Server.submit(edit self, submission: Submission) -> Receipt fails ServerE
       }
   }
 
-  if not submission.ops.all(has_possible_indexes) { fail :impossible_index }
+  if not are_possible(submission.ops) { fail :impossible_index }
 
   var batch = Batch.of(submission.ops)
   for commit in @commits_after(submission.base) {
@@ -122,20 +122,4 @@ fn Server.record(edit self, take commit: Commit) fails ServerError {
   apply_all(edit @document, commit.ops) catch error { fail :does_not_apply(error) }
   @revision += 1
   @history.push(commit)
-}
-
-// A List can't have more items than this.
-const max_list_size = 1 << 48
-
-// A larger index could never apply, but might overflow as it's shifted, before we'd found that out.
-fn has_possible_indexes(op: Op) -> Bool {
-  match op {
-    :insert(at, _) | :delete(at) => at.all(is_possible)
-    :move(from, to) => from.all(is_possible) and to.all(is_possible)
-    :set(at, _) | :increment(at, _) => at.all(is_possible)
-  }
-}
-
-fn is_possible(step: Step) -> Bool {
-  if step is :index(index) { index <= max_list_size } else { true }
 }

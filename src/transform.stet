@@ -88,8 +88,8 @@ fn why_stranded(op: Op, other: Op) -> Reason? {
   erased = try erased_path(other)
   is_target_gone = match op {
     :insert(_, _) => false
-    :delete(at) | :move(at, _) => other.follow(at) is none
-    :set(at, _) => other.follow(at) is none
+    :delete(at) | :move(at, _) => other.path_after(at) is none
+    :set(at, _) => other.path_after(at) is none
     :increment(at, _) => is_within(at, erased)
   }
 
@@ -158,7 +158,7 @@ fn adjusted(op: Op, other: Op, is_ahead: Bool) -> Op {
 }
 
 fn new_target(target: [Step], other: Op) -> Path {
-  other.follow(target) else panic("an operation whose target is gone is dropped")
+  other.path_after(target) else panic("an operation whose target is gone is dropped")
 }
 
 fn new_destination(op: Op, other: Op, is_ahead: Bool) -> Path {

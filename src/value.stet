@@ -3,7 +3,7 @@
 import big
 import json
 import ./fields { Fields }
-import ./path { Step }
+import ./path { Step, is_possible }
 import ./proof/tree
 import ./proof/view { view, view_if_any }
 
@@ -27,6 +27,7 @@ pub fn Value.from_int(number: Int) -> Value { :integer(big.Integer.from_int(numb
 // Returns the value at a path, if there is one.
 pub fn Value.get(self, path: [Step]) -> read Value? {
   claim view_if_any(result) == tree.get(view(self), path)
+  claim if result is not none { is_possible(path) }
 
   if path.is_empty() { return self }
   (try @child(path[0])).get(path[1..])
@@ -43,6 +44,7 @@ fn Value.child(self, step: Step) -> edit Value? {
 // Whether a value could be inserted so that it ends up at this path.
 internal fn Value.has_vacancy(self, path: [Step]) -> Bool {
   claim result == tree.has_vacancy(view(self), path)
+  claim if result { is_possible(path) }
 
   [step, ..] = path else return false
   if path.size > 1 {
@@ -80,7 +82,7 @@ internal fn Value.remove_at(edit self, path: [Step]) -> Value? {
   claim if result is none {
     self == old self
   } else {
-    some(view(self)) == tree.cut(view(old self), path)
+    some(view(self)) == tree.cut(view(old self), path) and is_possible(path)
   }
 
   step = path[0]
@@ -102,7 +104,7 @@ internal fn Value.replace_at(edit self, path: [Step], take value: Value) -> Valu
   claim if result is none {
     self == old self
   } else {
-    some(view(self)) == tree.overwrite(view(old self), path, view(value))
+    some(view(self)) == tree.overwrite(view(old self), path, view(value)) and is_possible(path)
   }
 
   proof if path.size > 0 { tree.overwrite_in_stages(view(self), path, view(value)) }

@@ -112,7 +112,7 @@ proof fn integer_is_empty(tree: Node?, at: [Step], path: [Step]) {
 // Only another write can change an integer, as there's nothing inside it.
 proof fn integer_is_left_alone(document: Node?, at: [Step], other: Op, followed: [Step]) {
   require plus(get(document, at), 0) is not none, applied(document, other) is not none
-  require other.follow(at) returns _, other.follow(at) == followed
+  require other.path_after(at) returns _, other.path_after(at) == followed
   claim if changes_contents(other, at, followed) {
     other is :set(same, _) | :increment(same, _) and same == at
   }

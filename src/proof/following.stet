@@ -21,7 +21,7 @@ pub spec fn changes_contents(op: Op, before: [Step], after: [Step]) -> Bool {
 // The node is still there, and it makes no difference whether it's overwritten before or after.
 pub proof fn follows(tree: Node?, op: Op, before: [Step], after: [Step], new: Node?) {
   require applied(tree, op) is not none, get(tree, before) is not none, new is not none
-  require op.follow(before) returns _, op.follow(before) == after
+  require op.path_after(before) returns _, op.path_after(before) == after
   require not changes_contents(op, before, after)
 
   claim get(applied(tree, op), after) == get(tree, before)

@@ -12,13 +12,14 @@ pub spec fn is_faithful(op: Op, other: Op, transformed: Transformed) -> Bool {
   }
 }
 
-// The new operation does the same thing, to whatever `follow` says that the target has become.
+// The new operation does the same thing, to whatever `path_after` says that the target has become.
 spec fn is_same_edit(op: Op, other: Op, new: Op) -> Bool {
   match (op, new) {
     (:insert(_, value), :insert(_, same)) => same == value
-    (:delete(at), :delete(now)) | (:move(at, _), :move(now, _)) => other.follow(at) == now
-    (:set(at, value), :set(now, same)) => other.follow(at) == now and same == value
-    (:increment(at, amount), :increment(now, same)) => other.follow(at) == now and same == amount
+    (:delete(at), :delete(now)) | (:move(at, _), :move(now, _)) => other.path_after(at) == now
+    (:set(at, value), :set(now, same)) => other.path_after(at) == now and same == value
+    (:increment(at, amount), :increment(now, same)) =>
+      other.path_after(at) == now and same == amount
     else => false
   }
 }
@@ -55,7 +56,7 @@ spec fn erases_target(eraser: Op, op: Op) -> Bool {
 spec fn erases_destination(eraser: Op, op: Op) -> Bool {
   match op {
     :insert(at, _) => is_below(at, target(eraser))
-    :move(_, to) => op.follow(target(eraser)) is some(erased) and is_below(to, erased)
+    :move(_, to) => op.path_after(target(eraser)) is some(erased) and is_below(to, erased)
     else => false
   }
 }
