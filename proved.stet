@@ -1,7 +1,9 @@
-// The package's laws, each as a function that makes the real calls and is proved to return true.
+// The package's laws. Most are functions that make the real calls, and are proved to return true.
 // Nothing imports this file. The lemmas that it cites are in src/proof/.
 
+import ./src/op { are_possible }
 import ./src/proof/following { changes_contents }
+import ./src/proof/intent { is_settled_fairly, lands_in_place }
 import ./src/proof/meaning
 import ./src/proof/view { view }
 import ./src/transform
@@ -44,6 +46,21 @@ pub fn both_orders_of_runs_agree(document: Value, first: [Op], second: [Op]) -> 
 
   proof view.view_loses_nothing(one, another)
   one == another
+}
+
+// If two operations each fit a document, then a value that either one inserts or moves lands in the
+// list or the map that its author chose, and if they compete, `first` wins.
+pub proof fn values_land_in_place(document: Value, first: Op, second: Op) {
+  require are_possible([first, second]), meaning.applied(view(document), first) is not none
+  require meaning.applied(view(document), second) is not none
+  require transform.transform(first, second) returns _
+
+  spec new = transform.transform(first, second)
+
+  claim lands_in_place(first, second, new.0, new.1) and lands_in_place(second, first, new.1, new.0)
+  claim is_settled_fairly(first, second, new.0, new.1)
+
+  transform.transform_keeps_places(view(document), first, second)
 }
 
 // After any operation, `follow` leads to the very value that the path led to before. This holds for

@@ -26,6 +26,15 @@ pub Op is Json
 // Returns where the value at a path is after this operation, or none if it's gone. Use it to keep a
 // cursor or a selection on the same value.
 pub fn Op.follow(self, path: [Step]) -> Path? {
+  // It only loses a value that's deleted, or is part of what's overwritten.
+  claim if is_possible(path) {
+    (result is none) == match self {
+      :delete(at) => is_within(path, at)
+      :set(at, _) => is_below(path, at)
+      :insert(_, _) | :move(_, _) | :increment(_, _) => false
+    }
+  }
+
   if is_possible(path) { @path_after(path) } else { none }
 }
 

@@ -1,6 +1,6 @@
 // Rewrites two operations that were made on the same document, so that each can follow the other.
 
-part proof/converging, proof/rearranging
+part proof/converging, proof/landing, proof/rearranging
 
 import ./op { Op }
 import ./proof/intent { is_faithful }
@@ -36,7 +36,8 @@ pub fn Transformed.ops(self) -> List<Op> {
 // Returns `first` as it should be applied after `second`, and `second` as it should be applied
 // after `first`. If they compete, `first` wins.
 pub fn transform(first: Op, second: Op) -> (Transformed, Transformed) {
-  claim is_faithful(first, second, result.0), is_faithful(second, first, result.1)
+  claim is_faithful(first, second, result.0, result.1)
+  claim is_faithful(second, first, result.1, result.0)
   claim result.0 is not :dropped(:outranked)
   claim if first != second { result is not (:dropped(_), :dropped(_)) }
 
@@ -50,6 +51,7 @@ pub fn transform(first: Op, second: Op) -> (Transformed, Transformed) {
   } else if why_stranded(second, first) is some(reason) {
     (erase_after(first, second, reason), :dropped(reason))
   } else if compete(first, second) {
+    proof if first.is_possible() and second.is_possible() { competitors_are_rivals(first, second) }
     (overrule(first, second), :dropped(:outranked))
   } else {
     is_ahead = position_in_list(first) <= position_in_list(second)

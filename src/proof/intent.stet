@@ -1,13 +1,17 @@
 // What it takes for a transformed operation to be true to what its author meant.
 
 import ../op { Op }
-import ../path { Step, is_below, is_within }
+import ../path { Path, Step, after_insert, is_below, is_within }
 import ../transform { Reason, Transformed }
 
-pub spec fn is_faithful(op: Op, other: Op, transformed: Transformed) -> Bool {
-  match transformed {
-    :kept(new) => is_same_edit(op, other, new) and not erases_target(other, op)
-    :repaired(_, same) => same == op and not erases_target(other, op)
+// `new` is what `op` becomes after `other`, and `new_other` is what `other` becomes after `op`.
+pub spec fn is_faithful(op: Op, other: Op, new: Transformed, new_other: Transformed) -> Bool {
+  match new {
+    :kept(now) => is_same_edit(op, other, now) and not is_stranded(op, other)
+    :repaired(repair, same) => same == op
+      and not is_stranded(op, other)
+      and new_other is :dropped(reason)
+      and clears_up(repair, other, reason)
     :dropped(reason) => is_fair(reason, op, other)
   }
 }
@@ -24,23 +28,94 @@ spec fn is_same_edit(op: Op, other: Op, new: Op) -> Bool {
   }
 }
 
+// A repair only touches the value that the dropped operation put somewhere. It takes that back,
+// unless the value was moved out of what's being erased, and so has to go too.
+spec fn clears_up(repair: Op, dropped: Op, reason: Reason) -> Bool {
+  match (dropped, reason) {
+    (:insert(at, _), :outranked) => repair is :delete(same) and same == at
+    (:move(_, to), :target_gone) => repair is :delete(same) and same == to
+    (:move(from, to), :destination_gone | :outranked) => {
+      repair is :move(here, back) and here == to and back == from
+    }
+    else => false
+  }
+}
+
 spec fn is_fair(reason: Reason, op: Op, other: Op) -> Bool {
   match reason {
     :target_gone => erases_target(other, op)
-    :destination_gone => op is :insert(_, _) | :move(_, _)
-      and other is :delete(_) | :set(_, _)
-      and erases_destination(other, op)
+    :destination_gone => erases_destination(other, op) and not erases_target(other, op)
     :already_done => op == other and op is not (:increment(_, _) | :insert([.., :index(_)], _))
-    :outranked => match (op, other) {
-      (:set(one, _), :set(another, _)) => one == another
-      (:insert(one, _), :insert(another, _)) => one == another and one is [.., :key(_)]
-      (:insert(one, _), :move(_, another)) | (:move(_, one), :insert(another, _)) => {
-        one is [.., :key(_)] and one.last() == another.last()
-      }
-      (:move(_, _), :move(_, _)) => true
-      else => false
-    }
+    :outranked => op != other
+      and if op.is_possible() and other.is_possible() { are_rivals(op, other) }
   }
+}
+
+// An insert or a move that isn't dropped puts its value in the list or the map that its author
+// chose, wherever that has gone. In a map it has the same key. In a list it's in the same gap,
+// since its index is only shifted as an item's would be.
+pub spec fn lands_in_place(op: Op, other: Op, new: Transformed, new_other: Transformed) -> Bool {
+  opaque
+  to = destination(op) else return true
+  :kept(now) = new else return true
+
+  other.path_after(container(op)) == container(now)
+    and if to is [.., :index(_)] and new_other is :kept(shift) {
+      destination(now) == shift.path_after(to)
+    } else {
+      destination(now) is some(path) and path.last() == to.last()
+    }
+}
+
+// Of two rivals, `first` wins. Of two values that are inserted in the same gap, its comes first.
+pub spec fn is_settled_fairly(
+  first: Op,
+  second: Op,
+  new_first: Transformed,
+  new_second: Transformed,
+) -> Bool {
+  if are_rivals(first, second) {
+    new_second is :dropped(reason)
+      and reason == if first == second { :already_done } else { :outranked }
+  } else if (first, second) is (:insert(at, _), :insert(same, _)) and same == at {
+    new_first == :kept(first)
+  } else {
+    true
+  }
+}
+
+// Whether only one of two operations can happen, though each could if the other hadn't.
+pub spec fn are_rivals(a: Op, b: Op) -> Bool {
+  match (a, b) {
+    (:set(one, _), :set(another, _)) => one == another
+    (:move(one, _), :move(another, _)) => one == another
+      or fill_same_key(a, b)
+      or (is_within(container(a), another) and is_within(container(b), one))
+    else => fill_same_key(a, b)
+  }
+}
+
+spec fn fill_same_key(a: Op, b: Op) -> Bool {
+  (destination(a), destination(b)) is (some([.., :key(one)]), some([.., :key(another)]))
+    and one == another
+    and container(a) == container(b)
+}
+
+pub spec fn destination(op: Op) -> Path? {
+  if op is :insert(at, _) | :move(_, at) { at } else { none }
+}
+
+// Where the list or the map that an operation puts its value in is, before that operation.
+pub spec fn container(op: Op) -> [Step] {
+  match op {
+    :insert(at, _) => at[..at.size - 1]
+    :move(from, to) => after_insert(to[..to.size - 1], from)
+    else => []
+  }
+}
+
+spec fn is_stranded(op: Op, other: Op) -> Bool {
+  erases_target(other, op) or erases_destination(other, op)
 }
 
 spec fn erases_target(eraser: Op, op: Op) -> Bool {
@@ -53,7 +128,9 @@ spec fn erases_target(eraser: Op, op: Op) -> Bool {
   }
 }
 
-spec fn erases_destination(eraser: Op, op: Op) -> Bool {
+pub spec fn erases_destination(eraser: Op, op: Op) -> Bool {
+  if eraser is not (:delete(_) | :set(_, _)) { return false }
+
   match op {
     :insert(at, _) => is_below(at, target(eraser))
     :move(_, to) => op.path_after(target(eraser)) is some(erased) and is_below(to, erased)

@@ -90,10 +90,6 @@ proof fn built_either_way(
 
 spec fn is_write(op: Op) -> Bool { op is :set(_, _) | :increment(_, _) }
 
-spec fn destination(op: Op) -> Path? {
-  if op is :insert(at, _) | :move(_, at) { at } else { none }
-}
-
 // Where the value that `op` lifts is, once the value that `other` lifts is taken out.
 spec fn origin(op: Op, other: Op) -> Landing? {
   landing_at(try lifted_path(op), lifted_path(other))
@@ -255,6 +251,10 @@ proof fn rearrangements_commute(document: Node?, a: Op, b: Op, is_ahead: Bool) {
   spec merged = applied(applied(document, a), adjusted(b, a, not is_ahead))
 
   claim merged is not none and merged == applied(applied(document, b), adjusted(a, b, is_ahead))
+  claim if landing(a, lifted_path(b)) is some(:outside(p))
+      and landing(b, lifted_path(a)) is some(:outside(q)) {
+    not takes_key(q, p)
+  }
 
   spec (base, x, y) = taken_apart(document, a, b)
   spec a_place = landing(a, lifted_path(b))
