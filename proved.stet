@@ -3,7 +3,7 @@
 
 import ./src/op { are_possible }
 import ./src/proof/following { changes_contents }
-import ./src/proof/intent { is_settled_fairly, lands_in_place }
+import ./src/proof/intent { is_faithful_repair, is_settled_fairly, lands_in_place }
 import ./src/proof/meaning
 import ./src/proof/view { view }
 import ./src/transform
@@ -61,6 +61,15 @@ pub proof fn values_land_in_place(document: Value, first: Op, second: Op) {
   claim is_settled_fairly(first, second, new.0, new.1)
 
   transform.transform_keeps_places(view(document), first, second)
+}
+
+// A repair only turns into a delete if the place that it moves a value back to is erased.
+pub proof fn repairs_are_faithful(repair: Op, other: Op) {
+  require transform.transform_repair(repair, other) returns _
+
+  spec new = transform.transform_repair(repair, other)
+
+  claim is_faithful_repair(repair, other, new.0, new.1)
 }
 
 // After any operation, `follow` leads to the very value that the path led to before. This holds for

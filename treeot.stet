@@ -57,6 +57,9 @@ pub TransformError is Shown {
 // after `second`, and `second` as it should be applied after `first`. If they compete, `first`
 // wins.
 pub fn transform(first: Op, second: Op) -> (Transformed, Transformed) fails TransformError {
+  claim fails == not op.are_possible([first, second])
+  claim never panics except ["deep values"]
+
   if not op.are_possible([first, second]) { fail :impossible_index }
   pairs.transform(first, second)
 }

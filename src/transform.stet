@@ -62,6 +62,8 @@ pub fn transform(first: Op, second: Op) -> (Transformed, Transformed) {
 // Like `transform`, when the operation that has priority is a repair. A repair that moves a value
 // back is nobody's wish, so it's treated differently in two ways.
 pub fn transform_repair(repair: Op, other: Op) -> (Transformed, Transformed) {
+  claim never panics except [after_insert, "deep values"]
+
   :move(from, _) = repair else return transform(repair, other)
   if other is :move(same, _) and same == from {
     // The author went on to move the value somewhere else, and that may still be possible.

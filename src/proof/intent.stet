@@ -16,6 +16,24 @@ pub spec fn is_faithful(op: Op, other: Op, new: Transformed, new_other: Transfor
   }
 }
 
+// A repair is transformed as faithfully as any operation, with one exception. If it moves a value
+// back into something that `other` erases, it deletes that value instead.
+pub spec fn is_faithful_repair(
+  repair: Op,
+  other: Op,
+  new: Transformed,
+  new_other: Transformed,
+) -> Bool {
+  if repair is :move(from, _) and is_fair(:destination_gone, repair, other) {
+    new is :kept(deletion)
+      and is_same_edit(:delete(from), other, deletion)
+      and new_other is :kept(eraser)
+      and is_same_edit(other, repair, eraser)
+  } else {
+    is_faithful(repair, other, new, new_other) and is_faithful(other, repair, new_other, new)
+  }
+}
+
 // The new operation does the same thing, to whatever `path_after` says that the target has become.
 spec fn is_same_edit(op: Op, other: Op, new: Op) -> Bool {
   match (op, new) {
@@ -128,7 +146,7 @@ spec fn erases_target(eraser: Op, op: Op) -> Bool {
   }
 }
 
-pub spec fn erases_destination(eraser: Op, op: Op) -> Bool {
+spec fn erases_destination(eraser: Op, op: Op) -> Bool {
   if eraser is not (:delete(_) | :set(_, _)) { return false }
 
   match op {
