@@ -9,22 +9,30 @@ SPEC.md leaves these open. Each has the answer that the package gives today.
   all that its author saw there, and follows it through a move like any other edit.
 - **A card is moved into a column that someone else deletes. Does it survive?** Yes. Nobody asked to
   delete it, so the move is taken back, even if the server had already accepted it.
+- **What if that card can't go back?** It's lost, which is the exception in rule 5. Keeping it would
+  mean putting it somewhere that nobody chose, or undoing a later edit that has priority. On
+  `{"a":1,"list":[]}`, Ann moves `a` into the list and inserts a new `a`. If the server gets Bo's
+  delete of the list after that, the 1 is lost, and nobody is told.
 
 ## Rules that must always hold
 1. Whichever of two edits I apply first, I end up with the same document as everyone else.
 2. My edit changes the thing that I aimed it at, wherever that has moved, and never its neighbor.
 3. If my edit can't be made any more, I'm told that it was dropped. Otherwise it's made.
 4. When two of us write to the same place, the same one of us wins on every copy.
-5. Moving things around never duplicates anything, and never loses what nobody deleted.
+5. Moving things around never duplicates anything, and never loses what nobody deleted. The one
+   exception is a value whose move can't stand, and which has no way back: the place that it came
+   from has been erased, or an edit with priority has filled its key or moved that place inside it.
+   The value is then lost, with all that's in it.
 6. My edits count once, however often the network repeats them.
 7. An edit that's refused changes nothing.
 
 ## Other rules
-- If both the place that a value was moved from and the place that it was moved to are deleted, the
-  value is lost with them. That can happen when a move is dropped, and its author had gone on to
-  delete the list that it came from.
 - When a move is taken back, its author's later edits to that value follow it back. An edit of
-  theirs that needed the key which it had left is dropped.
+  theirs that needed the key which it had left is dropped, unless that edit has priority.
+- If two people move the same value, and the winner's move is taken back, the value may go to where
+  the loser put it.
+- A new value that's put in something which is erased goes with it, even if its author had gone on
+  to move it out.
 - Nobody is told that an edit which the server has already committed is later overwritten, deleted
   or moved back. They just see that happen.
 - A client that's further behind than the server's history has to start again from a snapshot, and

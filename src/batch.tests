@@ -1,5 +1,7 @@
+import ./audit { Audit, Edit, mark_dropped }
 import ./notation { after, delete, insert, move, parse, set }
 import ./random_edits { Editor, ids }
+import ./traced { Traced }
 import ./value { Value }
 
 data Merged { document: Value, first_dropped: List<Dropped>, second_dropped: List<Dropped> }
@@ -46,6 +48,40 @@ test "a value is lost if the lists that it's moved from and to are both deleted"
   expect merge(parse("[[1],[2],3]"), deleter, mover).document == parse("[3]")
 }
 
+test "a value is lost if its move is outranked, and the list that it came from is deleted" {
+  start = parse(`{"list":[1]}`)
+  merged = merge(start, [insert("k", "2")], [move("list/0", "k"), delete("list")])
+  expect merged.document == parse(`{"k":2}`)
+}
+
+test "a value can't go back to a key that a winning edit has filled" {
+  start = parse(`{"a":1,"list":[]}`)
+  mover = [move("a", "list/0"), insert("a", "2")]
+  expect merge(start, mover, [delete("list")]).document == parse(`{"a":2}`)
+  expect merge(start, [delete("list")], mover).document == parse(`{"a":1}`)
+}
+
+test "a value can't go back to a list that a winning edit has moved inside it" {
+  start = parse("[[[1],2],[]]")
+  mover = [move("0/0", "1/0"), move("0", "0/0/0")]
+  expect merge(start, mover, [delete("1")]).document == parse("[[2]]")
+  expect merge(start, [delete("1")], mover).document == parse("[[[1],2]]")
+}
+
+test "a value goes all the way back if each list that it was moved to is deleted" {
+  start = parse("[[1,2,3],[],[]]")
+  mover = [move("0/1", "1/0"), move("1/0", "2/0")]
+  deleter = [delete(each("1", "2")), delete("1")]
+  expect merge(start, mover, deleter).document == parse("[[1,2,3]]")
+  expect merge(start, deleter, mover).document == parse("[[1,2,3]]")
+}
+
+test "what two people type in the same gap isn't interleaved" {
+  first = [insert("1", "2"), insert("2", "3")]
+  second = [insert("1", "4"), insert("2", "5")]
+  expect merge(parse("[1,6]"), first, second).document == parse("[1,2,3,4,5,6]")
+}
+
 test "two people who create the same list can both add to it" {
   first = [insert("tags", "[]"), insert("tags/0", "1")]
   second = [insert("tags", "[]"), insert("tags/0", "2")]
@@ -63,5 +99,42 @@ test "random runs of edits converge, and each increment finds its number" (seed:
 
     // If nobody erases anything, then nothing that was there is lost.
     if round % 4 == 0 { expect ids(start).all(id => ids(merged.document).has(id)) }
+  }
+}
+
+fn as_edits(author: Int, start: Value, ops: [Op], batch: Batch) -> List<Edit> {
+  var document = Traced.of(start), edits = List<Edit>()
+  for op in ops {
+    edits.push(Edit { author, revision: 0, op, change: document.apply(op) })
+  }
+
+  mark_dropped(edit edits, batch.dropped_ops())
+  edits
+}
+
+// Audits a merge as each of its authors gets it.
+fn audit(start: Value, first: [Op], second: [Op]) {
+  var new_first = Batch.of(first), new_second = Batch.of(second)
+  transform_batches(edit new_first, edit new_second)
+  firsts = as_edits(1, start, first, new_first)
+  seconds = as_edits(2, start, second, new_second)
+
+  var one = Audit { document: Traced.of(start) }, another = copy one
+  one.accept(firsts)
+  one.check(seconds, new_second.ops())
+  another.accept(seconds)
+  another.check(firsts, new_first.ops())
+  expect one.document == another.document
+}
+
+test "each edit in a random run does what its author meant, or is dropped for a true reason" (
+  seed: u64,
+) {
+  for round in 0..40 {
+    var editor = Editor.new(seed +% u64(round), can_erase: round % 4 != 0)
+    start = editor.document()
+    first = editor.ops(start, 1 + editor.below(7))
+    second = editor.ops(start, 1 + editor.below(7))
+    audit(start, first, second)
   }
 }

@@ -1,0 +1,220 @@
+// Checks each commit against what the authors of its edits saw and meant, by ids and not by paths.
+// These are the rules in NOTES.md, worded without regard to how operations are transformed.
+
+import ./batch { Dropped }
+import ./op { Op }
+import ./traced { Change, Place, Traced }
+import ./transform { Reason }
+
+// `revision` is the last one that the author had seen.
+pub data Edit { author: Int, revision: Int, op: Op, change: Change, dropped: Reason? = none }
+
+// Notes a drop, which has to name the edit as it was written, and only once.
+pub fn mark_dropped(edit edits: List<Edit>, dropped: [Dropped]) {
+  for each in dropped {
+    expect edits[each.index].op == each.op and edits[each.index].dropped is none
+    edits[each.index].dropped = each.reason
+  }
+}
+
+// The server's document. For each commit, the history has what it did and the edits that it
+// dropped.
+pub data Audit { document: Traced, history: List<List<Edit>> = [] }
+
+// A commit that's being checked. `recent` has its edits, and all in the history that an author
+// hadn't seen.
+data Merge { edits: List<Edit>, recent: List<Edit>, before: Traced, after: Traced }
+
+// Takes in edits that are applied as they were written.
+pub fn Audit.accept(edit self, edits: [Edit]) {
+  for each in edits { _ = @document.apply(each.op) }
+  @history.push(edits)
+}
+
+// Takes in the operations that one author's edits were transformed to.
+pub fn Audit.check(edit self, edits: [Edit], ops: [Op]) {
+  before = copy @document
+  var changes = List<Change>()
+  for op in ops { changes.push(@document.apply(op)) }
+
+  first = edits.first() else panic("a commit has edits")
+  merge = Merge { edits, recent: @since(first.revision) + edits, before, after: @document }
+
+  var kept = edits.filter(each => each.dropped is none)
+  var made = List<Edit>()
+  for at, change in changes {
+    if kept.first() is some(next) and merge.carries_out(change, next) {
+      kept.remove(0)
+    } else {
+      merge.check_repair(change)
+    }
+
+    made.push(Edit { ..first, op: ops[at], change, dropped: none })
+  }
+
+  // Each edit that wasn't dropped is made, in turn, on the value and in the place that it named.
+  expect kept.map(each => each.op) == []
+
+  for each in edits {
+    rivals = @since(each.revision).filter(other => other.author != each.author)
+    if each.dropped is some(reason) {
+      expect merge.is_true(reason, each.change, rivals)
+    } else if each.change.effect is :set(id, _) {
+      expect not rivals.any(
+        other => other.dropped is none and other.change.effect is :set(same, _) and same == id
+      )
+    }
+  }
+
+  expect merge.unexplained_losses() == []
+  @history.push(made + edits.filter(each => each.dropped is not none))
+}
+
+fn Audit.since(self, revision: Int) -> List<Edit> {
+  @history[revision..].flat_map(commit => commit)
+}
+
+fn Merge.moves_of(self, id: Int) -> List<Edit> {
+  @recent.filter(each => each.change.effect is :move(same, _) and same == id)
+}
+
+// Whether a change does what an edit's author did. In a list it may only land past a neighbor that
+// someone else moved, or whose move was dropped.
+fn Merge.carries_out(self, change: Change, meant: Edit) -> Bool {
+  change.effect == meant.change.effect and crossed(change, meant.change.after).all(id => {
+    @moves_of(id).any(each => each.dropped is not none or not @edits.has(each))
+  })
+}
+
+// Returns the neighbors in a list that a value has landed on the other side of than it was in
+// `seen`.
+fn crossed(change: Change, seen: Traced) -> List<Int> {
+  if change.to() is not some(Place { key: none, .. }) { return [] }
+
+  (before, after) = change.after.neighbors(change.effect.id())
+  (seen_before, seen_after) = seen.neighbors(change.effect.id())
+  before.filter(id => seen_after.has(id)) + after.filter(id => seen_before.has(id))
+}
+
+// An operation that nobody wrote may only be a repair. That takes back a move which couldn't stand,
+// or deletes something, which then needs an explanation as any loss does.
+fn Merge.check_repair(self, change: Change) {
+  if change.effect is :delete(_) { return }
+
+  expect change.effect is :move(_, _)
+  moves = @moves_of(change.effect.id())
+  expect moves.any(each => @has_failed(each))
+  if moves is [only] and only.change.from() == change.to() {
+    expect crossed(change, only.change.before).all(id => not @moves_of(id).is_empty())
+  } else {
+    expect moves.any(each => change.to() == each.change.from() or change.to() == each.change.to())
+  }
+}
+
+fn Merge.is_gone(self, place: Place?) -> Bool {
+  place is some(at) and not @after.has_content(at.parent, at.content)
+}
+
+fn Merge.has_failed(self, each: Edit) -> Bool {
+  each.dropped is not none or @is_gone(each.change.to())
+}
+
+// `rivals` are the edits of others that its author hadn't seen.
+fn Merge.is_true(self, reason: Reason, change: Change, rivals: [Edit]) -> Bool {
+  id = change.effect.id()
+  failed = @recent.filter(each => each.change != change and @has_failed(each))
+  match (reason, change.effect) {
+    (:target_gone, :increment(_, content, _)) => not @after.has_content(id, content)
+    (:target_gone, :delete(_) | :move(_, _) | :set(_, _)) => not @after.has(id)
+    (:destination_gone, _) => @is_gone(change.to())
+    (:already_done, :delete(_)) => not @after.has(id)
+    (:already_done, :move(_, to)) => rivals.any(each => each.change.effect == change.effect)
+      or failed.any(each => each.change.effect.id() == id and each.change.from() == to)
+    (:outranked, :set(_, _)) =>
+      rivals.any(each => each.change.effect is :set(same, _) and same == id)
+    (:outranked, :insert(_, to) | :move(_, to)) => {
+      // These are the values that were put somewhere, or may have gone back, behind its author's
+      // back.
+      placings = rivals.filter_map(each => (each.change.effect.id(), try each.change.to()))
+        + failed.filter_map(each => (each.change.effect.id(), try each.change.from()))
+      views = [change.before]
+        + rivals.map(each => each.change.after)
+        + failed.map(each => each.change.before)
+      rivals.any(each => each.change.effect is :move(same, _) and same == id)
+        or placings.any(((other, place)) => other != id and place == to and to.key is not none)
+        or could_be_inside(to.parent, id, views)
+    }
+    else => false
+  }
+}
+
+// Whether one value is inside another, if these views of the document are taken together.
+fn could_be_inside(inner: Int, outer: Int, views: [Frozen<Traced>]) -> Bool {
+  var inside: List<Int> = [outer], done = 0
+  while done < inside.size {
+    for view in views {
+      for id in view.ids_in(inside[done]) { inside.push_unique(id) }
+    }
+
+    done += 1
+  }
+
+  inside.has(inner)
+}
+
+// Returns the values that are gone, and shouldn't be. One loss may explain another, but never
+// itself.
+fn Merge.unexplained_losses(self) -> List<Int> {
+  var unexplained =
+    (@before.ids() + @edits.flat_map(each => each.change.added())).filter(id => not @after.has(id))
+  loop {
+    explained = @recent.flat_map(each => @explained_by(each, unexplained))
+    if not unexplained.any(id => explained.has(id)) { return unexplained }
+    unexplained.retain(id => not explained.has(id))
+  }
+}
+
+// A value may go if it's part of what someone saw and erased, or if it was made by an edit that
+// couldn't stand. A move that couldn't stand only explains a loss if it has no way back.
+fn Merge.explained_by(self, each: Edit, unexplained: [Int]) -> List<Int> {
+  change = each.change
+  id = change.effect.id()
+  has_failed = each.dropped is not none or @is_erased(change.to(), unexplained)
+  match change.effect {
+    :delete(_) => change.removed()
+    :set(_, content) => change.removed()
+      + if @is_erased(Place { parent: id, content, key: none }, unexplained) {
+        change.added()
+      } else {
+        []
+      }
+    :insert(_, _) => if has_failed { change.added() } else { [] }
+    :move(_, _) => if has_failed and @has_no_way_back(each, unexplained) {
+      @recent.flat_map(other => other.change.before.ids_in(id) + other.change.after.ids_in(id))
+    } else {
+      []
+    }
+    :increment(_, _, _) => []
+  }
+}
+
+// The exception to rule 5. A value goes back to where it was moved from, or to where a rival move
+// had put it. That place is erased, or an edit that has priority has filled its key, or has moved
+// it into that very value.
+fn Merge.has_no_way_back(self, move: Edit, unexplained: [Int]) -> Bool {
+  id = move.change.effect.id()
+  rivals = @moves_of(id).filter(each => each.author != move.author)
+  winners =
+    @recent.filter(each => each.dropped is not some(:outranked) and each.change.effect.id() != id)
+  homes = [move.change.from()] + rivals.map(each => each.change.to())
+  homes.filter_map(home => home).any(home => {
+    @is_erased(home, unexplained)
+      or (home.key is not none and winners.any(each => each.change.to() == home))
+      or winners.any(each => each.change.after.ids_in(id).has(home.parent))
+  })
+}
+
+// Whether a place is gone, for a reason that's already known.
+fn Merge.is_erased(self, place: Place?, unexplained: [Int]) -> Bool {
+  @is_gone(place) and not (place is some(at) and unexplained.has(at.parent))
+}
