@@ -107,8 +107,17 @@ fn Merge.check_repair(self, change: Change) {
   if moves is [only] and only.change.from() == change.to() {
     expect crossed(change, only.change.before).all(id => not @moves_of(id).is_empty())
   } else {
-    expect moves.any(each => change.to() == each.change.from() or change.to() == each.change.to())
+    expect moves.any(each => @ways_back(each).any(place => place == change.to()))
   }
+}
+
+// A value goes back to where it was moved from, or to where it was for someone who hadn't seen
+// that.
+fn Merge.ways_back(self, move: Edit) -> List<Place> {
+  id = move.change.effect.id()
+  rivals = (@moves_of(id) + @edits).filter(each => each.author != move.author)
+  [move.change.from() else panic("it's a move")]
+    + rivals.filter_map(each => each.change.after.place(id))
 }
 
 fn Merge.is_gone(self, place: Place?) -> Bool {
@@ -142,14 +151,14 @@ fn Merge.is_true(self, reason: Reason, change: Change, rivals: [Edit]) -> Bool {
         + failed.map(each => each.change.before)
       rivals.any(each => each.change.effect is :move(same, _) and same == id)
         or placings.any(((other, place)) => other != id and place == to and to.key is not none)
-        or could_be_inside(to.parent, id, views)
+        or all_inside(id, views).has(to.parent)
     }
     else => false
   }
 }
 
-// Whether one value is inside another, if these views of the document are taken together.
-fn could_be_inside(inner: Int, outer: Int, views: [Frozen<Traced>]) -> Bool {
+// Returns a value and all that's in it, if these views of the document are taken together.
+fn all_inside(outer: Int, views: [Frozen<Traced>]) -> List<Int> {
   var inside: List<Int> = [outer], done = 0
   while done < inside.size {
     for view in views {
@@ -159,7 +168,7 @@ fn could_be_inside(inner: Int, outer: Int, views: [Frozen<Traced>]) -> Bool {
     done += 1
   }
 
-  inside.has(inner)
+  inside
 }
 
 // Returns the values that are gone, and shouldn't be. One loss may explain another, but never
@@ -190,7 +199,10 @@ fn Merge.explained_by(self, each: Edit, unexplained: [Int]) -> List<Int> {
       }
     :insert(_, _) => if has_failed { change.added() } else { [] }
     :move(_, _) => if has_failed and @has_no_way_back(each, unexplained) {
-      @recent.flat_map(other => other.change.before.ids_in(id) + other.change.after.ids_in(id))
+      all_inside(
+        id,
+        @recent.map(other => other.change.before) + @recent.map(other => other.change.after),
+      )
     } else {
       []
     }
@@ -198,16 +210,13 @@ fn Merge.explained_by(self, each: Edit, unexplained: [Int]) -> List<Int> {
   }
 }
 
-// The exception to rule 5. A value goes back to where it was moved from, or to where a rival move
-// had put it. That place is erased, or an edit that has priority has filled its key, or has moved
-// it into that very value.
+// The exception to rule 5. The place that a value would go back to is erased, or an edit that has
+// priority has filled its key, or has moved it into that very value.
 fn Merge.has_no_way_back(self, move: Edit, unexplained: [Int]) -> Bool {
   id = move.change.effect.id()
-  rivals = @moves_of(id).filter(each => each.author != move.author)
   winners =
     @recent.filter(each => each.dropped is not some(:outranked) and each.change.effect.id() != id)
-  homes = [move.change.from()] + rivals.map(each => each.change.to())
-  homes.filter_map(home => home).any(home => {
+  @ways_back(move).any(home => {
     @is_erased(home, unexplained)
       or (home.key is not none and winners.any(each => each.change.to() == home))
       or winners.any(each => each.change.after.ids_in(id).has(home.parent))

@@ -1,7 +1,5 @@
 import json
 import ./notation { delete, increment, insert, move, parse, set }
-import ./random_edits { Editor }
-import ./server { Server }
 
 fn new_client() -> Client {
   Client.new("ann", Snapshot { revision: 0, document: parse("[1,2]") })
@@ -69,64 +67,4 @@ test "no commit crashes a client, and one that's refused changes nothing" (ops: 
   client.apply(move("1", "0/0"))
   before = copy client
   _ = client.receive(by("bo", 1, ops)) catch _ { expect client == before }
-}
-
-// Messages wait here, and may be delivered in any order, more than once, or never.
-data World {
-  editor: Editor,
-  server: Server,
-  clients: List<Client>,
-  submissions: List<Submission> = [],
-  commits: List<Commit> = [],
-  dropped: List<Op> = [],
-}
-
-fn World.deliver(edit self, who: Int, commit: Commit) {
-  update = @clients[who].receive(commit) catch :missed_commits { return }
-  @dropped.extend(update.dropped.map(each => each.op))
-}
-
-fn World.take_a_step(edit self) {
-  who = @editor.below(@clients.size)
-  match @editor.below(10) {
-    0..=2 => @clients[who].apply(@editor.op(@clients[who].document))
-    3 => if @clients[who].next_submission() is some(sent) { @submissions.push(sent) }
-    4 => if @clients[who].unconfirmed_submission() is some(sent) { @submissions.push(sent) }
-    5 | 6 => if not @submissions.is_empty() {
-      @commits.push(@server.submit(@submissions[@editor.below(@submissions.size)]).commit)
-    }
-    7 => if not @commits.is_empty() { @deliver(who, @commits[@editor.below(@commits.size)]) }
-    else => if @server.commits_after(@clients[who].revision).first() is some(commit) {
-      @deliver(who, commit)
-    }
-  }
-}
-
-// The network recovers, and each client sends all that it has.
-fn World.settle(edit self) {
-  for who in 0..@clients.size {
-    while not @clients[who].is_settled() {
-      _ = @clients[who].next_submission()
-      _ = @server.submit(@clients[who].unconfirmed_submission() else panic("it isn't settled"))
-      @catch_up(who)
-    }
-  }
-
-  for who in 0..@clients.size { @catch_up(who) }
-}
-
-fn World.catch_up(edit self, who: Int) {
-  for commit in copy @server.commits_after(@clients[who].revision) { @deliver(who, commit) }
-}
-
-test "three people on a bad network agree in the end, and each edit counts once" (seed: u64) {
-  var editor = Editor.new(seed)
-  server = Server.new(editor.document())
-  clients = ["ann", "bo", "cy"].map(id => Client.new(id, server.snapshot()))
-  var world = World { editor, server, clients }
-  for _ in 0..150 { world.take_a_step() }
-  world.settle()
-
-  expect world.clients.all(client => client.document == world.server.document)
-  world.editor.check(world.server.document, world.dropped)
 }

@@ -26,6 +26,8 @@ pub fn Editor.new(seed: u64, can_erase: Bool = true) -> Editor {
 
 pub fn Editor.below(edit self, limit: Int) -> Int { @rng.below(limit) }
 
+pub fn Editor.choice<T: Copy>(edit self, items: [T]) -> T? { @rng.choice(items) }
+
 fn Editor.number(edit self) -> Int {
   @last_id += 1
   @last_id << low_bits

@@ -1,0 +1,180 @@
+// Three people edit through a server that restarts and trims its history, on a network that loses,
+// repeats and reorders messages.
+
+import ./audit { Audit, Edit, mark_dropped }
+import ./client { Client }
+import ./messages { Commit, Snapshot, Submission }
+import ./random_edits { Editor }
+import ./server { Server }
+import ./traced { Traced }
+
+// One Client, and all that it has done. `cuts` says where in `edits` each submission begins.
+data Session { client: Client, traced: Traced, edits: List<Edit> = [], cuts: List<Int> = [0] }
+
+// Messages wait here, and may be delivered in any order, more than once, or never.
+data World {
+  editor: Editor,
+  server: Server,
+  sessions: List<Session> = [],
+  in_use: List<Int> = [],
+  submissions: List<Submission> = [],
+  commits: List<Commit> = [],
+
+  // The server has to answer for this revision, and any later one.
+  oldest_revision: Size = 0,
+
+  // What's on the server's disk. The log is never trimmed, so that it can be audited.
+  start: Snapshot,
+  saved: Snapshot,
+  log: List<Commit> = [],
+}
+
+fn World.new(seed: u64) -> World {
+  var editor = Editor.new(seed, can_erase: seed % 4 != 0)
+  server = Server.new(editor.document())
+  var world = World { editor, server, start: server.snapshot(), saved: server.snapshot() }
+  for _ in 0..3 { world.join() }
+  world
+}
+
+fn World.join(edit self) {
+  var traced = Traced.of(@start.document)
+  for op in @log.flat_map(commit => commit.ops) { _ = traced.apply(op) }
+  @in_use.push(@sessions.size)
+  @sessions.push(Session { client: Client.new("{@sessions.size}", @server.snapshot()), traced })
+}
+
+fn World.make_edit(edit self, who: Int) {
+  edit session = @sessions[who]
+  op = @editor.op(session.client.document)
+  session.client.apply(op)
+  change = session.traced.apply(op)
+  session.edits.push(Edit { author: who, revision: session.client.revision, op, change })
+}
+
+fn Session.next_submission(edit self) -> Submission? {
+  submission = try @client.next_submission()
+  @cuts.push(@edits.size)
+  submission
+}
+
+// The only refusal that an honest client can get is for a base that's been forgotten.
+fn World.submit(edit self, submission: Submission) {
+  receipt = @server.submit(submission) catch :forgotten_revision {
+    expect submission.base < @oldest_revision
+    return
+  }
+
+  earlier = @log.first_where(commit => {
+    commit.client == submission.client and commit.sequence == submission.sequence
+  })
+
+  expect earlier == if receipt.is_repeat { some(receipt.commit) } else { none }
+  if not receipt.is_repeat { @log.push(receipt.commit) }
+  @commits.push(receipt.commit)
+}
+
+fn Session.receive(edit self, commit: Commit) {
+  update = @client.receive(commit) catch :missed_commits { return }
+  for op in update.applied { _ = @traced.apply(op) }
+  mark_dropped(edit @edits, update.dropped)
+}
+
+fn World.restart(edit self) {
+  @server = Server.resume(@saved, @log[@saved.revision..])
+  @oldest_revision = @saved.revision
+}
+
+fn World.forget_through(edit self, revision: Size) {
+  @server.forget_through(revision)
+  @oldest_revision = max(@oldest_revision, revision)
+}
+
+fn World.take_a_step(edit self) {
+  who = @in_use[@editor.below(@in_use.size)]
+  match @editor.below(40) {
+    0..=11 => @make_edit(who)
+    12..=15 => if @sessions[who].next_submission() is some(sent) { @submissions.push(sent) }
+    16..=19 => if @sessions[who].client.unconfirmed_submission() is some(sent) {
+      @submissions.push(sent)
+    }
+    20..=22 => if @editor.choice(@submissions) is some(sent) { @submit(sent) }
+    23..=25 => if @editor.choice(@submissions.last_items(3)) is some(sent) { @submit(sent) }
+    26..=27 => if @editor.choice(@commits) is some(commit) { @sessions[who].receive(commit) }
+    28..=35 => @ask_for_a_commit(who)
+    36 => @saved = @server.snapshot()
+    37 => @restart()
+    38 => @forget_through(@editor.below(@server.revision + 1))
+    else => if @editor.choice(@submissions) is some(sent) {
+      // The server crashes before it has saved or sent the commit.
+      _ = @server.submit(sent) catch :forgotten_revision {}
+      @restart()
+    }
+  }
+}
+
+// Someone who's too far behind starts a new session. Their old messages may still arrive.
+fn World.ask_for_a_commit(edit self, who: Int) {
+  revision = @sessions[who].client.revision
+  missed = (copy @server.commits_after(revision)) catch :forgotten_revision {
+    expect revision < @oldest_revision
+    @in_use.retain(other => other != who)
+    return @join()
+  }
+
+  expect missed == @log[revision..]
+  if missed.first() is some(commit) { @sessions[who].receive(commit) }
+}
+
+// The network recovers, and each client sends all that it has. Even those that were left behind
+// take part, with commits from the log, so that we learn what became of every edit.
+fn World.settle(edit self) {
+  for who in 0..@sessions.size {
+    @catch_up(who)
+    while not @sessions[who].client.is_settled() {
+      _ = @sessions[who].next_submission()
+      @submit(@sessions[who].client.unconfirmed_submission() else panic("it isn't settled"))
+      @catch_up(who)
+    }
+  }
+
+  for who in 0..@sessions.size { @catch_up(who) }
+}
+
+fn World.catch_up(edit self, who: Int) {
+  for commit in @log { @sessions[who].receive(commit) }
+}
+
+// Goes through the log, and returns the document that it leads to.
+fn World.audit(self) -> Traced {
+  var audit = Audit { document: Traced.of(@start.document) }
+  for commit in @log {
+    session = @sessions[commit.client.to_int() else panic("an id is a number")]
+    edits = session.edits[session.cuts[commit.sequence]..session.cuts[commit.sequence + 1]]
+    audit.check(edits, commit.ops)
+  }
+
+  // What was never submitted had all been dropped.
+  for session in @sessions {
+    unsent = session.edits[session.cuts[session.cuts.size - 1]..]
+    expect unsent.all(each => each.dropped is not none)
+    if not unsent.is_empty() { audit.check(unsent, []) }
+  }
+
+  audit.document
+}
+
+test "three people on a bad network agree in the end, and each edit counts once" (seed: u64) {
+  var world = World.new(seed)
+  for _ in 0..200 { world.take_a_step() }
+  world.settle()
+
+  traced = world.audit()
+  for session in world.sessions {
+    expect session.client.document == world.server.document and session.traced == traced
+  }
+
+  edits = world.sessions.flat_map(session => session.edits)
+  dropped = edits.filter(each => each.dropped is not none).map(each => each.op)
+  world.editor.check(world.server.document, dropped)
+}
