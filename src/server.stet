@@ -6,12 +6,14 @@ import ./batch { Batch, Dropped, transform_batches }
 import ./messages { Commit, Snapshot, Submission }
 import ./op { ApplyError, apply_all, are_possible }
 import ./proof/meaning { applied_all }
+import ./proof/node { Node }
 import ./proof/view { view }
 import ./value { Value }
 
 // The history has the latest commits, and ends with the one that made `revision`.
 pub type Server { pub readonly document: Value, pub readonly revision: Size, history: List<Commit> }
   where history.size <= revision
+  claim are_numbered_after(@revision - @history.size, @history)
 
 // The answer to a submission. If `is_repeat`, the commit was made earlier and nothing has changed.
 pub data Receipt is Json { commit: Commit, dropped: List<Dropped>, is_repeat: Bool }
@@ -40,8 +42,23 @@ pub fn Server.new(take document: Value) -> Server { Server { document, revision:
 // Carries on after a restart, from a snapshot and the commits that were made after it.
 pub fn Server.resume(take snapshot: Snapshot, take commits: List<Commit>) -> Server
     fails ServerError {
+  spec start = view((old snapshot).document)
+  spec first = (old snapshot).revision
+
+  claim succeeds
+    == (are_numbered_after(first, old commits) and replayed(start, old commits) is not none)
+  claim if succeeds {
+    some(view(result.document)) == replayed(start, old commits)
+      and result.revision == first + (old commits).size
+      and result.history == old commits
+  }
+
   var server = Server { document: snapshot.document, revision: snapshot.revision, history: [] }
-  for commit in take commits {
+  for done, commit in take commits {
+    invariant server.history == (old commits)[..done] and server.revision == first + done
+    invariant replayed(start, server.history) == some(view(server.document))
+
+    proof replaying_in_stages(start, old commits, done + 1)
     if commit.revision > server.revision + 1 { fail :future_revision }
     if commit.revision <= server.revision { fail :forgotten_revision }
     server.record(commit)
@@ -104,6 +121,11 @@ pub fn Server.submit(edit self, submission: Submission) -> Receipt fails ServerE
 
 // Returns the commits that a client at this revision has yet to see.
 pub fn Server.commits_after(self, revision: Size) -> [Commit] fails ServerError {
+  claim succeeds == (@revision - @history.size <= revision <= @revision)
+  claim if succeeds {
+    result == @since(revision) and are_numbered_after(revision, result)
+  }
+
   if revision > @revision { fail :future_revision }
   missed = @revision - revision
   if missed > @history.size { fail :forgotten_revision }
@@ -113,13 +135,45 @@ pub fn Server.commits_after(self, revision: Size) -> [Commit] fails ServerError 
 // Frees the commits up to this revision. A client that's further behind has to start again from a
 // snapshot, so pass the revision of the slowest one that you mean to wait for.
 pub fn Server.forget_through(edit self, revision: Size) fails ServerError {
+  claim fails == (revision > old @revision)
+  claim if fails {
+    self == old self
+  } else {
+    @document == old @document
+      and @revision == old @revision
+      and @history == (old self).since(revision)
+  }
+
   if revision > @revision { fail :future_revision }
   kept = @revision - revision
   if kept < @history.size { @history.remove_range(0, @history.size - kept) }
 }
 
 fn Server.record(edit self, take commit: Commit) fails ServerError {
+  proved require commit.revision == @revision + 1
+
   apply_all(edit @document, commit.ops) catch error { fail :does_not_apply(error) }
   @revision += 1
   @history.push(commit)
+}
+
+// The commits in the history that came after a revision.
+internal spec fn Server.since(self, revision: Int) -> [Commit] {
+  @history[@history.size - (@revision - revision).clamp(0, @history.size)..]
+}
+
+spec fn are_numbered_after(revision: Int, commits: [Commit]) -> Bool {
+  every at, commit in commits { commit.revision == revision + at + 1 }
+}
+
+// Returns the tree after some commits, or none if they don't fit.
+pub spec fn replayed(before: Node?, commits: [Commit]) -> Node? {
+  last = commits.last() else return before
+  applied_all(replayed(before, commits[..commits.size - 1]), last.ops)
+}
+
+proof fn replaying_in_stages(before: Node?, commits: [Commit], count: Int) {
+  require 0 <= count <= commits.size
+  claim replayed(before, commits) == replayed(replayed(before, commits[..count]), commits[count..])
+  claim if replayed(before, commits[..count]) is none { replayed(before, commits) is none }
 }
