@@ -69,6 +69,9 @@ pub type Dropped = batch.Dropped
 
 // Like `transform`, for two runs of operations that each start from the same document.
 pub fn transform_all(first: [Op], second: [Op]) -> (Batch, Batch) fails TransformError {
+  claim fails == not (op.are_possible(first) and op.are_possible(second))
+  claim terminates
+
   if not (op.are_possible(first) and op.are_possible(second)) { fail :impossible_index }
   var new_first = Batch.of(first), new_second = Batch.of(second)
   batch.transform_batches(edit new_first, edit new_second)

@@ -1,6 +1,6 @@
 // Transforms runs of operations, and keeps track of which ones were dropped along the way.
 
-part proof/routes
+part proof/ending, proof/routes
 
 import ./op { Op }
 import ./transform { Reason, Transformed, transform, transform_repair }
@@ -19,7 +19,7 @@ data Origin { index: Size, op: Op }
 internal fn Batch.empty() -> Batch { Batch {} }
 
 pub fn Batch.of(ops: [Op]) -> Batch {
-  claim result.op_list() == ops
+  claim result.op_list() == ops and result.has_no_repairs()
 
   var batch = Batch {}
   for index, op in ops { batch.push(index, op) }
@@ -68,18 +68,35 @@ pub fn transform_batches(edit first: Batch, edit second: Batch) {
     second.op_list(),
   )
 
+  // Nothing but the operations decides what becomes of `second`. So a client that has kept its
+  // batch, and a server that makes a new one from a submission, get the same answer.
+  claim if (old first).has_no_repairs() {
+    second.op_list() == rebased(old first.op_list(), old second.op_list())
+  }
+
+  claim terminates
+
   // Both are stacks. `behind` has the backward steps that we've passed, and `ahead` has the rest.
   var behind = replace(edit first.entries, []).reversed()
   var ahead = replace(edit second.entries, []).reversed().map(entry => Crossing.of_second(entry))
   spec original = Route { done: [], behind, ahead }
+  spec expected = outcome(legs_back(behind), legs(ahead))
+  proof starting_out(old first.entries, old second.entries)
 
   while ahead.pop() is some(crossing) {
     invariant Route { done: second.entries, behind, ahead }.can_replace(original)
+    invariant ops_of(second.entries) + outcome(legs_back(behind), legs(ahead)) == expected
+    decreases (
+      load(legs_back(behind)) + load(legs(ahead)),
+      if is_stepping_back(legs(ahead)) { ahead.size } else { 0 },
+      behind.size,
+    )
 
     proof any_step(Route { done: second.entries, behind, ahead }, crossing)
     match take crossing {
       :of_first(entry) => behind.push(entry)
       :of_second(later) => if behind.pop() is some(earlier) {
+        proof swap_makes_progress(earlier.op, earlier.origin is none, later.op)
         ahead.append(cross(edit first, edit second, earlier, later))
       } else {
         second.entries.push(later)
@@ -100,6 +117,7 @@ fn cross(
   take later: Entry,
 ) -> List<Crossing> {
   claim is_detour(earlier, later, result)
+  claim legs(result) == swapped((old earlier).op, (old earlier).origin is none, (old later).op)
   claim second.entries == old second.entries
 
   transformed = if earlier.origin is none {
@@ -145,5 +163,18 @@ fn Batch.settle(edit self, take entry: Entry, take transformed: Transformed) -> 
 
 // The same as `ops`, for claims.
 internal spec fn Batch.op_list(self) -> [Op] { ops_of(@entries) }
+
+internal spec fn Batch.has_no_repairs(self) -> Bool {
+  every entry in @entries { entry.origin is not none }
+}
+
+// What a run of operations becomes after one that has priority.
+pub spec fn rebased(first: [Op], second: [Op]) -> [Op] {
+  opaque
+  outcome(
+    first.reversed().map(op => Leg.back(op, false)),
+    second.reversed().map(op => Leg.forth(op)),
+  )
+}
 
 spec fn ops_of(entries: [Entry]) -> [Op] { entries.map(entry => entry.op) }
