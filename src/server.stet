@@ -2,9 +2,9 @@
 // input or output of its own.
 
 import json { Json }
-import ./batch { Batch, Dropped, transform_batches }
+import ./batch { Batch, Dropped, rebased, transform_batches }
 import ./messages { Commit, Snapshot, Submission }
-import ./op { ApplyError, apply_all, are_possible }
+import ./op { ApplyError, Op, apply_all, are_possible }
 import ./proof/meaning { applied_all }
 import ./proof/node { Node }
 import ./proof/view { view }
@@ -14,6 +14,7 @@ import ./value { Value }
 pub type Server { pub readonly document: Value, pub readonly revision: Size, history: List<Commit> }
   where history.size <= revision
   claim are_numbered_after(@revision - @history.size, @history)
+  claim every commit in @history { are_possible(commit.ops) }
 
 // The answer to a submission. If `is_repeat`, the commit was made earlier and nothing has changed.
 pub data Receipt is Json { commit: Commit, dropped: List<Dropped>, is_repeat: Bool }
@@ -86,17 +87,50 @@ pub fn Server.submit(edit self, submission: Submission) -> Receipt fails ServerE
 
   // It's never committed if its author has a commit that came after its base.
   claim if succeeds and not result.is_repeat {
-    missed = old @revision - submission.base
-    0 <= missed <= old @history.size
-      and every commit in (old @history)[old @history.size - missed..] {
-        commit.client != submission.client
+    (old self).remembers(submission.base)
+      and every commit in (old self).since(submission.base) { commit.client != submission.client }
+  }
+
+  // The commit is the submission, as it's transformed past what others committed before it.
+  claim if succeeds {
+    result.commit.client == submission.client
+      and result.commit.sequence == submission.sequence
+      and result.commit.ops == (old self).expected_ops(submission)
+      and (old self).earlier_commit(submission)
+        == if result.is_repeat { some(result.commit) } else { none }
+  }
+
+  // A repeat is answered, and so is a new submission that fit the document at its base.
+  claim if are_possible(submission.ops) and (old self).remembers(submission.base) {
+    if (old self).earlier_commit(submission) is some(commit) {
+      succeeds
+        == (commit.sequence == submission.sequence
+          and commit.ops == (old self).expected_ops(submission))
+    } else {
+      every base: Node {
+        if (old self).had(submission.base, base) and applied_all(base, submission.ops) is not none {
+          succeeds
+        }
       }
+    }
+  } else {
+    fails
   }
 
   if not are_possible(submission.ops) { fail :impossible_index }
 
   var batch = Batch.of(submission.ops)
-  for commit in @commits_after(submission.base) {
+  missed = @commits_after(submission.base)
+  for done, commit in missed {
+    invariant every earlier in missed[..done] { earlier.client != submission.client }
+    invariant batch.op_list() == rebased_past(missed[..done], submission.ops)
+    invariant every base: Node {
+      if replayed(base, missed[..done]) is some(now)
+          and applied_all(base, submission.ops) is not none {
+        applied_all(now, batch.op_list()) is not none
+      }
+    }
+
     // A client waits for each commit of its own before it submits again. So if this is a repeat,
     // its commit is among those that the client hadn't seen, and we need no table of clients.
     if commit.client == submission.client {
@@ -121,7 +155,7 @@ pub fn Server.submit(edit self, submission: Submission) -> Receipt fails ServerE
 
 // Returns the commits that a client at this revision has yet to see.
 pub fn Server.commits_after(self, revision: Size) -> [Commit] fails ServerError {
-  claim succeeds == (@revision - @history.size <= revision <= @revision)
+  claim succeeds == @remembers(revision)
   claim if succeeds {
     result == @since(revision) and are_numbered_after(revision, result)
   }
@@ -155,6 +189,42 @@ fn Server.record(edit self, take commit: Commit) fails ServerError {
   apply_all(edit @document, commit.ops) catch error { fail :does_not_apply(error) }
   @revision += 1
   @history.push(commit)
+}
+
+// Whether the history has all the commits that came after a revision.
+internal spec fn Server.remembers(self, revision: Int) -> Bool {
+  @revision - @history.size <= revision <= @revision
+}
+
+// Whether the document could have been this one at a revision.
+internal spec fn Server.had(self, revision: Int, document: Node) -> Bool {
+  @remembers(revision) and replayed(document, @since(revision)) == some(view(@document))
+}
+
+// The first commit by a submission's author after its base.
+internal spec fn Server.earlier_commit(self, submission: Submission) -> Commit? {
+  missed = @since(submission.base)
+  missed.get(count_before(submission.client, missed))
+}
+
+internal spec fn Server.expected_ops(self, submission: Submission) -> [Op] {
+  missed = @since(submission.base)
+  rebased_past(missed[..count_before(submission.client, missed)], submission.ops)
+}
+
+// How many commits come before a client's first.
+pub spec fn count_before(client: Text, commits: [Commit]) -> Int {
+  claim 0 <= result <= commits.size
+  claim result == commits.size or commits[result].client == client
+  claim every at in 0..result { commits[at].client != client }
+
+  commits.find_where(commit => commit.client == client) else commits.size
+}
+
+// What a run of operations becomes after each of some commits in turn.
+pub spec fn rebased_past(commits: [Commit], ops: [Op]) -> [Op] {
+  last = commits.last() else return ops
+  rebased(last.ops, rebased_past(commits[..commits.size - 1], ops))
 }
 
 // The commits in the history that came after a revision.

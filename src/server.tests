@@ -1,5 +1,4 @@
 import ./notation { delete, increment, insert, parse, set }
-import ./op { Op }
 
 fn from(client: Str, base: Size, ops: [Op], sequence: Size = 0) -> Submission {
   Submission { client, sequence, base, ops }
