@@ -1,5 +1,6 @@
 // The package's laws. Most are functions that make the real calls, and are proved to return true.
-// Nothing imports this file. The lemmas that it cites are in src/proof/.
+// Nothing imports this file. The lemmas that it cites are in src/proof/, and the laws of a server
+// and its clients are in src/proof/protocol.stet.
 
 import ./src/op { are_possible }
 import ./src/proof/following { changes_contents }

@@ -1,10 +1,10 @@
 // One person's copy of a document. Edits show at once, and are rewritten as commits come in. It
 // does no input or output of its own.
 
-import ./batch { Batch, Dropped, transform_batches }
+import ./batch { Batch, Dropped, rebased, transform_batches }
 import ./messages { Commit, Snapshot, Submission }
 import ./op { ApplyError, Op, apply, apply_all, are_possible }
-import ./proof/meaning { applied_all }
+import ./proof/meaning { applied, applied_all }
 import ./proof/node { Node }
 import ./proof/view { view }
 import ./value { Value }
@@ -43,13 +43,16 @@ pub ClientError is Shown {
 // No two Clients of a document may have the same id, so choose a new one after a restart too.
 pub fn Client.new(id: Str, take snapshot: Snapshot) -> Client {
   claim result.is_based_on(view(snapshot.document))
+  claim result.revision == snapshot.revision and result.sent is none
 
   Client { id, document: snapshot.document, revision: snapshot.revision }
 }
 
 // Makes an edit, and keeps it for the next submission. If it fails, nothing changes.
 pub fn Client.apply(edit self, op: Op) fails ApplyError {
+  claim applied(view(old @document), op) == if succeeds { some(view(@document)) } else { none }
   claim if fails { self == old self }
+  claim @revision == old @revision and @in_flight() == (old self).in_flight()
   claim every base: Node {
     if (old self).is_based_on(base) { @is_based_on(base) }
   }
@@ -62,6 +65,8 @@ pub fn Client.apply(edit self, op: Op) fails ApplyError {
 // Returns the edits to send now. That's none if there aren't any, or if the last submission's
 // commit hasn't come back yet, so ask again after each edit and each commit.
 pub fn Client.next_submission(edit self) -> Submission? {
+  claim (result is not none) == (old @sent is none and not (old @waiting).is_empty())
+  claim if result is some(submission) { @awaits(submission) } else { self == old self }
   claim every base: Node {
     if (old self).is_based_on(base) { @is_based_on(base) }
   }
@@ -73,6 +78,8 @@ pub fn Client.next_submission(edit self) -> Submission? {
 
 // Returns the submission whose commit hasn't come back. It's always safe to send it again.
 pub fn Client.unconfirmed_submission(self) -> Submission? {
+  claim if result is some(submission) { @awaits(submission) } else { @in_flight() is none }
+
   ops = (try @sent).ops()
   Submission { client: @id, sequence: @confirmed_submissions, base: @revision, ops }
 }
@@ -108,6 +115,20 @@ pub fn Client.receive(edit self, commit: Commit) -> Update fails ClientError {
     }
   }
 
+  // It rewrites what it has sent just as the server will, and accepts just that as its own commit.
+  claim if (old self).in_flight() is some(sent)
+      and commit.revision == old @revision + 1
+      and are_possible(commit.ops) {
+    if commit.client == sent.client {
+      succeeds == (commit.sequence == sent.sequence and commit.ops == sent.ops)
+        and (fails or @in_flight() is none)
+    } else {
+      fails or @in_flight() == InFlight { ..sent, ops: rebased(commit.ops, sent.ops) }
+    }
+  }
+
+  claim if succeeds { @revision == max(old @revision, commit.revision) }
+
   if commit.revision <= @revision { return Update {} }
   if commit.revision > @revision + 1 { fail :missed_commits }
   if not are_possible(commit.ops) { fail :impossible_index }
@@ -128,6 +149,10 @@ fn Client.confirm(edit self, commit: Commit) -> Update fails ClientError {
 }
 
 fn Client.merge(edit self, ops: [Op]) -> Update fails ClientError {
+  claim if succeeds and (old self).in_flight() is some(sent) {
+    @in_flight() == InFlight { ..sent, ops: rebased(ops, sent.ops) }
+  }
+
   claim every base: Node {
     if (old self).is_based_on(base) and applied_all(base, ops) is some(next) {
       succeeds and @is_based_on(next)
@@ -144,17 +169,30 @@ fn Client.merge(edit self, ops: [Op]) -> Update fails ClientError {
 
   transform_batches(edit incoming, edit waiting)
   dropped.append(waiting.take_dropped())
-  applied = incoming.ops()
-  apply_all(edit @document, applied) catch error { fail :does_not_apply(error) }
+  changes = incoming.ops()
+  apply_all(edit @document, changes) catch error { fail :does_not_apply(error) }
 
   @sent = sent
   @waiting = waiting
-  Update { applied, dropped }
+  Update { applied: changes, dropped }
 }
 
 // Whether the document is this one, followed by the edits that the server hasn't confirmed.
-spec fn Client.is_based_on(self, base: Node) -> Bool {
+internal spec fn Client.is_based_on(self, base: Node) -> Bool {
   sent_ops = if @sent is some(sent) { sent.op_list() } else { [] }
   applied_all(base, sent_ops) is some(with_sent)
     and applied_all(with_sent, @waiting.op_list()) == some(view(@document))
+}
+
+// What a client has sent, as it would send it now.
+pub spec data InFlight { client: Text, sequence: Int, ops: List<Op> }
+
+internal spec fn Client.in_flight(self) -> InFlight? {
+  InFlight { client: @id, sequence: @confirmed_submissions, ops: (try @sent).op_list() }
+}
+
+internal spec fn Client.awaits(self, submission: Submission) -> Bool {
+  submission.base == @revision
+    and @in_flight()
+      == InFlight { client: submission.client, sequence: submission.sequence, ops: submission.ops }
 }

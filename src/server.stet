@@ -242,8 +242,14 @@ pub spec fn replayed(before: Node?, commits: [Commit]) -> Node? {
   applied_all(replayed(before, commits[..commits.size - 1]), last.ops)
 }
 
-proof fn replaying_in_stages(before: Node?, commits: [Commit], count: Int) {
+pub proof fn replaying_in_stages(before: Node?, commits: [Commit], count: Int) {
   require 0 <= count <= commits.size
   claim replayed(before, commits) == replayed(replayed(before, commits[..count]), commits[count..])
   claim if replayed(before, commits[..count]) is none { replayed(before, commits) is none }
+}
+
+pub proof fn rebasing_in_stages(commits: [Commit], ops: [Op], count: Int) {
+  require 0 <= count <= commits.size
+  claim rebased_past(commits, ops)
+    == rebased_past(commits[count..], rebased_past(commits[..count], ops))
 }

@@ -1,0 +1,84 @@
+// The laws that tie a server to its clients, each as a function that makes the real calls and is
+// proved to return true.
+
+import ../client { Client, InFlight }
+import ../messages { Commit, Submission }
+import ../op { apply_all }
+import ../server as servers { Server, rebased_past, replayed }
+import ../value { Value }
+import ./view { view }
+
+// The client has a document that the server had, and then its own edits. It has sent some of them,
+// and none of the commits that it has yet to see is its own.
+spec fn is_waiting(client: Client, server: Server, base: Value) -> Bool {
+  client.is_based_on(view(base))
+    and server.had(client.revision, view(base))
+    and client.in_flight() is some(sent)
+    and every commit in server.since(client.revision) { commit.client != sent.client }
+}
+
+// However far behind a client is, its submission is accepted. It can then take in every commit, and
+// the last is the one that it expects. If it sends the submission again along the way, on a later
+// base, then that gives the same commit if it arrives first, and is a repeat if it doesn't.
+pub fn a_submission_is_confirmed(take server: Server, take client: Client, base: Value) -> Bool {
+  proved require is_waiting(client, server, base)
+  claim result
+
+  before = copy server
+  submission = client.unconfirmed_submission() else return false
+  missed = before.commits_after(submission.base) catch _ { return false }
+  if not fits(base, submission) { return false }
+  commit = (server.submit(submission) catch _ { return false }).commit
+
+  var seen = copy base
+  for done, other in missed {
+    invariant client.revision == submission.base + done and client.is_based_on(view(seen))
+    invariant replayed(view(base), missed[..done]) == some(view(seen))
+    invariant client.in_flight() == InFlight {
+      client: submission.client,
+      sequence: submission.sequence,
+      ops: rebased_past(missed[..done], submission.ops),
+    }
+
+    proof servers.replaying_in_stages(view(base), missed, done + 1)
+    apply_all(edit seen, other.ops) catch _ { return false }
+    _ = client.receive(other) catch _ { return false }
+
+    again = client.unconfirmed_submission() else return false
+    if not fits(seen, again) { return false }
+    proof servers.rebasing_in_stages(missed, submission.ops, done + 1)
+    prove before.since(again.base) == missed[done + 1..]
+    prove server.since(again.base) == missed[done + 1..] + [commit]
+    prove before.expected_ops(again) == commit.ops
+    prove server.expected_ops(again) == commit.ops
+    prove before.earlier_commit(again) is none
+    prove server.earlier_commit(again) == commit
+    prove before.had(again.base, view(seen))
+    if answer(copy before, again) != (commit, false)
+        or answer(copy server, again) != (commit, true) {
+      return false
+    }
+  }
+
+  _ = client.receive(commit) catch _ { return false }
+  proof if view(client.document) == view(server.document) {
+    view.view_loses_nothing(client.document, server.document)
+  }
+
+  client.revision == server.revision
+    and client.unconfirmed_submission() is none
+    and (client.document == server.document or not client.is_settled())
+}
+
+// What fits a real document has no impossible index, which a Node alone doesn't show.
+fn fits(document: Value, submission: Submission) -> Bool {
+  var changed = copy document
+  apply_all(edit changed, submission.ops) catch _ { return false }
+  true
+}
+
+// Returns the commit that a server would answer with, and whether that would be a repeat.
+fn answer(take server: Server, submission: Submission) -> (Commit, Bool)? {
+  receipt = server.submit(submission) catch _ { return none }
+  (receipt.commit, receipt.is_repeat)
+}

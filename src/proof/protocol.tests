@@ -1,0 +1,13 @@
+// Runs the laws, to show that real servers and clients meet their conditions.
+
+import ../notation { delete, insert, move, parse }
+
+test "a client that's two commits behind has its submission confirmed" {
+  start = parse("[[1],[2]]")
+  var server = Server.new(start), client = Client.new("ann", server.snapshot())
+  client.apply(delete("1"))
+  _ = client.next_submission()
+  _ = server.submit(Submission { client: "bo", sequence: 0, base: 0, ops: [move("0/0", "1/0")] })
+  _ = server.submit(Submission { client: "cy", sequence: 0, base: 0, ops: [insert("0", "3")] })
+  expect a_submission_is_confirmed(server, client, start)
+}
