@@ -232,7 +232,7 @@ internal spec fn Server.since(self, revision: Int) -> [Commit] {
   @history[@history.size - (@revision - revision).clamp(0, @history.size)..]
 }
 
-spec fn are_numbered_after(revision: Int, commits: [Commit]) -> Bool {
+pub spec fn are_numbered_after(revision: Int, commits: [Commit]) -> Bool {
   every at, commit in commits { commit.revision == revision + at + 1 }
 }
 

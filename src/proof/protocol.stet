@@ -2,9 +2,9 @@
 // proved to return true.
 
 import ../client { Client, InFlight }
-import ../messages { Commit, Submission }
+import ../messages { Commit, Snapshot, Submission }
 import ../op { apply_all }
-import ../server as servers { Server, rebased_past, replayed }
+import ../server as servers { Server, are_numbered_after, rebased_past, replayed }
 import ../value { Value }
 import ./view { view }
 
@@ -81,4 +81,58 @@ fn fits(document: Value, submission: Submission) -> Bool {
 fn answer(take server: Server, submission: Submission) -> (Commit, Bool)? {
   receipt = server.submit(submission) catch _ { return none }
   (receipt.commit, receipt.is_repeat)
+}
+
+// What can happen to a server. It saves each new commit, and sometimes a snapshot.
+pub type Event = submit(Submission) | forget_through(Size) | save_snapshot | restart
+
+// Once a submission is committed, nothing that its author sent before seeing that commit is ever
+// committed, whatever has happened to the server since. A restart always succeeds, and loses
+// nothing.
+pub fn a_submission_counts_once(
+  take server: Server,
+  submission: Submission,
+  events: [Event],
+) -> Bool {
+  claim result
+
+  var saved = server.snapshot()
+  receipt = server.submit(submission) catch _ { return true }
+  if receipt.is_repeat { return true }
+
+  commit = receipt.commit
+  var log: List<Commit> = [commit]
+  for event in events {
+    invariant server.revision == saved.revision + log.size
+      and are_numbered_after(saved.revision, log)
+    invariant replayed(view(saved.document), log) == some(view(server.document))
+    invariant commit.revision <= server.revision
+    invariant saved.revision >= commit.revision
+      or log[commit.revision - saved.revision - 1] == commit
+    invariant if server.remembers(commit.revision - 1) {
+      server.since(commit.revision - 1)[0] == commit
+    }
+
+    match event {
+      :submit(later) => {
+        next = server.submit(later) catch _ { continue }
+        if next.is_repeat { continue }
+        if later.client == submission.client and later.base < commit.revision { return false }
+        log.push(next.commit)
+      }
+      :forget_through(revision) => server.forget_through(revision) catch _ {}
+      :save_snapshot => {
+        saved = server.snapshot()
+        log.clear()
+      }
+      :restart => {
+        resumed = Server.resume(copy saved, copy log) catch _ { return false }
+        proof view.view_loses_nothing(resumed.document, server.document)
+        if resumed.snapshot() != server.snapshot() { return false }
+        server = resumed
+      }
+    }
+  }
+
+  true
 }

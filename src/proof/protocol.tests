@@ -11,3 +11,18 @@ test "a client that's two commits behind has its submission confirmed" {
   _ = server.submit(Submission { client: "cy", sequence: 0, base: 0, ops: [insert("0", "3")] })
   expect a_submission_is_confirmed(server, client, start)
 }
+
+test "a submission isn't committed again after a restart, or once it's forgotten" {
+  sent = Submission { client: "ann", sequence: 0, base: 0, ops: [insert("0", "1")] }
+  loss = each(Event.forget_through(1), :save_snapshot)
+  events = [
+    Event.submit(sent),
+    :restart,
+    :submit(sent),
+    loss,
+    :submit(sent),
+    :restart,
+    :submit(sent),
+  ]
+  expect a_submission_counts_once(Server.new(parse("[]")), sent, events)
+}
