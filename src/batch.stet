@@ -1,6 +1,6 @@
 // Transforms runs of operations, and keeps track of which ones were dropped along the way.
 
-part proof/ending, proof/routes
+part proof/accounting, proof/ending, proof/routes
 
 import ./op { Op }
 import ./transform { Reason, Transformed, transform, transform_repair }
@@ -20,6 +20,8 @@ internal fn Batch.empty() -> Batch { Batch {} }
 
 pub fn Batch.of(ops: [Op]) -> Batch {
   claim result.op_list() == ops and result.has_no_repairs()
+  claim result.dropped.is_empty()
+  claim every index, op in ops { result.entries[index].comes_from(Origin { index, op }) }
 
   var batch = Batch {}
   for index, op in ops { batch.push(index, op) }
@@ -35,11 +37,15 @@ internal fn Batch.push(edit self, index: Size, op: Op) {
 pub fn Batch.ops(self) -> List<Op> { @entries.map(entry => entry.op) }
 
 // Returns the operations that were dropped, in the order that they were made.
-pub fn Batch.dropped_ops(self) -> List<Dropped> { @dropped.sorted_by(dropped => dropped.index) }
+pub fn Batch.dropped_ops(self) -> List<Dropped> {
+  claim is_permutation(result, @dropped)
+
+  @dropped.sorted_by(dropped => dropped.index)
+}
 
 // Like `dropped_ops`, but each is only returned once.
 internal fn Batch.take_dropped(edit self) -> List<Dropped> {
-  claim @entries == old @entries
+  claim is_permutation(result, old @dropped) and @dropped.is_empty() and @entries == old @entries
 
   dropped = @dropped_ops()
   @dropped.clear()
@@ -74,6 +80,12 @@ pub fn transform_batches(edit first: Batch, edit second: Batch) {
     second.op_list() == rebased(old first.op_list(), old second.op_list())
   }
 
+  // Each operation is either still there or reported as dropped, as it was written, and just once.
+  claim every origin: Origin {
+    first.mentions(origin) == (old first).mentions(origin)
+      and second.mentions(origin) == (old second).mentions(origin)
+  }
+
   claim terminates
 
   // Both are stacks. `behind` has the backward steps that we've passed, and `ahead` has the rest.
@@ -86,6 +98,12 @@ pub fn transform_batches(edit first: Batch, edit second: Batch) {
   while ahead.pop() is some(crossing) {
     invariant Route { done: second.entries, behind, ahead }.can_replace(original)
     invariant ops_of(second.entries) + outcome(legs_back(behind), legs(ahead)) == expected
+    invariant first.entries.is_empty() and every origin: Origin {
+      first.mentions(origin) + mentions_in(behind, origin) + mentions_back(ahead, origin)
+          == (old first).mentions(origin)
+        and second.mentions(origin) + mentions_forth(ahead, origin) == (old second).mentions(origin)
+    }
+
     decreases (
       load(legs_back(behind)) + load(legs(ahead)),
       if is_stepping_back(legs(ahead)) { ahead.size } else { 0 },
@@ -118,7 +136,13 @@ fn cross(
 ) -> List<Crossing> {
   claim is_detour(earlier, later, result)
   claim legs(result) == swapped((old earlier).op, (old earlier).origin is none, (old later).op)
-  claim second.entries == old second.entries
+  claim first.entries == old first.entries and second.entries == old second.entries
+  claim every origin: Origin {
+    first.mentions(origin) + mentions_back(result, origin)
+        == (old first).mentions(origin) + mentions_in([old earlier], origin)
+      and second.mentions(origin) + mentions_forth(result, origin)
+        == (old second).mentions(origin) + mentions_in([old later], origin)
+  }
 
   transformed = if earlier.origin is none {
     transform_repair(earlier.op, later.op)
@@ -144,6 +168,10 @@ fn cross(
 // Returns the entries that take this one's place, and makes a note if it was dropped.
 fn Batch.settle(edit self, take entry: Entry, take transformed: Transformed) -> List<Entry> {
   claim ops_of(result) == transformed.ops() and @entries == old @entries
+  claim every origin: Origin {
+    @mentions(origin) + mentions_in(result, origin)
+      == (old self).mentions(origin) + mentions_in([old entry], origin)
+  }
 
   match take transformed {
     :kept(op) => [Entry { op, origin: entry.origin }]
@@ -175,6 +203,12 @@ pub spec fn rebased(first: [Op], second: [Op]) -> [Op] {
     first.reversed().map(op => Leg.back(op, false)),
     second.reversed().map(op => Leg.forth(op)),
   )
+}
+
+// How many times an operation, as it was written, is in a batch or among those that it has dropped.
+spec fn Batch.mentions(self, origin: Origin) -> Int {
+  mentions_in(@entries, origin)
+    + @dropped.count(dropped => dropped.index == origin.index and dropped.op == origin.op)
 }
 
 spec fn ops_of(entries: [Entry]) -> [Op] { entries.map(entry => entry.op) }
