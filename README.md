@@ -53,6 +53,9 @@ lists of operations, and returns two batches, which have `.ops()` and `.dropped_
 | Both do exactly the same, other than an increment or an insert in a list | It happens once, and neither needs applying again. | `:already_done` |
 | Both put a value in the same gap of a list | Both happen, and `first`'s comes first. | |
 
+In a run, a move may have to be taken back when the place that it came from is gone or taken. The
+value is then lost, as rule 5 in NOTES.md explains.
+
 No list has more than 2^48 items, so an index over that fits no document. `transform`,
 `transform_all`, `server.submit` and `client.receive` fail with `:impossible_index` if they're given
 one, and `follow` returns none for such a path.
@@ -79,29 +82,59 @@ to the product of the two sides' operations, about a second for 1,000 against 1,
 that's nested over 10,000 levels deep can't be read from JSON.
 
 ## What's proved and what's tested
-These are proved for all documents and operations, of calls that return. proved.stet states the
-first two, and src/proof/ has the reasons.
-- If two operations, or two runs of them, each fit a document, then each one's transformed form fits
-  after the other, and both orders give identical documents.
+These are proved for all documents and operations, of calls that return. The main laws are in
+proved.stet and src/proof/protocol.stet, and the rest of src/proof/ has the reasons.
+
+**Two operations**
+- If two operations each fit a document, then each one's transformed form fits after the other, and
+  both orders give identical documents.
 - A path that `follow` gives leads to the very value that the old one led to, unless the operation
   changed that value's contents. An operation that `transform` keeps makes the same edit, and its
   target is the one that `follow` gives.
-- `transform` drops an operation whose target is gone. It never outranks `first`, and only drops
-  both if they're the same. A reason that it gives is true, though `:outranked` is only tested where
-  a move is involved.
+- A kept insert or move lands in the list or the map that its author chose, with the same key, or at
+  an index that's only shifted as an item's would be. Of two inserts in one gap, `first`'s comes first.
+- `transform` drops an operation whose target or destination is gone, and `second` if the two
+  compete. It never outranks `first`, and only drops both if they're the same. A reason that it
+  gives is true.
+- A repair takes back what the dropped operation did, or deletes a value that it had moved out of
+  what's being erased. A repair that moves a value back only turns into a delete if the place that
+  it's going to is erased.
+- `transform` never panics, unless the stack runs out. It and `transform_all` only fail for an
+  impossible index.
 - Applying operations does what a plain model says, or else fails and changes nothing.
-- A submission that the server refuses or answers as a repeat changes nothing. It isn't committed
-  while its author has a commit in the history that came after its base.
+
+**Runs of operations**
+- Two runs that each fit a document give identical documents in both orders, and `transform_all`
+  always ends.
+- Each operation either has one transformed form in its batch, or is listed once as dropped, as it
+  was written.
+
+**The server and its clients**
+- A commit is its submission, transformed past what others had committed since its base. A
+  submission that's refused or answered as a repeat changes nothing.
 - A client that starts from the server's document and gets its commits always has that document
   followed by its own unconfirmed edits, and so just that document once it's settled.
+- Such a client's submission is accepted, if the history goes back to its base and no other client
+  has its id. The client can then take in every commit, and the last is the one that it expects.
+  Sending it again on a later base gives the same commit, whichever copy arrives first.
+- Once a submission is committed, nothing that its author sent before seeing that is committed
+  again, through any submissions, trimming and restarts. That assumes each commit is saved.
+- `resume` rebuilds the document from any snapshot and the commits that follow it, and refuses a
+  gap. `forget_through` only drops the commits up to its revision.
 
 These are only tested:
-- Which moves compete, where in a list a value lands, and that nothing is lost or duplicated. Every
-  pair of edits to five small documents is compared with a model that has ids in place of paths.
-- That edits in a run keep their targets, that dropped ones are reported, that `transform_all`
-  always ends, and that the server's commit is the one that its client expects. Random runs, and
-  three clients on a network that loses, repeats and reorders, have to end with each increment on
-  its own number, once, or else reported as dropped.
-- JSON, and resuming or trimming the server's history.
+- The order within a list when a move shares a gap with another value, and that a pair of edits
+  loses and duplicates nothing. Every pair of edits to five small documents is compared with a model
+  that has ids in place of paths.
+- That each edit in a run keeps its target, its destination and its order among its neighbors, that
+  the reason for a drop is true, and that nothing is duplicated, or lost except as rule 5 in NOTES.md
+  says. src/audit.tests checks those by ids, on random runs. It doesn't check the order against a
+  neighbor that someone else moved.
+- That a client reports each of its dropped edits once, and that the laws above add up over a whole
+  session with many clients. Three clients use a network that loses, repeats and reorders, and a
+  server that restarts and trims its history, and every commit gets the same audit.
+- That no submission, commit or pair of runs causes a panic.
+- JSON.
 
-A client checks at run time that each commit with its id is the one that it expects.
+A client also checks at run time that each commit with its id is the one that it expects, which
+catches two clients that share an id.

@@ -86,6 +86,7 @@ pub fn Client.unconfirmed_submission(self) -> Submission? {
 
 // Whether every edit has been committed or dropped.
 pub fn Client.is_settled(self) -> Bool {
+  claim result == (@in_flight() is none and @waiting.op_list().size == 0)
   claim every base: Node {
     if result and @is_based_on(base) { view(@document) == base }
   }
