@@ -131,7 +131,6 @@ pub fn apply_all(edit document: Value, ops: [Op]) fails ApplyError {
   for done, op in ops {
     invariant meaning.applied_all(view(old document), ops[..done]) == some(view(document))
     invariant meaning.undone_all(view(document), undos) == some(view(old document))
-    invariant are_possible(ops[..done])
 
     undo = apply(edit document, op) catch error {
       for left, undo in reverse undos {

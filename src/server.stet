@@ -56,7 +56,6 @@ pub fn Server.resume(take snapshot: Snapshot, take commits: List<Commit>) -> Ser
 
   var server = Server { document: snapshot.document, revision: snapshot.revision, history: [] }
   for done, commit in take commits {
-    invariant server.history == (old commits)[..done] and server.revision == first + done
     invariant replayed(start, server.history) == some(view(server.document))
 
     proof replaying_in_stages(start, old commits, done + 1)

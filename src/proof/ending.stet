@@ -97,7 +97,4 @@ proof fn starting_out(first: [Entry], second: [Entry]) {
   }
 
   prove legs(forward(second)) == ops_of(second).reversed().map(op => Leg.forth(op))
-  prove if every entry in first { entry.origin is not none } {
-    legs_back(first.reversed()) == ops_of(first).reversed().map(op => Leg.back(op, false))
-  }
 }

@@ -117,9 +117,7 @@ proof fn moves_apart(x: ChildPath, x_to: ChildPath, y: ChildPath, y_to: ChildPat
   // Start from the container's path in the base, and put both values back.
   spec base = parent(own)
   parent_is_shifted_too(x_to, y_alone)
-  prove is_possible(base)
   prove after_insert(base, y_alone) == parent(x_to)
-  crossing.crossing_of_two_nodes(x, y)
   pushes_commute(base, x_alone, y_alone, x, y)
   spec with_x = after_insert(base, x_alone)
   spec with_both = after_insert(parent(x_to), x)
@@ -127,9 +125,7 @@ proof fn moves_apart(x: ChildPath, x_to: ChildPath, y: ChildPath, y_to: ChildPat
   prove not is_within(with_both, y)
   prove after_remove(with_both, y) == with_x
   if is_below(y_to, x_alone) {
-    prove after_insert(x_alone, y_to) == x_alone
     prove not is_within(with_x, x_alone)
-    prove after_insert(with_x, y_to) == with_x
   } else {
     crossing.crossing_of_gap_and_node(y_to, x_alone, after_insert(x_alone, y_to))
     pushes_commute(base, theirs, x_alone, y_to, after_insert(x_alone, y_to))

@@ -106,7 +106,6 @@ pub fn a_submission_counts_once(
     invariant server.revision == saved.revision + log.size
       and are_numbered_after(saved.revision, log)
     invariant replayed(view(saved.document), log) == some(view(server.document))
-    invariant commit.revision <= server.revision
     invariant saved.revision >= commit.revision
       or log[commit.revision - saved.revision - 1] == commit
     invariant if server.remembers(commit.revision - 1) {
