@@ -92,7 +92,8 @@ proved.stet and src/proof/protocol.stet, and the rest of src/proof/ has the reas
   changed that value's contents. An operation that `transform` keeps makes the same edit, and its
   target is the one that `follow` gives.
 - A kept insert or move lands in the list or the map that its author chose, with the same key, or at
-  an index that's only shifted as an item's would be. Of two inserts in one gap, `first`'s comes first.
+  an index that's only shifted as an item's would be. Of two inserts in one gap, `first`'s comes
+  first.
 - `transform` drops an operation whose target or destination is gone, and `second` if the two
   compete. It never outranks `first`, and only drops both if they're the same. A reason that it
   gives is true.
@@ -114,9 +115,9 @@ proved.stet and src/proof/protocol.stet, and the rest of src/proof/ has the reas
   submission that's refused or answered as a repeat changes nothing.
 - A client that starts from the server's document and gets its commits always has that document
   followed by its own unconfirmed edits, and so just that document once it's settled.
-- Such a client's submission is accepted, if the history goes back to its base and no other client
-  has its id. The client can then take in every commit, and the last is the one that it expects.
-  Sending it again on a later base gives the same commit, whichever copy arrives first.
+- Such a client's submission is accepted, if the history goes back to its base and has no later
+  commit with its id. The client can then take in every commit, and the last is the one that it
+  expects. If it's sent again on a later base, that gives the same commit, or is a repeat of it.
 - Once a submission is committed, nothing that its author sent before seeing that is committed
   again, through any submissions, trimming and restarts. That assumes each commit is saved.
 - `resume` rebuilds the document from any snapshot and the commits that follow it, and refuses a
@@ -127,9 +128,9 @@ These are only tested:
   loses and duplicates nothing. Every pair of edits to five small documents is compared with a model
   that has ids in place of paths.
 - That each edit in a run keeps its target, its destination and its order among its neighbors, that
-  the reason for a drop is true, and that nothing is duplicated, or lost except as rule 5 in NOTES.md
-  says. src/audit.tests checks those by ids, on random runs. It doesn't check the order against a
-  neighbor that someone else moved.
+  the reason for a drop is true, and that nothing is duplicated, or lost except as rule 5 in
+  NOTES.md says. src/audit.tests checks those by ids, on random runs. It doesn't check the order
+  against a neighbor that someone else moved, or whose move was dropped.
 - That a client reports each of its dropped edits once, and that the laws above add up over a whole
   session with many clients. Three clients use a network that loses, repeats and reorders, and a
   server that restarts and trims its history, and every commit gets the same audit.
