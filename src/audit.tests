@@ -211,7 +211,7 @@ fn Merge.explained_by(self, each: Edit, unexplained: [Int]) -> List<Int> {
 }
 
 // The exception to rule 5. The place that a value would go back to is erased, or an edit that has
-// priority has filled its key, or has moved it into that very value.
+// priority has filled its key, or has moved it into that very value or anything that's in it.
 fn Merge.has_no_way_back(self, move: Edit, unexplained: [Int]) -> Bool {
   id = move.change.effect.id()
   winners =
@@ -219,11 +219,19 @@ fn Merge.has_no_way_back(self, move: Edit, unexplained: [Int]) -> Bool {
   @ways_back(move).any(home => {
     @is_erased(home, unexplained)
       or (home.key is not none and winners.any(each => each.change.to() == home))
-      or winners.any(each => each.change.after.ids_in(id).has(home.parent))
+      or all_inside(id, winners.map(each => each.change.after)).has(home.parent)
   })
 }
 
-// Whether a place is gone, for a reason that's already known.
+// Whether a place is gone, for a reason that's already known. A set is such a reason, whatever
+// became of the value that it overwrote.
 fn Merge.is_erased(self, place: Place?, unexplained: [Int]) -> Bool {
-  @is_gone(place) and not (place is some(at) and unexplained.has(at.parent))
+  at = place else return false
+  is_overwritten = @recent.any(each => {
+    each.change.effect is :set(id, _)
+      and id == at.parent
+      and each.change.before.has_content(id, at.content)
+  })
+
+  @is_gone(at) and (is_overwritten or not unexplained.has(at.parent))
 }

@@ -138,3 +138,22 @@ test "each edit in a random run does what its author meant, or is dropped for a 
     audit(start, first, second)
   }
 }
+
+test "the audit knows that two people's moves may together put a value's way back inside it" {
+  first = [move("0/a", "2/0"), move("0", "0/b"), move("0/b", "2")]
+  second = [move("1", "0/a/0"), move("0/a/0", "0/a/1"), delete("1")]
+  audit(parse(`[{"a":[1]},{},[]]`), first, second)
+}
+
+test "the audit knows that an overwritten list may be lost along with what was made in it" {
+  first = [insert("a/0", "[2]"), move("a/0", "b"), move("a", "b/0"), insert("a", "3")]
+  start = parse(`{"a":[1]}`)
+  second = [set("a", "4")]
+  var new_first = Batch.of(first), new_second = Batch.of(second)
+  transform_batches(edit new_first, edit new_second)
+
+  // As on a server, the first edits are committed, so they aren't marked as dropped.
+  var server = Audit { document: Traced.of(start) }
+  server.accept(as_edits(1, start, first, Batch.empty()))
+  server.check(as_edits(2, start, second, new_second), new_second.ops())
+}
