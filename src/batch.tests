@@ -76,6 +76,20 @@ test "a value goes all the way back if each list that it was moved to is deleted
   expect merge(start, deleter, mover).document == parse("[[1,2,3]]")
 }
 
+test "a value goes back if two people move it, and each deletes the other's destination" {
+  start = parse(`{"todo":[1,2,3],"doing":[],"done":[]}`)
+  first = [move("todo/1", "doing/0"), delete("done")]
+  second = [move("todo/1", "done/0"), delete("doing")]
+  expect merge(start, first, second).document == parse(`{"todo":[1,2,3]}`)
+}
+
+test "a value goes back if two people move it, and neither's destination can take it" {
+  start = parse(`{"a":1,"list":[]}`)
+  first = [move("a", "list/0"), insert("b", "2")]
+  second = [move("a", "b"), delete("list")]
+  expect merge(start, first, second).document == parse(`{"a":1,"b":2}`)
+}
+
 test "what two people type in the same gap isn't interleaved" {
   first = [insert("1", "2"), insert("2", "3")]
   second = [insert("1", "4"), insert("2", "5")]
