@@ -80,6 +80,7 @@ test "a value goes back if two people move it, and each deletes the other's dest
   start = parse(`{"todo":[1,2,3],"doing":[],"done":[]}`)
   first = [move("todo/1", "doing/0"), delete("done")]
   second = [move("todo/1", "done/0"), delete("doing")]
+  audit(start, first, second)
   expect merge(start, first, second).document == parse(`{"todo":[1,2,3]}`)
 }
 
@@ -87,6 +88,7 @@ test "a value goes back if two people move it, and neither's destination can tak
   start = parse(`{"a":1,"list":[]}`)
   first = [move("a", "list/0"), insert("b", "2")]
   second = [move("a", "b"), delete("list")]
+  audit(start, first, second)
   expect merge(start, first, second).document == parse(`{"a":1,"b":2}`)
 }
 

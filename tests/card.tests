@@ -1,0 +1,118 @@
+// Follows one card while people move it between the columns of a board, and delete those columns.
+// Random edits seldom have people fight over one value for long, so these do nothing else.
+
+import random
+import treeot { Client, Op, Server, Value }
+
+// An edit, as its author saw it.
+type Deed = move(from: Text, to: Text) | delete(column: Text, had_card: Bool)
+
+fn Deed.op(self) -> Op {
+  match self {
+    :move(from, to) => treeot.move([:key(from), :index(0)], [:key(to), :index(0)])
+    :delete(column, _) => treeot.delete([:key(column)])
+  }
+}
+
+fn columns(board: Value) -> List<Text> {
+  :map(fields) = board else panic("a board is a map")
+  fields.keys
+}
+
+fn has_card(board: Value, column: Str) -> Bool { board.get([:key(column), :index(0)]) is not none }
+
+fn possible_deeds(board: Value) -> List<Deed> {
+  var deeds = List<Deed>()
+  for column in columns(board) {
+    deeds.push(:delete(column, has_card(board, column)))
+    if not has_card(board, column) { continue }
+    for other in columns(board) {
+      if other != column { deeds.push(:move(column, other)) }
+    }
+  }
+
+  deeds
+}
+
+// Rule 5. The card goes if someone deletes a column that they see it in. Otherwise it can only be
+// lost if someone moved it, and the columns at both ends of that move are deleted.
+fn is_fair(board: Value, deeds: [Deed]) -> Bool {
+  has_survived = columns(board).any(column => has_card(board, column))
+  if deeds.any(deed => deed is :delete(_, true)) { return not has_survived }
+
+  deleted = deeds.filter_map(deed => if deed is :delete(column, _) { column } else { none })
+  has_survived
+    or deeds.any(deed => deed is :move(from, to) and deleted.has(from) and deleted.has(to))
+}
+
+data Run { board: Value, deeds: List<Deed> }
+
+// Returns every run of up to this many more edits.
+fn Run.continuations(self, count: Int) -> List<Run> {
+  var runs: List<Run> = [self]
+  if count == 0 { return runs }
+
+  for deed in possible_deeds(@board) {
+    var next = Run { board: @board, deeds: @deeds + [deed] }
+    treeot.apply(edit next.board, deed.op())
+    runs.append(next.continuations(count - 1))
+  }
+
+  runs
+}
+
+test "no two short runs lose a card that has a way back" {
+  set_time_limit(120s)
+  start = Value.from_json(`{"a":["card"],"b":[],"c":[],"d":[]}`)
+  runs = Run { board: start, deeds: [] }.continuations(3)
+  for first in runs {
+    for second in runs {
+      (_, new_second) = treeot.transform_all(
+        first.deeds.map(deed => deed.op()),
+        second.deeds.map(deed => deed.op()),
+      )
+      var board = copy first.board
+      treeot.apply_all(edit board, new_second.ops())
+      expect is_fair(board, first.deeds + second.deeds)
+    }
+  }
+}
+
+fn send(edit client: Client, edit server: Server) {
+  _ = client.next_submission()
+  if client.unconfirmed_submission() is some(submission) { _ = server.submit(submission) }
+}
+
+fn receive_one(edit client: Client, server: Server) {
+  if server.commits_after(client.revision).first() is some(commit) { _ = client.receive(commit) }
+}
+
+test "no session of three people loses a card that has a way back" (seed: u64) {
+  var rng = random.new(seed)
+  for _ in 0..50 {
+    var server = Server.new(Value.from_json(`{"a":["card"],"b":[],"c":[],"d":[],"e":[]}`))
+    var clients = ["ann", "bo", "cy"].map(id => Client.new(id, server.snapshot()))
+    var deeds = List<Deed>()
+    for _ in 0..12 {
+      edit client = clients[rng.below(clients.size)]
+      match rng.below(8) {
+        0..=3 => if rng.choice(possible_deeds(client.document)) is some(deed) {
+          client.apply(deed.op())
+          deeds.push(deed)
+        }
+        4 => _ = client.next_submission()
+        5 => send(edit client, edit server)
+        else => receive_one(edit client, server)
+      }
+    }
+
+    for edit client in clients {
+      while not client.is_settled() {
+        send(edit client, edit server)
+        receive_one(edit client, server)
+      }
+    }
+
+    expect is_fair(server.document, deeds)
+  }
+}
