@@ -30,7 +30,8 @@ SPEC.md leaves these open. Each has the answer that the package gives today.
 - When a move is taken back, its author's later edits to that value follow it back. An edit of
   theirs that needed the key which it had left is dropped, unless that edit has priority.
 - If two people move the same value, and the winner's move is taken back, the value may go to where
-  the loser put it.
+  the loser put it, though they're told that their move was dropped. If that place can't take it
+  either, it goes back to where it came from.
 - A new value that's put in something which is erased goes with it, even if its author had gone on
   to move it out.
 - Nobody is told that an edit which the server has already committed is later overwritten, deleted

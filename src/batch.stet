@@ -3,7 +3,9 @@
 part proof/accounting, proof/ending, proof/routes
 
 import ./op { Op }
-import ./transform { Reason, Transformed, transform, transform_repair }
+import ./path { ChildPath }
+import ./swap as swaps { Swap, swap_pair }
+import ./transform { Reason, Transformed }
 
 // An operation that can't be made any more, as its author wrote it. `index` is its position in the
 // list or the submission that it came in, or for a Client, the number of edits made before it.
@@ -12,20 +14,25 @@ pub data Dropped { index: Size, op: Op, reason: Reason }
 // Operations to apply in turn, and those that have been dropped from among them.
 pub type Batch { entries: List<Entry> = [], dropped: List<Dropped> = [] }
 
-// A repair has no origin, so nobody is told if it's dropped.
-data Entry { op: Op, origin: Frozen<Origin>? }
+// A repair has no origin, so nobody is told if it's dropped. swap.stet explains `home`.
+data Entry { op: Op, origin: Frozen<Origin>?, home: ChildPath? = none }
 data Origin { index: Size, op: Op }
 
 internal fn Batch.empty() -> Batch { Batch {} }
 
 pub fn Batch.of(ops: [Op]) -> Batch {
-  claim result.op_list() == ops and result.has_no_repairs()
+  claim result.op_list() == ops and result.is_as_written()
+  claim every before: Node {
+    applied_with_homes(before, result.entries) == applied_all(before, ops)
+  }
+
   claim result.dropped.is_empty()
   claim every index, op in ops { result.entries[index].comes_from(Origin { index, op }) }
 
   var batch = Batch {}
   for index, op in ops { batch.push(index, op) }
 
+  proof without_homes(batch.entries)
   batch
 }
 
@@ -63,20 +70,15 @@ type Crossing = of_first(Entry) | of_second(Entry)
 // then forward through the other. Each backward step that's followed by a forward one is swapped
 // for what they transform to, until the route goes only forward and then only back.
 //
-// That ends, since a swap never lengthens the route, and a step changes sides only as a repair: a
-// move of `first` may become a repair of `second`, and that a repair of `first`, and that only a
-// delete, which is never taken back.
+// That ends, since a swap only adds steps as repairs, in place of one that it drops: a move of
+// `first` may become two repairs of `second`, and each of those a repair of `first`, and that only
+// a delete, which is never taken back.
 pub fn transform_batches(edit first: Batch, edit second: Batch) {
-  claim meaning.all_converge(
-    old first.op_list(),
-    old second.op_list(),
-    first.op_list(),
-    second.op_list(),
-  )
+  claim converge(old first.entries, old second.entries, first.entries, second.entries)
 
   // Nothing but the operations decides what becomes of `second`. So a client that has kept its
   // batch, and a server that makes a new one from a submission, get the same answer.
-  claim if (old first).has_no_repairs() {
+  claim if (old first).is_as_written() {
     second.op_list() == rebased(old first.op_list(), old second.op_list())
   }
 
@@ -114,7 +116,7 @@ pub fn transform_batches(edit first: Batch, edit second: Batch) {
     match take crossing {
       :of_first(entry) => behind.push(entry)
       :of_second(later) => if behind.pop() is some(earlier) {
-        proof swap_makes_progress(earlier.op, earlier.origin is none, later.op)
+        proof swap_makes_progress(earlier.op, earlier.origin is none, earlier.home, later.op)
         ahead.append(cross(edit first, edit second, earlier, later))
       } else {
         second.entries.push(later)
@@ -135,7 +137,8 @@ fn cross(
   take later: Entry,
 ) -> List<Crossing> {
   claim is_detour(earlier, later, result)
-  claim legs(result) == swapped((old earlier).op, (old earlier).origin is none, (old later).op)
+  claim legs(result)
+    == swapped((old earlier).op, (old earlier).origin is none, (old earlier).home, (old later).op)
   claim first.entries == old first.entries and second.entries == old second.entries
   claim every origin: Origin {
     first.mentions(origin) + mentions_back(result, origin)
@@ -144,29 +147,26 @@ fn cross(
         == (old second).mentions(origin) + mentions_in([old later], origin)
   }
 
-  transformed = if earlier.origin is none {
-    transform_repair(earlier.op, later.op)
-  } else {
-    transform(earlier.op, later.op)
-  }
+  swap = swap_pair(earlier.op, earlier.origin is none, earlier.home, later.op)
+  spec planned = swap
+  proof swaps.swap_always_converges(earlier.op, earlier.origin is none, earlier.home, later.op)
+  back = first.settle(earlier, swap.first, swap.home)
+  var forth = second.settle(later, swap.second, none)
+  if swap.stopover is some(op) { forth.insert(0, Entry { op, origin: none }) }
 
-  proof {
-    if earlier.origin is none {
-      transform.transform_repair_always_converges(earlier.op, later.op)
-    } else {
-      transform.transform_always_converges(earlier.op, later.op)
-    }
-
-    detours(earlier, later, transformed)
-  }
-
-  back = first.settle(earlier, transformed.0).map(entry => Crossing.of_first(entry))
-  forth = second.settle(later, transformed.1).reversed().map(entry => Crossing.of_second(entry))
-  back + forth
+  proof detour(old earlier, old later, planned, back, forth)
+  back.map(entry => Crossing.of_first(entry))
+    + forth.reversed().map(entry => Crossing.of_second(entry))
 }
 
-// Returns the entries that take this one's place, and makes a note if it was dropped.
-fn Batch.settle(edit self, take entry: Entry, take transformed: Transformed) -> List<Entry> {
+// Returns the entries that take this one's place, and makes a note if it was dropped. `home` is its
+// new one.
+fn Batch.settle(
+  edit self,
+  take entry: Entry,
+  take transformed: Transformed,
+  take home: ChildPath?,
+) -> List<Entry> {
   claim ops_of(result) == transformed.ops() and @entries == old @entries
   claim every origin: Origin {
     @mentions(origin) + mentions_in(result, origin)
@@ -174,10 +174,10 @@ fn Batch.settle(edit self, take entry: Entry, take transformed: Transformed) -> 
   }
 
   match take transformed {
-    :kept(op) => [Entry { op, origin: entry.origin }]
+    :kept(op) => [Entry { op, origin: entry.origin, home }]
     :repaired(repair, op) => [
       Entry { op: repair, origin: none },
-      Entry { op, origin: entry.origin },
+      Entry { op, origin: entry.origin, home },
     ]
     :dropped(reason) => {
       if entry.origin is some(origin) {
@@ -192,15 +192,16 @@ fn Batch.settle(edit self, take entry: Entry, take transformed: Transformed) -> 
 // The same as `ops`, for claims.
 internal spec fn Batch.op_list(self) -> [Op] { ops_of(@entries) }
 
-internal spec fn Batch.has_no_repairs(self) -> Bool {
-  every entry in @entries { entry.origin is not none }
+// Whether it has nothing that a batch made from its operations wouldn't have.
+internal spec fn Batch.is_as_written(self) -> Bool {
+  every entry in @entries { entry.origin is not none and entry.home is none }
 }
 
 // What a run of operations becomes after one that has priority.
 pub spec fn rebased(first: [Op], second: [Op]) -> [Op] {
   opaque
   outcome(
-    first.reversed().map(op => Leg.back(op, false)),
+    first.reversed().map(op => Leg.back(op, false, none)),
     second.reversed().map(op => Leg.forth(op)),
   )
 }

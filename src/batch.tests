@@ -92,6 +92,21 @@ test "a value goes back if two people move it, and neither's destination can tak
   expect merge(start, first, second).document == parse(`{"a":1,"b":2}`)
 }
 
+test "a value that two people move keeps its way back through the loser's other edits" {
+  start = parse("[[1,2,3],[],[],[]]")
+  first = [move("0/1", "1/0"), delete("3")]
+  second = [move("0/1", "2/0"), insert("0/0", "4"), move("2/0", "3/0"), delete("1"), delete("1")]
+  audit(start, first, second)
+  expect merge(start, first, second).document == parse("[[4,1,2,3]]")
+}
+
+test "a value goes where the loser put it, if the winner's move is taken back" {
+  start = parse(`{"todo":[1],"doing":[],"done":[]}`)
+  first = [move("todo/0", "doing/0"), delete("todo")]
+  second = [move("todo/0", "done/0"), delete("doing")]
+  expect merge(start, first, second).document == parse(`{"done":[1]}`)
+}
+
 test "what two people type in the same gap isn't interleaved" {
   first = [insert("1", "2"), insert("2", "3")]
   second = [insert("1", "4"), insert("2", "5")]

@@ -60,15 +60,6 @@ pub spec fn always_converges(first: Op, second: Op, new: (Transformed, Transform
   }
 }
 
-// The same, for runs of operations.
-pub spec fn all_converge(first: [Op], second: [Op], new_first: [Op], new_second: [Op]) -> Bool {
-  every before: Node {
-    if applied_all(before, first) is some(one) and applied_all(before, second) is some(another) {
-      applied_all(one, new_second) is some(merged) and applied_all(another, new_first) == merged
-    }
-  }
-}
-
 // Like `applied_all`, but from the last operation to the first.
 pub spec fn undone_all(after: Node?, undos: [Op]) -> Node? {
   last = undos.last() else return after

@@ -4,6 +4,7 @@ part of batch
 
 import ./meaning { applied, applied_all }
 import ./node { Node }
+import ../swap { applied_with_home }
 
 // The state of the loop, as a route that goes forward through `done`, backward through `behind`,
 // and then either way through `ahead`, from the top of that stack.
@@ -28,11 +29,41 @@ spec fn applied_entries(before: Node?, entries: [Entry]) -> Node? {
   applied_all(before, ops_of(entries))
 }
 
+// The same for backward steps, whose homes have to fit too.
+spec fn applied_with_homes(before: Node?, entries: [Entry]) -> Node? {
+  claim result is none or result == applied_entries(before, entries)
+
+  last = entries.last() else return before
+  last.applied_to(applied_with_homes(before, entries[..entries.size - 1]))
+}
+
+spec fn Entry.applied_to(self, before: Node?) -> Node? { applied_with_home(before, @op, @home) }
+
+proof fn without_homes(entries: [Entry]) {
+  require every entry in entries { entry.home is none }
+  claim every before: Node {
+    applied_with_homes(before, entries) == applied_entries(before, entries)
+  }
+
+  if entries.size > 0 { without_homes(entries[..entries.size - 1]) }
+}
+
+// Whether each run's new form fits after the other run, and both give the same tree.
+spec fn converge(first: [Entry], second: [Entry], new_first: [Entry], new_second: [Entry]) -> Bool {
+  every before: Node {
+    if applied_with_homes(before, first) is some(one)
+        and applied_entries(before, second) is some(another) {
+      applied_entries(one, new_second) is some(merged)
+        and applied_with_homes(another, new_first) == merged
+    }
+  }
+}
+
 spec fn applied_stack(before: Node?, stack: [Entry]) -> Node? {
   claim if before is none { result is none }
 
   top = stack.last() else return before
-  applied_stack(applied(before, top.op), stack[..stack.size - 1])
+  applied_stack(top.applied_to(before), stack[..stack.size - 1])
 }
 
 // The documents that a stack of steps passes through, also as a stack.
@@ -52,7 +83,7 @@ spec fn walks(here: Node, steps: [Crossing], stops: Stops, end: Node) -> Bool {
 
 spec fn is_step(here: Node, step: Crossing, next: Node) -> Bool {
   match step {
-    :of_first(entry) => applied(next, entry.op) == here
+    :of_first(entry) => entry.applied_to(next) == here
     :of_second(entry) => applied(here, entry.op) == next
   }
 }
@@ -110,18 +141,34 @@ spec fn forward(entries: [Entry]) -> [Crossing] {
 }
 
 // A run of operations can be walked either way.
-proof fn walking(start: Node, entries: [Entry], end: Node) {
+
+proof fn walking_forward(start: Node, entries: [Entry], end: Node) {
   require applied_entries(start, entries) == end
-  claim reaches(end, backward(entries), start) and reaches(start, forward(entries), end)
+  claim reaches(start, forward(entries), end)
   decreases entries.size
 
   if entries.last() is some(last) {
     spec others = entries[..entries.size - 1]
     if applied_entries(start, others) is some(middle) {
-      walking(start, others, middle)
-      add_step(end, :of_first(last), middle, backward(others), start)
+      walking_forward(start, others, middle)
       add_step(middle, :of_second(last), end, [], end)
       add_steps(start, forward(others), middle, [:of_second(last)], end)
+    }
+  } else {
+    no_steps(start, end)
+  }
+}
+
+proof fn walking_back(start: Node, entries: [Entry], end: Node) {
+  require applied_with_homes(start, entries) == end
+  claim reaches(end, backward(entries), start)
+  decreases entries.size
+
+  if entries.last() is some(last) {
+    spec others = entries[..entries.size - 1]
+    if applied_with_homes(start, others) is some(middle) {
+      walking_back(start, others, middle)
+      add_step(end, :of_first(last), middle, backward(others), start)
     }
   } else {
     no_steps(start, end)
@@ -134,7 +181,7 @@ proof fn one_more_entry(start: Node?, entries: [Entry], last: Entry) {
 }
 
 proof fn stack_in_order(start: Node?, entries: [Entry]) {
-  claim applied_stack(start, entries.reversed()) == applied_entries(start, entries)
+  claim applied_stack(start, entries.reversed()) == applied_with_homes(start, entries)
 
   if entries.last() is some(last) {
     spec others = entries[..entries.size - 1]
@@ -144,10 +191,10 @@ proof fn stack_in_order(start: Node?, entries: [Entry]) {
 }
 
 proof fn bottom_comes_last(start: Node?, bottom: Entry, stack: [Entry]) {
-  claim applied_stack(start, [bottom] + stack) == applied(applied_stack(start, stack), bottom.op)
+  claim applied_stack(start, [bottom] + stack) == bottom.applied_to(applied_stack(start, stack))
 
   if stack.last() is some(top) {
-    bottom_comes_last(applied(start, top.op), bottom, stack[..stack.size - 1])
+    bottom_comes_last(top.applied_to(start), bottom, stack[..stack.size - 1])
   }
 }
 
@@ -192,50 +239,44 @@ proof fn stepping_forward(done: [Entry], ahead: [Crossing], entry: Entry) {
 spec fn is_detour(earlier: Entry, later: Entry, steps: [Crossing]) -> Bool {
   opaque
   every here: Node {
-    if applied(here, earlier.op) is some(one) and applied(here, later.op) is some(another) {
+    if earlier.applied_to(here) is some(one) and applied(here, later.op) is some(another) {
       reaches(one, steps, another)
     }
   }
 }
 
-proof fn detours(earlier: Entry, later: Entry, new: (Transformed, Transformed)) {
-  require meaning.always_converges(earlier.op, later.op, new)
-
-  claim every new_earlier: List<Entry> {
-    every new_later: List<Entry> {
-      if ops_of(new_earlier) == new.0.ops() and ops_of(new_later) == new.1.ops() {
-        is_detour(earlier, later, backward(new_earlier) + forward(new_later))
-      }
-    }
-  } by {
-    detour(earlier, later, new, new_earlier, new_later)
+// Whether these entries do what a swap says.
+spec fn carry_out(swap: Swap, new_earlier: [Entry], new_later: [Entry]) -> Bool {
+  every before: Node {
+    applied_with_homes(before, new_earlier) == swap.first_applied(before)
+      and applied_entries(before, new_later) == swap.second_applied(before)
   }
 }
 
 proof fn detour(
   earlier: Entry,
   later: Entry,
-  new: (Transformed, Transformed),
+  swap: Swap,
   new_earlier: [Entry],
   new_later: [Entry],
 ) {
-  require meaning.always_converges(earlier.op, later.op, new)
-  require ops_of(new_earlier) == new.0.ops(), ops_of(new_later) == new.1.ops()
+  require swap.always_converges(earlier.op, earlier.home, later.op)
+  require carry_out(swap, new_earlier, new_later)
 
   spec steps = backward(new_earlier) + forward(new_later)
 
   claim is_detour(earlier, later, steps)
 
   prove every here: Node {
-    if applied(here, earlier.op) is some(one) and applied(here, later.op) is some(another) {
+    if earlier.applied_to(here) is some(one) and applied(here, later.op) is some(another) {
       reaches(one, steps, another)
     }
   } by {
-    meaning.applying_its_ops(applied(here, earlier.op), new.1)
-    if applied(here, earlier.op) is some(one)
+    if earlier.applied_to(here) is some(one)
         and applied(here, later.op) is some(another)
         and applied_entries(one, new_later) is some(merged) {
-      walking(another, new_earlier, merged)
+      walking_forward(one, new_later, merged)
+      walking_back(another, new_earlier, merged)
       add_steps(one, forward(new_later), merged, backward(new_earlier), another)
     }
   }
@@ -254,12 +295,12 @@ proof fn swapping(route: Route, earlier: Entry, later: Entry, steps: [Crossing])
 
   prove every here: Node {
     every end: Node {
-      if reaches(here, before.ahead, end) and applied(here, earlier.op) is some(one) {
+      if reaches(here, before.ahead, end) and earlier.applied_to(here) is some(one) {
         reaches(one, route.ahead + steps, end)
       }
     }
   } by {
-    if applied(here, earlier.op) is some(one) and applied(here, later.op) is some(another) {
+    if earlier.applied_to(here) is some(one) and applied(here, later.op) is some(another) {
       add_steps(one, steps, another, route.ahead, end)
     }
   }
@@ -305,21 +346,18 @@ proof fn turned_around(first: [Entry], second: [Entry], route: Route) {
   require route.ahead.size == 0
   require route.can_replace(Route { done: [], behind: first.reversed(), ahead: forward(second) })
 
-  claim meaning.all_converge(
-    ops_of(first),
-    ops_of(second),
-    ops_of(route.behind.reversed()),
-    ops_of(route.done),
-  )
+  claim converge(first, second, route.behind.reversed(), route.done)
 
   prove every here: Node {
-    if applied_entries(here, first) is some(start) and applied_entries(here, second) is some(end) {
+    if applied_with_homes(here, first) is some(start)
+        and applied_entries(here, second) is some(end) {
       applied_entries(start, route.done) is some(merged)
         and applied_stack(end, route.behind) == merged
     }
   } by {
-    if applied_entries(here, first) is some(start) and applied_entries(here, second) is some(end) {
-      walking(here, second, end)
+    if applied_with_homes(here, first) is some(start)
+        and applied_entries(here, second) is some(end) {
+      walking_forward(here, second, end)
       stack_in_order(here, first)
       prove Route { done: [], behind: first.reversed(), ahead: forward(second) }.joins(start, end)
       prove route.joins(start, end)
@@ -330,6 +368,6 @@ proof fn turned_around(first: [Entry], second: [Entry], route: Route) {
   }
 
   prove every end: Node {
-    applied_stack(end, route.behind) == applied_entries(end, route.behind.reversed())
+    applied_stack(end, route.behind) == applied_with_homes(end, route.behind.reversed())
   }
 }
