@@ -12,7 +12,9 @@ SPEC.md leaves these open. Each has the answer that the package gives today.
 - **What if that card can't go back?** It's lost, which is the exception in rule 5. Keeping it would
   mean putting it somewhere that nobody chose, or undoing a later edit that has priority. On
   `{"a":1,"list":[]}`, Ann moves `a` into the list and inserts a new `a`. If the server gets Bo's
-  delete of the list after that, the 1 is lost, and nobody is told.
+  delete of the list after that, the 1 is lost, and nobody is told. It's also lost if Ann moves `a`
+  into the list and inserts a `b`, while Bo renames `a` to `b`, inserts a new `a` and deletes the
+  list. Keeping it there would mean dropping Bo's insert, which nothing was wrong with at the time.
 
 ## Rules that must always hold
 1. Whichever of two edits I apply first, I end up with the same document as everyone else.
@@ -22,7 +24,8 @@ SPEC.md leaves these open. Each has the answer that the package gives today.
 5. Moving things around never duplicates anything, and never loses what nobody deleted. The one
    exception is a value whose move can't stand, and which has no way back: the place that it came
    from has been erased, or an edit with priority has filled its key or moved that place inside it.
-   The value is then lost, with all that's in it.
+   If two people moved it, the loser's later edits count as having priority here. The value is then
+   lost, with all that's in it.
 6. My edits count once, however often the network repeats them.
 7. An edit that's refused changes nothing.
 

@@ -210,16 +210,22 @@ fn Merge.explained_by(self, each: Edit, unexplained: [Int]) -> List<Int> {
   }
 }
 
-// The exception to rule 5. The place that its author took a value from is erased, or an edit that
-// has priority has filled its key, or has moved it into that very value or anything that's in it.
+// The exception to rule 5. The place that its author took a value from is erased, or an edit has
+// filled its key, or has moved it into that very value or anything that's in it. An edit that was
+// outranked only counts if two people moved the value, and its author was the one who lost.
 fn Merge.has_no_way_back(self, move: Edit, unexplained: [Int]) -> Bool {
   id = move.change.effect.id()
-  winners =
-    @recent.filter(each => each.dropped is not some(:outranked) and each.change.effect.id() != id)
+  losers = @moves_of(id).filter(each => each.dropped is some(:outranked)).map(each => each.author)
+  is_contested = @moves_of(id).any(each => each.author != move.author)
+  blockers = @recent.filter(each => {
+    each.change.effect.id() != id
+      and (each.dropped is not some(:outranked) or (is_contested and losers.has(each.author)))
+  })
+
   home = move.change.from() else panic("it's a move")
   @is_erased(home, unexplained)
-    or (home.key is not none and winners.any(each => each.change.to() == home))
-    or all_inside(id, winners.map(each => each.change.after)).has(home.parent)
+    or (home.key is not none and blockers.any(each => each.change.to() == home))
+    or all_inside(id, blockers.map(each => each.change.after)).has(home.parent)
 }
 
 // Whether a place is gone, for a reason that's already known. A set is such a reason, whatever

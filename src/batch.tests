@@ -107,6 +107,14 @@ test "a value goes where the loser put it, if the winner's move is taken back" {
   expect merge(start, first, second).document == parse(`{"done":[1]}`)
 }
 
+test "a value that two people move can't go back to a key that the loser has filled" {
+  start = parse(`{"a":1,"c":3,"list":[]}`)
+  first = [move("a", "list/0"), insert("b", "2"), move("c", "d")]
+  second = [move("a", "b"), move("c", "a"), delete("list")]
+  audit(start, first, second)
+  expect merge(start, first, second).document == parse(`{"b":2,"d":3}`)
+}
+
 test "what two people type in the same gap isn't interleaved" {
   first = [insert("1", "2"), insert("2", "3")]
   second = [insert("1", "4"), insert("2", "5")]
