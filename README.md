@@ -71,10 +71,10 @@ reordered or lost.
 | They edit | `client.apply(op)`, and send `client.next_submission()` if there is one |
 | The server gets a submission | `server.submit(submission)`, and send the receipt's commit to every client, its author too |
 | A client gets a commit | `client.receive(commit)`, which says what changed and which of its own edits were dropped. Then send `client.next_submission()` if there is one |
-| A client reconnects, times out, or fails with `:missed_commits` | Give it `server.commits_after(client.revision)`, and send `client.unconfirmed_submission()` if there is one |
-| A client is too far behind, or its `unconfirmed_submission()` is refused | Start a new client from a snapshot |
+| A client reconnects, times out, fails with `:missed_commits`, or has a submission refused with `:forgotten_revision` | Give it `server.commits_after(client.revision)`, and send `client.unconfirmed_submission()` if there is one |
+| `commits_after` refuses a client's revision, or its submission is refused for any other reason | Start a new client from a snapshot. The old one's unconfirmed edits aren't carried over |
 | Every client has reached a revision | `server.forget_through(revision)`, to free the history |
-| The server restarts | `Server.resume(snapshot, commits)`. Save each new commit before you send it |
+| The server restarts | `Server.resume(snapshot, commits)`. Save each new commit before you send it. The history then starts at that snapshot, so use one that your slowest client has reached |
 
 The server believes a submission's client id, so check that against who sent it. It also sets no
 limit on sizes, so set your own for callers that you don't trust: merging takes time in proportion

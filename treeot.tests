@@ -28,3 +28,32 @@ test "the highest index is still shifted" {
 test "operations that fit no document don't crash a merge" (first: List<Op>, second: List<Op>) {
   expect (transform_all(first, second) succeeds) == op.are_possible(first + second)
 }
+
+test "a client keeps its edits if a submission is refused for a base that it has since passed" {
+  var hub = Server.new(Value.from_json("[1]"))
+  var ann = Client.new("ann", hub.snapshot())
+  ann.apply(increment([:index(0)], 5))
+  _ = ann.next_submission()
+  delayed = ann.unconfirmed_submission() else panic("it's been sent")
+
+  // Every client reaches revision 1 while Ann's message is on its way.
+  bos = Submission { client: "bo", sequence: 0, base: 0, ops: [insert([:index(0)], :null)] }
+  _ = ann.receive(hub.submit(bos).commit)
+  hub.forget_through(1)
+  expect hub.submit(delayed) fails :forgotten_revision
+
+  expect hub.commits_after(ann.revision).is_empty()
+  _ = ann.receive(hub.submit(ann.unconfirmed_submission() else panic("it's still sent")).commit)
+  expect ann.is_settled() and hub.document.to_json() == "[null,6]"
+}
+
+test "a restart only strands the clients that are behind its snapshot" {
+  var hub = Server.new(Value.from_json("[1]"))
+  start = hub.snapshot()
+  anns = Submission { client: "ann", sequence: 0, base: 0, ops: [increment([:index(0)], 5)] }
+  commit = hub.submit(Submission { ..anns, client: "bo" }).commit
+
+  var from_latest = Server.resume(hub.snapshot(), []), from_start = Server.resume(start, [commit])
+  expect from_latest.submit(anns) fails :forgotten_revision
+  expect from_start.submit(anns) succeeds
+}
