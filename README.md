@@ -53,8 +53,9 @@ lists of operations, and returns two batches, which have `.ops()` and `.dropped_
 | Both do exactly the same, other than an increment or an insert in a list | It happens once, and neither needs applying again. | `:already_done` |
 | Both put a value in the same gap of a list | Both happen, and `first`'s comes first. | |
 
-In a run, a move may have to be taken back when the place that it came from is gone or taken. The
-value is then lost, as rule 5 in NOTES.md explains.
+In a run, a value that nobody deleted can be lost. That happens if its move has to be taken back
+when the place that it came from is gone or taken, or if it was first made in something that's
+erased. Rule 5 in NOTES.md has the details.
 
 No list has more than 2^48 items, so an index over that fits no document. `transform`,
 `transform_all`, `server.submit` and `client.receive` fail with `:impossible_index` if they're given
@@ -130,12 +131,13 @@ These are only tested:
 - That each edit in a run keeps its target, its destination and its order among its neighbors, that
   the reason for a drop is true, and that nothing is duplicated, or lost except as rule 5 in
   NOTES.md says. src/audit.tests checks those by ids, on random runs. It doesn't check the order
-  against a neighbor that someone else moved, or whose move was dropped.
+  against a neighbor that someone else moved, or whose move was dropped. tests/card.tests checks
+  for losses when people fight over one value.
 - That a client reports each of its dropped edits once, and that the laws above add up over a whole
   session with many clients. Three clients use a network that loses, repeats and reorders, and a
   server that restarts and trims its history, and every commit gets the same audit.
 - That no submission, commit or pair of runs causes a panic.
 - JSON.
 
-A client also checks at run time that each commit with its id is the one that it expects, which
-catches two clients that share an id.
+A client also checks at run time that each commit with its id is the one that it expects. That
+catches two clients that share an id, unless they send the same edits, which then count only once.
