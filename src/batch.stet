@@ -32,7 +32,6 @@ pub fn Batch.of(ops: [Op]) -> Batch {
   var batch = Batch {}
   for index, op in ops { batch.push(index, op) }
 
-  proof without_homes(batch.entries)
   batch
 }
 

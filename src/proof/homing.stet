@@ -52,7 +52,6 @@ proof fn home_has_room(before: Node, from: ChildPath, home: ChildPath, op: Op) {
   }
 
   transform.transform_always_converges(:move(from, home), op)
-  prove meaning.converges(before, :move(from, home), op, transform(:move(from, home), op))
 }
 
 // Two moves of a value come to the same as one.
@@ -71,7 +70,6 @@ proof fn swap_converges(before: Node, first: Op, is_repair: Bool, home: ChildPat
 
   if is_repair {
     transform.transform_repair_always_converges(first, second)
-    prove meaning.converges(before, first, second, transform_repair(first, second))
     return
   }
 
@@ -81,20 +79,19 @@ proof fn swap_converges(before: Node, first: Op, is_repair: Bool, home: ChildPat
     spec place = home else from
     tree.put_undoes_cut(before, from)
     if home_after(from, place, second) returns _ { home_has_room(before, from, place, second) }
+
+    // A repair undoes `second`, so the home has the room that it had.
     if transform(first, second).0 is :repaired(repair, _) {
       match second {
         :insert(at, value) => tree.cut_undoes_put(before, at, view.view(value))
-        :move(source, target) => {
-          stopping_over(before, source, target, source)
-          tree.put_undoes_cut(before, source)
-        }
+        :move(source, target) => stopping_over(before, source, target, source)
         else => {}
       }
 
       prove applied(applied(before, second), repair) == before
     }
 
-    stopping_over(before, from, to, place)
+    // Going back by way of the home comes to the same as going straight back.
     stopping_over(applied(before, first), to, place, from)
   }
 }

@@ -39,15 +39,6 @@ spec fn applied_with_homes(before: Node?, entries: [Entry]) -> Node? {
 
 spec fn Entry.applied_to(self, before: Node?) -> Node? { applied_with_home(before, @op, @home) }
 
-proof fn without_homes(entries: [Entry]) {
-  require every entry in entries { entry.home is none }
-  claim every before: Node {
-    applied_with_homes(before, entries) == applied_entries(before, entries)
-  }
-
-  if entries.size > 0 { without_homes(entries[..entries.size - 1]) }
-}
-
 // Whether each run's new form fits after the other run, and both give the same tree.
 spec fn converge(first: [Entry], second: [Entry], new_first: [Entry], new_second: [Entry]) -> Bool {
   every before: Node {
@@ -361,13 +352,6 @@ proof fn turned_around(first: [Entry], second: [Entry], route: Route) {
       stack_in_order(here, first)
       prove Route { done: [], behind: first.reversed(), ahead: forward(second) }.joins(start, end)
       prove route.joins(start, end)
-      prove every last: Node {
-        if reaches(last, [], end) { last == end }
-      }
     }
-  }
-
-  prove every end: Node {
-    applied_stack(end, route.behind) == applied_with_homes(end, route.behind.reversed())
   }
 }
