@@ -6,6 +6,7 @@ import ./batch { Batch, Dropped, rebased, transform_batches }
 import ./messages { Commit, Snapshot, Submission }
 import ./op { ApplyError, Op, apply_all, are_possible }
 import ./proof/meaning { applied_all }
+import ./proof/nesting { is_no_deeper }
 import ./proof/node { Node }
 import ./proof/view { view }
 import ./value { Value }
@@ -82,6 +83,13 @@ pub fn Server.submit(edit self, submission: Submission) -> Receipt fails ServerE
       and result.commit.client == submission.client
   } else {
     self == old self
+  }
+
+  // The document never gets deeper than 1,000 steps, or than it already was.
+  claim every steps: Int {
+    if steps >= 1000 and is_no_deeper(view(old @document), steps) {
+      is_no_deeper(view(@document), steps)
+    }
   }
 
   // It's never committed if its author has a commit that came after its base.
