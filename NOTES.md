@@ -18,6 +18,7 @@ None.
 7. An edit that's refused changes nothing.
 8. If my unconfirmed edit undoes an edit that someone else has committed, I'm told, once.
 9. Nothing leaves the server's document without being in a receipt, whole.
+10. No edit that the server accepts makes its document too deep to be read back.
 
 ## Other rules
 - Of two competing writes, the one that reaches the server first wins. The later one comes back as
@@ -41,6 +42,10 @@ None.
   isn't. They just see it happen.
 - A client that's further behind than the server's history has to start again from a snapshot, and
   can't find out whether its last submission was committed.
+- An operation that doesn't fit is refused for that, however deep it is. In a commit, the first
+  operation that doesn't fit or is too deep decides the error. A repeat is never too deep.
+- The server doesn't remember a refusal. If a submission that was too deep comes again, and other
+  people's edits have made room, it's committed.
 - A map lists its keys in the order of their bytes. A number with a point or an exponent is kept as
   it was written, and can't be incremented.
 - JSON is read to 10,000 levels, which is the parser's limit. `-0` is read as `0`, and half of a

@@ -79,8 +79,17 @@ reordered or lost.
 
 The server believes a submission's client id, so check that against who sent it. It also sets no
 limit on sizes, so set your own for callers that you don't trust: merging takes time in proportion
-to the product of the two sides' operations, about a second for 1,000 against 1,000, and a document
-that's nested over 10,000 levels deep can't be read from JSON.
+to the product of the two sides' operations, about a second for 1,000 against 1,000.
+
+### The limit on depth
+An insert or a set is too deep if it would put any value, counting what's inside its own, at a path
+of more than 1,000 steps. So is such a move, if its destination's path is longer than its source's.
+`client.apply` fails with `:too_deep` for such an edit. So does `server.submit`, if any operation of
+the commit that it would make is too deep. That includes a repair, and an edit that's only too deep
+after other people's, which its author's client had accepted.
+
+Nothing else has this limit, so a deeper document that was saved still opens. JSON is read to 10,000
+levels, so don't give `Server.new` one that's deeper than that.
 
 ## What's proved and what's tested
 These are proved for all documents and operations, of calls that return. The main laws are in
@@ -117,8 +126,12 @@ proved.stet and src/proof/protocol.stet, and the rest of src/proof/ has the reas
 - A client that starts from the server's document and gets its commits always has that document
   followed by its own unconfirmed edits, and so just that document once it's settled.
 - Such a client's submission is accepted, if the history goes back to its base and has no later
-  commit with its id. The client can then take in every commit, and the last is the one that it
-  expects. If it's sent again on a later base, that gives the same commit, or is a repeat of it.
+  commit with its id, and its commit isn't too deep. The client can then take in every commit, and
+  the last is the one that it expects. If it's sent again on a later base, that gives the same
+  commit, or is a repeat of it.
+- A client refuses an edit that's too deep, and takes any other that fits. The server makes no
+  commit that's too deep, and no submission takes its document deeper than 1,000 steps, or than it
+  already was.
 - Once a submission is committed, nothing that its author sent before seeing that is committed
   again, through any submissions, trimming and restarts. That assumes each commit is saved.
 - `resume` rebuilds the document from any snapshot and the commits that follow it, and refuses a
@@ -137,7 +150,7 @@ These are only tested:
   session with many clients. Three clients use a network that loses, repeats and reorders, and a
   server that restarts and trims its history, and every commit gets the same audit.
 - That no submission, commit or pair of runs causes a panic.
-- JSON.
+- JSON, and that a snapshot or a commit at the limit on depth can be read back.
 
 A client also checks at run time that each commit with its id is the one that it expects. That
 catches two clients that share an id, unless they send the same edits, which then count only once.

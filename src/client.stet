@@ -3,8 +3,9 @@
 
 import ./batch { Batch, Dropped, rebased, transform_batches }
 import ./messages { Commit, Snapshot, Submission }
-import ./op { ApplyError, Op, apply, apply_all, are_possible }
+import ./op { ApplyError, Op, apply_all, apply_within_limit, are_possible }
 import ./proof/meaning { applied, applied_all }
+import ./proof/nesting { is_too_deep }
 import ./proof/node { Node }
 import ./proof/view { view }
 import ./value { Value }
@@ -50,14 +51,16 @@ pub fn Client.new(id: Str, take snapshot: Snapshot) -> Client {
 
 // Makes an edit, and keeps it for the next submission. If it fails, nothing changes.
 pub fn Client.apply(edit self, op: Op) fails ApplyError {
-  claim applied(view(old @document), op) == if succeeds { some(view(@document)) } else { none }
+  claim (fails :too_deep) == is_too_deep(view(old @document), op)
+  claim (fails :too_deep)
+    or applied(view(old @document), op) == if succeeds { some(view(@document)) } else { none }
   claim if fails { self == old self }
   claim @revision == old @revision and @in_flight() == (old self).in_flight()
   claim every base: Node {
     if (old self).is_based_on(base) { @is_based_on(base) }
   }
 
-  _ = apply(edit @document, op)
+  _ = apply_within_limit(edit @document, op)
   @waiting.push(@edits_made, op)
   @edits_made += 1
 }

@@ -5,6 +5,7 @@ import ./path {
   ChildPath, Path, Step, after_insert, after_remove, is_below, is_possible, is_within,
 }
 import ./proof/meaning
+import ./proof/nesting { goes_too_deep }
 import ./proof/tree
 import ./proof/view { view }
 import ./value { Value }
@@ -64,11 +65,12 @@ internal fn Op.is_possible(self) -> Bool {
 
 pub fn are_possible(ops: [Op]) -> Bool { ops.all(op => op.is_possible()) }
 
-// Why an operation doesn't fit a document.
+// Why an operation doesn't fit a document. Only `Client.apply` fails with `too_deep`.
 pub table ApplyError | message: Str {
   no_value           | "there's no value at that path"
   no_vacancy         | "that path isn't a free key of a map, or an index from 0 to a list's size"
   not_an_integer     | "only an integer can be incremented"
+  too_deep           | "that would put a value more than 1,000 steps deep"
 }
 
 pub ApplyError is Shown {
@@ -85,6 +87,7 @@ pub fn apply(edit document: Value, op: Op) -> Op fails ApplyError {
   }
 
   claim if fails { document == old document } else { op.is_possible() }
+  claim never fails :too_deep
 
   match op {
     :insert(at, value) => {
@@ -120,19 +123,58 @@ fn overwrite(edit document: Value, at: Path, take value: Value) -> Op fails Appl
   :set(at, Frozen.of(document.replace_at(at, value) else fail :no_value))
 }
 
+// The longest path that a new edit may give a value. It's well within what JSON is read to.
+const max_path_size = 1000
+
+fn is_too_deep(document: Value, op: Op) -> Bool {
+  match op {
+    :insert(at, value) => value.is_deeper_than(max_path_size - at.size)
+    :set(at, value) => value.is_deeper_than(max_path_size - at.size)
+    :move(from, to) => to.size > from.size
+      and document.get(from) is some(value)
+      and value.is_deeper_than(max_path_size - to.size)
+    :delete(_) | :increment(_, _) => false
+  }
+}
+
+// Like `apply`, but refuses an operation that fits and is too deep.
+pub fn apply_within_limit(edit document: Value, op: Op) -> Op fails ApplyError {
+  spec expected = meaning.applied(view(old document), op)
+
+  claim (fails :too_deep) == nesting.is_too_deep(view(old document), op)
+  claim (fails :too_deep) or expected == if succeeds { some(view(document)) } else { none }
+  claim if succeeds {
+    meaning.applied(view(document), result) == some(view(old document))
+  }
+
+  claim if fails { document == old document } else { op.is_possible() }
+
+  is_refused = is_too_deep(document, op)
+  undo = apply(edit document, op)
+  if not is_refused { return undo }
+
+  _ = apply(edit document, undo) catch _ { panic("what was just applied can be undone") }
+  proof view.view_loses_nothing(document, old document)
+  fail :too_deep
+}
+
 // Applies all of the operations, or else none of them.
-pub fn apply_all(edit document: Value, ops: [Op]) fails ApplyError {
+pub fn apply_all(edit document: Value, ops: [Op], limits_depth: Bool = false) fails ApplyError {
   spec expected = meaning.applied_all(view(old document), ops)
 
-  claim expected == if succeeds { some(view(document)) } else { none }
+  claim (fails :too_deep) == (limits_depth and goes_too_deep(view(old document), ops))
+  claim (fails :too_deep) or expected == if succeeds { some(view(document)) } else { none }
   claim if fails { document == old document } else { are_possible(ops) }
 
   var undos = List<Op>()
   for done, op in ops {
     invariant meaning.applied_all(view(old document), ops[..done]) == some(view(document))
     invariant meaning.undone_all(view(document), undos) == some(view(old document))
+    invariant not (limits_depth and goes_too_deep(view(old document), ops[..done]))
 
-    undo = apply(edit document, op) catch error {
+    undo = {
+      if limits_depth { apply_within_limit(edit document, op) } else { apply(edit document, op) }
+    } catch error {
       for left, undo in reverse undos {
         invariant meaning.undone_all(view(document), undos[..left]) == some(view(old document))
 
@@ -140,6 +182,7 @@ pub fn apply_all(edit document: Value, ops: [Op]) fails ApplyError {
       }
 
       proof view.view_loses_nothing(document, old document)
+      proof nesting.stopping_early(view(old document), ops, done + 1)
       fail error
     }
 

@@ -6,7 +6,7 @@ import ./batch { Batch, Dropped, rebased, transform_batches }
 import ./messages { Commit, Snapshot, Submission }
 import ./op { ApplyError, Op, apply_all, are_possible }
 import ./proof/meaning { applied_all }
-import ./proof/nesting { is_no_deeper }
+import ./proof/nesting { goes_too_deep, is_no_deeper }
 import ./proof/node { Node }
 import ./proof/view { view }
 import ./value { Value }
@@ -25,6 +25,7 @@ pub type ServerError =
   | forgotten_revision
   | out_of_turn
   | impossible_index
+  | too_deep
   | does_not_apply(ApplyError)
 
 pub ServerError is Shown {
@@ -34,6 +35,7 @@ pub ServerError is Shown {
       :forgotten_revision => "the server's history doesn't go back to that revision"
       :out_of_turn => "this client's id has another commit that it hasn't seen"
       :impossible_index => "no list is long enough for that index"
+      :too_deep => ApplyError.too_deep.message
       :does_not_apply(error) => "an operation doesn't fit the document: {error}"
     }
   }
@@ -62,7 +64,7 @@ pub fn Server.resume(take snapshot: Snapshot, take commits: List<Commit>) -> Ser
     proof replaying_in_stages(start, old commits, done + 1)
     if commit.revision > server.revision + 1 { fail :future_revision }
     if commit.revision <= server.revision { fail :forgotten_revision }
-    server.record(commit)
+    server.record(commit, limits_depth: false)
   }
 
   server
@@ -90,6 +92,10 @@ pub fn Server.submit(edit self, submission: Submission) -> Receipt fails ServerE
     if steps >= 1000 and is_no_deeper(view(old @document), steps) {
       is_no_deeper(view(@document), steps)
     }
+  } by {
+    if succeeds and not result.is_repeat {
+      nesting.run_keeps_depth(view(old @document), result.commit.ops, steps)
+    }
   }
 
   // It's never committed if its author has a commit that came after its base.
@@ -107,12 +113,15 @@ pub fn Server.submit(edit self, submission: Submission) -> Receipt fails ServerE
         == if result.is_repeat { some(result.commit) } else { none }
   }
 
-  // A repeat is answered, and so is a new submission that fit the document at its base.
+  // A repeat is answered, and so is a new submission that fit the document at its base, unless its
+  // commit would be too deep.
   claim if are_possible(submission.ops) and (old self).remembers(submission.base) {
     if (old self).earlier_commit(submission) is some(commit) {
       succeeds
         == (commit.sequence == submission.sequence
           and commit.ops == (old self).expected_ops(submission))
+    } else if goes_too_deep(view(old @document), (old self).expected_ops(submission)) {
+      fails :too_deep
     } else {
       every base: Node {
         if (old self).had(submission.base, base) and applied_all(base, submission.ops) is not none {
@@ -156,7 +165,7 @@ pub fn Server.submit(edit self, submission: Submission) -> Receipt fails ServerE
     ops: batch.ops(),
   }
 
-  @record(commit)
+  @record(commit, limits_depth: true)
   Receipt { commit, dropped: batch.dropped_ops(), is_repeat: false }
 }
 
@@ -190,10 +199,13 @@ pub fn Server.forget_through(edit self, revision: Size) fails ServerError {
   if kept < @history.size { @history.remove_range(0, @history.size - kept) }
 }
 
-fn Server.record(edit self, take commit: Commit) fails ServerError {
+fn Server.record(edit self, take commit: Commit, limits_depth: Bool) fails ServerError {
   proved require commit.revision == @revision + 1
 
-  apply_all(edit @document, commit.ops) catch error { fail :does_not_apply(error) }
+  apply_all(edit @document, commit.ops, limits_depth) catch error {
+    fail if error is :too_deep { :too_deep } else { :does_not_apply(error) }
+  }
+
   @revision += 1
   @history.push(commit)
 }

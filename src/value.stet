@@ -4,6 +4,7 @@ import big
 import json
 import ./fields { Fields }
 import ./path { Step, is_possible }
+import ./proof/nesting { is_no_deeper }
 import ./proof/tree
 import ./proof/view { view, view_if_any }
 
@@ -38,6 +39,17 @@ fn Value.child(self, step: Step) -> edit Value? {
     :list(items) => if step is :index(index) { items.get(index) } else { none }
     :map(fields) => if step is :key(key) { fields.get(key) } else { none }
     else => none
+  }
+}
+
+// Whether any path in it has more than this many steps. It looks no deeper than that.
+internal fn Value.is_deeper_than(self, steps: Int) -> Bool {
+  claim result == not is_no_deeper(view(self), steps)
+
+  steps < 0 or match self {
+    :list(items) => items.any(item => item.is_deeper_than(steps - 1))
+    :map(fields) => fields.values.any(item => item.is_deeper_than(steps - 1))
+    else => false
   }
 }
 
@@ -163,8 +175,9 @@ fn Value.from_tree(parsed: json.Tree) -> Value {
   }
 }
 
-// The most that the JSON parser allows. Small edits can add up to a deep document or a long
-// integer, so any tighter limit on either would leave a document that new clients can't load.
+// The most that the JSON parser allows. A server may start from a document that's deeper than edits
+// could make it, and increments can add up to a long integer, so any tighter limit on either would
+// leave a document that new clients can't load.
 const max_json_depth = 10_000
 
 pub fn Value.from_json(source: Str) -> Value fails json.Error {

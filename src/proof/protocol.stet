@@ -17,9 +17,10 @@ spec fn is_waiting(client: Client, server: Server, base: Value) -> Bool {
     and every commit in server.since(client.revision) { commit.client != sent.client }
 }
 
-// However far behind a client is, its submission is accepted. It can then take in every commit, and
-// the last is the one that it expects. If it sends the submission again along the way, on a later
-// base, then that gives the same commit if it arrives first, and is a repeat if it doesn't.
+// However far behind a client is, its submission is accepted, unless its commit would be too deep.
+// It can then take in every commit, and the last is the one that it expects. If it sends the
+// submission again along the way, on a later base, then that gives the same commit if it arrives
+// first, and is a repeat if it doesn't.
 pub fn a_submission_is_confirmed(take server: Server, take client: Client, base: Value) -> Bool {
   proved require is_waiting(client, server, base)
   claim result
@@ -28,7 +29,7 @@ pub fn a_submission_is_confirmed(take server: Server, take client: Client, base:
   submission = client.unconfirmed_submission() else return false
   missed = before.commits_after(submission.base) catch _ { return false }
   if not fits(base, submission) { return false }
-  commit = (server.submit(submission) catch _ { return false }).commit
+  commit = (server.submit(submission) catch error { return error is :too_deep }).commit
 
   var seen = copy base
   for done, other in missed {
