@@ -107,6 +107,15 @@ test "a value goes where the loser put it, if the winner's move is taken back" {
   expect merge(start, first, second).document == parse(`{"done":[1]}`)
 }
 
+test "a winner who moves a value straight back keeps it there" {
+  start = parse(`{"todo":[1],"doing":[],"done":[]}`)
+  first = [move("todo/0", "doing/0"), move("doing/0", "todo/0")]
+  second = [move("todo/0", "done/0"), delete("doing")]
+  merged = merge(start, first, second)
+  expect merged.document == parse(`{"done":[],"todo":[1]}`)
+  expect merged.second_dropped == [Dropped { index: 0, op: second[0], reason: :outranked }]
+}
+
 test "a value that two people move can't go back to a key that the loser has filled" {
   start = parse(`{"a":1,"c":3,"list":[]}`)
   first = [move("a", "list/0"), insert("b", "2"), move("c", "d")]
