@@ -67,6 +67,7 @@ pub fn Audit.check(edit self, edits: [Edit], ops: [Op]) {
   }
 
   expect merge.unexplained_losses() == []
+  expect merge.unexplained_moves() == []
   @history.push(made + edits.filter(each => each.dropped is not none))
 }
 
@@ -169,6 +170,21 @@ fn all_inside(outer: Int, views: [Frozen<Traced>]) -> List<Int> {
   }
 
   inside
+}
+
+// Returns the values that have changed places, though the commit keeps no move of theirs, and
+// nothing was wrong with where they were.
+fn Merge.unexplained_moves(self) -> List<Int> {
+  @before.ids().filter(id => {
+    place = @before.place(id)
+    @after.has(id)
+      and @after.place(id) != place
+      and not @is_gone(place)
+      and not @moves_of(id).any(each => {
+        (each.dropped is none and @edits.has(each))
+          or (each.dropped is some(:outranked) and each.change.to() == place)
+      })
+  })
 }
 
 // Returns the values that are gone, and shouldn't be. One loss may explain another, but never

@@ -111,6 +111,7 @@ test "a winner who moves a value straight back keeps it there" {
   start = parse(`{"todo":[1],"doing":[],"done":[]}`)
   first = [move("todo/0", "doing/0"), move("doing/0", "todo/0")]
   second = [move("todo/0", "done/0"), delete("doing")]
+  audit(start, first, second)
   merged = merge(start, first, second)
   expect merged.document == parse(`{"done":[],"todo":[1]}`)
   expect merged.second_dropped == [Dropped { index: 0, op: second[0], reason: :outranked }]

@@ -2,7 +2,7 @@
 // Random edits seldom have people fight over one value for long, so these do nothing else.
 
 import random
-import treeot { Client, Op, Server, Value }
+import treeot { Client, Commit, Op, Server, Snapshot, Value }
 
 // An edit, as its author saw it.
 type Deed = move(from: Text, to: Text) | delete(column: Text, had_card: Bool)
@@ -21,6 +21,10 @@ fn columns(board: Value) -> List<Text> {
 
 fn has_card(board: Value, column: Str) -> Bool { board.get([:key(column), :index(0)]) is not none }
 
+fn column_of_card(board: Value) -> Text? {
+  columns(board).first_where(column => has_card(board, column))
+}
+
 fn possible_deeds(board: Value) -> List<Deed> {
   var deeds = List<Deed>()
   for column in columns(board) {
@@ -37,7 +41,7 @@ fn possible_deeds(board: Value) -> List<Deed> {
 // Rule 5. The card goes if someone deletes a column that they see it in. Otherwise it can only be
 // lost if someone moved it, and the columns at both ends of that move are deleted.
 fn is_fair(board: Value, deeds: [Deed]) -> Bool {
-  has_survived = columns(board).any(column => has_card(board, column))
+  has_survived = column_of_card(board) is not none
   if deeds.any(deed => deed is :delete(_, true)) { return not has_survived }
 
   deleted = deeds.filter_map(deed => if deed is :delete(column, _) { column } else { none })
@@ -74,6 +78,33 @@ test "no two short runs lose a card that has a way back" {
       var board = copy first.board
       treeot.apply_all(edit board, new_second.ops())
       expect is_fair(board, first.deeds + second.deeds)
+    }
+  }
+}
+
+// Rules 3 and 4. If all of the loser's moves are dropped, then the card is where the winner left
+// it, as long as both the card and that column survive.
+test "a loser whose moves are dropped doesn't take the card from where the winner left it" {
+  set_time_limit(120s)
+  start = Value.from_json(`{"a":["card"],"b":[],"c":[],"d":[]}`)
+  runs = Run { board: start, deeds: [] }.continuations(3)
+  edits_per_commit = each(1, 3)
+  for second in runs {
+    var loser = Client.new("bo", Snapshot { revision: 0, document: start })
+    for deed in second.deeds { loser.apply(deed.op()) }
+
+    for first in runs {
+      left_in = column_of_card(first.board) else continue
+      var client = copy loser, kept_moves = second.deeds.count(deed => deed is :move(_, _))
+      for sequence, deeds in first.deeds.chunks(edits_per_commit) {
+        ops = deeds.map(deed => deed.op())
+        update = client.receive(Commit { revision: sequence + 1, client: "ann", sequence, ops })
+        kept_moves -= update.dropped.count(dropped => dropped.op is :move(_, _))
+      }
+
+      if kept_moves == 0 and columns(client.document).has(left_in) {
+        expect column_of_card(client.document) is none or has_card(client.document, left_in)
+      }
     }
   }
 }
