@@ -1,7 +1,10 @@
 # Notes
 
 ## Open questions
-None.
+- **Is someone a "winner" if their first move never met the other person's?** The package says no.
+  Ann moves a card from `todo` to `doing` and straight back. Bo deletes `doing`, and only *then*
+  moves the card to `done`. His delete has already sent the card back, so her second move is already
+  done. His move isn't dropped, and the card ends in `done`.
 
 ## Rules that must always hold
 1. Whichever of two edits I apply first, I end up with the same document as everyone else.
@@ -35,9 +38,12 @@ None.
 - When a move is taken back, its author's later edits to that value follow it back. An edit of
   theirs that needed the key which it had left is dropped, unless that edit has priority.
 - If two people move the same value, and the winner's move is taken back, the value may go to where
-  the loser put it, though they're told that their move was dropped. That holds even if the winner
-  had moved it straight back. If that place can't take it either, it goes back to where it came
-  from.
+  the loser put it, though they're told that their move was dropped. If that place can't take it
+  either, it goes back to where it came from. A winner who moves it straight back keeps it there.
+- That way back shows in the loser's commit as three moves: to where the value came from, a move
+  that leaves it there, and on to the loser's place. Whenever a move is followed by one that leaves
+  its value there, an identical move with priority isn't dropped as already done. It stays, and
+  outranks the other person's later moves of that value.
 - When a committed edit is undone by someone who hadn't seen it, that person is told, and its author
   isn't. They just see it happen.
 - A client that's further behind than the server's history has to start again from a snapshot, and

@@ -145,7 +145,8 @@ These are only tested:
   the reason for a drop is true, and that nothing is duplicated, or lost except as rule 5 in
   NOTES.md says. src/audit.tests checks those by ids, on random runs. It doesn't check the order
   against a neighbor that someone else moved, or whose move was dropped. tests/card.tests checks
-  for losses when people fight over one value.
+  for losses when people fight over one value, and that a loser whose moves are all dropped doesn't
+  take it from where the winner left it.
 - That a client reports each of its dropped edits once, and that the laws above add up over a whole
   session with many clients. Three clients use a network that loses, repeats and reorders, and a
   server that restarts and trims its history, and every commit gets the same audit.

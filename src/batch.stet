@@ -4,7 +4,7 @@ part proof/accounting, proof/ending, proof/routes
 
 import ./op { Op }
 import ./path { ChildPath }
-import ./swap as swaps { Swap, swap_pair }
+import ./swap as swaps { Swap, is_stopover, swap_pair }
 import ./transform { Reason, Transformed }
 
 // An operation that can't be made any more, as its author wrote it. `index` is its position in the
@@ -14,8 +14,9 @@ pub data Dropped { index: Size, op: Op, reason: Reason }
 // Operations to apply in turn, and those that have been dropped from among them.
 pub type Batch { entries: List<Entry> = [], dropped: List<Dropped> = [] }
 
-// A repair has no origin, so nobody is told if it's dropped. swap.stet explains `home`.
-data Entry { op: Op, origin: Frozen<Origin>?, home: ChildPath? = none }
+// A repair has no origin, so nobody is told if it's dropped. swap.stet explains homes and
+// stopovers.
+data Entry { op: Op, origin: Frozen<Origin>?, home: ChildPath? = none, stops_over: Bool = false }
 data Origin { index: Size, op: Op }
 
 internal fn Batch.empty() -> Batch { Batch {} }
@@ -60,6 +61,19 @@ internal fn Batch.take_dropped(edit self) -> List<Dropped> {
 
 internal fn Batch.is_empty(self) -> Bool { @entries.is_empty() }
 
+// Finds the stopovers and their pauses. It goes by the operations alone, since they're all that the
+// server gets.
+fn Batch.mark_stopovers(edit self) {
+  claim @op_list() == (old self).op_list()
+  claim every origin: Origin { @mentions(origin) == (old self).mentions(origin) }
+  claim every at, entry in @entries { entry.stops_over == is_in_stopover(@op_list(), at) }
+
+  for at in 0..@entries.size {
+    @entries[at].stops_over = is_stopover(@entries.get(at - 1)?.op, @entries[at].op)
+      or is_stopover(@entries[at].op, @entries.get(at + 1)?.op)
+  }
+}
+
 type Crossing = of_first(Entry) | of_second(Entry)
 
 // Takes two batches that start from the same document, and rewrites each to follow the other. If
@@ -70,8 +84,8 @@ type Crossing = of_first(Entry) | of_second(Entry)
 // for what they transform to, until the route goes only forward and then only back.
 //
 // That ends, since a swap only adds steps as repairs, in place of one that it drops: a move of
-// `first` may become two repairs of `second`, and each of those a repair of `first`, and that only
-// a delete, which is never taken back.
+// `first` may become three repairs of `second`, and each of those a repair of `first`, and that
+// only a delete, which is never taken back.
 pub fn transform_batches(edit first: Batch, edit second: Batch) {
   claim converge(old first.entries, old second.entries, first.entries, second.entries)
 
@@ -89,12 +103,15 @@ pub fn transform_batches(edit first: Batch, edit second: Batch) {
 
   claim terminates
 
+  second.mark_stopovers()
+  spec marked = second.entries
+
   // Both are stacks. `behind` has the backward steps that we've passed, and `ahead` has the rest.
   var behind = replace(edit first.entries, []).reversed()
   var ahead = replace(edit second.entries, []).reversed().map(entry => Crossing.of_second(entry))
   spec original = Route { done: [], behind, ahead }
   spec expected = outcome(legs_back(behind), legs(ahead))
-  proof starting_out(old first.entries, old second.entries)
+  proof starting_out(old first.entries, marked)
 
   while ahead.pop() is some(crossing) {
     invariant Route { done: second.entries, behind, ahead }.can_replace(original)
@@ -115,7 +132,13 @@ pub fn transform_batches(edit first: Batch, edit second: Batch) {
     match take crossing {
       :of_first(entry) => behind.push(entry)
       :of_second(later) => if behind.pop() is some(earlier) {
-        proof swap_makes_progress(earlier.op, earlier.origin is none, earlier.home, later.op)
+        proof swap_makes_progress(
+          earlier.op,
+          earlier.origin is none,
+          earlier.home,
+          later.op,
+          later.stops_over,
+        )
         ahead.append(cross(edit first, edit second, earlier, later))
       } else {
         second.entries.push(later)
@@ -124,7 +147,7 @@ pub fn transform_batches(edit first: Batch, edit second: Batch) {
   }
 
   spec finished = Route { done: second.entries, behind, ahead }
-  proof turned_around(old first.entries, old second.entries, finished)
+  proof turned_around(old first.entries, marked, finished)
   first.entries = behind.reversed()
 }
 
@@ -136,8 +159,13 @@ fn cross(
   take later: Entry,
 ) -> List<Crossing> {
   claim is_detour(earlier, later, result)
-  claim legs(result)
-    == swapped((old earlier).op, (old earlier).origin is none, (old earlier).home, (old later).op)
+  claim legs(result) == swapped(
+    (old earlier).op,
+    (old earlier).origin is none,
+    (old earlier).home,
+    (old later).op,
+    (old later).stops_over,
+  )
   claim first.entries == old first.entries and second.entries == old second.entries
   claim every origin: Origin {
     first.mentions(origin) + mentions_back(result, origin)
@@ -146,12 +174,30 @@ fn cross(
         == (old second).mentions(origin) + mentions_in([old later], origin)
   }
 
-  swap = swap_pair(earlier.op, earlier.origin is none, earlier.home, later.op)
+  swap = swap_pair(earlier.op, earlier.origin is none, earlier.home, later.op, later.stops_over)
   spec planned = swap
-  proof swaps.swap_always_converges(earlier.op, earlier.origin is none, earlier.home, later.op)
+  proof swaps.swap_always_converges(
+    earlier.op,
+    earlier.origin is none,
+    earlier.home,
+    later.op,
+    later.stops_over,
+  )
   back = first.settle(earlier, swap.first, swap.home)
   var forth = second.settle(later, swap.second, none)
-  if swap.stopover is some(op) { forth.insert(0, Entry { op, origin: none }) }
+  if swap.stopover is some((arrival, pause)) {
+    forth.insert(0, Entry { op: pause, origin: none, stops_over: true })
+    forth.insert(0, Entry { op: arrival, origin: none, stops_over: true })
+  }
+
+  // Stating each half of what `detour` needs keeps this proof quick.
+  prove every before: Node {
+    applied_with_homes(before, back) == planned.first_applied(before)
+  }
+
+  prove every before: Node {
+    applied_entries(before, forth) == planned.second_applied(before)
+  }
 
   proof detour(old earlier, old later, planned, back, forth)
   back.map(entry => Crossing.of_first(entry))
@@ -173,11 +219,8 @@ fn Batch.settle(
   }
 
   match take transformed {
-    :kept(op) => [Entry { op, origin: entry.origin, home }]
-    :repaired(repair, op) => [
-      Entry { op: repair, origin: none },
-      Entry { op, origin: entry.origin, home },
-    ]
+    :kept(op) => [Entry { ..entry, op, home }]
+    :repaired(repair, op) => [Entry { op: repair, origin: none }, Entry { ..entry, op, home }]
     :dropped(reason) => {
       if entry.origin is some(origin) {
         @dropped.push(Dropped { index: origin.index, op: origin.op, reason })
@@ -199,10 +242,7 @@ internal spec fn Batch.is_as_written(self) -> Bool {
 // What a run of operations becomes after one that has priority.
 pub spec fn rebased(first: [Op], second: [Op]) -> [Op] {
   opaque
-  outcome(
-    first.reversed().map(op => Leg.back(op, false, none)),
-    second.reversed().map(op => Leg.forth(op)),
-  )
+  outcome(first.reversed().map(op => Leg.back(op, false, none)), legs_forth(second).reversed())
 }
 
 // How many times an operation, as it was written, is in a batch or among those that it has dropped.

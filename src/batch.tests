@@ -117,6 +117,14 @@ test "a winner who moves a value straight back keeps it there" {
   expect merged.second_dropped == [Dropped { index: 0, op: second[0], reason: :outranked }]
 }
 
+test "if two people make the same move, either can move the value on" {
+  start = parse(`{"todo":[1],"doing":[],"done":[]}`)
+  shorter = [move("todo/0", "doing/0")]
+  longer = [shorter[0], move("doing/0", "done/0"), delete("todo")]
+  expect merge(start, shorter, longer).document == parse(`{"doing":[],"done":[1]}`)
+  expect merge(start, longer, shorter).document == parse(`{"doing":[],"done":[1]}`)
+}
+
 test "a value that two people move can't go back to a key that the loser has filled" {
   start = parse(`{"a":1,"c":3,"list":[]}`)
   first = [move("a", "list/0"), insert("b", "2"), move("c", "d")]

@@ -118,6 +118,37 @@ fn receive_one(edit client: Client, server: Server) {
   if server.commits_after(client.revision).first() is some(commit) { _ = client.receive(commit) }
 }
 
+test "a winner keeps the card where she moved it back to, however the messages are timed" {
+  var server = Server.new(Value.from_json(`{"todo":[1],"doing":[],"done":[]}`))
+  var ann = Client.new("ann", server.snapshot()), bo = Client.new("bo", server.snapshot())
+  bo.apply(Deed.move("todo", "done").op())
+  if each(false, true) { _ = bo.next_submission() }
+  bo.apply(Deed.delete("doing", false).op())
+  _ = bo.next_submission()
+
+  ann.apply(Deed.move("todo", "doing").op())
+  if each(false, true) { send(edit ann, edit server) }
+  if each(false, true) { ann.apply(Deed.move("doing", "doing").op()) }
+  ann.apply(Deed.move("doing", "todo").op())
+  while not ann.is_settled() {
+    send(edit ann, edit server)
+    receive_one(edit ann, server)
+  }
+
+  // Bo's submission is based on revision 0, or on Ann's first commit.
+  if each(false, true) { send(edit bo, edit server) }
+  dropped = bo.receive(server.commits_after(0)[0]).dropped
+  expect dropped.map(edit_made => (edit_made.index, edit_made.reason)) == [(0, :outranked)]
+  while not bo.is_settled() {
+    send(edit bo, edit server)
+    receive_one(edit bo, server)
+  }
+
+  for commit in server.commits_after(ann.revision) { _ = ann.receive(commit) }
+  expect server.document.to_json() == `{"done":[],"todo":[1]}`
+  expect ann.document == server.document and bo.document == server.document
+}
+
 test "no session of three people loses a card that has a way back" (seed: u64) {
   var rng = random.new(seed)
   for _ in 0..50 {

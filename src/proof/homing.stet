@@ -28,7 +28,8 @@ pub spec fn Swap.first_applied(self, before: Node?) -> Node? {
 }
 
 pub spec fn Swap.second_applied(self, before: Node?) -> Node? {
-  applied_transformed(if @stopover is some(op) { applied(before, op) } else { before }, @second)
+  (arrival, pause) = @stopover else return applied_transformed(before, @second)
+  applied_transformed(applied(applied(before, arrival), pause), @second)
 }
 
 pub spec fn Swap.converges(self, before: Node?, first: Op, second: Op) -> Bool {
@@ -63,10 +64,17 @@ proof fn stopping_over(before: Node?, from: ChildPath, place: ChildPath, to: Chi
   tree.cut_undoes_put(cut(before, from), place, get(before, from))
 }
 
-proof fn swap_converges(before: Node, first: Op, is_repair: Bool, home: ChildPath?, second: Op) {
+proof fn swap_converges(
+  before: Node,
+  first: Op,
+  is_repair: Bool,
+  home: ChildPath?,
+  second: Op,
+  stops_over: Bool,
+) {
   require applied_with_home(before, first, home) is not none, applied(before, second) is not none
-  require swap_pair(first, is_repair, home, second) returns _
-  claim swap_pair(first, is_repair, home, second).converges(before, first, second)
+  require swap_pair(first, is_repair, home, second, stops_over) returns _
+  claim swap_pair(first, is_repair, home, second, stops_over).converges(before, first, second)
 
   if is_repair {
     transform.transform_repair_always_converges(first, second)
@@ -96,10 +104,16 @@ proof fn swap_converges(before: Node, first: Op, is_repair: Bool, home: ChildPat
   }
 }
 
-pub proof fn swap_always_converges(first: Op, is_repair: Bool, home: ChildPath?, second: Op) {
-  require swap_pair(first, is_repair, home, second) returns _
+pub proof fn swap_always_converges(
+  first: Op,
+  is_repair: Bool,
+  home: ChildPath?,
+  second: Op,
+  stops_over: Bool,
+) {
+  require swap_pair(first, is_repair, home, second, stops_over) returns _
 
-  spec swap = swap_pair(first, is_repair, home, second)
+  spec swap = swap_pair(first, is_repair, home, second, stops_over)
 
   claim swap.always_converges(first, home, second)
 
@@ -108,6 +122,6 @@ pub proof fn swap_always_converges(first: Op, is_repair: Bool, home: ChildPath?,
       swap.converges(before, first, second)
     }
   } by {
-    swap_converges(before, first, is_repair, home, second)
+    swap_converges(before, first, is_repair, home, second, stops_over)
   }
 }
