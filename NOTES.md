@@ -5,6 +5,13 @@
   Ann moves a card from `todo` to `doing` and straight back. Bo deletes `doing`, and only *then*
   moves the card to `done`. His delete has already sent the card back, so her second move is already
   done. His move isn't dropped, and the card ends in `done`.
+- **Does rule 8 cover an edit that's undone without being dropped?** `overridden` only lists dropped
+  operations, so it misses two kinds. One is an edit that both people made, and the second then
+  undid, which is `:already_done`. The other is an edit that's made, and then goes with a value
+  that's lost under rule 5. On `{"todo":[1],"done":[]}`, Ann adds 5 to the card and then deletes
+  `done`, while Bo moves it to `done` and deletes `todo`. Bo is only told that his move was dropped,
+  though his receipt does have the 6. Her delete might have come in a later commit than her edit,
+  so a list of one commit's operations can't cover this.
 
 ## Rules that must always hold
 1. Whichever of two edits I apply first, I end up with the same document as everyone else.
@@ -46,6 +53,8 @@
   outranks the other person's later moves of that value.
 - When a committed edit is undone by someone who hadn't seen it, that person is told, and its author
   isn't. They just see it happen.
+- `overridden` can list a repair, since a commit doesn't say which of its operations are repairs. It
+  isn't corrected if the edit that overrode is later dropped or refused.
 - A client that's further behind than the server's history has to start again from a snapshot, and
   can't find out whether its last submission was committed.
 - An operation that doesn't fit is refused for that, however deep it is. In a commit, the first

@@ -71,7 +71,7 @@ reordered or lost.
 | Someone joins | `Client.new(id, server.snapshot())`, with an id that's never been used |
 | They edit | `client.apply(op)`, and send `client.next_submission()` if there is one |
 | The server gets a submission | `server.submit(submission)`, and send the receipt's commit to every client, its author too |
-| A client gets a commit | `client.receive(commit)`, which says what changed and which of its own edits were dropped. Then send `client.next_submission()` if there is one |
+| A client gets a commit | `client.receive(commit)`, which says what changed, which of its own edits were dropped, and which of the commit's it overrode. Then send `client.next_submission()` if there is one |
 | A client reconnects, times out, fails with `:missed_commits`, or has a submission refused with `:forgotten_revision` | Give it `server.commits_after(client.revision)`, and send `client.unconfirmed_submission()` if there is one |
 | `commits_after` refuses a client's revision, or its submission is refused for any other reason | Start a new client from a snapshot. The old one's unconfirmed edits aren't carried over |
 | Every client has reached a revision | `server.forget_through(revision)`, to free the history |
@@ -80,6 +80,22 @@ reordered or lost.
 The server believes a submission's client id, so check that against who sent it. It also sets no
 limit on sizes, so set your own for callers that you don't trust: merging takes time in proportion
 to the product of the two sides' operations, about a second for 1,000 against 1,000.
+
+### When one person undoes another's work
+An edit that was made without seeing a commit can undo part of it, as when Bo deletes the column
+that Ann has just added a card to. `Update.overridden` tells Bo, when he receives her commit. It
+lists the commit's operations that are dropped because of his unconfirmed edits, whether those are
+sent or waiting. Each is a `Dropped`, with the operation as the commit has it, its position there,
+and the reason. They're in the commit's order, and those that are `:already_done` are left out. The
+list is empty for a client's own commit, and for one that it has received before.
+
+```stet
+fn receive(edit client: treeot.Client, commit: treeot.Commit) {
+  for lost in client.receive(commit).overridden {
+    Console.print("You undid edit {lost.index} of {commit.client}'s commit: {lost.reason}")
+  }
+}
+```
 
 ### The limit on depth
 An insert or a set is too deep if it would put any value, counting what's inside its own, at a path
@@ -132,6 +148,8 @@ proved.stet and src/proof/protocol.stet, and the rest of src/proof/ has the reas
 - A client refuses an edit that's too deep, and takes any other that fits. The server makes no
   commit that's too deep, and no submission takes its document deeper than 1,000 steps, or than it
   already was.
+- `overridden` only has operations of the commit, at their true positions, once each and in order,
+  and none that's `:already_done`. It's empty for a client's own commit and for a repeated one.
 - Once a submission is committed, nothing that its author sent before seeing that is committed
   again, through any submissions, trimming and restarts. That assumes each commit is saved.
 - `resume` rebuilds the document from any snapshot and the commits that follow it, and refuses a
@@ -150,6 +168,9 @@ These are only tested:
 - That a client reports each of its dropped edits once, and that the laws above add up over a whole
   session with many clients. Three clients use a network that loses, repeats and reorders, and a
   server that restarts and trims its history, and every commit gets the same audit.
+- That `overridden` has the right operations. In those sessions, each of another person's inserts,
+  sets and increments is either applied or reported. So is each move, unless the client had moved
+  that value or overridden an edit to it. Deletes and reasons are checked by examples.
 - That no submission, commit or pair of runs causes a panic.
 - JSON, and that a snapshot or a commit at the limit on depth can be read back.
 

@@ -8,7 +8,8 @@ import ./swap as swaps { Swap, is_stopover, swap_pair }
 import ./transform { Reason, Transformed }
 
 // An operation that can't be made any more, as its author wrote it. `index` is its position in the
-// list or the submission that it came in, or for a Client, the number of edits made before it.
+// list, the submission or the commit that it came in. For a Client's own edit, it's the number of
+// edits made before it.
 pub data Dropped { index: Size, op: Op, reason: Reason }
 
 // Operations to apply in turn, and those that have been dropped from among them.
@@ -29,9 +30,14 @@ pub fn Batch.of(ops: [Op]) -> Batch {
 
   claim result.dropped.is_empty()
   claim every index, op in ops { result.entries[index].comes_from(Origin { index, op }) }
+  claim result.accounts_for(ops)
 
   var batch = Batch {}
-  for index, op in ops { batch.push(index, op) }
+  for index, op in ops {
+    invariant batch.accounts_for(ops[..index])
+
+    batch.push(index, op)
+  }
 
   batch
 }
@@ -46,8 +52,28 @@ pub fn Batch.ops(self) -> List<Op> { @entries.map(entry => entry.op) }
 // Returns the operations that were dropped, in the order that they were made.
 pub fn Batch.dropped_ops(self) -> List<Dropped> {
   claim is_permutation(result, @dropped)
+  claim every later in 0..result.size {
+    every earlier in 0..later { result[earlier].index <= result[later].index }
+  }
 
   @dropped.sorted_by(dropped => dropped.index)
+}
+
+// Like `dropped_ops`, without those that happened anyway.
+internal fn Batch.overridden_ops(self) -> List<Dropped> {
+  claim every dropped in @dropped { result.has(dropped) == (dropped.reason is not :already_done) }
+  claim every ops: List<Op> {
+    if @accounts_for(ops) { are_overridden_in(result, ops) }
+  }
+
+  sorted = @dropped_ops()
+  prove every ops: List<Op> {
+    if @accounts_for(ops) { are_listed_once(sorted, ops) }
+  } by {
+    dropped_once(self, sorted, ops)
+  }
+
+  sorted.filter(dropped => dropped.reason is not :already_done)
 }
 
 // Like `dropped_ops`, but each is only returned once.
@@ -249,6 +275,18 @@ pub spec fn rebased(first: [Op], second: [Op]) -> [Op] {
 spec fn Batch.mentions(self, origin: Origin) -> Int {
   mentions_in(@entries, origin)
     + @dropped.count(dropped => dropped.index == origin.index and dropped.op == origin.op)
+}
+
+// Whether it mentions each of these operations once, and no others.
+internal spec fn Batch.accounts_for(self, ops: [Op]) -> Bool {
+  every origin: Origin {
+    @mentions(origin) == if ops.get(origin.index) == origin.op { 1 } else { 0 }
+  }
+}
+
+// Whether a report has only operations of this run, each once, in order, and none as already done.
+pub spec fn are_overridden_in(report: [Dropped], ops: [Op]) -> Bool {
+  are_listed_once(report, ops) and every dropped in report { dropped.reason is not :already_done }
 }
 
 spec fn ops_of(entries: [Entry]) -> [Op] { entries.map(entry => entry.op) }

@@ -1,7 +1,7 @@
 // One person's copy of a document. Edits show at once, and are rewritten as commits come in. It
 // does no input or output of its own.
 
-import ./batch { Batch, Dropped, rebased, transform_batches }
+import ./batch { Batch, Dropped, are_overridden_in, rebased, transform_batches }
 import ./messages { Commit, Snapshot, Submission }
 import ./op { ApplyError, Op, apply_all, apply_within_limit, are_possible }
 import ./proof/meaning { applied, applied_all }
@@ -24,9 +24,13 @@ pub type Client {
   edits_made: Size = 0,
 }
 
-// What a commit did to a client: the operations that changed its document, and those of its own
-// that can't be made any more.
-pub data Update { applied: List<Op> = [], dropped: List<Dropped> = [] }
+// What a commit did to a client: the operations that changed its document, those of its own that
+// can't be made any more, and those of the commit that its unconfirmed edits undo.
+pub data Update {
+  applied: List<Op> = [],
+  dropped: List<Dropped> = [],
+  overridden: List<Dropped> = [],
+}
 
 pub type ClientError = missed_commits | id_in_use | impossible_index | does_not_apply(ApplyError)
 
@@ -133,6 +137,13 @@ pub fn Client.receive(edit self, commit: Commit) -> Update fails ClientError {
 
   claim if succeeds { @revision == max(old @revision, commit.revision) }
 
+  // An operation is only reported as overridden the first time that another person's commit comes.
+  claim if succeeds {
+    are_overridden_in(result.overridden, commit.ops)
+      and (result.overridden.is_empty()
+        or (commit.revision > old @revision and commit.client != @id))
+  }
+
   if commit.revision <= @revision { return Update {} }
   if commit.revision > @revision + 1 { fail :missed_commits }
   if not are_possible(commit.ops) { fail :impossible_index }
@@ -163,6 +174,8 @@ fn Client.merge(edit self, ops: [Op]) -> Update fails ClientError {
     }
   }
 
+  claim if succeeds { are_overridden_in(result.overridden, ops) }
+
   // These are copies, so that nothing has changed if the commit turns out not to fit.
   var incoming = Batch.of(ops), sent = copy @sent, waiting = copy @waiting
   var dropped = List<Dropped>()
@@ -178,7 +191,7 @@ fn Client.merge(edit self, ops: [Op]) -> Update fails ClientError {
 
   @sent = sent
   @waiting = waiting
-  Update { applied: changes, dropped }
+  Update { applied: changes, dropped, overridden: incoming.overridden_ops() }
 }
 
 // Whether the document is this one, followed by the edits that the server hasn't confirmed.

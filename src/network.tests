@@ -6,10 +6,20 @@ import ./client { Client }
 import ./messages { Commit, Snapshot, Submission }
 import ./random_edits { Editor }
 import ./server { Server }
-import ./traced { Traced }
+import ./traced { Effect, Traced }
 
 // One Client, and all that it has done. `cuts` says where in `edits` each submission begins.
-data Session { client: Client, traced: Traced, edits: List<Edit> = [], cuts: List<Int> = [0] }
+data Session {
+  client: Client,
+  traced: Traced,
+  edits: List<Edit> = [],
+  cuts: List<Int> = [0],
+
+  // The server's document at the client's revision, and the ids in the edits that it has
+  // overridden.
+  confirmed: Traced,
+  overridden: List<Int> = [],
+}
 
 // Messages wait here, and may be delivered in any order, more than once, or never.
 data World {
@@ -41,7 +51,8 @@ fn World.join(edit self) {
   var traced = Traced.of(@start.document)
   for op in @log.flat_map(commit => commit.ops) { _ = traced.apply(op) }
   @in_use.push(@sessions.size)
-  @sessions.push(Session { client: Client.new("{@sessions.size}", @server.snapshot()), traced })
+  client = Client.new("{@sessions.size}", @server.snapshot())
+  @sessions.push(Session { client, traced, confirmed: traced })
 }
 
 fn World.make_edit(edit self, who: Int) {
@@ -75,9 +86,37 @@ fn World.submit(edit self, submission: Submission) {
 }
 
 fn Session.receive(edit self, commit: Commit) {
+  is_new = commit.revision > @client.revision
+  was_settled = @client.is_settled()
   update = @client.receive(commit) catch :missed_commits { return }
-  for op in update.applied { _ = @traced.apply(op) }
+  var applied = List<Effect>()
+  for op in update.applied { applied.push(@traced.apply(op).effect) }
   mark_dropped(edit @edits, update.dropped)
+
+  is_own = @edits.first()?.author == commit.client.to_int()
+  expect update.overridden.is_empty() or (is_new and not is_own and not was_settled)
+  if not is_new { return }
+
+  for index, op in commit.ops {
+    effect = @confirmed.apply(op).effect
+    is_reported = update.overridden.any(dropped => dropped.index == index)
+    if is_reported { @overridden.push(effect.id()) }
+    if not is_own {
+      expect @is_told_truly(effect, applied.has(effect), is_reported)
+    }
+  }
+}
+
+// Rule 8. Someone else's edit either happens here or is reported. But this client may already have
+// made the same delete or move, as an edit or as a repair.
+fn Session.is_told_truly(self, effect: Effect, is_applied: Bool, is_reported: Bool) -> Bool {
+  match effect {
+    :insert(_, _) | :set(_, _) | :increment(_, _, _) => is_applied != is_reported
+    :delete(id) => not @traced.has(id)
+    :move(id, _) => is_applied
+      or @overridden.has(id)
+      or @edits.any(each => each.change.effect is :move(same, _) and same == id)
+  }
 }
 
 fn World.restart(edit self) {

@@ -1,0 +1,83 @@
+// What people are told when one person's edits undo another's.
+
+import treeot { Client, Dropped, Op, Receipt, Server, Submission, Update, Value }
+import ../src/notation { delete, increment, insert, move, parse, set }
+
+// What came of Ann and Bo both editing at revision 0. Ann's edits reached the server first.
+data Outcome { server: Server, bo: Client, anns: Receipt, bos: Receipt, update: Update }
+
+fn submit_all(edit client: Client, ops: [Op]) -> Submission {
+  for op in ops { client.apply(op) }
+  client.next_submission() else panic("there are edits")
+}
+
+// Also checks that every copy ends the same, and that only Bo is told of an override.
+fn race(start: Str, anns_ops: [Op], bos_ops: [Op]) -> Outcome {
+  var server = Server.new(parse(start))
+  var ann = Client.new("ann", server.snapshot()), bo = Client.new("bo", server.snapshot())
+  var cy = Client.new("cy", server.snapshot())
+  anns = server.submit(submit_all(edit ann, anns_ops))
+  bos = server.submit(submit_all(edit bo, bos_ops))
+
+  update = bo.receive(anns.commit)
+  expect bo.receive(bos.commit) == Update {}
+  for commit in server.commits_after(0) {
+    expect ann.receive(commit).overridden == [] and cy.receive(commit).overridden == []
+  }
+
+  expect [ann, bo, cy].all(client => client.document == server.document)
+  Outcome { server, bo, anns, bos, update }
+}
+
+test "a new card goes with the column that it was made in" {
+  anns = [insert("inbox/0", `"c"`), move("inbox/0", "done/0")]
+  outcome = race(`{"inbox":[],"done":[]}`, anns, [delete("inbox")])
+  expect outcome.server.document == parse(`{"done":[]}`) and outcome.update.dropped == []
+  expect outcome.update.overridden == [
+    Dropped { index: 0, op: anns[0], reason: :destination_gone },
+    Dropped { index: 1, op: anns[1], reason: :target_gone },
+  ]
+}
+
+test "a value that has no way back is lost" {
+  anns = [move("a", "list/0"), insert("a", "2")]
+  outcome = race(`{"a":1,"list":[]}`, anns, [delete("list")])
+  expect outcome.server.document == parse(`{"a":2}`)
+  expect outcome.update.overridden == [Dropped { index: 0, op: anns[0], reason: :destination_gone }]
+}
+
+test "what both did isn't overridden, and nothing is reported twice" {
+  anns = [delete("todo/0"), increment("n", 1)]
+  bos = [delete("todo/0"), set("n", "5")]
+  var outcome = race(`{"todo":["c"],"n":0}`, anns, bos)
+  expect outcome.update.overridden == [Dropped { index: 1, op: anns[1], reason: :target_gone }]
+  expect outcome.bo.receive(outcome.anns.commit) == Update {}
+}
+
+test "sent and waiting edits both override, in the commit's order" {
+  var server = Server.new(parse(`{"x":[],"y":[]}`))
+  var ann = Client.new("ann", server.snapshot()), bo = Client.new("bo", server.snapshot())
+  anns = [insert("x/0", "1"), insert("y/0", "2")]
+  commit = server.submit(submit_all(edit ann, anns)).commit
+  _ = submit_all(edit bo, [delete("y")])
+  bo.apply(delete("x"))
+  expect bo.receive(commit).overridden == [
+    Dropped { index: 0, op: anns[0], reason: :destination_gone },
+    Dropped { index: 1, op: anns[1], reason: :destination_gone },
+  ]
+}
+
+test "a move that's taken back is overridden" {
+  anns = [move("todo/0", "done/0")]
+  outcome = race(`{"todo":["c"],"done":[]}`, anns, [delete("done")])
+  expect outcome.server.document == parse(`{"todo":["c"]}`)
+  expect outcome.update.overridden == [Dropped { index: 0, op: anns[0], reason: :destination_gone }]
+}
+
+// NOTES.md has this as an open question.
+test "an edit isn't overridden if it's made, and only then goes with a value that's lost" {
+  anns = [increment("todo/0", 5), delete("done")]
+  outcome = race(`{"todo":[1],"done":[]}`, anns, [move("todo/0", "done/0"), delete("todo")])
+  expect outcome.server.document == parse(`{}`) and outcome.update.overridden == []
+  expect outcome.update.dropped.map(dropped => dropped.index) == [0]
+}
