@@ -97,6 +97,21 @@ fn receive(edit client: treeot.Client, commit: treeot.Commit) {
 }
 ```
 
+`Receipt.erased` has each value that a commit took out of the server's document, so that you can
+keep a trash can. There's one entry for each delete and each set in the commit, repairs too, in
+order. `at` is the operation's path, and `value` is all that was there just before it. It's empty
+for a repeat, so save it along with the commit.
+
+```stet
+fn submit(edit server: treeot.Server, edit trash: List<treeot.Erased>, sent: treeot.Submission) {
+  receipt = server.submit(sent)
+  for erased in receipt.erased {
+    Console.print("{sent.client} erased {erased.value.to_json()} at {erased.at}")
+    trash.push(erased)
+  }
+}
+```
+
 ### The limit on depth
 An insert or a set is too deep if it would put any value, counting what's inside its own, at a path
 of more than 1,000 steps. So is such a move, if its destination's path is longer than its source's.
@@ -150,6 +165,8 @@ proved.stet and src/proof/protocol.stet, and the rest of src/proof/ has the reas
   already was.
 - `overridden` only has operations of the commit, at their true positions, once each and in order,
   and none that's `:already_done`. It's empty for a client's own commit and for a repeated one.
+- A receipt's `erased` has just one entry for each delete and each set in the commit, in order, with
+  its path and all that was there. It's empty for a repeat.
 - Once a submission is committed, nothing that its author sent before seeing that is committed
   again, through any submissions, trimming and restarts. That assumes each commit is saved.
 - `resume` rebuilds the document from any snapshot and the commits that follow it, and refuses a

@@ -40,7 +40,7 @@ pub fn apply(edit document: Value, operation: Op) fails ApplyError {
 
 // Changes a document by several operations in turn. If one fails, the document is as it was.
 pub fn apply_all(edit document: Value, ops: [Op]) fails ApplyError {
-  op.apply_all(edit document, ops)
+  _ = op.apply_all(edit document, ops)
 }
 
 pub type Transformed = pairs.Transformed
@@ -84,6 +84,7 @@ pub type Commit = messages.Commit
 
 pub type Server = server.Server
 pub type Receipt = server.Receipt
+pub type Erased = op.Erased
 pub type ServerError = server.ServerError
 
 pub type Client = client.Client

@@ -187,7 +187,7 @@ fn Client.merge(edit self, ops: [Op]) -> Update fails ClientError {
   transform_batches(edit incoming, edit waiting)
   dropped.append(waiting.take_dropped())
   changes = incoming.ops()
-  apply_all(edit @document, changes) catch error { fail :does_not_apply(error) }
+  _ = apply_all(edit @document, changes) catch error { fail :does_not_apply(error) }
 
   @sent = sent
   @waiting = waiting

@@ -4,7 +4,7 @@
 import ./audit { Audit, Edit, mark_dropped }
 import ./client { Client }
 import ./messages { Commit, Snapshot, Submission }
-import ./random_edits { Editor }
+import ./random_edits { Editor, ids }
 import ./server { Server }
 import ./traced { Effect, Traced }
 
@@ -71,10 +71,15 @@ fn Session.next_submission(edit self) -> Submission? {
 
 // The only refusal that an honest client can get is for a base that's been forgotten.
 fn World.submit(edit self, submission: Submission) {
+  ids_before = ids(@server.document)
   receipt = @server.submit(submission) catch :forgotten_revision {
     expect submission.base < @oldest_revision
     return
   }
+
+  // Rule 9. Each number is either still there or in the receipt, and never both.
+  ids_after = ids(@server.document) + receipt.erased.flat_map(erased => ids(erased.value))
+  expect ids_before.all(id => ids_after.count(same => same == id) == 1)
 
   earlier = @log.first_where(commit => {
     commit.client == submission.client and commit.sequence == submission.sequence

@@ -22,6 +22,6 @@ pub fn increment(at: Str, amount: Int) -> Op { :increment(path_of(at), amount) }
 
 pub fn after(document: Value, ops: [Op]) -> Value {
   var changed = copy document
-  apply_all(edit changed, ops)
+  _ = apply_all(edit changed, ops)
   changed
 }

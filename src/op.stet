@@ -6,6 +6,7 @@ import ./path {
 }
 import ./proof/meaning
 import ./proof/nesting { goes_too_deep }
+import ./proof/node { Node }
 import ./proof/tree
 import ./proof/view { view }
 import ./value { Value }
@@ -87,6 +88,7 @@ pub fn apply(edit document: Value, op: Op) -> Op fails ApplyError {
   }
 
   claim if fails { document == old document } else { op.is_possible() }
+  claim if succeeds { meaning.keeps_erased(view(old document), op, result) }
   claim never fails :too_deep
 
   match op {
@@ -148,6 +150,7 @@ pub fn apply_within_limit(edit document: Value, op: Op) -> Op fails ApplyError {
   }
 
   claim if fails { document == old document } else { op.is_possible() }
+  claim if succeeds { meaning.keeps_erased(view(old document), op, result) }
 
   is_refused = is_too_deep(document, op)
   undo = apply(edit document, op)
@@ -158,19 +161,22 @@ pub fn apply_within_limit(edit document: Value, op: Op) -> Op fails ApplyError {
   fail :too_deep
 }
 
-// Applies all of the operations, or else none of them.
-pub fn apply_all(edit document: Value, ops: [Op], limits_depth: Bool = false) fails ApplyError {
+// Applies all of the operations, or else none of them. Returns the one that would undo each.
+pub fn apply_all(edit document: Value, ops: [Op], limits_depth: Bool = false) -> List<Op>
+    fails ApplyError {
   spec expected = meaning.applied_all(view(old document), ops)
 
   claim (fails :too_deep) == (limits_depth and goes_too_deep(view(old document), ops))
   claim (fails :too_deep) or expected == if succeeds { some(view(document)) } else { none }
   claim if fails { document == old document } else { are_possible(ops) }
+  claim if succeeds { meaning.all_keep_erased(view(old document), ops, result) }
 
   var undos = List<Op>()
   for done, op in ops {
     invariant meaning.applied_all(view(old document), ops[..done]) == some(view(document))
     invariant meaning.undone_all(view(document), undos) == some(view(old document))
     invariant not (limits_depth and goes_too_deep(view(old document), ops[..done]))
+    invariant meaning.all_keep_erased(view(old document), ops[..done], undos)
 
     undo = {
       if limits_depth { apply_within_limit(edit document, op) } else { apply(edit document, op) }
@@ -188,4 +194,37 @@ pub fn apply_all(edit document: Value, ops: [Op], limits_depth: Bool = false) fa
 
     undos.push(undo)
   }
+
+  undos
+}
+
+// All that was at the path of a delete or a set, just before it.
+pub data Erased is Json { at: Path, value: Value }
+
+// Returns what a run erased, in order, given what `apply_all` returned for it.
+pub fn erased_by(ops: [Op], take undos: List<Op>) -> List<Erased> {
+  proved require undos.size == ops.size
+  claim every before: Node {
+    if meaning.all_keep_erased(before, ops, old undos) { meaning.erases(before, ops, result) }
+  }
+
+  var erased = List<Erased>()
+  for done, undo in take undos {
+    invariant every before: Node {
+      if meaning.all_keep_erased(before, ops, old undos) {
+        meaning.erases(before, ops[..done], erased)
+      }
+    }
+
+    match take undo {
+      :insert(at, value) => erased.push(Erased { at, value: value.into_owned() })
+      // An increment is undone by a set too.
+      :set(at, value) => if ops[done] is :set(_, _) {
+        erased.push(Erased { at, value: value.into_owned() })
+      }
+      :delete(_) | :move(_, _) | :increment(_, _) => {}
+    }
+  }
+
+  erased
 }

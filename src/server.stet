@@ -4,8 +4,8 @@
 import json { Json }
 import ./batch { Batch, Dropped, rebased, transform_batches }
 import ./messages { Commit, Snapshot, Submission }
-import ./op { ApplyError, Op, apply_all, are_possible }
-import ./proof/meaning { applied_all }
+import ./op { ApplyError, Erased, Op, apply_all, are_possible, erased_by }
+import ./proof/meaning { applied_all, erases }
 import ./proof/nesting { goes_too_deep, is_no_deeper }
 import ./proof/node { Node }
 import ./proof/view { view }
@@ -18,7 +18,13 @@ pub type Server { pub readonly document: Value, pub readonly revision: Size, his
   claim every commit in @history { are_possible(commit.ops) }
 
 // The answer to a submission. If `is_repeat`, the commit was made earlier and nothing has changed.
-pub data Receipt is Json { commit: Commit, dropped: List<Dropped>, is_repeat: Bool }
+// Otherwise `erased` has what each of its deletes and sets took out of the document.
+pub data Receipt is Json {
+  commit: Commit,
+  dropped: List<Dropped>,
+  is_repeat: Bool,
+  erased: List<Erased> = [],
+}
 
 pub type ServerError =
   | future_revision
@@ -64,7 +70,7 @@ pub fn Server.resume(take snapshot: Snapshot, take commits: List<Commit>) -> Ser
     proof replaying_in_stages(start, old commits, done + 1)
     if commit.revision > server.revision + 1 { fail :future_revision }
     if commit.revision <= server.revision { fail :forgotten_revision }
-    server.record(commit, limits_depth: false)
+    _ = server.record(commit, limits_depth: false)
   }
 
   server
@@ -85,6 +91,15 @@ pub fn Server.submit(edit self, submission: Submission) -> Receipt fails ServerE
       and result.commit.client == submission.client
   } else {
     self == old self
+  }
+
+  // Whatever is deleted or overwritten is in the receipt, whole, and just the first time.
+  claim if succeeds {
+    erases(
+      view(old @document),
+      if result.is_repeat { [] } else { result.commit.ops },
+      result.erased,
+    )
   }
 
   // The document never gets deeper than 1,000 steps, or than it already was.
@@ -165,8 +180,8 @@ pub fn Server.submit(edit self, submission: Submission) -> Receipt fails ServerE
     ops: batch.ops(),
   }
 
-  @record(commit, limits_depth: true)
-  Receipt { commit, dropped: batch.dropped_ops(), is_repeat: false }
+  erased = @record(commit, limits_depth: true)
+  Receipt { commit, dropped: batch.dropped_ops(), is_repeat: false, erased }
 }
 
 // Returns the commits that a client at this revision has yet to see.
@@ -199,15 +214,18 @@ pub fn Server.forget_through(edit self, revision: Size) fails ServerError {
   if kept < @history.size { @history.remove_range(0, @history.size - kept) }
 }
 
-fn Server.record(edit self, take commit: Commit, limits_depth: Bool) fails ServerError {
+fn Server.record(edit self, take commit: Commit, limits_depth: Bool) -> List<Erased>
+    fails ServerError {
   proved require commit.revision == @revision + 1
 
-  apply_all(edit @document, commit.ops, limits_depth) catch error {
+  undos = apply_all(edit @document, commit.ops, limits_depth) catch error {
     fail if error is :too_deep { :too_deep } else { :does_not_apply(error) }
   }
 
+  erased = erased_by(commit.ops, undos)
   @revision += 1
   @history.push(commit)
+  erased
 }
 
 // Whether the history has all the commits that came after a revision.

@@ -1,7 +1,7 @@
 // The limit on how deeply edits may nest a document.
 
 import json
-import treeot { Client, Commit, Op, Path, Server, Snapshot, Step, Submission, Value }
+import treeot { Client, Commit, Op, Path, Receipt, Server, Snapshot, Step, Submission, Value }
 
 fn nested(count: Size) -> Value { Value.from_json("[".repeat(count) + "]".repeat(count)) }
 
@@ -32,7 +32,7 @@ fn is_accepted(document: Value, op: Op) -> Bool {
   }
 
   receipt = server.submit(client.next_submission() else panic("it has an edit"))
-  expect json.decode<Commit>(json.encode(receipt.commit)) == receipt.commit
+  expect json.decode<Receipt>(json.encode(receipt)) == receipt
   expect json.decode<Snapshot>(json.encode(server.snapshot())).document == client.document
   true
 }

@@ -1,7 +1,8 @@
 // What people are told when one person's edits undo another's.
 
-import treeot { Client, Dropped, Op, Receipt, Server, Submission, Update, Value }
-import ../src/notation { delete, increment, insert, move, parse, set }
+import json
+import treeot { Client, Dropped, Erased, Op, Receipt, Server, Submission, Update, Value }
+import ../src/notation { delete, increment, insert, move, parse, path_of, set }
 
 // What came of Ann and Bo both editing at revision 0. Ann's edits reached the server first.
 data Outcome { server: Server, bo: Client, anns: Receipt, bos: Receipt, update: Update }
@@ -29,6 +30,8 @@ fn race(start: Str, anns_ops: [Op], bos_ops: [Op]) -> Outcome {
   Outcome { server, bo, anns, bos, update }
 }
 
+fn erased(at: Str, source: Str) -> Erased { Erased { at: path_of(at), value: parse(source) } }
+
 test "a new card goes with the column that it was made in" {
   anns = [insert("inbox/0", `"c"`), move("inbox/0", "done/0")]
   outcome = race(`{"inbox":[],"done":[]}`, anns, [delete("inbox")])
@@ -37,12 +40,16 @@ test "a new card goes with the column that it was made in" {
     Dropped { index: 0, op: anns[0], reason: :destination_gone },
     Dropped { index: 1, op: anns[1], reason: :target_gone },
   ]
+
+  expect outcome.anns.erased == []
+  expect outcome.bos.erased == [erased("done/0", `"c"`), erased("inbox", "[]")]
 }
 
 test "a value that has no way back is lost" {
   anns = [move("a", "list/0"), insert("a", "2")]
   outcome = race(`{"a":1,"list":[]}`, anns, [delete("list")])
   expect outcome.server.document == parse(`{"a":2}`)
+  expect outcome.bos.erased == [erased("list", "[1]")]
   expect outcome.update.overridden == [Dropped { index: 0, op: anns[0], reason: :destination_gone }]
 }
 
@@ -52,6 +59,11 @@ test "what both did isn't overridden, and nothing is reported twice" {
   var outcome = race(`{"todo":["c"],"n":0}`, anns, bos)
   expect outcome.update.overridden == [Dropped { index: 1, op: anns[1], reason: :target_gone }]
   expect outcome.bo.receive(outcome.anns.commit) == Update {}
+
+  expect outcome.anns.erased == [erased("todo/0", `"c"`)]
+  expect outcome.bos.erased == [erased("n", "1")]
+  again = outcome.server.submit(Submission { client: "bo", sequence: 0, base: 0, ops: bos })
+  expect again.is_repeat and again.erased == []
 }
 
 test "sent and waiting edits both override, in the commit's order" {
@@ -71,6 +83,7 @@ test "a move that's taken back is overridden" {
   anns = [move("todo/0", "done/0")]
   outcome = race(`{"todo":["c"],"done":[]}`, anns, [delete("done")])
   expect outcome.server.document == parse(`{"todo":["c"]}`)
+  expect outcome.bos.erased == [erased("done", "[]")]
   expect outcome.update.overridden == [Dropped { index: 0, op: anns[0], reason: :destination_gone }]
 }
 
@@ -80,4 +93,19 @@ test "an edit isn't overridden if it's made, and only then goes with a value tha
   outcome = race(`{"todo":[1],"done":[]}`, anns, [move("todo/0", "done/0"), delete("todo")])
   expect outcome.server.document == parse(`{}`) and outcome.update.overridden == []
   expect outcome.update.dropped.map(dropped => dropped.index) == [0]
+  expect outcome.bos.erased == [erased("todo", "[6]")]
+}
+
+test "each value is erased as it was just before, even if the same commit made it" {
+  var server = Server.new(parse(`{"n":1}`))
+  ops = [increment("n", 2), insert("a", "[4]"), delete("a/0"), set("", "null"), set("", "null")]
+  receipt = server.submit(Submission { client: "ann", sequence: 0, base: 0, ops })
+  expect receipt.erased == [erased("a/0", "4"), erased("", `{"a":[],"n":3}`), erased("", "null")]
+  expect json.decode<Receipt>(json.encode(receipt)) == receipt
+}
+
+test "a receipt that was saved without `erased` is still read" {
+  commit = `{"revision":1,"client":"ann","sequence":0,"ops":[]}`
+  expect json.decode<Receipt>(`{"commit":` + commit + `,"dropped":[],"is_repeat":false}`).erased
+    == []
 }

@@ -1,6 +1,7 @@
 // What each operation means, in terms of Nodes.
 
-import ../op { Op }
+import ../op { Erased, Op }
+import ../path { Step }
 import ../transform { Transformed }
 import ./node { Node }
 import ./tree { cut, get, overwrite, put }
@@ -64,4 +65,40 @@ pub spec fn always_converges(first: Op, second: Op, new: (Transformed, Transform
 pub spec fn undone_all(after: Node?, undos: [Op]) -> Node? {
   last = undos.last() else return after
   undone_all(applied(after, last), undos[..undos.size - 1])
+}
+
+// Whether a report has one entry for each delete and each set in a run, in order, with its path and
+// all that was there just before it.
+pub spec fn erases(before: Node?, ops: [Op], report: [Erased]) -> Bool {
+  last = ops.last() else return report.size == 0
+  others = ops[..ops.size - 1]
+  at = erased_path(last) else return erases(before, others, report)
+  report.last() is some(entry)
+    and entry.at == at
+    and get(applied_all(before, others), at) == view(entry.value)
+    and erases(before, others, report[..report.size - 1])
+}
+
+spec fn erased_path(op: Op) -> [Step]? {
+  match op {
+    :delete(at) => at
+    :set(at, _) => at
+    :insert(_, _) | :move(_, _) | :increment(_, _) => none
+  }
+}
+
+// Whether the operation that undoes another holds what that one erased.
+pub spec fn keeps_erased(before: Node?, op: Op, undo: Op) -> Bool {
+  match op {
+    :delete(at) => undo is :insert(same, value) and same == at and get(before, at) == view(value)
+    :set(at, _) => undo is :set(same, value) and same == at and get(before, at) == view(value)
+    :insert(_, _) | :move(_, _) | :increment(_, _) => undo is not :insert(_, _)
+  }
+}
+
+// The same, for each operation of a run.
+pub spec fn all_keep_erased(before: Node?, ops: [Op], undos: [Op]) -> Bool {
+  undos.size == ops.size and every at in 0..ops.size {
+    keeps_erased(applied_all(before, ops[..at]), ops[at], undos[at])
+  }
 }

@@ -42,7 +42,7 @@ pub fn a_submission_is_confirmed(take server: Server, take client: Client, base:
     }
 
     proof servers.replaying_in_stages(view(base), missed, done + 1)
-    apply_all(edit seen, other.ops) catch _ { return false }
+    _ = apply_all(edit seen, other.ops) catch _ { return false }
     _ = client.receive(other) catch _ { return false }
 
     again = client.unconfirmed_submission() else return false
@@ -74,7 +74,7 @@ pub fn a_submission_is_confirmed(take server: Server, take client: Client, base:
 // What fits a real document has no impossible index, which a Node alone doesn't show.
 fn fits(document: Value, submission: Submission) -> Bool {
   var changed = copy document
-  apply_all(edit changed, submission.ops) catch _ { return false }
+  _ = apply_all(edit changed, submission.ops) catch _ { return false }
   true
 }
 
