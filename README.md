@@ -73,7 +73,7 @@ reordered or lost.
 | The server gets a submission | `server.submit(submission)`, and send the receipt's commit to every client, its author too |
 | A client gets a commit | `client.receive(commit)`, which says what changed, which of its own edits were dropped, and which of the commit's it overrode. Then send `client.next_submission()` if there is one |
 | A client reconnects, times out, fails with `:missed_commits`, or has a submission refused with `:forgotten_revision` | Give it `server.commits_after(client.revision)`, and send `client.unconfirmed_submission()` if there is one |
-| `commits_after` refuses a client's revision, or its submission is refused for any other reason | Start a new client from a snapshot. The old one's unconfirmed edits aren't carried over |
+| `commits_after` refuses a client's revision, or its submission is refused for any other reason, such as `:too_deep` | Start a new client from a snapshot. The old one's unconfirmed edits aren't carried over |
 | Every client has reached a revision | `server.forget_through(revision)`, to free the history |
 | The server restarts | `Server.resume(snapshot, commits)`. Save each new commit before you send it. The history then starts at that snapshot, so use one that your slowest client has reached |
 
@@ -117,7 +117,8 @@ An insert or a set is too deep if it would put any value, counting what's inside
 of more than 1,000 steps. So is such a move, if its destination's path is longer than its source's.
 `client.apply` fails with `:too_deep` for such an edit. So does `server.submit`, if any operation of
 the commit that it would make is too deep. That includes a repair, and an edit that's only too deep
-after other people's, which its author's client had accepted.
+after other people's, which its author's client had accepted. To check a move to a longer path takes
+time in proportion to the size of its value.
 
 Nothing else has this limit, so a deeper document that was saved still opens. JSON is read to 10,000
 levels, so don't give `Server.new` one that's deeper than that.

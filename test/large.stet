@@ -40,6 +40,21 @@ fn main() {
   renames = List.filled_by(1000, n => treeot.move([:key("key {n}")], [:key("new {n}")]))
   merge("1,000 renames in a map of 100,000", wide, renames, [treeot.set([:key("key 9")], :null)])
 
+  // Each move to a longer path has to look through all of its value.
+  outer: Path = [:index(0)]
+  inner: Path = [:index(0), :index(0)]
+  to_and_fro = List.filled_by(100, n => {
+    if n % 2 == 0 { treeot.move(outer, inner) } else { treeot.move(inner, outer) }
+  })
+
+  heavy = Value.list([numbers(1_000_000), numbers(0)])
+  merge("a million numbers moved 100 times, then erased", heavy, to_and_fro, [
+    treeot.set([], :null),
+  ])
+
+  chain = List.filled_by(1000, n => treeot.insert(List.filled(n + 1, Step.index(0)), numbers(0)))
+  merge("1,000 ever deeper inserts, overridden", numbers(1), chain, [treeot.set([], :null)])
+
   deep = Value.from_json("[".repeat(2000) + "0" + "]".repeat(2000))
   vote = treeot.increment(List.filled(2000, Step.index(0)), 1)
   merge("increments 2,000 levels down", deep, [vote], [vote])
