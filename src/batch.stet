@@ -33,11 +33,7 @@ pub fn Batch.of(ops: [Op]) -> Batch {
   claim result.accounts_for(ops)
 
   var batch = Batch {}
-  for index, op in ops {
-    invariant batch.accounts_for(ops[..index])
-
-    batch.push(index, op)
-  }
+  for index, op in ops { batch.push(index, op) }
 
   batch
 }

@@ -176,7 +176,6 @@ pub fn apply_all(edit document: Value, ops: [Op], limits_depth: Bool = false) ->
     invariant meaning.applied_all(view(old document), ops[..done]) == some(view(document))
     invariant meaning.undone_all(view(document), undos) == some(view(old document))
     invariant not (limits_depth and goes_too_deep(view(old document), ops[..done]))
-    invariant meaning.all_keep_erased(view(old document), ops[..done], undos)
 
     undo = {
       if limits_depth { apply_within_limit(edit document, op) } else { apply(edit document, op) }

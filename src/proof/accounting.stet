@@ -52,6 +52,4 @@ proof fn counted_once(batch: Batch, sorted: [Dropped], at: Int, origin: Origin) 
     sorted[..at].count(dropped => dropped.index == origin.index and dropped.op == origin.op)
 
   claim batch.mentions(origin) > before
-
-  prove sorted == sorted[..at] + [sorted[at]] + sorted[at + 1..]
 }

@@ -60,7 +60,6 @@ proof fn op_keeps_depth(before: Node, op: Op, steps: Int) {
     :insert(at, value) => putting(before, at, view(value), 1000 - at.size, steps)
     :delete(at) => cutting(before, at, steps)
     :move(from, to) => {
-      cutting(before, from, steps)
       getting(before, from, steps)
       if cut(before, from) is some(rest) and get(before, from) is some(moved) {
         putting(
@@ -74,7 +73,6 @@ proof fn op_keeps_depth(before: Node, op: Op, steps: Int) {
     }
     :set(at, value) => overwriting(before, at, view(value), 1000 - at.size, steps)
     :increment(at, amount) => {
-      getting(before, at, steps)
       if meaning.plus(get(before, at), amount) is some(sum) {
         overwriting(before, at, sum, 0, steps)
       }
