@@ -118,6 +118,13 @@ fn receive_one(edit client: Client, server: Server) {
   if server.commits_after(client.revision).first() is some(commit) { _ = client.receive(commit) }
 }
 
+fn settle(edit client: Client, edit server: Server) {
+  while not client.is_settled() {
+    send(edit client, edit server)
+    receive_one(edit client, server)
+  }
+}
+
 test "a winner keeps the card where she moved it back to, however the messages are timed" {
   var server = Server.new(Value.from_json(`{"todo":[1],"doing":[],"done":[]}`))
   var ann = Client.new("ann", server.snapshot()), bo = Client.new("bo", server.snapshot())
@@ -130,22 +137,32 @@ test "a winner keeps the card where she moved it back to, however the messages a
   if each(false, true) { send(edit ann, edit server) }
   if each(false, true) { ann.apply(Deed.move("doing", "doing").op()) }
   ann.apply(Deed.move("doing", "todo").op())
-  while not ann.is_settled() {
-    send(edit ann, edit server)
-    receive_one(edit ann, server)
-  }
+  settle(edit ann, edit server)
 
   // Bo's submission is based on revision 0, or on Ann's first commit.
   if each(false, true) { send(edit bo, edit server) }
   dropped = bo.receive(server.commits_after(0)[0]).dropped
   expect dropped.map(edit_made => (edit_made.index, edit_made.reason)) == [(0, :outranked)]
-  while not bo.is_settled() {
-    send(edit bo, edit server)
-    receive_one(edit bo, server)
-  }
+  settle(edit bo, edit server)
 
   for commit in server.commits_after(ann.revision) { _ = ann.receive(commit) }
   expect server.document.to_json() == `{"done":[],"todo":[1]}`
+  expect ann.document == server.document and bo.document == server.document
+}
+
+test "a card goes back on every copy if each mover deletes the other's destination" {
+  var server = Server.new(Value.from_json(`{"todo":[1],"doing":[],"done":[]}`))
+  var ann = Client.new("ann", server.snapshot()), bo = Client.new("bo", server.snapshot())
+  bo.apply(Deed.move("todo", "done").op())
+  bo.apply(Deed.delete("doing", false).op())
+  ann.apply(Deed.move("todo", "doing").op())
+  if each(false, true) { send(edit ann, edit server) }
+  ann.apply(Deed.delete("done", false).op())
+
+  settle(edit ann, edit server)
+  settle(edit bo, edit server)
+  receive_one(edit ann, server)
+  expect server.document.to_json() == `{"todo":[1]}`
   expect ann.document == server.document and bo.document == server.document
 }
 
@@ -168,12 +185,7 @@ test "no session of three people loses a card that has a way back" (seed: u64) {
       }
     }
 
-    for edit client in clients {
-      while not client.is_settled() {
-        send(edit client, edit server)
-        receive_one(edit client, server)
-      }
-    }
+    for edit client in clients { settle(edit client, edit server) }
 
     expect is_fair(server.document, deeds)
   }
