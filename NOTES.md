@@ -1,19 +1,14 @@
 # Notes
 
 ## Open questions
-- **Is someone a "winner" if their first move never met the other person's?** The package says no.
-  Ann moves a card from `todo` to `doing` and straight back. Bo deletes `doing`, and only *then*
-  moves the card to `done`. His delete has already sent the card back, so her second move is already
-  done. His move isn't dropped, and the card ends in `done`.
-- **Does rule 8 cover an edit that's undone without being dropped?** `overridden` only lists dropped
-  operations, so it misses two kinds. One is an edit that both people made, and the second then
-  undid, which is `:already_done`. The other is an edit that's made, and then goes with a value
-  that's lost under rule 5. On `{"todo":[1],"done":[]}`, Ann adds 5 to the card and then deletes
-  `done`, while Bo moves it to `done` and deletes `todo`. Bo is only told that his move was dropped,
-  though his receipt does have the 6. Her delete might have come in a later commit than her edit,
-  so a list of one commit's operations can't cover this.
+- **Are two splices identical as they were written, or as they are when they meet?** The package
+  says as they meet, since a commit only has the rewritten form. If Cy removes all of a typo before
+  Ann's and Bo's identical fixes arrive, those only add, and so both happen. If Ann deletes the `a`
+  of `ab` and then replaces `b` with `x`, while Bo replaces `ab` with `x`, there's one `x`.
 
 ## Rules that must always hold
+These hold for splices as they do for the other operations.
+
 1. Whichever of two edits I apply first, I end up with the same document as everyone else.
 2. My edit changes the thing that I aimed it at, wherever that has moved, and never its neighbor.
 3. If my edit can't be made any more, I'm told that it was dropped. Otherwise it's made.
@@ -26,9 +21,13 @@
    even if its author had gone on to move it out.
 6. My edits count once, however often the network repeats them.
 7. An edit that's refused changes nothing.
-8. If my unconfirmed edit undoes an edit that someone else has committed, I'm told, once.
+8. If an operation that someone else has committed is dropped because of my unconfirmed edit, I'm
+   told, once, unless it's dropped as already done.
 9. Nothing leaves the server's document without being in a receipt, whole.
 10. No edit that the server accepts makes its document too deep to be read back.
+11. What I type stays, once and in order, unless someone who could see it removes it, or its whole
+    text is erased.
+12. What I remove from a text is only ever the characters that I picked.
 
 ## Other rules
 - Of two competing writes, the one that reaches the server first wins. The later one comes back as
@@ -47,7 +46,10 @@
 - If two people move the same value, and the winner's move is taken back, the value may go to where
   the loser put it, though they're told that their move was dropped. If that place can't take it
   either, it goes back to where it came from. A winner who moves it straight back keeps it there.
-- That way back shows in the loser's commit as three moves: to where the value came from, a move
+- Someone isn't a winner if their first move never met the other person's. Ann moves a card from
+  `todo` to `doing` and straight back, while Bo deletes `doing` and only then moves the card to
+  `done`. His delete has already sent the card back, so his move stands.
+- A winner's way back shows in the loser's commit as three moves: to where the value came from, a move
   that leaves it there, and on to the loser's place. Whenever a move is followed by one that leaves
   its value there, an identical move with priority isn't dropped as already done. It stays, and
   outranks the other person's later moves of that value.
@@ -55,6 +57,13 @@
   isn't. They just see it happen.
 - `overridden` can list a repair, since a commit doesn't say which of its operations are repairs. It
   isn't corrected if the edit that overrode is later dropped or refused.
+- `overridden` doesn't list an edit that's undone without being dropped: one that both people made
+  and the second then undid, or one that's made and then goes with a value that's lost under rule 5.
+  What's erased is still in the receipt.
+- A splice that removes and adds nothing is never already done. It's only dropped with its text.
+- What's typed on either side of a stretch that's removed may end up at one position, and then goes
+  in order of arrival.
+- A cursor isn't checked against a document, so one that's past the end of its text stays past it.
 - A client that's further behind than the server's history has to start again from a snapshot, and
   can't find out whether its last submission was committed.
 - An operation that doesn't fit is refused for that, however deep it is. In a commit, the first

@@ -87,7 +87,7 @@ test "a move that's taken back is overridden" {
   expect outcome.update.overridden == [Dropped { index: 0, op: anns[0], reason: :destination_gone }]
 }
 
-// NOTES.md has this as an open question.
+// Rule 8 only covers operations that are dropped.
 test "an edit isn't overridden if it's made, and only then goes with a value that's lost" {
   anns = [increment("todo/0", 5), delete("done")]
   outcome = race(`{"todo":[1],"done":[]}`, anns, [move("todo/0", "done/0"), delete("todo")])
