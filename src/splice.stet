@@ -1,0 +1,75 @@
+// A change to part of a text. Positions and counts are in characters, which are code points.
+
+import json { Json }
+
+// Some characters that are side by side in a text.
+pub data Stretch { position: Size, count: Size } where count > 0
+
+pub fn Stretch.end(self) -> Int { @position + @count }
+
+// Adds a text at `position`, and removes some stretches from there on. All of the positions are in
+// the text as it is before the splice. A new splice has at most one stretch, but what other people
+// add inside that splits it.
+//
+// The stretches never touch, and a splice that only removes starts at its first. So two splices
+// that remove the same characters and add nothing are equal.
+pub data Splice is Json { position: Size, removed: List<Stretch>, added: Frozen<Text> }
+  where every at in 1..removed.size { removed[at - 1].end() < removed[at].position },
+    "must have its stretches in order, with a gap between each two",
+    removed.is_empty()
+      or position == removed[0].position
+      or (position < removed[0].position and not added.is_empty()),
+    "must start at its first stretch, or before that if it adds something"
+
+internal fn Splice.of(position: Size, count: Size, take added: Text) -> Splice {
+  removed: List<Stretch> = if count > 0 { [Stretch { position, count }] } else { [] }
+  Splice { position, removed, added: Frozen.of(added) }
+}
+
+// Returns the new text, and what was in each stretch, or none if the splice reaches past the end.
+internal fn Splice.applied_to(self, text: Str) -> (Text, List<Text>)? {
+  (before, after) = try cut_chars(text, @position)
+  var changed = "", contents = List<Text>(), rest = after, reached = Int(@position)
+  changed.reserve(text.size + @added.size)
+  changed.add(before)
+  changed.add(@added)
+  for stretch in @removed {
+    (kept, from_stretch) = try cut_chars(rest, stretch.position - reached)
+    (gone, left) = try cut_chars(from_stretch, stretch.count)
+    changed.add(kept)
+    contents.push(gone)
+    rest = left
+    reached = stretch.end()
+  }
+
+  changed.add(rest)
+  (changed, contents)
+}
+
+// Returns the old text, given what `applied_to` returned.
+internal fn Splice.undone(self, text: Str, contents: [Text]) -> Text? {
+  (before, from_added) = try cut_chars(text, @position)
+  var restored = before + (try cut_chars(from_added, @added.char_count())).1
+  for at, stretch in @removed {
+    (head, tail) = try cut_chars(restored, stretch.position)
+    restored = head + (try contents.get(at)) + tail
+  }
+
+  restored
+}
+
+// Cuts a text after this many characters, if it has that many.
+fn cut_chars(text: Str, count: Size) -> (Str, Str)? {
+  // Unless a text is ASCII, `first_chars` is some 40 times slower than `char_count`. So this takes
+  // as many bytes as it still needs characters, which can't be too many, and counts those.
+  var at = 0, left = count
+  while left >= 4 and at < text.size {
+    part = text[at..].first_bytes(left)
+    at += part.size
+    left -= part.char_count()
+  }
+
+  last = text[at..].first_chars(left)
+  if last.char_count() < left { return none }
+  (text[..at + last.size], text[at + last.size..])
+}
