@@ -58,6 +58,62 @@ internal fn Splice.undone(self, text: Str, contents: [Text]) -> Text? {
   restored
 }
 
+// Whether this removes something, and adds nothing.
+internal fn Splice.only_removes(self) -> Bool { @added.is_empty() and not @removed.is_empty() }
+
+// Rewrites this splice to follow another that was made on the same text. If both start at the same
+// position, `is_ahead` says whether what this one adds comes first.
+internal fn Splice.after(self, other: Splice, is_ahead: Bool) -> Splice {
+  // What's left of a stretch is in one piece, until the other's text is added.
+  shift = other.added.char_count()
+  var removed = List<Stretch>()
+  for stretch in @removed {
+    start = other.count_left_before(stretch.position)
+    end = other.count_left_before(stretch.end())
+    add_stretch(edit removed, start, min(end, other.position))
+    add_stretch(edit removed, max(start, other.position) + shift, end + shift)
+  }
+
+  position = if @added.is_empty() and removed.first() is some(first) {
+    first.position
+  } else {
+    other.position_after(@position, is_ahead)
+  }
+
+  Splice { position, removed, added: @added }
+}
+
+// Returns where something that's added at a position goes, once this splice has happened.
+// `is_ahead` says whether it comes first, if this splice starts there too.
+internal fn Splice.position_after(self, position: Size, is_ahead: Bool) -> Size {
+  if position < @position or (position == @position and is_ahead) { return position }
+  @count_left_before(position) + @added.char_count()
+}
+
+// Returns how many of the characters before a position aren't removed.
+fn Splice.count_left_before(self, position: Int) -> Int {
+  var left = position
+  for stretch in @removed {
+    if stretch.position >= position { break }
+    left -= min(stretch.end(), position) - stretch.position
+  }
+
+  left
+}
+
+// Adds a stretch unless it's empty, and joins it to the last one if they touch.
+fn add_stretch(edit stretches: List<Stretch>, start: Int, end: Int) {
+  if start >= end { return }
+
+  var position = start
+  if stretches.last() is some(last) and last.end() == start {
+    position = last.position
+    _ = stretches.pop()
+  }
+
+  stretches.push(Stretch { position, count: end - position })
+}
+
 // Cuts a text after this many characters, if it has that many.
 fn cut_chars(text: Str, count: Size) -> (Str, Str)? {
   // Unless a text is ASCII, `first_chars` is some 40 times slower than `char_count`. So this takes

@@ -52,3 +52,66 @@ test "a splice isn't read unless its stretches are in their one proper form" {
   text = `{"position":1,"removed":[` + removed + `],"added":""}`
   expect json.decode<Splice>(text) fails json.Error { .. }
 }
+
+const sample = "aé€😀b"
+
+// The splice that removes the characters whose bits are set, if it has a proper form.
+fn from_bits(position: Size, bits: Int, added: Str) -> Splice? {
+  var removed = List<Stretch>()
+  for at in 0..5 {
+    if (bits >> at) % 2 == 0 { continue }
+    if at > 0 and (bits >> (at - 1)) % 2 == 1 {
+      removed[removed.size - 1].count += 1
+    } else {
+      removed.push(Stretch { position: at, count: 1 })
+    }
+  }
+
+  start = removed.first()?.position else position
+  if start < position or (start > position and added.is_empty()) { return none }
+  Splice { position, removed, added: Frozen.of(added) }
+}
+
+fn all_splices(added: Str) -> List<Splice> {
+  var splices = List<Splice>()
+  for position in 0..=5 {
+    for bits in 0..32 {
+      if from_bits(position, bits, added) is some(splice) { splices.push(splice) }
+    }
+  }
+
+  splices
+}
+
+// The ticket's rule, a character at a time.
+fn model(first: Splice, second: Splice) -> Text {
+  var merged = ""
+  for at in 0..=5 {
+    if first.position == at { merged.add(first.added) }
+    if second.position == at { merged.add(second.added) }
+    is_gone = (first.removed + second.removed).any(gone => gone.position <= at < gone.end())
+    if sample.char_list().get(at) is some(char) and not is_gone { merged.push_char(char) }
+  }
+
+  merged
+}
+
+fn in_turn(one: Splice, another: Splice) -> Text? {
+  another.applied_to((try one.applied_to(sample)).0)?.0
+}
+
+test "every two splices of a short text merge as the model does, in either order" {
+  seconds = all_splices(each("", "ÿ", "yz"))
+  for first in all_splices(each("", "x", "🙂x")) {
+    for second in seconds {
+      expect in_turn(first, second.after(first, false)) == model(first, second)
+      expect in_turn(second, first.after(second, true)) == model(first, second)
+    }
+  }
+}
+
+test "a stretch is split by what's added inside it, and joined again when that's removed" {
+  split = Splice.of(1, 4, "").after(Splice.of(3, 0, "X"), false)
+  expect split.removed == [Stretch { position: 1, count: 2 }, Stretch { position: 4, count: 2 }]
+  expect split.after(Splice.of(3, 1, ""), false) == Splice.of(1, 4, "")
+}
