@@ -1,6 +1,6 @@
 // Operational transformation for nested maps and lists. It rewrites concurrent inserts, deletes,
-// moves, sets and increments so that both orders give the same document, and has the bookkeeping
-// for a central server and its clients. README.md says how conflicts are settled.
+// moves, sets, increments and splices so that both orders give the same document, and has the
+// bookkeeping for a central server and its clients. README.md says how conflicts are settled.
 
 pub module
 
@@ -11,6 +11,7 @@ import ./src/messages
 import ./src/op
 import ./src/path
 import ./src/server
+import ./src/splice as splices
 import ./src/transform as pairs
 import ./src/value
 
@@ -23,6 +24,8 @@ pub type Path = path.Path
 pub type ChildPath = path.ChildPath
 
 pub type Op = op.Op
+pub type Splice = splices.Splice
+pub type Stretch = splices.Stretch
 pub type ApplyError = op.ApplyError
 
 // These build each kind of Op. Use them in place of its cases, which hold their values frozen.
@@ -32,6 +35,12 @@ pub fn delete(take at: ChildPath) -> Op { :delete(at) }
 pub fn move(take from: ChildPath, take to: ChildPath) -> Op { :move(from, to) }
 pub fn set(take at: Path, take new: Value) -> Op { :set(at, Frozen.of(new)) }
 pub fn increment(take at: Path, amount: Int) -> Op { :increment(at, amount) }
+
+// Removes `count` characters of a text from `position` on, and adds a text there. A character is a
+// Unicode code point.
+pub fn splice(take at: Path, position: Size, count: Size, take added: Text) -> Op {
+  :splice(at, Frozen.of(Splice.of(position, count, added)))
+}
 
 // Changes a document by one operation. If that fails, the document is as it was.
 pub fn apply(edit document: Value, operation: Op) fails ApplyError {
@@ -46,7 +55,7 @@ pub fn apply_all(edit document: Value, ops: [Op]) fails ApplyError {
 pub type Transformed = pairs.Transformed
 pub type Reason = pairs.Reason
 
-// An operation has an index over 2^48, so it wasn't made on any document.
+// An operation has an index, a position or a count over 2^48, so it wasn't made on any document.
 pub type TransformError = impossible_index
 
 pub TransformError is Shown {

@@ -10,6 +10,10 @@ test "an index that no list has is refused, wherever it is" {
     move([:index(0)], at),
     set(at, :null),
     increment(at, 1),
+    splice(at, 0, 0, ""),
+    splice([:index(0)], highest + 1, 0, "a"),
+    splice([:index(0)], 0, highest + 1, ""),
+    splice([:index(0)], 1 << 56, 1 << 56, ""),
   )
 
   expect transform(first, second) fails :impossible_index
@@ -23,6 +27,11 @@ test "the highest index is still shifted" {
   first = insert([:index(0)], :null)
   expect transform(first, delete([:index(highest)])).1 == :kept(delete([:index(highest + 1)]))
   expect first.follow([:index(highest)]) == [:index(highest + 1)]
+}
+
+test "so is the highest position, with the highest count" {
+  (_, second) = transform(splice([], 0, 0, "a"), splice([], highest, highest, "b"))
+  expect second == :kept(splice([], highest + 1, highest, "b"))
 }
 
 test "operations that fit no document don't crash a merge" (first: List<Op>, second: List<Op>) {

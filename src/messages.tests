@@ -1,4 +1,4 @@
-import ./notation { delete, increment, insert, move, parse, set }
+import ./notation { delete, increment, insert, move, parse, set, splice }
 
 test "a submission is written as JSON, and read back" {
   ops = [
@@ -7,6 +7,7 @@ test "a submission is written as JSON, and read back" {
     move("cards/0", "done/0"),
     set("", "null"),
     increment("votes", -1),
+    splice("title", 4, 2, "é"),
   ]
 
   submission = Submission { client: "ann", sequence: 0, base: 4, ops }
@@ -15,7 +16,8 @@ test "a submission is written as JSON, and read back" {
     + `{"delete":["cards",1]},`
     + `{"move":[["cards",0],["done",0]]},`
     + `{"set":[[],null]},`
-    + `{"increment":[["votes"],-1]}]}`
+    + `{"increment":[["votes"],-1]},`
+    + `{"splice":[["title"],{"position":4,"removed":[{"position":4,"count":2}],"added":"é"}]}]}`
 
   expect json.encode(submission) == text
   expect json.decode<Submission>(text) == submission

@@ -2,6 +2,7 @@
 
 import ./op { Op, apply_all }
 import ./path { Path, Step }
+import ./splice { Splice }
 import ./value { Value }
 
 pub fn parse(source: Str) -> Value {
@@ -19,6 +20,10 @@ pub fn delete(at: Str) -> Op { :delete(path_of(at)) }
 pub fn move(from: Str, to: Str) -> Op { :move(path_of(from), path_of(to)) }
 pub fn set(at: Str, source: Str) -> Op { :set(path_of(at), Frozen.of(parse(source))) }
 pub fn increment(at: Str, amount: Int) -> Op { :increment(path_of(at), amount) }
+
+pub fn splice(at: Str, position: Size, count: Size, added: Str) -> Op {
+  :splice(path_of(at), Frozen.of(Splice.of(position, count, added)))
+}
 
 pub fn after(document: Value, ops: [Op]) -> Value {
   var changed = copy document

@@ -9,6 +9,7 @@ import ./proof/nesting { goes_too_deep }
 import ./proof/node { Node }
 import ./proof/tree
 import ./proof/view { view }
+import ./splice { Splice }
 import ./value { Value }
 
 // Values are frozen so that rewriting an operation, which happens once for each concurrent one,
@@ -22,6 +23,8 @@ pub type Op =
   // Overwrites a value that's already there.
   | set(at: Path, value: Frozen<Value>)
   | increment(at: Path, amount: Int)
+  // Changes part of a text.
+  | splice(at: Path, splice: Frozen<Splice>)
 
 pub Op is Json
 
@@ -33,7 +36,7 @@ pub fn Op.follow(self, path: [Step]) -> Path? {
     (result is none) == match self {
       :delete(at) => is_within(path, at)
       :set(at, _) => is_below(path, at)
-      :insert(_, _) | :move(_, _) | :increment(_, _) => false
+      :insert(_, _) | :move(_, _) | :increment(_, _) | :splice(_, _) => false
     }
   }
 
@@ -51,16 +54,17 @@ internal fn Op.path_after(self, path: [Step]) -> Path? {
       after_insert(after_remove(path, from), to)
     }
     :set(at, _) => if is_below(path, at) { none } else { copy path }
-    :increment(_, _) => copy path
+    :increment(_, _) | :splice(_, _) => copy path
   }
 }
 
-// Whether some document could have the operation's paths.
+// Whether some document could have the operation's paths and positions.
 internal fn Op.is_possible(self) -> Bool {
   match self {
     :insert(at, _) | :delete(at) => is_possible(at)
     :move(from, to) => is_possible(from) and is_possible(to)
     :set(at, _) | :increment(at, _) => is_possible(at)
+    :splice(at, splice) => is_possible(at) and splice.is_possible()
   }
 }
 
@@ -72,19 +76,25 @@ pub table ApplyError | message: Str {
   no_vacancy         | "that path isn't a free key of a map, or an index from 0 to a list's size"
   not_an_integer     | "only an integer can be incremented"
   too_deep           | "that would put a value more than 1,000 steps deep"
+  not_a_text         | "only a text can be spliced"
+  past_the_end       | "that splice reaches past the end of its text"
 }
 
 pub ApplyError is Shown {
   fn text(self) -> Text { @message }
 }
 
-// Changes the document, and returns the operation that would change it back.
-pub fn apply(edit document: Value, op: Op) -> Op fails ApplyError {
+// How to take back an operation. A splice isn't undone by a set, since a run of keystrokes would
+// then keep a copy of the whole text for each one.
+pub type Undo = by(Op) | unsplice(at: Path, splice: Frozen<Splice>, contents: List<Text>)
+
+// Changes the document, and returns how to change it back.
+pub fn apply(edit document: Value, op: Op) -> Undo fails ApplyError {
   spec expected = meaning.applied(view(old document), op)
 
   claim expected == if succeeds { some(view(document)) } else { none }
   claim if succeeds {
-    meaning.applied(view(document), result) == some(view(old document))
+    meaning.undone(view(document), result) == some(view(old document))
   }
 
   claim if fails { document == old document } else { op.is_possible() }
@@ -96,9 +106,9 @@ pub fn apply(edit document: Value, op: Op) -> Op fails ApplyError {
       if not document.has_vacancy(at) { fail :no_vacancy }
       proof tree.cut_undoes_put(view(document), at, view(value))
       document.insert_at(at, value)
-      :delete(at)
+      :by(:delete(at))
     }
-    :delete(at) => :insert(at, Frozen.of(document.remove_at(at) else fail :no_value))
+    :delete(at) => :by(:insert(at, Frozen.of(document.remove_at(at) else fail :no_value)))
     :move(from, to) => {
       proof tree.put_undoes_cut(view(document), from)
       value = document.remove_at(from) else fail :no_value
@@ -110,19 +120,37 @@ pub fn apply(edit document: Value, op: Op) -> Op fails ApplyError {
 
       proof tree.cut_undoes_put(view(document), to, view(value))
       document.insert_at(to, value)
-      :move(to, from)
+      :by(:move(to, from))
     }
     :set(at, value) => overwrite(edit document, at, value)
     :increment(at, amount) => {
       :integer(number) = (document.get(at) else fail :no_value) else fail :not_an_integer
       overwrite(edit document, at, :integer(number.add_int(amount)))
     }
+    :splice(at, splice) => {
+      :text(text) = (document.get(at) else fail :no_value) else fail :not_a_text
+      (changed, contents) = splice.applied_to(text) else fail :past_the_end
+      _ = overwrite(edit document, at, :text(changed))
+      :unsplice(at, splice, contents)
+    }
   }
 }
 
-fn overwrite(edit document: Value, at: Path, take value: Value) -> Op fails ApplyError {
+fn take_back(edit document: Value, undo: Undo) {
+  op = match undo {
+    :by(reverse_op) => reverse_op
+    :unsplice(at, splice, contents) => {
+      some(:text(text)) = document.get(at) else panic("what was just spliced is a text")
+      :set(at, Frozen.of(:text(splice.undone(text, contents) else panic("it was just spliced"))))
+    }
+  }
+
+  _ = apply(edit document, op) catch _ { panic("what was just applied can be undone") }
+}
+
+fn overwrite(edit document: Value, at: Path, take value: Value) -> Undo fails ApplyError {
   proof tree.overwriting(view(document), at, view(value))
-  :set(at, Frozen.of(document.replace_at(at, value) else fail :no_value))
+  :by(:set(at, Frozen.of(document.replace_at(at, value) else fail :no_value)))
 }
 
 // The longest path that a new edit may give a value. It's well within what JSON is read to.
@@ -135,18 +163,18 @@ fn is_too_deep(document: Value, op: Op) -> Bool {
     :move(from, to) => to.size > from.size
       and document.get(from) is some(value)
       and value.is_deeper_than(max_path_size - to.size)
-    :delete(_) | :increment(_, _) => false
+    :delete(_) | :increment(_, _) | :splice(_, _) => false
   }
 }
 
 // Like `apply`, but refuses an operation that fits and is too deep.
-pub fn apply_within_limit(edit document: Value, op: Op) -> Op fails ApplyError {
+pub fn apply_within_limit(edit document: Value, op: Op) -> Undo fails ApplyError {
   spec expected = meaning.applied(view(old document), op)
 
   claim (fails :too_deep) == nesting.is_too_deep(view(old document), op)
   claim (fails :too_deep) or expected == if succeeds { some(view(document)) } else { none }
   claim if succeeds {
-    meaning.applied(view(document), result) == some(view(old document))
+    meaning.undone(view(document), result) == some(view(old document))
   }
 
   claim if fails { document == old document } else { op.is_possible() }
@@ -156,13 +184,13 @@ pub fn apply_within_limit(edit document: Value, op: Op) -> Op fails ApplyError {
   undo = apply(edit document, op)
   if not is_refused { return undo }
 
-  _ = apply(edit document, undo) catch _ { panic("what was just applied can be undone") }
+  take_back(edit document, undo)
   proof view.view_loses_nothing(document, old document)
   fail :too_deep
 }
 
-// Applies all of the operations, or else none of them. Returns the one that would undo each.
-pub fn apply_all(edit document: Value, ops: [Op], limits_depth: Bool = false) -> List<Op>
+// Applies all of the operations, or else none of them. Returns how to undo each.
+pub fn apply_all(edit document: Value, ops: [Op], limits_depth: Bool = false) -> List<Undo>
     fails ApplyError {
   spec expected = meaning.applied_all(view(old document), ops)
 
@@ -171,7 +199,7 @@ pub fn apply_all(edit document: Value, ops: [Op], limits_depth: Bool = false) ->
   claim if fails { document == old document } else { are_possible(ops) }
   claim if succeeds { meaning.all_keep_erased(view(old document), ops, result) }
 
-  var undos = List<Op>()
+  var undos = List<Undo>()
   for done, op in ops {
     invariant meaning.applied_all(view(old document), ops[..done]) == some(view(document))
     invariant meaning.undone_all(view(document), undos) == some(view(old document))
@@ -183,7 +211,7 @@ pub fn apply_all(edit document: Value, ops: [Op], limits_depth: Bool = false) ->
       for left, undo in reverse undos {
         invariant meaning.undone_all(view(document), undos[..left]) == some(view(old document))
 
-        _ = apply(edit document, undo) catch _ { panic("what was just applied can be undone") }
+        take_back(edit document, undo)
       }
 
       proof view.view_loses_nothing(document, old document)
@@ -201,7 +229,7 @@ pub fn apply_all(edit document: Value, ops: [Op], limits_depth: Bool = false) ->
 pub data Erased is Json { at: Path, value: Value }
 
 // Returns what a run erased, in order, given what `apply_all` returned for it.
-pub fn erased_by(ops: [Op], take undos: List<Op>) -> List<Erased> {
+pub fn erased_by(ops: [Op], take undos: List<Undo>) -> List<Erased> {
   proved require undos.size == ops.size
   claim every before: Node {
     if meaning.all_keep_erased(before, ops, old undos) { meaning.erases(before, ops, result) }
@@ -216,12 +244,12 @@ pub fn erased_by(ops: [Op], take undos: List<Op>) -> List<Erased> {
     }
 
     match take undo {
-      :insert(at, value) => erased.push(Erased { at, value: value.into_owned() })
+      :by(:insert(at, value)) => erased.push(Erased { at, value: value.into_owned() })
       // An increment is undone by a set too.
-      :set(at, value) => if ops[done] is :set(_, _) {
+      :by(:set(at, value)) => if ops[done] is :set(_, _) {
         erased.push(Erased { at, value: value.into_owned() })
       }
-      :delete(_) | :move(_, _) | :increment(_, _) => {}
+      :by(_) | :unsplice(_, _, _) => {}
     }
   }
 

@@ -1,4 +1,4 @@
-import ./notation { after, delete, increment, insert, move, parse, path_of, set }
+import ./notation { after, delete, increment, insert, move, parse, path_of, set, splice }
 
 const sample = `{"list":[1,[2],3],"name":"x"}`
 
@@ -18,6 +18,7 @@ test applied {
   set("list/1", "true")      => `{"list":[1,true,3],"name":"x"}`
   set("", "7")               => `7`
   increment("list/1/0", -5)  => `{"list":[1,[-3],3],"name":"x"}`
+  splice("name", 1, 0, "y")  => `{"list":[1,[2],3],"name":"xy"}`
 }
 
 // Also checks that the refusal leaves the document alone.
@@ -46,6 +47,10 @@ test refusal {
   set("more", "0")         => :no_value
   increment("more", 1)     => :no_value
   increment("name", 1)     => :not_an_integer
+  splice("more", 0, 0, "") => :no_value
+  splice("list", 0, 0, "") => :not_a_text
+  splice("name", 2, 0, "") => :past_the_end
+  splice("name", 1, 1, "") => :past_the_end
 }
 
 test "increments never overflow" {
@@ -61,6 +66,8 @@ test "if one of several operations fails, those before it are taken back" {
     move("list/2", "moved"),
     increment("moved/0", Int.min_value()),
     delete("list"),
+    splice("name", 1, 0, "😀yz"),
+    splice("name", 0, 2, "é"),
     set("name", "[]"),
     delete("list"),
   ]
@@ -89,4 +96,5 @@ test followed {
   set("a", "0"), "a"            => path_of("a")
   set("a", "[0]"), "a/0"        => none
   increment("a", 1), "a"        => path_of("a")
+  splice("a", 0, 1, ""), "a"    => path_of("a")
 }

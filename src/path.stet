@@ -15,13 +15,13 @@ pub type Path = List<Step>
 // A path to something that's in a list or a map, which rules out the whole document.
 pub type ChildPath = Path where not it.is_empty(), "can't be the whole document"
 
-// A List can't have more items than this.
-const max_list_size = 1 << 48
+// A List can't have more items than this, or a Text more characters.
+pub const max_index = 1 << 48
 
 // Whether some document could have this path. A larger index could never apply, but might overflow
 // as it's shifted, before we'd found that out. So test a path from outside before you shift it.
 pub fn is_possible(path: [Step]) -> Bool {
-  path.all(step => if step is :index(index) { index <= max_list_size } else { true })
+  path.all(step => if step is :index(index) { index <= max_index } else { true })
 }
 
 // Whether a path leads to `outer`, or to something that's inside it.

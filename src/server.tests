@@ -1,4 +1,4 @@
-import ./notation { delete, increment, insert, parse, set }
+import ./notation { delete, increment, insert, parse, set, splice }
 
 fn from(client: Str, base: Size, ops: [Op], sequence: Size = 0) -> Submission {
   Submission { client, sequence, base, ops }
@@ -50,11 +50,12 @@ fn refusal(submission: Submission) -> ServerError? {
 }
 
 test refusal {
-  from("cy", 3, [])                                => :future_revision
-  from("ann", 0, [delete("0")], sequence: 1)       => :out_of_turn
-  from("ann", 0, [delete("1")])                    => :out_of_turn
-  from("cy", 0, [delete("{1 << 56}")])             => :impossible_index
-  from("cy", 0, [insert("0", "0"), set("4", "0")]) => :does_not_apply(:no_value)
+  from("cy", 3, [])                                  => :future_revision
+  from("ann", 0, [delete("0")], sequence: 1)         => :out_of_turn
+  from("ann", 0, [delete("1")])                      => :out_of_turn
+  from("cy", 0, [delete("{1 << 56}")])               => :impossible_index
+  from("cy", 0, [splice("1", 0, (1 << 48) + 1, "")]) => :impossible_index
+  from("cy", 0, [insert("0", "0"), set("4", "0")])   => :does_not_apply(:no_value)
 }
 
 test "no submission crashes the server, and one that's refused changes nothing" (

@@ -1,6 +1,7 @@
 // A change to part of a text. Positions and counts are in characters, which are code points.
 
 import json { Json }
+import ./path { max_index }
 
 // Some characters that are side by side in a text.
 pub data Stretch { position: Size, count: Size } where count > 0
@@ -21,9 +22,15 @@ pub data Splice is Json { position: Size, removed: List<Stretch>, added: Frozen<
       or (position < removed[0].position and not added.is_empty()),
     "must start at its first stretch, or before that if it adds something"
 
-internal fn Splice.of(position: Size, count: Size, take added: Text) -> Splice {
+pub fn Splice.of(position: Size, count: Size, take added: Text) -> Splice {
   removed: List<Stretch> = if count > 0 { [Stretch { position, count }] } else { [] }
   Splice { position, removed, added: Frozen.of(added) }
+}
+
+// Whether some text could have its positions and counts.
+internal fn Splice.is_possible(self) -> Bool {
+  @position <= max_index
+    and @removed.all(stretch => stretch.position <= max_index and stretch.count <= max_index)
 }
 
 // Returns the new text, and what was in each stretch, or none if the splice reaches past the end.
@@ -50,9 +57,9 @@ internal fn Splice.applied_to(self, text: Str) -> (Text, List<Text>)? {
 internal fn Splice.undone(self, text: Str, contents: [Text]) -> Text? {
   (before, from_added) = try cut_chars(text, @position)
   var restored = before + (try cut_chars(from_added, @added.char_count())).1
-  for at, stretch in @removed {
-    (head, tail) = try cut_chars(restored, stretch.position)
-    restored = head + (try contents.get(at)) + tail
+  for at, gone in contents {
+    (head, tail) = try cut_chars(restored, (try @removed.get(at)).position)
+    restored = head + gone + tail
   }
 
   restored

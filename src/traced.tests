@@ -69,6 +69,7 @@ pub fn Traced.apply(edit self, op: Op) -> Change {
       :set(id, @at(at).content)
     }
     :increment(at, amount) => :increment(@at(at).id, @at(at).content, amount)
+    :splice(_, _) => panic("texts aren't traced")
   }
 
   Change { effect, before, after: Frozen.of(self) }

@@ -5,6 +5,7 @@ part proof/converging, proof/landing, proof/rearranging
 import ./op { Op }
 import ./proof/intent { is_faithful }
 import ./path { Path, Step, after_insert, after_remove, indexes_in_list, is_below, is_within }
+import ./splice { Splice }
 
 // What's left of an operation once a concurrent one has happened.
 pub type Transformed =
@@ -21,7 +22,7 @@ pub type Reason =
   | destination_gone
   // The two can't both happen, and the other one has priority.
   | outranked
-  // The other operation did just the same.
+  // The other operation did just the same, or this splice only removes what that one removed.
   | already_done
 
 // Returns the operations to apply, in order.
@@ -53,6 +54,8 @@ pub fn transform(first: Op, second: Op) -> (Transformed, Transformed) {
   } else if compete(first, second) {
     proof if first.is_possible() and second.is_possible() { competitors_are_rivals(first, second) }
     (overrule(first, second), :dropped(:outranked))
+  } else if (first, second) is (:splice(at, one), :splice(same, another)) and same == at {
+    (splice_after(at, one, another, true), splice_after(at, another, one, false))
   } else {
     is_ahead = position_in_list(first) <= position_in_list(second)
     (:kept(adjusted(first, second, is_ahead)), :kept(adjusted(second, first, not is_ahead)))
@@ -83,6 +86,7 @@ fn adds_up(op: Op) -> Bool {
   match op {
     :insert(at, _) => at is [.., :index(_)]
     :increment(_, _) => true
+    :splice(_, splice) => splice.removed.is_empty()
     :delete(_) | :move(_, _) | :set(_, _) => false
   }
 }
@@ -94,7 +98,7 @@ fn why_stranded(op: Op, other: Op) -> Reason? {
     :insert(_, _) => false
     :delete(at) | :move(at, _) => other.path_after(at) is none
     :set(at, _) => other.path_after(at) is none
-    :increment(at, _) => is_within(at, erased)
+    :increment(at, _) | :splice(at, _) => is_within(at, erased)
   }
 
   if is_target_gone {
@@ -145,7 +149,17 @@ fn overrule(winner: Op, loser: Op) -> Transformed {
       :repaired(:move(to, from), winner)
     }
     :insert(at, _) => :repaired(:delete(at), winner)
-    :delete(_) | :set(_, _) | :increment(_, _) => :kept(winner)
+    :delete(_) | :set(_, _) | :increment(_, _) | :splice(_, _) => :kept(winner)
+  }
+}
+
+// Rewrites one of two splices of the text at a path.
+fn splice_after(at: Path, splice: Splice, other: Splice, is_ahead: Bool) -> Transformed {
+  rest = splice.after(other, is_ahead)
+  if splice.only_removes() and rest.removed.is_empty() {
+    :dropped(:already_done)
+  } else {
+    :kept(:splice(at, Frozen.of(rest)))
   }
 }
 
@@ -158,6 +172,7 @@ fn adjusted(op: Op, other: Op, is_ahead: Bool) -> Op {
     :move(from, _) => :move(new_target(from, other), new_destination(op, other, is_ahead))
     :set(at, value) => :set(new_target(at, other), value)
     :increment(at, amount) => :increment(new_target(at, other), amount)
+    :splice(at, splice) => :splice(new_target(at, other), splice)
   }
 }
 
@@ -190,7 +205,7 @@ fn landing(op: Op, lifted: Path?) -> Landing? {
     } else {
       :outside(to)
     }
-    :delete(_) | :set(_, _) | :increment(_, _) => none
+    :delete(_) | :set(_, _) | :increment(_, _) | :splice(_, _) => none
   }
 }
 
@@ -224,7 +239,7 @@ fn position_in_list(op: Op) -> Int {
 fn lifted_path(op: Op) -> Path? {
   match op {
     :delete(at) | :move(at, _) => at
-    :insert(_, _) | :set(_, _) | :increment(_, _) => none
+    :insert(_, _) | :set(_, _) | :increment(_, _) | :splice(_, _) => none
   }
 }
 
@@ -233,6 +248,6 @@ fn erased_path(op: Op) -> Path? {
   match op {
     :delete(at) => at
     :set(at, _) => at
-    :insert(_, _) | :move(_, _) | :increment(_, _) => none
+    :insert(_, _) | :move(_, _) | :increment(_, _) | :splice(_, _) => none
   }
 }

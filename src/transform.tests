@@ -1,4 +1,4 @@
-import ./notation { after, delete, increment, insert, move, parse, set }
+import ./notation { after, delete, increment, insert, move, parse, set, splice }
 
 // Checks that both orders agree. Returns the document that they give, and what was dropped.
 fn merged(source: Str, first: Op, second: Op) -> Text {
@@ -64,4 +64,30 @@ test "anything else that both people do happens once" {
 test "two people who swap the same items in different ways get them swapped" {
   expect merged("[1,2]", move("0", "1"), move("1", "0")) == "[2,1]"
   expect merged("[1,2]", move("1", "0"), move("0", "1")) == "[2,1]"
+}
+
+test "a splice follows its text, and goes with it whoever has priority" {
+  typing = splice("1", 1, 0, "!")
+  expect merged(`["a","b"]`, move("1", "0"), typing) == `["b!","a"]`
+  expect merged(`["a","b"]`, typing, delete("0")) == `["b!"]`
+  expect merged(`["a","b"]`, typing, splice("0", 0, 1, "")) == `["","b!"]`
+  expect merged(`["a","b"]`, typing, delete("1")) == `["a"] first: target_gone`
+  expect merged(`["a","b"]`, typing, set("1", `"c"`)) == `["a","c"] first: target_gone`
+  expect merged(`["a","b"]`, set("", `["c","d"]`), typing) == `["c","d"] second: target_gone`
+}
+
+test "identical splices only happen twice if they remove nothing" {
+  both = " first: already_done second: already_done"
+  expect merged(`"ab"`, splice("", 0, 1, "x"), splice("", 0, 1, "x")) == `"xb"` + both
+  expect merged(`"ab"`, splice("", 0, 1, ""), splice("", 0, 1, "")) == `"b"` + both
+  expect merged(`"ab"`, splice("", 0, 0, "x"), splice("", 0, 0, "x")) == `"xxab"`
+  expect merged(`"ab"`, splice("", 0, 0, ""), splice("", 0, 0, "")) == `"ab"`
+}
+
+test "a splice whose characters are all gone is already done, unless it adds something" {
+  wider = splice("", 0, 3, "x")
+  expect merged(`"abc"`, wider, splice("", 1, 1, "")) == `"x" second: already_done`
+  expect merged(`"abc"`, splice("", 0, 3, ""), wider) == `"x" first: already_done`
+  expect merged(`"abc"`, wider, splice("", 1, 1, "y")) == `"xy"`
+  expect merged(`"abc"`, wider, splice("", 1, 0, "")) == `"x"`
 }

@@ -73,8 +73,8 @@ proof fn eraser_prevails(document: Node?, eraser: Op, stranded: Op, reason: Reas
       :insert(at, value) => put_below(document, at, view(value), erased)
       :delete(at) => cut_below(document, at, erased)
       :set(at, value) => overwrite_within(document, at, view(value), erased)
-      :increment(at, amount) =>
-        overwrite_within(document, at, plus(get(document, at), amount), erased)
+      :increment(at, _) | :splice(at, _) =>
+        overwrite_within(document, at, written(get(document, at), stranded), erased)
       :move(from, to) => {
         after_move(document, from, to)
         if is_below(from, erased) {
@@ -119,7 +119,7 @@ proof fn integer_is_left_alone(document: Node?, at: [Step], other: Op, followed:
 
   match other {
     :insert(path, _) | :delete(path) => integer_is_empty(document, at, path)
-    :set(path, _) | :increment(path, _) => integer_is_empty(document, at, path)
+    :set(path, _) | :increment(path, _) | :splice(path, _) => integer_is_empty(document, at, path)
     :move(from, to) => {
       integer_is_empty(document, at, from)
       if not is_within(at, from) {

@@ -3,7 +3,7 @@
 import ../op { Op }
 import ../path { Step, after_remove, is_below, is_within }
 import ./crossing { is_pushed, takes_key }
-import ./meaning { applied, plus }
+import ./meaning { applied, written }
 import ./node { Node }
 import ./tree as trees { cut, get, overwrite, put }
 import ./view { view }
@@ -14,7 +14,7 @@ pub spec fn changes_contents(op: Op, before: [Step], after: [Step]) -> Bool {
     :insert(at, _) => is_below(at, after)
     :delete(at) => is_below(at, before)
     :move(from, to) => is_below(from, before) or is_below(to, after)
-    :set(at, _) | :increment(at, _) => is_within(at, before)
+    :set(at, _) | :increment(at, _) | :splice(at, _) => is_within(at, before)
   }
 }
 
@@ -46,11 +46,11 @@ pub proof fn follows(tree: Node?, op: Op, before: [Step], after: [Step], new: No
       beside_put(cut(tree, from), to, get(tree, from), after_remove(before, from), after, new)
     }
     :set(at, value) => beside_overwrite(tree, at, view(value), before, new)
-    :increment(at, amount) => {
+    :increment(at, _) | :splice(at, _) => {
       if is_below(before, at) {
         trees.get_in_stages(tree, at, before[at.size..])
       } else {
-        beside_overwrite(tree, at, plus(get(tree, at), amount), before, new)
+        beside_overwrite(tree, at, written(get(tree, at), op), before, new)
       }
     }
   }

@@ -159,6 +159,6 @@ spec fn erases_destination(eraser: Op, op: Op) -> Bool {
 spec fn target(op: Op) -> [Step] {
   match op {
     :insert(at, _) | :delete(at) | :move(at, _) => at
-    :set(at, _) | :increment(at, _) => at
+    :set(at, _) | :increment(at, _) | :splice(at, _) => at
   }
 }

@@ -1,8 +1,10 @@
 // What each operation means, in terms of Nodes.
 
-import ../op { Erased, Op }
+import ../op { Erased, Op, Undo }
 import ../path { Step }
+import ../splice { Splice }
 import ../transform { Transformed }
+import ./letters { fits, with_splice, without_splice }
 import ./node { Node }
 import ./tree { cut, get, overwrite, put }
 import ./view { view }
@@ -15,12 +17,36 @@ pub spec fn applied(before: Node?, op: Op) -> Node? {
     :move(from, to) => put(cut(before, from), to, get(before, from))
     :set(at, value) => overwrite(before, at, view(value))
     :increment(at, amount) => overwrite(before, at, plus(get(before, at), amount))
+    :splice(at, splice) => overwrite(before, at, spliced(get(before, at), splice))
   }
+}
+
+pub spec fn chars_of(text: Node?) -> List<Int>? {
+  if (try text).kind is :text(chars) { chars } else { none }
+}
+
+pub spec fn text_of(chars: List<Int>?) -> Node? {
+  Node { kind: :text(try chars), keys: [], children: [] }
+}
+
+pub spec fn spliced(text: Node?, splice: Splice) -> Node? {
+  chars = try chars_of(text)
+  if fits(splice, chars.size) { text_of(with_splice(chars, splice)) } else { none }
 }
 
 pub spec fn plus(number: Node?, amount: Int) -> Node? {
   :integer(value) = (try number).kind else return none
   Node { kind: :integer(value + amount), keys: [], children: [] }
+}
+
+// What a set, an increment or a splice puts in the place of its target.
+pub spec fn written(target: Node?, op: Op) -> Node? {
+  match op {
+    :set(_, value) => view(value)
+    :increment(_, amount) => plus(target, amount)
+    :splice(_, splice) => spliced(target, splice)
+    :insert(_, _) | :delete(_) | :move(_, _) => none
+  }
 }
 
 pub spec fn applied_all(before: Node?, ops: [Op]) -> Node? {
@@ -61,10 +87,19 @@ pub spec fn always_converges(first: Op, second: Op, new: (Transformed, Transform
   }
 }
 
-// Like `applied_all`, but from the last operation to the first.
-pub spec fn undone_all(after: Node?, undos: [Op]) -> Node? {
+pub spec fn undone(after: Node?, undo: Undo) -> Node? {
+  match undo {
+    :by(op) => applied(after, op)
+    :unsplice(at, splice, contents) => {
+      overwrite(after, at, text_of(without_splice(try chars_of(get(after, at)), splice, contents)))
+    }
+  }
+}
+
+// Takes back a run, from its last operation to its first.
+pub spec fn undone_all(after: Node?, undos: [Undo]) -> Node? {
   last = undos.last() else return after
-  undone_all(applied(after, last), undos[..undos.size - 1])
+  undone_all(undone(after, last), undos[..undos.size - 1])
 }
 
 // Whether a report has one entry for each delete and each set in a run, in order, with its path and
@@ -83,21 +118,22 @@ spec fn erased_path(op: Op) -> [Step]? {
   match op {
     :delete(at) => at
     :set(at, _) => at
-    :insert(_, _) | :move(_, _) | :increment(_, _) => none
+    :insert(_, _) | :move(_, _) | :increment(_, _) | :splice(_, _) => none
   }
 }
 
-// Whether the operation that undoes another holds what that one erased.
-pub spec fn keeps_erased(before: Node?, op: Op, undo: Op) -> Bool {
+// Whether an operation's undo holds what it erased.
+pub spec fn keeps_erased(before: Node?, op: Op, undo: Undo) -> Bool {
   match op {
-    :delete(at) => undo is :insert(same, value) and same == at and get(before, at) == view(value)
-    :set(at, _) => undo is :set(same, value) and same == at and get(before, at) == view(value)
-    :insert(_, _) | :move(_, _) | :increment(_, _) => undo is not :insert(_, _)
+    :delete(at) =>
+      undo is :by(:insert(same, value)) and same == at and get(before, at) == view(value)
+    :set(at, _) => undo is :by(:set(same, value)) and same == at and get(before, at) == view(value)
+    :insert(_, _) | :move(_, _) | :increment(_, _) | :splice(_, _) => undo is not :by(:insert(_, _))
   }
 }
 
 // The same, for each operation of a run.
-pub spec fn all_keep_erased(before: Node?, ops: [Op], undos: [Op]) -> Bool {
+pub spec fn all_keep_erased(before: Node?, ops: [Op], undos: [Undo]) -> Bool {
   undos.size == ops.size and every at in 0..ops.size {
     keeps_erased(applied_all(before, ops[..at]), ops[at], undos[at])
   }

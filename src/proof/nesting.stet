@@ -20,7 +20,7 @@ pub spec fn is_too_deep(before: Node?, op: Op) -> Bool {
     :move(from, to) => to.size > from.size
       and get(before, from) is some(moved)
       and not is_no_deeper(moved, 1000 - to.size)
-    :delete(_) | :increment(_, _) => false
+    :delete(_) | :increment(_, _) | :splice(_, _) => false
   }
 }
 
@@ -75,6 +75,11 @@ proof fn op_keeps_depth(before: Node, op: Op, steps: Int) {
     :increment(at, amount) => {
       if meaning.plus(get(before, at), amount) is some(sum) {
         overwriting(before, at, sum, 0, steps)
+      }
+    }
+    :splice(at, splice) => {
+      if meaning.spliced(get(before, at), splice) is some(text) {
+        overwriting(before, at, text, 0, steps)
       }
     }
   }

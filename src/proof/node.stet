@@ -6,7 +6,7 @@
 import ../path { Step }
 import ../value { Value }
 
-pub spec type Kind = list | map | integer(Int) | other(Value)
+pub spec type Kind = list | map | integer(Int) | text(List<Int>) | other(Value)
 
 pub spec data Node { kind: Kind, keys: List<Text>, children: List<Node> }
   where is_ascending(keys) and (kind is not :map or keys.size == children.size)

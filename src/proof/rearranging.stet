@@ -9,7 +9,7 @@ part of transform
 
 import ./crossing { crosses, takes_key }
 import ./following { changes_contents }
-import ./meaning { applied, converges, plus }
+import ./meaning { applied, converges, plus, written }
 import ./node { Node }
 import ./tree as trees { cut, get, has_vacancy, overwrite, put }
 import ./view { view }
@@ -88,7 +88,7 @@ proof fn built_either_way(
   }
 }
 
-spec fn is_write(op: Op) -> Bool { op is :set(_, _) | :increment(_, _) }
+spec fn is_write(op: Op) -> Bool { op is :set(_, _) | :increment(_, _) | :splice(_, _) }
 
 // Where the value that `op` lifts is, once the value that `other` lifts is taken out.
 spec fn origin(op: Op, other: Op) -> Landing? {

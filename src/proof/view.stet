@@ -10,6 +10,7 @@ pub spec fn view(value: Value) -> Node {
       Node { kind: :map, keys: fields.keys, children: fields.values.map(item => view(item)) }
     }
     :integer(number) => Node { kind: :integer(number.value()), keys: [], children: [] }
+    :text(text) => Node { kind: :text(utf8_chars(text)), keys: [], children: [] }
     else => Node { kind: :other(value), keys: [], children: [] }
   }
 }
@@ -21,6 +22,7 @@ pub proof fn view_loses_nothing(one: Value, another: Value) {
   claim one == another
 
   if (one, another) is (:integer(a), :integer(b)) { a.equals_by_value(b) }
+  if (one, another) is (:text(a), :text(b)) { utf8_back(a, b) }
   if (one, another) is (:list(a), :list(b)) {
     prove every at in 0..a.size { a[at] == b[at] } by { view_loses_nothing(a[at], b[at]) }
   }
