@@ -225,8 +225,9 @@ pub fn apply_all(edit document: Value, ops: [Op], limits_depth: Bool = false) ->
   undos
 }
 
-// All that was at the path of a delete or a set, just before it.
-pub data Erased is Json { at: Path, value: Value }
+// All that was at the path of a delete or a set, just before it. Or one stretch that a splice
+// removed from the text at that path, and its position just before that splice.
+pub data Erased is Json { at: Path, value: Value, position: Size? = none }
 
 // Returns what a run erased, in order, given what `apply_all` returned for it.
 pub fn erased_by(ops: [Op], take undos: List<Undo>) -> List<Erased> {
@@ -249,7 +250,10 @@ pub fn erased_by(ops: [Op], take undos: List<Undo>) -> List<Erased> {
       :by(:set(at, value)) => if ops[done] is :set(_, _) {
         erased.push(Erased { at, value: value.into_owned() })
       }
-      :by(_) | :unsplice(_, _, _) => {}
+      :by(_) => {}
+      :unsplice(at, splice, contents) => for index, gone in take contents {
+        erased.push(Erased { at, value: :text(gone), position: splice.removed[index].position })
+      }
     }
   }
 

@@ -18,7 +18,7 @@ pub type Server { pub readonly document: Value, pub readonly revision: Size, his
   claim every commit in @history { are_possible(commit.ops) }
 
 // The answer to a submission. If `is_repeat`, the commit was made earlier and nothing has changed.
-// Otherwise `erased` has what each of its deletes and sets took out of the document.
+// Otherwise `erased` has what each of its deletes, sets and splices took out of the document.
 pub data Receipt is Json {
   commit: Commit,
   dropped: List<Dropped>,
@@ -93,7 +93,8 @@ pub fn Server.submit(edit self, submission: Submission) -> Receipt fails ServerE
     self == old self
   }
 
-  // Whatever is deleted or overwritten is in the receipt, whole, and just the first time.
+  // Whatever is deleted, overwritten or spliced out is in the receipt, whole, and just the first
+  // time.
   claim if succeeds {
     erases(
       view(old @document),

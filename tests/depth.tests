@@ -105,6 +105,11 @@ test "a document that's already too deep takes the edits that put nothing deeper
   expect not is_accepted(deep, treeot.set(firsts(2001), :null))
 }
 
+test "a splice is never too deep" {
+  deep = Value.from_json("[".repeat(2000) + `"ab"` + "]".repeat(2000))
+  expect is_accepted(deep, treeot.splice(firsts(2000), 1, 1, "c"))
+}
+
 test "a commit that's too deep still opens, if it was saved" {
   start = Snapshot { revision: 0, document: nested(1) }
   ops = [treeot.insert(firsts(1), nested(2000))]

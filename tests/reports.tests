@@ -2,18 +2,18 @@
 
 import json
 import treeot { Client, Dropped, Erased, Op, Receipt, Server, Submission, Update, Value }
-import ../src/notation { delete, increment, insert, move, parse, path_of, set }
+import ../src/notation { delete, increment, insert, move, parse, path_of, set, splice }
 
 // What came of Ann and Bo both editing at revision 0. Ann's edits reached the server first.
-data Outcome { server: Server, bo: Client, anns: Receipt, bos: Receipt, update: Update }
+pub data Outcome { server: Server, bo: Client, anns: Receipt, bos: Receipt, update: Update }
 
-fn submit_all(edit client: Client, ops: [Op]) -> Submission {
+pub fn submit_all(edit client: Client, ops: [Op]) -> Submission {
   for op in ops { client.apply(op) }
   client.next_submission() else panic("there are edits")
 }
 
 // Also checks that every copy ends the same, and that only Bo is told of an override.
-fn race(start: Str, anns_ops: [Op], bos_ops: [Op]) -> Outcome {
+pub fn race(start: Str, anns_ops: [Op], bos_ops: [Op]) -> Outcome {
   var server = Server.new(parse(start))
   var ann = Client.new("ann", server.snapshot()), bo = Client.new("bo", server.snapshot())
   var cy = Client.new("cy", server.snapshot())
@@ -102,6 +102,25 @@ test "each value is erased as it was just before, even if the same commit made i
   receipt = server.submit(Submission { client: "ann", sequence: 0, base: 0, ops })
   expect receipt.erased == [erased("a/0", "4"), erased("", `{"a":[],"n":3}`), erased("", "null")]
   expect json.decode<Receipt>(json.encode(receipt)) == receipt
+}
+
+test "stretches are erased among the deletes and sets, and only they have a position" {
+  var server = Server.new(parse(`{"t":"a😀b","n":1}`))
+  ops = [splice("t", 1, 1, "é"), delete("n"), splice("t", 0, 0, "!"), splice("t", 2, 2, "")]
+  sent = Submission { client: "ann", sequence: 0, base: 0, ops: ops + [set("t", "0")] }
+  receipt = server.submit(sent)
+  expect json.encode(receipt.erased)
+    == `[{"at":["t"],"value":"😀","position":1},`
+      + `{"at":["n"],"value":1},`
+      + `{"at":["t"],"value":"éb","position":2},`
+      + `{"at":["t"],"value":"!a"}]`
+
+  expect json.decode<Receipt>(json.encode(receipt)) == receipt
+  expect server.submit(sent).erased == []
+}
+
+test "an entry that was saved without a position is still read" {
+  expect json.decode<Erased>(`{"at":["t"],"value":"old"}`) == erased("t", `"old"`)
 }
 
 test "a receipt that was saved without `erased` is still read" {

@@ -27,6 +27,17 @@ pub spec fn with_splice(chars: [Int], splice: Splice) -> [Int] {
     + survivors(chars, splice.removed, splice.position, chars.size)
 }
 
+// Whether a text has just the characters that are in a stretch.
+pub spec fn is_in_stretch(chars: [Int], stretch: Stretch, text: Text) -> Bool {
+  end = stretch.position + stretch.count
+  end <= chars.size and utf8_chars(text) == chars[stretch.position..end]
+}
+
+pub spec fn are_contents(chars: [Int], stretches: [Stretch], contents: [Text]) -> Bool {
+  contents.size == stretches.size
+    and every at in 0..contents.size { is_in_stretch(chars, stretches[at], contents[at]) }
+}
+
 // Takes out what a splice added, and puts back what was in its first few stretches.
 pub spec fn without_splice(chars: [Int], splice: Splice, contents: [Text]) -> List<Int>? {
   last = contents.last() else {

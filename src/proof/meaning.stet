@@ -4,7 +4,7 @@ import ../op { Erased, Op, Undo }
 import ../path { Step }
 import ../splice { Splice }
 import ../transform { Transformed }
-import ./letters { fits, with_splice, without_splice }
+import ./letters { are_contents, fits, is_in_stretch, with_splice, without_splice }
 import ./node { Node }
 import ./tree { cut, get, overwrite, put }
 import ./view { view }
@@ -103,15 +103,35 @@ pub spec fn undone_all(after: Node?, undos: [Undo]) -> Node? {
 }
 
 // Whether a report has one entry for each delete and each set in a run, in order, with its path and
-// all that was there just before it.
+// all that was there just before it, and one for each stretch that a splice removes.
 pub spec fn erases(before: Node?, ops: [Op], report: [Erased]) -> Bool {
   last = ops.last() else return report.size == 0
   others = ops[..ops.size - 1]
+  if last is :splice(path, splice) {
+    earlier = report.size - splice.removed.size
+    return earlier >= 0
+      and lists_stretches(get(applied_all(before, others), path), path, splice, report[earlier..])
+      and erases(before, others, report[..earlier])
+  }
+
   at = erased_path(last) else return erases(before, others, report)
   report.last() is some(entry)
     and entry.at == at
+    and entry.position is none
     and get(applied_all(before, others), at) == view(entry.value)
     and erases(before, others, report[..report.size - 1])
+}
+
+// Whether a report has each of a splice's stretches, in order, with its position and its
+// characters.
+spec fn lists_stretches(text: Node?, at: [Step], splice: Splice, report: [Erased]) -> Bool {
+  report.size == splice.removed.size and every index, entry in report {
+    entry.at == at
+      and entry.position == splice.removed[index].position
+      and entry.value is :text(gone)
+      and chars_of(text) is some(chars)
+      and is_in_stretch(chars, splice.removed[index], gone)
+  }
 }
 
 spec fn erased_path(op: Op) -> [Step]? {
@@ -128,7 +148,13 @@ pub spec fn keeps_erased(before: Node?, op: Op, undo: Undo) -> Bool {
     :delete(at) =>
       undo is :by(:insert(same, value)) and same == at and get(before, at) == view(value)
     :set(at, _) => undo is :by(:set(same, value)) and same == at and get(before, at) == view(value)
-    :insert(_, _) | :move(_, _) | :increment(_, _) | :splice(_, _) => undo is not :by(:insert(_, _))
+    :splice(at, splice) => undo is :unsplice(same, same_splice, contents)
+      and same == at
+      and same_splice == splice
+      and chars_of(get(before, at)) is some(chars)
+      and are_contents(chars, splice.removed, contents)
+    :insert(_, _) | :move(_, _) | :increment(_, _) =>
+      undo is :by(op_back) and op_back is not :insert(_, _)
   }
 }
 
