@@ -26,6 +26,7 @@ pub type ChildPath = path.ChildPath
 pub type Op = op.Op
 pub type Splice = splices.Splice
 pub type Stretch = splices.Stretch
+pub type Cursor = op.Cursor
 pub type ApplyError = op.ApplyError
 
 // These build each kind of Op. Use them in place of its cases, which hold their values frozen.

@@ -23,6 +23,18 @@ test "an index that no list has is refused, wherever it is" {
   expect first.follow(at) is none
 }
 
+test "there's no cursor at an impossible index or position" {
+  typing = splice([:index(0)], 0, 0, "a")
+  expect typing.follow_cursor(Cursor { at: [:index(highest + 1)], position: 0 }) is none
+  expect typing.follow_cursor(Cursor { at: [:index(0)], position: highest + 1 }) is none
+  expect typing.follow_cursor(Cursor { at: [:index(0)], position: highest })?.position
+    == highest + 1
+}
+
+test "no operation crashes a cursor" (operation: Op, cursor: Cursor) {
+  _ = operation.follow_cursor(cursor)
+}
+
 test "the highest index is still shifted" {
   first = insert([:index(0)], :null)
   expect transform(first, delete([:index(highest)])).1 == :kept(delete([:index(highest + 1)]))

@@ -2,7 +2,7 @@
 
 import json { Json }
 import ./path {
-  ChildPath, Path, Step, after_insert, after_remove, is_below, is_possible, is_within,
+  ChildPath, Path, Step, after_insert, after_remove, is_below, is_possible, is_within, max_index,
 }
 import ./proof/meaning
 import ./proof/nesting { goes_too_deep }
@@ -29,7 +29,7 @@ pub type Op =
 pub Op is Json
 
 // Returns where the value at a path is after this operation, or none if it's gone. Use it to keep a
-// cursor or a selection on the same value.
+// selection on the same value.
 pub fn Op.follow(self, path: [Step]) -> Path? {
   // It only loses a value that's deleted, or is part of what's overwritten.
   claim if is_possible(path) {
@@ -41,6 +41,24 @@ pub fn Op.follow(self, path: [Step]) -> Path? {
   }
 
   if is_possible(path) { @path_after(path) } else { none }
+}
+
+// A place in the text at a path, which has `position` characters before it.
+pub data Cursor { at: Path, position: Size }
+
+// Returns where a cursor is after this operation, or none if its text is deleted or overwritten. It
+// goes where a character typed at it, with priority, would go.
+pub fn Op.follow_cursor(self, cursor: Cursor) -> Cursor? {
+  if cursor.position > max_index { return none }
+
+  at = try @follow(cursor.at)
+  match self {
+    :set(same, _) if same == at => none
+    :splice(same, splice) if same == at => {
+      Cursor { at, position: splice.position_after(cursor.position, is_ahead: true) }
+    }
+    else => Cursor { at, position: cursor.position }
+  }
 }
 
 // Like `follow`, for a path that's known not to overflow.

@@ -98,3 +98,25 @@ test followed {
   increment("a", 1), "a"        => path_of("a")
   splice("a", 0, 1, ""), "a"    => path_of("a")
 }
+
+// Follows cursors at 0, 4, 6 and 8 in the first item of ["Buy milk","x"].
+fn cursors(op: Op) -> List<Cursor> {
+  [0, 4, 6, 8].filter_map(position => op.follow_cursor(Cursor { at: path_of("0"), position }))
+}
+
+fn in_item(at: Str, positions: [Size]) -> List<Cursor> {
+  positions.map(position => Cursor { at: path_of(at), position })
+}
+
+test cursors {
+  splice("0", 4, 4, "bread") => in_item("0", [0, 4, 9, 9])
+  splice("0", 4, 0, "oat ")  => in_item("0", [0, 4, 10, 12])
+  splice("0", 0, 5, "😀")    => in_item("0", [0, 1, 2, 4])
+  splice("1", 0, 1, "")      => in_item("0", [0, 4, 6, 8])
+  move("0", "1")             => in_item("1", [0, 4, 6, 8])
+  insert("0", "7")           => in_item("1", [0, 4, 6, 8])
+  set("1", "7")              => in_item("0", [0, 4, 6, 8])
+  set("0", `"Buy milk"`)     => []
+  set("", `["Buy milk"]`)    => []
+  delete("0")                => []
+}
