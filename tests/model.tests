@@ -19,6 +19,27 @@ type Intent =
   | relocate(Int, Place)
   | overwrite(Int, Value)
   | add(Int, amount: Int)
+  | retype(Int, Typing)
+
+data Typing { position: Size, count: Size, added: Text }
+
+fn Typing.picks(self, at: Int) -> Bool { @position <= at < @position + @count }
+
+// Makes some splices of one text all at once. The earlier ones have priority.
+fn retyped(text: Str, typings: [Typing]) -> Text {
+  var merged = ""
+  for at in 0..=text.char_count() {
+    for typing in typings {
+      if typing.position == at { merged.add(typing.added) }
+    }
+
+    if text.char_list().get(at) is some(char) and not typings.any(typing => typing.picks(at)) {
+      merged.push_char(char)
+    }
+  }
+
+  merged
+}
 
 fn Model.load(edit self, value: Value, place: Place?) {
   id = @nodes.size
@@ -89,6 +110,13 @@ fn Model.after(self, intents: [Intent]) -> Model {
       :add(id, amount) => if next.nodes[id].content is :leaf(:integer(number)) {
         next.nodes[id].content = :leaf(:integer(number.add_int(amount)))
       }
+      :retype(id, _) => if @nodes[id].content is :leaf(:text(text)) {
+        typings = intents.filter_map(other => {
+          if other is :retype(same, typing) and same == id { typing } else { none }
+        })
+
+        next.nodes[id].content = :leaf(:text(retyped(text, typings)))
+      }
     }
   }
 
@@ -106,10 +134,12 @@ fn Model.op(self, intent: Intent) -> Op {
     :relocate(id, _) => treeot.move(@path(id), @after([intent]).path(id))
     :overwrite(id, value) => treeot.set(@path(id), value)
     :add(id, amount) => treeot.increment(@path(id), amount)
+    :retype(id, typing) => treeot.splice(@path(id), typing.position, typing.count, typing.added)
   }
 }
 
-// Lists every edit that author 1 or 2 could make, with two choices of key and of value.
+// Lists every edit that author 1 or 2 could make, with two choices of key and of value,
+// and three of what to type.
 fn Model.intents(self, author: Int) -> List<Intent> {
   var places = List<Place>(), intents = List<Intent>()
   for parent, node in @nodes {
@@ -129,6 +159,15 @@ fn Model.intents(self, author: Int) -> List<Intent> {
   for id, node in @nodes {
     intents.extend(values.map(value => Intent.overwrite(id, value)))
     if node.content is :leaf(:integer(_)) { intents.push(:add(id, 100 * author)) }
+    if node.content is :leaf(:text(text)) {
+      for position in 0..=text.char_count() {
+        for count in 0..=text.char_count() - position {
+          for added in ["", "é{author}", "x"] {
+            intents.push(:retype(id, Typing { position, count, added }))
+          }
+        }
+      }
+    }
 
     home = node.place else continue
     intents.extend([:remove(id), :relocate(id, home)])
@@ -158,7 +197,8 @@ fn Model.why_impossible(self, intent: Intent, other: Intent) -> Reason? {
   is_target_gone = match intent {
     :create(_, _) => false
     :remove(id) | :relocate(id, _) | :overwrite(id, _) => @erases(other, id)
-    :add(id, _) => @erases(other, id) or (other is :overwrite(same, _) and same == id)
+    :add(id, _) | :retype(id, _) =>
+      @erases(other, id) or (other is :overwrite(same, _) and same == id)
   }
 
   if is_target_gone { return :target_gone }
@@ -179,10 +219,23 @@ fn Model.compete(self, first: Intent, second: Intent) -> Bool {
   }
 }
 
+// Whether an intent only removes characters that another removes too.
+fn is_covered(intent: Intent, other: Intent) -> Bool {
+  (intent, other) is (:retype(id, own), :retype(same, theirs))
+    and same == id
+    and own.added.is_empty()
+    and own.count > 0
+    and theirs.picks(own.position)
+    and theirs.picks(own.position + own.count - 1)
+}
+
 // Returns why each of two intents should be dropped, if it should.
 fn Model.verdict(self, first: Intent, second: Intent, is_same_op: Bool) -> (Reason?, Reason?) {
   adds_up = first is :add(_, _) | :create(Place { spot: :rank(_), .. }, _)
+    or first is :retype(_, Typing { count: 0, .. })
   if is_same_op and not adds_up { return (:already_done, :already_done) }
+  if is_covered(first, second) { return (:already_done, none) }
+  if is_covered(second, first) { return (none, :already_done) }
 
   reasons = (@why_impossible(first, second), @why_impossible(second, first))
   if reasons is (none, none) and @compete(first, second) { (none, :outranked) } else { reasons }
@@ -207,6 +260,8 @@ test "every pair of edits to a small document merges as the model does" {
       `[[[[1],2]],3]`,
       `{"a":{"b":{"c":1}},"d":{"c":2}}`,
       `{"a":[1,{"b":[2]},3],"c":[{}]}`,
+      `"a😀bcd"`,
+      `[["ab"],{"t":"😀"},"c",1]`,
     )
   )
 
