@@ -44,6 +44,7 @@ pub fn Audit.check(edit self, edits: [Edit], ops: [Op]) {
   var made = List<Edit>()
   for at, change in changes {
     if kept.first() is some(next) and merge.carries_out(change, next) {
+      if change.effect is :splice(_, _, _) { check_typing(change, next.change) }
       kept.remove(0)
     } else {
       merge.check_repair(change)
@@ -97,6 +98,19 @@ fn crossed(change: Change, seen: Traced) -> List<Int> {
   before.filter(id => seen_after.has(id)) + after.filter(id => seen_before.has(id))
 }
 
+// Rules 11 and 12. A splice removes just those of the picked letters that are still there, and
+// leaves the letters that its author saw in the order that they saw.
+fn check_typing(change: Change, meant: Change) {
+  present = change.before.all_letters()
+  expect change.removed_letters() == meant.removed_letters().filter(letter => present.has(letter))
+
+  id = change.effect.id()
+  now = change.after.find(id)?.letters else panic("it was just spliced")
+  seen = meant.after.find(id)?.letters else panic("it was just spliced")
+  expect now.filter(letter => seen.has(letter)) == seen.filter(letter => now.has(letter))
+  expect Set.of(now).size == now.size
+}
+
 // An operation that nobody wrote may only be a repair. That takes back a move which couldn't stand,
 // or deletes something, which then needs an explanation as any loss does.
 fn Merge.check_repair(self, change: Change) {
@@ -134,10 +148,14 @@ fn Merge.is_true(self, reason: Reason, change: Change, rivals: [Edit]) -> Bool {
   id = change.effect.id()
   failed = @recent.filter(each => each.change != change and @has_failed(each))
   match (reason, change.effect) {
-    (:target_gone, :increment(_, content, _)) => not @after.has_content(id, content)
+    (:target_gone, :increment(_, content, _) | :splice(_, content, _)) =>
+      not @after.has_content(id, content)
     (:target_gone, :delete(_) | :move(_, _) | :set(_, _)) => not @after.has(id)
     (:destination_gone, _) => @is_gone(change.to())
     (:already_done, :delete(_)) => not @after.has(id)
+    (:already_done, :splice(_, _, added)) => added.is_empty()
+      and not change.removed_letters().is_empty()
+      and not change.removed_letters().any(letter => @after.all_letters().has(letter))
     (:already_done, :move(_, to)) => rivals.any(each => each.change.effect == change.effect)
       or failed.any(each => each.change.effect.id() == id and each.change.from() == to)
     (:outranked, :set(_, _)) =>
@@ -222,7 +240,7 @@ fn Merge.explained_by(self, each: Edit, unexplained: [Int]) -> List<Int> {
     } else {
       []
     }
-    :increment(_, _, _) => []
+    :increment(_, _, _) | :splice(_, _, _) => []
   }
 }
 

@@ -196,6 +196,17 @@ test "each edit in a random run does what its author meant, or is dropped for a 
   }
 }
 
+test "so does each splice, among other edits" (seed: u64) {
+  for round in 0..20 {
+    var editor = Editor.new(seed +% u64(round), can_erase: round % 4 != 0, can_type: true)
+    start = editor.document()
+    first = editor.ops(start, 1 + editor.below(9))
+    second = editor.ops(start, 1 + editor.below(9))
+    audit(start, first, second)
+    _ = merge(start, first, second)
+  }
+}
+
 test "the audit knows that two people's moves may together put a value's way back inside it" {
   first = [move("0/a", "2/0"), move("0", "0/b"), move("0/b", "2")]
   second = [move("1", "0/a/0"), move("0/a/0", "0/a/1"), delete("1")]

@@ -4,7 +4,7 @@
 import ./audit { Audit, Edit, mark_dropped }
 import ./client { Client }
 import ./messages { Commit, Snapshot, Submission }
-import ./random_edits { Editor, ids }
+import ./random_edits { Editor, ids, letters }
 import ./server { Server }
 import ./traced { Effect, Traced }
 
@@ -39,8 +39,8 @@ data World {
   log: List<Commit> = [],
 }
 
-fn World.new(seed: u64) -> World {
-  var editor = Editor.new(seed, can_erase: seed % 4 != 0)
+fn World.new(seed: u64, can_type: Bool) -> World {
+  var editor = Editor.new(seed, can_erase: seed % 4 != 0, can_type: can_type)
   server = Server.new(editor.document())
   var world = World { editor, server, start: server.snapshot(), saved: server.snapshot() }
   for _ in 0..3 { world.join() }
@@ -72,14 +72,18 @@ fn Session.next_submission(edit self) -> Submission? {
 // The only refusal that an honest client can get is for a base that's been forgotten.
 fn World.submit(edit self, submission: Submission) {
   ids_before = ids(@server.document)
+  letters_before = letters(@server.document)
   receipt = @server.submit(submission) catch :forgotten_revision {
     expect submission.base < @oldest_revision
     return
   }
 
-  // Rule 9. Each number is either still there or in the receipt, and never both.
+  // Rule 9. Each number and letter is either still there or in the receipt, and never both.
   ids_after = ids(@server.document) + receipt.erased.flat_map(erased => ids(erased.value))
   expect ids_before.all(id => ids_after.count(same => same == id) == 1)
+  letters_after =
+    letters(@server.document) + receipt.erased.flat_map(erased => letters(erased.value))
+  expect letters_before.all(letter => letters_after.count(same => same == letter) == 1)
 
   earlier = @log.first_where(commit => {
     commit.client == submission.client and commit.sequence == submission.sequence
@@ -103,20 +107,26 @@ fn Session.receive(edit self, commit: Commit) {
   if not is_new { return }
 
   for index, op in commit.ops {
-    effect = @confirmed.apply(op).effect
+    change = @confirmed.apply(op)
+    effect = change.effect
     is_reported = update.overridden.any(dropped => dropped.index == index)
     if is_reported { @overridden.push(effect.id()) }
     if not is_own {
       expect @is_told_truly(effect, applied.has(effect), is_reported)
     }
+
+    if effect is :splice(_, _, _) {
+      expect not change.removed_letters().any(letter => @traced.all_letters().has(letter))
+    }
   }
 }
 
 // Rule 8. Someone else's edit either happens here or is reported. But this client may already have
-// made the same delete or move, as an edit or as a repair.
+// made the same delete or move, as an edit or as a repair, or removed the same letters.
 fn Session.is_told_truly(self, effect: Effect, is_applied: Bool, is_reported: Bool) -> Bool {
   match effect {
     :insert(_, _) | :set(_, _) | :increment(_, _, _) => is_applied != is_reported
+    :splice(_, _, added) => added.is_empty() or is_applied != is_reported
     :delete(id) => not @traced.has(id)
     :move(id, _) => is_applied
       or @overridden.has(id)
@@ -208,8 +218,8 @@ fn World.audit(self) -> Traced {
   audit.document
 }
 
-test "three people on a bad network agree in the end, and each edit counts once" (seed: u64) {
-  var world = World.new(seed)
+fn check_session(seed: u64, can_type: Bool) {
+  var world = World.new(seed, can_type)
   for _ in 0..200 { world.take_a_step() }
   world.settle()
 
@@ -221,4 +231,13 @@ test "three people on a bad network agree in the end, and each edit counts once"
   edits = world.sessions.flat_map(session => session.edits)
   dropped = edits.filter(each => each.dropped is not none).map(each => each.op)
   world.editor.check(world.server.document, dropped)
+}
+
+test "three people on a bad network agree in the end, and each edit counts once" (seed: u64) {
+  check_session(seed, can_type: false)
+}
+
+test "so do three people who also type" (seed: u64) {
+  set_time_limit(120s)
+  check_session(seed, can_type: true)
 }

@@ -1,12 +1,13 @@
 // Makes random edits, and checks afterward that each increment reached the number it was aimed at.
 //
 // Every number that's made here has an id in its high bits, and every increment adds a low bit of
-// its own, so a document shows where each one went.
+// its own, so a document shows where each one went. No letter is typed twice.
 
 import random
 import ./notation { after, parse }
 import ./op { Op }
 import ./path { Path, Step }
+import ./splice { Splice }
 import ./value { Value }
 
 const low_bits = 40
@@ -14,14 +15,15 @@ const low_bits = 40
 pub type Editor {
   rng: random.Rng,
   can_erase: Bool,
+  can_type: Bool,
   last_id: Int = 0,
 
   // The id that each increment was aimed at, by its amount.
   aims: Map<Int, Int> = Map(),
 }
 
-pub fn Editor.new(seed: u64, can_erase: Bool = true) -> Editor {
-  Editor { rng: random.new(seed), can_erase }
+pub fn Editor.new(seed: u64, can_erase: Bool = true, can_type: Bool = false) -> Editor {
+  Editor { rng: random.new(seed), can_erase, can_type }
 }
 
 pub fn Editor.below(edit self, limit: Int) -> Int { @rng.below(limit) }
@@ -33,11 +35,29 @@ fn Editor.number(edit self) -> Int {
   @last_id << low_bits
 }
 
+// Returns new letters, of two to four bytes each.
+fn Editor.letters(edit self, count: Size) -> Text {
+  var text = ""
+  for _ in 0..count {
+    @last_id += 1
+    code = [0x100, 0x4e00, 0x20000][@below(3)] + @last_id
+    text.push_char(Char.of(u32(code)) else panic("it's a code point"))
+  }
+
+  text
+}
+
 pub fn Editor.document(edit self) -> Value {
+  if @can_type {
+    return parse("[[\"{@letters(8)}\",{@number()}],\{\"a\":\"{@letters(3)}\"\},[]]")
+  }
+
   parse("[[{@number()},{@number()}],\{\"a\":{@number()},\"b\":[{@number()}]\},[]]")
 }
 
 fn Editor.value(edit self) -> Frozen<Value> {
+  if @can_type and @below(3) == 0 { return Frozen.of(:text(@letters(2))) }
+
   Frozen.of(parse(match @below(3) {
     0 => "[{@number()}]"
     1 => "\{\"a\":{@number()}\}"
@@ -47,6 +67,8 @@ fn Editor.value(edit self) -> Frozen<Value> {
 
 // Returns an operation that fits the document.
 pub fn Editor.op(edit self, document: Value) -> Op {
+  if @can_type and @below(3) > 0 and @splice(document) is some(splice) { return splice }
+
   loop {
     target = @rng.choice(paths(document)) else panic("the top has a path")
     is_child = not target.is_empty()
@@ -65,6 +87,13 @@ pub fn Editor.op(edit self, document: Value) -> Op {
       }
     }
   }
+}
+
+fn Editor.splice(edit self, document: Value) -> Op? {
+  (at, text) = try @rng.choice(texts(document))
+  position = @below(text.char_count() + 1)
+  count = if @below(2) == 0 { 0 } else { @below(text.char_count() - position + 1) }
+  :splice(at, Frozen.of(Splice.of(position, count, @letters(@below(4)))))
 }
 
 pub fn Editor.ops(edit self, document: Value, count: Int) -> List<Op> {
@@ -92,6 +121,16 @@ pub fn ids(document: Value) -> List<Int> { numbers(document).map(number => numbe
 fn numbers(document: Value) -> List<Int> {
   paths(document).filter_map(path => {
     if document.get(path) is some(:integer(number)) { number.to_int() } else { none }
+  })
+}
+
+pub fn letters(document: Value) -> List<Char> {
+  texts(document).flat_map(((_, text)) => text.char_list())
+}
+
+fn texts(document: Value) -> List<(Path, Text)> {
+  paths(document).filter_map(path => {
+    if document.get(path) is some(:text(text)) { (path, text) } else { none }
   })
 }
 

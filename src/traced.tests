@@ -1,16 +1,22 @@
 // A document in which every value has an id, so that a test can see what an operation really did.
 // It shares no code with `apply` or `follow`.
 //
-// A new value's ids are made from the first number in it. So they're the same on every copy, and a
-// test has to give each new value a number of its own.
+// A new value's ids are made from the first number or letter in it. So they're the same on every
+// copy, and a test has to give each new value one of its own. A letter is its own id.
 
-import ./notation { delete, increment, insert, move, parse, set }
+import ./notation { delete, increment, insert, move, parse, set, splice }
 import ./op { Op }
 import ./path { Step }
 import ./value { Value }
 
 // A set keeps a value's `id`, but gives it another `content`.
-pub data Traced { id: Int, content: Int, key: Text?, children: List<Traced> }
+pub data Traced {
+  id: Int,
+  content: Int,
+  key: Text?,
+  children: List<Traced>,
+  letters: List<Char> = [],
+}
 
 // A key of a map, or anywhere in a list. `content` is the one that the map or the list had.
 pub data Place { parent: Int, content: Int, key: Text? }
@@ -21,6 +27,7 @@ pub type Effect =
   | move(id: Int, Place)
   | set(id: Int, content: Int)
   | increment(id: Int, content: Int, amount: Int)
+  | splice(id: Int, content: Int, added: Text)
 
 // What an operation did to one copy.
 pub data Change { effect: Effect, before: Frozen<Traced>, after: Frozen<Traced> }
@@ -33,6 +40,7 @@ pub fn Traced.of(value: Value) -> Traced {
 fn first_number(value: Value) -> Int? {
   match value {
     :integer(number) => number.to_int()
+    :text(text) => Int(try text.char_list().first())
     :list(items) => items.filter_map(item => first_number(item)).first()
     :map(fields) => fields.values.filter_map(item => first_number(item)).first()
     else => none
@@ -48,6 +56,8 @@ fn numbered(value: Value, key: Text?, edit last_id: Int) -> Traced {
     for at, item in fields.values {
       node.children.push(numbered(item, fields.keys[at], edit last_id))
     }
+  } else if value is :text(text) {
+    node.letters = text.char_list()
   }
 
   node
@@ -69,7 +79,18 @@ pub fn Traced.apply(edit self, op: Op) -> Change {
       :set(id, @at(at).content)
     }
     :increment(at, amount) => :increment(@at(at).id, @at(at).content, amount)
-    :splice(_, _) => panic("texts aren't traced")
+    :splice(at, change) => {
+      var letters = List<Char>()
+      for position, letter in @at(at).letters {
+        if not change.removed.any(gone => 0 <= position - gone.position < gone.count) {
+          letters.push(letter)
+        }
+      }
+
+      letters = letters[..change.position] + change.added.char_list() + letters[change.position..]
+      @overwrite(at, Traced { ..@at(at), letters })
+      :splice(@at(at).id, @at(at).content, change.added)
+    }
   }
 
   Change { effect, before, after: Frozen.of(self) }
@@ -126,6 +147,10 @@ pub fn Traced.has_content(self, id: Int, content: Int) -> Bool { @find(id)?.cont
 
 pub fn Traced.ids(self) -> List<Int> { [@id] + @children.flat_map(child => child.ids()) }
 
+pub fn Traced.all_letters(self) -> List<Char> {
+  @letters + @children.flat_map(child => child.all_letters())
+}
+
 // The ids of a value and all that's in it, if it's here.
 pub fn Traced.ids_in(self, id: Int) -> List<Int> { @find(id)?.ids() else [] }
 
@@ -152,6 +177,7 @@ pub fn Traced.neighbors(self, id: Int) -> (List<Int>, List<Int>) {
 pub fn Effect.id(self) -> Int {
   match self {
     :insert(id, _) | :delete(id) | :move(id, _) | :set(id, _) | :increment(id, _, _) => id
+    :splice(id, _, _) => id
   }
 }
 
@@ -166,6 +192,18 @@ pub fn Change.to(self) -> Place? {
 pub fn Change.removed(self) -> List<Int> { @before.ids().filter(id => not @after.has(id)) }
 
 pub fn Change.added(self) -> List<Int> { @after.ids().filter(id => not @before.has(id)) }
+
+pub fn Change.removed_letters(self) -> List<Char> {
+  left = @after.all_letters()
+  @before.all_letters().filter(letter => not left.has(letter))
+}
+
+test "a splice takes letters from the text that it names" {
+  var traced = Traced.of(parse(`["abc","d"]`))
+  change = traced.apply(splice("0", 1, 1, "xy"))
+  expect change.effect == :splice(9702, 9702, "xy") and change.removed_letters() == ['b']
+  expect Text.from_chars(traced.all_letters()) == "axycd"
+}
 
 test "ids stay with their values" {
   var traced = Traced.of(parse(`{"b":[1,2]}`))
