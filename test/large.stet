@@ -4,6 +4,7 @@
 import treeot { Client, Fields, Op, Path, Server, Step, Value }
 
 data Diverged {}
+data TooSlow {}
 
 fn numbers(count: Size) -> Value { :list(List.filled_by(count, n => Value.from_int(n))) }
 
@@ -27,6 +28,40 @@ fn merge(label: Str, take document: Value, anns: [Op], bos: [Op]) {
 
 fn shuffles(count: Size, stride: Size) -> List<Op> {
   List.filled_by(count, n => treeot.move([:index(n * stride % 9973)], [:index(n * 31 % 9973)]))
+}
+
+// Every fifth keystroke is a backspace.
+fn keystrokes(count: Size, from: Size, stride: Size, letter: Str) -> List<Op> {
+  List.filled_by(count, n => {
+    position = from + n * stride % 9973
+    if n % 5 == 4 {
+      treeot.splice([], position, 1, "")
+    } else {
+      treeot.splice([], position, 0, letter)
+    }
+  })
+}
+
+fn type_in_long_text(letter: Str) {
+  text = Value.text(letter.repeat(100_000))
+  typing = keystrokes(10_000, 90_000, 7, letter)
+  started = Clock.monotonic()
+  merge("10,000 keystrokes of {letter} in 100,000, against 10", text, typing[..10], typing)
+  if Clock.monotonic() - started > 30s { fail TooSlow {} }
+
+  merge("100,000 of {letter} removed around 10,000 keystrokes", text, typing, [
+    treeot.splice([], 0, 100_000, ""),
+  ])
+
+  // The last keystroke doesn't fit, so all the others have to be taken back.
+  var document = copy text
+  undone = Clock.monotonic()
+  treeot.apply_all(
+    edit document,
+    typing + [treeot.splice([], 200_000, 0, letter)],
+  ) catch :past_the_end {}
+  if document != text { fail Diverged {} }
+  Console.print("10,000 keystrokes of {letter} refused: {Clock.monotonic() - undone}")
 }
 
 fn main() {
@@ -58,4 +93,14 @@ fn main() {
   deep = Value.from_json("[".repeat(2000) + "0" + "]".repeat(2000))
   vote = treeot.increment(List.filled(2000, Step.index(0)), 1)
   merge("increments 2,000 levels down", deep, [vote], [vote])
+
+  type_in_long_text("a")
+  type_in_long_text("😀")
+
+  essay = Value.text("é".repeat(10_000))
+  typing = keystrokes(1000, 0, 7, "a")
+  merge("1,000 keystrokes against 1,000", essay, typing, keystrokes(1000, 0, 11, "b"))
+  merge("a million pasted letters against 1,000 keystrokes", essay, typing, [
+    treeot.splice([], 5000, 0, "é".repeat(1_000_000)),
+  ])
 }
