@@ -5,10 +5,12 @@
 import ./src/op { are_possible }
 import ./src/proof/following { changes_contents }
 import ./src/proof/intent { is_faithful_repair, is_settled_fairly, lands_in_place }
-import ./src/proof/meaning
+import ./src/proof/meaning { text_of }
+import ./src/proof/merging { with_both }
+import ./src/proof/tree { overwrite }
 import ./src/proof/view { view }
 import ./src/transform
-import ./treeot { Op, Path, Value }
+import ./treeot { Cursor, Op, Path, Value }
 
 // If two operations each fit a document, then each one's transformed form fits after the other, and
 // both orders give the same document.
@@ -71,6 +73,52 @@ pub proof fn repairs_are_faithful(repair: Op, other: Op) {
   spec new = transform.transform_repair(repair, other)
 
   claim is_faithful_repair(repair, other, new.0, new.1)
+}
+
+// Two splices that each fit a text both happen. What either removes is gone, and all else stays in
+// order. What each adds is in one piece where its splice started, and in a tie, `first`'s is first.
+// Identical splices that remove something happen once.
+pub proof fn both_splices_happen(document: Value, at: Path, first: Op, second: Op) {
+  require meaning.applied(view(document), first) is not none
+  require meaning.applied(view(document), second) is not none
+  require transform.transform(first, second) returns _
+
+  spec after_first = meaning.applied(view(document), first)
+  spec merged = meaning.applied_transformed(after_first, transform.transform(first, second).1)
+
+  claim if (first, second) is (:splice(path, one), :splice(same, another))
+      and path == at
+      and same == at
+      and document.get(at) is some(:text(text)) {
+    merged
+      == if one == another and one.removed.size > 0 {
+        after_first
+      } else {
+        overwrite(view(document), at, text_of(with_both(utf8_chars(text), one, another)))
+      }
+  }
+
+  if (first, second) is (:splice(path, one), :splice(same, another)) and path == at and same == at {
+    if first != second or one.removed.size == 0 {
+      transform.splice_follows_splice(view(document), at, another, one, false)
+    }
+  }
+}
+
+// A cursor goes where a character that's typed at it, with priority, would go. There's none if that
+// would be dropped, or has an impossible index.
+pub fn a_cursor_goes_where_typing_would(cursor: Cursor, op: Op) -> Bool {
+  claim result
+
+  typing = treeot.splice(cursor.at, cursor.position, 0, "x")
+  followed = op.follow_cursor(cursor)
+  if not are_possible([typing]) { return followed is none }
+
+  match transform.transform(typing, op).0 {
+    :kept(:splice(at, splice)) => followed == Cursor { at, position: splice.position }
+    :dropped(:target_gone) => followed is none
+    else => false
+  }
 }
 
 // After any operation, `follow` leads to the very value that the path led to before. This holds for

@@ -4,6 +4,7 @@ import json { Json }
 import ./path {
   ChildPath, Path, Step, after_insert, after_remove, is_below, is_possible, is_within, max_index,
 }
+import ./proof/letters
 import ./proof/meaning
 import ./proof/nesting { goes_too_deep }
 import ./proof/node { Node }
@@ -148,6 +149,7 @@ pub fn apply(edit document: Value, op: Op) -> Undo fails ApplyError {
     :splice(at, splice) => {
       :text(text) = (document.get(at) else fail :no_value) else fail :not_a_text
       (changed, contents) = splice.applied_to(text) else fail :past_the_end
+      proof letters.unsplicing(utf8_chars(text), splice, contents)
       _ = overwrite(edit document, at, :text(changed))
       :unsplice(at, splice, contents)
     }
@@ -155,11 +157,13 @@ pub fn apply(edit document: Value, op: Op) -> Undo fails ApplyError {
 }
 
 fn take_back(edit document: Value, undo: Undo) {
+  claim meaning.undone(view(old document), undo) == some(view(document))
+
   op = match undo {
     :by(reverse_op) => reverse_op
     :unsplice(at, splice, contents) => {
       some(:text(text)) = document.get(at) else panic("what was just spliced is a text")
-      :set(at, Frozen.of(:text(splice.undone(text, contents) else panic("it was just spliced"))))
+      :set(at, Frozen.of(:text(splice.undone(text, contents))))
     }
   }
 
@@ -269,11 +273,17 @@ pub fn erased_by(ops: [Op], take undos: List<Undo>) -> List<Erased> {
         erased.push(Erased { at, value: value.into_owned() })
       }
       :by(_) => {}
-      :unsplice(at, splice, contents) => for index, gone in take contents {
-        erased.push(Erased { at, value: :text(gone), position: splice.removed[index].position })
-      }
+      :unsplice(at, splice, contents) => erased.append(erased_stretches(at, splice, contents))
     }
   }
 
   erased
+}
+
+fn erased_stretches(at: Path, splice: Splice, contents: [Text]) -> List<Erased> {
+  claim meaning.lists_contents(at, splice, contents, result)
+
+  List.filled_by(contents.size, index => {
+    Erased { at, value: :text(contents[index]), position: splice.removed[index].position }
+  })
 }

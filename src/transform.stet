@@ -3,9 +3,10 @@
 part proof/converging, proof/landing, proof/rearranging
 
 import ./op { Op }
-import ./proof/intent { is_faithful }
+import ./proof/intent { is_faithful, is_faithful_repair }
+import ./proof/merging
 import ./path { Path, Step, after_insert, after_remove, indexes_in_list, is_below, is_within }
-import ./splice { Splice }
+import ./splice { Splice, as_size }
 
 // What's left of an operation once a concurrent one has happened.
 pub type Transformed =
@@ -42,8 +43,8 @@ pub fn transform(first: Op, second: Op) -> (Transformed, Transformed) {
   claim result.0 is not :dropped(:outranked)
   claim if first != second { result is not (:dropped(_), :dropped(_)) }
 
-  // Only an index of 2^56, which no document has, can overflow as it's shifted.
-  claim never panics except [after_insert, "deep values"]
+  // Only an index or a position near 2^56, which no document has, can overflow as it's shifted.
+  claim never panics except [after_insert, as_size, "deep values"]
 
   if first == second and not adds_up(first) {
     (:dropped(:already_done), :dropped(:already_done))
@@ -55,6 +56,7 @@ pub fn transform(first: Op, second: Op) -> (Transformed, Transformed) {
     proof if first.is_possible() and second.is_possible() { competitors_are_rivals(first, second) }
     (overrule(first, second), :dropped(:outranked))
   } else if (first, second) is (:splice(at, one), :splice(same, another)) and same == at {
+    proof merging.both_redundant(one, another)
     (splice_after(at, one, another, true), splice_after(at, another, one, false))
   } else {
     is_ahead = position_in_list(first) <= position_in_list(second)
@@ -65,7 +67,22 @@ pub fn transform(first: Op, second: Op) -> (Transformed, Transformed) {
 // Like `transform`, when the operation that has priority is a repair. A repair that moves a value
 // back is nobody's wish, so it's treated differently in two ways.
 pub fn transform_repair(repair: Op, other: Op) -> (Transformed, Transformed) {
-  claim never panics except [after_insert, "deep values"]
+  // With its helpers, this is too long for other proofs to look inside, so it claims all they need.
+  claim every document: Node {
+    if applied(document, repair) is not none and applied(document, other) is not none {
+      converges(document, repair, other, result)
+    }
+  } by {
+    if transform(repair, other) returns _ { transform_converges(document, repair, other) }
+    if transform(other, repair) returns _ { transform_converges(document, other, repair) }
+    if repair is :move(from, to) and why_stranded(repair, other) is some(:destination_gone) {
+      deletion_converges(document, from, to, other)
+    }
+  }
+
+  claim is_faithful_repair(repair, other, result.0, result.1)
+  claim result.1 is not :repaired(:move(_, _), _)
+  claim never panics except [after_insert, as_size, "deep values"]
 
   :move(from, _) = repair else return transform(repair, other)
   if other is :move(same, _) and same == from {
@@ -156,6 +173,7 @@ fn overrule(winner: Op, loser: Op) -> Transformed {
 // Rewrites one of two splices of the text at a path.
 fn splice_after(at: Path, splice: Splice, other: Splice, is_ahead: Bool) -> Transformed {
   rest = splice.after(other, is_ahead)
+  proof merging.nothing_left(splice, other, rest)
   if splice.only_removes() and rest.removed.is_empty() {
     :dropped(:already_done)
   } else {
@@ -165,7 +183,7 @@ fn splice_after(at: Path, splice: Splice, other: Splice, is_ahead: Bool) -> Tran
 
 // Rewrites the paths of an operation that doesn't conflict with the other. If both put a value
 // between the same two items, `is_ahead` says whether this one's comes first.
-fn adjusted(op: Op, other: Op, is_ahead: Bool) -> Op {
+inline fn adjusted(op: Op, other: Op, is_ahead: Bool) -> Op {
   match op {
     :insert(_, value) => :insert(new_destination(op, other, is_ahead), value)
     :delete(at) => :delete(new_target(at, other))

@@ -2,6 +2,10 @@
 
 part of transform
 
+import ./letters
+import ./meaning { spliced, text_of }
+import ./merging { with_both }
+
 // Two trees differ only in the node at this path.
 spec fn is_same_outside(one: Node?, another: Node?, path: [Step]) -> Bool {
   get(one, path) is not none
@@ -102,37 +106,74 @@ proof fn winner_prevails(document: Node?, winner: Op, loser: Op) {
   }
 }
 
-proof fn integer_is_empty(tree: Node?, at: [Step], path: [Step]) {
-  require plus(get(tree, at), 0) is not none
+// Whether there's an integer or a text at a path.
+spec fn is_leaf(tree: Node?, at: [Step]) -> Bool {
+  get(tree, at)?.kind is some(:integer(_) | :text(_))
+}
+
+proof fn leaf_is_empty(tree: Node?, at: [Step], path: [Step]) {
+  require is_leaf(tree, at)
   claim if is_below(path, at) { get(tree, path) is none and not has_vacancy(tree, path) }
 
   if is_below(path, at) { trees.get_in_stages(tree, at, path[at.size..]) }
 }
 
-// Only another write can change an integer, as there's nothing inside it.
-proof fn integer_is_left_alone(document: Node?, at: [Step], other: Op, followed: [Step]) {
-  require plus(get(document, at), 0) is not none, applied(document, other) is not none
+// Only another write can change an integer or a text, as there's nothing inside it.
+proof fn leaf_is_left_alone(document: Node?, at: [Step], other: Op, followed: [Step]) {
+  require is_leaf(document, at), applied(document, other) is not none
   require other.path_after(at) returns _, other.path_after(at) == followed
   claim if changes_contents(other, at, followed) {
-    other is :set(same, _) | :increment(same, _) and same == at
+    other is :set(same, _) | :increment(same, _) | :splice(same, _) and same == at
   }
 
   match other {
-    :insert(path, _) | :delete(path) => integer_is_empty(document, at, path)
-    :set(path, _) | :increment(path, _) | :splice(path, _) => integer_is_empty(document, at, path)
+    :insert(path, _) | :delete(path) => leaf_is_empty(document, at, path)
+    :set(path, _) | :increment(path, _) | :splice(path, _) => leaf_is_empty(document, at, path)
     :move(from, to) => {
-      integer_is_empty(document, at, from)
+      leaf_is_empty(document, at, from)
       if not is_within(at, from) {
         following.beside_cut(document, from, at, document)
-        integer_is_empty(cut(document, from), after_remove(at, from), to)
+        leaf_is_empty(cut(document, from), after_remove(at, from), to)
       }
     }
   }
 }
 
+spec fn share_a_text(a: Op, b: Op) -> Bool {
+  (a, b) is (:splice(at, _), :splice(same, _)) and same == at
+}
+
+// Applies `other`, and then what `own` becomes.
+pub proof fn splice_follows_splice(
+  document: Node?,
+  at: Path,
+  own: Splice,
+  other: Splice,
+  is_ahead: Bool,
+) {
+  spec text = get(document, at)
+  spec changed = overwrite(document, at, spliced(text, other))
+
+  require spliced(text, own) is not none, spliced(text, other) is not none
+  require splice_after(at, own, other, is_ahead) returns _
+
+  spec chars = meaning.chars_of(text) else []
+  spec merged = if is_ahead { with_both(chars, own, other) } else { with_both(chars, other, own) }
+
+  claim meaning.applied_transformed(changed, splice_after(at, own, other, is_ahead))
+    == overwrite(document, at, text_of(merged))
+
+  spec rest = own.after(other, is_ahead)
+  merging.both_happen(chars, own, other, is_ahead, rest)
+  trees.overwriting(document, at, spliced(text, other))
+  if rest.added.is_empty() and rest.removed.is_empty() {
+    letters.outside_stretches(letters.with_splice(chars, other), rest)
+  }
+}
+
 proof fn write_commutes(document: Node?, write: Op, other: Op, is_ahead: Bool) {
   require applied(document, write) is not none, applied(document, other) is not none
-  require is_write(write), is_independent(write, other)
+  require is_write(write), is_independent(write, other), not share_a_text(write, other)
   require adjusted(write, other, is_ahead) returns _, adjusted(other, write, not is_ahead) returns _
 
   spec merged = applied(applied(document, write), adjusted(other, write, not is_ahead))
@@ -144,14 +185,14 @@ proof fn write_commutes(document: Node?, write: Op, other: Op, is_ahead: Bool) {
   if write is :set(at, value) {
     following.follows(document, other, at, new_target(at, other), view(value))
     trees.overwriting(applied(document, other), new_target(at, other), view(value))
-  } else if write is :increment(at, amount) {
-    spec total = plus(get(document, at), amount)
+  } else if write is :increment(at, _) | :splice(at, _) {
+    spec total = written(get(document, at), write)
     if other is :increment(same, more) and same == at {
       trees.overwriting(document, at, total)
       trees.overwriting(document, at, plus(get(document, at), more))
       trees.overwriting(document, at, plus(total, more))
     } else {
-      integer_is_left_alone(document, at, other, new_target(at, other))
+      leaf_is_left_alone(document, at, other, new_target(at, other))
       following.follows(document, other, at, new_target(at, other), total)
       trees.overwriting(applied(document, other), new_target(at, other), total)
     }
@@ -172,37 +213,20 @@ proof fn transform_converges(document: Node?, first: Op, second: Op) {
     eraser_prevails(document, first, second, reason)
   } else if compete(first, second) {
     winner_prevails(document, first, second)
+  } else if (first, second) is (:splice(at, one), :splice(same, another)) and same == at {
+    splice_follows_splice(document, at, one, another, true)
+    splice_follows_splice(document, at, another, one, false)
+    trees.overwriting(
+      document,
+      at,
+      text_of(with_both(meaning.chars_of(get(document, at)) else [], one, another)),
+    )
   } else if is_write(first) {
     write_commutes(document, first, second, is_ahead)
   } else if is_write(second) {
     write_commutes(document, second, first, not is_ahead)
   } else {
     rearrangements_commute(document, first, second, is_ahead)
-  }
-}
-
-proof fn transform_repair_converges(document: Node?, repair: Op, other: Op) {
-  require applied(document, repair) is not none, applied(document, other) is not none
-  require transform_repair(repair, other) returns _
-  claim converges(document, repair, other, transform_repair(repair, other))
-
-  // These are the three branches of `transform_repair`.
-  if repair is :move(from, _) and other is :move(same, _) and same == from {
-    transform_converges(document, other, repair)
-  } else if repair is :move(from, to) and why_stranded(repair, other) is some(:destination_gone) {
-    // The move only changes what's erased, so it comes to the same as a delete of its value.
-    spec deletion = Op.delete(from)
-    if erased_path(other) is some(erased) {
-      put_below(cut(document, from), to, get(document, from), after_remove(erased, from))
-    }
-
-    if is_write(other) {
-      write_commutes(document, other, deletion, false)
-    } else {
-      rearrangements_commute(document, other, deletion, false)
-    }
-  } else {
-    transform_converges(document, repair, other)
   }
 }
 
@@ -219,15 +243,25 @@ pub proof fn transform_always_converges(first: Op, second: Op) {
   }
 }
 
-pub proof fn transform_repair_always_converges(repair: Op, other: Op) {
-  require transform_repair(repair, other) returns _
-  claim meaning.always_converges(repair, other, transform_repair(repair, other))
+// A move into what's erased only changes that, so it comes to the same as a delete of its value.
+proof fn deletion_converges(document: Node?, from: ChildPath, to: ChildPath, other: Op) {
+  spec repair = Op.move(from, to)
 
-  prove every document: Node {
-    if applied(document, repair) is not none and applied(document, other) is not none {
-      converges(document, repair, other, transform_repair(repair, other))
-    }
-  } by {
-    transform_repair_converges(document, repair, other)
+  require applied(document, repair) is not none, applied(document, other) is not none
+  require why_stranded(repair, other) returns _, why_stranded(repair, other) == :destination_gone
+  require new_target(from, other) returns _, adjusted(other, repair, false) returns _
+
+  spec deleted = Op.delete(new_target(from, other))
+
+  claim converges(document, repair, other, (:kept(deleted), :kept(adjusted(other, repair, false))))
+
+  if erased_path(other) is some(erased) {
+    put_below(cut(document, from), to, get(document, from), after_remove(erased, from))
+  }
+
+  if is_write(other) {
+    write_commutes(document, other, :delete(from), false)
+  } else {
+    rearrangements_commute(document, other, :delete(from), false)
   }
 }

@@ -76,10 +76,7 @@ proof fn swap_converges(
   require swap_pair(first, is_repair, home, second, stops_over) returns _
   claim swap_pair(first, is_repair, home, second, stops_over).converges(before, first, second)
 
-  if is_repair {
-    transform.transform_repair_always_converges(first, second)
-    return
-  }
+  if is_repair { return }
 
   transform.transform_always_converges(first, second)
   prove meaning.converges(before, first, second, transform(first, second))

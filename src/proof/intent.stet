@@ -3,11 +3,14 @@
 import ../op { Op }
 import ../path { Path, Step, after_insert, is_below, is_within }
 import ../transform { Reason, Transformed }
+import ./merging { is_redundant, is_rewritten }
 
 // `new` is what `op` becomes after `other`, and `new_other` is what `other` becomes after `op`.
 pub spec fn is_faithful(op: Op, other: Op, new: Transformed, new_other: Transformed) -> Bool {
   match new {
-    :kept(now) => is_same_edit(op, other, now) and not is_stranded(op, other)
+    :kept(now) => is_same_edit(op, other, now)
+      and not is_stranded(op, other)
+      and not is_made_redundant(op, other)
     :repaired(repair, same) => same == op
       and not is_stranded(op, other)
       and new_other is :dropped(reason)
@@ -42,6 +45,12 @@ spec fn is_same_edit(op: Op, other: Op, new: Op) -> Bool {
     (:set(at, value), :set(now, same)) => other.path_after(at) == now and same == value
     (:increment(at, amount), :increment(now, same)) =>
       other.path_after(at) == now and same == amount
+    (:splice(at, splice), :splice(now, new_splice)) => other.path_after(at) == now
+      and if other is :splice(same, theirs) and same == at {
+        is_rewritten(splice, theirs, new_splice)
+      } else {
+        new_splice == splice
+      }
     else => false
   }
 }
@@ -63,10 +72,20 @@ spec fn is_fair(reason: Reason, op: Op, other: Op) -> Bool {
   match reason {
     :target_gone => erases_target(other, op)
     :destination_gone => erases_destination(other, op) and not erases_target(other, op)
-    :already_done => op == other and op is not (:increment(_, _) | :insert([.., :index(_)], _))
+    :already_done => is_made_redundant(op, other)
+      or (op == other
+        and op is not (:increment(_, _) | :insert([.., :index(_)], _) | :splice(_, _)))
     :outranked => op != other
       and if op.is_possible() and other.is_possible() { are_rivals(op, other) }
   }
+}
+
+// Whether a splice removes something and `other` is identical, or it only removes what `other`
+// does.
+spec fn is_made_redundant(op: Op, other: Op) -> Bool {
+  (op, other) is (:splice(at, own), :splice(same, theirs))
+    and same == at
+    and ((own == theirs and own.removed.size > 0) or is_redundant(own, theirs))
 }
 
 // An insert or a move that isn't dropped puts its value in the list or the map that its author
@@ -140,7 +159,7 @@ spec fn erases_target(eraser: Op, op: Op) -> Bool {
   match (eraser, op) {
     (_, :insert(_, _)) => false
     (:delete(erased), _) => is_within(target(op), erased)
-    (:set(erased, _), :increment(at, _)) => is_within(at, erased)
+    (:set(erased, _), :increment(at, _) | :splice(at, _)) => is_within(at, erased)
     (:set(erased, _), _) => is_below(target(op), erased)
     else => false
   }

@@ -49,3 +49,133 @@ pub spec fn without_splice(chars: [Int], splice: Splice, contents: [Text]) -> Li
   at = (try splice.removed.get(contents.size - 1)).position
   if at <= rest.size { rest[..at] + utf8_chars(last) + rest[at..] } else { none }
 }
+
+pub proof fn survivors_in_stages(
+  chars: [Int],
+  removed: [Stretch],
+  from: Int,
+  middle: Int,
+  to: Int,
+) {
+  require from <= middle <= to
+  claim survivors(chars, removed, from, to)
+    == survivors(chars, removed, from, middle) + survivors(chars, removed, middle, to)
+  decreases to - middle
+
+  if middle < to { survivors_in_stages(chars, removed, from, middle, to - 1) }
+}
+
+pub proof fn all_survive(chars: [Int], removed: [Stretch], from: Int, to: Int) {
+  require 0 <= from <= to <= chars.size, every at in from..to { not covers(removed, at) }
+  claim survivors(chars, removed, from, to) == chars[from..to]
+  decreases to - from
+
+  if from < to { all_survive(chars, removed, from, to - 1) }
+}
+
+proof fn none_survive(chars: [Int], removed: [Stretch], from: Int, to: Int) {
+  require every at in from..to { covers(removed, at) }
+  claim survivors(chars, removed, from, to).size == 0
+  decreases to - from
+
+  if from < to { none_survive(chars, removed, from, to - 1) }
+}
+
+// The stretches are in order, and no two of them touch.
+pub spec fn are_apart(stretches: [Stretch]) -> Bool {
+  every later in 0..stretches.size {
+    every earlier in 0..later {
+      stretches[earlier].position + stretches[earlier].count < stretches[later].position
+    }
+  }
+}
+
+proof fn apart_up_to(splice: Splice, count: Int) {
+  require 0 <= count <= splice.removed.size
+  claim are_apart(splice.removed[..count])
+  decreases count
+
+  if count > 0 { apart_up_to(splice, count - 1) }
+}
+
+pub proof fn in_order(splice: Splice) {
+  claim are_apart(splice.removed)
+  claim every stretch in splice.removed { splice.position <= stretch.position }
+
+  apart_up_to(splice, splice.removed.size)
+}
+
+// Where the first few of a splice's stretches end.
+pub spec fn reach(splice: Splice, count: Int) -> Int {
+  last = splice.removed.get(count - 1) else return splice.position
+  last.position + last.count
+}
+
+// Of the characters from the end of one stretch to the end of the next, just the gap survives.
+pub proof fn next_stretch(chars: [Int], splice: Splice, done: Int) {
+  require 0 <= done < splice.removed.size, reach(splice, done + 1) <= chars.size
+
+  spec from = reach(splice, done)
+  spec start = splice.removed[done].position
+  spec end = reach(splice, done + 1)
+
+  claim splice.position <= from <= start
+  claim survivors(chars, splice.removed, from, end) == chars[from..start]
+
+  in_order(splice)
+  all_survive(chars, splice.removed, from, start)
+  none_survive(chars, splice.removed, start, end)
+  survivors_in_stages(chars, splice.removed, from, start, end)
+}
+
+// All that's before a splice survives, and all that's after its last stretch.
+pub proof fn outside_stretches(chars: [Int], splice: Splice) {
+  spec end = reach(splice, splice.removed.size)
+
+  require end <= chars.size
+
+  claim splice.position <= end and fits(splice, chars.size)
+  claim survivors(chars, splice.removed, 0, splice.position) == chars[..splice.position]
+  claim survivors(chars, splice.removed, end, chars.size) == chars[end..]
+
+  in_order(splice)
+  all_survive(chars, splice.removed, 0, splice.position)
+  all_survive(chars, splice.removed, end, chars.size)
+}
+
+proof fn putting_back(chars: [Int], splice: Splice, contents: [Text], done: Int) {
+  require fits(splice, chars.size), are_contents(chars, splice.removed, contents)
+  require 0 <= done <= contents.size
+
+  spec end = reach(splice, done)
+
+  claim without_splice(with_splice(chars, splice), splice, contents[..done])
+    == chars[..end] + survivors(chars, splice.removed, end, chars.size)
+
+  decreases done
+
+  if done == 0 {
+    outside_stretches(chars, splice)
+  } else {
+    putting_back(chars, splice, contents, done - 1)
+    next_stretch(chars, splice, done - 1)
+    survivors_in_stages(chars, splice.removed, reach(splice, done - 1), end, chars.size)
+    prove contents[..done][..done - 1] == contents[..done - 1]
+  }
+}
+
+pub proof fn unsplicing(chars: [Int], splice: Splice, contents: [Text]) {
+  require fits(splice, chars.size), are_contents(chars, splice.removed, contents)
+  claim without_splice(with_splice(chars, splice), splice, contents) == chars
+
+  putting_back(chars, splice, contents, contents.size)
+  outside_stretches(chars, splice)
+}
+
+pub proof fn counting_on(bytes: [u8], from: Int, to: Int) {
+  require 0 <= from <= to <= bytes.size
+  claim bytes[..to].char_count() == bytes[..from].char_count() + bytes[from..to].char_count()
+  decreases to - from
+
+  if from < to { counting_on(bytes, from, to - 1) }
+}

@@ -134,6 +134,14 @@ spec fn lists_stretches(text: Node?, at: [Step], splice: Splice, report: [Erased
   }
 }
 
+pub spec fn lists_contents(at: [Step], splice: Splice, contents: [Text], report: [Erased]) -> Bool {
+  report.size == contents.size and every index, entry in report {
+    entry.at == at
+      and entry.position == splice.removed.get(index)?.position
+      and entry.value == :text(contents[index])
+  }
+}
+
 spec fn erased_path(op: Op) -> [Step]? {
   match op {
     :delete(at) => at
