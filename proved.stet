@@ -5,6 +5,7 @@
 import ./src/op { are_possible }
 import ./src/proof/following { changes_contents }
 import ./src/proof/intent { is_faithful_repair, is_settled_fairly, lands_in_place }
+import ./src/proof/letters
 import ./src/proof/meaning { text_of }
 import ./src/proof/merging { with_both }
 import ./src/proof/tree { overwrite }
@@ -73,6 +74,31 @@ pub proof fn repairs_are_faithful(repair: Op, other: Op) {
   spec new = transform.transform_repair(repair, other)
 
   claim is_faithful_repair(repair, other, new.0, new.1)
+}
+
+// A new splice fits unless it reaches past the end, and puts its text in place of the characters
+// that its author picked.
+pub proof fn a_splice_replaces_what_was_picked(
+  text: Text,
+  position: Size,
+  count: Size,
+  added: Text,
+) {
+  spec chars = utf8_chars(text)
+  spec end = position + count
+
+  claim meaning.applied(view(:text(text)), treeot.splice([], position, count, added))
+    == if end <= chars.size {
+      text_of(chars[..position] + utf8_chars(added) + chars[end..])
+    } else {
+      none
+    }
+
+  if end <= chars.size and treeot.splice([], position, count, added) is :splice(_, splice) {
+    letters.outside_stretches(chars, splice)
+    letters.survivors_in_stages(chars, splice.removed, position, end, chars.size)
+    if count > 0 { letters.next_stretch(chars, splice, 0) }
+  }
 }
 
 // Two splices that each fit a text both happen. What either removes is gone, and all else stays in
