@@ -52,7 +52,6 @@ internal fn Splice.applied_to(self, text: Str) -> (Text, List<Text>)? {
   var changed = "", contents = List<Text>(), rest = after, reached = Int(@position)
   changed.reserve(text.size + @added.size)
   changed.add(before)
-  proof utf8_chars_join(changed, @added)
   changed.add(@added)
   for done, stretch in @removed {
     invariant @position <= reached <= chars.size and reached == reach(self, done)
@@ -66,7 +65,6 @@ internal fn Splice.applied_to(self, text: Str) -> (Text, List<Text>)? {
     proof {
       letters.next_stretch(chars, self, done)
       letters.survivors_in_stages(chars, @removed, @position, reached, reach(self, done + 1))
-      utf8_chars_join(changed, kept)
     }
 
     changed.add(kept)
@@ -78,7 +76,6 @@ internal fn Splice.applied_to(self, text: Str) -> (Text, List<Text>)? {
   proof {
     letters.outside_stretches(chars, self)
     letters.survivors_in_stages(chars, @removed, @position, reached, chars.size)
-    utf8_chars_join(changed, rest)
     utf8_chars_size(text)
   }
 
@@ -92,21 +89,11 @@ internal fn Splice.undone(self, text: Str, contents: [Text]) -> Text {
 
   (before, from_added) = cut_chars(text, @position) else panic("the splice fit")
   (_, after) = cut_chars(from_added, @added.char_count()) else panic("the splice added this")
-  proof {
-    utf8_chars_size(@added)
-    utf8_chars_join(before, after)
-  }
-
   var restored = before + after
   for done, gone in contents {
     invariant without_splice(utf8_chars(text), self, contents[..done]) == utf8_chars(restored)
 
     (head, tail) = cut_chars(restored, @removed[done].position) else panic("the splice fit")
-    proof {
-      utf8_chars_join(head, gone.bytes + tail.bytes)
-      utf8_chars_join(gone, tail)
-    }
-
     restored = head + gone + tail
   }
 
@@ -180,11 +167,6 @@ fn Splice.count_left_before(self, position: Int) -> Int {
   proved require position >= 0
   claim result == left_before(@removed, position)
 
-  proof {
-    letters.in_order(self)
-    merging.never_goes_back(@removed[..0], 0, position)
-  }
-
   var left = position
   for done, stretch in @removed {
     invariant left == left_before(@removed[..done], position)
@@ -232,7 +214,6 @@ fn cut_chars(text: Str, count: Size) -> (Str, Str)? {
   // as many bytes as it still needs characters, which can't be too many, and counts those.
   var at = 0, left = count
   while left >= 4 and at < text.size {
-    invariant 0 <= at <= text.size and text.is_boundary(at)
     invariant left >= 0 and text.bytes[..at].char_count() + left == count
     decreases text.size - at
 
@@ -247,8 +228,6 @@ fn cut_chars(text: Str, count: Size) -> (Str, Str)? {
     letters.counting_on(text, at, at + last.size)
     letters.counting_on(text, at, text.size)
     utf8_chars_cut(text, at + last.size)
-    utf8_chars_size(text.bytes[..at + last.size])
-    utf8_chars_size(text)
   }
 
   if last.char_count() < left { return none }

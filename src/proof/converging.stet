@@ -216,11 +216,6 @@ proof fn transform_converges(document: Node?, first: Op, second: Op) {
   } else if (first, second) is (:splice(at, one), :splice(same, another)) and same == at {
     splice_follows_splice(document, at, one, another, true)
     splice_follows_splice(document, at, another, one, false)
-    trees.overwriting(
-      document,
-      at,
-      text_of(with_both(meaning.chars_of(get(document, at)) else [], one, another)),
-    )
   } else if is_write(first) {
     write_commutes(document, first, second, is_ahead)
   } else if is_write(second) {

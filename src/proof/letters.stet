@@ -73,14 +73,6 @@ pub proof fn all_survive(chars: [Int], removed: [Stretch], from: Int, to: Int) {
   if from < to { all_survive(chars, removed, from, to - 1) }
 }
 
-proof fn none_survive(chars: [Int], removed: [Stretch], from: Int, to: Int) {
-  require every at in from..to { covers(removed, at) }
-  claim survivors(chars, removed, from, to).size == 0
-  decreases to - from
-
-  if from < to { none_survive(chars, removed, from, to - 1) }
-}
-
 // The stretches are in order, and no two of them touch.
 pub spec fn are_apart(stretches: [Stretch]) -> Bool {
   every later in 0..stretches.size {
@@ -90,19 +82,9 @@ pub spec fn are_apart(stretches: [Stretch]) -> Bool {
   }
 }
 
-proof fn apart_up_to(splice: Splice, count: Int) {
-  require 0 <= count <= splice.removed.size
-  claim are_apart(splice.removed[..count])
-  decreases count
-
-  if count > 0 { apart_up_to(splice, count - 1) }
-}
-
 pub proof fn in_order(splice: Splice) {
   claim are_apart(splice.removed)
   claim every stretch in splice.removed { splice.position <= stretch.position }
-
-  apart_up_to(splice, splice.removed.size)
 }
 
 // Where the first few of a splice's stretches end.
@@ -124,8 +106,6 @@ pub proof fn next_stretch(chars: [Int], splice: Splice, done: Int) {
 
   in_order(splice)
   all_survive(chars, splice.removed, from, start)
-  none_survive(chars, splice.removed, start, end)
-  survivors_in_stages(chars, splice.removed, from, start, end)
 }
 
 // All that's before a splice survives, and all that's after its last stretch.
@@ -139,8 +119,6 @@ pub proof fn outside_stretches(chars: [Int], splice: Splice) {
   claim survivors(chars, splice.removed, end, chars.size) == chars[end..]
 
   in_order(splice)
-  all_survive(chars, splice.removed, 0, splice.position)
-  all_survive(chars, splice.removed, end, chars.size)
 }
 
 proof fn putting_back(chars: [Int], splice: Splice, contents: [Text], done: Int) {
@@ -160,7 +138,6 @@ proof fn putting_back(chars: [Int], splice: Splice, contents: [Text], done: Int)
     putting_back(chars, splice, contents, done - 1)
     next_stretch(chars, splice, done - 1)
     survivors_in_stages(chars, splice.removed, reach(splice, done - 1), end, chars.size)
-    prove contents[..done][..done - 1] == contents[..done - 1]
   }
 }
 

@@ -99,10 +99,6 @@ pub proof fn beside_start(splice: Splice, position: Int) {
   } else {
     left_before(splice.removed, position) >= splice.position
   }
-
-  letters.in_order(splice)
-  never_goes_back(splice.removed, 0, min(position, splice.position))
-  never_goes_back(splice.removed, min(position, splice.position), position)
 }
 
 pub proof fn one_more_stretch(removed: [Stretch], done: Int, position: Int) {
@@ -134,9 +130,7 @@ proof fn shape_after(chars: [Int], splice: Splice) {
   claim splice.position + added_count(splice) <= changed.size
   claim changed[splice.position..splice.position + added_count(splice)] == utf8_chars(splice.added)
 
-  beside_start(splice, splice.position)
   counting_survivors(chars, splice.removed, 0, splice.position)
-  counting_survivors(chars, splice.removed, splice.position, chars.size)
 }
 
 // Where a splice leaves a character that it doesn't remove.
@@ -146,9 +140,7 @@ proof fn character_after(chars: [Int], splice: Splice, at: Int) {
 
   spec from = if at < splice.position { 0 } else { splice.position }
   spec to = if at < splice.position { splice.position } else { chars.size }
-  beside_start(splice, splice.position)
   counting_survivors(chars, splice.removed, 0, splice.position)
-  counting_survivors(chars, splice.removed, from, at)
   letters.survivors_in_stages(chars, splice.removed, from, at + 1, to)
 }
 
@@ -165,18 +157,8 @@ pub proof fn removes_what_was_picked(own: Splice, other: Splice, new: Splice, at
   prove every stretch in own.removed {
     came_from(now, stretch, other) == (stretch.position <= at < stretch.position + stretch.count)
   } by {
-    spec end = stretch.position + stretch.count
-    if stretch.position <= at {
-      never_goes_back(other.removed, stretch.position, at)
-    } else {
-      never_goes_back(other.removed, at + 1, stretch.position)
-    }
-
-    if end <= at {
-      never_goes_back(other.removed, end, at)
-    } else {
-      never_goes_back(other.removed, at + 1, end)
-    }
+    // The character survives, so a stretch that starts after it still does.
+    if at < stretch.position { never_goes_back(other.removed, at + 1, stretch.position) }
   }
 }
 
@@ -212,7 +194,6 @@ proof fn one_side(
   if from < to {
     one_side(chars, own, other, new, both, from, to - 1, shift)
     never_goes_back(other.removed, from, to - 1)
-    prove covers(both, to - 1) == (covers(own.removed, to - 1) or covers(other.removed, to - 1))
     if not covers(other.removed, to - 1) {
       character_after(chars, other, to - 1)
       removes_what_was_picked(own, other, new, to - 1)
@@ -242,10 +223,8 @@ proof fn across(
       + survivors(chars, both, other.position, to)
 
   spec added_end = other.position + added_count(other)
-  shape_after(chars, other)
   beside_start(other, from)
   beside_start(other, other.position)
-  beside_start(other, to)
   one_side(chars, own, other, new, both, from, other.position, 0)
   letters.all_survive(changed, new.removed, other.position, added_end)
   one_side(chars, own, other, new, both, other.position, to, added_count(other))
@@ -264,8 +243,6 @@ proof fn still_fits(chars: [Int], own: Splice, other: Splice, is_ahead: Bool, ne
   never_goes_back(other.removed, own.position, chars.size)
   prove every stretch in own.removed {
     left_before(other.removed, stretch.position + stretch.count) + added_count(other) <= size
-  } by {
-    never_goes_back(other.removed, stretch.position + stretch.count, chars.size)
   }
 
   prove every stretch in new.removed {
@@ -313,11 +290,6 @@ pub proof fn nothing_left(own: Splice, other: Splice, new: Splice) {
 
   if new.removed.first() is some(first) {
     prove covers(new.removed, first.position)
-    prove every stretch in own.removed {
-      if are_within(own.removed, other.removed) { not came_from(first.position, stretch, other) }
-    } by {
-      never_goes_back(other.removed, stretch.position, stretch.position + stretch.count)
-    }
   } else {
     prove every stretch in own.removed {
       every at in stretch.position..stretch.position + stretch.count { covers(other.removed, at) }
@@ -332,12 +304,8 @@ proof fn same_stretches(one: [Stretch], another: [Stretch]) {
   claim one == another
   decreases one.size
 
-  if one.last() is some(last) { prove covers(another, last.position + last.count - 1) }
-  if another.last() is some(last) { prove covers(one, last.position + last.count - 1) }
   if (one.last(), another.last()) is (some(a), some(b)) {
-    prove a.position + a.count == b.position + b.count
     prove not covers(one, a.position - 1) and not covers(another, b.position - 1)
-    prove a == b
     same_stretches(one[..one.size - 1], another[..another.size - 1])
   }
 }
@@ -347,8 +315,6 @@ pub proof fn both_redundant(one: Splice, another: Splice) {
   claim if is_redundant(one, another) and is_redundant(another, one) { one == another }
 
   if is_redundant(one, another) and is_redundant(another, one) {
-    letters.in_order(one)
-    letters.in_order(another)
     same_stretches(one.removed, another.removed)
   }
 }
