@@ -1,6 +1,7 @@
 // Two people type in one text. Ann's edits reach the server first.
 
 import json
+import random
 import treeot { Client, Commit, Dropped, Erased, Op, Server, Stretch, Submission }
 import ../src/notation { delete, move, parse, path_of, set, splice }
 import ./reports { race, submit_all }
@@ -48,6 +49,34 @@ test "what's typed offline isn't interleaved with three commits of a letter each
   _ = ann.receive(server.submit(bos).commit)
   for commit in server.commits_after(0) { _ = bo.receive(commit) }
   expect [server.document, ann.document, bo.document].all(copied => copied == :text("abcxyz"))
+}
+
+test "two people who type at opposite ends keep all 70 keystrokes, however the messages are timed" (
+  seed: u64,
+) {
+  var rng = random.new(seed), server = Server.new(:text("|"))
+  var clients = ["ann", "bo"].map(id => Client.new(id, server.snapshot()))
+  sentences = ["Ann types this at the start of it. ", " And Bo adds his part at the end 😀."]
+  var done = [0, 0]
+  while clients.any(client => not client.is_settled() or client.revision < server.revision)
+      or done != [35, 35] {
+    who = rng.below(2)
+    edit client = clients[who]
+    match rng.below(3) {
+      0 => if sentences[who].char_list().get(done[who]) is some(letter) {
+        :text(text) = client.document else panic("it's a text")
+        client.apply(typed(if who == 0 { done[0] } else { text.char_count() }, 0, "{letter}"))
+        done[who] += 1
+      }
+      1 => if client.next_submission() is some(sent) { _ = server.submit(sent) }
+      else => if server.commits_after(client.revision).first() is some(commit) {
+        _ = client.receive(commit)
+      }
+    }
+  }
+
+  expect server.document == :text(sentences.join("|"))
+  expect clients.all(client => client.document == server.document)
 }
 
 test "what's added inside a stretch that's removed stays, and splits it" {
