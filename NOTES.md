@@ -63,7 +63,8 @@ These hold for splices as they do for the other operations.
 - A splice that removes and adds nothing is never already done. It's only dropped with its text.
 - What's typed on either side of a stretch that's removed may end up at one position, and then goes
   in order of arrival.
-- A cursor isn't checked against a document, so one that's past the end of its text stays past it.
+- A cursor isn't checked against a document, so one that's past the end of its text is still
+  followed.
 - A client that's further behind than the server's history has to start again from a snapshot, and
   can't find out whether its last submission was committed.
 - An operation that doesn't fit is refused for that, however deep it is. In a commit, the first

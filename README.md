@@ -1,9 +1,9 @@
 # treeot
 
-Operational transformation for nested maps and lists. When two people edit a document at once, it
-rewrites each one's operations so that they still mean the same thing after the other's, and every
-copy ends up identical. It has the bookkeeping for a central server and its clients, and leaves the
-network and the disk to you.
+Operational transformation for nested maps, lists and texts. When two people edit a document at
+once, it rewrites each one's operations so that they still mean the same thing after the other's,
+and every copy ends up identical. It has the bookkeeping for a central server and its clients, and
+leaves the network and the disk to you.
 
 Add it to a project with `stet add DIR you/treeot`, where DIR is this folder.
 
@@ -35,9 +35,10 @@ A document is a `Value`, which holds whatever JSON can. A path is a list of step
 | `move(from, to)` | Takes a value out, and then inserts it. So `to` is the path that it has *afterward*. |
 | `set(at, value)` | Overwrites a value that's already there. |
 | `increment(at, amount)` | Adds to an integer. Integers have no limit, so this can't overflow. |
+| `splice(at, position, count, text)` | Removes `count` characters of a text from `position` on, and adds `text` there. |
 
 `apply` and `apply_all` change a document, or else fail and leave it alone. `op.follow(path)` says
-where a value is after an operation, which keeps a cursor on it.
+where a value is after an operation, which keeps a selection on it.
 
 ## Transforming
 `transform(first, second)` returns each operation as it should be applied after the other. That's
@@ -47,19 +48,66 @@ lists of operations, and returns two batches, which have `.ops()` and `.dropped_
 
 | When | What happens | The reason |
 |-|-|-|
-| An edit's target is deleted, or is part of what a `set` overwrites | The edit is dropped, even if it moves its target out. So is an increment of a number that's set. | `:target_gone` |
+| An edit's target is deleted, or is part of what a `set` overwrites | The edit is dropped, even if it moves its target out. So is an increment or a splice of a value that's set. | `:target_gone` |
 | A value is inserted or moved into something that's deleted or overwritten | That's dropped, and a moved value stays where it was. | `:destination_gone` |
 | Both set the same value, move the same value, or fill the same key, or each moves a value into the other's | `first` wins, and `second` is dropped. | `:outranked` |
-| Both do exactly the same, other than an increment or an insert in a list | It happens once, and neither needs applying again. | `:already_done` |
+| Both do exactly the same, other than an increment, an insert in a list or a splice that removes nothing | It happens once, and neither needs applying again. | `:already_done` |
 | Both put a value in the same gap of a list | Both happen, and `first`'s comes first. | |
+| A splice only removes, and the other splice removes all of that | It's dropped. | `:already_done` |
+| Any other two splices of one text | Both happen. If they start at the same position, what `first` adds comes first. | |
 
 In a run, a value that nobody deleted can be lost. That happens if its move has to be taken back
 when the place that it came from is gone or taken, or if it was first made in something that's
 erased. Rule 5 in NOTES.md has the details.
 
-No list has more than 2^48 items, so an index over that fits no document. `transform`,
-`transform_all`, `server.submit` and `client.receive` fail with `:impossible_index` if they're given
-one, and `follow` returns none for such a path.
+No list has more than 2^48 items, so an index over that fits no document, and nor does a splice's
+position or count. `transform`, `transform_all`, `server.submit` and `client.receive` fail with
+`:impossible_index` if they're given one. `follow` returns none for such a path, and `follow_cursor`
+for such a cursor.
+
+## Typing
+Two people who splice the same text both keep their work.
+
+```stet
+import you/treeot { Cursor, Value }
+
+fn main() {
+  var note = Value.text("Buy milk")
+  anns = treeot.splice([], 4, 0, "oat ")
+  bos = treeot.splice([], 8, 0, " today")
+
+  (_, bos_after_anns) = treeot.transform(anns, bos)
+  treeot.apply(edit note, anns)
+  treeot.apply_all(edit note, bos_after_anns.ops())
+  Console.print(note.to_json())  // "Buy oat milk today"
+
+  cursor = anns.follow_cursor(Cursor { at: [], position: 8 }) else return
+  Console.print("{cursor.position}")  // 12
+}
+```
+
+Characters are Unicode code points, so convert the positions of an editor that counts in UTF-16.
+Positions start at 0. A splice that doesn't fit fails with `:no_value`, `:not_a_text` or
+`:past_the_end`. Applying one takes time in proportion to its text: 10,000 keystrokes in a text of
+100,000 characters take well under a second.
+
+A character that either person removes is gone, and what the other added inside that stretch stays.
+What one splice adds stays in one piece. But **letters that two people type at one spot at the same
+moment can interleave,** since each keystroke is a splice of its own.
+
+So a rewritten splice may remove several stretches. It's a `:splice(at, splice)`, where
+`splice.removed` lists each `Stretch { position, count }`, and `splice.added` goes at
+`splice.position`. All of those positions are in the text as it is before the splice. The stretches
+are in order and never touch. `splice.position` is where the first one starts, or may be earlier if
+the splice adds something. JSON that breaks those rules isn't read.
+
+```json
+{"splice":[["title"],{"position":1,"removed":[{"position":1,"count":2},{"position":4,"count":2}],"added":""}]}
+```
+
+`op.follow_cursor(cursor)` says where a cursor is after any operation, so call it for each one in
+`Update.applied`. A cursor goes where a character typed at it, with priority, would go, so it stays
+put when someone else types exactly there. There's none if its text is deleted or overwritten.
 
 ## The server and its clients
 The server gives priority to whatever reached it first. `Snapshot`, `Submission` and `Commit` are
@@ -79,7 +127,8 @@ reordered or lost.
 
 The server believes a submission's client id, so check that against who sent it. It also sets no
 limit on sizes, so set your own for callers that you don't trust: merging takes time in proportion
-to the product of the two sides' operations, about a second for 1,000 against 1,000.
+to the product of the two sides' operations, about a second for 1,000 against 1,000. A splice costs
+more for each stretch that it has.
 
 ### When one person undoes another's work
 An edit that was made without seeing a commit can undo part of it, as when Bo deletes the column
@@ -99,8 +148,10 @@ fn receive(edit client: treeot.Client, commit: treeot.Commit) {
 
 `Receipt.erased` has each value that a commit took out of the server's document, so that you can
 keep a trash can. There's one entry for each delete and each set in the commit, repairs too, in
-order. `at` is the operation's path, and `value` is all that was there just before it. It's empty
-for a repeat, so save it along with the commit.
+order. `at` is the operation's path, and `value` is all that was there just before it. Among them
+is one for each stretch that a splice removes, in the text's order. Its `value` is the removed
+characters, and its `position` is where they were just before that splice. Other entries have no
+`position`. The list is empty for a repeat, so save it along with the commit.
 
 ```stet
 fn submit(edit server: treeot.Server, edit trash: List<treeot.Erased>, sent: treeot.Submission) {
@@ -118,7 +169,7 @@ of more than 1,000 steps. So is such a move, if its destination's path is longer
 `client.apply` fails with `:too_deep` for such an edit. So does `server.submit`, if any operation of
 the commit that it would make is too deep. That includes a repair, and an edit that's only too deep
 after other people's, which its author's client had accepted. To check a move to a longer path takes
-time in proportion to the size of its value.
+time in proportion to the size of its value. A splice is never too deep.
 
 Nothing else has this limit, so a deeper document that was saved still opens. JSON is read to 10,000
 levels, so don't give `Server.new` one that's deeper than that.
@@ -132,7 +183,7 @@ proved.stet and src/proof/protocol.stet, and the rest of src/proof/ has the reas
   both orders give identical documents.
 - A path that `follow` gives leads to the very value that the old one led to, unless the operation
   changed that value's contents. An operation that `transform` keeps makes the same edit, and its
-  target is the one that `follow` gives.
+  target is the one that `follow` gives. For two splices of one text, see below.
 - A kept insert or move lands in the list or the map that its author chose, with the same key, or at
   an index that's only shifted as an item's would be. Of two inserts in one gap, `first`'s comes
   first.
@@ -145,6 +196,17 @@ proved.stet and src/proof/protocol.stet, and the rest of src/proof/ has the reas
 - `transform` never panics, unless the stack runs out. It and `transform_all` only fail for an
   impossible index.
 - Applying operations does what a plain model says, or else fails and changes nothing.
+
+**Splices**
+- A new splice fits a text unless it reaches past the end, and then replaces just the characters
+  that were picked.
+- Two splices of one text give that text without what either removes, with the rest in order, and
+  with what each adds in one piece where its splice started, `first`'s first in a tie. Identical
+  splices that remove something happen once.
+- A rewritten splice adds the same text, and removes just the picked characters that are left. It's
+  dropped as already done in just the two cases in the table.
+- A cursor goes where `transform` puts a character that's typed at it with priority. There's none
+  just if that would be dropped, or has an impossible index.
 
 **Runs of operations**
 - Two runs that each fit a document give identical documents in both orders, and `transform_all`
@@ -167,7 +229,8 @@ proved.stet and src/proof/protocol.stet, and the rest of src/proof/ has the reas
 - `overridden` only has operations of the commit, at their true positions, once each and in order,
   and none that's `:already_done`. It's empty for a client's own commit and for a repeated one.
 - A receipt's `erased` has just one entry for each delete and each set in the commit, in order, with
-  its path and all that was there. It's empty for a repeat.
+  its path and all that was there, and one for each stretch of a splice, with its position and its
+  characters. It's empty for a repeat.
 - Once a submission is committed, nothing that its author sent before seeing that is committed
   again, through any submissions, trimming and restarts. That assumes each commit is saved.
 - `resume` rebuilds the document from any snapshot and the commits that follow it, and refuses a
@@ -175,20 +238,24 @@ proved.stet and src/proof/protocol.stet, and the rest of src/proof/ has the reas
 
 These are only tested:
 - The order within a list when a move shares a gap with another value, and that a pair of edits
-  loses and duplicates nothing. Every pair of edits to five small documents is compared with a model
-  that has ids in place of paths.
+  loses and duplicates nothing. Every pair of edits to seven small documents is compared with a
+  model that has ids in place of paths.
 - That each edit in a run keeps its target, its destination and its order among its neighbors, that
   the reason for a drop is true, and that nothing is duplicated, or lost except as rule 5 in
   NOTES.md says. src/audit.tests checks those by ids, on random runs. It doesn't check the order
   against a neighbor that someone else moved, or whose move was dropped. tests/card.tests checks
   for losses when people fight over one value, and that a loser whose moves are all dropped doesn't
   take it from where the winner left it.
+- That over a run or a session, what someone types stays once and in order, and a splice only
+  removes letters that its author picked. The same audit checks those, with no letter typed twice.
+- Which error a splice that doesn't fit gets.
 - That a client reports each of its dropped edits once, and that the laws above add up over a whole
   session with many clients. Three clients use a network that loses, repeats and reorders, and a
   server that restarts and trims its history, and every commit gets the same audit.
 - That `overridden` has the right operations. In those sessions, each of another person's inserts,
-  sets and increments is either applied or reported. So is each move, unless the client had moved
-  that value or overridden an edit to it. Deletes and reasons are checked by examples.
+  sets, increments and splices that add something is either applied or reported. So is each move,
+  unless the client had moved that value or overridden an edit to it. Deletes, other splices and
+  reasons are checked by examples.
 - That no submission, commit or pair of runs causes a panic.
 - JSON, and that a snapshot or a commit at the limit on depth can be read back.
 
