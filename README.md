@@ -89,7 +89,7 @@ fn main() {
 Characters are Unicode code points, so convert the positions of an editor that counts in UTF-16.
 Positions start at 0. A splice that doesn't fit fails with `:no_value`, `:not_a_text` or
 `:past_the_end`. Applying one takes time in proportion to its text: 10,000 keystrokes in a text of
-100,000 characters take well under a second.
+100,000 characters take well under a second, in an optimized build.
 
 A character that either person removes is gone, and what the other added inside that stretch stays.
 What one splice adds stays in one piece. But **letters that two people type at one spot at the same
