@@ -49,10 +49,10 @@ These hold for splices as they do for the other operations.
 - Someone isn't a winner if their first move never met the other person's. Ann moves a card from
   `todo` to `doing` and straight back, while Bo deletes `doing` and only then moves the card to
   `done`. His delete has already sent the card back, so his move stands.
-- A winner's way back shows in the loser's commit as three moves: to where the value came from, a move
-  that leaves it there, and on to the loser's place. Whenever a move is followed by one that leaves
-  its value there, an identical move with priority isn't dropped as already done. It stays, and
-  outranks the other person's later moves of that value.
+- A winner's way back shows in the loser's commit as three moves: to where the value came from, a
+  move that leaves it there, and on to the loser's place. Whenever a move is followed by one that
+  leaves its value there, an identical move with priority isn't dropped as already done. It stays,
+  and outranks the other person's later moves of that value.
 - When a committed edit is undone by someone who hadn't seen it, that person is told, and its author
   isn't. They just see it happen.
 - `overridden` can list a repair, since a commit doesn't say which of its operations are repairs. It
