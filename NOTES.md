@@ -1,10 +1,7 @@
 # Notes
 
 ## Open questions
-- **Are two splices identical as they were written, or as they are when they meet?** The package
-  says as they meet, since a commit only has the rewritten form. If Cy removes all of a typo before
-  Ann's and Bo's identical fixes arrive, those only add, and so both happen. If Ann deletes the `a`
-  of `ab` and then replaces `b` with `x`, while Bo replaces `ab` with `x`, there's one `x`.
+None.
 
 ## Rules that must always hold
 These hold for splices as they do for the other operations.
@@ -28,6 +25,7 @@ These hold for splices as they do for the other operations.
 11. What I type stays, once and in order, unless someone who could see it removes it, or its whole
     text is erased.
 12. What I remove from a text is only ever the characters that I picked.
+13. A joined splice does to my text exactly what its keystrokes did one by one.
 
 ## Other rules
 - Of two competing writes, the one that reaches the server first wins. The later one comes back as
@@ -60,6 +58,16 @@ These hold for splices as they do for the other operations.
 - `overridden` doesn't list an edit that's undone without being dropped: one that both people made
   and the second then undid, or one that's made and then goes with a value that's lost under rule 5.
   What's erased is still in the receipt.
+- Two splices are identical if they are when they meet, since a commit only has the rewritten form.
+  If Cy removes all of a typo before Ann's and Bo's identical fixes arrive, those only add, and so
+  both happen. If Ann deletes the `a` of `ab` and then replaces `b` with `x`, while Bo replaces `ab`
+  with `x`, there's one `x`.
+- An operation that's been dropped no longer counts as a client's latest, so a keystroke can join
+  the splice that came before it.
+- A splice that skips characters isn't joined to the one before it, but the next keystroke can join
+  it, as it can one that was split by rewriting.
+- If a joined splice is left only removing, it starts at its first stretch, as any such splice does.
+  That's then its end, even if the last keystroke was further left.
 - A splice that removes and adds nothing is never already done. It's only dropped with its text.
 - What's typed on either side of a stretch that's removed may end up at one position, and then goes
   in order of arrival.

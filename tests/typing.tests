@@ -151,7 +151,6 @@ test "a refused submission puts back every stretch of a rewritten splice" {
   expect server == before
 }
 
-// NOTES.md has this as an open question.
 test "splices are compared as they are when they meet" {
   expect ending(`"ab"`, [typed(0, 1, ""), typed(0, 1, "x")], [typed(0, 2, "x")]) == `"x"`
 
