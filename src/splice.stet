@@ -162,6 +162,45 @@ internal fn Splice.position_after(self, position: Size, is_ahead: Bool) -> Size 
   as_size(@count_left_before(position) + @added.char_count())
 }
 
+// Returns one splice that does what this one and then the next do, if the next carries on from it.
+internal fn Splice.joined(self, next: Splice) -> Splice? {
+  count = try next.unbroken_count()
+  end = @position + @added.char_count()
+  if not (next.position <= end <= next.position + count) { return none }
+
+  // What the next removes is in one piece of the older text, along with each stretch that it
+  // touches.
+  start = min(@position, next.position)
+  var reached = @position + (next.position + count - end), absorbed = 0
+  while @removed.get(absorbed) is some(stretch) and stretch.position <= reached {
+    reached += stretch.count
+    absorbed += 1
+  }
+
+  var removed = List<Stretch>()
+  add_stretch(edit removed, start, reached)
+  removed.extend(@removed[absorbed..])
+
+  (left, _) = cut_chars(@added, next.position - start) else panic("the next starts by its end")
+  added = left + next.added.value
+  position = if added.is_empty() and removed.first() is some(first) {
+    first.position
+  } else {
+    start
+  }
+
+  Splice { position, removed, added: Frozen.of(added) }
+}
+
+// Returns how many characters this removes, unless it skips any before or between its stretches.
+fn Splice.unbroken_count(self) -> Size? {
+  match @removed {
+    [] => 0
+    [only] if only.position == @position => only.count
+    else => none
+  }
+}
+
 // Returns how many of the characters before a position aren't removed.
 fn Splice.count_left_before(self, position: Int) -> Int {
   proved require position >= 0

@@ -55,18 +55,23 @@ test "a splice isn't read unless its stretches are in their one proper form" {
 
 const sample = "aé€😀b"
 
-// The splice that removes the characters whose bits are set, if it has a proper form.
-fn from_bits(position: Size, bits: Int, added: Str) -> Splice? {
+fn stretches_where(is_removed: fn(Int) -> Bool) -> List<Stretch> {
   var removed = List<Stretch>()
   for at in 0..5 {
-    if (bits >> at) % 2 == 0 { continue }
-    if at > 0 and (bits >> (at - 1)) % 2 == 1 {
+    if not is_removed(at) { continue }
+    if at > 0 and is_removed(at - 1) {
       removed[removed.size - 1].count += 1
     } else {
       removed.push(Stretch { position: at, count: 1 })
     }
   }
 
+  removed
+}
+
+// The splice that removes the characters whose bits are set, if it has a proper form.
+fn from_bits(position: Size, bits: Int, added: Str) -> Splice? {
+  removed = stretches_where(at => (bits >> at) % 2 == 1)
   start = removed.first()?.position else position
   if start < position or (start > position and added.is_empty()) { return none }
   Splice { position, removed, added: Frozen.of(added) }
@@ -114,4 +119,42 @@ test "a stretch is split by what's added inside it, and joined again when that's
   split = Splice.of(1, 4, "").after(Splice.of(3, 0, "X"), false)
   expect split.removed == [Stretch { position: 1, count: 2 }, Stretch { position: 4, count: 2 }]
   expect split.after(Splice.of(3, 1, ""), false) == Splice.of(1, 4, "")
+}
+
+// The rule for joining, a character at a time. No character of the sample is ever added.
+fn joined_model(earlier: Splice, position: Size, count: Size, added: Str) -> Splice? {
+  end = earlier.position + earlier.added.char_count()
+  if end < position or end > position + count { return none }
+
+  text = in_turn(earlier, Splice.of(position, count, "")) else panic("both fit")
+  removed = stretches_where(at => not text.char_list().has(sample.char_list()[at]))
+  both =
+    Text.from_chars(earlier.added.char_list().filter(char => text.char_list().has(char))) + added
+  start = if both.is_empty() { removed.first()?.position } else { none }
+  Splice { position: start else min(earlier.position, position), removed, added: Frozen.of(both) }
+}
+
+test "every keystroke after every splice of a short text is joined as the model says" {
+  added = each("", "ÿz")
+  for earlier in all_splices(each("", "x", "🙂xñ")) {
+    size = (earlier.applied_to(sample) else panic("it fits")).0.char_count()
+    for position in 0..=size {
+      for count in 0..=size - position {
+        next = Splice.of(position, count, added)
+        expect earlier.joined(next) == joined_model(earlier, position, count, added)
+        if earlier.joined(next) is some(both) {
+          expect both.applied_to(sample)?.0 == in_turn(earlier, next)
+        }
+      }
+    }
+  }
+}
+
+test "a splice that skips characters is never joined" {
+  earlier = Splice.of(each(0..=5), 0, "")
+  for next in all_splices("x") {
+    if next.removed.size > 1 or next.removed.any(stretch => stretch.position > next.position) {
+      expect earlier.joined(next) is none
+    }
+  }
 }
