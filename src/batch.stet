@@ -15,10 +15,19 @@ pub data Dropped { index: Size, op: Op, reason: Reason }
 // Operations to apply in turn, and those that have been dropped from among them.
 pub type Batch { entries: List<Entry> = [], dropped: List<Dropped> = [] }
 
-// A repair has no origin, so nobody is told if it's dropped. swap.stet explains homes and
+// The origins are the edits that an operation stands for, which are reported if it's dropped. A
+// repair has none, and a joined splice has one for each keystroke. swap.stet explains homes and
 // stopovers.
-data Entry { op: Op, origin: Frozen<Origin>?, home: ChildPath? = none, stops_over: Bool = false }
+data Entry {
+  op: Op,
+  origins: Frozen<List<Origin>> = Frozen.of([]),
+  home: ChildPath? = none,
+  stops_over: Bool = false,
+}
+
 data Origin { index: Size, op: Op }
+
+fn Entry.is_repair(self) -> Bool { @origins.is_empty() }
 
 internal fn Batch.empty() -> Batch { Batch {} }
 
@@ -29,7 +38,7 @@ pub fn Batch.of(ops: [Op]) -> Batch {
   }
 
   claim result.dropped.is_empty()
-  claim every index, op in ops { result.entries[index].comes_from(Origin { index, op }) }
+  claim every index, op in ops { result.entries[index].mentions(Origin { index, op }) == 1 }
   claim result.accounts_for(ops)
 
   var batch = Batch {}
@@ -39,7 +48,7 @@ pub fn Batch.of(ops: [Op]) -> Batch {
 }
 
 internal fn Batch.push(edit self, index: Size, op: Op) {
-  @entries.push(Entry { op, origin: Frozen.of(Origin { index, op }) })
+  @entries.push(Entry { op, origins: Frozen.of([Origin { index, op }]) })
 }
 
 // Returns the operations to apply, in order, including any repairs.
@@ -156,7 +165,7 @@ pub fn transform_batches(edit first: Batch, edit second: Batch) {
       :of_second(later) => if behind.pop() is some(earlier) {
         proof swap_makes_progress(
           earlier.op,
-          earlier.origin is none,
+          earlier.is_repair(),
           earlier.home,
           later.op,
           later.stops_over,
@@ -183,7 +192,7 @@ fn cross(
   claim is_detour(earlier, later, result)
   claim legs(result) == swapped(
     (old earlier).op,
-    (old earlier).origin is none,
+    (old earlier).is_repair(),
     (old earlier).home,
     (old later).op,
     (old later).stops_over,
@@ -196,11 +205,11 @@ fn cross(
         == (old second).mentions(origin) + mentions_in([old later], origin)
   }
 
-  swap = swap_pair(earlier.op, earlier.origin is none, earlier.home, later.op, later.stops_over)
+  swap = swap_pair(earlier.op, earlier.is_repair(), earlier.home, later.op, later.stops_over)
   spec planned = swap
   proof swaps.swap_always_converges(
     earlier.op,
-    earlier.origin is none,
+    earlier.is_repair(),
     earlier.home,
     later.op,
     later.stops_over,
@@ -208,8 +217,8 @@ fn cross(
   back = first.settle(earlier, swap.first, swap.home)
   var forth = second.settle(later, swap.second, none)
   if swap.stopover is some((arrival, pause)) {
-    forth.insert(0, Entry { op: pause, origin: none, stops_over: true })
-    forth.insert(0, Entry { op: arrival, origin: none, stops_over: true })
+    forth.insert(0, Entry { op: pause, stops_over: true })
+    forth.insert(0, Entry { op: arrival, stops_over: true })
   }
 
   // Stating each half of what `detour` needs keeps this proof quick.
@@ -242,9 +251,9 @@ fn Batch.settle(
 
   match take transformed {
     :kept(op) => [Entry { ..entry, op, home }]
-    :repaired(repair, op) => [Entry { op: repair, origin: none }, Entry { ..entry, op, home }]
+    :repaired(repair, op) => [Entry { op: repair }, Entry { ..entry, op, home }]
     :dropped(reason) => {
-      if entry.origin is some(origin) {
+      for origin in entry.origins {
         @dropped.push(Dropped { index: origin.index, op: origin.op, reason })
       }
 
@@ -258,7 +267,7 @@ internal spec fn Batch.op_list(self) -> [Op] { ops_of(@entries) }
 
 // Whether it has nothing that a batch made from its operations wouldn't have.
 internal spec fn Batch.is_as_written(self) -> Bool {
-  every entry in @entries { entry.origin is not none and entry.home is none }
+  every entry in @entries { not entry.is_repair() and entry.home is none }
 }
 
 // What a run of operations becomes after one that has priority.

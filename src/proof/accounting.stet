@@ -3,19 +3,19 @@
 part of batch
 
 spec fn mentions_in(entries: [Entry], origin: Origin) -> Int {
-  entries.count(entry => entry.comes_from(origin))
+  entries.sum(entry => entry.mentions(origin))
 }
 
 spec fn mentions_back(steps: [Crossing], origin: Origin) -> Int {
-  steps.count(step => step is :of_first(entry) and entry.comes_from(origin))
+  steps.sum(step => if step is :of_first(entry) { entry.mentions(origin) } else { 0 })
 }
 
 spec fn mentions_forth(steps: [Crossing], origin: Origin) -> Int {
-  steps.count(step => step is :of_second(entry) and entry.comes_from(origin))
+  steps.sum(step => if step is :of_second(entry) { entry.mentions(origin) } else { 0 })
 }
 
-spec fn Entry.comes_from(self, origin: Origin) -> Bool {
-  @origin is some(own) and own.index == origin.index and own.op == origin.op
+spec fn Entry.mentions(self, origin: Origin) -> Int {
+  @origins.count(own => own.index == origin.index and own.op == origin.op)
 }
 
 // Whether a report has only operations of this run, each once and in order.

@@ -7,7 +7,7 @@ spec type Leg = back(op: Op, is_repair: Bool, home: ChildPath?) | forth(op: Op, 
 
 spec fn leg_of(step: Crossing) -> Leg {
   match step {
-    :of_first(entry) => :back(entry.op, entry.origin is none, entry.home)
+    :of_first(entry) => :back(entry.op, entry.is_repair(), entry.home)
     :of_second(entry) => :forth(entry.op, entry.stops_over)
   }
 }
@@ -15,7 +15,7 @@ spec fn leg_of(step: Crossing) -> Leg {
 spec fn legs(steps: [Crossing]) -> [Leg] { steps.map(step => leg_of(step)) }
 
 spec fn legs_back(entries: [Entry]) -> [Leg] {
-  entries.map(entry => Leg.back(entry.op, entry.origin is none, entry.home))
+  entries.map(entry => Leg.back(entry.op, entry.is_repair(), entry.home))
 }
 
 spec fn legs_forth(ops: [Op]) -> [Leg] {
@@ -113,7 +113,7 @@ spec fn outcome(behind: [Leg], ahead: [Leg]) -> [Op] {
 
 proof fn starting_out(first: [Entry], second: [Entry]) {
   require every at, entry in second { entry.stops_over == is_in_stopover(ops_of(second), at) }
-  claim if every entry in first { entry.origin is not none and entry.home is none } {
+  claim if every entry in first { not entry.is_repair() and entry.home is none } {
     outcome(legs_back(first.reversed()), legs(forward(second)))
       == rebased(ops_of(first), ops_of(second))
   }
