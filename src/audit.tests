@@ -3,11 +3,45 @@
 
 import ./batch { Dropped }
 import ./op { Op }
-import ./traced { Change, Place, Traced }
+import ./traced { Change, Effect, Place, Traced }
 import ./transform { Reason }
 
-// `revision` is the last one that the author had seen.
-pub data Edit { author: Int, revision: Int, op: Op, change: Change, dropped: Reason? = none }
+// `revision` is the last one that the author had seen. `joined` has the later keystrokes that were
+// sent as one splice with this edit.
+pub data Edit {
+  author: Int,
+  revision: Int,
+  op: Op,
+  change: Change,
+  dropped: Reason? = none,
+  joined: List<Change> = [],
+}
+
+// Makes one edit of some keystrokes, which have to be dropped all together or not at all.
+pub fn as_one(burst: [Edit]) -> Edit {
+  expect burst.all(each => each.dropped == burst[0].dropped)
+  Edit { ..burst[0], joined: burst[1..].map(each => each.change) }
+}
+
+fn Edit.changes(self) -> List<Change> { [@change] + @joined }
+
+fn Edit.typed(self) -> List<Char> {
+  @changes().flat_map(change => {
+    if change.effect is :splice(_, _, added) { added.char_list() } else { [] }
+  })
+}
+
+// The letters that its author removed, other than those that this very edit typed.
+fn Edit.picked(self) -> List<Char> {
+  @changes().flat_map(change => change.removed_letters()).filter(letter => not @typed().has(letter))
+}
+
+// Keystrokes together add what they typed, without what they went on to remove.
+fn Edit.effect(self) -> Effect {
+  :splice(id, content, _) = @change.effect else return @change.effect
+  removed = @changes().flat_map(change => change.removed_letters())
+  :splice(id, content, Text.from_chars(@typed().filter(letter => not removed.has(letter))))
+}
 
 // Notes a drop, which has to name the edit as it was written, and only once.
 pub fn mark_dropped(edit edits: List<Edit>, dropped: [Dropped]) {
@@ -44,13 +78,13 @@ pub fn Audit.check(edit self, edits: [Edit], ops: [Op]) {
   var made = List<Edit>()
   for at, change in changes {
     if kept.first() is some(next) and merge.carries_out(change, next) {
-      if change.effect is :splice(_, _, _) { check_typing(change, next.change) }
+      if change.effect is :splice(_, _, _) { check_typing(change, next) }
       kept.remove(0)
     } else {
       merge.check_repair(change)
     }
 
-    made.push(Edit { ..first, op: ops[at], change, dropped: none })
+    made.push(Edit { ..first, op: ops[at], change, dropped: none, joined: [] })
   }
 
   // Each edit that wasn't dropped is made, in turn, on the value and in the place that it named.
@@ -59,7 +93,7 @@ pub fn Audit.check(edit self, edits: [Edit], ops: [Op]) {
   for each in edits {
     rivals = @since(each.revision).filter(other => other.author != each.author)
     if each.dropped is some(reason) {
-      expect merge.is_true(reason, each.change, rivals)
+      expect merge.is_true(reason, each, rivals)
     } else if each.change.effect is :set(id, _) {
       expect not rivals.any(
         other => other.dropped is none and other.change.effect is :set(same, _) and same == id
@@ -83,7 +117,7 @@ fn Merge.moves_of(self, id: Int) -> List<Edit> {
 // Whether a change does what an edit's author did. In a list it may only land past a neighbor that
 // someone else moved, or whose move was dropped.
 fn Merge.carries_out(self, change: Change, meant: Edit) -> Bool {
-  change.effect == meant.change.effect and crossed(change, meant.change.after).all(id => {
+  change.effect == meant.effect() and crossed(change, meant.change.after).all(id => {
     @moves_of(id).any(each => each.dropped is not none or not @edits.has(each))
   })
 }
@@ -100,15 +134,22 @@ fn crossed(change: Change, seen: Traced) -> List<Int> {
 
 // Rules 11 and 12. A splice removes just those of the picked letters that are still there, and
 // leaves the letters that its author saw in the order that they saw.
-fn check_typing(change: Change, meant: Change) {
+fn check_typing(change: Change, meant: Edit) {
   present = change.before.all_letters()
-  expect change.removed_letters() == meant.removed_letters().filter(letter => present.has(letter))
+  removed = change.removed_letters()
+  picked = meant.picked()
+  expect removed == present.filter(letter => picked.has(letter))
 
   id = change.effect.id()
   now = change.after.find(id)?.letters else panic("it was just spliced")
-  seen = meant.after.find(id)?.letters else panic("it was just spliced")
-  expect now.filter(letter => seen.has(letter)) == seen.filter(letter => now.has(letter))
   expect Set.of(now).size == now.size
+  for keystroke in meant.changes() {
+    own = keystroke.removed_letters()
+    expect removed.filter(letter => own.has(letter)) == own.filter(letter => present.has(letter))
+
+    seen = keystroke.after.find(id)?.letters else panic("it was just spliced")
+    expect now.filter(letter => seen.has(letter)) == seen.filter(letter => now.has(letter))
+  }
 }
 
 // An operation that nobody wrote may only be a repair. That takes back a move which couldn't stand,
@@ -144,18 +185,19 @@ fn Merge.has_failed(self, each: Edit) -> Bool {
 }
 
 // `rivals` are the edits of others that its author hadn't seen.
-fn Merge.is_true(self, reason: Reason, change: Change, rivals: [Edit]) -> Bool {
+fn Merge.is_true(self, reason: Reason, dropped: Edit, rivals: [Edit]) -> Bool {
+  change = dropped.change
   id = change.effect.id()
   failed = @recent.filter(each => each.change != change and @has_failed(each))
-  match (reason, change.effect) {
+  match (reason, dropped.effect()) {
     (:target_gone, :increment(_, content, _) | :splice(_, content, _)) =>
       not @after.has_content(id, content)
     (:target_gone, :delete(_) | :move(_, _) | :set(_, _)) => not @after.has(id)
     (:destination_gone, _) => @is_gone(change.to())
     (:already_done, :delete(_)) => not @after.has(id)
     (:already_done, :splice(_, _, added)) => added.is_empty()
-      and not change.removed_letters().is_empty()
-      and not change.removed_letters().any(letter => @after.all_letters().has(letter))
+      and not dropped.picked().is_empty()
+      and not dropped.picked().any(letter => @after.all_letters().has(letter))
     (:already_done, :move(_, to)) => rivals.any(each => each.change.effect == change.effect)
       or failed.any(each => each.change.effect.id() == id and each.change.from() == to)
     (:outranked, :set(_, _)) =>

@@ -47,8 +47,18 @@ pub fn Batch.of(ops: [Op]) -> Batch {
   batch
 }
 
-internal fn Batch.push(edit self, index: Size, op: Op) {
+fn Batch.push(edit self, index: Size, op: Op) {
   @entries.push(Entry { op, origins: Frozen.of([Origin { index, op }]) })
+}
+
+// Like `push`, but joins a splice to the last operation if it carries on from that.
+internal fn Batch.push_or_join(edit self, index: Size, op: Op) {
+  if edit @entries.last() is some(latest) and latest.op.joined(op) is some(both) {
+    latest.op = both
+    latest.origins.edit_value(origins => origins.push(Origin { index, op }))
+  } else {
+    @push(index, op)
+  }
 }
 
 // Returns the operations to apply, in order, including any repairs.

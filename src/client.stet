@@ -53,7 +53,8 @@ pub fn Client.new(id: Str, take snapshot: Snapshot) -> Client {
   Client { id, document: snapshot.document, revision: snapshot.revision }
 }
 
-// Makes an edit, and keeps it for the next submission. If it fails, nothing changes.
+// Makes an edit, and keeps it for the next submission. If it's a splice that carries on from the
+// last operation that's waiting, the two are joined. If this fails, nothing changes.
 pub fn Client.apply(edit self, op: Op) fails ApplyError {
   claim (fails :too_deep) == is_too_deep(view(old @document), op)
   claim (fails :too_deep)
@@ -65,7 +66,7 @@ pub fn Client.apply(edit self, op: Op) fails ApplyError {
   }
 
   _ = apply_within_limit(edit @document, op)
-  @waiting.push(@edits_made, op)
+  @waiting.push_or_join(@edits_made, op)
   @edits_made += 1
 }
 

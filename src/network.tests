@@ -1,9 +1,10 @@
 // Three people edit through a server that restarts and trims its history, on a network that loses,
 // repeats and reorders messages.
 
-import ./audit { Audit, Edit, mark_dropped }
+import ./audit { Audit, Edit, as_one, mark_dropped }
 import ./client { Client }
 import ./messages { Commit, Snapshot, Submission }
+import ./op { Op }
 import ./random_edits { Editor, ids, letters }
 import ./server { Server }
 import ./traced { Effect, Traced }
@@ -14,6 +15,9 @@ data Session {
   traced: Traced,
   edits: List<Edit> = [],
   cuts: List<Int> = [0],
+
+  // For each edit, the position of the first one that it was joined to, or else its own.
+  bursts: List<Int> = [],
 
   // The server's document at the client's revision, and the ids in the edits that it has
   // overridden.
@@ -58,9 +62,48 @@ fn World.join(edit self) {
 fn World.make_edit(edit self, who: Int) {
   edit session = @sessions[who]
   op = @editor.op(session.client.document)
+  before = waiting_ops(session.client)
   session.client.apply(op)
+  after = waiting_ops(session.client)
+
+  if before.last() is some(latest) and carries_on(latest, op) {
+    expect after.size == before.size and after[..after.size - 1] == before[..before.size - 1]
+    last = session.edits.find_last_where(each => each.dropped is none) else panic("it's waiting")
+    session.bursts.push(session.bursts[last])
+  } else {
+    expect after == before + [op]
+    session.bursts.push(session.edits.size)
+  }
+
   change = session.traced.apply(op)
   session.edits.push(Edit { author: who, revision: session.client.revision, op, change })
+}
+
+// What a client would submit next, if what it has sent were confirmed now.
+fn waiting_ops(take client: Client) -> List<Op> {
+  if client.unconfirmed_submission() is some(sent) {
+    _ = client.receive(Commit {
+      revision: sent.base + 1,
+      client: sent.client,
+      sequence: sent.sequence,
+      ops: sent.ops,
+    })
+  }
+
+  client.next_submission()?.ops else []
+}
+
+// The rule for joining, given that an Editor's splices never skip characters.
+fn carries_on(latest: Op, op: Op) -> Bool {
+  (:splice(at, earlier), :splice(same, new)) = (latest, op) else return false
+  end = earlier.position + earlier.added.char_count()
+  same == at and new.position <= end <= new.position + new.removed.sum(stretch => stretch.count)
+}
+
+// Returns some of the edits, with each burst of keystrokes as one.
+fn Session.as_submitted(self, from: Int, to: Int) -> List<Edit> {
+  bursts = List.filled_by(to - from, n => from + n).group_by(at => @bursts[at])
+  bursts.map((_, burst) => as_one(burst.map(at => @edits[at])))
 }
 
 fn Session.next_submission(edit self) -> Submission? {
@@ -204,13 +247,13 @@ fn World.audit(self) -> Traced {
   var audit = Audit { document: Traced.of(@start.document) }
   for commit in @log {
     session = @sessions[commit.client.to_int() else panic("an id is a number")]
-    edits = session.edits[session.cuts[commit.sequence]..session.cuts[commit.sequence + 1]]
+    edits = session.as_submitted(session.cuts[commit.sequence], session.cuts[commit.sequence + 1])
     audit.check(edits, commit.ops)
   }
 
   // What was never submitted had all been dropped.
   for session in @sessions {
-    unsent = session.edits[session.cuts[session.cuts.size - 1]..]
+    unsent = session.as_submitted(session.cuts[session.cuts.size - 1], session.edits.size)
     expect unsent.all(each => each.dropped is not none)
     if not unsent.is_empty() { audit.check(unsent, []) }
   }

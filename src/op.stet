@@ -77,6 +77,13 @@ internal fn Op.path_after(self, path: [Step]) -> Path? {
   }
 }
 
+// Returns one operation that does what this one and then the next do, if both are splices of one
+// text and the next carries on from this one.
+internal fn Op.joined(self, next: Op) -> Op? {
+  (:splice(at, earlier), :splice(same, later)) = (self, next) else return none
+  if same == at { :splice(at, Frozen.of(try earlier.joined(later))) } else { none }
+}
+
 // Whether some document could have the operation's paths and positions.
 internal fn Op.is_possible(self) -> Bool {
   match self {

@@ -7,9 +7,11 @@ import ../src/notation { delete, move, parse, path_of, set, splice }
 import ./reports { race, submit_all }
 
 // A splice of a document that's just a text.
-fn typed(position: Size, count: Size, added: Str) -> Op { splice("", position, count, added) }
+pub fn typed(position: Size, count: Size, added: Str) -> Op { splice("", position, count, added) }
 
-fn removed(text: Str, position: Size) -> Erased { Erased { at: [], value: :text(text), position } }
+pub fn removed(text: Str, position: Size) -> Erased {
+  Erased { at: [], value: :text(text), position }
+}
 
 fn ending(start: Str, anns: [Op], bos: [Op]) -> Text {
   race(start, anns, bos).server.document.to_json()
@@ -45,7 +47,13 @@ test "what's typed offline isn't interleaved with three commits of a letter each
     _ = ann.receive(server.submit(submit_all(edit ann, [typed(at, 0, letter)])).commit)
   }
 
-  bos = submit_all(edit bo, [typed(0, 0, "x"), typed(1, 0, "y"), typed(2, 0, "z")])
+  // A client joins these, but an older one sends them as they were made.
+  keystrokes = [typed(0, 0, "x"), typed(1, 0, "y"), typed(2, 0, "z")]
+  bos = submit_all(edit bo, keystrokes)
+  var unjoined = copy server
+  _ = unjoined.submit(Submission { ..bos, ops: keystrokes })
+  expect unjoined.document == :text("abcxyz")
+
   _ = ann.receive(server.submit(bos).commit)
   for commit in server.commits_after(0) { _ = bo.receive(commit) }
   expect [server.document, ann.document, bo.document].all(copied => copied == :text("abcxyz"))
@@ -152,7 +160,14 @@ test "a refused submission puts back every stretch of a rewritten splice" {
 }
 
 test "splices are compared as they are when they meet" {
-  expect ending(`"ab"`, [typed(0, 1, ""), typed(0, 1, "x")], [typed(0, 2, "x")]) == `"x"`
+  anns = [typed(0, 1, ""), typed(0, 1, "x")]
+  expect ending(`"ab"`, anns, [typed(0, 2, "x")]) == `"x"`
+
+  // Her client joins those two, so this sends them apart.
+  var apart = Server.new(:text("ab"))
+  _ = apart.submit(Submission { client: "ann", sequence: 0, base: 0, ops: anns })
+  _ = apart.submit(Submission { client: "bo", sequence: 0, base: 0, ops: [typed(0, 2, "x")] })
+  expect apart.document == :text("x")
 
   var server = Server.new(:text("teh"))
   for (client, added) in [("cy", ""), ("ann", "the"), ("bo", "the")] {
