@@ -4,7 +4,7 @@
 import ./audit { Audit, Edit, as_one, mark_dropped }
 import ./client { Client }
 import ./messages { Commit, Snapshot, Submission }
-import ./op { Op }
+import ./op { Cursor, Op }
 import ./random_edits { Editor, ids, letters }
 import ./server { Server }
 import ./traced { Effect, Traced }
@@ -19,6 +19,9 @@ data Session {
   // For each edit, the position of the first one that it was joined to, or else its own.
   bursts: List<Int> = [],
 
+  // Where its last splice ended, if that text is still there.
+  cursor: Cursor? = none,
+
   // The server's document at the client's revision, and the ids in the edits that it has
   // overridden.
   confirmed: Traced,
@@ -28,6 +31,7 @@ data Session {
 // Messages wait here, and may be delivered in any order, more than once, or never.
 data World {
   editor: Editor,
+  types_in_bursts: Bool,
   server: Server,
   sessions: List<Session> = [],
   in_use: List<Int> = [],
@@ -43,10 +47,17 @@ data World {
   log: List<Commit> = [],
 }
 
-fn World.new(seed: u64, can_type: Bool) -> World {
+fn World.new(seed: u64, can_type: Bool, types_in_bursts: Bool) -> World {
   var editor = Editor.new(seed, can_erase: seed % 4 != 0, can_type: can_type)
   server = Server.new(editor.document())
-  var world = World { editor, server, start: server.snapshot(), saved: server.snapshot() }
+  var world = World {
+    editor,
+    types_in_bursts,
+    server,
+    start: server.snapshot(),
+    saved: server.snapshot(),
+  }
+
   for _ in 0..3 { world.join() }
   world
 }
@@ -61,7 +72,12 @@ fn World.join(edit self) {
 
 fn World.make_edit(edit self, who: Int) {
   edit session = @sessions[who]
-  op = @editor.op(session.client.document)
+  op = if @types_in_bursts and session.cursor is some(cursor) and @editor.below(4) > 0 {
+    @editor.keystroke(session.client.document, cursor)
+  } else {
+    @editor.op(session.client.document)
+  }
+
   before = waiting_ops(session.client)
   session.client.apply(op)
   after = waiting_ops(session.client)
@@ -75,8 +91,17 @@ fn World.make_edit(edit self, who: Int) {
     session.bursts.push(session.edits.size)
   }
 
+  session.move_cursor(op)
+  if op is :splice(at, splice) {
+    session.cursor = Cursor { at, position: splice.position + splice.added.char_count() }
+  }
+
   change = session.traced.apply(op)
   session.edits.push(Edit { author: who, revision: session.client.revision, op, change })
+}
+
+fn Session.move_cursor(edit self, op: Op) {
+  if @cursor is some(cursor) { @cursor = op.follow_cursor(cursor) }
 }
 
 // What a client would submit next, if what it has sent were confirmed now.
@@ -142,7 +167,11 @@ fn Session.receive(edit self, commit: Commit) {
   was_settled = @client.is_settled()
   update = @client.receive(commit) catch :missed_commits { return }
   var applied = List<Effect>()
-  for op in update.applied { applied.push(@traced.apply(op).effect) }
+  for op in update.applied {
+    applied.push(@traced.apply(op).effect)
+    @move_cursor(op)
+  }
+
   mark_dropped(edit @edits, update.dropped)
 
   is_own = @edits.first()?.author == commit.client.to_int()
@@ -261,8 +290,8 @@ fn World.audit(self) -> Traced {
   audit.document
 }
 
-fn check_session(seed: u64, can_type: Bool) {
-  var world = World.new(seed, can_type)
+fn check_session(seed: u64, can_type: Bool, types_in_bursts: Bool = false) {
+  var world = World.new(seed, can_type, types_in_bursts)
   for _ in 0..200 { world.take_a_step() }
   world.settle()
 
@@ -283,4 +312,9 @@ test "three people on a bad network agree in the end, and each edit counts once"
 test "so do three people who also type" (seed: u64) {
   set_time_limit(120s)
   check_session(seed, can_type: true)
+}
+
+test "so do three people whose keystrokes are mostly joined" (seed: u64) {
+  set_time_limit(120s)
+  check_session(seed, can_type: true, types_in_bursts: true)
 }

@@ -5,7 +5,7 @@
 
 import random
 import ./notation { after, parse }
-import ./op { Op }
+import ./op { Cursor, Op }
 import ./path { Path, Step }
 import ./splice { Splice }
 import ./value { Value }
@@ -94,6 +94,15 @@ fn Editor.splice(edit self, document: Value) -> Op? {
   position = @below(text.char_count() + 1)
   count = if @below(2) == 0 { 0 } else { @below(text.char_count() - position + 1) }
   :splice(at, Frozen.of(Splice.of(position, count, @letters(@below(4)))))
+}
+
+// Returns a splice that reaches a cursor, as typing, a backspace or a forward delete does.
+pub fn Editor.keystroke(edit self, document: Value, cursor: Cursor) -> Op {
+  some(:text(text)) = document.get(cursor.at) else panic("a cursor is in a text")
+  behind = if @below(3) == 0 { @below(min(cursor.position, 3) + 1) } else { 0 }
+  ahead = if @below(3) == 0 { @below(min(text.char_count() - cursor.position, 3) + 1) } else { 0 }
+  added = @letters(@below(3))
+  :splice(cursor.at, Frozen.of(Splice.of(cursor.position - behind, behind + ahead, added)))
 }
 
 pub fn Editor.ops(edit self, document: Value, count: Int) -> List<Op> {
