@@ -4,6 +4,7 @@
 import treeot { Client, Fields, Op, Path, Server, Step, Value }
 
 data Diverged {}
+data TooSlow {}
 
 fn numbers(count: Size) -> Value { :list(List.filled_by(count, n => Value.from_int(n))) }
 
@@ -65,6 +66,27 @@ fn undo_typing(letter: Str) {
   Console.print("10,000 keystrokes of {letter} refused: {Clock.monotonic() - undone}")
 }
 
+fn burst(count: Size, from: Size, letter: Str) -> List<Op> {
+  List.filled_by(count, n => treeot.splice([], from + n, 0, letter))
+}
+
+// Unjoined, these keystrokes would hold the server for about a minute.
+fn submit_two_bursts() {
+  start = "a".repeat(1000)
+  var server = Server.new(:text(start))
+  var ann = Client.new("ann", server.snapshot()), bo = Client.new("bo", server.snapshot())
+  for op in burst(10_000, 0, "x") { ann.apply(op) }
+  for op in burst(10_000, 1000, "y") { bo.apply(op) }
+
+  started = Clock.monotonic()
+  _ = server.submit(ann.next_submission() else fail Diverged {})
+  _ = server.submit(bo.next_submission() else fail Diverged {})
+  elapsed = Clock.monotonic() - started
+  Console.print("the server's part in two bursts of 10,000: {elapsed}")
+  if server.document != :text("x".repeat(10_000) + start + "y".repeat(10_000)) { fail Diverged {} }
+  if elapsed >= 1s { fail TooSlow {} }
+}
+
 fn main() {
   merge("1,000 moves against 1,000", numbers(10_000), shuffles(1000, 7), shuffles(1000, 11))
   merge("one move against 100,000", numbers(10_000), shuffles(100_000, 7), shuffles(1, 11))
@@ -105,4 +127,7 @@ fn main() {
   merge("a million pasted letters against 100 keystrokes", essay, typing[..100], [
     treeot.splice([], 5000, 0, "é".repeat(1_000_000)),
   ])
+
+  submit_two_bursts()
+  merge("a burst of 10,000 against 1,000 keystrokes", essay, typing, burst(10_000, 5000, "😀"))
 }
