@@ -4,6 +4,7 @@ part proof/accounting, proof/ending, proof/routes
 
 import ./op { Op }
 import ./path { ChildPath }
+import ./proof/joining { has_taken }
 import ./swap as swaps { Swap, is_stopover, swap_pair }
 import ./transform { Reason, Transformed }
 
@@ -53,6 +54,14 @@ fn Batch.push(edit self, index: Size, op: Op) {
 
 // Like `push`, but joins a splice to the last operation if it carries on from that.
 internal fn Batch.push_or_join(edit self, index: Size, op: Op) {
+  claim has_taken((old self).op_list(), op, @op_list())
+
+  // Joined or not, the edit is there to be reported, and so is each earlier one.
+  claim every origin: Origin {
+    @mentions(origin)
+      == (old self).mentions(origin) + if origin.index == index and origin.op == op { 1 } else { 0 }
+  }
+
   if edit @entries.last() is some(latest) and latest.op.joined(op) is some(both) {
     latest.op = both
     latest.origins.edit_value(origins => origins.push(Origin { index, op }))
@@ -238,6 +247,11 @@ fn cross(
 
   prove every before: Node {
     applied_entries(before, forth) == planned.second_applied(before)
+  }
+
+  prove every origin: Origin {
+    second.mentions(origin) + mentions_in(forth, origin)
+      == (old second).mentions(origin) + mentions_in([old later], origin)
   }
 
   proof detour(old earlier, old later, planned, back, forth)

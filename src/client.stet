@@ -4,6 +4,7 @@
 import ./batch { Batch, Dropped, are_overridden_in, rebased, transform_batches }
 import ./messages { Commit, Snapshot, Submission }
 import ./op { ApplyError, Op, apply_all, apply_within_limit, are_possible }
+import ./proof/joining { has_taken }
 import ./proof/meaning { applied, applied_all }
 import ./proof/nesting { is_too_deep }
 import ./proof/node { Node }
@@ -61,8 +62,14 @@ pub fn Client.apply(edit self, op: Op) fails ApplyError {
     or applied(view(old @document), op) == if succeeds { some(view(@document)) } else { none }
   claim if fails { self == old self }
   claim @revision == old @revision and @in_flight() == (old self).in_flight()
+  claim if succeeds { has_taken((old @waiting).op_list(), op, @waiting.op_list()) }
   claim every base: Node {
     if (old self).is_based_on(base) { @is_based_on(base) }
+  } by {
+    if succeeds {
+      spec with_sent = applied_all(base, if @sent is some(sent) { sent.op_list() } else { [] })
+      joining.same_run(with_sent, (old @waiting).op_list(), op, @waiting.op_list())
+    }
   }
 
   _ = apply_within_limit(edit @document, op)

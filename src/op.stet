@@ -4,6 +4,7 @@ import json { Json }
 import ./path {
   ChildPath, Path, Step, after_insert, after_remove, is_below, is_possible, is_within, max_index,
 }
+import ./proof/joining { can_join, is_joined_op }
 import ./proof/letters
 import ./proof/meaning
 import ./proof/nesting { goes_too_deep }
@@ -80,6 +81,9 @@ internal fn Op.path_after(self, path: [Step]) -> Path? {
 // Returns one operation that does what this one and then the next do, if both are splices of one
 // text and the next carries on from this one.
 internal fn Op.joined(self, next: Op) -> Op? {
+  claim (result is not none) == can_join(self, next)
+  claim if result is some(both) { is_joined_op(self, next, both) }
+
   (:splice(at, earlier), :splice(same, later)) = (self, next) else return none
   if same == at { :splice(at, Frozen.of(try earlier.joined(later))) } else { none }
 }

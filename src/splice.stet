@@ -2,6 +2,7 @@
 
 import json { Json }
 import ./path { max_index }
+import ./proof/joining { carries_on, count_of, is_joined, removes_both, skips }
 import ./proof/letters {
   are_apart, are_contents, covers, fits, reach, survivors, with_splice, without_splice,
 }
@@ -164,6 +165,16 @@ internal fn Splice.position_after(self, position: Size, is_ahead: Bool) -> Size 
 
 // Returns one splice that does what this one and then the next do, if the next carries on from it.
 internal fn Splice.joined(self, next: Splice) -> Splice? {
+  claim (result is not none) == carries_on(self, next)
+  claim if result is some(both) { is_joined(self, next, both) }
+  claim never panics except [as_size]
+
+  proof {
+    letters.in_order(self)
+    utf8_chars_size(@added)
+    merging.beside_start(self, @position)
+  }
+
   count = try next.unbroken_count()
   end = @position + @added.char_count()
   if not (next.position <= end <= next.position + count) { return none }
@@ -173,6 +184,11 @@ internal fn Splice.joined(self, next: Splice) -> Splice? {
   start = min(@position, next.position)
   var reached = @position + (next.position + count - end), absorbed = 0
   while @removed.get(absorbed) is some(stretch) and stretch.position <= reached {
+    invariant 0 <= absorbed <= @removed.size and reached >= reach(self, absorbed)
+    invariant left_before(@removed, reach(self, absorbed)) + reached - reach(self, absorbed)
+      == @position + (next.position + count - end)
+
+    proof joining.past_stretch(self, absorbed)
     reached += stretch.count
     absorbed += 1
   }
@@ -180,6 +196,17 @@ internal fn Splice.joined(self, next: Splice) -> Splice? {
   var removed = List<Stretch>()
   add_stretch(edit removed, start, reached)
   removed.extend(@removed[absorbed..])
+  proof {
+    merging.never_goes_back(@removed, reach(self, absorbed), reached)
+    prove left_before(@removed, reached) == @position + (next.position + count - end)
+    prove every at: Int {
+      covers(removed, at) == (covers(@removed, at) or start <= at < reached)
+    }
+
+    prove removes_both(self, next, removed) by {
+      joining.removing_both(self, next, reached, removed)
+    }
+  }
 
   (left, _) = cut_chars(@added, next.position - start) else panic("the next starts by its end")
   added = left + next.added.value
@@ -194,6 +221,13 @@ internal fn Splice.joined(self, next: Splice) -> Splice? {
 
 // Returns how many characters this removes, unless it skips any before or between its stretches.
 fn Splice.unbroken_count(self) -> Size? {
+  claim if result is some(count) {
+    not skips(self) and count == count_of(self)
+  } else {
+    skips(self)
+  }
+
+  proof joining.in_one_piece(self)
   match @removed {
     [] => 0
     [only] if only.position == @position => only.count

@@ -121,7 +121,7 @@ proof fn counting_survivors(chars: [Int], removed: [Stretch], from: Int, to: Int
 }
 
 // Where a splice leaves what it adds.
-proof fn shape_after(chars: [Int], splice: Splice) {
+pub proof fn shape_after(chars: [Int], splice: Splice) {
   require fits(splice, chars.size)
 
   spec changed = with_splice(chars, splice)
@@ -134,7 +134,7 @@ proof fn shape_after(chars: [Int], splice: Splice) {
 }
 
 // Where a splice leaves a character that it doesn't remove.
-proof fn character_after(chars: [Int], splice: Splice, at: Int) {
+pub proof fn character_after(chars: [Int], splice: Splice, at: Int) {
   require fits(splice, chars.size), 0 <= at < chars.size, not covers(splice.removed, at)
   claim with_splice(chars, splice).get(shifted(at, splice, false)) == chars[at]
 
