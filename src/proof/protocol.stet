@@ -3,9 +3,10 @@
 
 import ../client { Client, InFlight }
 import ../messages { Commit, Snapshot, Submission }
-import ../op { apply_all }
+import ../op { Op, apply_all }
 import ../server as servers { Server, are_numbered_after, rebased_past, replayed }
 import ../value { Value }
+import ./meaning { applied_all }
 import ./view { view }
 
 // The client has a document that the server had, and then its own edits. It has sent some of them,
@@ -82,6 +83,28 @@ fn fits(document: Value, submission: Submission) -> Bool {
 fn answer(take server: Server, submission: Submission) -> (Commit, Bool)? {
   receipt = server.submit(submission) catch _ { return none }
   (receipt.commit, receipt.is_repeat)
+}
+
+// However a client joins its edits, what it submits does just what they do one by one.
+pub fn joining_changes_nothing(document: Value, edits: [Op]) -> Bool {
+  claim result
+
+  var client = Client.new("", Snapshot { revision: 0, document })
+  for done, op in edits {
+    invariant client.is_based_on(view(document)) and client.in_flight() is none
+    invariant applied_all(view(document), edits[..done]) == some(view(client.document))
+
+    client.apply(op) catch _ { return true }
+  }
+
+  var one_by_one = copy document, joined = copy document
+  _ = apply_all(edit one_by_one, edits) catch _ { return false }
+  if client.next_submission() is some(submission) {
+    _ = apply_all(edit joined, submission.ops) catch _ { return false }
+  }
+
+  proof view.view_loses_nothing(joined, one_by_one)
+  joined == one_by_one
 }
 
 // What can happen to a server. It saves each new commit, and sometimes a snapshot.

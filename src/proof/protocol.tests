@@ -1,6 +1,6 @@
 // Runs the laws, to show that real servers and clients meet their conditions.
 
-import ../notation { delete, insert, move, parse }
+import ../notation { delete, insert, move, parse, splice }
 
 test "a client that's two commits behind has its submission confirmed" {
   start = parse("[[1],[2]]")
@@ -25,4 +25,9 @@ test "a submission isn't committed again after a restart, or once it's forgotten
     :submit(sent),
   ]
   expect a_submission_counts_once(Server.new(parse("[]")), sent, events)
+}
+
+test "keystrokes that are joined do what they did one by one" {
+  edits = [splice("", 2, 0, "xy"), splice("", 3, 2, ""), splice("", 1, 2, "Z")]
+  expect joining_changes_nothing(:text("abcd"), edits)
 }
