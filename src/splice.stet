@@ -2,7 +2,7 @@
 
 import json { Json }
 import ./path { max_index }
-import ./proof/joining { carries_on, count_of, is_joined, removes_both, skips }
+import ./proof/joining { carries_on, count_of, is_joined, skips }
 import ./proof/letters {
   are_apart, are_contents, covers, fits, reach, survivors, with_splice, without_splice,
 }
@@ -169,12 +169,7 @@ internal fn Splice.joined(self, next: Splice) -> Splice? {
   claim if result is some(both) { is_joined(self, next, both) }
   claim never panics except [as_size]
 
-  proof {
-    letters.in_order(self)
-    utf8_chars_size(@added)
-    merging.beside_start(self, @position)
-  }
-
+  proof letters.in_order(self)
   count = try next.unbroken_count()
   end = @position + @added.char_count()
   if not (next.position <= end <= next.position + count) { return none }
@@ -184,7 +179,6 @@ internal fn Splice.joined(self, next: Splice) -> Splice? {
   start = min(@position, next.position)
   var reached = @position + (next.position + count - end), absorbed = 0
   while @removed.get(absorbed) is some(stretch) and stretch.position <= reached {
-    invariant 0 <= absorbed <= @removed.size and reached >= reach(self, absorbed)
     invariant left_before(@removed, reach(self, absorbed)) + reached - reach(self, absorbed)
       == @position + (next.position + count - end)
 
@@ -198,14 +192,7 @@ internal fn Splice.joined(self, next: Splice) -> Splice? {
   removed.extend(@removed[absorbed..])
   proof {
     merging.never_goes_back(@removed, reach(self, absorbed), reached)
-    prove left_before(@removed, reached) == @position + (next.position + count - end)
-    prove every at: Int {
-      covers(removed, at) == (covers(@removed, at) or start <= at < reached)
-    }
-
-    prove removes_both(self, next, removed) by {
-      joining.removing_both(self, next, reached, removed)
-    }
+    joining.removing_both(self, next, reached, removed)
   }
 
   (left, _) = cut_chars(@added, next.position - start) else panic("the next starts by its end")
@@ -227,7 +214,6 @@ fn Splice.unbroken_count(self) -> Size? {
     skips(self)
   }
 
-  proof joining.in_one_piece(self)
   match @removed {
     [] => 0
     [only] if only.position == @position => only.count

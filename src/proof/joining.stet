@@ -71,19 +71,6 @@ pub spec fn has_taken(before: [Op], op: Op, after: [Op]) -> Bool {
   }
 }
 
-pub proof fn in_one_piece(splice: Splice) {
-  claim skips(splice)
-    == not (splice.removed.size == 0
-      or (splice.removed.size == 1 and splice.removed[0].position == splice.position))
-  claim if not skips(splice) {
-    every at: Int {
-      covers(splice.removed, at) == (splice.position <= at < splice.position + count_of(splice))
-    }
-  }
-
-  letters.in_order(splice)
-}
-
 // From the end of one stretch to the end of the next, just the gap is left.
 pub proof fn past_stretch(splice: Splice, done: Int) {
   require 0 <= done < splice.removed.size
@@ -96,7 +83,6 @@ pub proof fn past_stretch(splice: Splice, done: Int) {
 
   letters.in_order(splice)
   merging.never_goes_back(splice.removed, from, start)
-  merging.never_goes_back(splice.removed, start, reach(splice, done + 1))
 }
 
 // The next splice removes all that survives from its position up to `reached`, in the older text.
@@ -109,13 +95,7 @@ proof fn reaching(earlier: Splice, next: Splice, reached: Int, at: Int) {
   claim covers(next.removed, shifted(at, earlier, false))
     == (min(earlier.position, next.position) <= at < reached)
 
-  in_one_piece(next)
   merging.beside_start(earlier, at)
-  if at < reached {
-    merging.never_goes_back(earlier.removed, at + 1, reached)
-  } else {
-    merging.never_goes_back(earlier.removed, reached, at)
-  }
 }
 
 pub proof fn removing_both(earlier: Splice, next: Splice, reached: Int, removed: [Stretch]) {
@@ -163,7 +143,6 @@ proof fn same_survivors(chars: [Int], earlier: Splice, next: Splice, removed: [S
   merging.beside_start(earlier, to)
   if earlier.position < to {
     same_survivors(chars, earlier, next, removed, to - 1)
-    merging.beside_start(earlier, to - 1)
     if not covers(earlier.removed, to - 1) {
       merging.character_after(chars, earlier, to - 1)
       however_far(earlier, next, removed, to - 1)
@@ -185,11 +164,9 @@ proof fn joined_fits(chars: [Int], earlier: Splice, next: Splice, both: Splice) 
   claim fits(both, chars.size)
 
   merging.shape_after(chars, earlier)
-  letters.in_order(both)
   prove every stretch in both.removed { stretch.position + stretch.count <= chars.size } by {
     spec last = stretch.position + stretch.count - 1
     prove covers(both.removed, last)
-    if last >= chars.size { merging.never_goes_back(earlier.removed, chars.size, last) }
   }
 }
 
@@ -205,7 +182,6 @@ proof fn same_text(chars: [Int], earlier: Splice, next: Splice, both: Splice) {
   spec rest = survivors(chars, both.removed, earlier.position, chars.size)
   joined_fits(chars, earlier, next, both)
   merging.shape_after(chars, earlier)
-  in_one_piece(next)
   letters.in_order(earlier)
   prove every at in 0..earlier.position { covers(both.removed, at) == (at >= start) } by {
     merging.beside_start(earlier, at)
@@ -216,9 +192,9 @@ proof fn same_text(chars: [Int], earlier: Splice, next: Splice, both: Splice) {
   letters.survivors_in_stages(chars, both.removed, 0, start, chars.size)
   letters.survivors_in_stages(chars, both.removed, start, earlier.position, chars.size)
   letters.all_survive(chars, both.removed, 0, start)
-  none_survive(chars, both.removed, start, earlier.position)
   prove with_splice(chars, both) == chars[..start] + utf8_chars(both.added) + rest
 
+  // The two in turn leave the same ending, after what they've left of the earlier one's text.
   same_survivors(chars, earlier, next, both.removed, chars.size)
   letters.survivors_in_stages(changed, next.removed, next.position, end_of(earlier), changed.size)
   letters.all_survive(changed, next.removed, 0, next.position)
@@ -226,8 +202,6 @@ proof fn same_text(chars: [Int], earlier: Splice, next: Splice, both: Splice) {
   prove with_splice(changed, next) == changed[..next.position] + utf8_chars(next.added) + rest
 
   letters.all_survive(chars, earlier.removed, 0, earlier.position)
-  prove changed[..next.position]
-    == chars[..start] + utf8_chars(earlier.added)[..next.position - start]
 }
 
 proof fn same_document(before: Node?, earlier: Op, next: Op, both: Op) {
@@ -239,11 +213,7 @@ proof fn same_document(before: Node?, earlier: Op, next: Op, both: Op) {
   if (earlier, next, both) is (:splice(at, one), :splice(_, another), :splice(_, joined)) {
     spec changed = spliced(get(before, at), one)
     tree.overwriting(before, at, changed)
-    tree.overwriting(applied(before, earlier), at, spliced(changed, another))
     spec chars = chars_of(get(before, at)) else []
-    prove fits(one, chars.size)
-    prove chars_of(changed) == with_splice(chars, one)
-    prove fits(another, with_splice(chars, one).size)
     same_text(chars, one, another, joined)
   }
 }
