@@ -93,7 +93,7 @@ Positions start at 0. A splice that doesn't fit fails with `:no_value`, `:not_a_
 
 A character that either person removes is gone, and what the other added inside that stretch stays.
 What one splice adds stays in one piece. But **letters that two people type at one spot at the same
-moment can interleave,** since each keystroke is a splice of its own.
+moment can interleave,** since each submission has a splice of its own.
 
 So a rewritten splice may remove several stretches. It's a `:splice(at, splice)`, where
 `splice.removed` lists each `Stretch { position, count }`, and `splice.added` goes at
@@ -108,6 +108,34 @@ the splice adds something. JSON that breaks those rules isn't read.
 `op.follow_cursor(cursor)` says where a cursor is after any operation, so call it for each one in
 `Update.applied`. A cursor goes where a character typed at it, with priority, would go, so it stays
 put when someone else types exactly there. There's none if its text is deleted or overwritten.
+
+### When keystrokes are joined
+Give a client one splice for each keystroke. It shows each at once, and sends a burst of them as one
+splice. `client.apply` joins a new splice to the client's latest operation if all of these hold:
+
+- That operation is a splice of the same text, and `next_submission` hasn't returned it yet.
+- The new splice *carries on* from it. The earlier one's *end* is its position plus the length of
+  what it adds. That has to be at least the new one's position, and at most its position plus its
+  count, as it is for typing, a backspace and a forward delete. If commits have arrived in between,
+  this goes by the earlier splice as it's been rewritten.
+- The new splice doesn't skip characters before or between its stretches. One that `treeot.splice`
+  makes never does.
+
+The joined splice removes each character of the older text that either removed. It adds what's left
+of the earlier one's text, and then the new one's. If they cancel out, it removes and adds nothing,
+and is still sent. The next keystroke can join it in turn. Nothing else is joined.
+
+| On `"Buy milj"`, as (position, count, text) | What's submitted |
+|-|-|
+| (8, 0, "u"), (9, 0, "g") | (8, 0, "ug") |
+| (7, 1, ""), (7, 0, "k") | (7, 1, "k") |
+| (8, 0, "x"), (8, 1, "") | (8, 0, "") |
+| (8, 0, "x"), (0, 0, "y") | Both, as they were made |
+
+A joined splice meets other people's edits as any splice does, so a correction stays in one piece.
+Two people who type the same fix make it once, but if one of them types on, the splices differ and
+both happen. If a joined splice is dropped, `Update.dropped` lists each of its keystrokes as it was
+made, with the number of edits before it. A receipt and `overridden` only know the joined splice.
 
 ## The server and its clients
 The server gives priority to whatever reached it first. `Snapshot`, `Submission` and `Commit` are
@@ -128,7 +156,8 @@ reordered or lost.
 The server believes a submission's client id, so check that against who sent it. It also sets no
 limit on sizes, so set your own for callers that you don't trust: merging takes time in proportion
 to the product of the two sides' operations, about a second for 1,000 against 1,000. A splice costs
-more for each stretch that it has.
+more for each stretch that it has. A burst of typing is one operation, so two bursts of 10,000
+keystrokes merge in about a millisecond.
 
 ### When one person undoes another's work
 An edit that was made without seeing a commit can undo part of it, as when Bo deletes the column
@@ -208,6 +237,14 @@ proved.stet and src/proof/protocol.stet, and the rest of src/proof/ has the reas
 - A cursor goes where `transform` puts a character that's typed at it with priority. There's none
   just if that would be dropped, or has an impossible index.
 
+**Joining**
+- A client joins an edit to the last one that's waiting just if both are splices of one text, and
+  the new one carries on and skips nothing. Any other edit is kept as it was made, and what's been
+  submitted doesn't change.
+- A joined splice removes just the characters of the older text that either removed, and adds what's
+  left of the earlier one's text and then the new one's.
+- It does to the document exactly what its keystrokes did one by one.
+
 **Runs of operations**
 - Two runs that each fit a document give identical documents in both orders, and `transform_all`
   always ends.
@@ -247,11 +284,12 @@ These are only tested:
   for losses when people fight over one value, and that a loser whose moves are all dropped doesn't
   take it from where the winner left it.
 - That over a run or a session, what someone types stays once and in order, and a splice only
-  removes letters that its author picked. The same audit checks those, with no letter typed twice.
+  removes letters that its author picked. The same audit checks those, with no letter typed twice,
+  and checks a joined splice against each of its keystrokes.
 - Which error a splice that doesn't fit gets.
-- That a client reports each of its dropped edits once, and that the laws above add up over a whole
-  session with many clients. Three clients use a network that loses, repeats and reorders, and a
-  server that restarts and trims its history, and every commit gets the same audit.
+- That a client reports each of its dropped edits once, joined or not, and that the laws above add
+  up over a whole session with many clients. Three clients use a network that loses, repeats and
+  reorders, and a server that restarts and trims its history, and every commit gets the same audit.
 - That `overridden` has the right operations. In those sessions, each of another person's inserts,
   sets, increments and splices that add something is either applied or reported. So is each move,
   unless the client had moved that value or overridden an edit to it. Deletes, other splices and
