@@ -204,15 +204,21 @@ Nothing else has this limit, so a deeper document that was saved still opens. JS
 levels, so don't give `Server.new` one that's deeper than that.
 
 ## What's proved and what's tested
-These are proved for all documents and operations, of calls that return. The main laws are in
-proved.stet and src/proof/protocol.stet, and the rest of src/proof/ has the reasons.
+These are proved for all documents and operations, whenever the call doesn't panic. The main laws
+are in proved.stet and src/proof/protocol.stet, and the rest of src/proof/ has the reasons.
+
+That an edit does what its author meant is only proved when one operation meets one other. For
+longer runs, and so through a server, it's proved that the copies agree. That each edit still does
+what was meant, or is dropped for a true reason, is only tested. REVIEWS.md has a case where a move
+is wrongly dropped.
 
 **Two operations**
 - If two operations each fit a document, then each one's transformed form fits after the other, and
   both orders give identical documents.
-- A path that `follow` gives leads to the very value that the old one led to, unless the operation
-  changed that value's contents. An operation that `transform` keeps makes the same edit, and its
-  target is the one that `follow` gives. For two splices of one text, see below.
+- A path that `follow` gives leads to the very value that the old one led to. If the operation
+  changed that value or something in it, this is only tested.
+- An operation that `transform` keeps makes the same edit, and its target is the one that `follow`
+  gives. For two splices of one text, see below.
 - A kept insert or move lands in the list or the map that its author chose, with the same key, or at
   an index that's only shifted as an item's would be. Of two inserts in one gap, `first`'s comes
   first.
@@ -221,7 +227,8 @@ proved.stet and src/proof/protocol.stet, and the rest of src/proof/ has the reas
   gives is true.
 - A repair takes back what the dropped operation did, or deletes a value that it had moved out of
   what's being erased. A repair that moves a value back only turns into a delete if the place that
-  it's going to is erased.
+  it's going to is erased. Once a repair is in a commit, it meets later edits as anyone's move or
+  delete does.
 - `transform` never panics, unless the stack runs out. It and `transform_all` only fail for an
   impossible index.
 - Applying operations does what a plain model says, or else fails and changes nothing.
@@ -248,18 +255,17 @@ proved.stet and src/proof/protocol.stet, and the rest of src/proof/ has the reas
 **Runs of operations**
 - Two runs that each fit a document give identical documents in both orders, and `transform_all`
   always ends.
-- Each operation either has one transformed form in its batch, or is listed once as dropped, as it
-  was written.
+- `transform_all` either keeps each operation, once, or lists it once as dropped, as it was written.
 
 **The server and its clients**
 - A commit is its submission, transformed past what others had committed since its base. A
   submission that's refused or answered as a repeat changes nothing.
 - A client that starts from the server's document and gets its commits always has that document
   followed by its own unconfirmed edits, and so just that document once it's settled.
-- Such a client's submission is accepted, if the history goes back to its base and has no later
-  commit with its id, and its commit isn't too deep. The client can then take in every commit, and
-  the last is the one that it expects. If it's sent again on a later base, that gives the same
-  commit, or is a repeat of it.
+- The server accepts such a client's submission, if the history goes back to its base, has no commit
+  with that client's id since then, and its commit isn't too deep. The client can then take in every
+  commit up to its own, which is the one that it expects. If it sends the submission again on a
+  later base, that gives the same commit, or is a repeat of it.
 - A client refuses an edit that's too deep, and takes any other that fits. The server makes no
   commit that's too deep, and no submission takes its document deeper than 1,000 steps, or than it
   already was.
@@ -280,13 +286,14 @@ These are only tested:
 - That each edit in a run keeps its target, its destination and its order among its neighbors, that
   the reason for a drop is true, and that nothing is duplicated, or lost except as rule 5 in
   NOTES.md says. src/audit.tests checks those by ids, on random runs. It doesn't check the order
-  against a neighbor that someone else moved, or whose move was dropped. tests/card.tests checks
-  for losses when people fight over one value, and that a loser whose moves are all dropped doesn't
-  take it from where the winner left it.
+  against a neighbor that someone else moved, or whose move was dropped. It also lets a move be
+  outranked by a repair, which nobody asked for. tests/card.tests checks for losses when people
+  fight over one value, and that a loser whose moves are all dropped doesn't take it from where the
+  winner left it.
 - That over a run or a session, what someone types stays once and in order, and a splice only
   removes letters that its author picked. The same audit checks those, with no letter typed twice,
   and checks a joined splice against each of its keystrokes.
-- Which error a splice that doesn't fit gets.
+- Which error an operation that doesn't fit gets, and which edits a receipt lists as dropped.
 - That a client reports each of its dropped edits once, joined or not, and that the laws above add
   up over a whole session with many clients. Three clients use a network that loses, repeats and
   reorders, and a server that restarts and trims its history, and every commit gets the same audit.
