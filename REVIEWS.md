@@ -71,3 +71,98 @@ All but the last were run from another project, which had added the package with
   above, the slowest was 12 s for the server, for 100,000 inserts at the front of a list.
 - The project's own audit, on smaller documents with more moves: 900,000 pairs of runs and 109,000
   network sessions. It passed, so it doesn't catch the bug above.
+
+## 2027-01-07, a second review, at 9a121d9
+Four more bugs were found, and the one above is still there. Everything was run from another
+project, which had added the package with `stet add`. Times are from `stet build`.
+
+### Bug 1: one delete holds the server for over a minute, after a bulk move
+The document is `{"inbox":[…],"archive":[],"spam":[]}`, with 10,000 short texts in `inbox`. Both
+people start at revision 0.
+
+1. Ann archives them all, by moving `inbox/0` to `archive/0`, then to `archive/1`, and so on. That's
+   one submission of 400 KB, which the server commits in 0.1 s.
+2. Bo, who hasn't seen that, deletes the empty `archive`. His submission has that one operation.
+
+**The right answer** is to put the texts back within a second or so. README.md says that merging
+takes time in proportion to the product of the two sides' operations, about a second for 1,000
+against 1,000. This is 10,000 against 1, a hundredth of that. If Bo deletes `spam`, it takes 0.01 s.
+
+**What it did.** The document was right, but `server.submit` took 81 s for Bo's delete, and his
+`client.receive` took 79 s for Ann's commit. Twice the moves take four times as long: 0.7 s for
+1,000, 4 s for 2,500 and 20 s for 5,000. A limit on the size of Bo's submission wouldn't help.
+
+- If his delete arrives first, her submission takes 84 s.
+- If he deletes `inbox`, it takes 50 s, and 227 s for 20,000 moves.
+- If he sets `archive` to `[]`, it's as slow: 6 s for 3,000 moves.
+
+### Bug 2: two cards swap places, though neither move stands
+The board is `{"todo":["x","y"],"doing":[],"done":[]}`, and both start at revision 0.
+
+1. Ann moves `todo/0` to `doing/0`, and deletes `done`. That's commit 1.
+2. Bo moves `todo/1` to `done/0`, and deletes `doing`. That's commit 2.
+
+**The right answer** is `{"todo":["x","y"]}`. README.md says that a value which is moved into
+something that's deleted "stays where it was", and nobody reordered `todo`. That is the answer if
+Bo's commit comes first, or if either of them deletes before moving.
+
+**What it did.** Every copy ends as `{"todo":["y","x"]}`. Bo is told that both moves were dropped as
+`:destination_gone`. It's the same if a third person deletes `done`, between Ann's commit and Bo's.
+
+### Bug 3: README.md's trash can doesn't compile for a user
+Add the package to a project with `stet add`, as README.md says. Write `import you/treeot`, and
+paste in the `submit` function from "When one person undoes another's work".
+
+**The right answer** is that it builds, as the other three examples do. It's the only one that shows
+how to use `Receipt.erased`.
+
+**What it did.** It's refused at `{erased.at}`, with the error `not-printable`, since the path can't
+be interpolated. The same function builds and runs in this package's own demo/.
+
+### Bug 4: a move that nobody made is reported as already done
+The document is `{"draft":"text"}`, and both start at revision 0.
+
+1. Ann inserts 2 at `notes`, and then 1 at `plan`. That's commit 1.
+2. Bo moves `draft` to `plan`, then `plan` to `notes`, and then `notes` back to `plan`.
+
+**The right answer** is that all three moves are `:outranked`, as they are if Ann makes her inserts
+in the other order. README.md has `:already_done` mean that both did the same, and it happened once.
+
+**What it did.** It ends as `{"draft":"text","notes":2,"plan":1}`, which is right. But Bo's receipt
+and his update both give his last move as `:already_done`, which says that his text is at `plan`.
+
+### For the owner to decide
+Each of these was seen. They follow from README.md or NOTES.md, but could hurt a user.
+
+- **Two new notes with the same default name become one.** On `{}`, Ann inserts `""` at `Untitled`,
+  types `milk` and renames it `Shopping`. Bo does the same with `secret` and `Diary`. It ends as
+  `{"Shopping":"milksecret"}`. If Bo just makes his `Untitled` and deletes it again, that erases her
+  `Shopping`. If the two start with different contents, all of his note is dropped, though both
+  ended with different names. Should README.md tell apps to give each new entry a key of its own?
+- **A loser's move can destroy a card that the winner moved to safety.** On
+  `{"todo":["card"],"doing":[],"done":[]}`, Ann deletes `done` and moves the card to `doing`, and
+  that's committed. Bo had moved it to `done` and deleted the empty `todo`. It ends as
+  `{"doing":[]}`. If Ann moves before she deletes, the card stays in `doing`. Rule 5 allows the
+  loss, since Bo's move has no way back, but hers was sound and had priority.
+- **The same fix is made twice if one person typed in front of it first.** On `"teh cat"`, Ann makes
+  (0, 3, "the"). Bo makes (0, 0, "See ") and (4, 3, "the"). It ends as `"theSee the cat"`, whether
+  or not his two are joined.
+- **A JavaScript build doesn't read 10,000 levels,** which README.md gives as the limit. With
+  `stet run --js`, a snapshot 3,000 levels deep opens, and one of 5,000 runs out of stack and
+  panics. No edit can make one that deep.
+
+### What else was tried, and was right
+- 350,000 sessions of two to four people who move, insert, set and delete on small boards, with
+  every message sent as JSON, against a new model with ids. I set aside those with the first
+  review's bug. In the rest, nothing that someone saw and erased survived, a surviving value's last
+  kept move stood if its destination did, and no `:target_gone` or `:destination_gone` was false. I
+  traced the shortest losses, which were within rule 5. Bugs 2 and 4 came up here.
+- Three people who make the very same run of edits get it once, in 166,000 draws, and in 20,000 more
+  of corrections to a text with repeated letters.
+- 37,000 pairs of runs, each cut into commits and submissions in three ways. One ended differently,
+  where a dropped edit left a move that goes nowhere, which NOTES.md has a rule for.
+- A document at the limit on depth, through a submission, a commit and a snapshot, in a task and in
+  a JavaScript build. Snapshots that are both deep and large. More malformed messages.
+- A restart from 200,000 commits, and a submission from before them all, each under a second. So was
+  one delete or set against 10,000 sets, inserts or moves that stay inside its target.
+- The rest of the interface from another project, and `stet release`, which passes.
