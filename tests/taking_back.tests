@@ -1,0 +1,65 @@
+// What becomes of other edits when a move is taken back.
+
+import json
+import treeot { Client, Commit, Server, Snapshot }
+import ../src/notation { delete, move }
+import ./room { Person, Room }
+
+// Everyone starts with the card in `todo`, and only Ann knows that she has moved it.
+fn card_in_doing() -> Room {
+  var room = Room.new(`{"todo":["card"],"doing":[],"done":[]}`)
+  _ = room.commit(:ann, [move("todo/0", "doing/0")])
+  room.receive(:ann, 1)
+  room
+}
+
+test "a card can be moved on from a column that someone else has deleted" {
+  var room = card_in_doing()
+  room.make(:bo, [delete("doing")])
+  if each(false, true) { room.receive(:bo, 1) }
+  _ = room.submit(:bo)
+
+  mover = each(Person.ann, :cy)
+  room.receive(mover, 1)
+  room.make(mover, [move("doing/0", "done/0")])
+  if each(false, true) { room.receive(mover, 2) }
+  if each(false, true) { room.restart() }
+
+  expect room.submit(mover).dropped == []
+  expect room.settle() == `{"done":["card"],"todo":[]}`
+  expect room.drops(mover) == [] and room.seats[Int(mover)].overridden == []
+}
+
+test "a move that someone really makes still wins, though it looks just like a repair" {
+  var room = card_in_doing()
+  room.receive(:bo, 1)
+  _ = room.commit(:bo, [move("doing/0", "todo/0"), delete("doing")])
+  _ = room.commit(:ann, [move("doing/0", "done/0")])
+  expect room.settle() == `{"done":[],"todo":["card"]}`
+  expect room.drops(:ann) == [(1, :outranked)]
+}
+
+test "a card stays back if the column that it's moved on to is deleted too" {
+  var room = card_in_doing()
+  _ = room.commit(:bo, each([delete("doing"), delete("done")], [delete("done"), delete("doing")]))
+  _ = room.commit(:ann, [move("doing/0", "done/0")])
+  expect room.settle() == `{"todo":["card"]}`
+  expect room.drops(:ann) == [(1, :destination_gone)]
+}
+
+test "a server and a client start from commits that don't say which operations are repairs" {
+  snapshot =
+    json.decode<Snapshot>(`{"revision":0,"document":{"doing":[],"done":[],"todo":["card"]}}`)
+  commits = [
+    `{"revision":1,"client":"Ann","sequence":0,"ops":[{"move":[["todo",0],["doing",0]]}]}`,
+    `{"revision":2,"client":"Bo","sequence":0,"ops":[{"move":[["doing",0],["todo",0]]},`
+      + `{"delete":["doing"]}]}`,
+  ].map(text => json.decode<Commit>(text))
+
+  server = Server.resume(snapshot, commits)
+  expect server.revision == 2 and server.document.to_json() == `{"done":[],"todo":["card"]}`
+
+  var client = Client.new("Cy", snapshot)
+  for commit in commits { _ = client.receive(commit) }
+  expect client.revision == 2 and client.document == server.document
+}
