@@ -26,6 +26,8 @@ These hold for splices as they do for the other operations.
     text is erased.
 12. What I remove from a text is only ever the characters that I picked.
 13. A joined splice does to my text exactly what its keystrokes did one by one.
+14. If a move is taken back, that doesn't cancel a later move of the same value by someone who had
+    seen the first.
 
 ## Other rules
 - Of two competing writes, the one that reaches the server first wins. The later one comes back as

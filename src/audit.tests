@@ -7,7 +7,7 @@ import ./traced { Change, Effect, Place, Traced }
 import ./transform { Reason }
 
 // `revision` is the last one that the author had seen. `joined` has the later keystrokes that were
-// sent as one splice with this edit.
+// sent as one splice with this edit. Nobody made a repair, so its author is its commit's.
 pub data Edit {
   author: Int,
   revision: Int,
@@ -15,6 +15,7 @@ pub data Edit {
   change: Change,
   dropped: Reason? = none,
   joined: List<Change> = [],
+  is_repair: Bool = false,
 }
 
 // Makes one edit of some keystrokes, which have to be dropped all together or not at all.
@@ -77,14 +78,16 @@ pub fn Audit.check(edit self, edits: [Edit], ops: [Op]) {
   var kept = edits.filter(each => each.dropped is none)
   var made = List<Edit>()
   for at, change in changes {
+    var done = Edit { ..first, op: ops[at], change, dropped: none, joined: [] }
     if kept.first() is some(next) and merge.carries_out(change, next) {
       if change.effect is :splice(_, _, _) { check_typing(change, next) }
       kept.remove(0)
     } else {
       merge.check_repair(change)
+      done.is_repair = true
     }
 
-    made.push(Edit { ..first, op: ops[at], change, dropped: none, joined: [] })
+    made.push(done)
   }
 
   // Each edit that wasn't dropped is made, in turn, on the value and in the place that it named.
@@ -210,7 +213,7 @@ fn Merge.is_true(self, reason: Reason, dropped: Edit, rivals: [Edit]) -> Bool {
       views = [change.before]
         + rivals.map(each => each.change.after)
         + failed.map(each => each.change.before)
-      rivals.any(each => each.change.effect is :move(same, _) and same == id)
+      rivals.any(each => not each.is_repair and each.change.effect is :move(same, _) and same == id)
         or placings.any(((other, place)) => other != id and place == to and to.key is not none)
         or all_inside(id, views).has(to.parent)
     }

@@ -3,6 +3,7 @@
 
 import random
 import treeot { Client, Commit, Op, Server, Snapshot, Value }
+import ./room { Person, Room }
 
 // An edit, as its author saw it.
 type Deed = move(from: Text, to: Text) | delete(column: Text, had_card: Bool)
@@ -188,5 +189,40 @@ test "no session of three people loses a card that has a way back" (seed: u64) {
     for edit client in clients { settle(edit client, edit server) }
 
     expect is_fair(server.document, deeds)
+  }
+}
+
+// Rules 3 and 14. Whenever their messages arrive, those who only delete columns can't outrank
+// anyone. So the card ends where it was last moved to, if both it and that column survive.
+test "a card's only mover is never outranked" (seed: u64) {
+  var rng = random.new(seed)
+  for _ in 0..20 {
+    var room = Room.new(`{"a":["card"],"b":[],"c":[],"d":[],"e":[]}`)
+    var deeds = List<Deed>()
+    for _ in 0..16 {
+      who = Person.all[rng.below(3)]
+      client = copy room.seats[Int(who)].client
+      match rng.below(3) {
+        0 => {
+          allowed = possible_deeds(client.document).filter(deed => match deed {
+            :move(_, _) => who is :ann
+            :delete(column, had_card) => who is not :ann and column != "a" and not had_card
+          })
+
+          deed = rng.choice(allowed) else continue
+          room.make(who, [deed.op()])
+          deeds.push(deed)
+        }
+        1 => if not client.is_settled() { _ = room.submit(who) }
+        else => room.receive(who, client.revision + 1)
+      }
+    }
+
+    board = Value.from_json(room.settle())
+    expect room.drops(:ann).all(((_, reason)) => reason is not :outranked)
+    if deeds.last_where(deed => deed is :move(_, _)) is some(:move(_, to))
+        and columns(board).has(to) {
+      expect column_of_card(board) is none or has_card(board, to)
+    }
   }
 }

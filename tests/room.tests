@@ -2,9 +2,7 @@
 // as JSON.
 
 import json
-import treeot {
-  Client, Commit, Dropped, Op, Reason, Receipt, Server, Snapshot, Submission, Value,
-}
+import treeot { Client, Commit, Dropped, Op, Reason, Receipt, Server, Snapshot, Submission, Value }
 
 pub type Person = ann | bo | cy
 
