@@ -55,8 +55,10 @@ These hold for splices as they do for the other operations.
   and outranks the other person's later moves of that value.
 - When a committed edit is undone by someone who hadn't seen it, that person is told, and its author
   isn't. They just see it happen.
-- `overridden` can list a repair, since a commit doesn't say which of its operations are repairs. It
-  isn't corrected if the edit that overrode is later dropped or refused.
+- `overridden` can list a repair, but not one that gave way to a move of its value, which counts as
+  already done. It isn't corrected if the edit that overrode is later dropped or refused.
+- A commit that has no notes doesn't say which of its operations are repairs, so each of its moves
+  counts as one that somebody made.
 - `overridden` doesn't list an edit that's undone without being dropped: one that both people made
   and the second then undid, or one that's made and then goes with a value that's lost under rule 5.
   What's erased is still in the receipt.

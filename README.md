@@ -56,6 +56,8 @@ lists of operations, and returns two batches, which have `.ops()` and `.dropped_
 | A splice only removes, and the other splice removes all of that | It's dropped. | `:already_done` |
 | Any other two splices of one text | Both happen. If they start at the same position, what `first` adds comes first. | |
 
+A repair is nobody's wish, so it never outranks a later move of its value, even from a commit.
+
 In a run, a value that nobody deleted can be lost. That happens if its move has to be taken back
 when the place that it came from is gone or taken, or if it was first made in something that's
 erased. Rule 5 in NOTES.md has the details.
@@ -140,7 +142,8 @@ made, with the number of edits before it. A receipt and `overridden` only know t
 ## The server and its clients
 The server gives priority to whatever reached it first. `Snapshot`, `Submission` and `Commit` are
 the messages, which `json.encode` writes and `json.decode` reads. They may be repeated,
-reordered or lost.
+reordered or lost. A submission or a commit may have `notes`, which say such things as which of its
+operations are repairs. Pass those on and save them with it. One that has none is still read.
 
 | When | Call |
 |-|-|
@@ -209,8 +212,7 @@ are in proved.stet and src/proof/protocol.stet, and the rest of src/proof/ has t
 
 That an edit does what its author meant is only proved when one operation meets one other. For
 longer runs, and so through a server, it's proved that the copies agree. That each edit still does
-what was meant, or is dropped for a true reason, is only tested. REVIEWS.md has a case where a move
-is wrongly dropped.
+what was meant, or is dropped for a true reason, is only tested.
 
 **Two operations**
 - If two operations each fit a document, then each one's transformed form fits after the other, and
@@ -227,8 +229,7 @@ is wrongly dropped.
   gives is true.
 - A repair takes back what the dropped operation did, or deletes a value that it had moved out of
   what's being erased. A repair that moves a value back only turns into a delete if the place that
-  it's going to is erased. Once a repair is in a commit, it meets later edits as anyone's move or
-  delete does.
+  it's going to is erased. That's only proved until the repair is in a commit.
 - `transform` never panics, unless the stack runs out. It and `transform_all` only fail for an
   impossible index.
 - Applying operations does what a plain model says, or else fails and changes nothing.
@@ -286,10 +287,9 @@ These are only tested:
 - That each edit in a run keeps its target, its destination and its order among its neighbors, that
   the reason for a drop is true, and that nothing is duplicated, or lost except as rule 5 in
   NOTES.md says. src/audit.tests checks those by ids, on random runs. It doesn't check the order
-  against a neighbor that someone else moved, or whose move was dropped. It also lets a move be
-  outranked by a repair, which nobody asked for. tests/card.tests checks for losses when people
-  fight over one value, and that a loser whose moves are all dropped doesn't take it from where the
-  winner left it.
+  against a neighbor that someone else moved, or whose move was dropped. tests/card.tests checks
+  for losses when people fight over one value, that a loser whose moves are all dropped doesn't take
+  it from where the winner left it, and that its only mover is never outranked.
 - That over a run or a session, what someone types stays once and in order, and a splice only
   removes letters that its author picked. The same audit checks those, with no letter typed twice,
   and checks a joined splice against each of its keystrokes.

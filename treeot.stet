@@ -8,6 +8,7 @@ import ./src/batch
 import ./src/client
 import ./src/fields
 import ./src/messages
+import ./src/note
 import ./src/op
 import ./src/path
 import ./src/server
@@ -91,6 +92,7 @@ pub fn transform_all(first: [Op], second: [Op]) -> (Batch, Batch) fails Transfor
 pub type Snapshot = messages.Snapshot
 pub type Submission = messages.Submission
 pub type Commit = messages.Commit
+pub type Note = note.Note
 
 pub type Server = server.Server
 pub type Receipt = server.Receipt

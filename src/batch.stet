@@ -2,10 +2,11 @@
 
 part proof/accounting, proof/ending, proof/routes
 
+import ./note { Note, Noted, noted }
 import ./op { Op }
 import ./path { ChildPath }
 import ./proof/joining { has_taken }
-import ./swap as swaps { Swap, is_stopover, swap_pair }
+import ./swap as swaps { Swap, Turn, is_stopover, swap_pair }
 import ./transform { Reason, Transformed }
 
 // An operation that can't be made any more, as its author wrote it. `index` is its position in the
@@ -17,23 +18,15 @@ pub data Dropped { index: Size, op: Op, reason: Reason }
 pub type Batch { entries: List<Entry> = [], dropped: List<Dropped> = [] }
 
 // The origins are the edits that an operation stands for, which are reported if it's dropped. A
-// repair has none, and a joined splice has one for each keystroke. swap.stet explains homes and
-// stopovers.
-data Entry {
-  op: Op,
-  origins: Frozen<List<Origin>> = Frozen.of([]),
-  home: ChildPath? = none,
-  stops_over: Bool = false,
-}
+// repair has none, and a joined splice has one for each keystroke.
+data Entry { turn: Turn, origins: Frozen<List<Origin>> = Frozen.of([]) }
 
 data Origin { index: Size, op: Op }
 
-fn Entry.is_repair(self) -> Bool { @origins.is_empty() }
-
 internal fn Batch.empty() -> Batch { Batch {} }
 
-pub fn Batch.of(ops: [Op]) -> Batch {
-  claim result.op_list() == ops and result.is_as_written()
+pub fn Batch.of(ops: [Op], notes: [Note] = []) -> Batch {
+  claim result.op_list() == ops and result.run() == noted(ops, notes) and result.is_as_written()
   claim every before: Node {
     applied_with_homes(before, result.entries) == applied_all(before, ops)
   }
@@ -43,13 +36,13 @@ pub fn Batch.of(ops: [Op]) -> Batch {
   claim result.accounts_for(ops)
 
   var batch = Batch {}
-  for index, op in ops { batch.push(index, op) }
+  for index, op in ops { batch.push(index, op, notes.get(index) else Note {}) }
 
   batch
 }
 
-fn Batch.push(edit self, index: Size, op: Op) {
-  @entries.push(Entry { op, origins: Frozen.of([Origin { index, op }]) })
+fn Batch.push(edit self, index: Size, op: Op, take note: Note = Note {}) {
+  @entries.push(Entry { turn: Turn { op, note }, origins: Frozen.of([Origin { index, op }]) })
 }
 
 // Like `push`, but joins a splice to the last operation if it carries on from that.
@@ -62,8 +55,8 @@ internal fn Batch.push_or_join(edit self, index: Size, op: Op) {
       == (old self).mentions(origin) + if origin.index == index and origin.op == op { 1 } else { 0 }
   }
 
-  if edit @entries.last() is some(latest) and latest.op.joined(op) is some(both) {
-    latest.op = both
+  if edit @entries.last() is some(latest) and latest.turn.op.joined(op) is some(both) {
+    latest.turn.op = both
     latest.origins.edit_value(origins => origins.push(Origin { index, op }))
   } else {
     @push(index, op)
@@ -71,7 +64,15 @@ internal fn Batch.push_or_join(edit self, index: Size, op: Op) {
 }
 
 // Returns the operations to apply, in order, including any repairs.
-pub fn Batch.ops(self) -> List<Op> { @entries.map(entry => entry.op) }
+pub fn Batch.ops(self) -> List<Op> { @entries.map(entry => entry.turn.op) }
+
+// Returns what a message has to carry along with `ops`.
+internal fn Batch.notes(self) -> List<Note> {
+  claim noted(@op_list(), result) == @run()
+
+  if @entries.all(entry => entry.turn.note == Note {}) { return [] }
+  @entries.map(entry => entry.turn.note)
+}
 
 // Returns the operations that were dropped, in the order that they were made.
 pub fn Batch.dropped_ops(self) -> List<Dropped> {
@@ -111,16 +112,20 @@ internal fn Batch.take_dropped(edit self) -> List<Dropped> {
 
 internal fn Batch.is_empty(self) -> Bool { @entries.is_empty() }
 
-// Finds the stopovers and their pauses. It goes by the operations alone, since they're all that the
-// server gets.
+// Finds the stopovers and their pauses. It goes by the operations and their notes alone, since
+// they're all that the server gets.
 fn Batch.mark_stopovers(edit self) {
-  claim @op_list() == (old self).op_list()
+  claim @op_list() == (old self).op_list() and @run() == (old self).run()
   claim every origin: Origin { @mentions(origin) == (old self).mentions(origin) }
-  claim every at, entry in @entries { entry.stops_over == is_in_stopover(@op_list(), at) }
+  claim every at, entry in @entries { entry.turn == later_turn(@run(), at) }
 
   for at in 0..@entries.size {
-    @entries[at].stops_over = is_stopover(@entries.get(at - 1)?.op, @entries[at].op)
-      or is_stopover(@entries[at].op, @entries.get(at + 1)?.op)
+    stops_over = (at > 0 and is_stopover(@entries[at - 1].turn.op, @entries[at].turn.op))
+      or (at + 1 < @entries.size and is_stopover(@entries[at].turn.op, @entries[at + 1].turn.op))
+    edit turn = @entries[at].turn
+    turn.stops_over = stops_over
+    turn.is_new_repair = false
+    turn.home = none
   }
 }
 
@@ -139,10 +144,10 @@ type Crossing = of_first(Entry) | of_second(Entry)
 pub fn transform_batches(edit first: Batch, edit second: Batch) {
   claim converge(old first.entries, old second.entries, first.entries, second.entries)
 
-  // Nothing but the operations decides what becomes of `second`. So a client that has kept its
-  // batch, and a server that makes a new one from a submission, get the same answer.
+  // Nothing but the operations and their notes decides what becomes of `second`. So a client that
+  // has kept its batch, and a server that makes a new one from a submission, get the same answer.
   claim if (old first).is_as_written() {
-    second.op_list() == rebased(old first.op_list(), old second.op_list())
+    second.run() == rebased(old first.run(), old second.run())
   }
 
   // Each operation is either still there or reported as dropped, as it was written, and just once.
@@ -165,7 +170,7 @@ pub fn transform_batches(edit first: Batch, edit second: Batch) {
 
   while ahead.pop() is some(crossing) {
     invariant Route { done: second.entries, behind, ahead }.can_replace(original)
-    invariant ops_of(second.entries) + outcome(legs_back(behind), legs(ahead)) == expected
+    invariant run_of(second.entries) + outcome(legs_back(behind), legs(ahead)) == expected
     invariant first.entries.is_empty() and every origin: Origin {
       first.mentions(origin) + mentions_in(behind, origin) + mentions_back(ahead, origin)
           == (old first).mentions(origin)
@@ -182,13 +187,7 @@ pub fn transform_batches(edit first: Batch, edit second: Batch) {
     match take crossing {
       :of_first(entry) => behind.push(entry)
       :of_second(later) => if behind.pop() is some(earlier) {
-        proof swap_makes_progress(
-          earlier.op,
-          earlier.is_repair(),
-          earlier.home,
-          later.op,
-          later.stops_over,
-        )
+        proof swap_makes_progress(earlier.turn, later.turn)
         ahead.append(cross(edit first, edit second, earlier, later))
       } else {
         second.entries.push(later)
@@ -209,13 +208,7 @@ fn cross(
   take later: Entry,
 ) -> List<Crossing> {
   claim is_detour(earlier, later, result)
-  claim legs(result) == swapped(
-    (old earlier).op,
-    (old earlier).is_repair(),
-    (old earlier).home,
-    (old later).op,
-    (old later).stops_over,
-  )
+  claim legs(result) == swapped((old earlier).turn, (old later).turn)
   claim first.entries == old first.entries and second.entries == old second.entries
   claim every origin: Origin {
     first.mentions(origin) + mentions_back(result, origin)
@@ -224,20 +217,14 @@ fn cross(
         == (old second).mentions(origin) + mentions_in([old later], origin)
   }
 
-  swap = swap_pair(earlier.op, earlier.is_repair(), earlier.home, later.op, later.stops_over)
+  swap = swap_pair(earlier.turn, later.turn)
   spec planned = swap
-  proof swaps.swap_always_converges(
-    earlier.op,
-    earlier.is_repair(),
-    earlier.home,
-    later.op,
-    later.stops_over,
-  )
+  proof swaps.swap_always_converges(earlier.turn, later.turn)
   back = first.settle(earlier, swap.first, swap.home)
   var forth = second.settle(later, swap.second, none)
   if swap.stopover is some((arrival, pause)) {
-    forth.insert(0, Entry { op: pause, stops_over: true })
-    forth.insert(0, Entry { op: arrival, stops_over: true })
+    forth.insert(0, Entry { turn: Turn.repair(pause, stops_over: true) })
+    forth.insert(0, Entry { turn: Turn.repair(arrival, stops_over: true) })
   }
 
   // Stating each half of what `detour` needs keeps this proof quick.
@@ -274,8 +261,11 @@ fn Batch.settle(
   }
 
   match take transformed {
-    :kept(op) => [Entry { ..entry, op, home }]
-    :repaired(repair, op) => [Entry { op: repair }, Entry { ..entry, op, home }]
+    :kept(op) => [Entry { ..entry, turn: Turn { ..entry.turn, op, home } }]
+    :repaired(repair, op) => [
+      Entry { turn: Turn.repair(repair) },
+      Entry { ..entry, turn: Turn { ..entry.turn, op, home } },
+    ]
     :dropped(reason) => {
       for origin in entry.origins {
         @dropped.push(Dropped { index: origin.index, op: origin.op, reason })
@@ -289,15 +279,20 @@ fn Batch.settle(
 // The same as `ops`, for claims.
 internal spec fn Batch.op_list(self) -> [Op] { ops_of(@entries) }
 
-// Whether it has nothing that a batch made from its operations wouldn't have.
+internal spec fn Batch.run(self) -> [Noted] { run_of(@entries) }
+
+// Whether it has nothing that a batch made from its operations and notes wouldn't have.
 internal spec fn Batch.is_as_written(self) -> Bool {
-  every entry in @entries { not entry.is_repair() and entry.home is none }
+  every entry in @entries {
+    entry.turn == Turn { op: entry.turn.op, note: entry.turn.note }
+  }
 }
 
 // What a run of operations becomes after one that has priority.
-pub spec fn rebased(first: [Op], second: [Op]) -> [Op] {
+pub spec fn rebased(first: [Noted], second: [Noted]) -> [Noted] {
   opaque
-  outcome(first.reversed().map(op => Leg.back(op, false, none)), legs_forth(second).reversed())
+  behind = first.reversed().map(each => Leg.back(Turn { op: each.op, note: each.note }))
+  outcome(behind, legs_forth(second).reversed())
 }
 
 // How many times an operation, as it was written, is in a batch or among those that it has dropped.
@@ -318,4 +313,8 @@ pub spec fn are_overridden_in(report: [Dropped], ops: [Op]) -> Bool {
   are_listed_once(report, ops) and every dropped in report { dropped.reason is not :already_done }
 }
 
-spec fn ops_of(entries: [Entry]) -> [Op] { entries.map(entry => entry.op) }
+spec fn ops_of(entries: [Entry]) -> [Op] { entries.map(entry => entry.turn.op) }
+
+spec fn run_of(entries: [Entry]) -> [Noted] {
+  entries.map(entry => Noted { op: entry.turn.op, note: entry.turn.note })
+}

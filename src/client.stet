@@ -3,6 +3,7 @@
 
 import ./batch { Batch, Dropped, are_overridden_in, rebased, transform_batches }
 import ./messages { Commit, Snapshot, Submission }
+import ./note { Note, Noted, bare, noted }
 import ./op { ApplyError, Op, apply_all, apply_within_limit, are_possible }
 import ./proof/joining { has_taken }
 import ./proof/meaning { applied, applied_all }
@@ -95,8 +96,14 @@ pub fn Client.next_submission(edit self) -> Submission? {
 pub fn Client.unconfirmed_submission(self) -> Submission? {
   claim if result is some(submission) { @awaits(submission) } else { @in_flight() is none }
 
-  ops = (try @sent).ops()
-  Submission { client: @id, sequence: @confirmed_submissions, base: @revision, ops }
+  sent = try @sent
+  Submission {
+    client: @id,
+    sequence: @confirmed_submissions,
+    base: @revision,
+    ops: sent.ops(),
+    notes: sent.notes(),
+  }
 }
 
 // Whether every edit has been committed or dropped.
@@ -136,10 +143,12 @@ pub fn Client.receive(edit self, commit: Commit) -> Update fails ClientError {
       and commit.revision == old @revision + 1
       and are_possible(commit.ops) {
     if commit.client == sent.client {
-      succeeds == (commit.sequence == sent.sequence and commit.ops == sent.ops)
+      succeeds == (commit.sequence == sent.sequence and commit.ops == bare(sent.run))
         and (fails or @in_flight() is none)
     } else {
-      fails or @in_flight() == InFlight { ..sent, ops: rebased(commit.ops, sent.ops) }
+      fails
+        or @in_flight()
+          == InFlight { ..sent, run: rebased(noted(commit.ops, commit.notes), sent.run) }
     }
   }
 
@@ -156,7 +165,7 @@ pub fn Client.receive(edit self, commit: Commit) -> Update fails ClientError {
   if commit.revision > @revision + 1 { fail :missed_commits }
   if not are_possible(commit.ops) { fail :impossible_index }
 
-  update = if commit.client == @id { @confirm(commit) } else { @merge(commit.ops) }
+  update = if commit.client == @id { @confirm(commit) } else { @merge(commit.ops, commit.notes) }
   @revision = commit.revision
   update
 }
@@ -171,9 +180,9 @@ fn Client.confirm(edit self, commit: Commit) -> Update fails ClientError {
   Update {}
 }
 
-fn Client.merge(edit self, ops: [Op]) -> Update fails ClientError {
+fn Client.merge(edit self, ops: [Op], notes: [Note]) -> Update fails ClientError {
   claim if succeeds and (old self).in_flight() is some(sent) {
-    @in_flight() == InFlight { ..sent, ops: rebased(ops, sent.ops) }
+    @in_flight() == InFlight { ..sent, run: rebased(noted(ops, notes), sent.run) }
   }
 
   claim every base: Node {
@@ -185,7 +194,7 @@ fn Client.merge(edit self, ops: [Op]) -> Update fails ClientError {
   claim if succeeds { are_overridden_in(result.overridden, ops) }
 
   // These are copies, so that nothing has changed if the commit turns out not to fit.
-  var incoming = Batch.of(ops), sent = copy @sent, waiting = copy @waiting
+  var incoming = Batch.of(ops, notes), sent = copy @sent, waiting = copy @waiting
   var dropped = List<Dropped>()
   if edit sent is some(batch) {
     transform_batches(edit incoming, edit batch)
@@ -210,14 +219,17 @@ internal spec fn Client.is_based_on(self, base: Node) -> Bool {
 }
 
 // What a client has sent, as it would send it now.
-pub spec data InFlight { client: Text, sequence: Int, ops: List<Op> }
+pub spec data InFlight { client: Text, sequence: Int, run: List<Noted> }
 
 internal spec fn Client.in_flight(self) -> InFlight? {
-  InFlight { client: @id, sequence: @confirmed_submissions, ops: (try @sent).op_list() }
+  InFlight { client: @id, sequence: @confirmed_submissions, run: (try @sent).run() }
 }
 
 internal spec fn Client.awaits(self, submission: Submission) -> Bool {
   submission.base == @revision
-    and @in_flight()
-      == InFlight { client: submission.client, sequence: submission.sequence, ops: submission.ops }
+    and @in_flight() == InFlight {
+      client: submission.client,
+      sequence: submission.sequence,
+      run: noted(submission.ops, submission.notes),
+    }
 }

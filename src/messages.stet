@@ -1,6 +1,7 @@
 // What the server and its clients send to each other.
 
 import json { Json }
+import ./note { Note }
 import ./op { Op }
 import ./value { Value }
 
@@ -9,7 +10,23 @@ pub data Snapshot is Json { revision: Size, document: Value }
 
 // Operations that a client made on the document at revision `base`. `sequence` counts that client's
 // submissions, so that the server can tell when one is repeated.
-pub data Submission is Json { client: Text, sequence: Size, base: Size, ops: List<Op> }
+pub data Submission {
+  client: Text,
+  sequence: Size,
+  base: Size,
+  ops: List<Op>,
+  notes: List<Note> = [],
+}
+
+pub Submission is Json { omits_defaults = true }
 
 // A submission as the server applied it, which took the document to `revision`.
-pub data Commit is Json { revision: Size, client: Text, sequence: Size, ops: List<Op> }
+pub data Commit {
+  revision: Size,
+  client: Text,
+  sequence: Size,
+  ops: List<Op>,
+  notes: List<Note> = [],
+}
+
+pub Commit is Json { omits_defaults = true }

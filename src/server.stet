@@ -4,6 +4,7 @@
 import json { Json }
 import ./batch { Batch, Dropped, rebased, transform_batches }
 import ./messages { Commit, Snapshot, Submission }
+import ./note { Noted, bare, noted }
 import ./op { ApplyError, Erased, Op, apply_all, are_possible, erased_by }
 import ./proof/meaning { applied_all, erases }
 import ./proof/nesting { goes_too_deep, is_no_deeper }
@@ -151,11 +152,11 @@ pub fn Server.submit(edit self, submission: Submission) -> Receipt fails ServerE
 
   if not are_possible(submission.ops) { fail :impossible_index }
 
-  var batch = Batch.of(submission.ops)
+  var batch = Batch.of(submission.ops, submission.notes)
   missed = @commits_after(submission.base)
   for done, commit in missed {
     invariant every earlier in missed[..done] { earlier.client != submission.client }
-    invariant batch.op_list() == rebased_past(missed[..done], submission.ops)
+    invariant batch.run() == rebased_past(missed[..done], noted(submission.ops, submission.notes))
     invariant every base: Node {
       if replayed(base, missed[..done]) is some(now)
           and applied_all(base, submission.ops) is not none {
@@ -170,7 +171,7 @@ pub fn Server.submit(edit self, submission: Submission) -> Receipt fails ServerE
       return Receipt { commit, dropped: batch.dropped_ops(), is_repeat: true }
     }
 
-    var committed = Batch.of(commit.ops)
+    var committed = Batch.of(commit.ops, commit.notes)
     transform_batches(edit committed, edit batch)
   }
 
@@ -179,6 +180,7 @@ pub fn Server.submit(edit self, submission: Submission) -> Receipt fails ServerE
     client: submission.client,
     sequence: submission.sequence,
     ops: batch.ops(),
+    notes: batch.notes(),
   }
 
   erased = @record(commit, limits_depth: true)
@@ -247,7 +249,8 @@ internal spec fn Server.earlier_commit(self, submission: Submission) -> Commit? 
 
 internal spec fn Server.expected_ops(self, submission: Submission) -> [Op] {
   missed = @since(submission.base)
-  rebased_past(missed[..count_before(submission.client, missed)], submission.ops)
+  run = noted(submission.ops, submission.notes)
+  bare(rebased_past(missed[..count_before(submission.client, missed)], run))
 }
 
 // How many commits come before a client's first.
@@ -260,9 +263,9 @@ pub spec fn count_before(client: Text, commits: [Commit]) -> Int {
 }
 
 // What a run of operations becomes after each of some commits in turn.
-pub spec fn rebased_past(commits: [Commit], ops: [Op]) -> [Op] {
-  last = commits.last() else return ops
-  rebased(last.ops, rebased_past(commits[..commits.size - 1], ops))
+pub spec fn rebased_past(commits: [Commit], run: [Noted]) -> [Noted] {
+  last = commits.last() else return run
+  rebased(noted(last.ops, last.notes), rebased_past(commits[..commits.size - 1], run))
 }
 
 // The commits in the history that came after a revision.
@@ -286,8 +289,8 @@ pub proof fn replaying_in_stages(before: Node?, commits: [Commit], count: Int) {
   claim if replayed(before, commits[..count]) is none { replayed(before, commits) is none }
 }
 
-pub proof fn rebasing_in_stages(commits: [Commit], ops: [Op], count: Int) {
+pub proof fn rebasing_in_stages(commits: [Commit], run: [Noted], count: Int) {
   require 0 <= count <= commits.size
-  claim rebased_past(commits, ops)
-    == rebased_past(commits[count..], rebased_past(commits[..count], ops))
+  claim rebased_past(commits, run)
+    == rebased_past(commits[count..], rebased_past(commits[..count], run))
 }

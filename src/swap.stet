@@ -14,9 +14,27 @@
 
 part proof/homing
 
+import ./note { Note }
 import ./op { Op }
 import ./path { ChildPath }
 import ./transform { Transformed, transform, transform_repair }
+
+// An operation of a run, with all that decides how it's transformed.
+pub data Turn {
+  op: Op,
+  note: Note = Note {},
+
+  // These only matter in the run that has priority. A new repair is one that isn't in its commit.
+  is_new_repair: Bool = false,
+  home: ChildPath? = none,
+
+  // In the other run, this says whether it's a stopover or its pause.
+  stops_over: Bool = false,
+}
+
+pub fn Turn.repair(take op: Op, stops_over: Bool = false) -> Turn {
+  Turn { op, note: Note { is_repair: true }, is_new_repair: true, stops_over }
+}
 
 // Each operation as it should be applied after the other, and the new home of `first`. If there's
 // a `stopover`, it and its pause come before `second`.
@@ -28,31 +46,33 @@ pub data Swap {
 }
 
 // Whether two neighbors in a run are a stopover and its pause.
-pub fn is_stopover(op: Op?, next: Op?) -> Bool {
-  (op, next) is (some(:move(_, home)), some(:move(from, to))) and from == home and to == home
+pub fn is_stopover(op: Op, next: Op) -> Bool {
+  (op, next) is (:move(_, home), :move(from, to)) and from == home and to == home
 }
 
-// Like `transform`, or `transform_repair` if `first` is a repair. `stops_over` says whether
-// `second` is a stopover or its pause.
-pub fn swap_pair(
-  first: Op,
-  is_repair: Bool,
-  home: ChildPath?,
-  second: Op,
-  stops_over: Bool,
-) -> Swap {
-  (new_first, new_second) = if is_repair {
-    transform_repair(first, second)
+// Like `transform`, or `transform_repair` if `first` is a new repair.
+pub fn swap_pair(first: Turn, second: Turn) -> Swap {
+  if first.is_new_repair {
+    (new_first, new_second) = transform_repair(first.op, second.op)
+    Swap { first: new_first, second: new_second }
+  } else if first.note.is_repair and not second.note.is_repair and is_contest(first.op, second.op) {
+    // A committed repair gives way too. The move that it meets does its job for it.
+    Swap { first: :dropped(:already_done), second: transform(second.op, first.op).0 }
   } else {
-    transform(first, second)
+    swap_with_home(first.op, first.home, second.op, second.stops_over)
   }
+}
 
+// Whether two operations move the same value.
+fn is_contest(first: Op, second: Op) -> Bool {
+  (first, second) is (:move(from, _), :move(same, _)) and same == from
+}
+
+fn swap_with_home(first: Op, home: ChildPath?, second: Op, stops_over: Bool) -> Swap {
+  (new_first, new_second) = transform(first, second)
   var swap = Swap { first: new_first, second: new_second }
-  if is_repair { return swap }
-
   :move(from, to) = first else return swap
-  is_contested = second is :move(same, _) and same == from
-  place = home else if is_contested { from } else { return swap }
+  place = home else if is_contest(first, second) { from } else { return swap }
   match swap.first {
     :kept(_) => swap.home = home_after(from, place, second)
     // The repair undoes `second`, so nothing has shifted.

@@ -3,59 +3,59 @@
 part of batch
 
 // A step of a route, with only what decides how it's transformed.
-spec type Leg = back(op: Op, is_repair: Bool, home: ChildPath?) | forth(op: Op, stops_over: Bool)
+spec type Leg = back(Turn) | forth(Turn)
 
 spec fn leg_of(step: Crossing) -> Leg {
   match step {
-    :of_first(entry) => :back(entry.op, entry.is_repair(), entry.home)
-    :of_second(entry) => :forth(entry.op, entry.stops_over)
+    :of_first(entry) => :back(entry.turn)
+    :of_second(entry) => :forth(entry.turn)
   }
 }
 
 spec fn legs(steps: [Crossing]) -> [Leg] { steps.map(step => leg_of(step)) }
 
-spec fn legs_back(entries: [Entry]) -> [Leg] {
-  entries.map(entry => Leg.back(entry.op, entry.is_repair(), entry.home))
+spec fn legs_back(entries: [Entry]) -> [Leg] { entries.map(entry => Leg.back(entry.turn)) }
+
+spec fn legs_forth(run: [Noted]) -> [Leg] {
+  range_list(0, run.size).map(at => Leg.forth(later_turn(run, at)))
 }
 
-spec fn legs_forth(ops: [Op]) -> [Leg] {
-  range_list(0, ops.size).map(at => Leg.forth(ops[at], is_in_stopover(ops, at)))
-}
+// How an operation of the run without priority starts out.
+spec fn later_turn(run: [Noted], at: Int) -> Turn {
+  require 0 <= at < run.size
 
-spec fn is_in_stopover(ops: [Op], at: Int) -> Bool {
-  is_stopover(ops.get(at - 1), ops.get(at)) or is_stopover(ops.get(at), ops.get(at + 1))
+  stops_over = (at > 0 and is_stopover(run[at - 1].op, run[at].op))
+    or (at + 1 < run.size and is_stopover(run[at].op, run[at + 1].op))
+  Turn { op: run[at].op, note: run[at].note, stops_over }
 }
 
 // The stack of legs that a backward one and a forward one are swapped for.
-spec fn swapped(
-  earlier: Op,
-  is_repair: Bool,
-  home: ChildPath?,
-  later: Op,
-  stops_over: Bool,
-) -> [Leg] {
-  if swap_pair(earlier, is_repair, home, later, stops_over) returns _ {
-    as_legs(swap_pair(earlier, is_repair, home, later, stops_over), is_repair, stops_over)
+spec fn swapped(earlier: Turn, later: Turn) -> [Leg] {
+  if swap_pair(earlier, later) returns _ {
+    as_legs(swap_pair(earlier, later), earlier, later)
   } else {
     []
   }
 }
 
-spec fn as_legs(swap: Swap, is_repair: Bool, stops_over: Bool) -> [Leg] {
+spec fn as_legs(swap: Swap, earlier: Turn, later: Turn) -> [Leg] {
   back: [Leg] = match swap.first {
-    :kept(op) => [:back(op, is_repair, swap.home)]
-    :repaired(repair, op) => [:back(repair, true, none), :back(op, is_repair, swap.home)]
+    :kept(op) => [:back(Turn { ..earlier, op, home: swap.home })]
+    :repaired(repair, op) => [
+      :back(Turn.repair(repair)),
+      :back(Turn { ..earlier, op, home: swap.home }),
+    ]
     :dropped(_) => []
   }
 
   forth: [Leg] = match swap.second {
-    :kept(op) => [:forth(op, stops_over)]
-    :repaired(repair, op) => [:forth(op, stops_over), :forth(repair, false)]
+    :kept(op) => [:forth(Turn { ..later, op, home: none })]
+    :repaired(repair, op) => [:forth(Turn { ..later, op, home: none }), :forth(Turn.repair(repair))]
     :dropped(_) => []
   }
 
   (arrival, pause) = swap.stopover else return back + forth
-  back + forth + [:forth(pause, true), :forth(arrival, true)]
+  back + forth + [:forth(Turn.repair(pause, true)), :forth(Turn.repair(arrival, true))]
 }
 
 // A leg only changes sides as repairs that weigh less.
@@ -63,9 +63,9 @@ spec fn weight(leg: Leg) -> Int {
   claim result > 0
 
   match leg {
-    :back(_, false, _) => 10
-    :forth(:move(_, _) | :insert(_, _), _) => 3
-    :back(:move(_, _), true, _) => 2
+    :back(turn) if not turn.is_new_repair => 10
+    :forth(turn) if turn.op is :move(_, _) | :insert(_, _) => 3
+    :back(turn) if turn.op is :move(_, _) => 2
     else => 1
   }
 }
@@ -76,24 +76,18 @@ spec fn load(stack: [Leg]) -> Int {
   stack.sum(leg => weight(leg))
 }
 
-proof fn swap_makes_progress(
-  earlier: Op,
-  is_repair: Bool,
-  home: ChildPath?,
-  later: Op,
-  stops_over: Bool,
-) {
-  spec new = swapped(earlier, is_repair, home, later, stops_over)
-  spec before = weight(:back(earlier, is_repair, home)) + weight(:forth(later, stops_over))
+proof fn swap_makes_progress(earlier: Turn, later: Turn) {
+  spec new = swapped(earlier, later)
+  spec before = weight(:back(earlier)) + weight(:forth(later))
 
-  claim load(new) < before or (load(new) == before and new is [.., :forth(_, _)])
+  claim load(new) < before or (load(new) == before and new is [.., :forth(_)])
 }
 
 // Whether the next leg is only going to be stepped over.
-spec fn is_stepping_back(ahead: [Leg]) -> Bool { ahead is [.., :back(_, _, _)] }
+spec fn is_stepping_back(ahead: [Leg]) -> Bool { ahead is [.., :back(_)] }
 
 // Returns the forward operations that a route ends up with.
-spec fn outcome(behind: [Leg], ahead: [Leg]) -> [Op] {
+spec fn outcome(behind: [Leg], ahead: [Leg]) -> [Noted] {
   decreases (
     load(behind) + load(ahead),
     if is_stepping_back(ahead) { ahead.size } else { 0 },
@@ -102,21 +96,23 @@ spec fn outcome(behind: [Leg], ahead: [Leg]) -> [Op] {
 
   next = ahead.last() else return []
   rest = ahead[..ahead.size - 1]
-  :forth(later, stops_over) = next else return outcome(behind + [next], rest)
-  if behind.last() is not some(:back(earlier, is_repair, home)) {
-    return [later] + outcome(behind, rest)
+  :forth(later) = next else return outcome(behind + [next], rest)
+  if behind.last() is not some(:back(earlier)) {
+    return [Noted { op: later.op, note: later.note }] + outcome(behind, rest)
   }
 
-  proof swap_makes_progress(earlier, is_repair, home, later, stops_over)
-  outcome(behind[..behind.size - 1], rest + swapped(earlier, is_repair, home, later, stops_over))
+  proof swap_makes_progress(earlier, later)
+  outcome(behind[..behind.size - 1], rest + swapped(earlier, later))
 }
 
 proof fn starting_out(first: [Entry], second: [Entry]) {
-  require every at, entry in second { entry.stops_over == is_in_stopover(ops_of(second), at) }
-  claim if every entry in first { not entry.is_repair() and entry.home is none } {
+  require every at, entry in second { entry.turn == later_turn(run_of(second), at) }
+  claim if every entry in first {
+    entry.turn == Turn { op: entry.turn.op, note: entry.turn.note }
+  } {
     outcome(legs_back(first.reversed()), legs(forward(second)))
-      == rebased(ops_of(first), ops_of(second))
+      == rebased(run_of(first), run_of(second))
   }
 
-  prove legs(forward(second)) == legs_forth(ops_of(second)).reversed()
+  prove legs(forward(second)) == legs_forth(run_of(second)).reversed()
 }

@@ -64,19 +64,10 @@ proof fn stopping_over(before: Node?, from: ChildPath, place: ChildPath, to: Chi
   tree.cut_undoes_put(cut(before, from), place, get(before, from))
 }
 
-proof fn swap_converges(
-  before: Node,
-  first: Op,
-  is_repair: Bool,
-  home: ChildPath?,
-  second: Op,
-  stops_over: Bool,
-) {
+proof fn homing_converges(before: Node, first: Op, home: ChildPath?, second: Op, stops_over: Bool) {
   require applied_with_home(before, first, home) is not none, applied(before, second) is not none
-  require swap_pair(first, is_repair, home, second, stops_over) returns _
-  claim swap_pair(first, is_repair, home, second, stops_over).converges(before, first, second)
-
-  if is_repair { return }
+  require swap_with_home(first, home, second, stops_over) returns _
+  claim swap_with_home(first, home, second, stops_over).converges(before, first, second)
 
   transform.transform_always_converges(first, second)
   prove meaning.converges(before, first, second, transform(first, second))
@@ -101,24 +92,33 @@ proof fn swap_converges(
   }
 }
 
-pub proof fn swap_always_converges(
-  first: Op,
-  is_repair: Bool,
-  home: ChildPath?,
-  second: Op,
-  stops_over: Bool,
-) {
-  require swap_pair(first, is_repair, home, second, stops_over) returns _
+proof fn swap_converges(before: Node, first: Turn, second: Turn) {
+  require applied_with_home(before, first.op, first.home) is not none
+  require applied(before, second.op) is not none, swap_pair(first, second) returns _
+  claim swap_pair(first, second).converges(before, first.op, second.op)
 
-  spec swap = swap_pair(first, is_repair, home, second, stops_over)
+  if first.is_new_repair { return }
 
-  claim swap.always_converges(first, home, second)
+  if first.note.is_repair and not second.note.is_repair and is_contest(first.op, second.op) {
+    transform.transform_always_converges(second.op, first.op)
+  } else {
+    homing_converges(before, first.op, first.home, second.op, second.stops_over)
+  }
+}
+
+pub proof fn swap_always_converges(first: Turn, second: Turn) {
+  require swap_pair(first, second) returns _
+
+  spec swap = swap_pair(first, second)
+
+  claim swap.always_converges(first.op, first.home, second.op)
 
   prove every before: Node {
-    if applied_with_home(before, first, home) is not none and applied(before, second) is not none {
-      swap.converges(before, first, second)
+    if applied_with_home(before, first.op, first.home) is not none
+        and applied(before, second.op) is not none {
+      swap.converges(before, first.op, second.op)
     }
   } by {
-    swap_converges(before, first, is_repair, home, second, stops_over)
+    swap_converges(before, first, second)
   }
 }

@@ -3,6 +3,7 @@
 
 import ../client { Client, InFlight }
 import ../messages { Commit, Snapshot, Submission }
+import ../note { noted }
 import ../op { Op, apply_all }
 import ../server as servers { Server, are_numbered_after, rebased_past, replayed }
 import ../value { Value }
@@ -32,6 +33,7 @@ pub fn a_submission_is_confirmed(take server: Server, take client: Client, base:
   if not fits(base, submission) { return false }
   commit = (server.submit(submission) catch error { return error is :too_deep }).commit
 
+  spec run = noted(submission.ops, submission.notes)
   var seen = copy base
   for done, other in missed {
     invariant client.revision == submission.base + done and client.is_based_on(view(seen))
@@ -39,7 +41,7 @@ pub fn a_submission_is_confirmed(take server: Server, take client: Client, base:
     invariant client.in_flight() == InFlight {
       client: submission.client,
       sequence: submission.sequence,
-      ops: rebased_past(missed[..done], submission.ops),
+      run: rebased_past(missed[..done], run),
     }
 
     proof servers.replaying_in_stages(view(base), missed, done + 1)
@@ -48,7 +50,7 @@ pub fn a_submission_is_confirmed(take server: Server, take client: Client, base:
 
     again = client.unconfirmed_submission() else return false
     if not fits(seen, again) { return false }
-    proof servers.rebasing_in_stages(missed, submission.ops, done + 1)
+    proof servers.rebasing_in_stages(missed, run, done + 1)
     prove before.since(again.base) == missed[done + 1..]
     prove server.since(again.base) == missed[done + 1..] + [commit]
     prove before.expected_ops(again) == commit.ops

@@ -37,7 +37,9 @@ spec fn applied_with_homes(before: Node?, entries: [Entry]) -> Node? {
   last.applied_to(applied_with_homes(before, entries[..entries.size - 1]))
 }
 
-spec fn Entry.applied_to(self, before: Node?) -> Node? { applied_with_home(before, @op, @home) }
+spec fn Entry.applied_to(self, before: Node?) -> Node? {
+  applied_with_home(before, @turn.op, @turn.home)
+}
 
 // Whether each run's new form fits after the other run, and both give the same tree.
 spec fn converge(first: [Entry], second: [Entry], new_first: [Entry], new_second: [Entry]) -> Bool {
@@ -75,7 +77,7 @@ spec fn walks(here: Node, steps: [Crossing], stops: Stops, end: Node) -> Bool {
 spec fn is_step(here: Node, step: Crossing, next: Node) -> Bool {
   match step {
     :of_first(entry) => entry.applied_to(next) == here
-    :of_second(entry) => applied(here, entry.op) == next
+    :of_second(entry) => applied(here, entry.turn.op) == next
   }
 }
 
@@ -168,7 +170,7 @@ proof fn walking_back(start: Node, entries: [Entry], end: Node) {
 
 proof fn one_more_entry(start: Node?, entries: [Entry], last: Entry) {
   claim applied_entries(start, entries + [last])
-    == applied(applied_entries(start, entries), last.op)
+    == applied(applied_entries(start, entries), last.turn.op)
 }
 
 proof fn stack_in_order(start: Node?, entries: [Entry]) {
@@ -230,7 +232,7 @@ proof fn stepping_forward(done: [Entry], ahead: [Crossing], entry: Entry) {
 spec fn is_detour(earlier: Entry, later: Entry, steps: [Crossing]) -> Bool {
   opaque
   every here: Node {
-    if earlier.applied_to(here) is some(one) and applied(here, later.op) is some(another) {
+    if earlier.applied_to(here) is some(one) and applied(here, later.turn.op) is some(another) {
       reaches(one, steps, another)
     }
   }
@@ -251,7 +253,7 @@ proof fn detour(
   new_earlier: [Entry],
   new_later: [Entry],
 ) {
-  require swap.always_converges(earlier.op, earlier.home, later.op)
+  require swap.always_converges(earlier.turn.op, earlier.turn.home, later.turn.op)
   require carry_out(swap, new_earlier, new_later)
 
   spec steps = backward(new_earlier) + forward(new_later)
@@ -259,12 +261,12 @@ proof fn detour(
   claim is_detour(earlier, later, steps)
 
   prove every here: Node {
-    if earlier.applied_to(here) is some(one) and applied(here, later.op) is some(another) {
+    if earlier.applied_to(here) is some(one) and applied(here, later.turn.op) is some(another) {
       reaches(one, steps, another)
     }
   } by {
     if earlier.applied_to(here) is some(one)
-        and applied(here, later.op) is some(another)
+        and applied(here, later.turn.op) is some(another)
         and applied_entries(one, new_later) is some(merged) {
       walking_forward(one, new_later, merged)
       walking_back(another, new_earlier, merged)
@@ -291,7 +293,7 @@ proof fn swapping(route: Route, earlier: Entry, later: Entry, steps: [Crossing])
       }
     }
   } by {
-    if earlier.applied_to(here) is some(one) and applied(here, later.op) is some(another) {
+    if earlier.applied_to(here) is some(one) and applied(here, later.turn.op) is some(another) {
       add_steps(one, steps, another, route.ahead, end)
     }
   }
