@@ -28,6 +28,7 @@ These hold for splices as they do for the other operations.
 13. A joined splice does to my text exactly what its keystrokes did one by one.
 14. If a move is taken back, that doesn't cancel a later move of the same value by someone who had
     seen the first.
+15. One delete or set that meets a bulk move takes time in proportion to the number of moves.
 
 ## Other rules
 - Of two competing writes, the one that reaches the server first wins. The later one comes back as

@@ -1,7 +1,8 @@
 // Has one delete or set meet 10,000 moves, and checks that no call takes two seconds.
 
 import json
-import treeot { Client, Commit, Op, Path, Receipt, Server, Submission, Value }
+import random
+import treeot { Client, Commit, Fields, Op, Path, Receipt, Server, Step, Submission, Value }
 
 data Wrong { what: Text }
 
@@ -82,9 +83,96 @@ fn archive_all(eraser: Op, ending: Str, erased_texts: Size) {
   }
 }
 
+// Moves from two columns of the board `old` to two of `new`, in an order that's drawn at random.
+fn scattered(columns_are_maps: Bool) -> (Value, List<Op>) {
+  var rng = random.new(1), moves = List<Op>()
+  var left = [count / 2, count / 2], filled = [0, 0]
+  for _ in 0..count {
+    drawn = rng.below(2)
+    from = if left[drawn] > 0 { drawn } else { 1 - drawn }
+    to = rng.below(2)
+    (source, target): (Step, Step) = if columns_are_maps {
+      (:key("m{left[from] - 1}"), :key("n{filled[to]}"))
+    } else {
+      (:index(rng.below(left[from])), :index(rng.below(filled[to] + 1)))
+    }
+
+    moves.push(treeot.move(item("old", from) + [source], item("new", to) + [target]))
+    left[from] -= 1
+    filled[to] += 1
+  }
+
+  (full, empty) = if columns_are_maps {
+    (Value.map(Fields.of(List.filled_by(count / 2, n => ("m{n}", Value.from_int(n))))), `{}`)
+  } else {
+    (Value.list(List.filled_by(count / 2, n => Value.from_int(n))), "[]")
+  }
+
+  boards = `{"old":` + json.encode([full, full]) + `,"new":[` + "{empty},{empty}" + `],"spam":[]}`
+  (Value.from_json(boards), moves)
+}
+
+// Ann's edits go in this many parts. Some are committed before Bo's, and of the rest, one is sent
+// and the others wait.
+data Timing { parts: Size, before_bo: Size }
+
+const timings = [
+  Timing { parts: 1, before_bo: 1 },
+  Timing { parts: 100, before_bo: 100 },
+  Timing { parts: 2, before_bo: 0 },
+]
+
+// None of Ann's moves can stand, so the document ends as `lasting` alone would leave it.
+fn race_in_parts(label: Str, start: Value, anns: [Op], bos: [Op], lasting: [Op]) {
+  var ending = copy start
+  treeot.apply_all(edit ending, lasting)
+  for timing in timings {
+    var race = Race.new(start.to_json())
+    for op in bos { race.bo.apply(op) }
+    for done, part in anns.chunks(anns.size.ceil_div(timing.parts)) {
+      for op in part { race.ann.apply(op) }
+      sent = race.ann.next_submission()
+      if done < timing.before_bo { _ = race.ann.receive(race.submit(sent).commit) }
+    }
+
+    _ = race.submit(race.bo.next_submission())
+    if race.ann.unconfirmed_submission() is some(sent) { _ = race.submit(sent) }
+    race.catch_up()
+    check(race.server.document == ending, "the document, for {label}")
+    Console.print("{label}, in {timing.parts} parts: {race.slowest}")
+  }
+}
+
+fn erase_either_end(columns_are_maps: Bool) {
+  (start, moves) = scattered(columns_are_maps)
+  for board in ["old", "new"] {
+    deletion = treeot.delete([:key(board)])
+    for eraser in [deletion, treeot.set([:key(board)], :null)] {
+      race_in_parts(json.encode(eraser), start, moves, [eraser], [eraser])
+    }
+  }
+}
+
+fn erase_among_other_edits() {
+  (start, moves) = scattered(columns_are_maps: false)
+  anns = moves + [treeot.delete([:key("old")])]
+  for board in ["old", "new"] {
+    deletion = treeot.delete([:key(board)])
+    bos = [treeot.insert(item("spam", 0), :null), deletion, treeot.insert(item("spam", 0), :null)]
+    race_in_parts("{board} deleted between two inserts", start, moves, bos, bos)
+
+    lasting = Set.of(["old", board]).map(key => treeot.delete([:key(key)]))
+    race_in_parts("Ann deletes old, and Bo {board}", start, anns, [deletion], lasting)
+  }
+}
+
 fn main() {
   inbox = `{"inbox":` + texts()
   archive_all(treeot.delete([:key("archive")]), inbox + `,"spam":[]}`, 0)
   archive_all(treeot.set([:key("archive")], :list([])), inbox + `,"archive":[],"spam":[]}`, 0)
   archive_all(treeot.delete([:key("inbox")]), `{"archive":[],"spam":[]}`, count)
+
+  erase_either_end(columns_are_maps: false)
+  erase_either_end(columns_are_maps: true)
+  erase_among_other_edits()
 }
