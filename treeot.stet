@@ -16,6 +16,8 @@ import ./src/splice as splices
 import ./src/transform as pairs
 import ./src/value
 
+pub type Doom = note.Doom
+
 pub type Value = value.Value
 pub type Fields = fields.Fields<Value>
 pub type Fraction = value.Fraction

@@ -6,8 +6,8 @@ import ./note { Note, Noted, noted }
 import ./op { Op }
 import ./path { ChildPath }
 import ./proof/joining { has_taken }
-import ./swap as swaps { Swap, Turn, is_stopover, swap_pair }
-import ./transform { Reason, Transformed }
+import ./swap as swaps { Fate, Swap, Turn, is_stopover, swap_pair }
+import ./transform { Reason }
 
 // An operation that can't be made any more, as its author wrote it. `index` is its position in the
 // list, the submission or the commit that it came in. For a Client's own edit, it's the number of
@@ -220,11 +220,13 @@ fn cross(
   swap = swap_pair(earlier.turn, later.turn)
   spec planned = swap
   proof swaps.swap_always_converges(earlier.turn, later.turn)
-  back = first.settle(earlier, swap.first, swap.home)
-  var forth = second.settle(later, swap.second, none)
+  earlier_fate = earlier.turn.fate(swap.first, swap.home, later.turn)
+  later_fate = later.turn.fate(swap.second, none, earlier.turn)
+  back = first.settle(earlier, earlier_fate)
+  var forth = second.settle(later, later_fate)
   if swap.stopover is some((arrival, pause)) {
-    forth.insert(0, Entry { turn: Turn.repair(pause, stops_over: true) })
-    forth.insert(0, Entry { turn: Turn.repair(arrival, stops_over: true) })
+    forth.insert(0, Entry { turn: Turn.stopover(pause) })
+    forth.insert(0, Entry { turn: Turn.stopover(arrival) })
   }
 
   // Stating each half of what `detour` needs keeps this proof quick.
@@ -246,26 +248,17 @@ fn cross(
     + forth.reversed().map(entry => Crossing.of_second(entry))
 }
 
-// Returns the entries that take this one's place, and makes a note if it was dropped. `home` is its
-// new one.
-fn Batch.settle(
-  edit self,
-  take entry: Entry,
-  take transformed: Transformed,
-  take home: ChildPath?,
-) -> List<Entry> {
-  claim ops_of(result) == transformed.ops() and @entries == old @entries
+// Returns the entries that take this one's place, and lists it if it was dropped.
+fn Batch.settle(edit self, take entry: Entry, take fate: Fate) -> List<Entry> {
+  claim result.map(each => each.turn) == (old fate).turns() and @entries == old @entries
   claim every origin: Origin {
     @mentions(origin) + mentions_in(result, origin)
       == (old self).mentions(origin) + mentions_in([old entry], origin)
   }
 
-  match take transformed {
-    :kept(op) => [Entry { ..entry, turn: Turn { ..entry.turn, op, home } }]
-    :repaired(repair, op) => [
-      Entry { turn: Turn.repair(repair) },
-      Entry { ..entry, turn: Turn { ..entry.turn, op, home } },
-    ]
+  match take fate {
+    :kept(turn) => [Entry { ..entry, turn }]
+    :repaired(repair, turn) => [Entry { turn: repair }, Entry { ..entry, turn }]
     :dropped(reason) => {
       for origin in entry.origins {
         @dropped.push(Dropped { index: origin.index, op: origin.op, reason })

@@ -225,3 +225,42 @@ test "the audit knows that an overwritten list may be lost along with what was m
   server.accept(as_edits(1, start, first, Batch.empty()))
   server.check(as_edits(2, start, second, new_second), new_second.ops())
 }
+
+test "moves into what's erased are taken back last first" {
+  start = parse(`{"inbox":[1,2,3],"archive":[[],[]]}`)
+  moves = [move("inbox/1", "archive/0/0"), move("inbox/0", "archive/1/0")]
+  var movers = Batch.of(moves), erasers = Batch.of([delete("archive")])
+  transform_batches(edit movers, edit erasers)
+  expect erasers.ops()
+    == [move("archive/1/0", "inbox/0"), move("archive/0/0", "inbox/1"), delete("archive")]
+  audit(start, moves, [delete("archive")])
+}
+
+test "a value can still be moved into one that's rescued from what's erased" {
+  start = parse(`{"inbox":[[1],2,3],"archive":[[]]}`)
+  moves = [
+    move("inbox/0", "archive/0"),
+    move("inbox/0", "archive/1/0"),
+    move("inbox/0", "archive/0/1"),
+  ]
+
+  expect merge(start, moves, [delete("archive")]).document == parse(`{"inbox":[[1,3],2]}`)
+  expect merge(start, [delete("archive")], moves).document == parse(`{"inbox":[[1,3],2]}`)
+}
+
+test "a long run that erases nothing is rewritten truly after one that erases" (seed: u64) {
+  for round in 0..10 {
+    var editor = Editor.new(seed +% u64(round))
+    start = editor.document()
+    at = "{editor.below(3)}"
+    eraser = if round % 2 == 0 { delete(at) } else { set(at, "[0]") }
+    var moves = List<Op>()
+    while moves.size < 12 {
+      op = editor.op(after(start, moves))
+      if op is :move(_, _) | :insert(_, _) { moves.push(op) }
+    }
+
+    audit(start, moves, [eraser])
+    audit(start, [eraser], moves)
+  }
+}

@@ -60,11 +60,14 @@ test "a commit with an index that no list has is refused" {
   expect client == before
 }
 
-test "no commit crashes a client, and one that's refused changes nothing" (ops: List<Op>) {
+test "no commit crashes a client, and one that's refused changes nothing" (
+  ops: List<Op>,
+  notes: List<Note>,
+) {
   var client = new_client()
   client.apply(insert("0", "[]"))
   _ = client.next_submission()
   client.apply(move("1", "0/0"))
   before = copy client
-  _ = client.receive(by("bo", 1, ops)) catch _ { expect client == before }
+  _ = client.receive(Commit { ..by("bo", 1, ops), notes }) catch _ { expect client == before }
 }

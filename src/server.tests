@@ -1,4 +1,5 @@
 import ./notation { delete, increment, insert, parse, set, splice }
+import ./note { Note }
 
 fn from(client: Str, base: Size, ops: [Op], sequence: Size = 0) -> Submission {
   Submission { client, sequence, base, ops }
@@ -60,9 +61,10 @@ test refusal {
 
 test "no submission crashes the server, and one that's refused changes nothing" (
   ops: List<Op>,
+  notes: List<Note>,
   base: u8,
 ) {
-  _ = refusal(from("cy", base % 4, ops))
+  _ = refusal(Submission { ..from("cy", base % 4, ops), notes })
 }
 
 test "old commits can be forgotten" {

@@ -11,13 +11,18 @@
 // place. So a stopover is marked by a *pause*, which is a move that leaves the value where it is.
 // The mark has to be an operation, since the winner's next move may be in a later commit, and a
 // submission that's sent again in between has nothing but its operations.
+//
+// When many moves go into something that's erased, each needs a repair, and rewriting each move
+// past all of those would take quadratic time. So a repair knows the *doom* that it comes before.
+// The next such move is taken back as soon as it meets that, and the repairs end up in reverse
+// order.
 
 part proof/homing
 
-import ./note { Note }
+import ./note { Doom, Note }
 import ./op { Op }
 import ./path { ChildPath }
-import ./transform { Transformed, transform, transform_repair }
+import ./transform { Reason, Transformed, erased_path, transform, transform_repair }
 
 // An operation of a run, with all that decides how it's transformed.
 pub data Turn {
@@ -32,8 +37,8 @@ pub data Turn {
   stops_over: Bool = false,
 }
 
-pub fn Turn.repair(take op: Op, stops_over: Bool = false) -> Turn {
-  Turn { op, note: Note { is_repair: true }, is_new_repair: true, stops_over }
+pub fn Turn.stopover(take op: Op) -> Turn {
+  Turn { op, note: Note { is_repair: true }, stops_over: true }
 }
 
 // Each operation as it should be applied after the other, and the new home of `first`. If there's
@@ -52,15 +57,26 @@ pub fn is_stopover(op: Op, next: Op) -> Bool {
 
 // Like `transform`, or `transform_repair` if `first` is a new repair.
 pub fn swap_pair(first: Turn, second: Turn) -> Swap {
-  if first.is_new_repair {
+  if undo_if_doomed(second, first) is some(undo) {
+    Swap { first: :repaired(undo, first.op), second: :dropped(:destination_gone), home: first.home }
+  } else if first.is_new_repair {
     (new_first, new_second) = transform_repair(first.op, second.op)
     Swap { first: new_first, second: new_second }
   } else if first.note.is_repair and not second.note.is_repair and is_contest(first.op, second.op) {
     // A committed repair gives way too. The move that it meets does its job for it.
     Swap { first: :dropped(:already_done), second: transform(second.op, first.op).0 }
+  } else if undo_if_doomed(first, second) is some(undo) {
+    Swap { first: :dropped(:destination_gone), second: :repaired(undo, second.op) }
   } else {
     swap_with_home(first.op, first.home, second.op, second.stops_over)
   }
+}
+
+// Returns what takes a move back, if the other's note shows that it can't stand. One that has a
+// home has to meet the eraser itself, to go back by way of that.
+fn undo_if_doomed(turn: Turn, other: Turn) -> Op? {
+  :move(from, to) = turn.op else return none
+  if turn.home is none and (try other.note.doom).strands(turn.op) { :move(to, from) } else { none }
 }
 
 // Whether two operations move the same value.
@@ -93,4 +109,31 @@ fn swap_with_home(first: Op, home: ChildPath?, second: Op, stops_over: Bool) -> 
 // Returns where the home of the value at `from` is after an operation, unless it's gone or taken.
 fn home_after(from: ChildPath, home: ChildPath, op: Op) -> ChildPath? {
   if transform(:move(from, home), op).0 is :kept(:move(_, now)) { now } else { none }
+}
+
+// What takes a turn's place after a swap, in order.
+pub type Fate = kept(Turn) | repaired(repair: Turn, own: Turn) | dropped(Reason)
+
+// Gives a turn's new operations their notes. `new` and `home` are from its swap with `other`.
+pub fn Turn.fate(self, take new: Transformed, take home: ChildPath?, other: Turn) -> Fate {
+  match take new {
+    :kept(op) => :kept(Turn { ..self, op, home, note: @note_after(other) })
+    :repaired(repair, op) => :repaired(@repair_for(other, repair), Turn { ..self, op, home })
+    :dropped(reason) => :dropped(reason)
+  }
+}
+
+fn Turn.note_after(self, other: Turn) -> Note {
+  Note { ..@note, doom: @note.doom?.after(other.op) }
+}
+
+// Returns the turn for a repair that comes before this one, and clears up after `dropped`.
+fn Turn.repair_for(self, dropped: Turn, take op: Op) -> Turn {
+  var note = Note { is_repair: true }
+  if (op, dropped.op) is (:move(here, _), :move(_, to)) and here == to {
+    doom = if erased_path(@op) is some(at) { Doom { at } } else { @note.doom }
+    note.doom = doom?.after(dropped.op)
+  }
+
+  Turn { op, note, is_new_repair: true }
 }

@@ -262,7 +262,7 @@ fn lifted_path(op: Op) -> Path? {
 }
 
 // Returns the path of the value that an operation throws away.
-fn erased_path(op: Op) -> Path? {
+pub fn erased_path(op: Op) -> Path? {
   match op {
     :delete(at) => at
     :set(at, _) => at

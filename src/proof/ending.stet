@@ -31,31 +31,23 @@ spec fn later_turn(run: [Noted], at: Int) -> Turn {
 
 // The stack of legs that a backward one and a forward one are swapped for.
 spec fn swapped(earlier: Turn, later: Turn) -> [Leg] {
-  if swap_pair(earlier, later) returns _ {
-    as_legs(swap_pair(earlier, later), earlier, later)
+  if not (swap_pair(earlier, later) returns _) { return [] }
+
+  swap = swap_pair(earlier, later)
+  if earlier.fate(swap.first, swap.home, later) returns _
+      and later.fate(swap.second, none, earlier) returns _ {
+    back = earlier.fate(swap.first, swap.home, later)
+    as_legs(back, later.fate(swap.second, none, earlier), swap.stopover)
   } else {
     []
   }
 }
 
-spec fn as_legs(swap: Swap, earlier: Turn, later: Turn) -> [Leg] {
-  back: [Leg] = match swap.first {
-    :kept(op) => [:back(Turn { ..earlier, op, home: swap.home })]
-    :repaired(repair, op) => [
-      :back(Turn.repair(repair)),
-      :back(Turn { ..earlier, op, home: swap.home }),
-    ]
-    :dropped(_) => []
-  }
-
-  forth: [Leg] = match swap.second {
-    :kept(op) => [:forth(Turn { ..later, op, home: none })]
-    :repaired(repair, op) => [:forth(Turn { ..later, op, home: none }), :forth(Turn.repair(repair))]
-    :dropped(_) => []
-  }
-
-  (arrival, pause) = swap.stopover else return back + forth
-  back + forth + [:forth(Turn.repair(pause, true)), :forth(Turn.repair(arrival, true))]
+spec fn as_legs(back: Fate, forth: Fate, stopover: (Op, Op)?) -> [Leg] {
+  both =
+    back.turns().map(turn => Leg.back(turn)) + forth.turns().reversed().map(turn => Leg.forth(turn))
+  (arrival, pause) = stopover else return both
+  both + [:forth(Turn.stopover(pause)), :forth(Turn.stopover(arrival))]
 }
 
 // A leg only changes sides as repairs that weigh less.
