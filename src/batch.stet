@@ -259,6 +259,7 @@ fn Batch.settle(edit self, take entry: Entry, take fate: Fate) -> List<Entry> {
   match take fate {
     :kept(turn) => [Entry { ..entry, turn }]
     :repaired(repair, turn) => [Entry { turn: repair }, Entry { ..entry, turn }]
+    :followed(turn, repair) => [Entry { ..entry, turn }, Entry { turn: repair }]
     :dropped(reason) => {
       for origin in entry.origins {
         @dropped.push(Dropped { index: origin.index, op: origin.op, reason })

@@ -236,6 +236,16 @@ test "moves into what's erased are taken back last first" {
   audit(start, moves, [delete("archive")])
 }
 
+test "of the values that are moved out of what's erased, only the first is deleted before it" {
+  start = parse("[[1,2,3],4]")
+  moves = [move("0/0", "0"), move("1/0", "3"), move("1/0", "0")]
+  var movers = Batch.of(moves), erasers = Batch.of([delete("0")])
+  transform_batches(edit movers, edit erasers)
+  expect erasers.ops() == [delete("1"), delete("1"), delete("0"), delete("1")]
+  expect merge(start, moves, [delete("0")]).document == parse("[4]")
+  audit(start, moves, [delete("0")])
+}
+
 test "a value can still be moved into one that's rescued from what's erased" {
   start = parse(`{"inbox":[[1],2,3],"archive":[[]]}`)
   moves = [

@@ -13,6 +13,9 @@ pub data Note {
 
   // For a repair that takes a move back, what's about to be erased after it.
   doom: Doom? = none,
+
+  // For a delete or a set, whether a repair already deletes a value that was moved out of it.
+  has_caught: Bool = false,
 }
 
 pub Note is Json { omits_defaults = true }

@@ -21,7 +21,7 @@ part proof/homing
 
 import ./note { Doom, Note }
 import ./op { Op }
-import ./path { ChildPath }
+import ./path { ChildPath, after_insert }
 import ./transform { Reason, Transformed, erased_path, transform, transform_repair }
 
 // An operation of a run, with all that decides how it's transformed.
@@ -37,9 +37,11 @@ pub data Turn {
   stops_over: Bool = false,
 }
 
-pub fn Turn.stopover(take op: Op) -> Turn {
-  Turn { op, note: Note { is_repair: true }, stops_over: true }
+fn Turn.repair(take op: Op) -> Turn {
+  Turn { op, note: Note { is_repair: true }, is_new_repair: true }
 }
+
+pub fn Turn.stopover(take op: Op) -> Turn { Turn { ..Turn.repair(op), stops_over: true } }
 
 // Each operation as it should be applied after the other, and the new home of `first`. If there's
 // a `stopover`, it and its pause come before `second`.
@@ -112,15 +114,45 @@ fn home_after(from: ChildPath, home: ChildPath, op: Op) -> ChildPath? {
 }
 
 // What takes a turn's place after a swap, in order.
-pub type Fate = kept(Turn) | repaired(repair: Turn, own: Turn) | dropped(Reason)
+pub type Fate =
+  | kept(Turn)
+  | repaired(repair: Turn, own: Turn)
+  | followed(own: Turn, repair: Turn)
+  | dropped(Reason)
 
 // Gives a turn's new operations their notes. `new` and `home` are from its swap with `other`.
 pub fn Turn.fate(self, take new: Transformed, take home: ChildPath?, other: Turn) -> Fate {
   match take new {
     :kept(op) => :kept(Turn { ..self, op, home, note: @note_after(other) })
+    :repaired(:delete(at), op) if other.op is :move(_, _) => {
+      catching(Turn { ..self, op, home }, at)
+    }
     :repaired(repair, op) => :repaired(@repair_for(other, repair), Turn { ..self, op, home })
     :dropped(reason) => :dropped(reason)
   }
+}
+
+// Has an eraser delete a value that was moved out of it too. The first one goes before the eraser,
+// as it does in `transform`. The rest go after, so that the next move meets the eraser before them.
+fn catching(take eraser: Turn, at: ChildPath) -> Fate {
+  if eraser.note.has_caught and exchanged(at, eraser.op) is some((op, deletion)) {
+    :followed(Turn { ..eraser, op }, Turn.repair(deletion))
+  } else {
+    eraser.note.has_caught = true
+    :repaired(Turn.repair(:delete(at)), eraser)
+  }
+}
+
+// Takes a delete of `at` and then an eraser, and returns what does the same in the other order.
+fn exchanged(at: ChildPath, eraser: Op) -> (Op, Op)? {
+  early: Op = match eraser {
+    :delete(path) => :delete(after_insert(path, at))
+    :set(path, value) => :set(after_insert(path, at), value)
+    else => return none
+  }
+
+  (:kept(deletion), :kept(late)) = transform(:delete(at), early) else return none
+  if late == eraser { (early, deletion) } else { none }
 }
 
 fn Turn.note_after(self, other: Turn) -> Note {
@@ -129,11 +161,11 @@ fn Turn.note_after(self, other: Turn) -> Note {
 
 // Returns the turn for a repair that comes before this one, and clears up after `dropped`.
 fn Turn.repair_for(self, dropped: Turn, take op: Op) -> Turn {
-  var note = Note { is_repair: true }
-  if (op, dropped.op) is (:move(here, _), :move(_, to)) and here == to {
+  var repair = Turn.repair(op)
+  if (repair.op, dropped.op) is (:move(here, _), :move(_, to)) and here == to {
     doom = if erased_path(@op) is some(at) { Doom { at } } else { @note.doom }
-    note.doom = doom?.after(dropped.op)
+    repair.note.doom = doom?.after(dropped.op)
   }
 
-  Turn { op, note, is_new_repair: true }
+  repair
 }

@@ -58,6 +58,11 @@ fn Race.catch_up(edit self) {
     @time(resumed)
   }
 
+  if @ann.next_submission() is some(rest) {
+    _ = @submit(rest)
+    return @catch_up()
+  }
+
   check(@ann.document == @server.document and @bo.document == @server.document, "copies differ")
 }
 

@@ -23,6 +23,7 @@ pub spec fn Fate.turns(self) -> [Turn] {
   match self {
     :kept(turn) => [turn]
     :repaired(repair, turn) => [repair, turn]
+    :followed(turn, repair) => [turn, repair]
     :dropped(_) => []
   }
 }
