@@ -18,10 +18,15 @@ pub data Dropped { index: Size, op: Op, reason: Reason }
 pub type Batch { entries: List<Entry> = [], dropped: List<Dropped> = [] }
 
 // The origins are the edits that an operation stands for, which are reported if it's dropped. A
-// repair has none, and a joined splice has one for each keystroke.
-data Entry { turn: Turn, origins: Frozen<List<Origin>> = Frozen.of([]) }
+// repair has none, and a joined splice has one for each keystroke. The turn is frozen to make an
+// entry cheap to move and to copy, as each one is for every commit, even if nothing meets it.
+data Entry { turn: Frozen<Turn>, origins: Frozen<List<Origin>> }
 
 data Origin { index: Size, op: Op }
+
+fn Entry.of(take turn: Turn, take origins: Frozen<List<Origin>> = Frozen.of([])) -> Entry {
+  Entry { turn: Frozen.of(turn), origins }
+}
 
 internal fn Batch.empty() -> Batch { Batch {} }
 
@@ -42,7 +47,7 @@ pub fn Batch.of(ops: [Op], notes: [Note] = []) -> Batch {
 }
 
 fn Batch.push(edit self, index: Size, op: Op, take note: Note = Note {}) {
-  @entries.push(Entry { turn: Turn { op, note }, origins: Frozen.of([Origin { index, op }]) })
+  @entries.push(Entry.of(Turn { op, note }, Frozen.of([Origin { index, op }])))
 }
 
 // Like `push`, but joins a splice to the last operation if it carries on from that.
@@ -56,7 +61,7 @@ internal fn Batch.push_or_join(edit self, index: Size, op: Op) {
   }
 
   if edit @entries.last() is some(latest) and latest.turn.op.joined(op) is some(both) {
-    latest.turn.op = both
+    latest.turn.edit_value(turn => turn.op = both)
     latest.origins.edit_value(origins => origins.push(Origin { index, op }))
   } else {
     @push(index, op)
@@ -119,13 +124,20 @@ fn Batch.mark_stopovers(edit self) {
   claim every origin: Origin { @mentions(origin) == (old self).mentions(origin) }
   claim every at, entry in @entries { entry.turn == later_turn(@run(), at) }
 
+  var is_pause = false
   for at in 0..@entries.size {
-    stops_over = (at > 0 and is_stopover(@entries[at - 1].turn.op, @entries[at].turn.op))
-      or (at + 1 < @entries.size and is_stopover(@entries[at].turn.op, @entries[at + 1].turn.op))
-    edit turn = @entries[at].turn
-    turn.stops_over = stops_over
-    turn.is_new_repair = false
-    turn.home = none
+    is_arrival =
+      at + 1 < @entries.size and is_stopover(@entries[at].turn.op, @entries[at + 1].turn.op)
+    stops_over = is_arrival or is_pause
+    is_pause = is_arrival
+    turn = @entries[at].turn
+    if turn.stops_over != stops_over or turn.is_new_repair or turn.home is not none {
+      @entries[at].turn.edit_value(own => {
+        own.stops_over = stops_over
+        own.is_new_repair = false
+        own.home = none
+      })
+    }
   }
 }
 
@@ -162,8 +174,8 @@ pub fn transform_batches(edit first: Batch, edit second: Batch) {
   spec marked = second.entries
 
   // Both are stacks. `behind` has the backward steps that we've passed, and `ahead` has the rest.
-  var behind = replace(edit first.entries, []).reversed()
-  var ahead = replace(edit second.entries, []).reversed().map(entry => Crossing.of_second(entry))
+  var behind = turned(replace(edit first.entries, []))
+  var ahead = steps_forward(replace(edit second.entries, []))
   spec original = Route { done: [], behind, ahead }
   spec expected = outcome(legs_back(behind), legs(ahead))
   proof starting_out(old first.entries, marked)
@@ -197,7 +209,25 @@ pub fn transform_batches(edit first: Batch, edit second: Batch) {
 
   spec finished = Route { done: second.entries, behind, ahead }
   proof turned_around(old first.entries, marked, finished)
-  first.entries = behind.reversed()
+  first.entries = turned(behind)
+}
+
+// These move the entries, where `reversed` and `map` would copy each one for every commit.
+
+fn turned(take entries: List<Entry>) -> List<Entry> {
+  claim result == (old entries).reversed()
+
+  entries.reverse()
+  entries
+}
+
+fn steps_forward(take entries: List<Entry>) -> List<Crossing> {
+  claim result == forward(old entries)
+
+  var steps = List<Crossing>()
+  steps.reserve(entries.size)
+  while entries.pop() is some(entry) { steps.push(:of_second(entry)) }
+  steps
 }
 
 // Returns the steps that replace a backward one and the forward one after it, as a stack.
@@ -225,8 +255,8 @@ fn cross(
   back = first.settle(earlier, earlier_fate)
   var forth = second.settle(later, later_fate)
   if swap.stopover is some((arrival, pause)) {
-    forth.insert(0, Entry { turn: Turn.stopover(pause) })
-    forth.insert(0, Entry { turn: Turn.stopover(arrival) })
+    forth.insert(0, Entry.of(Turn.stopover(pause)))
+    forth.insert(0, Entry.of(Turn.stopover(arrival)))
   }
 
   // Stating each half of what `detour` needs keeps this proof quick.
@@ -257,9 +287,9 @@ fn Batch.settle(edit self, take entry: Entry, take fate: Fate) -> List<Entry> {
   }
 
   match take fate {
-    :kept(turn) => [Entry { ..entry, turn }]
-    :repaired(repair, turn) => [Entry { turn: repair }, Entry { ..entry, turn }]
-    :followed(turn, repair) => [Entry { ..entry, turn }, Entry { turn: repair }]
+    :kept(turn) => [Entry.of(turn, entry.origins)]
+    :repaired(repair, turn) => [Entry.of(repair), Entry.of(turn, entry.origins)]
+    :followed(turn, repair) => [Entry.of(turn, entry.origins), Entry.of(repair)]
     :dropped(reason) => {
       for origin in entry.origins {
         @dropped.push(Dropped { index: origin.index, op: origin.op, reason })

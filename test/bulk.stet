@@ -48,7 +48,7 @@ fn Race.submit(edit self, submission: Submission?) -> Receipt {
 }
 
 fn Race.catch_up(edit self) {
-  for commit in json.decode<List<Commit>>(json.encode(@server.commits_after(0))) {
+  for commit in json.decode<List<Commit>>(json.encode(@server.commits_after(@bo.revision))) {
     started = Clock.monotonic()
     @reported.extend(@ann.receive(commit).dropped.map(dropped => dropped.op))
     @time(started)
@@ -57,12 +57,12 @@ fn Race.catch_up(edit self) {
     @reported.extend(@bo.receive(commit).overridden.map(dropped => dropped.op))
     @time(resumed)
   }
+}
 
-  if @ann.next_submission() is some(rest) {
-    _ = @submit(rest)
-    return @catch_up()
-  }
-
+fn Race.settle(edit self) {
+  @catch_up()
+  if @ann.next_submission() is some(rest) { _ = @submit(rest) }
+  @catch_up()
   check(@ann.document == @server.document and @bo.document == @server.document, "copies differ")
 }
 
@@ -77,7 +77,7 @@ fn archive_all(eraser: Op, ending: Str, erased_texts: Size) {
     if not is_bo_first { _ = race.submit(race.ann.next_submission()) }
     erased = race.submit(race.bo.next_submission()).erased
     if is_bo_first { _ = race.submit(race.ann.next_submission()) }
-    race.catch_up()
+    race.settle()
 
     check(race.server.document == Value.from_json(ending), "the document")
     check(race.reported == moves, "the moves that were reported")
@@ -142,7 +142,7 @@ fn race_in_parts(label: Str, start: Value, anns: [Op], bos: [Op], lasting: [Op])
 
     _ = race.submit(race.bo.next_submission())
     if race.ann.unconfirmed_submission() is some(sent) { _ = race.submit(sent) }
-    race.catch_up()
+    race.settle()
     check(race.server.document == ending, "the document, for {label}")
     Console.print("{label}, in {timing.parts} parts: {race.slowest}")
   }
@@ -171,6 +171,20 @@ fn erase_among_other_edits() {
   }
 }
 
+// Each move is committed before the next is made, while Bo is away.
+fn erase_after_many_commits(list: Str) {
+  var race = Race.new(`{"inbox":` + texts() + `,"archive":[]}`)
+  for n in 0..5000 {
+    race.ann.apply(treeot.move(item("inbox", 0), item("archive", n)))
+    _ = race.ann.receive(race.submit(race.ann.next_submission()).commit)
+  }
+
+  race.bo.apply(treeot.delete([:key(list)]))
+  _ = race.submit(race.bo.next_submission())
+  check(race.server.document == race.bo.document, "the document")
+  Console.print("{list} deleted after 5,000 commits: {race.slowest}")
+}
+
 fn main() {
   inbox = `{"inbox":` + texts()
   archive_all(treeot.delete([:key("archive")]), inbox + `,"spam":[]}`, 0)
@@ -180,4 +194,6 @@ fn main() {
   erase_either_end(columns_are_maps: false)
   erase_either_end(columns_are_maps: true)
   erase_among_other_edits()
+  erase_after_many_commits("archive")
+  erase_after_many_commits("inbox")
 }
