@@ -63,3 +63,22 @@ test "a server and a client start from commits that don't say which operations a
   for commit in commits { _ = client.receive(commit) }
   expect client.revision == 2 and client.document == server.document
 }
+
+test "two cards keep their order if neither's move stands" {
+  (anns, bos) = each((0, 1), (1, 0))
+  var room = Room.new(`{"todo":["x","y"],"doing":[],"done":[]}`)
+  room.make(:ann, [move("todo/{anns}", "doing/0"), delete("done")])
+  room.make(:bo, [move("todo/{bos}", "done/0"), delete("doing")])
+  _ = room.submit(each(Person.ann, :bo))
+  expect room.settle() == `{"todo":["x","y"]}`
+}
+
+test "so they do if a third person deletes one of the columns, between the two moves" {
+  (anns, bos) = each((0, 1), (1, 0))
+  var room = Room.new(`{"todo":["x","y"],"doing":[],"done":[]}`)
+  room.make(:bo, [move("todo/{bos}", "done/0"), delete("doing")])
+  _ = room.commit(:ann, [move("todo/{anns}", "doing/0")])
+  _ = room.commit(:cy, [delete("done")])
+  room.receive(:bo, each(0, 1, 2))
+  expect room.settle() == `{"todo":["x","y"]}`
+}
