@@ -1,0 +1,87 @@
+// Cards are moved out of `todo`, into columns that others delete. Nobody moves one within `todo` or
+// back to it, so those that end there have to be in their old order.
+
+import json
+import random
+import treeot { Op, Value }
+import ../src/notation { delete, move }
+import ./room { Person, Room }
+
+const columns = ["a", "b", "c"]
+
+fn board(cards: Size) -> Text {
+  `{"a":[],"b":[],"c":[],"todo":` + json.encode(List.filled_by(cards, n => n)) + `}`
+}
+
+fn cards_in(document: Value, column: Str) -> List<Int>? {
+  json.decode<List<Int>>((try document.get([:key(column)])).to_json())
+}
+
+fn Room.final_todo(edit self) -> List<Int> {
+  cards_in(Value.from_json(@settle()), "todo") else panic("nobody deletes it")
+}
+
+// Moves or deletes a card that nobody has touched yet, or deletes a column that looks empty.
+fn random_edit(document: Value, edit touched: Set<Int>, edit rng: random.Rng) -> Op? {
+  column = columns[rng.below(columns.size)]
+  contents = try cards_in(document, column)
+  if contents.is_empty() and rng.below(3) == 0 { return delete(column) }
+
+  todo = try cards_in(document, "todo")
+  card = try rng.choice(todo.filter(each => not touched.has(each)))
+  touched.add(card)
+  from = "todo/{try todo.find(card)}"
+  if rng.below(6) == 0 {
+    delete(from)
+  } else {
+    move(from, "{column}/{rng.below(contents.size + 1)}")
+  }
+}
+
+test "cards go back in their old order, whenever the messages arrive" (seed: u64) {
+  var rng = random.new(seed)
+  for _ in 0..10 {
+    var room = Room.new(board(6)), touched = Set<Int>()
+    for _ in 0..24 {
+      who = Person.all[rng.below(3)]
+      client = copy room.seats[Int(who)].client
+      match rng.below(6) {
+        0..=3 => if random_edit(client.document, edit touched, edit rng) is some(op) {
+          room.make(who, [op])
+        }
+        4 => if not client.is_settled() { _ = room.submit(who) }
+        else => room.receive(who, client.revision + 1)
+      }
+    }
+
+    expect room.final_todo().is_sorted()
+  }
+}
+
+test "so do many, if two people share them out and each deletes the other's column" (seed: u64) {
+  var rng = random.new(seed), room = Room.new(board(40))
+  var cards = List.filled_by(40, n => n)
+  rng.shuffle(edit cards)
+  for card in cards {
+    (who, column) = if rng.below(2) == 0 { (Person.ann, "a") } else { (Person.bo, "b") }
+    todo = cards_in(room.seats[Int(who)].client.document, "todo") else panic("it's there")
+    room.make(who, [move("todo/{todo.find(card) else panic("it hasn't moved")}", "{column}/0")])
+  }
+
+  room.make(:ann, [delete("b")])
+  room.make(:bo, [delete("a")])
+  expect room.final_todo() == cards.sorted()
+}
+
+test "one card keeps its place among hundreds that are moved in a row" {
+  spared = each(0, 150, 300)
+  var room = Room.new(board(301))
+  for n in 0..300 {
+    room.make(:ann, [move("todo/{if n < spared { 0 } else { 1 }}", "a/{n}")])
+  }
+
+  room.make(:ann, [delete("b")])
+  room.make(:bo, [move("todo/{spared}", "b/0"), delete("a")])
+  _ = room.submit(each(Person.ann, :bo))
+  expect room.final_todo() == List.filled_by(301, n => n)
+}
