@@ -16,8 +16,6 @@ import ./src/splice as splices
 import ./src/transform as pairs
 import ./src/value
 
-pub type Doom = note.Doom
-
 pub type Value = value.Value
 pub type Fields = fields.Fields<Value>
 pub type Fraction = value.Fraction
@@ -86,7 +84,7 @@ pub fn transform_all(first: [Op], second: [Op]) -> (Batch, Batch) fails Transfor
   claim terminates
 
   if not (op.are_possible(first) and op.are_possible(second)) { fail :impossible_index }
-  var new_first = Batch.of(first), new_second = Batch.of(second)
+  var new_first = Batch.of(first, revision: 0), new_second = Batch.of(second)
   batch.transform_batches(edit new_first, edit new_second)
   (new_first, new_second)
 }

@@ -2,7 +2,7 @@
 
 part proof/accounting, proof/ending, proof/routes
 
-import ./note { Note, Noted, noted }
+import ./note { Note, Noted, note_at, noted }
 import ./op { Op }
 import ./path { ChildPath }
 import ./proof/joining { has_taken }
@@ -30,8 +30,11 @@ fn Entry.of(take turn: Turn, take origins: Frozen<List<Origin>> = Frozen.of([]))
 
 internal fn Batch.empty() -> Batch { Batch {} }
 
-pub fn Batch.of(ops: [Op], notes: [Note] = []) -> Batch {
-  claim result.op_list() == ops and result.run() == noted(ops, notes) and result.is_as_written()
+// A batch that's to have priority needs its commit's revision.
+pub fn Batch.of(ops: [Op], notes: [Note] = [], revision: Size? = none) -> Batch {
+  claim result.op_list() == ops
+    and result.run() == noted(ops, notes, revision)
+    and result.is_as_written()
   claim every before: Node {
     applied_with_homes(before, result.entries) == applied_all(before, ops)
   }
@@ -41,7 +44,7 @@ pub fn Batch.of(ops: [Op], notes: [Note] = []) -> Batch {
   claim result.accounts_for(ops)
 
   var batch = Batch {}
-  for index, op in ops { batch.push(index, op, notes.get(index) else Note {}) }
+  for index, op in ops { batch.push(index, op, note_at(notes, index, revision)) }
 
   batch
 }
@@ -73,7 +76,7 @@ pub fn Batch.ops(self) -> List<Op> { @entries.map(entry => entry.turn.op) }
 
 // Returns what a message has to carry along with `ops`.
 internal fn Batch.notes(self) -> List<Note> {
-  claim noted(@op_list(), result) == @run()
+  claim noted(@op_list(), result, none) == @run()
 
   if @entries.all(entry => entry.turn.note == Note {}) { return [] }
   @entries.map(entry => entry.turn.note)

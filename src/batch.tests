@@ -8,7 +8,7 @@ data Merged { document: Value, first_dropped: List<Dropped>, second_dropped: Lis
 
 // Checks that both orders agree.
 fn merge(start: Value, first: [Op], second: [Op]) -> Merged {
-  var new_first = Batch.of(first), new_second = Batch.of(second)
+  var new_first = Batch.of(first, revision: 0), new_second = Batch.of(second)
   transform_batches(edit new_first, edit new_second)
   document = after(after(start, first), new_second.ops())
   expect document == after(after(start, second), new_first.ops())
@@ -171,7 +171,7 @@ fn as_edits(author: Int, start: Value, ops: [Op], batch: Batch) -> List<Edit> {
 
 // Audits a merge as each of its authors gets it.
 fn audit(start: Value, first: [Op], second: [Op]) {
-  var new_first = Batch.of(first), new_second = Batch.of(second)
+  var new_first = Batch.of(first, revision: 0), new_second = Batch.of(second)
   transform_batches(edit new_first, edit new_second)
   firsts = as_edits(1, start, first, new_first)
   seconds = as_edits(2, start, second, new_second)
@@ -217,7 +217,7 @@ test "the audit knows that an overwritten list may be lost along with what was m
   first = [insert("a/0", "[2]"), move("a/0", "b"), move("a", "b/0"), insert("a", "3")]
   start = parse(`{"a":[1]}`)
   second = [set("a", "4")]
-  var new_first = Batch.of(first), new_second = Batch.of(second)
+  var new_first = Batch.of(first, revision: 0), new_second = Batch.of(second)
   transform_batches(edit new_first, edit new_second)
 
   // As on a server, the first edits are committed, so they aren't marked as dropped.
@@ -229,7 +229,7 @@ test "the audit knows that an overwritten list may be lost along with what was m
 test "moves into what's erased are taken back last first" {
   start = parse(`{"inbox":[1,2,3],"archive":[[],[]]}`)
   moves = [move("inbox/1", "archive/0/0"), move("inbox/0", "archive/1/0")]
-  var movers = Batch.of(moves), erasers = Batch.of([delete("archive")])
+  var movers = Batch.of(moves, revision: 0), erasers = Batch.of([delete("archive")])
   transform_batches(edit movers, edit erasers)
   expect erasers.ops()
     == [move("archive/1/0", "inbox/0"), move("archive/0/0", "inbox/1"), delete("archive")]
@@ -239,7 +239,7 @@ test "moves into what's erased are taken back last first" {
 test "of the values that are moved out of what's erased, only the first is deleted before it" {
   start = parse("[[1,2,3],4]")
   moves = [move("0/0", "0"), move("1/0", "3"), move("1/0", "0")]
-  var movers = Batch.of(moves), erasers = Batch.of([delete("0")])
+  var movers = Batch.of(moves, revision: 0), erasers = Batch.of([delete("0")])
   transform_batches(edit movers, edit erasers)
   expect erasers.ops() == [delete("1"), delete("1"), delete("0"), delete("1")]
   expect merge(start, moves, [delete("0")]).document == parse("[4]")

@@ -3,7 +3,7 @@
 
 import ./batch { Batch, Dropped, are_overridden_in, rebased, transform_batches }
 import ./messages { Commit, Snapshot, Submission }
-import ./note { Note, Noted, bare, noted }
+import ./note { Noted, bare, noted }
 import ./op { ApplyError, Op, apply_all, apply_within_limit, are_possible }
 import ./proof/joining { has_taken }
 import ./proof/meaning { applied, applied_all }
@@ -147,8 +147,10 @@ pub fn Client.receive(edit self, commit: Commit) -> Update fails ClientError {
         and (fails or @in_flight() is none)
     } else {
       fails
-        or @in_flight()
-          == InFlight { ..sent, run: rebased(noted(commit.ops, commit.notes), sent.run) }
+        or @in_flight() == InFlight {
+          ..sent,
+          run: rebased(noted(commit.ops, commit.notes, commit.revision), sent.run),
+        }
     }
   }
 
@@ -165,7 +167,7 @@ pub fn Client.receive(edit self, commit: Commit) -> Update fails ClientError {
   if commit.revision > @revision + 1 { fail :missed_commits }
   if not are_possible(commit.ops) { fail :impossible_index }
 
-  update = if commit.client == @id { @confirm(commit) } else { @merge(commit.ops, commit.notes) }
+  update = if commit.client == @id { @confirm(commit) } else { @merge(commit) }
   @revision = commit.revision
   update
 }
@@ -180,22 +182,25 @@ fn Client.confirm(edit self, commit: Commit) -> Update fails ClientError {
   Update {}
 }
 
-fn Client.merge(edit self, ops: [Op], notes: [Note]) -> Update fails ClientError {
+fn Client.merge(edit self, commit: Commit) -> Update fails ClientError {
   claim if succeeds and (old self).in_flight() is some(sent) {
-    @in_flight() == InFlight { ..sent, run: rebased(noted(ops, notes), sent.run) }
+    @in_flight() == InFlight {
+      ..sent,
+      run: rebased(noted(commit.ops, commit.notes, commit.revision), sent.run),
+    }
   }
 
   claim every base: Node {
-    if (old self).is_based_on(base) and applied_all(base, ops) is some(next) {
+    if (old self).is_based_on(base) and applied_all(base, commit.ops) is some(next) {
       succeeds and @is_based_on(next)
     }
   }
 
-  claim if succeeds { are_overridden_in(result.overridden, ops) }
+  claim if succeeds { are_overridden_in(result.overridden, commit.ops) }
 
   // These are copies, so that nothing has changed if the commit turns out not to fit.
-  var incoming = Batch.of(ops, notes), sent = copy @sent, waiting = copy @waiting
-  var dropped = List<Dropped>()
+  var sent = copy @sent, waiting = copy @waiting, dropped = List<Dropped>()
+  var incoming = Batch.of(commit.ops, commit.notes, commit.revision)
   if edit sent is some(batch) {
     transform_batches(edit incoming, edit batch)
     dropped = batch.take_dropped()
@@ -230,6 +235,6 @@ internal spec fn Client.awaits(self, submission: Submission) -> Bool {
     and @in_flight() == InFlight {
       client: submission.client,
       sequence: submission.sequence,
-      run: noted(submission.ops, submission.notes),
+      run: noted(submission.ops, submission.notes, none),
     }
 }

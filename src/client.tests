@@ -1,5 +1,6 @@
 import json
 import ./notation { delete, increment, insert, move, parse, set }
+import ./note { Note }
 
 fn new_client() -> Client {
   Client.new("ann", Snapshot { revision: 0, document: parse("[1,2]") })

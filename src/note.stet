@@ -6,19 +6,24 @@
 import json { Json }
 import ./op { Op }
 import ./path { Path, is_below, is_within, max_index }
+import ./standing { Standing }
 
-pub data Note {
+pub type Note {
   // Nobody wrote this operation. It clears up after one that was dropped.
-  is_repair: Bool = false,
+  internal is_repair: Bool = false,
 
   // For a repair that takes a move back, what's about to be erased after it.
-  doom: Doom? = none,
+  internal doom: Doom? = none,
 
   // For a delete or a set, whether a repair already deletes a value that was moved out of it.
-  has_caught: Bool = false,
+  internal has_caught: Bool = false,
+
+  // For a move, or the repair that takes it back, where its value stood in the list that it left.
+  internal standing: Standing = Standing {},
 }
 
 pub Note is Json { omits_defaults = true }
+pub Note is Equal
 
 // The value at this path is going to be erased, once some values have been rescued from it. Those
 // are all at least `depth` steps down, so anything that's put no further down goes with it.
@@ -41,12 +46,20 @@ pub fn Doom.strands(self, op: Op) -> Bool {
   is_below(to, at) and to.size - at.size <= @depth and not is_within(from, @at)
 }
 
+// Returns the note on one operation of a message, which leaves them out if they're all blank. A
+// commit also has its revision, which gives each of its edits an id.
+pub fn note_at(notes: [Note], at: Size, revision: Size?) -> Note {
+  var note = notes.get(at) else Note {}
+  if revision is some(number) and not note.is_repair { note.standing.id = (number, at) }
+
+  note
+}
+
 // An operation and its note, for claims.
 pub spec data Noted { op: Op, note: Note }
 
-// A message leaves out its notes if they're all blank.
-pub spec fn noted(ops: [Op], notes: [Note]) -> [Noted] {
-  range_list(0, ops.size).map(at => Noted { op: ops[at], note: notes.get(at) else Note {} })
+pub spec fn noted(ops: [Op], notes: [Note], revision: Size?) -> [Noted] {
+  range_list(0, ops.size).map(at => Noted { op: ops[at], note: note_at(notes, at, revision) })
 }
 
 pub spec fn bare(run: [Noted]) -> [Op] { run.map(each => each.op) }

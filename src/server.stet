@@ -156,7 +156,8 @@ pub fn Server.submit(edit self, submission: Submission) -> Receipt fails ServerE
   missed = @commits_after(submission.base)
   for done, commit in missed {
     invariant every earlier in missed[..done] { earlier.client != submission.client }
-    invariant batch.run() == rebased_past(missed[..done], noted(submission.ops, submission.notes))
+    invariant batch.run()
+      == rebased_past(missed[..done], noted(submission.ops, submission.notes, none))
     invariant every base: Node {
       if replayed(base, missed[..done]) is some(now)
           and applied_all(base, submission.ops) is not none {
@@ -171,7 +172,7 @@ pub fn Server.submit(edit self, submission: Submission) -> Receipt fails ServerE
       return Receipt { commit, dropped: batch.dropped_ops(), is_repeat: true }
     }
 
-    var committed = Batch.of(commit.ops, commit.notes)
+    var committed = Batch.of(commit.ops, commit.notes, commit.revision)
     transform_batches(edit committed, edit batch)
   }
 
@@ -249,7 +250,7 @@ internal spec fn Server.earlier_commit(self, submission: Submission) -> Commit? 
 
 internal spec fn Server.expected_ops(self, submission: Submission) -> [Op] {
   missed = @since(submission.base)
-  run = noted(submission.ops, submission.notes)
+  run = noted(submission.ops, submission.notes, none)
   bare(rebased_past(missed[..count_before(submission.client, missed)], run))
 }
 
@@ -265,7 +266,10 @@ pub spec fn count_before(client: Text, commits: [Commit]) -> Int {
 // What a run of operations becomes after each of some commits in turn.
 pub spec fn rebased_past(commits: [Commit], run: [Noted]) -> [Noted] {
   last = commits.last() else return run
-  rebased(noted(last.ops, last.notes), rebased_past(commits[..commits.size - 1], run))
+  rebased(
+    noted(last.ops, last.notes, last.revision),
+    rebased_past(commits[..commits.size - 1], run),
+  )
 }
 
 // The commits in the history that came after a revision.

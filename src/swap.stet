@@ -21,7 +21,7 @@ part proof/homing
 
 import ./note { Doom, Note }
 import ./op { Op }
-import ./path { ChildPath, after_insert }
+import ./path { ChildPath, Step, after_insert, after_remove, indexes_in_list, is_within }
 import ./transform { Reason, Transformed, erased_path, transform, transform_repair }
 
 // An operation of a run, with all that decides how it's transformed.
@@ -61,6 +61,8 @@ pub fn is_stopover(op: Op, next: Op) -> Bool {
 pub fn swap_pair(first: Turn, second: Turn) -> Swap {
   if undo_if_doomed(second, first) is some(undo) {
     Swap { first: :repaired(undo, first.op), second: :dropped(:destination_gone), home: first.home }
+  } else if in_old_order(first, second) is some(swap) {
+    swap
   } else if first.is_new_repair {
     (new_first, new_second) = transform_repair(first.op, second.op)
     Swap { first: new_first, second: new_second }
@@ -79,6 +81,16 @@ pub fn swap_pair(first: Turn, second: Turn) -> Swap {
 fn undo_if_doomed(turn: Turn, other: Turn) -> Op? {
   :move(from, to) = turn.op else return none
   if turn.home is none and (try other.note.doom).strands(turn.op) { :move(to, from) } else { none }
+}
+
+// If two repairs put values back in the same gap, that of `first` would come first. So this swaps
+// them the other way around, if that's how the values stood.
+fn in_old_order(first: Turn, second: Turn) -> Swap? {
+  are_repairs = first.note.is_repair and second.note.is_repair and first.home is none
+  if not (are_repairs and second.note.standing.was_ahead_of(first.note.standing)) { return none }
+
+  (:kept(new_second), :kept(new_first)) = transform(second.op, first.op) else return none
+  Swap { first: :kept(new_first), second: :kept(new_second) }
 }
 
 // Whether two operations move the same value.
@@ -156,7 +168,25 @@ fn exchanged(at: ChildPath, eraser: Op) -> (Op, Op)? {
 }
 
 fn Turn.note_after(self, other: Turn) -> Note {
-  Note { ..@note, doom: @note.doom?.after(other.op) }
+  var note = Note { ..@note, doom: @note.doom?.after(other.op) }
+  if not other.note.is_repair and @stood_ahead_of(other.op) is some(is_ahead) {
+    note.standing.meet(other.note.standing, is_ahead)
+  }
+
+  note
+}
+
+// If this turn takes a value from the same list as a move does, or puts one back there, says
+// whether its value is ahead.
+fn Turn.stood_ahead_of(self, other: Op) -> Bool? {
+  (:move(from, to), :move(rival, _)) = (@op, other) else return none
+  if not @note.is_repair { return is_ahead_in_list(from, rival) }
+  if is_within(rival, from) { none } else { is_ahead_in_list(to, after_remove(rival, from)) }
+}
+
+fn is_ahead_in_list(place: [Step], item: [Step]) -> Bool? {
+  (own, other) = try indexes_in_list(place, item)
+  if place.size == item.size { own <= other } else { none }
 }
 
 // Returns the turn for a repair that comes before this one, and clears up after `dropped`.
@@ -165,6 +195,7 @@ fn Turn.repair_for(self, dropped: Turn, take op: Op) -> Turn {
   if (repair.op, dropped.op) is (:move(here, _), :move(_, to)) and here == to {
     doom = if erased_path(@op) is some(at) { Doom { at } } else { @note.doom }
     repair.note.doom = doom?.after(dropped.op)
+    if not dropped.note.is_repair { repair.note.standing = dropped.note.standing }
   }
 
   repair

@@ -33,7 +33,7 @@ pub fn a_submission_is_confirmed(take server: Server, take client: Client, base:
   if not fits(base, submission) { return false }
   commit = (server.submit(submission) catch error { return error is :too_deep }).commit
 
-  spec run = noted(submission.ops, submission.notes)
+  spec run = noted(submission.ops, submission.notes, none)
   var seen = copy base
   for done, other in missed {
     invariant client.revision == submission.base + done and client.is_based_on(view(seen))
