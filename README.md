@@ -58,6 +58,15 @@ lists of operations, and returns two batches, which have `.ops()` and `.dropped_
 
 A repair is nobody's wish, so it never outranks a later move of its value, even from a commit.
 
+Values whose moves are taken back return to their list in their old order. There's a limit to that
+for neighbors that are out of the list at the same time, since their order can't always be told:
+
+- Each move remembers up to 32 other moves out of its list that came in the opposite order to their
+  values. Several in a row of one commit count as one. Beyond that, the value whose move reached the
+  server first comes first.
+- If two people moved one of the values, or something new was put in the gap that they left, it's
+  settled as for two inserts in one gap.
+
 In a run, a value that nobody deleted can be lost. That happens if its move has to be taken back
 when the place that it came from is gone or taken, or if it was first made in something that's
 erased. Rule 5 in NOTES.md has the details.

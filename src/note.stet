@@ -47,10 +47,12 @@ pub fn Doom.strands(self, op: Op) -> Bool {
 }
 
 // Returns the note on one operation of a message, which leaves them out if they're all blank. A
-// commit also has its revision, which gives each of its edits an id.
+// commit also has its revision, which gives an id to each edit that hasn't taken one over.
 pub fn note_at(notes: [Note], at: Size, revision: Size?) -> Note {
   var note = notes.get(at) else Note {}
-  if revision is some(number) and not note.is_repair { note.standing.id = (number, at) }
+  if revision is some(number) and not note.is_repair and note.standing.id is none {
+    note.standing.id = (number, at)
+  }
 
   note
 }

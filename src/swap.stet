@@ -169,7 +169,11 @@ fn exchanged(at: ChildPath, eraser: Op) -> (Op, Op)? {
 
 fn Turn.note_after(self, other: Turn) -> Note {
   var note = Note { ..@note, doom: @note.doom?.after(other.op) }
-  if not other.note.is_repair and @stood_ahead_of(other.op) is some(is_ahead) {
+  if other.note.is_repair {
+    // A move that takes over from a repair starts from the same place as the move that it took
+    // back.
+    if is_contest(@op, other.op) { note.standing = other.note.standing }
+  } else if @stood_ahead_of(other.op) is some(is_ahead) {
     note.standing.meet(other.note.standing, is_ahead)
   }
 
@@ -195,7 +199,7 @@ fn Turn.repair_for(self, dropped: Turn, take op: Op) -> Turn {
   if (repair.op, dropped.op) is (:move(here, _), :move(_, to)) and here == to {
     doom = if erased_path(@op) is some(at) { Doom { at } } else { @note.doom }
     repair.note.doom = doom?.after(dropped.op)
-    if not dropped.note.is_repair { repair.note.standing = dropped.note.standing }
+    repair.note.standing = dropped.note.standing
   }
 
   repair

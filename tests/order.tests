@@ -21,11 +21,17 @@ fn Room.final_todo(edit self) -> List<Int> {
   cards_in(Value.from_json(@settle()), "todo") else panic("nobody deletes it")
 }
 
-// Moves or deletes a card that nobody has touched yet, or deletes a column that looks empty.
+// Deletes a column that looks empty, or moves a card on from one. Or else moves or deletes a card
+// of `todo` that nobody has touched yet.
 fn random_edit(document: Value, edit touched: Set<Int>, edit rng: random.Rng) -> Op? {
   column = columns[rng.below(columns.size)]
   contents = try cards_in(document, column)
   if contents.is_empty() and rng.below(3) == 0 { return delete(column) }
+
+  other = columns[rng.below(columns.size)]
+  if rng.below(3) == 0 and other != column and cards_in(document, other) is some([_, ..]) {
+    return move("{other}/0", "{column}/0")
+  }
 
   todo = try cards_in(document, "todo")
   card = try rng.choice(todo.filter(each => not touched.has(each)))

@@ -73,6 +73,14 @@ test "two cards keep their order if neither's move stands" {
   expect room.settle() == `{"todo":["x","y"]}`
 }
 
+test "so they do if one of them had been moved on" {
+  var room = Room.new(`{"todo":["x","y"],"a":[],"b":[],"c":[]}`)
+  _ = room.commit(:ann, [move("todo/1", "c/0"), move("todo/0", "b/0"), move("b/0", "a/0")])
+  _ = room.commit(:bo, [delete("b"), delete("a")])
+  _ = room.commit(:cy, [delete("c")])
+  expect room.settle() == `{"todo":["x","y"]}`
+}
+
 test "so they do if a third person deletes one of the columns, between the two moves" {
   (anns, bos) = each((0, 1), (1, 0))
   var room = Room.new(`{"todo":["x","y"],"doing":[],"done":[]}`)
