@@ -20,6 +20,17 @@ prints() {
   [ "$printed" = "$1" ] || { printf 'expected:\n%s\ngot:\n%s\n' "$1" "$printed"; exit 1; }
 }
 
+# A whole program has to print what its comments say. Any other example only has to build.
+for example in examples/*; do
+  if grep -q '^fn main' "$example"; then
+    cp "$example" src/main.stet
+    prints "$(sed -n 's|.*Console.print(.*)  // ||p' "$example")"
+  else
+    { echo 'import you/treeot'; cat "$example"; echo 'fn main() {}'; } > src/main.stet
+    prints ''
+  fi
+done
+
 {
   echo 'import you/treeot'
   cat "$(grep -l 'edit trash' examples/*)" - <<'END'
