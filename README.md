@@ -26,7 +26,7 @@ demo/main.stet does the same kind of thing through a server and two clients.
 
 ## Operations
 A document is a `Value`, which holds whatever JSON can. A path is a list of steps, each a
-`:key("title")` or an `:index(2)`.
+`:key("title")` or an `:index(2)`, and prints as `["title", 2]`.
 
 | Operation | What it does |
 |-|-|

@@ -9,6 +9,11 @@ pub type Step = key(Text) | index(Size)
 // In JSON, a key is a string and an index is a number.
 pub Step is Json { tag = :untagged }
 
+// It's printed the same way, so a path reads as `["todo", 0]`.
+pub Step is Shown {
+  fn text(self) -> Text { json.encode(self) }
+}
+
 // The steps from the top of a document to a value. The empty path is the whole document.
 pub type Path = List<Step>
 
