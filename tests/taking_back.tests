@@ -2,8 +2,8 @@
 
 import json
 import treeot { Client, Commit, Server, Snapshot }
-import ../src/notation { delete, move }
-import ./room { Person, Room }
+import ../src/notation { delete, insert, move }
+import ./room { Person, Room, reasons }
 
 // Everyone starts with the card in `todo`, and only Ann knows that she has moved it.
 fn card_in_doing() -> Room {
@@ -89,4 +89,51 @@ test "so they do if a third person deletes one of the columns, between the two m
   _ = room.commit(:cy, [delete("done")])
   room.receive(:bo, each(0, 1, 2))
   expect room.settle() == `{"todo":["x","y"]}`
+}
+
+test "a move back to a key that its value never reached is outranked too" {
+  var room = Room.new(`{"draft":"text"}`), anns = [insert("notes", "2"), insert("plan", "1")]
+  if each(false, true) { anns.reverse() }
+  for commit in anns.chunks(each(2, 1)) {
+    room.receive(:ann, room.commit(:ann, commit).commit.revision)
+  }
+
+  receipt = room.commit(:bo, [move("draft", "plan"), move("plan", "notes"), move("notes", "plan")])
+  expect room.settle() == `{"draft":"text","notes":2,"plan":1}`
+  expect room.drops(:bo) == [(0, :outranked), (1, :outranked), (2, :outranked)]
+  expect reasons(receipt.dropped) == room.drops(:bo)
+}
+
+test "but it's already done if the value did get there" {
+  var room = Room.new(`{"draft":"text"}`)
+  _ = room.commit(:ann, [insert("notes", "2")])
+  receipt = room.commit(:bo, [move("draft", "plan"), move("plan", "notes"), move("notes", "plan")])
+  expect receipt.commit.ops == [move("draft", "plan")]
+  expect room.settle() == `{"notes":2,"plan":"text"}`
+  expect room.drops(:bo) == [(1, :outranked), (2, :already_done)]
+  expect reasons(receipt.dropped) == room.drops(:bo)
+}
+
+test "so is a move that someone else made first" {
+  var room = Room.new(`{"draft":"text"}`)
+  _ = room.commit(:ann, [move("draft", "plan")])
+  expect reasons(room.commit(:bo, [move("draft", "plan")]).dropped) == [(0, :already_done)]
+  expect room.settle() == `{"plan":"text"}` and room.drops(:bo) == [(0, :already_done)]
+}
+
+test "so is a move back to a key that its value never left, and its author is told at once" {
+  var room = Room.new(`{"draft":"text"}`)
+  _ = room.commit(:ann, [insert("plan", "1")])
+  receipt = room.commit(:bo, [move("draft", "plan"), move("plan", "draft")])
+  room.receive(:bo, 1)
+  expect room.drops(:bo) == [(0, :outranked), (1, :already_done)]
+  expect reasons(receipt.dropped) == room.drops(:bo) and receipt.commit.ops == []
+  expect room.settle() == `{"draft":"text","plan":1}`
+}
+
+test "a move straight back isn't undone by the repairs that take the first one back" {
+  var room = card_in_doing()
+  _ = room.commit(:bo, [move("todo/0", "done/0"), delete("doing")])
+  _ = room.commit(:ann, [move("doing/0", "todo/0")])
+  expect room.settle() == `{"done":[],"todo":["card"]}` and room.drops(:ann) == []
 }
