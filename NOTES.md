@@ -29,6 +29,8 @@ These hold for splices as they do for the other operations.
 14. If a move is taken back, that doesn't cancel a later move of the same value by someone who had
     seen the first.
 15. One delete or set that meets a bulk move takes time in proportion to the number of moves.
+16. I'm only told that my move was already done if the value really got to where I was moving it, or
+    had never left there.
 
 ## Other rules
 - Of two competing writes, the one that reaches the server first wins. The later one comes back as

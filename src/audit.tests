@@ -53,8 +53,12 @@ pub fn mark_dropped(edit edits: List<Edit>, dropped: [Dropped]) {
 }
 
 // The server's document. For each commit, the history has what it did and the edits that it
-// dropped.
-pub data Audit { document: Traced, history: List<List<Edit>> = [] }
+// dropped. `past` has the document as it was before each of that commit's operations.
+pub data Audit {
+  document: Traced,
+  history: List<List<Edit>> = [],
+  past: List<List<Frozen<Traced>>> = [],
+}
 
 // A commit that's being checked. `recent` has its edits, and all in the history that an author
 // hadn't seen.
@@ -62,7 +66,9 @@ data Merge { edits: List<Edit>, recent: List<Edit>, before: Traced, after: Trace
 
 // Takes in edits that are applied as they were written.
 pub fn Audit.accept(edit self, edits: [Edit]) {
-  for each in edits { _ = @document.apply(each.op) }
+  var states = List<Frozen<Traced>>()
+  for each in edits { states.push(@document.apply(each.op).before) }
+  @past.push(states)
   @history.push(edits)
 }
 
@@ -71,6 +77,7 @@ pub fn Audit.check(edit self, edits: [Edit], ops: [Op]) {
   before = copy @document
   var changes = List<Change>()
   for op in ops { changes.push(@document.apply(op)) }
+  @past.push(changes.map(change => change.before))
 
   first = edits.first() else panic("a commit has edits")
   merge = Merge { edits, recent: @since(first.revision) + edits, before, after: @document }
@@ -97,6 +104,9 @@ pub fn Audit.check(edit self, edits: [Edit], ops: [Op]) {
     rivals = @since(each.revision).filter(other => other.author != each.author)
     if each.dropped is some(reason) {
       expect merge.is_true(reason, each, rivals)
+      if reason is :already_done and each.change.effect is :move(id, to) {
+        expect @has_been(id, to, each.revision)
+      }
     } else if each.change.effect is :set(id, _) {
       expect not rivals.any(
         other => other.dropped is none and other.change.effect is :set(same, _) and same == id
@@ -111,6 +121,12 @@ pub fn Audit.check(edit self, edits: [Edit], ops: [Op]) {
 
 fn Audit.since(self, revision: Int) -> List<Edit> {
   @history[revision..].flat_map(commit => commit)
+}
+
+// Rule 16. Whether the server's document has really had a value in a place, since a revision.
+fn Audit.has_been(self, id: Int, place: Place, revision: Int) -> Bool {
+  @document.place(id) == place
+    or @past[revision..].any(states => states.any(state => state.place(id) == place))
 }
 
 fn Merge.moves_of(self, id: Int) -> List<Edit> {

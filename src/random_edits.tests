@@ -55,6 +55,9 @@ pub fn Editor.document(edit self) -> Value {
   parse("[[{@number()},{@number()}],\{\"a\":{@number()},\"b\":[{@number()}]\},[]]")
 }
 
+// A document in which edits often compete for the same value or the same key.
+pub fn Editor.cramped_document(edit self) -> Value { parse("\{\"a\":{@number()}\}") }
+
 fn Editor.value(edit self) -> Frozen<Value> {
   if @can_type and @below(3) == 0 { return Frozen.of(:text(@letters(2))) }
 
