@@ -84,9 +84,7 @@ pub fn transform_all(first: [Op], second: [Op]) -> (Batch, Batch) fails Transfor
   claim terminates
 
   if not (op.are_possible(first) and op.are_possible(second)) { fail :impossible_index }
-  var new_first = Batch.of(first, revision: 0), new_second = Batch.of(second)
-  batch.transform_batches(edit new_first, edit new_second)
-  (new_first, new_second)
+  batch.transform_runs(first, second)
 }
 
 pub type Snapshot = messages.Snapshot

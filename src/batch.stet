@@ -2,7 +2,7 @@
 
 part proof/accounting, proof/ending, proof/routes
 
-import ./note { Note, Noted, note_at, noted }
+import ./note { Note, Noted, is_idle, is_placing, note_at, noted, without_idle }
 import ./op { Op }
 import ./path { ChildPath }
 import ./proof/joining { has_taken }
@@ -120,6 +120,50 @@ internal fn Batch.take_dropped(edit self) -> List<Dropped> {
 
 internal fn Batch.is_empty(self) -> Bool { @entries.is_empty() }
 
+// Whether a later commit could drop one of its operations, and so change where a value is.
+internal fn Batch.places_values(self) -> Bool {
+  @entries.any(entry => is_placing(entry.turn.op, entry.turn.note))
+}
+
+// Drops its idle moves as already done. That's only true once their values' places are certain:
+// when it's committed, or if no unconfirmed edit has placed a value.
+internal fn Batch.drop_idle(edit self) {
+  claim @run() == without_idle((old self).run())
+  claim every origin: Origin { @mentions(origin) == (old self).mentions(origin) }
+  claim every before: Node {
+    if applied_all(before, (old self).op_list()) is some(after) {
+      applied_all(before, @op_list()) == after
+    }
+  }
+
+  if not @entries.any(entry => is_idle(entry.turn.op, entry.turn.note)) { return }
+
+  for entry in replace(edit @entries, []) {
+    if is_idle(entry.turn.op, entry.turn.note) {
+      _ = @settle(entry, :dropped(:already_done))
+    } else {
+      @entries.push(entry)
+    }
+  }
+}
+
+// Rewrites a submission and a commit that its author hadn't seen, so that each follows the other.
+internal fn Batch.rebase(edit self, edit commit: Batch) {
+  claim if (old commit).is_as_written() { @run() == rebased((old commit).run(), (old self).run()) }
+
+  transform_batches(edit commit, edit self)
+  if not @places_values() { @drop_idle() }
+}
+
+// Rewrites each of two runs to follow the other, when nothing else is going to come before them.
+pub fn transform_runs(first: [Op], second: [Op]) -> (Batch, Batch) {
+  var new_first = Batch.of(first, revision: 0), new_second = Batch.of(second)
+  transform_batches(edit new_first, edit new_second)
+  new_first.drop_idle()
+  new_second.drop_idle()
+  (new_first, new_second)
+}
+
 // Finds the stopovers and their pauses. It goes by the operations and their notes alone, since
 // they're all that the server gets.
 fn Batch.mark_stopovers(edit self) {
@@ -129,8 +173,8 @@ fn Batch.mark_stopovers(edit self) {
 
   var is_pause = false
   for at in 0..@entries.size {
-    is_arrival =
-      at + 1 < @entries.size and is_stopover(@entries[at].turn.op, @entries[at + 1].turn.op)
+    is_arrival = at + 1 < @entries.size
+      and is_stopover(@entries[at].turn.op, @entries[at + 1].turn.op, @entries[at + 1].turn.note)
     stops_over = is_arrival or is_pause
     is_pause = is_arrival
     turn = @entries[at].turn
@@ -161,9 +205,7 @@ pub fn transform_batches(edit first: Batch, edit second: Batch) {
 
   // Nothing but the operations and their notes decides what becomes of `second`. So a client that
   // has kept its batch, and a server that makes a new one from a submission, get the same answer.
-  claim if (old first).is_as_written() {
-    second.run() == rebased(old first.run(), old second.run())
-  }
+  claim if (old first).is_as_written() { second.run() == merged(old first.run(), old second.run()) }
 
   // Each operation is either still there or reported as dropped, as it was written, and just once.
   claim every origin: Origin {
@@ -315,8 +357,18 @@ internal spec fn Batch.is_as_written(self) -> Bool {
   }
 }
 
+// What a submission becomes after a commit.
+pub spec fn rebased(commit: [Noted], submission: [Noted]) -> [Noted] {
+  opaque
+  tidied(merged(commit, submission))
+}
+
+spec fn tidied(run: [Noted]) -> [Noted] {
+  if run.any(each => is_placing(each.op, each.note)) { run } else { without_idle(run) }
+}
+
 // What a run of operations becomes after one that has priority.
-pub spec fn rebased(first: [Noted], second: [Noted]) -> [Noted] {
+spec fn merged(first: [Noted], second: [Noted]) -> [Noted] {
   opaque
   behind = first.reversed().map(each => Leg.back(Turn { op: each.op, note: each.note }))
   outcome(behind, legs_forth(second).reversed())

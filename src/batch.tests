@@ -8,8 +8,7 @@ data Merged { document: Value, first_dropped: List<Dropped>, second_dropped: Lis
 
 // Checks that both orders agree.
 fn merge(start: Value, first: [Op], second: [Op]) -> Merged {
-  var new_first = Batch.of(first, revision: 0), new_second = Batch.of(second)
-  transform_batches(edit new_first, edit new_second)
+  (new_first, new_second) = transform_runs(first, second)
   document = after(after(start, first), new_second.ops())
   expect document == after(after(start, second), new_first.ops())
   Merged {
@@ -171,8 +170,7 @@ fn as_edits(author: Int, start: Value, ops: [Op], batch: Batch) -> List<Edit> {
 
 // Audits a merge as each of its authors gets it.
 fn audit(start: Value, first: [Op], second: [Op]) {
-  var new_first = Batch.of(first, revision: 0), new_second = Batch.of(second)
-  transform_batches(edit new_first, edit new_second)
+  (new_first, new_second) = transform_runs(first, second)
   firsts = as_edits(1, start, first, new_first)
   seconds = as_edits(2, start, second, new_second)
 
@@ -226,8 +224,7 @@ test "the audit knows that an overwritten list may be lost along with what was m
   first = [insert("a/0", "[2]"), move("a/0", "b"), move("a", "b/0"), insert("a", "3")]
   start = parse(`{"a":[1]}`)
   second = [set("a", "4")]
-  var new_first = Batch.of(first, revision: 0), new_second = Batch.of(second)
-  transform_batches(edit new_first, edit new_second)
+  (new_first, new_second) = transform_runs(first, second)
 
   // As on a server, the first edits are committed, so they aren't marked as dropped.
   var server = Audit { document: Traced.of(start) }
@@ -238,8 +235,7 @@ test "the audit knows that an overwritten list may be lost along with what was m
 test "moves into what's erased are taken back last first" {
   start = parse(`{"inbox":[1,2,3],"archive":[[],[]]}`)
   moves = [move("inbox/1", "archive/0/0"), move("inbox/0", "archive/1/0")]
-  var movers = Batch.of(moves, revision: 0), erasers = Batch.of([delete("archive")])
-  transform_batches(edit movers, edit erasers)
+  (_, erasers) = transform_runs(moves, [delete("archive")])
   expect erasers.ops()
     == [move("archive/1/0", "inbox/0"), move("archive/0/0", "inbox/1"), delete("archive")]
   audit(start, moves, [delete("archive")])
@@ -248,8 +244,7 @@ test "moves into what's erased are taken back last first" {
 test "of the values that are moved out of what's erased, only the first is deleted before it" {
   start = parse("[[1,2,3],4]")
   moves = [move("0/0", "0"), move("1/0", "3"), move("1/0", "0")]
-  var movers = Batch.of(moves, revision: 0), erasers = Batch.of([delete("0")])
-  transform_batches(edit movers, edit erasers)
+  (_, erasers) = transform_runs(moves, [delete("0")])
   expect erasers.ops() == [delete("1"), delete("1"), delete("0"), delete("1")]
   expect merge(start, moves, [delete("0")]).document == parse("[4]")
   audit(start, moves, [delete("0")])

@@ -3,7 +3,7 @@
 
 import ./batch { Batch, Dropped, are_overridden_in, rebased, transform_batches }
 import ./messages { Commit, Snapshot, Submission }
-import ./note { Noted, bare, noted }
+import ./note { Noted, final_ops, noted }
 import ./op { ApplyError, Op, apply_all, apply_within_limit, are_possible }
 import ./proof/joining { has_taken }
 import ./proof/meaning { applied, applied_all }
@@ -143,7 +143,7 @@ pub fn Client.receive(edit self, commit: Commit) -> Update fails ClientError {
       and commit.revision == old @revision + 1
       and are_possible(commit.ops) {
     if commit.client == sent.client {
-      succeeds == (commit.sequence == sent.sequence and commit.ops == bare(sent.run))
+      succeeds == (commit.sequence == sent.sequence and commit.ops == final_ops(sent.run))
         and (fails or @in_flight() is none)
     } else {
       fails
@@ -174,12 +174,14 @@ pub fn Client.receive(edit self, commit: Commit) -> Update fails ClientError {
 
 // The server transformed our submission just as we did, so the document has this commit already.
 fn Client.confirm(edit self, commit: Commit) -> Update fails ClientError {
-  is_ours = commit.sequence == @confirmed_submissions and @sent?.ops() == commit.ops
+  var sent = copy @sent else fail :id_in_use
+  sent.drop_idle()
+  is_ours = commit.sequence == @confirmed_submissions and sent.ops() == commit.ops
   if not is_ours { fail :id_in_use }
 
   @sent = none
   @confirmed_submissions += 1
-  Update {}
+  Update { dropped: sent.dropped_ops() }
 }
 
 fn Client.merge(edit self, commit: Commit) -> Update fails ClientError {
@@ -202,11 +204,13 @@ fn Client.merge(edit self, commit: Commit) -> Update fails ClientError {
   var sent = copy @sent, waiting = copy @waiting, dropped = List<Dropped>()
   var incoming = Batch.of(commit.ops, commit.notes, commit.revision)
   if edit sent is some(batch) {
-    transform_batches(edit incoming, edit batch)
+    batch.rebase(edit incoming)
     dropped = batch.take_dropped()
   }
 
   transform_batches(edit incoming, edit waiting)
+  if sent?.places_values() != true and not waiting.places_values() { waiting.drop_idle() }
+  incoming.drop_idle()
   dropped.append(waiting.take_dropped())
   changes = incoming.ops()
   _ = apply_all(edit @document, changes) catch error { fail :does_not_apply(error) }

@@ -2,6 +2,7 @@
 // repeats and reorders messages.
 
 import ./audit { Audit, Edit, as_one, mark_dropped }
+import ./batch { Batch }
 import ./client { Client }
 import ./messages { Commit, Snapshot, Submission }
 import ./op { Cursor, Op }
@@ -107,11 +108,13 @@ fn Session.move_cursor(edit self, op: Op) {
 // What a client would submit next, if what it has sent were confirmed now.
 fn waiting_ops(take client: Client) -> List<Op> {
   if client.unconfirmed_submission() is some(sent) {
+    var batch = Batch.of(sent.ops, sent.notes)
+    batch.drop_idle()
     _ = client.receive(Commit {
       revision: sent.base + 1,
       client: sent.client,
       sequence: sent.sequence,
-      ops: sent.ops,
+      ops: batch.ops(),
     })
   }
 

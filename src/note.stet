@@ -12,6 +12,9 @@ pub type Note {
   // Nobody wrote this operation. It clears up after one that was dropped.
   internal is_repair: Bool = false,
 
+  // A repair has made this move for its author, so it now leaves its value where it is.
+  internal is_idle: Bool = false,
+
   // For a repair that takes a move back, what's about to be erased after it.
   internal doom: Doom? = none,
 
@@ -46,6 +49,14 @@ pub fn Doom.strands(self, op: Op) -> Bool {
   is_below(to, at) and to.size - at.size <= @depth and not is_within(from, @at)
 }
 
+// Whether a move has nothing left to do, unless its value turns out to be somewhere else.
+pub fn is_idle(op: Op, note: Note) -> Bool { note.is_idle and op is :move(from, to) and from == to }
+
+// Whether an operation gives a value a place that it wouldn't have if the operation were dropped.
+pub fn is_placing(op: Op, note: Note) -> Bool {
+  op is :insert(_, _) | :move(_, _) and not is_idle(op, note)
+}
+
 // Returns the note on one operation of a message, which leaves them out if they're all blank. A
 // commit also has its revision, which gives an id to each edit that hasn't taken one over.
 pub fn note_at(notes: [Note], at: Size, revision: Size?) -> Note {
@@ -63,5 +74,12 @@ pub spec data Noted { op: Op, note: Note }
 pub spec fn noted(ops: [Op], notes: [Note], revision: Size?) -> [Noted] {
   range_list(0, ops.size).map(at => Noted { op: ops[at], note: note_at(notes, at, revision) })
 }
+
+pub spec fn without_idle(run: [Noted]) -> [Noted] {
+  run.filter(each => not is_idle(each.op, each.note))
+}
+
+// The operations that a run is committed as.
+pub spec fn final_ops(run: [Noted]) -> [Op] { bare(without_idle(run)) }
 
 pub spec fn bare(run: [Noted]) -> [Op] { run.map(each => each.op) }

@@ -2,9 +2,9 @@
 // input or output of its own.
 
 import json { Json }
-import ./batch { Batch, Dropped, rebased, transform_batches }
+import ./batch { Batch, Dropped, rebased }
 import ./messages { Commit, Snapshot, Submission }
-import ./note { Noted, bare, noted }
+import ./note { Noted, final_ops, noted }
 import ./op { ApplyError, Erased, Op, apply_all, are_possible, erased_by }
 import ./proof/meaning { applied_all, erases }
 import ./proof/nesting { goes_too_deep, is_no_deeper }
@@ -168,14 +168,16 @@ pub fn Server.submit(edit self, submission: Submission) -> Receipt fails ServerE
     // A client waits for each commit of its own before it submits again. So if this is a repeat,
     // its commit is among those that the client hadn't seen, and we need no table of clients.
     if commit.client == submission.client {
+      batch.drop_idle()
       if commit.sequence != submission.sequence or commit.ops != batch.ops() { fail :out_of_turn }
       return Receipt { commit, dropped: batch.dropped_ops(), is_repeat: true }
     }
 
     var committed = Batch.of(commit.ops, commit.notes, commit.revision)
-    transform_batches(edit committed, edit batch)
+    batch.rebase(edit committed)
   }
 
+  batch.drop_idle()
   commit = Commit {
     revision: @revision + 1,
     client: submission.client,
@@ -251,7 +253,7 @@ internal spec fn Server.earlier_commit(self, submission: Submission) -> Commit? 
 internal spec fn Server.expected_ops(self, submission: Submission) -> [Op] {
   missed = @since(submission.base)
   run = noted(submission.ops, submission.notes, none)
-  bare(rebased_past(missed[..count_before(submission.client, missed)], run))
+  final_ops(rebased_past(missed[..count_before(submission.client, missed)], run))
 }
 
 // How many commits come before a client's first.

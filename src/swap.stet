@@ -16,10 +16,15 @@
 // past all of those would take quadratic time. So a repair knows the *doom* that it comes before.
 // The next such move is taken back as soon as it meets that, and the repairs end up in reverse
 // order.
+//
+// A move that's identical to a repair isn't done yet, since the repair only takes the value one
+// move back, and there may be more. So it goes on as an *idle* move, which leaves its value where
+// it is, and takes over from any further repair. The batch drops it as already done once there
+// can't be one.
 
 part proof/homing
 
-import ./note { Doom, Note }
+import ./note as notes { Doom, Note, is_idle }
 import ./op { Op }
 import ./path { ChildPath, Step, after_insert, after_remove, indexes_in_list, is_within }
 import ./transform { Reason, Transformed, erased_path, transform, transform_repair }
@@ -53,8 +58,11 @@ pub data Swap {
 }
 
 // Whether two neighbors in a run are a stopover and its pause.
-pub fn is_stopover(op: Op, next: Op) -> Bool {
-  (op, next) is (:move(_, home), :move(from, to)) and from == home and to == home
+pub fn is_stopover(op: Op, next: Op, next_note: Note) -> Bool {
+  (op, next) is (:move(_, home), :move(from, to))
+    and from == home
+    and to == home
+    and not next_note.is_idle
 }
 
 // Like `transform`, or `transform_repair` if `first` is a new repair.
@@ -62,6 +70,8 @@ pub fn swap_pair(first: Turn, second: Turn) -> Swap {
   if undo_if_doomed(second, first) is some(undo) {
     Swap { first: :repaired(undo, first.op), second: :dropped(:destination_gone), home: first.home }
   } else if in_old_order(first, second) is some(swap) {
+    swap
+  } else if with_idle(first, second) is some(swap) {
     swap
   } else if first.is_new_repair {
     (new_first, new_second) = transform_repair(first.op, second.op)
@@ -81,6 +91,26 @@ pub fn swap_pair(first: Turn, second: Turn) -> Swap {
 fn undo_if_doomed(turn: Turn, other: Turn) -> Op? {
   :move(from, to) = turn.op else return none
   if turn.home is none and (try other.note.doom).strands(turn.op) { :move(to, from) } else { none }
+}
+
+// Makes a move idle if it's identical to a repair. One that's idle has no say over a move that
+// somebody made, even if it has priority.
+fn with_idle(first: Turn, second: Turn) -> Swap? {
+  :move(_, to) = first.op else return none
+  if first.op == second.op and first.note.is_repair != second.note.is_repair {
+    idle = Transformed.kept(:move(to, to))
+    if first.note.is_repair {
+      Swap { first: :dropped(:already_done), second: idle }
+    } else {
+      Swap { first: idle, second: :dropped(:already_done) }
+    }
+  } else if is_idle(first.op, first.note)
+      and not second.note.is_repair
+      and is_contest(first.op, second.op) {
+    Swap { first: :dropped(:already_done), second: :kept(second.op) }
+  } else {
+    none
+  }
 }
 
 // If two repairs put values back in the same gap, that of `first` would come first. So this swaps
@@ -170,9 +200,11 @@ fn exchanged(at: ChildPath, eraser: Op) -> (Op, Op)? {
 fn Turn.note_after(self, other: Turn) -> Note {
   var note = Note { ..@note, doom: @note.doom?.after(other.op) }
   if other.note.is_repair {
-    // A move that takes over from a repair starts from the same place as the move that it took
-    // back.
-    if is_contest(@op, other.op) { note.standing = other.note.standing }
+    if is_contest(@op, other.op) {
+      // This move takes over, so it starts from the same place as the one that was taken back.
+      note.standing = other.note.standing
+      note.is_idle = @op == other.op and not other.stops_over
+    }
   } else if @stood_ahead_of(other.op) is some(is_ahead) {
     note.standing.meet(other.note.standing, is_ahead)
   }

@@ -24,8 +24,8 @@ spec fn legs_forth(run: [Noted]) -> [Leg] {
 spec fn later_turn(run: [Noted], at: Int) -> Turn {
   require 0 <= at < run.size
 
-  stops_over = (at > 0 and is_stopover(run[at - 1].op, run[at].op))
-    or (at + 1 < run.size and is_stopover(run[at].op, run[at + 1].op))
+  stops_over = (at > 0 and is_stopover(run[at - 1].op, run[at].op, run[at].note))
+    or (at + 1 < run.size and is_stopover(run[at].op, run[at + 1].op, run[at + 1].note))
   Turn { op: run[at].op, note: run[at].note, stops_over }
 }
 
@@ -103,7 +103,7 @@ proof fn starting_out(first: [Entry], second: [Entry]) {
     entry.turn == Turn { op: entry.turn.op, note: entry.turn.note }
   } {
     outcome(legs_back(first.reversed()), legs(forward(second)))
-      == rebased(run_of(first), run_of(second))
+      == merged(run_of(first), run_of(second))
   }
 
   prove legs(forward(second)) == legs_forth(run_of(second)).reversed()
