@@ -54,7 +54,7 @@ pub fn is_idle(op: Op, note: Note) -> Bool { note.is_idle and op is :move(from, 
 
 // Whether an operation gives a value a place that it wouldn't have if the operation were dropped.
 pub fn is_placing(op: Op, note: Note) -> Bool {
-  op is :insert(_, _) | :move(_, _) and not is_idle(op, note)
+  op is :insert(_, _) | :move(_, _) | :set(_, _) and not is_idle(op, note)
 }
 
 // Returns the note on one operation of a message, which leaves them out if they're all blank. A

@@ -2,7 +2,7 @@
 
 import json
 import treeot { Client, Commit, Server, Snapshot }
-import ../src/notation { delete, insert, move }
+import ../src/notation { delete, insert, move, set }
 import ./room { Person, Room, reasons }
 
 // Everyone starts with the card in `todo`, and only Ann knows that she has moved it.
@@ -102,6 +102,15 @@ test "a move back to a key that its value never reached is outranked too" {
   expect room.settle() == `{"draft":"text","notes":2,"plan":1}`
   expect room.drops(:bo) == [(0, :outranked), (1, :outranked), (2, :outranked)]
   expect reasons(receipt.dropped) == room.drops(:bo)
+}
+
+test "nor is a move done if its value was part of a set that's dropped later" {
+  var room = Room.new(`{"list":[]}`)
+  room.receive(:ann, room.commit(:ann, [insert("key", "2")]).commit.revision)
+  _ = room.commit(:ann, [delete("list")])
+  _ = room.commit(:bo, [set("list", "[1]"), move("list/0", "key"), move("key", "list/0")])
+  expect room.settle() == `{"key":2}`
+  expect room.drops(:bo) == [(0, :target_gone), (1, :outranked), (2, :target_gone)]
 }
 
 test "but it's already done if the value did get there" {
