@@ -6,8 +6,9 @@ import ./note { Note, Noted, is_idle, is_placing, note_at, noted, without_idle }
 import ./op { Op }
 import ./path { ChildPath }
 import ./proof/joining { has_taken }
-import ./swap as swaps { Fate, Swap, Turn, is_stopover, swap_pair }
+import ./swap as swaps { Swap, is_stopover, swap_pair }
 import ./transform { Reason }
+import ./turn as turns { Fate, Turn }
 
 // An operation that can't be made any more, as its author wrote it. `index` is its position in the
 // list, the submission or the commit that it came in. For a Client's own edit, it's the number of

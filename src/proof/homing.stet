@@ -19,15 +19,6 @@ pub spec fn applied_with_home(before: Node?, op: Op, home: ChildPath?) -> Node? 
   }
 }
 
-pub spec fn Fate.turns(self) -> [Turn] {
-  match self {
-    :kept(turn) => [turn]
-    :repaired(repair, turn) => [repair, turn]
-    :followed(turn, repair) => [turn, repair]
-    :dropped(_) => []
-  }
-}
-
 pub spec fn Swap.first_applied(self, before: Node?) -> Node? {
   match @first {
     :kept(op) => applied_with_home(before, op, @home)

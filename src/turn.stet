@@ -1,0 +1,121 @@
+// An operation in the middle of a merge, and how its note is kept up as it meets others.
+
+import ./note as notes { Doom, Note }
+import ./op { Op }
+import ./path { ChildPath, Step, after_insert, after_remove, indexes_in_list, is_within }
+import ./transform { Reason, Transformed, erased_path, transform }
+
+// All that decides how an operation is transformed. swap.stet explains homes and stopovers.
+pub data Turn {
+  op: Op,
+  note: Note = Note {},
+
+  // These only matter in the run that has priority. A new repair is one that isn't in its commit.
+  is_new_repair: Bool = false,
+  home: ChildPath? = none,
+
+  // In the other run, this says whether it's a stopover or its pause.
+  stops_over: Bool = false,
+}
+
+fn Turn.repair(take op: Op) -> Turn {
+  Turn { op, note: Note { is_repair: true }, is_new_repair: true }
+}
+
+pub fn Turn.stopover(take op: Op) -> Turn { Turn { ..Turn.repair(op), stops_over: true } }
+
+// Whether two operations move the same value.
+pub fn is_contest(first: Op, second: Op) -> Bool {
+  (first, second) is (:move(from, _), :move(same, _)) and same == from
+}
+
+// What takes a turn's place after a swap, in order.
+pub type Fate =
+  | kept(Turn)
+  | repaired(repair: Turn, own: Turn)
+  | followed(own: Turn, repair: Turn)
+  | dropped(Reason)
+
+// Gives a turn's new operations their notes. `new` and `home` are from its swap with `other`.
+pub fn Turn.fate(self, take new: Transformed, take home: ChildPath?, other: Turn) -> Fate {
+  match take new {
+    :kept(op) => :kept(Turn { ..self, op, home, note: @note_after(other) })
+    :repaired(:delete(at), op) if other.op is :move(_, _) => {
+      catching(Turn { ..self, op, home }, at)
+    }
+    :repaired(repair, op) => :repaired(@repair_for(other, repair), Turn { ..self, op, home })
+    :dropped(reason) => :dropped(reason)
+  }
+}
+
+// Has an eraser delete a value that was moved out of it too. The first one goes before the eraser,
+// as it does in `transform`. The rest go after, so that the next move meets the eraser before them.
+fn catching(take eraser: Turn, at: ChildPath) -> Fate {
+  if eraser.note.has_caught and exchanged(at, eraser.op) is some((op, deletion)) {
+    :followed(Turn { ..eraser, op }, Turn.repair(deletion))
+  } else {
+    eraser.note.has_caught = true
+    :repaired(Turn.repair(:delete(at)), eraser)
+  }
+}
+
+// Takes a delete of `at` and then an eraser, and returns what does the same in the other order.
+fn exchanged(at: ChildPath, eraser: Op) -> (Op, Op)? {
+  early: Op = match eraser {
+    :delete(path) => :delete(after_insert(path, at))
+    :set(path, value) => :set(after_insert(path, at), value)
+    else => return none
+  }
+
+  (:kept(deletion), :kept(late)) = transform(:delete(at), early) else return none
+  if late == eraser { (early, deletion) } else { none }
+}
+
+fn Turn.note_after(self, other: Turn) -> Note {
+  var note = Note { ..@note, doom: @note.doom?.after(other.op) }
+  if other.note.is_repair {
+    if is_contest(@op, other.op) {
+      // This move takes over, so it starts from the same place as the one that was taken back.
+      note.standing = other.note.standing
+      note.is_idle = @op == other.op and not other.stops_over
+    }
+  } else if @stood_ahead_of(other.op) is some(is_ahead) {
+    note.standing.meet(other.note.standing, is_ahead)
+  }
+
+  note
+}
+
+// If this turn takes a value from the same list as a move does, or puts one back there, says
+// whether its value is ahead.
+fn Turn.stood_ahead_of(self, other: Op) -> Bool? {
+  (:move(from, to), :move(rival, _)) = (@op, other) else return none
+  if not @note.is_repair { return is_ahead_in_list(from, rival) }
+  if is_within(rival, from) { none } else { is_ahead_in_list(to, after_remove(rival, from)) }
+}
+
+fn is_ahead_in_list(place: [Step], item: [Step]) -> Bool? {
+  (own, other) = try indexes_in_list(place, item)
+  if place.size == item.size { own <= other } else { none }
+}
+
+// Returns the turn for a repair that comes before this one, and clears up after `dropped`.
+fn Turn.repair_for(self, dropped: Turn, take op: Op) -> Turn {
+  var repair = Turn.repair(op)
+  if (repair.op, dropped.op) is (:move(here, _), :move(_, to)) and here == to {
+    doom = if erased_path(@op) is some(at) { Doom { at } } else { @note.doom }
+    repair.note.doom = doom?.after(dropped.op)
+    repair.note.standing = dropped.note.standing
+  }
+
+  repair
+}
+
+pub spec fn Fate.turns(self) -> [Turn] {
+  match self {
+    :kept(turn) => [turn]
+    :repaired(repair, turn) => [repair, turn]
+    :followed(turn, repair) => [turn, repair]
+    :dropped(_) => []
+  }
+}
