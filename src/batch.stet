@@ -2,7 +2,7 @@
 
 part proof/accounting, proof/ending, proof/routes
 
-import ./note { Note, Noted, is_idle, is_placing, note_at, noted, without_idle }
+import ./note { Note, Noted, is_idle, is_placing, note_at, noted, without_idle, written_notes }
 import ./op { Op }
 import ./path { ChildPath }
 import ./proof/joining { has_taken }
@@ -77,7 +77,7 @@ pub fn Batch.ops(self) -> List<Op> { @entries.map(entry => entry.turn.op) }
 
 // Returns what a message has to carry along with `ops`.
 internal fn Batch.notes(self) -> List<Note> {
-  claim noted(@op_list(), result, none) == @run()
+  claim result == written_notes(@run()) and noted(@op_list(), result, none) == @run()
 
   if @entries.all(entry => entry.turn.note == Note {}) { return [] }
   @entries.map(entry => entry.turn.note)
@@ -139,7 +139,20 @@ internal fn Batch.drop_idle(edit self) {
 
   if not @entries.any(entry => is_idle(entry.turn.op, entry.turn.note)) { return }
 
-  for entry in replace(edit @entries, []) {
+  entries = replace(edit @entries, [])
+  for done, entry in entries {
+    invariant @run() == without_idle(run_of(entries[..done]))
+    invariant every origin: Origin {
+      @mentions(origin) + mentions_in(entries[done..], origin) == (old self).mentions(origin)
+    }
+
+    invariant every before: Node {
+      if applied_entries(before, entries[..done]) is some(after) {
+        applied_entries(before, @entries) == after
+      }
+    }
+
+    proof swaps.moving_again(entry.turn.op)
     if is_idle(entry.turn.op, entry.turn.note) {
       _ = @settle(entry, :dropped(:already_done))
     } else {
@@ -158,6 +171,15 @@ internal fn Batch.rebase(edit self, edit commit: Batch) {
 
 // Rewrites each of two runs to follow the other, when nothing else is going to come before them.
 pub fn transform_runs(first: [Op], second: [Op]) -> (Batch, Batch) {
+  claim every before: Node {
+    if applied_all(before, first) is some(one) and applied_all(before, second) is some(another) {
+      applied_all(one, result.1.op_list()) is some(merged)
+        and applied_all(another, result.0.op_list()) == merged
+    }
+  }
+
+  claim result.0.accounts_for(first) and result.1.accounts_for(second)
+
   var new_first = Batch.of(first, revision: 0), new_second = Batch.of(second)
   transform_batches(edit new_first, edit new_second)
   new_first.drop_idle()
@@ -295,9 +317,9 @@ fn cross(
 
   swap = swap_pair(earlier.turn, later.turn)
   spec planned = swap
-  proof swaps.swap_always_converges(earlier.turn, later.turn)
   earlier_fate = earlier.turn.fate(swap.first, swap.home, later.turn)
   later_fate = later.turn.fate(swap.second, none, earlier.turn)
+  spec (back_fate, forth_fate) = (earlier_fate, later_fate)
   back = first.settle(earlier, earlier_fate)
   var forth = second.settle(later, later_fate)
   if swap.stopover is some((arrival, pause)) {
@@ -305,15 +327,8 @@ fn cross(
     forth.insert(0, Entry.of(Turn.stopover(arrival)))
   }
 
-  // Stating each half of what `detour` needs keeps this proof quick.
-  prove every before: Node {
-    applied_with_homes(before, back) == planned.first_applied(before)
-  }
-
-  prove every before: Node {
-    applied_entries(before, forth) == planned.second_applied(before)
-  }
-
+  proof carrying_back((old earlier).turn, planned, back_fate, back)
+  proof carrying_forth((old later).turn, planned, forth_fate, forth)
   prove every origin: Origin {
     second.mentions(origin) + mentions_in(forth, origin)
       == (old second).mentions(origin) + mentions_in([old later], origin)
@@ -326,7 +341,7 @@ fn cross(
 
 // Returns the entries that take this one's place, and lists it if it was dropped.
 fn Batch.settle(edit self, take entry: Entry, take fate: Fate) -> List<Entry> {
-  claim result.map(each => each.turn) == (old fate).turns() and @entries == old @entries
+  claim turns_of(result) == (old fate).turns() and @entries == old @entries
   claim every origin: Origin {
     @mentions(origin) + mentions_in(result, origin)
       == (old self).mentions(origin) + mentions_in([old entry], origin)

@@ -80,6 +80,8 @@ pub spec fn without_idle(run: [Noted]) -> [Noted] {
 }
 
 // The operations that a run is committed as.
-pub spec fn final_ops(run: [Noted]) -> [Op] { bare(without_idle(run)) }
+pub spec fn final_ops(run: [Noted]) -> [Op] { without_idle(run).map(each => each.op) }
 
-pub spec fn bare(run: [Noted]) -> [Op] { run.map(each => each.op) }
+pub spec fn written_notes(run: [Noted]) -> [Note] {
+  if run.all(each => each.note == Note {}) { [] } else { run.map(each => each.note) }
+}

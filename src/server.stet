@@ -4,7 +4,7 @@
 import json { Json }
 import ./batch { Batch, Dropped, rebased }
 import ./messages { Commit, Snapshot, Submission }
-import ./note { Noted, final_ops, noted }
+import ./note { Noted, final_ops, noted, without_idle, written_notes }
 import ./op { ApplyError, Erased, Op, apply_all, are_possible, erased_by }
 import ./proof/meaning { applied_all, erases }
 import ./proof/nesting { goes_too_deep, is_no_deeper }
@@ -130,6 +130,10 @@ pub fn Server.submit(edit self, submission: Submission) -> Receipt fails ServerE
         == if result.is_repeat { some(result.commit) } else { none }
   }
 
+  claim if succeeds and not result.is_repeat {
+    result.commit.notes == written_notes(without_idle((old self).expected_run(submission)))
+  }
+
   // A repeat is answered, and so is a new submission that fit the document at its base, unless its
   // commit would be too deep.
   claim if are_possible(submission.ops) and (old self).remembers(submission.base) {
@@ -251,9 +255,13 @@ internal spec fn Server.earlier_commit(self, submission: Submission) -> Commit? 
 }
 
 internal spec fn Server.expected_ops(self, submission: Submission) -> [Op] {
+  final_ops(@expected_run(submission))
+}
+
+internal spec fn Server.expected_run(self, submission: Submission) -> [Noted] {
   missed = @since(submission.base)
   run = noted(submission.ops, submission.notes, none)
-  final_ops(rebased_past(missed[..count_before(submission.client, missed)], run))
+  rebased_past(missed[..count_before(submission.client, missed)], run)
 }
 
 // How many commits come before a client's first.

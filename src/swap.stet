@@ -48,23 +48,44 @@ pub fn is_stopover(op: Op, next: Op, next_note: Note) -> Bool {
 
 // Like `transform`, or `transform_repair` if `first` is a new repair.
 pub fn swap_pair(first: Turn, second: Turn) -> Swap {
+  claim result.is_sound(first, second)
+
   if undo_if_doomed(second, first) is some(undo) {
+    proof moving_again(second.op)
     Swap { first: :repaired(undo, first.op), second: :dropped(:destination_gone), home: first.home }
   } else if in_old_order(first, second) is some(swap) {
     swap
   } else if with_idle(first, second) is some(swap) {
     swap
   } else if first.is_new_repair {
-    (new_first, new_second) = transform_repair(first.op, second.op)
-    Swap { first: new_first, second: new_second }
+    swap_new_repair(first, second)
   } else if first.note.is_repair and not second.note.is_repair and is_contest(first.op, second.op) {
-    // A committed repair gives way too. The move that it meets does its job for it.
-    Swap { first: :dropped(:already_done), second: transform(second.op, first.op).0 }
+    giving_way(first, second)
   } else if undo_if_doomed(first, second) is some(undo) {
+    proof moving_again(first.op)
     Swap { first: :dropped(:destination_gone), second: :repaired(undo, second.op) }
   } else {
-    swap_with_home(first.op, first.home, second.op, second.stops_over)
+    swap = swap_with_home(first.op, first.home, second.op, second.stops_over)
+    proof homing_is_sound(first.op, first.home, second.op, second.stops_over)
+    swap
   }
+}
+
+fn swap_new_repair(first: Turn, second: Turn) -> Swap {
+  claim result.is_sound(first, second)
+
+  (new_first, new_second) = transform_repair(first.op, second.op)
+  Swap { first: new_first, second: new_second }
+}
+
+// A committed repair gives way to a move of its value too, which does its job for it.
+fn giving_way(first: Turn, second: Turn) -> Swap {
+  proved require is_contest(first.op, second.op)
+  claim result.is_sound(first, second)
+
+  (new_second, _) = transform(second.op, first.op)
+  proof transform.transform_always_converges(second.op, first.op)
+  Swap { first: :dropped(:already_done), second: new_second }
 }
 
 // Returns what takes a move back, if the other's note shows that it can't stand. One that has a
@@ -77,6 +98,9 @@ fn undo_if_doomed(turn: Turn, other: Turn) -> Op? {
 // Makes a move idle if it's identical to a repair. One that's idle has no say over a move that
 // somebody made, even if it has priority.
 fn with_idle(first: Turn, second: Turn) -> Swap? {
+  claim if result is some(swap) { swap.is_sound(first, second) }
+
+  proof moving_again(first.op)
   :move(_, to) = first.op else return none
   if first.op == second.op and first.note.is_repair != second.note.is_repair {
     idle = Transformed.kept(:move(to, to))
@@ -97,10 +121,13 @@ fn with_idle(first: Turn, second: Turn) -> Swap? {
 // If two repairs put values back in the same gap, that of `first` would come first. So this swaps
 // them the other way around, if that's how the values stood.
 fn in_old_order(first: Turn, second: Turn) -> Swap? {
+  claim if result is some(swap) { swap.is_sound(first, second) }
+
   are_repairs = first.note.is_repair and second.note.is_repair and first.home is none
   if not (are_repairs and second.note.standing.was_ahead_of(first.note.standing)) { return none }
 
   (:kept(new_second), :kept(new_first)) = transform(second.op, first.op) else return none
+  proof transform.transform_always_converges(second.op, first.op)
   Swap { first: :kept(new_first), second: :kept(new_second) }
 }
 

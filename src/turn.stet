@@ -1,8 +1,12 @@
 // An operation in the middle of a merge, and how its note is kept up as it meets others.
 
+part proof/exchanging
+
 import ./note as notes { Doom, Note }
 import ./op { Op }
-import ./path { ChildPath, Step, after_insert, after_remove, indexes_in_list, is_within }
+import ./path {
+  ChildPath, Path, Step, after_insert, after_remove, indexes_in_list, is_below, is_within,
+}
 import ./transform { Reason, Transformed, erased_path, transform }
 
 // All that decides how an operation is transformed. swap.stet explains homes and stopovers.
@@ -38,6 +42,8 @@ pub type Fate =
 
 // Gives a turn's new operations their notes. `new` and `home` are from its swap with `other`.
 pub fn Turn.fate(self, take new: Transformed, take home: ChildPath?, other: Turn) -> Fate {
+  claim result.is_true_to(self, old new, old home)
+
   match take new {
     :kept(op) => :kept(Turn { ..self, op, home, note: @note_after(other) })
     :repaired(:delete(at), op) if other.op is :move(_, _) => {
@@ -61,6 +67,8 @@ fn catching(take eraser: Turn, at: ChildPath) -> Fate {
 
 // Takes a delete of `at` and then an eraser, and returns what does the same in the other order.
 fn exchanged(at: ChildPath, eraser: Op) -> (Op, Op)? {
+  claim if result is some((early, deletion)) { is_exchange(at, eraser, early, deletion) }
+
   early: Op = match eraser {
     :delete(path) => :delete(after_insert(path, at))
     :set(path, value) => :set(after_insert(path, at), value)
@@ -68,7 +76,25 @@ fn exchanged(at: ChildPath, eraser: Op) -> (Op, Op)? {
   }
 
   (:kept(deletion), :kept(late)) = transform(:delete(at), early) else return none
-  if late == eraser { (early, deletion) } else { none }
+  if late != eraser { return none }
+
+  prove every before: Node {
+    if applied(applied(before, :delete(at)), eraser) is some(after) {
+      applied(applied(before, early), deletion) == after
+    }
+  } by {
+    if erased_path(eraser) is some(path)
+        and applied(applied(before, :delete(at)), eraser) is not none {
+      was_there(before, at, path)
+      if eraser is :set(_, value) {
+        tree.overwriting(before, after_insert(path, at), view.view(value))
+      }
+
+      transform.transform_always_converges(:delete(at), early)
+    }
+  }
+
+  (early, deletion)
 }
 
 fn Turn.note_after(self, other: Turn) -> Note {
@@ -109,13 +135,4 @@ fn Turn.repair_for(self, dropped: Turn, take op: Op) -> Turn {
   }
 
   repair
-}
-
-pub spec fn Fate.turns(self) -> [Turn] {
-  match self {
-    :kept(turn) => [turn]
-    :repaired(repair, turn) => [repair, turn]
-    :followed(turn, repair) => [turn, repair]
-    :dropped(_) => []
-  }
 }

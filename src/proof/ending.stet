@@ -44,11 +44,16 @@ spec fn swapped(earlier: Turn, later: Turn) -> [Leg] {
 }
 
 spec fn as_legs(back: Fate, forth: Fate, stopover: (Op, Op)?) -> [Leg] {
-  both =
-    back.turns().map(turn => Leg.back(turn)) + forth.turns().reversed().map(turn => Leg.forth(turn))
-  (arrival, pause) = stopover else return both
-  both + [:forth(Turn.stopover(pause)), :forth(Turn.stopover(arrival))]
+  back.turns().map(turn => Leg.back(turn))
+    + (stopping(stopover) + forth.turns()).reversed().map(turn => Leg.forth(turn))
 }
+
+spec fn stopping(stopover: (Op, Op)?) -> [Turn] {
+  (arrival, pause) = stopover else return []
+  [Turn.stopover(arrival), Turn.stopover(pause)]
+}
+
+spec fn turns_of(entries: [Entry]) -> [Turn] { entries.map(entry => entry.turn) }
 
 // A leg only changes sides as repairs that weigh less.
 spec fn weight(leg: Leg) -> Int {
@@ -70,6 +75,26 @@ spec fn load(stack: [Leg]) -> Int {
 
 proof fn swap_makes_progress(earlier: Turn, later: Turn) {
   spec new = swapped(earlier, later)
+  spec before = weight(:back(earlier)) + weight(:forth(later))
+
+  claim load(new) < before or (load(new) == before and new is [.., :forth(_)])
+
+  if swap_pair(earlier, later) returns _ {
+    spec swap = swap_pair(earlier, later)
+    if earlier.fate(swap.first, swap.home, later) returns _
+        and later.fate(swap.second, none, earlier) returns _ {
+      spec back = earlier.fate(swap.first, swap.home, later)
+      trading_down(earlier, later, swap, back, later.fate(swap.second, none, earlier))
+    }
+  }
+}
+
+proof fn trading_down(earlier: Turn, later: Turn, swap: Swap, back: Fate, forth: Fate) {
+  require swap.only_trades(earlier.op, earlier.is_new_repair, later.op)
+  require back.is_true_to(earlier, swap.first, swap.home),
+    forth.is_true_to(later, swap.second, none)
+
+  spec new = as_legs(back, forth, swap.stopover)
   spec before = weight(:back(earlier)) + weight(:forth(later))
 
   claim load(new) < before or (load(new) == before and new is [.., :forth(_)])

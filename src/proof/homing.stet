@@ -92,33 +92,72 @@ proof fn homing_converges(before: Node, first: Op, home: ChildPath?, second: Op,
   }
 }
 
-proof fn swap_converges(before: Node, first: Turn, second: Turn) {
-  require applied_with_home(before, first.op, first.home) is not none
-  require applied(before, second.op) is not none, swap_pair(first, second) returns _
-  claim swap_pair(first, second).converges(before, first.op, second.op)
+proof fn homing_is_sound(first: Op, home: ChildPath?, second: Op, stops_over: Bool) {
+  require swap_with_home(first, home, second, stops_over) returns _
 
-  if first.is_new_repair { return }
+  spec swap = swap_with_home(first, home, second, stops_over)
 
-  if first.note.is_repair and not second.note.is_repair and is_contest(first.op, second.op) {
-    transform.transform_always_converges(second.op, first.op)
-  } else {
-    homing_converges(before, first.op, first.home, second.op, second.stops_over)
+  claim swap.always_converges(first, home, second) and swap.only_trades(first, false, second)
+
+  prove every before: Node {
+    if applied_with_home(before, first, home) is not none and applied(before, second) is not none {
+      swap.converges(before, first, second)
+    }
+  } by {
+    homing_converges(before, first, home, second, stops_over)
   }
 }
 
-pub proof fn swap_always_converges(first: Turn, second: Turn) {
-  require swap_pair(first, second) returns _
-
-  spec swap = swap_pair(first, second)
-
-  claim swap.always_converges(first.op, first.home, second.op)
-
-  prove every before: Node {
-    if applied_with_home(before, first.op, first.home) is not none
-        and applied(before, second.op) is not none {
-      swap.converges(before, first.op, second.op)
+// Any move can be taken back, or replaced by one that leaves the value where it has just been put.
+pub proof fn moving_again(op: Op) {
+  claim every before: Node {
+    if op is :move(from, to) and applied(before, op) is some(after) {
+      applied(after, :move(to, from)) == before
+        and applied(after, :move(to, to)) == after
+        and (from != to or after == before)
     }
   } by {
-    swap_converges(before, first, second)
+    if op is :move(from, to) and applied(before, op) is not none {
+      tree.put_undoes_cut(before, from)
+      stopping_over(before, from, to, from)
+      stopping_over(before, from, to, to)
+    }
+  }
+}
+
+// Whether a swap is one that `transform_batches` can rely on, both to converge and to end.
+pub spec fn Swap.is_sound(self, first: Turn, second: Turn) -> Bool {
+  @always_converges(first.op, first.home, second.op)
+    and @only_trades(first.op, first.is_new_repair, second.op)
+}
+
+// A swap only adds repairs in place of an operation that it drops, and only a delete in place of a
+// new repair.
+pub spec fn Swap.only_trades(self, first: Op, is_new_repair: Bool, second: Op) -> Bool {
+  is_first_fair = match @first {
+    :kept(op) => is_no_heavier(op, first)
+    :repaired(_, op) =>
+      is_no_heavier(op, first) and @second is :dropped(_) and second is :move(_, _) | :insert(_, _)
+    :dropped(_) => true
+  }
+
+  is_second_fair = match @second {
+    :kept(op) => is_no_heavier(op, second)
+    :repaired(repair, op) => is_no_heavier(op, second)
+      and @first is :dropped(_)
+      and (not is_new_repair or repair is :delete(_))
+    :dropped(_) => true
+  }
+
+  is_first_fair
+    and is_second_fair
+    and (@stopover is none or (@first is :dropped(_) and not is_new_repair))
+}
+
+spec fn is_no_heavier(new: Op, op: Op) -> Bool {
+  match new {
+    :move(_, _) => op is :move(_, _)
+    :insert(_, _) => op is :insert(_, _)
+    else => true
   }
 }

@@ -53,6 +53,7 @@ pub fn a_submission_is_confirmed(take server: Server, take client: Client, base:
     proof servers.rebasing_in_stages(missed, run, done + 1)
     prove before.since(again.base) == missed[done + 1..]
     prove server.since(again.base) == missed[done + 1..] + [commit]
+    prove before.expected_run(again) == before.expected_run(submission)
     prove before.expected_ops(again) == commit.ops
     prove server.expected_ops(again) == commit.ops
     prove before.earlier_commit(again) is none

@@ -241,8 +241,27 @@ spec fn is_detour(earlier: Entry, later: Entry, steps: [Crossing]) -> Bool {
 // Whether these entries do what a swap says.
 spec fn carry_out(swap: Swap, new_earlier: [Entry], new_later: [Entry]) -> Bool {
   every before: Node {
-    applied_with_homes(before, new_earlier) == swap.first_applied(before)
-      and applied_entries(before, new_later) == swap.second_applied(before)
+    (swap.first_applied(before) is none
+        or applied_with_homes(before, new_earlier) == swap.first_applied(before))
+      and (swap.second_applied(before) is none
+        or applied_entries(before, new_later) == swap.second_applied(before))
+  }
+}
+
+proof fn carrying_back(turn: Turn, swap: Swap, fate: Fate, entries: [Entry]) {
+  require fate.is_true_to(turn, swap.first, swap.home), turns_of(entries) == fate.turns()
+  claim every before: Node {
+    swap.first_applied(before) is none
+      or applied_with_homes(before, entries) == swap.first_applied(before)
+  }
+}
+
+proof fn carrying_forth(turn: Turn, swap: Swap, fate: Fate, entries: [Entry]) {
+  require fate.is_true_to(turn, swap.second, none)
+  require turns_of(entries) == stopping(swap.stopover) + fate.turns()
+  claim every before: Node {
+    swap.second_applied(before) is none
+      or applied_entries(before, entries) == swap.second_applied(before)
   }
 }
 

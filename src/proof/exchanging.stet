@@ -1,0 +1,62 @@
+// Why a turn's fate does what its swap said, even if an eraser has changed places with its repair.
+
+part of turn
+
+import ./crossing
+import ./following
+import ./view
+import ./meaning { applied }
+import ./node { Node }
+import ./tree { cut, get }
+
+pub spec fn Fate.turns(self) -> [Turn] {
+  match self {
+    :kept(turn) => [turn]
+    :repaired(repair, turn) => [repair, turn]
+    :followed(turn, repair) => [turn, repair]
+    :dropped(_) => []
+  }
+}
+
+// Whether this is what a turn may come to, given its new operations and its new home.
+pub spec fn Fate.is_true_to(self, turn: Turn, new: Transformed, home: ChildPath?) -> Bool {
+  match (self, new) {
+    (:kept(own), :kept(op)) => own.op == op and own.goes_on_from(turn, home)
+    (:repaired(repair, own), :repaired(first, op)) =>
+      repair.op == first and repair.is_made_now() and own.op == op and own.goes_on_from(turn, home)
+    (:followed(own, repair), :repaired(:delete(at), op)) => is_exchange(at, op, own.op, repair.op)
+      and repair.is_made_now()
+      and own.goes_on_from(turn, home)
+    (:dropped(_), :dropped(_)) => true
+    else => false
+  }
+}
+
+spec fn Turn.goes_on_from(self, earlier: Turn, home: ChildPath?) -> Bool {
+  @home == home and @is_new_repair == earlier.is_new_repair
+}
+
+spec fn Turn.is_made_now(self) -> Bool { @is_new_repair and @home is none }
+
+// Whether `early` and then `deletion` do what a delete of `at` and then `eraser` do.
+spec fn is_exchange(at: ChildPath, eraser: Op, early: Op, deletion: Op) -> Bool {
+  eraser is :delete(_) | :set(_, _)
+    and early is :delete(_) | :set(_, _)
+    and deletion is :delete(_)
+    and every before: Node {
+      if applied(applied(before, :delete(at)), eraser) is some(after) {
+        applied(applied(before, early), deletion) == after
+      }
+    }
+}
+
+// A value that's there after a delete was there before it.
+proof fn was_there(before: Node, at: ChildPath, path: Path) {
+  require get(cut(before, at), path) is not none, not is_below(at, path)
+  require after_insert(path, at) returns _
+  claim get(before, after_insert(path, at)) is not none
+
+  tree.put_undoes_cut(before, at)
+  crossing.vacant_key_leads_nowhere(cut(before, at), at, path)
+  following.beside_put(cut(before, at), at, get(before, at), path, after_insert(path, at), before)
+}
