@@ -9,7 +9,8 @@ import ./value { Value }
 pub data Snapshot is Json { revision: Size, document: Value }
 
 // Operations that a client made on the document at revision `base`. `sequence` counts that client's
-// submissions, so that the server can tell when one is repeated.
+// submissions, so that the server can tell when one is repeated. Here and in a commit, `notes` has
+// one for each operation, or is empty if they're all blank.
 pub data Submission {
   client: Text,
   sequence: Size,

@@ -1,4 +1,5 @@
 import ./notation { delete, increment, insert, move, parse, set, splice }
+import ./server { Server }
 
 test "a submission is written as JSON, and read back" {
   ops = [
@@ -21,6 +22,20 @@ test "a submission is written as JSON, and read back" {
 
   expect json.encode(submission) == text
   expect json.decode<Submission>(text) == submission
+}
+
+test "a commit only has notes if one of them says something" {
+  text = `{"revision":2,"client":"bo","sequence":0,"ops":[{"move":[["b",0],["a",0]]},`
+    + `{"delete":["b"]}],"notes":[{"is_repair":true,"doom":{"at":["b"],"depth":1},`
+    + `"standing":{"id":[1,0]}},{"standing":{}}]}`
+
+  var server = Server.new(parse(`{"a":[1],"b":[]}`))
+  anns = Submission { client: "ann", sequence: 0, base: 0, ops: [move("a/0", "b/0")] }
+  expect server.submit(anns).commit.notes == []
+
+  commit = server.submit(Submission { ..anns, client: "bo", ops: [delete("b")] }).commit
+  expect json.encode(commit) == text
+  expect json.decode<Commit>(text) == commit
 }
 
 test "commits and snapshots survive a trip through JSON" (commit: Commit, snapshot: Snapshot) {

@@ -1,7 +1,8 @@
 // What an operation has to remember about the merges that it has been through. A submission and a
 // commit carry a note for each operation, so that the server and every client rewrite it alike.
 //
-// A note only decides which of two edits gives way. The copies agree whatever it says.
+// A note decides which of two edits gives way, and in what order things are put back. The copies
+// agree whatever it says.
 
 import json { Json }
 import ./op { Op }
