@@ -1,7 +1,11 @@
 # Notes
 
 ## Open questions
-None.
+- **Must rule 15 also hold when only some of the moves fail?** It holds if the delete or the set
+  stops them all. But an edit that stands is still rewritten past each earlier repair. So if Ann
+  sorts 10,000 texts into `archive` and `spam`, and Bo deletes `archive`, the server takes 10 to 20
+  seconds, and four times that for twice as many. To mend that, a merge would have to count
+  positions in a list for a whole run at once, and no longer go pair by pair, as its proofs do.
 
 ## Rules that must always hold
 These hold for splices as they do for the other operations.
@@ -28,7 +32,8 @@ These hold for splices as they do for the other operations.
 13. A joined splice does to my text exactly what its keystrokes did one by one.
 14. If a move is taken back, that doesn't cancel a later move of the same value by someone who had
     seen the first.
-15. One delete or set that meets a bulk move takes time in proportion to the number of moves.
+15. One delete or set that meets a bulk move takes time in proportion to the number of moves. See
+    the open question.
 16. I'm only told that my move was already done if the value really got to where I was moving it, or
     had never left there.
 
@@ -56,6 +61,11 @@ These hold for splices as they do for the other operations.
   move that leaves it there, and on to the loser's place. Whenever a move is followed by one that
   leaves its value there, an identical move with priority isn't dropped as already done. It stays,
   and outranks the other person's later moves of that value.
+- A commit takes a run of moves back last first. Of the values that were moved out of what it
+  erases, it deletes the first before the delete or the set, and the others after.
+- A move that only does what a repair has done is dropped as outranked, or as having lost its target
+  or its destination, if that happens to it before it's known to be done. Until then it stays in its
+  submission, as a move that leaves its value where it is. It's never in the commit.
 - When a committed edit is undone by someone who hadn't seen it, that person is told, and its author
   isn't. They just see it happen.
 - `overridden` can list a repair, but not one that gave way to a move of its value, which counts as
@@ -69,6 +79,11 @@ These hold for splices as they do for the other operations.
   If Cy removes all of a typo before Ann's and Bo's identical fixes arrive, those only add, and so
   both happen. If Ann deletes the `a` of `ab` and then replaces `b` with `x`, while Bo replaces `ab`
   with `x`, there's one `x`.
+- If Ann and Bo make the same fix, but one of them first typed right in front of it, both happen.
+- A client that sends after each edit sends the first keystroke after a pause alone, so a correction
+  can still be split.
+- Two people who insert the same value at the same key share it, and all that either then does to
+  it. Two notes that are both made empty as `Untitled` become one.
 - An operation that's been dropped no longer counts as a client's latest, so a keystroke can join
   the splice that came before it.
 - A splice that skips characters isn't joined to the one before it, but the next keystroke can join
@@ -89,4 +104,4 @@ These hold for splices as they do for the other operations.
 - A map lists its keys in the order of their bytes. A number with a point or an exponent is kept as
   it was written, and can't be incremented.
 - JSON is read to 10,000 levels, which is the parser's limit. `-0` is read as `0`, and half of a
-  surrogate pair as U+FFFD.
+  surrogate pair as U+FFFD. A JavaScript build runs out of stack at a few thousand levels.

@@ -56,7 +56,9 @@ lists of operations, and returns two batches, which have `.ops()` and `.dropped_
 | A splice only removes, and the other splice removes all of that | It's dropped. | `:already_done` |
 | Any other two splices of one text | Both happen. If they start at the same position, what `first` adds comes first. | |
 
-A repair is nobody's wish, so it never outranks a later move of its value, even from a commit.
+A repair is nobody's wish, so it never outranks a later move of its value, even from a commit. A
+move that only does what a repair has done is `:already_done` if its value really is there. If that
+depends on an edit of its author's that could still be dropped, they're told on their own commit.
 
 Values whose moves are taken back return to their list in their old order. There's a limit to that
 for neighbors that are out of the list at the same time, since their order can't always be told:
@@ -165,11 +167,21 @@ operations are repairs. Pass those on and save them with it. One that has none i
 | Every client has reached a revision | `server.forget_through(revision)`, to free the history |
 | The server restarts | `Server.resume(snapshot, commits)`. Save each new commit before you send it. The history then starts at that snapshot, so use one that your slowest client has reached |
 
-The server believes a submission's client id, so check that against who sent it. It also sets no
-limit on sizes, so set your own for callers that you don't trust: merging takes time in proportion
-to the product of the two sides' operations, about a second for 1,000 against 1,000. A splice costs
-more for each stretch that it has. A burst of typing is one operation, so two bursts of 10,000
-keystrokes merge in about a millisecond.
+The server believes a submission's client id, so check that against who sent it. It believes its
+notes too. False ones can get other people's concurrent moves dropped, but can't make copies differ.
+
+It also sets no limit on sizes, so set your own for callers that you don't trust: merging takes time
+in proportion to the product of the two sides' operations, about a second for 1,000 against 1,000.
+
+- One delete or set takes back 10,000 moves into it, or erases 10,000 values that were moved out of
+  it, in about a twentieth of a second. If each move was a commit of its own, that's about half a
+  second.
+- **An edit that stands still has to pass each repair that came before it,** and a repair counts as
+  an operation. So if 10,000 moves alternate between two lists and one is deleted, that takes about
+  ten seconds, and about twenty if the 5,000 that stand all come last.
+- A splice costs more for each stretch that it has, and for what it adds. A million pasted
+  characters against 10,000 scattered keystrokes take seconds. A burst of typing is one operation,
+  so two bursts of 10,000 keystrokes merge in about a millisecond.
 
 ### When one person undoes another's work
 An edit that was made without seeing a commit can undo part of it, as when Bo deletes the column
@@ -238,7 +250,7 @@ what was meant, or is dropped for a true reason, is only tested.
   gives is true.
 - A repair takes back what the dropped operation did, or deletes a value that it had moved out of
   what's being erased. A repair that moves a value back only turns into a delete if the place that
-  it's going to is erased. That's only proved until the repair is in a commit.
+  it's going to is erased. How it meets later edits once it's in a commit is only tested.
 - `transform` never panics, unless the stack runs out. It and `transform_all` only fail for an
   impossible index.
 - Applying operations does what a plain model says, or else fails and changes nothing.
@@ -268,10 +280,12 @@ what was meant, or is dropped for a true reason, is only tested.
 - `transform_all` either keeps each operation, once, or lists it once as dropped, as it was written.
 
 **The server and its clients**
-- A commit is its submission, transformed past what others had committed since its base. A
-  submission that's refused or answered as a repeat changes nothing.
+- A commit is its submission, transformed past what others had committed since its base, without the
+  moves that repairs have already made. A submission that's refused or answered as a repeat changes
+  nothing.
 - A client that starts from the server's document and gets its commits always has that document
-  followed by its own unconfirmed edits, and so just that document once it's settled.
+  followed by its own unconfirmed edits, and so just that document once it's settled. That holds
+  whatever the commits' notes say.
 - The server accepts such a client's submission, if the history goes back to its base, has no commit
   with that client's id since then, and its commit isn't too deep. The client can then take in every
   commit up to its own, which is the one that it expects. If it sends the submission again on a
@@ -299,6 +313,10 @@ These are only tested:
   against a neighbor that someone else moved, or whose move was dropped. tests/card.tests checks
   for losses when people fight over one value, that a loser whose moves are all dropped doesn't take
   it from where the winner left it, and that its only mover is never outranked.
+- That a move is only `:already_done` if the server's document has had its value there. The audit
+  checks that, and tests/renaming.tests tries every short run of renames.
+- That values go back to a list in their old order, which tests/order.tests checks on random
+  sessions.
 - That over a run or a session, what someone types stays once and in order, and a splice only
   removes letters that its author picked. The same audit checks those, with no letter typed twice,
   and checks a joined splice against each of its keystrokes.
@@ -311,6 +329,8 @@ These are only tested:
   unless the client had moved that value or overridden an edit to it. Deletes, other splices and
   reasons are checked by examples.
 - That no submission, commit or pair of runs causes a panic.
+- How long things take, by test/bulk.stet and test/large.stet, and that the examples here work in a
+  new project, by test/readme.sh.
 - JSON, and that a snapshot or a commit at the limit on depth can be read back.
 
 A client also checks at run time that each commit with its id is the one that it expects. That
