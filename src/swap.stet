@@ -51,7 +51,6 @@ pub fn swap_pair(first: Turn, second: Turn) -> Swap {
   claim result.is_sound(first, second)
 
   if undo_if_doomed(second, first) is some(undo) {
-    proof moving_again(second.op)
     Swap { first: :repaired(undo, first.op), second: :dropped(:destination_gone), home: first.home }
   } else if in_old_order(first, second) is some(swap) {
     swap
@@ -62,7 +61,6 @@ pub fn swap_pair(first: Turn, second: Turn) -> Swap {
   } else if first.note.is_repair and not second.note.is_repair and is_contest(first.op, second.op) {
     giving_way(first, second)
   } else if undo_if_doomed(first, second) is some(undo) {
-    proof moving_again(first.op)
     Swap { first: :dropped(:destination_gone), second: :repaired(undo, second.op) }
   } else {
     swap = swap_with_home(first.op, first.home, second.op, second.stops_over)

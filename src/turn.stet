@@ -86,10 +86,6 @@ fn exchanged(at: ChildPath, eraser: Op) -> (Op, Op)? {
     if erased_path(eraser) is some(path)
         and applied(applied(before, :delete(at)), eraser) is not none {
       was_there(before, at, path)
-      if eraser is :set(_, value) {
-        tree.overwriting(before, after_insert(path, at), view.view(value))
-      }
-
       transform.transform_always_converges(:delete(at), early)
     }
   }

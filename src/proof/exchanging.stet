@@ -4,7 +4,6 @@ part of turn
 
 import ./crossing
 import ./following
-import ./view
 import ./meaning { applied }
 import ./node { Node }
 import ./tree { cut, get }

@@ -120,7 +120,6 @@ pub proof fn moving_again(op: Op) {
     if op is :move(from, to) and applied(before, op) is not none {
       tree.put_undoes_cut(before, from)
       stopping_over(before, from, to, from)
-      stopping_over(before, from, to, to)
     }
   }
 }
