@@ -155,6 +155,7 @@ The server gives priority to whatever reached it first. `Snapshot`, `Submission`
 the messages, which `json.encode` writes and `json.decode` reads. They may be repeated,
 reordered or lost. A submission or a commit may have `notes`, which say such things as which of its
 operations are repairs. Pass those on and save them with it. One that has none is still read.
+A client works out its own commit just as the server does, so upgrade the two together.
 
 | When | Call |
 |-|-|
