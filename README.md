@@ -24,6 +24,30 @@ fn main() {
 
 demo/main.stet does the same kind of thing through a server and two clients.
 
+## Pitfalls
+**Sending after each edit can part a correction.** The first keystroke then goes alone, and someone
+else's typing can land between it and the rest. On `"Buy milj"`, Bo presses backspace and types `k`
+while Ann adds `" today"`, and it can end as `"Buy mil todayk"`. So wait for a pause in the typing
+before you call `next_submission`, even when a commit has just come. The client then sends the whole
+burst as one splice.
+
+**Equal values that are inserted under one key become one.** If Ann and Bo each make an empty note
+at `Untitled`, they share it, and all that either then does to it. Her `milk` and his `secret` end
+up in one text, even if each went on to rename the note. So give each new entry a key of its own,
+such as the client's id and a counter, and keep its title in a field.
+
+**The same fix can happen twice.** Two splices only count as one if they're identical when they
+meet. They aren't if one person types on, or has just typed right in front of the fix. If both
+change `"teh"` to `"the"`, and Bo goes on to type `n`, it ends as `"thethen"`. No setting prevents
+that, but nothing is lost, and either person can delete the extra letters. It's rarer if you show
+people each other's cursors. For a short field that's replaced whole, use `set`, so that one wins.
+
+**A card can be lost though nobody deleted it.** Ann moves a card from `todo` to `doing` and deletes
+the empty `todo`, while Bo deletes the empty `doing`. Her move can't stand, and the card has no way
+back. A new card is lost too if the column that it was made in is deleted, even if it had been moved
+out. Rule 5 in NOTES.md lists the cases. The card is always in the `erased` of the server's receipt,
+so save that, and offer a trash can.
+
 ## Operations
 A document is a `Value`, which holds whatever JSON can. A path is a list of steps, each a
 `:key("title")` or an `:index(2)`, and prints as `["title", 2]`.
@@ -186,11 +210,14 @@ in proportion to the product of the two sides' operations, about a second for 1,
 
 ### When one person undoes another's work
 An edit that was made without seeing a commit can undo part of it, as when Bo deletes the column
-that Ann has just added a card to. `Update.overridden` tells Bo, when he receives her commit. It
-lists the commit's operations that are dropped because of his unconfirmed edits, whether those are
-sent or waiting. Each is a `Dropped`, with the operation as the commit has it, its position there,
-and the reason. They're in the commit's order, and those that are `:already_done` are left out. The
-list is empty for a client's own commit, and for one that it has received before.
+that Ann has just added a card to. If she had moved the card there, her move is taken back, though
+the server had accepted it. Ann isn't told, and just sees it happen.
+
+`Update.overridden` tells Bo, when he receives her commit. It lists the commit's operations that are
+dropped because of his unconfirmed edits, whether those are sent or waiting. Each is a `Dropped`,
+with the operation as the commit has it, its position there, and the reason. They're in the commit's
+order, and those that are `:already_done` are left out. The list is empty for a client's own commit,
+and for one that it has received before.
 
 ```stet
 fn receive(edit client: treeot.Client, commit: treeot.Commit) {
@@ -226,7 +253,8 @@ after other people's, which its author's client had accepted. To check a move to
 time in proportion to the size of its value. A splice is never too deep.
 
 Nothing else has this limit, so a deeper document that was saved still opens. JSON is read to 10,000
-levels, so don't give `Server.new` one that's deeper than that.
+levels, so don't give `Server.new` one that's deeper than that. A JavaScript build reads fewer: it
+runs out of stack and panics at a few thousand.
 
 ## What's proved and what's tested
 These are proved for all documents and operations, whenever the call doesn't panic. The main laws
