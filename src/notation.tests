@@ -1,6 +1,6 @@
 // Short ways to write documents and operations in tests.
 
-import ./op { Op, apply_all }
+import ./op { Erased, Op, apply_all }
 import ./path { Path, Step }
 import ./splice { Splice }
 import ./value { Value }
@@ -23,6 +23,14 @@ pub fn increment(at: Str, amount: Int) -> Op { :increment(path_of(at), amount) }
 
 pub fn splice(at: Str, position: Size, count: Size, added: Str) -> Op {
   :splice(path_of(at), Frozen.of(Splice.of(position, count, added)))
+}
+
+// A splice of a document that's just a text, and a stretch that was erased from one.
+
+pub fn typed(position: Size, count: Size, added: Str) -> Op { splice("", position, count, added) }
+
+pub fn removed(text: Str, position: Size) -> Erased {
+  Erased { at: [], value: :text(text), position }
 }
 
 pub fn after(document: Value, ops: [Op]) -> Value {

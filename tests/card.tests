@@ -2,8 +2,8 @@
 // Random edits seldom have people fight over one value for long, so these do nothing else.
 
 import random
-import treeot { Client, Commit, Op, Server, Snapshot, Value }
-import ./room { Person, Room }
+import treeot { Client, Commit, Op, Snapshot, Value }
+import ./room { Person, Room, reasons }
 
 // An edit, as its author saw it.
 type Deed = move(from: Text, to: Text) | delete(column: Text, had_card: Bool)
@@ -110,85 +110,59 @@ test "a loser whose moves are dropped doesn't take the card from where the winne
   }
 }
 
-fn send(edit client: Client, edit server: Server) {
-  _ = client.next_submission()
-  if client.unconfirmed_submission() is some(submission) { _ = server.submit(submission) }
-}
-
-fn receive_one(edit client: Client, server: Server) {
-  if server.commits_after(client.revision).first() is some(commit) { _ = client.receive(commit) }
-}
-
-fn settle(edit client: Client, edit server: Server) {
-  while not client.is_settled() {
-    send(edit client, edit server)
-    receive_one(edit client, server)
-  }
-}
-
 test "a winner keeps the card where she moved it back to, however the messages are timed" {
-  var server = Server.new(Value.from_json(`{"todo":[1],"doing":[],"done":[]}`))
-  var ann = Client.new("ann", server.snapshot()), bo = Client.new("bo", server.snapshot())
-  bo.apply(Deed.move("todo", "done").op())
-  if each(false, true) { _ = bo.next_submission() }
-  bo.apply(Deed.delete("doing", false).op())
-  _ = bo.next_submission()
+  var room = Room.new(`{"todo":[1],"doing":[],"done":[]}`)
+  room.make(:bo, [Deed.move("todo", "done").op()])
+  if each(false, true) { _ = room.client(:bo).next_submission() }
+  room.make(:bo, [Deed.delete("doing", false).op()])
+  _ = room.client(:bo).next_submission()
 
-  ann.apply(Deed.move("todo", "doing").op())
-  if each(false, true) { send(edit ann, edit server) }
-  if each(false, true) { ann.apply(Deed.move("doing", "doing").op()) }
-  ann.apply(Deed.move("doing", "todo").op())
-  settle(edit ann, edit server)
+  room.make(:ann, [Deed.move("todo", "doing").op()])
+  if each(false, true) { _ = room.submit(:ann) }
+  if each(false, true) { room.make(:ann, [Deed.move("doing", "doing").op()]) }
+  room.make(:ann, [Deed.move("doing", "todo").op()])
+  room.confirm(:ann)
 
   // Bo's submission is based on revision 0, or on Ann's first commit.
-  if each(false, true) { send(edit bo, edit server) }
-  dropped = bo.receive(server.commits_after(0)[0]).dropped
-  expect dropped.map(edit_made => (edit_made.index, edit_made.reason)) == [(0, :outranked)]
-  settle(edit bo, edit server)
-
-  for commit in server.commits_after(ann.revision) { _ = ann.receive(commit) }
-  expect server.document.to_json() == `{"done":[],"todo":[1]}`
-  expect ann.document == server.document and bo.document == server.document
+  if each(false, true) { _ = room.submit(:bo) }
+  expect reasons(room.receive_next(:bo).dropped) == [(0, :outranked)]
+  room.confirm(:bo)
+  expect room.settle() == `{"done":[],"todo":[1]}`
 }
 
 test "a card goes back on every copy if each mover deletes the other's destination" {
-  var server = Server.new(Value.from_json(`{"todo":[1],"doing":[],"done":[]}`))
-  var ann = Client.new("ann", server.snapshot()), bo = Client.new("bo", server.snapshot())
-  bo.apply(Deed.move("todo", "done").op())
-  bo.apply(Deed.delete("doing", false).op())
-  ann.apply(Deed.move("todo", "doing").op())
-  if each(false, true) { send(edit ann, edit server) }
-  ann.apply(Deed.delete("done", false).op())
+  var room = Room.new(`{"todo":[1],"doing":[],"done":[]}`)
+  room.make(:bo, [Deed.move("todo", "done").op(), Deed.delete("doing", false).op()])
+  room.make(:ann, [Deed.move("todo", "doing").op()])
+  if each(false, true) { _ = room.submit(:ann) }
+  room.make(:ann, [Deed.delete("done", false).op()])
 
-  settle(edit ann, edit server)
-  settle(edit bo, edit server)
-  receive_one(edit ann, server)
-  expect server.document.to_json() == `{"todo":[1]}`
-  expect ann.document == server.document and bo.document == server.document
+  room.confirm(:ann)
+  room.confirm(:bo)
+  expect room.settle() == `{"todo":[1]}`
 }
 
 test "no session of three people loses a card that has a way back" (seed: u64) {
   var rng = random.new(seed)
   for _ in 0..50 {
-    var server = Server.new(Value.from_json(`{"a":["card"],"b":[],"c":[],"d":[],"e":[]}`))
-    var clients = ["ann", "bo", "cy"].map(id => Client.new(id, server.snapshot()))
+    var room = Room.new(`{"a":["card"],"b":[],"c":[],"d":[],"e":[]}`)
     var deeds = List<Deed>()
     for _ in 0..12 {
-      edit client = clients[rng.below(clients.size)]
+      who = Person.all[rng.below(3)]
       match rng.below(8) {
-        0..=3 => if rng.choice(possible_deeds(client.document)) is some(deed) {
-          client.apply(deed.op())
+        0..=3 => if rng.choice(possible_deeds(room.client(who).document)) is some(deed) {
+          room.make(who, [deed.op()])
           deeds.push(deed)
         }
-        4 => _ = client.next_submission()
-        5 => send(edit client, edit server)
-        else => receive_one(edit client, server)
+        4 => _ = room.client(who).next_submission()
+        5 => room.submit_if_any(who)
+        else => _ = room.receive_next(who)
       }
     }
 
-    for edit client in clients { settle(edit client, edit server) }
+    for who in Person.all { room.confirm(who) }
 
-    expect is_fair(server.document, deeds)
+    expect is_fair(Value.from_json(room.settle()), deeds)
   }
 }
 
@@ -201,10 +175,9 @@ test "a card's only mover is never outranked" (seed: u64) {
     var deeds = List<Deed>()
     for _ in 0..16 {
       who = Person.all[rng.below(3)]
-      client = copy room.seats[Int(who)].client
       match rng.below(3) {
         0 => {
-          allowed = possible_deeds(client.document).filter(deed => match deed {
+          allowed = possible_deeds(room.client(who).document).filter(deed => match deed {
             :move(_, _) => who is :ann
             :delete(column, had_card) => who is not :ann and column != "a" and not had_card
           })
@@ -213,8 +186,8 @@ test "a card's only mover is never outranked" (seed: u64) {
           room.make(who, [deed.op()])
           deeds.push(deed)
         }
-        1 => if not client.is_settled() { _ = room.submit(who) }
-        else => room.receive(who, client.revision + 1)
+        1 => room.submit_if_any(who)
+        else => _ = room.receive_next(who)
       }
     }
 

@@ -50,13 +50,12 @@ test "cards go back in their old order, whenever the messages arrive" (seed: u64
     var room = Room.new(board(6)), touched = Set<Int>()
     for _ in 0..24 {
       who = Person.all[rng.below(3)]
-      client = copy room.seats[Int(who)].client
       match rng.below(6) {
-        0..=3 => if random_edit(client.document, edit touched, edit rng) is some(op) {
+        0..=3 => if random_edit(room.client(who).document, edit touched, edit rng) is some(op) {
           room.make(who, [op])
         }
-        4 => if not client.is_settled() { _ = room.submit(who) }
-        else => room.receive(who, client.revision + 1)
+        4 => room.submit_if_any(who)
+        else => _ = room.receive_next(who)
       }
     }
 
@@ -70,7 +69,7 @@ test "so do many, if two people share them out and each deletes the other's colu
   rng.shuffle(edit cards)
   for card in cards {
     (who, column) = if rng.below(2) == 0 { (Person.ann, "a") } else { (Person.bo, "b") }
-    todo = cards_in(room.seats[Int(who)].client.document, "todo") else panic("it's there")
+    todo = cards_in(room.client(who).document, "todo") else panic("it's there")
     room.make(who, [move("todo/{todo.find(card) else panic("it hasn't moved")}", "{column}/0")])
   }
 

@@ -43,7 +43,7 @@ test "a move is only already done if the server's document has had the value the
       _ = room.settle()
 
       committed = room.server.commits_after(0).flat_map(commit => commit.ops)
-      for dropped in receipt.dropped + room.seats[Int(Person.bo)].dropped {
+      for dropped in receipt.dropped + room.dropped(:bo) {
         if dropped.reason is :already_done and dropped.op is :move(_, to) {
           states = List.filled_by(committed.size + 1, n => after(parse(start), committed[..n]))
           expect states.any(document => has_text(document, to))

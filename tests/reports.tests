@@ -1,41 +1,16 @@
 // What people are told when one person's edits undo another's.
 
 import json
-import treeot { Client, Dropped, Erased, Op, Receipt, Server, Submission, Update, Value }
+import treeot { Dropped, Erased, Receipt, Server, Submission, Update, Value }
 import ../src/notation { delete, increment, insert, move, parse, path_of, set, splice }
-
-// What came of Ann and Bo both editing at revision 0. Ann's edits reached the server first.
-pub data Outcome { server: Server, bo: Client, anns: Receipt, bos: Receipt, update: Update }
-
-pub fn submit_all(edit client: Client, ops: [Op]) -> Submission {
-  for op in ops { client.apply(op) }
-  client.next_submission() else panic("there are edits")
-}
-
-// Also checks that every copy ends the same, and that only Bo is told of an override.
-pub fn race(start: Str, anns_ops: [Op], bos_ops: [Op]) -> Outcome {
-  var server = Server.new(parse(start))
-  var ann = Client.new("ann", server.snapshot()), bo = Client.new("bo", server.snapshot())
-  var cy = Client.new("cy", server.snapshot())
-  anns = server.submit(submit_all(edit ann, anns_ops))
-  bos = server.submit(submit_all(edit bo, bos_ops))
-
-  update = bo.receive(anns.commit)
-  expect bo.receive(bos.commit) == Update {}
-  for commit in server.commits_after(0) {
-    expect ann.receive(commit).overridden == [] and cy.receive(commit).overridden == []
-  }
-
-  expect [ann, bo, cy].all(client => client.document == server.document)
-  Outcome { server, bo, anns, bos, update }
-}
+import ./room { Room, race }
 
 fn erased(at: Str, source: Str) -> Erased { Erased { at: path_of(at), value: parse(source) } }
 
 test "a new card goes with the column that it was made in" {
   anns = [insert("inbox/0", `"c"`), move("inbox/0", "done/0")]
   outcome = race(`{"inbox":[],"done":[]}`, anns, [delete("inbox")])
-  expect outcome.server.document == parse(`{"done":[]}`) and outcome.update.dropped == []
+  expect outcome.document == parse(`{"done":[]}`) and outcome.update.dropped == []
   expect outcome.update.overridden == [
     Dropped { index: 0, op: anns[0], reason: :destination_gone },
     Dropped { index: 1, op: anns[1], reason: :target_gone },
@@ -48,7 +23,7 @@ test "a new card goes with the column that it was made in" {
 test "a value that has no way back is lost" {
   anns = [move("a", "list/0"), insert("a", "2")]
   outcome = race(`{"a":1,"list":[]}`, anns, [delete("list")])
-  expect outcome.server.document == parse(`{"a":2}`)
+  expect outcome.document == parse(`{"a":2}`)
   expect outcome.bos.erased == [erased("list", "[1]")]
   expect outcome.update.overridden == [Dropped { index: 0, op: anns[0], reason: :destination_gone }]
 }
@@ -58,22 +33,21 @@ test "what both did isn't overridden, and nothing is reported twice" {
   bos = [delete("todo/0"), set("n", "5")]
   var outcome = race(`{"todo":["c"],"n":0}`, anns, bos)
   expect outcome.update.overridden == [Dropped { index: 1, op: anns[1], reason: :target_gone }]
-  expect outcome.bo.receive(outcome.anns.commit) == Update {}
+  expect outcome.room.client(:bo).receive(outcome.anns.commit) == Update {}
 
   expect outcome.anns.erased == [erased("todo/0", `"c"`)]
   expect outcome.bos.erased == [erased("n", "1")]
-  again = outcome.server.submit(Submission { client: "bo", sequence: 0, base: 0, ops: bos })
+  again = outcome.room.deliver(Submission { client: "bo", sequence: 0, base: 0, ops: bos })
   expect again.is_repeat and again.erased == []
 }
 
 test "sent and waiting edits both override, in the commit's order" {
-  var server = Server.new(parse(`{"x":[],"y":[]}`))
-  var ann = Client.new("ann", server.snapshot()), bo = Client.new("bo", server.snapshot())
+  var room = Room.new(`{"x":[],"y":[]}`)
   anns = [insert("x/0", "1"), insert("y/0", "2")]
-  commit = server.submit(submit_all(edit ann, anns)).commit
-  _ = submit_all(edit bo, [delete("y")])
-  bo.apply(delete("x"))
-  expect bo.receive(commit).overridden == [
+  _ = room.commit(:ann, anns)
+  _ = room.prepare(:bo, [delete("y")])
+  room.make(:bo, [delete("x")])
+  expect room.receive_next(:bo).overridden == [
     Dropped { index: 0, op: anns[0], reason: :destination_gone },
     Dropped { index: 1, op: anns[1], reason: :destination_gone },
   ]
@@ -82,7 +56,7 @@ test "sent and waiting edits both override, in the commit's order" {
 test "a move that's taken back is overridden" {
   anns = [move("todo/0", "done/0")]
   outcome = race(`{"todo":["c"],"done":[]}`, anns, [delete("done")])
-  expect outcome.server.document == parse(`{"todo":["c"]}`)
+  expect outcome.document == parse(`{"todo":["c"]}`)
   expect outcome.bos.erased == [erased("done", "[]")]
   expect outcome.update.overridden == [Dropped { index: 0, op: anns[0], reason: :destination_gone }]
 }
@@ -91,7 +65,7 @@ test "a move that's taken back is overridden" {
 test "an edit isn't overridden if it's made, and only then goes with a value that's lost" {
   anns = [increment("todo/0", 5), delete("done")]
   outcome = race(`{"todo":[1],"done":[]}`, anns, [move("todo/0", "done/0"), delete("todo")])
-  expect outcome.server.document == parse(`{}`) and outcome.update.overridden == []
+  expect outcome.document == parse(`{}`) and outcome.update.overridden == []
   expect outcome.update.dropped.map(dropped => dropped.index) == [0]
   expect outcome.bos.erased == [erased("todo", "[6]")]
 }

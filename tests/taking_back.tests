@@ -27,7 +27,7 @@ test "a card can be moved on from a column that someone else has deleted" {
 
   expect room.submit(mover).dropped == []
   expect room.settle() == `{"done":["card"],"todo":[]}`
-  expect room.drops(mover) == [] and room.seats[Int(mover)].overridden == []
+  expect room.drops(mover) == [] and room.overridden(mover) == []
 }
 
 test "a move that someone really makes still wins, though it looks just like a repair" {

@@ -2,20 +2,11 @@
 
 import json
 import random
-import treeot { Client, Commit, Dropped, Erased, Op, Server, Stretch, Submission }
-import ../src/notation { delete, move, parse, path_of, set, splice }
-import ./reports { race, submit_all }
+import treeot { Commit, Dropped, Erased, Op, Server, Stretch, Submission }
+import ../src/notation { delete, move, parse, path_of, removed, set, splice, typed }
+import ./room { Person, Room, race }
 
-// A splice of a document that's just a text.
-pub fn typed(position: Size, count: Size, added: Str) -> Op { splice("", position, count, added) }
-
-pub fn removed(text: Str, position: Size) -> Erased {
-  Erased { at: [], value: :text(text), position }
-}
-
-fn ending(start: Str, anns: [Op], bos: [Op]) -> Text {
-  race(start, anns, bos).server.document.to_json()
-}
+fn ending(start: Str, anns: [Op], bos: [Op]) -> Text { race(start, anns, bos).document.to_json() }
 
 test "a splice counts code points, and is refused if it doesn't fit" {
   start = `"a😀b"`
@@ -41,55 +32,52 @@ test "both people's words stay, and Ann's come first at the same position" {
 }
 
 test "what's typed offline isn't interleaved with three commits of a letter each" {
-  var server = Server.new(:text(""))
-  var ann = Client.new("ann", server.snapshot()), bo = Client.new("bo", server.snapshot())
+  var room = Room.new(`""`)
   for at, letter in ["a", "b", "c"] {
-    _ = ann.receive(server.submit(submit_all(edit ann, [typed(at, 0, letter)])).commit)
+    _ = room.commit(:ann, [typed(at, 0, letter)])
+    room.catch_up(:ann)
   }
 
   // A client joins these, but an older one sends them as they were made.
   keystrokes = [typed(0, 0, "x"), typed(1, 0, "y"), typed(2, 0, "z")]
-  bos = submit_all(edit bo, keystrokes)
-  var unjoined = copy server
-  _ = unjoined.submit(Submission { ..bos, ops: keystrokes })
-  expect unjoined.document == :text("abcxyz")
+  bos = room.prepare(:bo, keystrokes)
+  var unjoined = copy room
+  _ = unjoined.deliver(Submission { ..bos, ops: keystrokes })
+  expect unjoined.server.document == :text("abcxyz")
 
-  _ = ann.receive(server.submit(bos).commit)
-  for commit in server.commits_after(0) { _ = bo.receive(commit) }
-  expect [server.document, ann.document, bo.document].all(copied => copied == :text("abcxyz"))
+  _ = room.deliver(bos)
+  expect room.settle() == `"abcxyz"`
 }
 
 test "two people who type at opposite ends keep all 70 keystrokes, however the messages are timed" (
   seed: u64,
 ) {
-  var rng = random.new(seed), server = Server.new(:text("|"))
-  var clients = ["ann", "bo"].map(id => Client.new(id, server.snapshot()))
+  var rng = random.new(seed), room = Room.new(`"|"`)
+  typists = [Person.ann, :bo]
   sentences = ["Ann types this at the start of it. ", " And Bo adds his part at the end 😀."]
   var done = [0, 0]
-  while clients.any(client => not client.is_settled() or client.revision < server.revision)
-      or done != [35, 35] {
-    who = rng.below(2)
-    edit client = clients[who]
+  while done != [35, 35] or typists.any(who => not room.client(who).is_settled()) {
+    at = rng.below(2)
+    who = typists[at]
     match rng.below(3) {
-      0 => if sentences[who].char_list().get(done[who]) is some(letter) {
-        :text(text) = client.document else panic("it's a text")
-        client.apply(typed(if who == 0 { done[0] } else { text.char_count() }, 0, "{letter}"))
-        done[who] += 1
+      0 => if sentences[at].char_list().get(done[at]) is some(letter) {
+        :text(text) = room.client(who).document else panic("it's a text")
+        room.make(who, [
+          typed(if who is :ann { done[0] } else { text.char_count() }, 0, "{letter}"),
+        ])
+        done[at] += 1
       }
-      1 => if client.next_submission() is some(sent) { _ = server.submit(sent) }
-      else => if server.commits_after(client.revision).first() is some(commit) {
-        _ = client.receive(commit)
-      }
+      1 => if room.client(who).next_submission() is some(sent) { _ = room.deliver(sent) }
+      else => _ = room.receive_next(who)
     }
   }
 
-  expect server.document == :text(sentences.join("|"))
-  expect clients.all(client => client.document == server.document)
+  expect parse(room.settle()) == :text(sentences.join("|"))
 }
 
 test "what's added inside a stretch that's removed stays, and splits it" {
   outcome = race(`"abcdef"`, [typed(3, 0, "X")], [typed(1, 4, "")])
-  expect outcome.server.document == :text("aXf")
+  expect outcome.document == :text("aXf")
   expect outcome.bos.dropped == [] and outcome.update.dropped == []
   expect outcome.update.overridden == []
   expect outcome.bos.erased == [removed("bc", 1), removed("de", 4)]
@@ -101,16 +89,16 @@ test "what's added inside a stretch that's removed stays, and splits it" {
   expect json.decode<Commit>(json.encode(commit)) == commit
 
   swapped = race(`"abcdef"`, [typed(1, 4, "")], [typed(3, 0, "X")])
-  expect swapped.server.document == :text("aXf")
+  expect swapped.document == :text("aXf")
   expect swapped.anns.erased == [removed("bcde", 1)] and swapped.bos.erased == []
 }
 
 test "of two overlapping replacements, the later only erases what's left" {
   outcome = race(`"abcdef"`, [typed(2, 3, "Y")], [typed(1, 3, "X")])
-  expect outcome.server.document == :text("aXYf") and outcome.bos.erased == [removed("b", 1)]
+  expect outcome.document == :text("aXYf") and outcome.bos.erased == [removed("b", 1)]
 
   swapped = race(`"abcdef"`, [typed(1, 3, "X")], [typed(2, 3, "Y")])
-  expect swapped.server.document == :text("aXYf") and swapped.bos.erased == [removed("e", 2)]
+  expect swapped.document == :text("aXYf") and swapped.bos.erased == [removed("e", 2)]
 }
 
 test "the same fix, or a removal of what's gone, is already done" {
@@ -120,7 +108,7 @@ test "the same fix, or a removal of what's gone, is already done" {
   )
 
   outcome = race(start, [anns], [bos])
-  expect outcome.server.document == parse(end)
+  expect outcome.document == parse(end)
   expect outcome.bos.dropped == [Dropped { index: 0, op: bos, reason: :already_done }]
   expect outcome.update.dropped == outcome.bos.dropped
   expect outcome.bos.erased == [] and outcome.update.overridden == []
@@ -132,7 +120,7 @@ test "a splice follows its text through a move, a list shift and a move that's t
   expect ending(start, [move("todo/0", "done/0")], bos) == `{"done":["a!"],"todo":["B"]}`
 
   outcome = race(start, [delete("todo/0")], bos)
-  expect outcome.server.document == parse(`{"done":[],"todo":["B"]}`)
+  expect outcome.document == parse(`{"done":[],"todo":["B"]}`)
   expect outcome.bos.dropped == [Dropped { index: 0, op: bos[0], reason: :target_gone }]
 
   anns = [move("todo/0", "done/0"), splice("done/0", 0, 0, "?")]
@@ -143,11 +131,11 @@ test "a set wins over a splice, whoever has priority" {
   typing = splice("t", 3, 0, "er")
   gone = [Dropped { index: 0, op: typing, reason: :target_gone }]
   outcome = race(`{"t":"old"}`, [typing], [set("t", `"new"`)])
-  expect outcome.server.document == parse(`{"t":"new"}`) and outcome.update.overridden == gone
+  expect outcome.document == parse(`{"t":"new"}`) and outcome.update.overridden == gone
   expect outcome.bos.erased == [Erased { at: path_of("t"), value: :text("older"), position: none }]
 
   swapped = race(`{"t":"old"}`, [set("t", `"new"`)], [typing])
-  expect swapped.server.document == parse(`{"t":"new"}`) and swapped.bos.dropped == gone
+  expect swapped.document == parse(`{"t":"new"}`) and swapped.bos.dropped == gone
 }
 
 test "a refused submission puts back every stretch of a rewritten splice" {
