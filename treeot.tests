@@ -41,7 +41,7 @@ test "the highest index is still shifted" {
   expect first.follow([:index(highest)]) == [:index(highest + 1)]
 }
 
-test "so is the highest position, with the highest count" {
+test "the highest position is still shifted, with the highest count" {
   (_, second) = transform(splice([], 0, 0, "a"), splice([], highest, highest, "b"))
   expect second == :kept(splice([], highest + 1, highest, "b"))
 }

@@ -194,7 +194,7 @@ test "each edit in a random run does what its author meant, or is dropped for a 
   }
 }
 
-test "so does each edit when there's little to edit" (seed: u64) {
+test "each edit to a cramped document does what was meant, or is truly dropped" (seed: u64) {
   for round in 0..40 {
     var editor = Editor.new(seed +% u64(round), can_erase: false)
     start = editor.cramped_document()
@@ -203,7 +203,7 @@ test "so does each edit when there's little to edit" (seed: u64) {
   }
 }
 
-test "so does each splice, among other edits" (seed: u64) {
+test "each splice among other edits does what was meant, or is truly dropped" (seed: u64) {
   for round in 0..20 {
     var editor = Editor.new(seed +% u64(round), can_erase: round % 4 != 0, can_type: true)
     start = editor.document()

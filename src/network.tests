@@ -312,12 +312,12 @@ test "three people on a bad network agree in the end, and each edit counts once"
   check_session(seed, can_type: false)
 }
 
-test "so do three people who also type" (seed: u64) {
+test "three people who type on a bad network agree, and each edit counts once" (seed: u64) {
   set_time_limit(120s)
   check_session(seed, can_type: true)
 }
 
-test "so do three people whose keystrokes are mostly joined" (seed: u64) {
+test "three people whose keystrokes are joined agree, and each edit counts once" (seed: u64) {
   set_time_limit(120s)
   check_session(seed, can_type: true, types_in_bursts: true)
 }

@@ -56,7 +56,7 @@ test "increments, and inserts in a list, add up even if they're the same" {
   expect merged("[1]", insert("0", "8"), insert("0", "9")) == "[8,9,1]"
 }
 
-test "anything else that both people do happens once" {
+test "an edit that both people make happens once, unless it adds up" {
   op = each(delete("a/0"), move("a/0", "a/1"), set("a/0", "9"), insert("b", "[]"))
   expect transform(op, op) == (:dropped(:already_done), :dropped(:already_done))
 }

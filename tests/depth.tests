@@ -44,7 +44,7 @@ test "an insert may put a value 1,000 steps down, and no further" {
   expect not is_accepted(nested(1001), treeot.insert(firsts(1001), Value.from_int(7)))
 }
 
-test "so may a set, and maps count as lists do" {
+test "a set may put a value 1,000 steps down and no further, and maps count as lists do" {
   maps = Value.from_json(`{"a":0,"b":`.repeat(1000) + "0" + "}".repeat(1000))
   expect is_accepted(nested(2), treeot.set([], maps))
   expect not is_accepted(nested(2), treeot.set(firsts(1), maps))

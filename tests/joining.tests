@@ -47,7 +47,7 @@ test "what's typed and then removed is never sent" {
   expect sent.ops == [typed(1, 0, "")] and room.deliver(sent).erased == []
 }
 
-test "nothing else is joined" {
+test "only a splice that carries on from the latest operation is joined" {
   ops: List<Op> = each(
     [splice("t", 3, 0, "x"), splice("t", 0, 0, "y")],
     [splice("t", 3, 0, "xy"), splice("t", 4, 0, "z")],

@@ -63,7 +63,7 @@ test "cards go back in their old order, whenever the messages arrive" (seed: u64
   }
 }
 
-test "so do many, if two people share them out and each deletes the other's column" (seed: u64) {
+test "40 cards go back in order if two movers each delete the other's column" (seed: u64) {
   var rng = random.new(seed), room = Room.new(board(40))
   var cards = List.filled_by(40, n => n)
   rng.shuffle(edit cards)

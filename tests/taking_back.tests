@@ -73,7 +73,7 @@ test "two cards keep their order if neither's move stands" {
   expect room.settle() == `{"todo":["x","y"]}`
 }
 
-test "so they do if one of them had been moved on" {
+test "two cards go back in order if one of them had been moved on" {
   var room = Room.new(`{"todo":["x","y"],"a":[],"b":[],"c":[]}`)
   _ = room.commit(:ann, [move("todo/1", "c/0"), move("todo/0", "b/0"), move("b/0", "a/0")])
   _ = room.commit(:bo, [delete("b"), delete("a")])
@@ -81,7 +81,7 @@ test "so they do if one of them had been moved on" {
   expect room.settle() == `{"todo":["x","y"]}`
 }
 
-test "so they do if a third person deletes one of the columns, between the two moves" {
+test "two cards go back in order if a third person deletes a column between their moves" {
   (anns, bos) = each((0, 1), (1, 0))
   var room = Room.new(`{"todo":["x","y"],"doing":[],"done":[]}`)
   room.make(:bo, [move("todo/{bos}", "done/0"), delete("doing")])
@@ -91,7 +91,7 @@ test "so they do if a third person deletes one of the columns, between the two m
   expect room.settle() == `{"todo":["x","y"]}`
 }
 
-test "a move back to a key that its value never reached is outranked too" {
+test "a move back to a key that its value never reached is outranked" {
   var room = Room.new(`{"draft":"text"}`), anns = [insert("notes", "2"), insert("plan", "1")]
   if each(false, true) { anns.reverse() }
   for commit in anns.chunks(each(2, 1)) {
@@ -104,7 +104,7 @@ test "a move back to a key that its value never reached is outranked too" {
   expect reasons(receipt.dropped) == room.drops(:bo)
 }
 
-test "nor is a move done if its value was part of a set that's dropped later" {
+test "a move isn't already done if its value was part of a set that's dropped later" {
   var room = Room.new(`{"list":[]}`)
   room.receive(:ann, room.commit(:ann, [insert("key", "2")]).commit.revision)
   _ = room.commit(:ann, [delete("list")])
@@ -113,7 +113,7 @@ test "nor is a move done if its value was part of a set that's dropped later" {
   expect room.drops(:bo) == [(0, :target_gone), (1, :outranked), (2, :target_gone)]
 }
 
-test "but it's already done if the value did get there" {
+test "a move back to a key that its value did reach is already done" {
   var room = Room.new(`{"draft":"text"}`)
   _ = room.commit(:ann, [insert("notes", "2")])
   receipt = room.commit(:bo, [move("draft", "plan"), move("plan", "notes"), move("notes", "plan")])
@@ -123,14 +123,14 @@ test "but it's already done if the value did get there" {
   expect reasons(receipt.dropped) == room.drops(:bo)
 }
 
-test "so is a move that someone else made first" {
+test "a move that someone else made first is already done" {
   var room = Room.new(`{"draft":"text"}`)
   _ = room.commit(:ann, [move("draft", "plan")])
   expect reasons(room.commit(:bo, [move("draft", "plan")]).dropped) == [(0, :already_done)]
   expect room.settle() == `{"plan":"text"}` and room.drops(:bo) == [(0, :already_done)]
 }
 
-test "so is a move back to a key that its value never left, and its author is told at once" {
+test "a move back to a key that its value never left is reported at once as already done" {
   var room = Room.new(`{"draft":"text"}`)
   _ = room.commit(:ann, [insert("plan", "1")])
   receipt = room.commit(:bo, [move("draft", "plan"), move("plan", "draft")])
