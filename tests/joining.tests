@@ -75,6 +75,14 @@ test "a correction stays in one piece" {
   expect outcome.document == :text("Buy milk today")
 }
 
+test "a correction can be parted if its first keystroke is sent alone" {
+  var room = Room.new(`"Buy milj"`)
+  _ = room.prepare(:bo, [typed(7, 1, "")])
+  room.make(:bo, [typed(7, 0, "k")])
+  _ = room.commit(:ann, [typed(8, 0, " today")])
+  expect room.settle() == `"Buy mil todayk"`
+}
+
 test "a keystroke carries on from a splice as it's been rewritten" {
   var room = Room.new(`"Buy milk"`)
   room.make(:bo, [typed(8, 0, "s")])
@@ -136,6 +144,13 @@ test "two people who type the same fix make it once" {
   expect outcome.bos.dropped == [Dropped { index: 0, op: typed(7, 1, "k"), reason: :already_done }]
   expect outcome.update.dropped
     == List.filled_by(2, index => Dropped { index, op: keystrokes[index], reason: :already_done })
+}
+
+test "the same fix happens twice if one person types on, or has just typed in front of it" {
+  fix = typed(0, 3, "the")
+  expect race(`"teh"`, [fix], [fix, typed(3, 0, "n")]).document == :text("thethen")
+  expect race(`"teh cat"`, [fix], [typed(0, 0, "See "), typed(4, 3, "the")]).document
+    == :text("theSee the cat")
 }
 
 test "an operation that's been dropped doesn't keep two keystrokes apart" {

@@ -1,11 +1,11 @@
-// Cards are moved out of `todo`, into columns that others delete. Nobody moves one within `todo` or
-// back to it, so those that end there have to be in their old order.
+// Cards are moved out of `todo`, into columns that others delete. Those that end there have to be
+// in their old order, within the limits that README.md gives.
 
 import json
 import random
 import treeot { Op, Value }
 import ../src/notation { delete, move }
-import ./room { Person, Room }
+import ./room { Person, Room, race }
 
 const columns = ["a", "b", "c"]
 
@@ -89,4 +89,24 @@ test "one card keeps its place among hundreds that are moved in a row" {
   room.make(:bo, [move("todo/{spared}", "b/0"), delete("a")])
   _ = room.submit(each(Person.ann, :bo))
   expect room.final_todo() == List.filled_by(301, n => n)
+}
+
+test "a card keeps its place among 32 that are moved a commit at a time, but not among 33" {
+  count = each(32, 33)
+  var room = Room.new(board(count + 1))
+  for n in 0..count {
+    _ = room.commit(:ann, [move("todo/1", "a/{n}")])
+    room.catch_up(:ann)
+  }
+
+  _ = room.commit(:ann, [delete("b")])
+  _ = room.commit(:bo, [move("todo/0", "b/0"), delete("a")])
+  others = List.filled_by(count, n => n + 1)
+  expect room.final_todo() == if count == 32 { [0] + others } else { others + [0] }
+}
+
+test "a card that's moved back by hand counts as something new in its gap" {
+  anns = [move("todo/1", "doing/0"), move("todo/0", "doing/0"), move("doing/1", "todo/0")]
+  outcome = race(`{"todo":["x","y"],"doing":[]}`, anns, [delete("doing")])
+  expect outcome.document.to_json() == `{"todo":["y","x"]}`
 }

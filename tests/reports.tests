@@ -28,6 +28,12 @@ test "a value that has no way back is lost" {
   expect outcome.update.overridden == [Dropped { index: 0, op: anns[0], reason: :destination_gone }]
 }
 
+test "a card is in the receipt if both ends of its move are deleted" {
+  anns = [move("todo/0", "doing/0"), delete("todo")]
+  outcome = race(`{"todo":["card"],"doing":[]}`, anns, [delete("doing")])
+  expect outcome.document == parse(`{}`) and outcome.bos.erased == [erased("doing", `["card"]`)]
+}
+
 test "what both did isn't overridden, and nothing is reported twice" {
   anns = [delete("todo/0"), increment("n", 1)]
   bos = [delete("todo/0"), set("n", "5")]

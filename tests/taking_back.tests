@@ -1,9 +1,9 @@
 // What becomes of other edits when a move is taken back.
 
 import json
-import treeot { Client, Commit, Server, Snapshot }
-import ../src/notation { delete, insert, move, set }
-import ./room { Person, Room, reasons }
+import treeot { Client, Commit, Dropped, Erased, Op, Server, Snapshot, Update }
+import ../src/notation { delete, insert, move, path_of, set }
+import ./room { Person, Room, race, reasons }
 
 // Everyone starts with the card in `todo`, and only Ann knows that she has moved it.
 fn card_in_doing() -> Room {
@@ -145,4 +145,52 @@ test "a move straight back isn't undone by the repairs that take the first one b
   _ = room.commit(:bo, [move("todo/0", "done/0"), delete("doing")])
   _ = room.commit(:ann, [move("doing/0", "todo/0")])
   expect room.settle() == `{"done":[],"todo":["card"]}` and room.drops(:ann) == []
+}
+
+test "a waiting move isn't already done while a move that was sent could still be dropped" {
+  var room = Room.new(`{"draft":"text"}`)
+  sent = room.prepare(:bo, [move("draft", "plan")])
+  room.make(:bo, [move("plan", "notes"), move("notes", "plan")])
+  _ = room.commit(:ann, [insert("notes", "2")])
+  _ = room.deliver(sent)
+
+  expect reasons(room.receive_next(:bo).dropped) == [(1, :outranked)]
+  expect room.receive_next(:bo) == Update {}
+  expect room.submit(:bo).commit.ops == []
+  expect reasons(room.receive_next(:bo).dropped) == [(2, :already_done)]
+  expect room.client(:bo).is_settled() and room.settle() == `{"notes":2,"plan":"text"}`
+}
+
+const inbox = `{"inbox":["a","b","c","d"],"archive":[],"spam":[]}`
+
+fn sorting() -> List<Op> {
+  ["archive/0", "spam/0", "archive/1", "spam/1"].map(to => move("inbox/0", to))
+}
+
+test "only the moves into a deleted column are taken back, from among others" {
+  anns = sorting()
+  outcome = race(inbox, anns, [delete("archive")])
+  expect outcome.document.to_json() == `{"inbox":["a","c"],"spam":["b","d"]}`
+  expect outcome.bos.erased == [Erased { at: path_of("archive"), value: :list([]) }]
+  expect outcome.update.overridden
+    == [0, 2].map(index => Dropped { index, op: anns[index], reason: :destination_gone })
+}
+
+test "a commit with repairs is repeated just as it was, after a restart and on either base" {
+  var room = Room.new(inbox)
+  _ = room.commit(:ann, sorting())
+  first = room.prepare(:bo, [delete("archive")])
+  commit = room.deliver(first).commit
+  room.receive(:bo, 1)
+  room.restart()
+
+  again = room.client(:bo).unconfirmed_submission() else panic("he hasn't had his commit")
+  expect again.base == 1 and not commit.notes.is_empty()
+  for submission in [first, again] {
+    receipt = room.deliver(submission)
+    expect receipt.is_repeat and receipt.erased == []
+    expect json.encode(receipt.commit) == json.encode(commit)
+  }
+
+  expect room.settle() == `{"inbox":["a","c"],"spam":["b","d"]}` and room.server.revision == 2
 }

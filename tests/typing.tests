@@ -3,7 +3,7 @@
 import json
 import random
 import treeot { Commit, Dropped, Erased, Op, Server, Stretch, Submission }
-import ../src/notation { delete, move, parse, path_of, removed, set, splice, typed }
+import ../src/notation { delete, insert, move, parse, path_of, removed, set, splice, typed }
 import ./room { Person, Room, race }
 
 fn ending(start: Str, anns: [Op], bos: [Op]) -> Text { race(start, anns, bos).document.to_json() }
@@ -163,4 +163,18 @@ test "splices are compared as they are when they meet" {
   }
 
   expect server.document == :text("thethe")
+}
+
+fn new_note(key: Str, words: Str, title: Str) -> List<Op> {
+  [insert(key, `""`), splice(key, 0, 0, words), move(key, title)]
+}
+
+test "two empty notes become one if they start at the same key, and only then" {
+  (anns_key, bos_key, end) = each(
+    ("Untitled", "Untitled", `{"Shopping":"milksecret"}`),
+    ("ann1", "bo1", `{"Diary":"secret","Shopping":"milk"}`),
+  )
+
+  anns = new_note(anns_key, "milk", "Shopping")
+  expect ending(`{}`, anns, new_note(bos_key, "secret", "Diary")) == end
 }
