@@ -6,6 +6,8 @@ pub module
 
 import ./src/batch
 import ./src/client
+import ./src/document as documents
+import ./src/erased
 import ./src/fields
 import ./src/messages
 import ./src/note
@@ -28,7 +30,7 @@ pub type Op = op.Op
 pub type Splice = splices.Splice
 pub type Stretch = splices.Stretch
 pub type Cursor = op.Cursor
-pub type ApplyError = op.ApplyError
+pub type ApplyError = documents.ApplyError
 
 // These build each kind of Op. Use them in place of its cases, which hold their values frozen.
 
@@ -46,12 +48,12 @@ pub fn splice(take at: Path, position: Size, count: Size, take added: Text) -> O
 
 // Changes a document by one operation. If that fails, the document is as it was.
 pub fn apply(edit document: Value, operation: Op) fails ApplyError {
-  _ = op.apply(edit document, operation)
+  _ = documents.apply(edit document, operation)
 }
 
 // Changes a document by several operations in turn. If one fails, the document is as it was.
 pub fn apply_all(edit document: Value, ops: [Op]) fails ApplyError {
-  _ = op.apply_all(edit document, ops)
+  _ = documents.apply_all(edit document, ops)
 }
 
 pub type Transformed = pairs.Transformed
@@ -94,7 +96,7 @@ pub type Note = note.Note
 
 pub type Server = server.Server
 pub type Receipt = server.Receipt
-pub type Erased = op.Erased
+pub type Erased = erased.Erased
 pub type ServerError = server.ServerError
 
 pub type Client = client.Client

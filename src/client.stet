@@ -2,9 +2,11 @@
 // does no input or output of its own.
 
 import ./batch { Batch, Dropped, are_overridden_in, rebased, transform_batches }
+import ./depth { apply_within_limit }
+import ./document { ApplyError, apply_all }
 import ./messages { Commit, Snapshot, Submission }
 import ./note { Noted, final_ops, noted }
-import ./op { ApplyError, Op, apply_all, apply_within_limit, are_possible }
+import ./op { Op, are_possible }
 import ./proof/joining { has_taken }
 import ./proof/meaning { applied, applied_all }
 import ./proof/nesting { is_too_deep }

@@ -1,6 +1,8 @@
 // Short ways to write documents and operations in tests.
 
-import ./op { Erased, Op, apply_all }
+import ./document { apply_all }
+import ./erased { Erased }
+import ./op { Op }
 import ./path { Path, Step }
 import ./splice { Splice }
 import ./value { Value }

@@ -3,9 +3,11 @@
 
 import json { Json }
 import ./batch { Batch, Dropped, rebased }
+import ./document { ApplyError, apply_all }
+import ./erased { Erased, erased_by }
 import ./messages { Commit, Snapshot, Submission }
 import ./note { Noted, final_ops, noted, without_idle, written_notes }
-import ./op { ApplyError, Erased, Op, apply_all, are_possible, erased_by }
+import ./op { Op, are_possible }
 import ./proof/meaning { applied_all, erases }
 import ./proof/nesting { goes_too_deep, is_no_deeper }
 import ./proof/node { Node }

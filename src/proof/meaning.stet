@@ -1,6 +1,8 @@
 // What each operation means, in terms of Nodes.
 
-import ../op { Erased, Op, Undo }
+import ../document { Undo }
+import ../erased { Erased }
+import ../op { Op }
 import ../path { Step }
 import ../splice { Splice }
 import ../transform { Transformed }

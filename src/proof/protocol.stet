@@ -2,9 +2,10 @@
 // proved to return true.
 
 import ../client { Client, InFlight }
+import ../document { apply_all }
 import ../messages { Commit, Snapshot, Submission }
 import ../note { noted }
-import ../op { Op, apply_all }
+import ../op { Op }
 import ../server as servers { Server, are_numbered_after, rebased_past, replayed }
 import ../value { Value }
 import ./meaning { applied_all }
