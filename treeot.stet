@@ -53,7 +53,7 @@ pub fn apply(edit document: Value, operation: Op) fails ApplyError {
 
 // Changes a document by several operations in turn. If one fails, the document is as it was.
 pub fn apply_all(edit document: Value, ops: [Op]) fails ApplyError {
-  _ = documents.apply_all(edit document, ops)
+  documents.apply_all(edit document, ops)
 }
 
 pub type Transformed = pairs.Transformed

@@ -215,7 +215,7 @@ fn Client.merge(edit self, commit: Commit) -> Update fails ClientError {
   incoming.drop_idle()
   dropped.append(waiting.take_dropped())
   changes = incoming.ops()
-  _ = apply_all(edit @document, changes) catch error { fail :does_not_apply(error) }
+  apply_all(edit @document, changes) catch error { fail :does_not_apply(error) }
 
   @sent = sent
   @waiting = waiting

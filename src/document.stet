@@ -1,11 +1,10 @@
 // Applies operations to a document, and takes them back.
 
-import ./depth { apply_within_limit }
 import ./op { Op, are_possible }
 import ./path { Path }
 import ./proof/letters
 import ./proof/meaning
-import ./proof/nesting { goes_too_deep }
+import ./proof/nesting
 import ./proof/tree
 import ./proof/view { view }
 import ./splice { Splice }
@@ -97,31 +96,21 @@ fn overwrite(edit document: Value, at: Path, take value: Value) -> Undo fails Ap
   :by(:set(at, Frozen.of(document.replace_at(at, value) else fail :no_value)))
 }
 
-// Applies all of the operations, or else none of them. Returns how to undo each.
-pub fn apply_all(edit document: Value, ops: [Op], limits_depth: Bool = false) -> List<Undo>
-    fails ApplyError {
+// Applies all of the operations, or else none of them.
+pub fn apply_all(edit document: Value, ops: [Op]) fails ApplyError {
   spec expected = meaning.applied_all(view(old document), ops)
 
-  claim (fails :too_deep) == (limits_depth and goes_too_deep(view(old document), ops))
-  claim (fails :too_deep) or expected == if succeeds { some(view(document)) } else { none }
+  claim expected == if succeeds { some(view(document)) } else { none }
   claim if fails { document == old document } else { are_possible(ops) }
-  claim if succeeds { meaning.all_keep_erased(view(old document), ops, result) }
+  claim never fails :too_deep
 
   var undos = List<Undo>()
   for done, op in ops {
     invariant meaning.applied_all(view(old document), ops[..done]) == some(view(document))
     invariant meaning.undone_all(view(document), undos) == some(view(old document))
-    invariant not (limits_depth and goes_too_deep(view(old document), ops[..done]))
 
-    undo = {
-      if limits_depth { apply_within_limit(edit document, op) } else { apply(edit document, op) }
-    } catch error {
-      for left, undo in reverse undos {
-        invariant meaning.undone_all(view(document), undos[..left]) == some(view(old document))
-
-        take_back(edit document, undo)
-      }
-
+    undo = apply(edit document, op) catch error {
+      take_back_all(edit document, undos)
       proof view.view_loses_nothing(document, old document)
       proof nesting.stopping_early(view(old document), ops, done + 1)
       fail error
@@ -129,6 +118,17 @@ pub fn apply_all(edit document: Value, ops: [Op], limits_depth: Bool = false) ->
 
     undos.push(undo)
   }
+}
 
-  undos
+// Takes back a run, from its last operation to its first.
+pub fn take_back_all(edit document: Value, undos: [Undo]) {
+  spec expected = meaning.undone_all(view(old document), undos)
+
+  claim expected == some(view(document))
+
+  for left, undo in reverse undos {
+    invariant meaning.undone_all(view(document), undos[..left]) == expected
+
+    take_back(edit document, undo)
+  }
 }

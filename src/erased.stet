@@ -13,7 +13,7 @@ import ./value { Value }
 // removed from the text at that path, and its position just before that splice.
 pub data Erased is Json { at: Path, value: Value, position: Size? = none }
 
-// Returns what a run erased, in order, given what `apply_all` returned for it.
+// Returns what a run erased, in order, given what `apply_all_within_limit` returned for it.
 pub fn erased_by(ops: [Op], take undos: List<Undo>) -> List<Erased> {
   proved require undos.size == ops.size
   claim every before: Node {

@@ -37,6 +37,6 @@ pub fn removed(text: Str, position: Size) -> Erased {
 
 pub fn after(document: Value, ops: [Op]) -> Value {
   var changed = copy document
-  _ = apply_all(edit changed, ops)
+  apply_all(edit changed, ops)
   changed
 }

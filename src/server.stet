@@ -3,6 +3,7 @@
 
 import json { Json }
 import ./batch { Batch, Dropped, rebased }
+import ./depth { apply_all_within_limit }
 import ./document { ApplyError, apply_all }
 import ./erased { Erased, erased_by }
 import ./messages { Commit, Snapshot, Submission }
@@ -73,7 +74,10 @@ pub fn Server.resume(take snapshot: Snapshot, take commits: List<Commit>) -> Ser
     proof replaying_in_stages(start, old commits, done + 1)
     if commit.revision > server.revision + 1 { fail :future_revision }
     if commit.revision <= server.revision { fail :forgotten_revision }
-    _ = server.record(commit, limits_depth: false)
+
+    // The limit on depth is only for new commits, so that whatever was saved still opens.
+    apply_all(edit server.document, commit.ops) catch error { fail :does_not_apply(error) }
+    server.record(commit)
   }
 
   server
@@ -192,7 +196,12 @@ pub fn Server.submit(edit self, submission: Submission) -> Receipt fails ServerE
     notes: batch.notes(),
   }
 
-  erased = @record(commit, limits_depth: true)
+  undos = apply_all_within_limit(edit @document, commit.ops) catch error {
+    fail if error is :too_deep { :too_deep } else { :does_not_apply(error) }
+  }
+
+  erased = erased_by(commit.ops, undos)
+  @record(commit)
   Receipt { commit, dropped: batch.dropped_ops(), is_repeat: false, erased }
 }
 
@@ -226,18 +235,12 @@ pub fn Server.forget_through(edit self, revision: Size) fails ServerError {
   if kept < @history.size { @history.remove_range(0, @history.size - kept) }
 }
 
-fn Server.record(edit self, take commit: Commit, limits_depth: Bool) -> List<Erased>
-    fails ServerError {
+// Adds a commit that the document already has to the history.
+fn Server.record(edit self, take commit: Commit) {
   proved require commit.revision == @revision + 1
 
-  undos = apply_all(edit @document, commit.ops, limits_depth) catch error {
-    fail if error is :too_deep { :too_deep } else { :does_not_apply(error) }
-  }
-
-  erased = erased_by(commit.ops, undos)
   @revision += 1
   @history.push(commit)
-  erased
 }
 
 // Whether the history has all the commits that came after a revision.

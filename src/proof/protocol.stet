@@ -46,7 +46,7 @@ pub fn a_submission_is_confirmed(take server: Server, take client: Client, base:
     }
 
     proof servers.replaying_in_stages(view(base), missed, done + 1)
-    _ = apply_all(edit seen, other.ops) catch _ { return false }
+    apply_all(edit seen, other.ops) catch _ { return false }
     _ = client.receive(other) catch _ { return false }
 
     again = client.unconfirmed_submission() else return false
@@ -79,7 +79,7 @@ pub fn a_submission_is_confirmed(take server: Server, take client: Client, base:
 // What fits a real document has no impossible index, which a Node alone doesn't show.
 fn fits(document: Value, submission: Submission) -> Bool {
   var changed = copy document
-  _ = apply_all(edit changed, submission.ops) catch _ { return false }
+  apply_all(edit changed, submission.ops) catch _ { return false }
   true
 }
 
@@ -102,9 +102,9 @@ pub fn joining_changes_nothing(document: Value, edits: [Op]) -> Bool {
   }
 
   var one_by_one = copy document, joined = copy document
-  _ = apply_all(edit one_by_one, edits) catch _ { return false }
+  apply_all(edit one_by_one, edits) catch _ { return false }
   if client.next_submission() is some(submission) {
-    _ = apply_all(edit joined, submission.ops) catch _ { return false }
+    apply_all(edit joined, submission.ops) catch _ { return false }
   }
 
   proof view.view_loses_nothing(joined, one_by_one)
