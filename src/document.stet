@@ -1,7 +1,7 @@
 // Applies operations to a document, and takes them back.
 
 import ./op { Op, are_possible }
-import ./path { Path }
+import ./path { ChildPath, Path }
 import ./proof/letters
 import ./proof/meaning
 import ./proof/nesting
@@ -24,9 +24,13 @@ pub ApplyError is Shown {
   fn text(self) -> Text { @message }
 }
 
-// How to take back an operation. A splice isn't undone by a set, since a run of keystrokes would
-// then keep a copy of the whole text for each one.
-pub type Undo = by(Op) | unsplice(at: Path, splice: Frozen<Splice>, contents: List<Text>)
+// How to take back an operation. Each case but the first holds what the operation erased.
+pub type Undo =
+  | by(Op)
+  | undelete(at: ChildPath, value: Frozen<Value>)
+  | unset(at: Path, value: Frozen<Value>)
+  // If a splice were undone by a set, a run of keystrokes would keep the whole text for each one.
+  | unsplice(at: Path, splice: Frozen<Splice>, contents: List<Text>)
 
 // Changes the document, and returns how to change it back.
 pub fn apply(edit document: Value, op: Op) -> Undo fails ApplyError {
@@ -48,7 +52,7 @@ pub fn apply(edit document: Value, op: Op) -> Undo fails ApplyError {
       document.insert_at(at, value)
       :by(:delete(at))
     }
-    :delete(at) => :by(:insert(at, Frozen.of(document.remove_at(at) else fail :no_value)))
+    :delete(at) => :undelete(at, Frozen.of(document.remove_at(at) else fail :no_value))
     :move(from, to) => {
       proof tree.put_undoes_cut(view(document), from)
       value = document.remove_at(from) else fail :no_value
@@ -62,10 +66,10 @@ pub fn apply(edit document: Value, op: Op) -> Undo fails ApplyError {
       document.insert_at(to, value)
       :by(:move(to, from))
     }
-    :set(at, value) => overwrite(edit document, at, value)
+    :set(at, value) => :unset(at, Frozen.of(overwrite(edit document, at, value)))
     :increment(at, amount) => {
       :integer(number) = (document.get(at) else fail :no_value) else fail :not_an_integer
-      overwrite(edit document, at, :integer(number.add_int(amount)))
+      :by(:set(at, Frozen.of(overwrite(edit document, at, :integer(number.add_int(amount))))))
     }
     :splice(at, splice) => {
       :text(text) = (document.get(at) else fail :no_value) else fail :not_a_text
@@ -82,6 +86,8 @@ pub fn take_back(edit document: Value, undo: Undo) {
 
   op = match undo {
     :by(reverse_op) => reverse_op
+    :undelete(at, value) => :insert(at, value)
+    :unset(at, value) => :set(at, value)
     :unsplice(at, splice, contents) => {
       some(:text(text)) = document.get(at) else panic("what was just spliced is a text")
       :set(at, Frozen.of(:text(splice.undone(text, contents))))
@@ -91,9 +97,10 @@ pub fn take_back(edit document: Value, undo: Undo) {
   _ = apply(edit document, op) catch _ { panic("what was just applied can be undone") }
 }
 
-fn overwrite(edit document: Value, at: Path, take value: Value) -> Undo fails ApplyError {
+// Returns the value that was there.
+fn overwrite(edit document: Value, at: Path, take value: Value) -> Value fails ApplyError {
   proof tree.overwriting(view(document), at, view(value))
-  :by(:set(at, Frozen.of(document.replace_at(at, value) else fail :no_value)))
+  document.replace_at(at, value) else fail :no_value
 }
 
 // Applies all of the operations, or else none of them.

@@ -14,27 +14,27 @@ import ./value { Value }
 pub data Erased is Json { at: Path, value: Value, position: Size? = none }
 
 // Returns what a run erased, in order, given what `apply_all_within_limit` returned for it.
-pub fn erased_by(ops: [Op], take undos: List<Undo>) -> List<Erased> {
-  proved require undos.size == ops.size
+pub fn erased_by(take undos: List<Undo>) -> List<Erased> {
   claim every before: Node {
-    if meaning.all_keep_erased(before, ops, old undos) { meaning.erases(before, ops, result) }
+    every ops: List<Op> {
+      if meaning.all_keep_erased(before, ops, old undos) { meaning.erases(before, ops, result) }
+    }
   }
 
   var erased = List<Erased>()
   for done, undo in take undos {
     invariant every before: Node {
-      if meaning.all_keep_erased(before, ops, old undos) {
-        meaning.erases(before, ops[..done], erased)
+      every ops: List<Op> {
+        if meaning.all_keep_erased(before, ops, old undos) {
+          meaning.erases(before, ops[..done], erased)
+        }
       }
     }
 
     match take undo {
-      :by(:insert(at, value)) => erased.push(Erased { at, value: value.into_owned() })
-      // An increment is undone by a set too.
-      :by(:set(at, value)) => if ops[done] is :set(_, _) {
-        erased.push(Erased { at, value: value.into_owned() })
-      }
       :by(_) => {}
+      :undelete(at, value) => erased.push(Erased { at, value: value.into_owned() })
+      :unset(at, value) => erased.push(Erased { at, value: value.into_owned() })
       :unsplice(at, splice, contents) => erased.append(erased_stretches(at, splice, contents))
     }
   }

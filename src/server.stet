@@ -200,7 +200,7 @@ pub fn Server.submit(edit self, submission: Submission) -> Receipt fails ServerE
     fail if error is :too_deep { :too_deep } else { :does_not_apply(error) }
   }
 
-  erased = erased_by(commit.ops, undos)
+  erased = erased_by(undos)
   @record(commit)
   Receipt { commit, dropped: batch.dropped_ops(), is_repeat: false, erased }
 }
@@ -237,7 +237,7 @@ pub fn Server.forget_through(edit self, revision: Size) fails ServerError {
 
 // Adds a commit that the document already has to the history.
 fn Server.record(edit self, take commit: Commit) {
-  proved require commit.revision == @revision + 1
+  proved require commit.revision == @revision + 1, are_possible(commit.ops)
 
   @revision += 1
   @history.push(commit)

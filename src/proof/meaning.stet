@@ -92,6 +92,8 @@ pub spec fn always_converges(first: Op, second: Op, new: (Transformed, Transform
 pub spec fn undone(after: Node?, undo: Undo) -> Node? {
   match undo {
     :by(op) => applied(after, op)
+    :undelete(at, value) => put(after, at, view(value))
+    :unset(at, value) => overwrite(after, at, view(value))
     :unsplice(at, splice, contents) => {
       overwrite(after, at, text_of(without_splice(try chars_of(get(after, at)), splice, contents)))
     }
@@ -155,16 +157,14 @@ spec fn erased_path(op: Op) -> [Step]? {
 // Whether an operation's undo holds what it erased.
 pub spec fn keeps_erased(before: Node?, op: Op, undo: Undo) -> Bool {
   match op {
-    :delete(at) =>
-      undo is :by(:insert(same, value)) and same == at and get(before, at) == view(value)
-    :set(at, _) => undo is :by(:set(same, value)) and same == at and get(before, at) == view(value)
+    :delete(at) => undo is :undelete(same, value) and same == at and get(before, at) == view(value)
+    :set(at, _) => undo is :unset(same, value) and same == at and get(before, at) == view(value)
     :splice(at, splice) => undo is :unsplice(same, same_splice, contents)
       and same == at
       and same_splice == splice
       and chars_of(get(before, at)) is some(chars)
       and are_contents(chars, splice.removed, contents)
-    :insert(_, _) | :move(_, _) | :increment(_, _) =>
-      undo is :by(op_back) and op_back is not :insert(_, _)
+    :insert(_, _) | :move(_, _) | :increment(_, _) => undo is :by(_)
   }
 }
 
