@@ -9,6 +9,7 @@ import ./src/client
 import ./src/document as documents
 import ./src/erased
 import ./src/fields
+import ./src/merge
 import ./src/messages
 import ./src/note
 import ./src/op
@@ -86,7 +87,7 @@ pub fn transform_all(first: [Op], second: [Op]) -> (Batch, Batch) fails Transfor
   claim terminates
 
   if not (op.are_possible(first) and op.are_possible(second)) { fail :impossible_index }
-  batch.transform_runs(first, second)
+  merge.transform_runs(first, second)
 }
 
 pub type Snapshot = messages.Snapshot

@@ -1,9 +1,10 @@
 // One person's copy of a document. Edits show at once, and are rewritten as commits come in. It
 // does no input or output of its own.
 
-import ./batch { Batch, Dropped, are_overridden_in, rebased, transform_batches }
+import ./batch { Batch, Dropped, are_overridden_in }
 import ./depth { apply_within_limit }
 import ./document { ApplyError, apply_all }
+import ./merge { rebase, rebased, transform_batches }
 import ./messages { Commit, Snapshot, Submission }
 import ./note { Noted, final_ops, noted }
 import ./op { Op, are_possible }
@@ -206,7 +207,7 @@ fn Client.merge(edit self, commit: Commit) -> Update fails ClientError {
   var sent = copy @sent, waiting = copy @waiting, dropped = List<Dropped>()
   var incoming = Batch.of(commit.ops, commit.notes, commit.revision)
   if edit sent is some(batch) {
-    batch.rebase(edit incoming)
+    rebase(edit batch, edit incoming)
     dropped = batch.take_dropped()
   }
 

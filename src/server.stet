@@ -2,10 +2,11 @@
 // input or output of its own.
 
 import json { Json }
-import ./batch { Batch, Dropped, rebased }
+import ./batch { Batch, Dropped }
 import ./depth { apply_all_within_limit }
 import ./document { ApplyError, apply_all }
 import ./erased { Erased, erased_by }
+import ./merge { rebase, rebased }
 import ./messages { Commit, Snapshot, Submission }
 import ./note { Noted, final_ops, noted, without_idle, written_notes }
 import ./op { Op, are_possible }
@@ -184,7 +185,7 @@ pub fn Server.submit(edit self, submission: Submission) -> Receipt fails ServerE
     }
 
     var committed = Batch.of(commit.ops, commit.notes, commit.revision)
-    batch.rebase(edit committed)
+    rebase(edit batch, edit committed)
   }
 
   batch.drop_idle()

@@ -1,20 +1,33 @@
-// Counts where an operation is while `transform_batches` runs, to show that none goes missing.
+// What a batch's entries do to a document, and where each operation is, to show that none goes
+// missing.
 
 part of batch
 
-spec fn mentions_in(entries: [Entry], origin: Origin) -> Int {
+import ../swap { applied_with_home }
+import ./meaning { applied_all }
+import ./node { Node }
+
+internal spec fn applied_entries(before: Node?, entries: [Entry]) -> Node? {
+  applied_all(before, ops_of(entries))
+}
+
+// The same for the run that has priority, whose homes have to fit too.
+internal spec fn applied_with_homes(before: Node?, entries: [Entry]) -> Node? {
+  claim result is none or result == applied_entries(before, entries)
+
+  last = entries.last() else return before
+  last.applied_to(applied_with_homes(before, entries[..entries.size - 1]))
+}
+
+internal spec fn Entry.applied_to(self, before: Node?) -> Node? {
+  applied_with_home(before, @turn.op, @turn.home)
+}
+
+internal spec fn mentions_in(entries: [Entry], origin: Origin) -> Int {
   entries.sum(entry => entry.mentions(origin))
 }
 
-spec fn mentions_back(steps: [Crossing], origin: Origin) -> Int {
-  steps.sum(step => if step is :of_first(entry) { entry.mentions(origin) } else { 0 })
-}
-
-spec fn mentions_forth(steps: [Crossing], origin: Origin) -> Int {
-  steps.sum(step => if step is :of_second(entry) { entry.mentions(origin) } else { 0 })
-}
-
-spec fn Entry.mentions(self, origin: Origin) -> Int {
+internal spec fn Entry.mentions(self, origin: Origin) -> Int {
   @origins.count(own => own.index == origin.index and own.op == origin.op)
 }
 

@@ -1,6 +1,6 @@
 // Why `transform_batches` ends, and what it ends with.
 
-part of batch
+part of merge
 
 // A step of a route, with only what decides how it's transformed.
 spec type Leg = back(Turn) | forth(Turn)
@@ -52,8 +52,6 @@ spec fn stopping(stopover: (Op, Op)?) -> [Turn] {
   (arrival, pause) = stopover else return []
   [Turn.stopover(arrival), Turn.stopover(pause)]
 }
-
-spec fn turns_of(entries: [Entry]) -> [Turn] { entries.map(entry => entry.turn) }
 
 // A leg only changes sides as repairs that weigh less.
 spec fn weight(leg: Leg) -> Int {

@@ -1,10 +1,9 @@
 // Why `transform_batches` converges: each swap leaves a route between the same two documents.
 
-part of batch
+part of merge
 
 import ./meaning { applied, applied_all }
 import ./node { Node }
-import ../swap { applied_with_home }
 
 // The state of the loop, as a route that goes forward through `done`, backward through `behind`,
 // and then either way through `ahead`, from the top of that stack.
@@ -23,22 +22,6 @@ spec fn Route.can_replace(self, earlier: Route) -> Bool {
   every start: Node {
     every end: Node { not earlier.joins(start, end) or @joins(start, end) }
   }
-}
-
-spec fn applied_entries(before: Node?, entries: [Entry]) -> Node? {
-  applied_all(before, ops_of(entries))
-}
-
-// The same for backward steps, whose homes have to fit too.
-spec fn applied_with_homes(before: Node?, entries: [Entry]) -> Node? {
-  claim result is none or result == applied_entries(before, entries)
-
-  last = entries.last() else return before
-  last.applied_to(applied_with_homes(before, entries[..entries.size - 1]))
-}
-
-spec fn Entry.applied_to(self, before: Node?) -> Node? {
-  applied_with_home(before, @turn.op, @turn.home)
 }
 
 // Whether each run's new form fits after the other run, and both give the same tree.

@@ -1,4 +1,5 @@
 import ./audit { Audit, Edit, mark_dropped }
+import ./batch { Dropped }
 import ./notation { after, delete, insert, move, parse, set }
 import ./random_edits { Editor, ids }
 import ./traced { Traced }

@@ -1,0 +1,223 @@
+// Rewrites two runs of operations that start from the same document, so that each follows the
+// other.
+
+part proof/ending, proof/routes
+
+import ./batch as batches {
+  Batch, Entry, Origin, applied_entries, applied_with_homes, mentions_in, run_of, turns_of,
+}
+import ./note { Noted, is_placing, without_idle }
+import ./op { Op }
+import ./swap as swaps { Swap, is_stopover, swap_pair }
+import ./turn as turns { Fate, Turn }
+
+// Rewrites a submission and a commit that its author hadn't seen, so that each follows the other.
+pub fn rebase(edit batch: Batch, edit commit: Batch) {
+  claim if (old commit).is_as_written() {
+    batch.run() == rebased((old commit).run(), (old batch).run())
+  }
+
+  transform_batches(edit commit, edit batch)
+  if not batch.places_values() { batch.drop_idle() }
+}
+
+// Rewrites each of two runs to follow the other, when nothing else is going to come before them.
+pub fn transform_runs(first: [Op], second: [Op]) -> (Batch, Batch) {
+  claim every before: Node {
+    if applied_all(before, first) is some(one) and applied_all(before, second) is some(another) {
+      applied_all(one, result.1.op_list()) is some(merged)
+        and applied_all(another, result.0.op_list()) == merged
+    }
+  }
+
+  claim result.0.accounts_for(first) and result.1.accounts_for(second)
+
+  var new_first = Batch.of(first, revision: 0), new_second = Batch.of(second)
+  transform_batches(edit new_first, edit new_second)
+  new_first.drop_idle()
+  new_second.drop_idle()
+  (new_first, new_second)
+}
+
+// Finds the stopovers and their pauses. It goes by the operations and their notes alone, since
+// they're all that the server gets.
+fn mark_stopovers(edit batch: Batch) {
+  claim batch.op_list() == (old batch).op_list() and batch.run() == (old batch).run()
+  claim every origin: Origin { batch.mentions(origin) == (old batch).mentions(origin) }
+  claim every at, entry in batch.entries { entry.turn == later_turn(batch.run(), at) }
+
+  var is_pause = false
+  for at in 0..batch.entries.size {
+    is_arrival = at + 1 < batch.entries.size
+      and is_stopover(
+        batch.entries[at].turn.op,
+        batch.entries[at + 1].turn.op,
+        batch.entries[at + 1].turn.note,
+      )
+    stops_over = is_arrival or is_pause
+    is_pause = is_arrival
+    turn = batch.entries[at].turn
+    if turn.stops_over != stops_over or turn.is_new_repair or turn.home is not none {
+      batch.entries[at].turn.edit_value(own => {
+        own.stops_over = stops_over
+        own.is_new_repair = false
+        own.home = none
+      })
+    }
+  }
+}
+
+type Crossing = of_first(Entry) | of_second(Entry)
+
+// Takes two batches that start from the same document, and rewrites each to follow the other. If
+// operations compete, those of `first` win.
+//
+// Think of a route from the end of `first` to the end of `second`, which goes back through one and
+// then forward through the other. Each backward step that's followed by a forward one is swapped
+// for what they transform to, until the route goes only forward and then only back.
+//
+// That ends, since a swap only adds steps as repairs, in place of one that it drops: a move of
+// `first` may become three repairs of `second`, and each of those a repair of `first`, and that
+// only a delete, which is never taken back.
+pub fn transform_batches(edit first: Batch, edit second: Batch) {
+  claim converge(old first.entries, old second.entries, first.entries, second.entries)
+
+  // Nothing but the operations and their notes decides what becomes of `second`. So a client that
+  // has kept its batch, and a server that makes a new one from a submission, get the same answer.
+  claim if (old first).is_as_written() { second.run() == merged(old first.run(), old second.run()) }
+
+  // Each operation is either still there or reported as dropped, as it was written, and just once.
+  claim every origin: Origin {
+    first.mentions(origin) == (old first).mentions(origin)
+      and second.mentions(origin) == (old second).mentions(origin)
+  }
+
+  claim terminates
+
+  mark_stopovers(edit second)
+  spec marked = second.entries
+
+  // Both are stacks. `behind` has the backward steps that we've passed, and `ahead` has the rest.
+  var behind = turned(replace(edit first.entries, []))
+  var ahead = steps_forward(replace(edit second.entries, []))
+  spec original = Route { done: [], behind, ahead }
+  spec expected = outcome(legs_back(behind), legs(ahead))
+  proof starting_out(old first.entries, marked)
+
+  while ahead.pop() is some(crossing) {
+    invariant Route { done: second.entries, behind, ahead }.can_replace(original)
+    invariant run_of(second.entries) + outcome(legs_back(behind), legs(ahead)) == expected
+    invariant first.entries.is_empty() and every origin: Origin {
+      first.mentions(origin) + mentions_in(behind, origin) + mentions_back(ahead, origin)
+          == (old first).mentions(origin)
+        and second.mentions(origin) + mentions_forth(ahead, origin) == (old second).mentions(origin)
+    }
+
+    decreases (
+      load(legs_back(behind)) + load(legs(ahead)),
+      if is_stepping_back(legs(ahead)) { ahead.size } else { 0 },
+      behind.size,
+    )
+
+    proof any_step(Route { done: second.entries, behind, ahead }, crossing)
+    match take crossing {
+      :of_first(entry) => behind.push(entry)
+      :of_second(later) => if behind.pop() is some(earlier) {
+        proof swap_makes_progress(earlier.turn, later.turn)
+        ahead.append(cross(edit first, edit second, earlier, later))
+      } else {
+        second.entries.push(later)
+      }
+    }
+  }
+
+  spec finished = Route { done: second.entries, behind, ahead }
+  proof turned_around(old first.entries, marked, finished)
+  first.entries = turned(behind)
+}
+
+// These move the entries, where `reversed` and `map` would copy each one for every commit.
+
+fn turned(take entries: List<Entry>) -> List<Entry> {
+  claim result == (old entries).reversed()
+
+  entries.reverse()
+  entries
+}
+
+fn steps_forward(take entries: List<Entry>) -> List<Crossing> {
+  claim result == forward(old entries)
+
+  var steps = List<Crossing>()
+  steps.reserve(entries.size)
+  while entries.pop() is some(entry) { steps.push(:of_second(entry)) }
+  steps
+}
+
+// Returns the steps that replace a backward one and the forward one after it, as a stack.
+fn cross(
+  edit first: Batch,
+  edit second: Batch,
+  take earlier: Entry,
+  take later: Entry,
+) -> List<Crossing> {
+  claim is_detour(earlier, later, result)
+  claim legs(result) == swapped((old earlier).turn, (old later).turn)
+  claim first.entries == old first.entries and second.entries == old second.entries
+  claim every origin: Origin {
+    first.mentions(origin) + mentions_back(result, origin)
+        == (old first).mentions(origin) + mentions_in([old earlier], origin)
+      and second.mentions(origin) + mentions_forth(result, origin)
+        == (old second).mentions(origin) + mentions_in([old later], origin)
+  }
+
+  swap = swap_pair(earlier.turn, later.turn)
+  spec planned = swap
+  earlier_fate = earlier.turn.fate(swap.first, swap.home, later.turn)
+  later_fate = later.turn.fate(swap.second, none, earlier.turn)
+  spec (back_fate, forth_fate) = (earlier_fate, later_fate)
+  back = first.settle(earlier, earlier_fate)
+  var forth = second.settle(later, later_fate)
+  if swap.stopover is some((arrival, pause)) {
+    forth.insert(0, Entry.of(Turn.stopover(pause)))
+    forth.insert(0, Entry.of(Turn.stopover(arrival)))
+  }
+
+  proof carrying_back((old earlier).turn, planned, back_fate, back)
+  proof carrying_forth((old later).turn, planned, forth_fate, forth)
+  prove every origin: Origin {
+    second.mentions(origin) + mentions_in(forth, origin)
+      == (old second).mentions(origin) + mentions_in([old later], origin)
+  }
+
+  proof detour(old earlier, old later, planned, back, forth)
+  back.map(entry => Crossing.of_first(entry))
+    + forth.reversed().map(entry => Crossing.of_second(entry))
+}
+
+// What a submission becomes after a commit.
+pub spec fn rebased(commit: [Noted], submission: [Noted]) -> [Noted] {
+  opaque
+  tidied(merged(commit, submission))
+}
+
+spec fn tidied(run: [Noted]) -> [Noted] {
+  if run.any(each => is_placing(each.op, each.note)) { run } else { without_idle(run) }
+}
+
+// What a run of operations becomes after one that has priority.
+spec fn merged(first: [Noted], second: [Noted]) -> [Noted] {
+  opaque
+  behind = first.reversed().map(each => Leg.back(Turn { op: each.op, note: each.note }))
+  outcome(behind, legs_forth(second).reversed())
+}
+
+// How many times an operation is among the backward steps, and among the forward ones.
+
+spec fn mentions_back(steps: [Crossing], origin: Origin) -> Int {
+  steps.sum(step => if step is :of_first(entry) { entry.mentions(origin) } else { 0 })
+}
+
+spec fn mentions_forth(steps: [Crossing], origin: Origin) -> Int {
+  steps.sum(step => if step is :of_second(entry) { entry.mentions(origin) } else { 0 })
+}
