@@ -3,10 +3,9 @@
 
 part proof/accounting
 
-import ./note { Note, Noted, is_idle, is_placing, note_at, noted, without_idle, written_notes }
+import ./note { Note, Noted, note_at, noted, written_notes }
 import ./op { Op }
 import ./proof/joining { has_taken }
-import ./swap as swaps
 import ./transform { Reason }
 import ./turn as turns { Fate, Turn }
 
@@ -120,46 +119,6 @@ internal fn Batch.take_dropped(edit self) -> List<Dropped> {
 }
 
 internal fn Batch.is_empty(self) -> Bool { @entries.is_empty() }
-
-// Whether a later commit could drop one of its operations, and so change where a value is.
-internal fn Batch.places_values(self) -> Bool {
-  @entries.any(entry => is_placing(entry.turn.op, entry.turn.note))
-}
-
-// Drops its idle moves as already done. That's only true once their values' places are certain:
-// when it's committed, or if no unconfirmed edit has placed a value.
-internal fn Batch.drop_idle(edit self) {
-  claim @run() == without_idle((old self).run())
-  claim every origin: Origin { @mentions(origin) == (old self).mentions(origin) }
-  claim every before: Node {
-    if applied_all(before, (old self).op_list()) is some(after) {
-      applied_all(before, @op_list()) == after
-    }
-  }
-
-  if not @entries.any(entry => is_idle(entry.turn.op, entry.turn.note)) { return }
-
-  entries = replace(edit @entries, [])
-  for done, entry in entries {
-    invariant @run() == without_idle(run_of(entries[..done]))
-    invariant every origin: Origin {
-      @mentions(origin) + mentions_in(entries[done..], origin) == (old self).mentions(origin)
-    }
-
-    invariant every before: Node {
-      if applied_entries(before, entries[..done]) is some(after) {
-        applied_entries(before, @entries) == after
-      }
-    }
-
-    proof swaps.moving_again(entry.turn.op)
-    if is_idle(entry.turn.op, entry.turn.note) {
-      _ = @settle(entry, :dropped(:already_done))
-    } else {
-      @entries.push(entry)
-    }
-  }
-}
 
 // Returns the entries that take this one's place, and lists it if it was dropped.
 internal fn Batch.settle(edit self, take entry: Entry, take fate: Fate) -> List<Entry> {

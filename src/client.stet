@@ -4,7 +4,8 @@
 import ./batch { Batch, Dropped, are_overridden_in }
 import ./depth { apply_within_limit }
 import ./document { ApplyError, apply_all }
-import ./merge { rebase, rebased, transform_batches }
+import ./idle { finished }
+import ./merge { rebase, rebased }
 import ./messages { Commit, Snapshot, Submission }
 import ./note { Noted, final_ops, noted }
 import ./op { Op, are_possible }
@@ -177,8 +178,7 @@ pub fn Client.receive(edit self, commit: Commit) -> Update fails ClientError {
 
 // The server transformed our submission just as we did, so the document has this commit already.
 fn Client.confirm(edit self, commit: Commit) -> Update fails ClientError {
-  var sent = copy @sent else fail :id_in_use
-  sent.drop_idle()
+  sent = finished(@sent else fail :id_in_use)
   is_ours = commit.sequence == @confirmed_submissions and sent.ops() == commit.ops
   if not is_ours { fail :id_in_use }
 
@@ -211,10 +211,9 @@ fn Client.merge(edit self, commit: Commit) -> Update fails ClientError {
     dropped = batch.take_dropped()
   }
 
-  transform_batches(edit incoming, edit waiting)
-  if sent?.places_values() != true and not waiting.places_values() { waiting.drop_idle() }
-  incoming.drop_idle()
+  rebase(edit waiting, edit incoming, earlier: sent)
   dropped.append(waiting.take_dropped())
+  incoming = finished(incoming)
   changes = incoming.ops()
   apply_all(edit @document, changes) catch error { fail :does_not_apply(error) }
 

@@ -6,19 +6,21 @@ part proof/ending, proof/routes
 import ./batch as batches {
   Batch, Entry, Origin, applied_entries, applied_with_homes, mentions_in, run_of, turns_of,
 }
-import ./note { Noted, is_placing, without_idle }
+import ./idle { drop_if_certain, finished, tidied }
+import ./note { Noted }
 import ./op { Op }
 import ./swap as swaps { Swap, is_stopover, swap_pair }
 import ./turn as turns { Fate, Turn }
 
-// Rewrites a submission and a commit that its author hadn't seen, so that each follows the other.
-pub fn rebase(edit batch: Batch, edit commit: Batch) {
-  claim if (old commit).is_as_written() {
+// Rewrites someone's unconfirmed edits and a commit that they hadn't seen, so that each follows the
+// other. If they have an `earlier` batch, the commit has to have been rewritten past that first.
+pub fn rebase(edit batch: Batch, edit commit: Batch, earlier: Batch? = none) {
+  claim if (old commit).is_as_written() and earlier is none {
     batch.run() == rebased((old commit).run(), (old batch).run())
   }
 
   transform_batches(edit commit, edit batch)
-  if not batch.places_values() { batch.drop_idle() }
+  drop_if_certain(edit batch, earlier)
 }
 
 // Rewrites each of two runs to follow the other, when nothing else is going to come before them.
@@ -32,11 +34,11 @@ pub fn transform_runs(first: [Op], second: [Op]) -> (Batch, Batch) {
 
   claim result.0.accounts_for(first) and result.1.accounts_for(second)
 
+  // Values only go back in their old order if the moves that have priority have ids, and an id
+  // starts with a revision. These are the only such moves here, so any revision will do.
   var new_first = Batch.of(first, revision: 0), new_second = Batch.of(second)
   transform_batches(edit new_first, edit new_second)
-  new_first.drop_idle()
-  new_second.drop_idle()
-  (new_first, new_second)
+  (finished(new_first), finished(new_second))
 }
 
 // Finds the stopovers and their pauses. It goes by the operations and their notes alone, since
@@ -79,7 +81,7 @@ type Crossing = of_first(Entry) | of_second(Entry)
 // That ends, since a swap only adds steps as repairs, in place of one that it drops: a move of
 // `first` may become three repairs of `second`, and each of those a repair of `first`, and that
 // only a delete, which is never taken back.
-pub fn transform_batches(edit first: Batch, edit second: Batch) {
+fn transform_batches(edit first: Batch, edit second: Batch) {
   claim converge(old first.entries, old second.entries, first.entries, second.entries)
 
   // Nothing but the operations and their notes decides what becomes of `second`. So a client that
@@ -131,8 +133,8 @@ pub fn transform_batches(edit first: Batch, edit second: Batch) {
     }
   }
 
-  spec finished = Route { done: second.entries, behind, ahead }
-  proof turned_around(old first.entries, marked, finished)
+  spec ended = Route { done: second.entries, behind, ahead }
+  proof turned_around(old first.entries, marked, ended)
   first.entries = turned(behind)
 }
 
@@ -199,10 +201,6 @@ fn cross(
 pub spec fn rebased(commit: [Noted], submission: [Noted]) -> [Noted] {
   opaque
   tidied(merged(commit, submission))
-}
-
-spec fn tidied(run: [Noted]) -> [Noted] {
-  if run.any(each => is_placing(each.op, each.note)) { run } else { without_idle(run) }
 }
 
 // What a run of operations becomes after one that has priority.

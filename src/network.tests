@@ -4,6 +4,7 @@
 import ./audit { Audit, Edit, as_one, mark_dropped }
 import ./batch { Batch }
 import ./client { Client }
+import ./idle { finished }
 import ./messages { Commit, Snapshot, Submission }
 import ./op { Cursor, Op }
 import ./random_edits { Editor, ids, letters }
@@ -108,8 +109,7 @@ fn Session.move_cursor(edit self, op: Op) {
 // What a client would submit next, if what it has sent were confirmed now.
 fn waiting_ops(take client: Client) -> List<Op> {
   if client.unconfirmed_submission() is some(sent) {
-    var batch = Batch.of(sent.ops, sent.notes)
-    batch.drop_idle()
+    batch = finished(Batch.of(sent.ops, sent.notes))
     _ = client.receive(Commit {
       revision: sent.base + 1,
       client: sent.client,

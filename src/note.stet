@@ -13,8 +13,8 @@ pub type Note {
   // Nobody wrote this operation. It clears up after one that was dropped.
   internal is_repair: Bool = false,
 
-  // A repair has made this move for its author, so it now leaves its value where it is.
-  internal is_idle: Bool = false,
+  // This move was identical to the last repair of its value that it met. See `is_idle`.
+  internal matched_repair: Bool = false,
 
   // For a repair that takes a move back, what's about to be erased after it.
   internal doom: Doom? = none,
@@ -26,7 +26,11 @@ pub type Note {
   internal standing: Standing = Standing {},
 }
 
-pub Note is Json { omits_defaults = true }
+pub Note is Json {
+  omits_defaults = true
+  matched_repair as "is_idle"
+}
+
 pub Note is Equal
 
 // The value at this path is going to be erased, once some values have been rescued from it. Those
@@ -50,12 +54,10 @@ pub fn Doom.strands(self, op: Op) -> Bool {
   is_below(to, at) and to.size - at.size <= @depth and not is_within(from, @at)
 }
 
-// Whether a move has nothing left to do, unless its value turns out to be somewhere else.
-pub fn is_idle(op: Op, note: Note) -> Bool { note.is_idle and op is :move(from, to) and from == to }
-
-// Whether an operation gives a value a place that it wouldn't have if the operation were dropped.
-pub fn is_placing(op: Op, note: Note) -> Bool {
-  op is :insert(_, _) | :move(_, _) | :set(_, _) and not is_idle(op, note)
+// Whether a repair has made a move for its author, and nothing has come between since, so that it
+// leaves its value where it is. idle.stet says when such a move is done.
+pub fn is_idle(op: Op, note: Note) -> Bool {
+  note.matched_repair and op is :move(from, to) and from == to
 }
 
 // Returns the note on one operation of a message, which leaves them out if they're all blank. A

@@ -6,6 +6,7 @@ import ./batch { Batch, Dropped }
 import ./depth { apply_all_within_limit }
 import ./document { ApplyError, apply_all }
 import ./erased { Erased, erased_by }
+import ./idle { finished }
 import ./merge { rebase, rebased }
 import ./messages { Commit, Snapshot, Submission }
 import ./note { Noted, final_ops, noted, without_idle, written_notes }
@@ -163,32 +164,16 @@ pub fn Server.submit(edit self, submission: Submission) -> Receipt fails ServerE
 
   if not are_possible(submission.ops) { fail :impossible_index }
 
-  var batch = Batch.of(submission.ops, submission.notes)
+  // A client waits for each commit of its own before it submits again. So if this is a repeat, its
+  // commit is among those that the client hadn't seen, and we need no table of clients.
   missed = @commits_after(submission.base)
-  for done, commit in missed {
-    invariant every earlier in missed[..done] { earlier.client != submission.client }
-    invariant batch.run()
-      == rebased_past(missed[..done], noted(submission.ops, submission.notes, none))
-    invariant every base: Node {
-      if replayed(base, missed[..done]) is some(now)
-          and applied_all(base, submission.ops) is not none {
-        applied_all(now, batch.op_list()) is not none
-      }
-    }
-
-    // A client waits for each commit of its own before it submits again. So if this is a repeat,
-    // its commit is among those that the client hadn't seen, and we need no table of clients.
-    if commit.client == submission.client {
-      batch.drop_idle()
-      if commit.sequence != submission.sequence or commit.ops != batch.ops() { fail :out_of_turn }
-      return Receipt { commit, dropped: batch.dropped_ops(), is_repeat: true }
-    }
-
-    var committed = Batch.of(commit.ops, commit.notes, commit.revision)
-    rebase(edit batch, edit committed)
+  own_at = missed.find_where(commit => commit.client == submission.client) else missed.size
+  batch = as_committed(submission, missed[..own_at])
+  if missed.get(own_at) is some(own) {
+    if own.sequence != submission.sequence or own.ops != batch.ops() { fail :out_of_turn }
+    return Receipt { commit: own, dropped: batch.dropped_ops(), is_repeat: true }
   }
 
-  batch.drop_idle()
   commit = Commit {
     revision: @revision + 1,
     client: submission.client,
@@ -204,6 +189,34 @@ pub fn Server.submit(edit self, submission: Submission) -> Receipt fails ServerE
   erased = erased_by(undos)
   @record(commit)
   Receipt { commit, dropped: batch.dropped_ops(), is_repeat: false, erased }
+}
+
+// Returns what a submission comes to, if these are all the commits that go before it.
+fn as_committed(submission: Submission, commits: [Commit]) -> Batch {
+  spec run = noted(submission.ops, submission.notes, none)
+
+  claim result.run() == without_idle(rebased_past(commits, run))
+  claim every base: Node {
+    if replayed(base, commits) is some(now) and applied_all(base, submission.ops) is not none {
+      applied_all(now, result.op_list()) is not none
+    }
+  }
+
+  var batch = Batch.of(submission.ops, submission.notes)
+  for done, commit in commits {
+    invariant batch.run() == rebased_past(commits[..done], run)
+    invariant every base: Node {
+      if replayed(base, commits[..done]) is some(now)
+          and applied_all(base, submission.ops) is not none {
+        applied_all(now, batch.op_list()) is not none
+      }
+    }
+
+    var committed = Batch.of(commit.ops, commit.notes, commit.revision)
+    rebase(edit batch, edit committed)
+  }
+
+  finished(batch)
 }
 
 // Returns the commits that a client at this revision has yet to see.

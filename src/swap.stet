@@ -43,7 +43,7 @@ pub fn is_stopover(op: Op, next: Op, next_note: Note) -> Bool {
   (op, next) is (:move(_, home), :move(from, to))
     and from == home
     and to == home
-    and not next_note.is_idle
+    and not next_note.matched_repair
 }
 
 // Like `transform`, or `transform_repair` if `first` is a new repair.

@@ -99,7 +99,7 @@ fn Turn.note_after(self, other: Turn) -> Note {
     if is_contest(@op, other.op) {
       // This move takes over, so it starts from the same place as the one that was taken back.
       note.standing = other.note.standing
-      note.is_idle = @op == other.op and not other.stops_over
+      note.matched_repair = @op == other.op and not other.stops_over
     }
   } else if @stood_ahead_of(other.op) is some(is_ahead) {
     note.standing.meet(other.note.standing, is_ahead)
