@@ -10,7 +10,7 @@ import ./idle { drop_if_certain, finished, tidied }
 import ./note { Noted }
 import ./op { Op }
 import ./swap as swaps { Swap, is_stopover, swap_pair }
-import ./turn as turns { Fate, Turn }
+import ./turn as turns { Fate, Role, Turn }
 
 // Rewrites someone's unconfirmed edits and a commit that they hadn't seen, so that each follows the
 // other. If they have an `earlier` batch, the commit has to have been rewritten past that first.
@@ -41,31 +41,24 @@ pub fn transform_runs(first: [Op], second: [Op]) -> (Batch, Batch) {
   (finished(new_first), finished(new_second))
 }
 
-// Finds the stopovers and their pauses. It goes by the operations and their notes alone, since
-// they're all that the server gets.
-fn mark_stopovers(edit batch: Batch) {
+// Gives each operation of the run without priority its role afresh, as a stopover or else as plain.
+// It goes by the operations and their notes alone, since they're all that the server gets. So a
+// client forgets whatever roles its last merge left.
+fn reset_roles(edit batch: Batch) {
   claim batch.op_list() == (old batch).op_list() and batch.run() == (old batch).run()
   claim every origin: Origin { batch.mentions(origin) == (old batch).mentions(origin) }
   claim every at, entry in batch.entries { entry.turn == later_turn(batch.run(), at) }
 
+  edit entries = batch.entries
   var is_pause = false
-  for at in 0..batch.entries.size {
-    is_arrival = at + 1 < batch.entries.size
-      and is_stopover(
-        batch.entries[at].turn.op,
-        batch.entries[at + 1].turn.op,
-        batch.entries[at + 1].turn.note,
-      )
-    stops_over = is_arrival or is_pause
+  for at in 0..entries.size {
+    is_arrival = at + 1 < entries.size
+      and is_stopover(entries[at].turn.op, entries[at + 1].turn.op, entries[at + 1].turn.note)
+    role: Role = if is_arrival or is_pause { :stopover } else { :plain }
     is_pause = is_arrival
-    turn = batch.entries[at].turn
-    if turn.stops_over != stops_over or turn.is_new_repair or turn.home is not none {
-      batch.entries[at].turn.edit_value(own => {
-        own.stops_over = stops_over
-        own.is_new_repair = false
-        own.home = none
-      })
-    }
+
+    // Editing a turn may copy it, and most roles stay the same.
+    if entries[at].turn.role != role { entries[at].turn.edit_value(turn => turn.role = role) }
   }
 }
 
@@ -96,7 +89,7 @@ fn transform_batches(edit first: Batch, edit second: Batch) {
 
   claim terminates
 
-  mark_stopovers(edit second)
+  reset_roles(edit second)
   spec marked = second.entries
 
   // Both are stacks. `behind` has the backward steps that we've passed, and `ahead` has the rest.

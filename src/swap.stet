@@ -51,20 +51,24 @@ pub fn swap_pair(first: Turn, second: Turn) -> Swap {
   claim result.is_sound(first, second)
 
   if undo_if_doomed(second, first) is some(undo) {
-    Swap { first: :repaired(undo, first.op), second: :dropped(:destination_gone), home: first.home }
+    Swap {
+      first: :repaired(undo, first.op),
+      second: :dropped(:destination_gone),
+      home: first.home(),
+    }
   } else if in_old_order(first, second) is some(swap) {
     swap
   } else if with_idle(first, second) is some(swap) {
     swap
-  } else if first.is_new_repair {
+  } else if first.role is :added {
     swap_new_repair(first, second)
   } else if first.note.is_repair and not second.note.is_repair and is_contest(first.op, second.op) {
     giving_way(first, second)
   } else if undo_if_doomed(first, second) is some(undo) {
     Swap { first: :dropped(:destination_gone), second: :repaired(undo, second.op) }
   } else {
-    swap = swap_with_home(first.op, first.home, second.op, second.stops_over)
-    proof homing_is_sound(first.op, first.home, second.op, second.stops_over)
+    swap = swap_with_home(first.op, first.home(), second.op, second.role is :stopover)
+    proof homing_is_sound(first.op, first.home(), second.op, second.role is :stopover)
     swap
   }
 }
@@ -90,7 +94,11 @@ fn giving_way(first: Turn, second: Turn) -> Swap {
 // home has to meet the eraser itself, to go back by way of that.
 fn undo_if_doomed(turn: Turn, other: Turn) -> Op? {
   :move(from, to) = turn.op else return none
-  if turn.home is none and (try other.note.doom).strands(turn.op) { :move(to, from) } else { none }
+  if turn.role is not :winner(_) and (try other.note.doom).strands(turn.op) {
+    :move(to, from)
+  } else {
+    none
+  }
 }
 
 // Makes a move idle if it's identical to a repair. One that's idle has no say over a move that
@@ -121,7 +129,7 @@ fn with_idle(first: Turn, second: Turn) -> Swap? {
 fn in_old_order(first: Turn, second: Turn) -> Swap? {
   claim if result is some(swap) { swap.is_sound(first, second) }
 
-  are_repairs = first.note.is_repair and second.note.is_repair and first.home is none
+  are_repairs = first.note.is_repair and second.note.is_repair and first.role is not :winner(_)
   if not (are_repairs and second.note.standing.was_ahead_of(first.note.standing)) { return none }
 
   (:kept(new_second), :kept(new_first)) = transform(second.op, first.op) else return none

@@ -9,24 +9,31 @@ import ./path {
 }
 import ./transform { Reason, Transformed, erased_path, transform }
 
-// All that decides how an operation is transformed. swap.stet explains homes and stopovers.
-pub data Turn {
-  op: Op,
-  note: Note = Note {},
+// All that decides how an operation is transformed.
+pub data Turn { op: Op, note: Note = Note {}, role: Role = :plain }
 
-  // These only matter in the run that has priority. A new repair is one that isn't in its commit.
-  is_new_repair: Bool = false,
-  home: ChildPath? = none,
+// The part that an operation plays in merging one commit. Unlike a note, it's never sent.
+pub type Role =
+  | plain
+  // This merge added it, so it wasn't in its run's message.
+  | added
+  // It's a committed move that has outranked another move of its value.
+  | winner(home: ChildPath)
+  // It's a stopover or its pause, which takes a winner's value back by way of its home.
+  | stopover
 
-  // In the other run, this says whether it's a stopover or its pause.
-  stops_over: Bool = false,
+pub fn Turn.home(self) -> ChildPath? {
+  if @role is :winner(home) { home } else { none }
 }
 
-fn Turn.repair(take op: Op) -> Turn {
-  Turn { op, note: Note { is_repair: true }, is_new_repair: true }
+// Returns the role after a swap, which leaves a move with this home or with none.
+fn Role.with_home(self, take home: ChildPath?) -> Role {
+  if take home is some(place) { :winner(place) } else if self is :winner(_) { :plain } else { self }
 }
 
-pub fn Turn.stopover(take op: Op) -> Turn { Turn { ..Turn.repair(op), stops_over: true } }
+fn Turn.repair(take op: Op) -> Turn { Turn { op, note: Note { is_repair: true }, role: :added } }
+
+pub fn Turn.stopover(take op: Op) -> Turn { Turn { ..Turn.repair(op), role: :stopover } }
 
 // Whether two operations move the same value.
 pub fn is_contest(first: Op, second: Op) -> Bool {
@@ -44,12 +51,13 @@ pub type Fate =
 pub fn Turn.fate(self, take new: Transformed, take home: ChildPath?, other: Turn) -> Fate {
   claim result.is_true_to(self, old new, old home)
 
+  role = @role.with_home(home)
   match take new {
-    :kept(op) => :kept(Turn { ..self, op, home, note: @note_after(other) })
+    :kept(op) => :kept(Turn { op, note: @note_after(other), role })
     :repaired(:delete(at), op) if other.op is :move(_, _) => {
-      catching(Turn { ..self, op, home }, at)
+      catching(Turn { ..self, op, role }, at)
     }
-    :repaired(repair, op) => :repaired(@repair_for(other, repair), Turn { ..self, op, home })
+    :repaired(repair, op) => :repaired(@repair_for(other, repair), Turn { ..self, op, role })
     :dropped(reason) => :dropped(reason)
   }
 }
@@ -99,7 +107,7 @@ fn Turn.note_after(self, other: Turn) -> Note {
     if is_contest(@op, other.op) {
       // This move takes over, so it starts from the same place as the one that was taken back.
       note.standing = other.note.standing
-      note.matched_repair = @op == other.op and not other.stops_over
+      note.matched_repair = @op == other.op and other.role is not :stopover
     }
   } else if @stood_ahead_of(other.op) is some(is_ahead) {
     note.standing.meet(other.note.standing, is_ahead)

@@ -20,7 +20,7 @@ internal spec fn applied_with_homes(before: Node?, entries: [Entry]) -> Node? {
 }
 
 internal spec fn Entry.applied_to(self, before: Node?) -> Node? {
-  applied_with_home(before, @turn.op, @turn.home)
+  applied_with_home(before, @turn.op, @turn.home())
 }
 
 internal spec fn mentions_in(entries: [Entry], origin: Origin) -> Int {

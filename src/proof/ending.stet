@@ -26,7 +26,7 @@ spec fn later_turn(run: [Noted], at: Int) -> Turn {
 
   stops_over = (at > 0 and is_stopover(run[at - 1].op, run[at].op, run[at].note))
     or (at + 1 < run.size and is_stopover(run[at].op, run[at + 1].op, run[at + 1].note))
-  Turn { op: run[at].op, note: run[at].note, stops_over }
+  Turn { op: run[at].op, note: run[at].note, role: if stops_over { :stopover } else { :plain } }
 }
 
 // The stack of legs that a backward one and a forward one are swapped for.
@@ -58,7 +58,7 @@ spec fn weight(leg: Leg) -> Int {
   claim result > 0
 
   match leg {
-    :back(turn) if not turn.is_new_repair => 10
+    :back(turn) if turn.role is not :added => 10
     :forth(turn) if turn.op is :move(_, _) | :insert(_, _) => 3
     :back(turn) if turn.op is :move(_, _) => 2
     else => 1
@@ -88,7 +88,7 @@ proof fn swap_makes_progress(earlier: Turn, later: Turn) {
 }
 
 proof fn trading_down(earlier: Turn, later: Turn, swap: Swap, back: Fate, forth: Fate) {
-  require swap.only_trades(earlier.op, earlier.is_new_repair, later.op)
+  require swap.only_trades(earlier.op, earlier.role is :added, later.op)
   require back.is_true_to(earlier, swap.first, swap.home),
     forth.is_true_to(later, swap.second, none)
 

@@ -22,9 +22,9 @@ pub spec fn Fate.is_true_to(self, turn: Turn, new: Transformed, home: ChildPath?
   match (self, new) {
     (:kept(own), :kept(op)) => own.op == op and own.goes_on_from(turn, home)
     (:repaired(repair, own), :repaired(first, op)) =>
-      repair.op == first and repair.is_made_now() and own.op == op and own.goes_on_from(turn, home)
+      repair.op == first and repair.role is :added and own.op == op and own.goes_on_from(turn, home)
     (:followed(own, repair), :repaired(:delete(at), op)) => is_exchange(at, op, own.op, repair.op)
-      and repair.is_made_now()
+      and repair.role is :added
       and own.goes_on_from(turn, home)
     (:dropped(_), :dropped(_)) => true
     else => false
@@ -32,10 +32,8 @@ pub spec fn Fate.is_true_to(self, turn: Turn, new: Transformed, home: ChildPath?
 }
 
 spec fn Turn.goes_on_from(self, earlier: Turn, home: ChildPath?) -> Bool {
-  @home == home and @is_new_repair == earlier.is_new_repair
+  @home() == home and (home is not none or (@role is :added) == (earlier.role is :added))
 }
-
-spec fn Turn.is_made_now(self) -> Bool { @is_new_repair and @home is none }
 
 // Whether `early` and then `deletion` do what a delete of `at` and then `eraser` do.
 spec fn is_exchange(at: ChildPath, eraser: Op, early: Op, deletion: Op) -> Bool {

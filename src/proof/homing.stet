@@ -126,13 +126,13 @@ pub proof fn moving_again(op: Op) {
 
 // Whether a swap is one that `transform_batches` can rely on, both to converge and to end.
 pub spec fn Swap.is_sound(self, first: Turn, second: Turn) -> Bool {
-  @always_converges(first.op, first.home, second.op)
-    and @only_trades(first.op, first.is_new_repair, second.op)
+  @always_converges(first.op, first.home(), second.op)
+    and @only_trades(first.op, first.role is :added, second.op)
 }
 
 // A swap only adds repairs in place of an operation that it drops, and only a delete in place of a
-// new repair.
-pub spec fn Swap.only_trades(self, first: Op, is_new_repair: Bool, second: Op) -> Bool {
+// repair that was itself added. That never gets a home.
+pub spec fn Swap.only_trades(self, first: Op, is_added: Bool, second: Op) -> Bool {
   is_first_fair = match @first {
     :kept(op) => is_no_heavier(op, first)
     :repaired(_, op) =>
@@ -142,15 +142,15 @@ pub spec fn Swap.only_trades(self, first: Op, is_new_repair: Bool, second: Op) -
 
   is_second_fair = match @second {
     :kept(op) => is_no_heavier(op, second)
-    :repaired(repair, op) => is_no_heavier(op, second)
-      and @first is :dropped(_)
-      and (not is_new_repair or repair is :delete(_))
+    :repaired(repair, op) =>
+      is_no_heavier(op, second) and @first is :dropped(_) and (not is_added or repair is :delete(_))
     :dropped(_) => true
   }
 
   is_first_fair
     and is_second_fair
-    and (@stopover is none or (@first is :dropped(_) and not is_new_repair))
+    and (@stopover is none or (@first is :dropped(_) and not is_added))
+    and (@home is none or not is_added)
 }
 
 spec fn is_no_heavier(new: Op, op: Op) -> Bool {

@@ -255,7 +255,7 @@ proof fn detour(
   new_earlier: [Entry],
   new_later: [Entry],
 ) {
-  require swap.always_converges(earlier.turn.op, earlier.turn.home, later.turn.op)
+  require swap.always_converges(earlier.turn.op, earlier.turn.home(), later.turn.op)
   require carry_out(swap, new_earlier, new_later)
 
   spec steps = backward(new_earlier) + forward(new_later)
