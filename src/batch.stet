@@ -3,11 +3,12 @@
 
 part proof/accounting
 
+import ./fate as fates { Fate }
 import ./note { Note, Noted, note_at, noted, written_notes }
 import ./op { Op }
 import ./proof/joining { has_taken }
 import ./transform { Reason }
-import ./turn as turns { Fate, Turn }
+import ./turn as turns { Turn }
 
 // An operation that can't be made any more, as its author wrote it. `index` is its position in the
 // list, the submission or the commit that it came in. For a Client's own edit, it's the number of
@@ -130,7 +131,9 @@ internal fn Batch.settle(edit self, take entry: Entry, take fate: Fate) -> List<
 
   match take fate {
     :kept(turn) => [Entry.of(turn, entry.origins)]
-    :repaired(repair, turn) => [Entry.of(repair), Entry.of(turn, entry.origins)]
+    :repaired(repairs, turn) => {
+      repairs.map(repair => Entry.of(repair)) + [Entry.of(turn, entry.origins)]
+    }
     :followed(turn, repair) => [Entry.of(turn, entry.origins), Entry.of(repair)]
     :dropped(reason) => {
       for origin in entry.origins {

@@ -6,11 +6,12 @@ part proof/ending, proof/routes
 import ./batch as batches {
   Batch, Entry, Origin, applied_entries, applied_with_homes, mentions_in, run_of, turns_of,
 }
+import ./fate { Fate, fates }
 import ./idle { drop_if_certain, finished, tidied }
 import ./note { Noted }
 import ./op { Op }
 import ./swap as swaps { Swap, is_stopover, swap_pair }
-import ./turn as turns { Fate, Role, Turn }
+import ./turn as turns { Role, Turn }
 
 // Rewrites someone's unconfirmed edits and a commit that they hadn't seen, so that each follows the
 // other. If they have an `earlier` batch, the commit has to have been rewritten past that first.
@@ -168,15 +169,10 @@ fn cross(
 
   swap = swap_pair(earlier.turn, later.turn)
   spec planned = swap
-  earlier_fate = earlier.turn.fate(swap.first, swap.home, later.turn)
-  later_fate = later.turn.fate(swap.second, none, earlier.turn)
+  (earlier_fate, later_fate) = fates(swap, earlier.turn, later.turn)
   spec (back_fate, forth_fate) = (earlier_fate, later_fate)
   back = first.settle(earlier, earlier_fate)
-  var forth = second.settle(later, later_fate)
-  if swap.stopover is some((arrival, pause)) {
-    forth.insert(0, Entry.of(Turn.stopover(pause)))
-    forth.insert(0, Entry.of(Turn.stopover(arrival)))
-  }
+  forth = second.settle(later, later_fate)
 
   proof carrying_back((old earlier).turn, planned, back_fate, back)
   proof carrying_forth((old later).turn, planned, forth_fate, forth)

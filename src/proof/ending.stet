@@ -34,23 +34,14 @@ spec fn swapped(earlier: Turn, later: Turn) -> [Leg] {
   if not (swap_pair(earlier, later) returns _) { return [] }
 
   swap = swap_pair(earlier, later)
-  if earlier.fate(swap.first, swap.home, later) returns _
-      and later.fate(swap.second, none, earlier) returns _ {
-    back = earlier.fate(swap.first, swap.home, later)
-    as_legs(back, later.fate(swap.second, none, earlier), swap.stopover)
-  } else {
-    []
-  }
+  if not (fates(swap, earlier, later) returns _) { return [] }
+
+  (back, forth) = fates(swap, earlier, later)
+  as_legs(back, forth)
 }
 
-spec fn as_legs(back: Fate, forth: Fate, stopover: (Op, Op)?) -> [Leg] {
-  back.turns().map(turn => Leg.back(turn))
-    + (stopping(stopover) + forth.turns()).reversed().map(turn => Leg.forth(turn))
-}
-
-spec fn stopping(stopover: (Op, Op)?) -> [Turn] {
-  (arrival, pause) = stopover else return []
-  [Turn.stopover(arrival), Turn.stopover(pause)]
+spec fn as_legs(back: Fate, forth: Fate) -> [Leg] {
+  back.turns().map(turn => Leg.back(turn)) + forth.turns().reversed().map(turn => Leg.forth(turn))
 }
 
 // A leg only changes sides as repairs that weigh less.
@@ -79,20 +70,19 @@ proof fn swap_makes_progress(earlier: Turn, later: Turn) {
 
   if swap_pair(earlier, later) returns _ {
     spec swap = swap_pair(earlier, later)
-    if earlier.fate(swap.first, swap.home, later) returns _
-        and later.fate(swap.second, none, earlier) returns _ {
-      spec back = earlier.fate(swap.first, swap.home, later)
-      trading_down(earlier, later, swap, back, later.fate(swap.second, none, earlier))
+    if fates(swap, earlier, later) returns _ {
+      spec (back, forth) = fates(swap, earlier, later)
+      trading_down(earlier, later, swap, back, forth)
     }
   }
 }
 
 proof fn trading_down(earlier: Turn, later: Turn, swap: Swap, back: Fate, forth: Fate) {
   require swap.only_trades(earlier.op, earlier.role is :added, later.op)
-  require back.is_true_to(earlier, swap.first, swap.home),
-    forth.is_true_to(later, swap.second, none)
+  require back.is_true_to(earlier, swap.first, swap.home, none)
+  require forth.is_true_to(later, swap.second, none, swap.stopover)
 
-  spec new = as_legs(back, forth, swap.stopover)
+  spec new = as_legs(back, forth)
   spec before = weight(:back(earlier)) + weight(:forth(later))
 
   claim load(new) < before or (load(new) == before and new is [.., :forth(_)])

@@ -1,6 +1,6 @@
 // Why a turn's fate does what its swap said, even if an eraser has changed places with its repair.
 
-part of turn
+part of fate
 
 import ./crossing
 import ./following
@@ -11,28 +11,45 @@ import ./tree { cut, get }
 pub spec fn Fate.turns(self) -> [Turn] {
   match self {
     :kept(turn) => [turn]
-    :repaired(repair, turn) => [repair, turn]
+    :repaired(repairs, turn) => repairs + [turn]
     :followed(turn, repair) => [turn, repair]
     :dropped(_) => []
   }
 }
 
-// Whether this is what a turn may come to, given its new operations and its new home.
-pub spec fn Fate.is_true_to(self, turn: Turn, new: Transformed, home: ChildPath?) -> Bool {
+// Whether this is what a turn may come to, given its new operations, its new home, and any stopover
+// that comes before its repair.
+pub spec fn Fate.is_true_to(
+  self,
+  turn: Turn,
+  new: Transformed,
+  home: ChildPath?,
+  stopover: (Op, Op)?,
+) -> Bool {
   match (self, new) {
-    (:kept(own), :kept(op)) => own.op == op and own.goes_on_from(turn, home)
-    (:repaired(repair, own), :repaired(first, op)) =>
-      repair.op == first and repair.role is :added and own.op == op and own.goes_on_from(turn, home)
-    (:followed(own, repair), :repaired(:delete(at), op)) => is_exchange(at, op, own.op, repair.op)
+    (:kept(own), :kept(op)) => own.op == op and goes_on_from(own, turn, home)
+    (:repaired(repairs, own), :repaired(first, op)) => repairs.last() is some(repair)
+      and repairs == stopping(stopover) + [repair]
+      and repair.op == first
       and repair.role is :added
-      and own.goes_on_from(turn, home)
+      and own.op == op
+      and goes_on_from(own, turn, home)
+    (:followed(own, repair), :repaired(:delete(at), op)) => is_exchange(at, op, own.op, repair.op)
+      and stopover is none
+      and repair.role is :added
+      and goes_on_from(own, turn, home)
     (:dropped(_), :dropped(_)) => true
     else => false
   }
 }
 
-spec fn Turn.goes_on_from(self, earlier: Turn, home: ChildPath?) -> Bool {
-  @home() == home and (home is not none or (@role is :added) == (earlier.role is :added))
+spec fn stopping(stopover: (Op, Op)?) -> [Turn] {
+  (arrival, pause) = stopover else return []
+  [Turn.stopover(arrival), Turn.stopover(pause)]
+}
+
+spec fn goes_on_from(turn: Turn, earlier: Turn, home: ChildPath?) -> Bool {
+  turn.home() == home and (home is not none or (turn.role is :added) == (earlier.role is :added))
 }
 
 // Whether `early` and then `deletion` do what a delete of `at` and then `eraser` do.

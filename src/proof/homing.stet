@@ -149,7 +149,8 @@ pub spec fn Swap.only_trades(self, first: Op, is_added: Bool, second: Op) -> Boo
 
   is_first_fair
     and is_second_fair
-    and (@stopover is none or (@first is :dropped(_) and not is_added))
+    and (@stopover is none
+      or (@first is :dropped(_) and @second is :repaired(_, _) and not is_added))
     and (@home is none or not is_added)
 }
 

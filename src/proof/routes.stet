@@ -232,7 +232,7 @@ spec fn carry_out(swap: Swap, new_earlier: [Entry], new_later: [Entry]) -> Bool 
 }
 
 proof fn carrying_back(turn: Turn, swap: Swap, fate: Fate, entries: [Entry]) {
-  require fate.is_true_to(turn, swap.first, swap.home), turns_of(entries) == fate.turns()
+  require fate.is_true_to(turn, swap.first, swap.home, none), turns_of(entries) == fate.turns()
   claim every before: Node {
     swap.first_applied(before) is none
       or applied_with_homes(before, entries) == swap.first_applied(before)
@@ -240,8 +240,8 @@ proof fn carrying_back(turn: Turn, swap: Swap, fate: Fate, entries: [Entry]) {
 }
 
 proof fn carrying_forth(turn: Turn, swap: Swap, fate: Fate, entries: [Entry]) {
-  require fate.is_true_to(turn, swap.second, none)
-  require turns_of(entries) == stopping(swap.stopover) + fate.turns()
+  require fate.is_true_to(turn, swap.second, none, swap.stopover), turns_of(entries) == fate.turns()
+  require swap.stopover is none or swap.second is :repaired(_, _)
   claim every before: Node {
     swap.second_applied(before) is none
       or applied_entries(before, entries) == swap.second_applied(before)
