@@ -64,8 +64,7 @@ pub fn transform(first: Op, second: Op) -> (Transformed, Transformed) {
   }
 }
 
-// Like `transform`, when the operation that has priority is a repair. A repair that moves a value
-// back is nobody's wish, so it's treated differently in two ways.
+// Like `transform`, when the operation that has priority is a repair that mustn't be taken back.
 pub fn transform_repair(repair: Op, other: Op) -> (Transformed, Transformed) {
   // With its helpers, this is too long for other proofs to look inside, so it claims all they need.
   claim every document: Node {
@@ -74,7 +73,6 @@ pub fn transform_repair(repair: Op, other: Op) -> (Transformed, Transformed) {
     }
   } by {
     if transform(repair, other) returns _ { transform_converges(document, repair, other) }
-    if transform(other, repair) returns _ { transform_converges(document, other, repair) }
     if repair is :move(from, to) and why_stranded(repair, other) is some(:destination_gone) {
       deletion_converges(document, from, to, other)
     }
@@ -84,12 +82,7 @@ pub fn transform_repair(repair: Op, other: Op) -> (Transformed, Transformed) {
   claim result.1 is not :repaired(:move(_, _), _)
   claim never panics except [after_insert, as_size, "deep values"]
 
-  :move(from, _) = repair else return transform(repair, other)
-  if other is :move(same, _) and same == from {
-    // The author went on to move the value somewhere else, and that may still be possible.
-    (new_other, new_repair) = transform(other, repair)
-    (new_repair, new_other)
-  } else if why_stranded(repair, other) is some(:destination_gone) {
+  if repair is :move(from, _) and why_stranded(repair, other) is some(:destination_gone) {
     // The place that it came from is gone too, so the value goes with that. Taking this move back
     // in turn would send the value to and fro forever.
     (:kept(:delete(new_target(from, other))), :kept(adjusted(other, repair, false)))

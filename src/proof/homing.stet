@@ -124,6 +124,22 @@ pub proof fn moving_again(op: Op) {
   }
 }
 
+// A move can go on from where another move of its value has left it.
+proof fn taking_over(given_up: Op, op: Op) {
+  claim every before: Node {
+    if (given_up, op) is (:move(from, place), :move(same, to))
+        and same == from
+        and applied(before, given_up) is some(after) {
+      applied(after, :move(place, to)) == applied(before, op)
+    }
+  } by {
+    if (given_up, op) is (:move(from, place), :move(_, to))
+        and applied(before, given_up) is not none {
+      stopping_over(before, from, place, to)
+    }
+  }
+}
+
 // Whether a swap is one that `transform_batches` can rely on, both to converge and to end.
 pub spec fn Swap.is_sound(self, first: Turn, second: Turn) -> Bool {
   @always_converges(first.op, first.home(), second.op)
