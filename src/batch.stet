@@ -131,8 +131,9 @@ internal fn Batch.settle(edit self, take entry: Entry, take fate: Fate) -> List<
 
   match take fate {
     :kept(turn) => [Entry.of(turn, entry.origins)]
-    :repaired(repairs, turn) => {
-      repairs.map(repair => Entry.of(repair)) + [Entry.of(turn, entry.origins)]
+    :repaired(repair, turn) => [Entry.of(repair), Entry.of(turn, entry.origins)]
+    :rerouted(stopover, pause, repair, turn) => {
+      [Entry.of(stopover), Entry.of(pause), Entry.of(repair), Entry.of(turn, entry.origins)]
     }
     :followed(turn, repair) => [Entry.of(turn, entry.origins), Entry.of(repair)]
     :dropped(reason) => {

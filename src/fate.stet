@@ -11,10 +11,12 @@ import ./swap as swaps { Swap }
 import ./transform { Reason, Transformed, erased_path, transform }
 import ./turn as turns { Turn, is_contest }
 
-// What takes a turn's place after a swap, in order.
+// What takes a turn's place after a swap, in order. Stopovers are rare, so they're frozen to keep
+// the other cases small.
 pub type Fate =
   | kept(Turn)
-  | repaired(repairs: List<Turn>, own: Turn)
+  | repaired(repair: Turn, own: Turn)
+  | rerouted(stopover: Frozen<Turn>, pause: Frozen<Turn>, repair: Turn, own: Turn)
   | followed(own: Turn, repair: Turn)
   | dropped(Reason)
 
@@ -44,12 +46,12 @@ fn fate_of(
     :repaired(repair, op) => {
       own = Turn { op, note: turn.note, role }
       if stopover is some((arrival, pause)) {
-        repairs = [Turn.stopover(arrival), Turn.stopover(pause), repair_for(turn, other, repair)]
-        :repaired(repairs, own)
+        onward = repair_for(turn, other, repair)
+        :rerouted(Frozen.of(Turn.stopover(arrival)), Frozen.of(Turn.stopover(pause)), onward, own)
       } else if repair is :delete(at) and other.op is :move(_, _) {
         catching(own, at)
       } else {
-        :repaired([repair_for(turn, other, repair)], own)
+        :repaired(repair_for(turn, other, repair), own)
       }
     }
     :dropped(reason) => :dropped(reason)
@@ -63,7 +65,7 @@ fn catching(take eraser: Turn, at: ChildPath) -> Fate {
     :followed(Turn { ..eraser, op }, Turn.repair(deletion))
   } else {
     eraser.note.has_caught = true
-    :repaired([Turn.repair(:delete(at))], eraser)
+    :repaired(Turn.repair(:delete(at)), eraser)
   }
 }
 

@@ -11,7 +11,7 @@ import ./idle { drop_if_certain, finished, tidied }
 import ./note { Noted }
 import ./op { Op }
 import ./swap as swaps { Swap, is_stopover, swap_pair }
-import ./turn as turns { Role, Turn }
+import ./turn as turns { Turn }
 
 // Rewrites someone's unconfirmed edits and a commit that they hadn't seen, so that each follows the
 // other. If they have an `earlier` batch, the commit has to have been rewritten past that first.
@@ -55,11 +55,12 @@ fn reset_roles(edit batch: Batch) {
   for at in 0..entries.size {
     is_arrival = at + 1 < entries.size
       and is_stopover(entries[at].turn.op, entries[at + 1].turn.op, entries[at + 1].turn.note)
-    role: Role = if is_arrival or is_pause { :stopover } else { :plain }
+    stops_over = is_arrival or is_pause
     is_pause = is_arrival
 
     // Editing a turn may copy it, and most roles stay the same.
-    if entries[at].turn.role != role { entries[at].turn.edit_value(turn => turn.role = role) }
+    if (stops_over, entries[at].turn.role) is (true, :stopover) | (false, :plain) { continue }
+    entries[at].turn.edit_value(turn => turn.role = if stops_over { :stopover } else { :plain })
   }
 }
 
@@ -95,7 +96,7 @@ fn transform_batches(edit first: Batch, edit second: Batch) {
 
   // Both are stacks. `behind` has the backward steps that we've passed, and `ahead` has the rest.
   var behind = turned(replace(edit first.entries, []))
-  var ahead = steps_forward(replace(edit second.entries, []))
+  var ahead = as_steps([], replace(edit second.entries, []))
   spec original = Route { done: [], behind, ahead }
   spec expected = outcome(legs_back(behind), legs(ahead))
   proof starting_out(old first.entries, marked)
@@ -141,12 +142,14 @@ fn turned(take entries: List<Entry>) -> List<Entry> {
   entries
 }
 
-fn steps_forward(take entries: List<Entry>) -> List<Crossing> {
-  claim result == forward(old entries)
+// Returns a stack of steps, which go forward through `forth` and then backward through `back`.
+fn as_steps(take back: List<Entry>, take forth: List<Entry>) -> List<Crossing> {
+  claim result == backward(old back) + forward(old forth)
 
   var steps = List<Crossing>()
-  steps.reserve(entries.size)
-  while entries.pop() is some(entry) { steps.push(:of_second(entry)) }
+  steps.reserve(back.size + forth.size)
+  for entry in take back { steps.push(:of_first(entry)) }
+  while forth.pop() is some(entry) { steps.push(:of_second(entry)) }
   steps
 }
 
@@ -181,9 +184,12 @@ fn cross(
       == (old second).mentions(origin) + mentions_in([old later], origin)
   }
 
+  prove every origin: Origin {
+    mentions_forth(backward(back) + forward(forth), origin) == mentions_in(forth, origin)
+  }
+
   proof detour(old earlier, old later, planned, back, forth)
-  back.map(entry => Crossing.of_first(entry))
-    + forth.reversed().map(entry => Crossing.of_second(entry))
+  as_steps(back, forth)
 }
 
 // What a submission becomes after a commit.

@@ -11,7 +11,8 @@ import ./tree { cut, get }
 pub spec fn Fate.turns(self) -> [Turn] {
   match self {
     :kept(turn) => [turn]
-    :repaired(repairs, turn) => repairs + [turn]
+    :repaired(repair, turn) => [repair, turn]
+    :rerouted(stopover, pause, repair, turn) => [stopover, pause, repair, turn]
     :followed(turn, repair) => [turn, repair]
     :dropped(_) => []
   }
@@ -28,8 +29,8 @@ pub spec fn Fate.is_true_to(
 ) -> Bool {
   match (self, new) {
     (:kept(own), :kept(op)) => own.op == op and goes_on_from(own, turn, home)
-    (:repaired(repairs, own), :repaired(first, op)) => repairs.last() is some(repair)
-      and repairs == stopping(stopover) + [repair]
+    (:repaired(repair, own) | :rerouted(_, _, repair, own), :repaired(first, op)) => @turns()
+        == stopping(stopover) + [repair, own]
       and repair.op == first
       and repair.role is :added
       and own.op == op
