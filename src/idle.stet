@@ -1,9 +1,8 @@
-// Decides when an idle move is dropped as already done.
+// Decides when an idle move is dropped as already done. DESIGN.md has an example.
 //
-// A repair has put such a move's value just where its author was moving it. But the value only got
-// there by its author's earlier edits, and while one of those can still be dropped, it may turn out
-// to be somewhere else. So by rule 16 in NOTES.md, the move is done just when its value's place is
-// certain, which is in one of two ways:
+// Its value may have got to where it is by its author's other edits, and while one of those can
+// still be dropped, it may turn out to be somewhere else. So by rule 16 in NOTES.md, the move is
+// done just when its value's place is certain, which is in one of two ways:
 // - Its run is `finished`, so that no more commits can come before it.
 // - No unconfirmed edit of its author's places a value, as `drop_if_certain` checks.
 

@@ -1,8 +1,6 @@
 // What an operation has to remember about the merges that it has been through. A submission and a
 // commit carry a note for each operation, so that the server and every client rewrite it alike.
-//
-// A note decides which of two edits gives way, and in what order things are put back. The copies
-// agree whatever it says.
+// DESIGN.md explains what each part is for.
 
 import json { Json }
 import ./op { Op }

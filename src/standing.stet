@@ -1,8 +1,5 @@
-// Remembers the order of values that have been moved out of one list. Once neighbors are both out,
-// their ways back lead to the same gap, so paths no longer say which of them came first.
-//
-// We take it that the one whose move was committed first did, and only record the exceptions. Each
-// is seen when one move, or the repair that takes it back, is rewritten past the other move.
+// Remembers the order of values that have been moved out of one list, as DESIGN.md explains. An
+// exception is seen when one move, or the repair that takes it back, is rewritten past the other.
 
 import json { Json }
 

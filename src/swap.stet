@@ -1,25 +1,5 @@
 // Transforms one pair of operations in the middle of two runs, where a move has to remember more
-// than its paths say.
-//
-// If two people move the same value, the winner is rewritten to start from where the loser put it.
-// It may still have to be taken back, and the loser's place may be erased too. So it keeps its
-// *home*, which is where it really started. Like a move's destination, that's the path that the
-// value would have once it was there. It's taken back by way of a *stopover* at its home.
-//
-// The winner's next move may be straight back home, and so be just the same as the stopover. If
-// both were dropped as already done, nothing would keep the value from going on to the loser's
-// place. So a stopover is marked by a *pause*, which is a move that leaves the value where it is.
-// The mark stays in the run, since the winner's next move may be in a later commit.
-//
-// When many moves go into something that's erased, each needs a repair, and rewriting each move
-// past all of those would take quadratic time. So a repair knows the *doom* that it comes before.
-// The next such move is taken back as soon as it meets that, and the repairs end up in reverse
-// order.
-//
-// A move that's identical to a repair isn't done yet, since the repair only takes the value one
-// move back, and there may be more. So it goes on as an *idle* move, which leaves its value where
-// it is, and takes over from any further repair. The batch drops it as already done once there
-// can't be one.
+// than its paths say. DESIGN.md explains homes, stopovers, dooms, idle moves and standings.
 
 part proof/homing
 

@@ -1,4 +1,4 @@
-// An operation in the middle of a merge. swap.stet explains homes and stopovers.
+// An operation in the middle of a merge. DESIGN.md explains homes and stopovers.
 
 import ./note { Note }
 import ./op { Op }
