@@ -4,6 +4,7 @@
 import treeot { Client, Fields, Op, Path, Server, Step, Value }
 
 data Diverged {}
+data NothingToSend {}
 data TooSlow {}
 
 fn numbers(count: Size) -> Value { :list(List.filled_by(count, n => Value.from_int(n))) }
@@ -15,11 +16,11 @@ fn merge(label: Str, take document: Value, anns: [Op], bos: [Op]) {
   var ann = Client.new("ann", server.snapshot()), bo = Client.new("bo", server.snapshot())
   for op in anns {
     ann.apply(op)
-    _ = ann.receive(server.submit(ann.next_submission() else fail Diverged {}).commit)
+    _ = ann.receive(server.submit(ann.next_submission() else fail NothingToSend {}).commit)
   }
 
   for op in bos { bo.apply(op) }
-  _ = ann.receive(server.submit(bo.next_submission() else fail Diverged {}).commit)
+  _ = ann.receive(server.submit(bo.next_submission() else fail NothingToSend {}).commit)
   for commit in server.commits_after(0) { _ = bo.receive(commit) }
 
   if ann.document != server.document or bo.document != server.document { fail Diverged {} }
@@ -79,8 +80,8 @@ fn submit_two_bursts() {
   for op in burst(10_000, 1000, "y") { bo.apply(op) }
 
   started = Clock.monotonic()
-  _ = server.submit(ann.next_submission() else fail Diverged {})
-  _ = server.submit(bo.next_submission() else fail Diverged {})
+  _ = server.submit(ann.next_submission() else fail NothingToSend {})
+  _ = server.submit(bo.next_submission() else fail NothingToSend {})
   elapsed = Clock.monotonic() - started
   Console.print("the server's part in two bursts of 10,000: {elapsed}")
   if server.document != :text("x".repeat(10_000) + start + "y".repeat(10_000)) { fail Diverged {} }
