@@ -10,8 +10,11 @@ cd "$project"
 stet new . tool empty > /dev/null
 stet add "$package" you/treeot > /dev/null
 
-mkdir examples
-awk '/^```/ { file = $0 == "```stet" ? "examples/" ++count ".txt" : ""; next }
+# A block of text says what the example before it prints.
+mkdir examples outputs
+awk '$0 == "```stet" { file = "examples/" ++count ".txt"; next }
+  $0 == "```text" { file = "outputs/" count ".txt"; next }
+  /^```/ { file = "" }
   file { print > file }' "$package/README.md"
 
 # Runs src/main.stet, and checks what it prints.
@@ -20,9 +23,14 @@ prints() {
   [ "$printed" = "$1" ] || { printf 'expected:\n%s\ngot:\n%s\n' "$1" "$printed"; exit 1; }
 }
 
-# A whole program has to print what its comments say. Any other example only has to build.
+# A whole program has to print its block of text, or else what its comments say. Any other example
+# only has to build.
 for example in examples/*; do
-  if grep -q '^fn main' "$example"; then
+  output=outputs/${example#examples/}
+  if [ -f "$output" ]; then
+    cp "$example" src/main.stet
+    prints "$(cat "$output")"
+  elif grep -q '^fn main' "$example"; then
     cp "$example" src/main.stet
     prints "$(sed -n 's|.*Console.print(.*)  // ||p' "$example")"
   else
