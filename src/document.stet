@@ -4,7 +4,6 @@ import ./op { Op, are_possible }
 import ./path { ChildPath, Path }
 import ./proof/letters
 import ./proof/meaning
-import ./proof/nesting
 import ./proof/tree
 import ./proof/view { view }
 import ./splice { Splice }
@@ -119,7 +118,6 @@ pub fn apply_all(edit document: Value, ops: [Op]) fails ApplyError {
     undo = apply(edit document, op) catch error {
       take_back_all(edit document, undos)
       proof view.view_loses_nothing(document, old document)
-      proof nesting.stopping_early(view(old document), ops, done + 1)
       fail error
     }
 

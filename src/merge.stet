@@ -53,6 +53,9 @@ fn reset_roles(edit batch: Batch) {
   edit entries = batch.entries
   var is_pause = false
   for at in 0..entries.size {
+    invariant run_of(entries) == (old batch).run()
+    invariant every done in 0..at { entries[done].turn == later_turn((old batch).run(), done) }
+
     is_arrival = at + 1 < entries.size
       and is_stopover(entries[at].turn.op, entries[at + 1].turn.op, entries[at + 1].turn.note)
     stops_over = is_arrival or is_pause

@@ -74,6 +74,8 @@ fn giving_way(first: Turn, second: Turn) -> Swap? {
   }
 
   (:move(_, first_to), :move(_, second_to)) = (first.op, second.op) else return none
+
+  // Either may be the one that goes on.
   proof taking_over(first.op, second.op)
   proof taking_over(second.op, first.op)
   match who_gives_way(first, second) {
@@ -118,7 +120,6 @@ fn by_priority(first: Turn, second: Turn) -> Swap {
     (new_first, new_second) = transform_repair(first.op, second.op)
     Swap { first: new_first, second: new_second }
   } else if undo_if_doomed(first, second) is some(undo) {
-    proof moving_again(first.op)
     Swap { first: :dropped(:destination_gone), second: :repaired(undo, second.op) }
   } else {
     swap = swap_with_home(first.op, first.home(), second.op, second.role is :stopover)
